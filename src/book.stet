@@ -1,0 +1,26 @@
+// A book is what one file declares: the inputs that describe a reader, and the tables.
+
+pub data Book { inputs: List<Input> = [], tables: List<Table> = [] }
+
+// Every input's value is a whole number from low to high. If the input has choices, its value is a
+// position in that list.
+pub data Input { name: Text, low: Int, high: Int, choices: List<Text> = [] } where low <= high
+
+// `offers` lists each thing that the rows give once, and the rows refer to them by position.
+pub data Table { name: Text, policy: Policy, offers: List<Text> = [], rows: List<Row> = [] }
+
+// What a table does when several of its rows match a reader.
+pub type Policy = first | collect
+
+// A row matches when all of its cells do. A cell that accepts anything isn't stored.
+pub data Row { line: Int, cells: List<Cell>, offer: Int }
+
+// A cell matches when any of its tests passes or, if it's negated, when none does.
+pub data Cell { is_negated: Bool, tests: List<Test> }
+
+pub type Test = within(input: Size, span: Span)
+
+// The numbers that a test accepts, as they were written. `between` includes both of its ends.
+pub type Span = below(Int) | at_most(Int) | above(Int) | at_least(Int) | between(Int, Int)
+
+pub fn Input.is_number(self) -> Bool { @choices.is_empty() }

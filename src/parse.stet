@@ -1,0 +1,225 @@
+// Reads a book from its text, a line at a time. README.md describes the format.
+import scan { ParseError, Scanner }
+import ./book { Book, Cell, Input, Policy, Row, Span, Table, Test }
+
+const digits = ascii_set("0123456789")
+const word_bytes = ascii_set_where(c => c is 'a'..='z' | 'A'..='Z' | '0'..='9' | '_')
+
+// Names go into the generated Python, so they can't be its keywords or hide what that code calls.
+const python_names: List<Text> = """
+  and as assert async await break class continue def del elif else except finally for from global
+  if import in int is isinstance lambda nonlocal not or pass raise return try while with yield
+  """.words()
+  .map(word => Text(word))
+
+// What a table's column tests.
+type Column = input(Size)
+
+// What the next line may be, apart from a declaration.
+type Section = declarations | columns | rows(List<Column>)
+
+pub fn parse(text: Str) -> Book fails ParseError {
+  var book = Book {}, section = Section.declarations
+  for index, source in text.trim_prefix("\u{feff}").lines() {
+    var line = scan.new(source, scan.Comments { line: "#" })
+    if line.skip_to_token() is none { continue }
+    read_line(edit book, edit section, edit line, index + 1) catch e {
+      fail ParseError { ..e, line: index + 1 }
+    }
+  }
+
+  end = scan.new(text)
+  if section is :columns { fail end.error_at(text.size, "expected the table's columns") }
+  if book.tables.is_empty() { fail end.error_at(text.size, "expected a table") }
+  book
+}
+
+fn read_line(edit book: Book, edit section: Section, edit line: Scanner, number: Int) {
+  if section is :columns {
+    section = :rows(read_columns(book, edit line))
+  } else if eat_declaration(edit line, "input") {
+    book.inputs.push(read_input(book, edit line))
+    section = :declarations
+  } else if eat_declaration(edit line, "table") {
+    book.tables.push(read_heading(book, edit line))
+    section = :columns
+  } else if section is :rows(columns) {
+    read_row(edit book, columns, edit line, number)
+  } else {
+    fail line.error("expected `input NAME: …` or `table NAME: …`")
+  }
+
+  line.expect_end()
+}
+
+// A row may begin with a choice that's called input or table, but no other word can follow that.
+fn eat_declaration(edit line: Scanner, keyword: Str) -> Bool {
+  var ahead = copy line
+  ahead.eat_keyword(keyword, word_bytes)
+    and not ahead.eat_word(word_bytes).is_empty()
+    and line.eat_keyword(keyword, word_bytes)
+}
+
+fn read_input(book: Book, edit line: Scanner) -> Input {
+  name = read_new_name(book, edit line)
+  start = token_start(edit line)
+  if line.peek_byte() is some('0'..='9' | '-') {
+    low = read_number(edit line)
+    line.expect_token("..")
+    return Input { name, low, high: read_range_end(edit line, start, low) }
+  }
+
+  var choices = List<Text>()
+  loop {
+    at = token_start(edit line)
+    choice = read_label(edit line, "a choice")
+    if choices.has(choice) { fail line.error_at(at, "\"{choice}\" is listed twice") }
+    choices.push(choice)
+    if not line.eat_token(",") {
+      return Input { name, low: 0, high: choices.size - 1, choices }
+    }
+  }
+}
+
+fn read_heading(book: Book, edit line: Scanner) -> Table {
+  name = read_new_name(book, edit line)
+  start = token_start(edit line)
+  policy = Policy.from_name(line.eat_word(word_bytes)) else {
+    names = Policy.all.map(known => known.name).join(", ")
+    fail line.error_at(start, "expected one of these policies: {names}")
+  }
+
+  Table { name, policy }
+}
+
+// Reads the name that a line declares, and the colon after it.
+fn read_new_name(book: Book, edit line: Scanner) -> Text {
+  start = token_start(edit line)
+  name = line.eat_word(word_bytes)
+  if name.get(0) is not some('a'..='z') {
+    fail line.error_at(start, "a name has to begin with a lower-case letter")
+  }
+
+  if python_names.any(taken => taken == name) {
+    fail line.error_at(start, "`{name}` means something in Python, so choose another name")
+  }
+
+  if book.inputs.any(input => input.name == name) or book.tables.any(each => each.name == name) {
+    fail line.error_at(start, "`{name}` is already declared")
+  }
+
+  line.expect_token(":")
+  name
+}
+
+fn read_columns(book: Book, edit line: Scanner) -> List<Column> {
+  var columns = List<Column>()
+  loop {
+    start = token_start(edit line)
+    name = line.eat_word(word_bytes)
+    input = book.inputs.find_where(each => each.name == name)
+      else fail line.error_at(start, "expected the name of an input that's declared above")
+
+    columns.push(:input(input))
+    if not line.eat_token("|") { return columns }
+  }
+}
+
+// Adds a row to the book's last table.
+fn read_row(edit book: Book, columns: [Column], edit line: Scanner, number: Int) {
+  var cells = List<Cell>()
+  for index, column in columns {
+    if read_cell(book, column, edit line) is some(cell) { cells.push(cell) }
+    separator = if index + 1 < columns.size { "|" } else { "=>" }
+    if not line.eat_token(separator) {
+      count = columns.size.with_noun("column", "columns")
+      fail line.error("expected `{separator}`, as the table has {count}")
+    }
+  }
+
+  label = read_label(edit line, "an offer")
+  edit current = book.tables[book.tables.size - 1]
+  offer = current.offers.find(label) else current.offers.size
+  if offer == current.offers.size { current.offers.push(label) }
+  current.rows.push(Row { line: number, cells, offer })
+}
+
+// Returns none for a dash, which accepts anything.
+fn read_cell(book: Book, column: Column, edit line: Scanner) -> Cell? {
+  is_negative_number = line.skip_to_token() is some('-') and line.rest.get(1) is some('0'..='9')
+  if not is_negative_number and line.eat("-") { return none }
+
+  is_negated = line.eat_keyword("not", word_bytes)
+  var tests: List<Test> = [read_test(book, column, edit line)]
+  while line.eat_token(",") { tests.push(read_test(book, column, edit line)) }
+  Cell { is_negated, tests }
+}
+
+fn read_test(book: Book, column: Column, edit line: Scanner) -> Test {
+  :input(at) = column
+  input = book.inputs[at]
+  if input.is_number() { return :within(at, read_span(edit line)) }
+  choice = read_one_of(edit line, input.choices, "a choice of {input.name}")
+  :within(at, :between(choice, choice))
+}
+
+fn read_span(edit line: Scanner) -> Span {
+  if line.eat_token("<=") { return :at_most(read_number(edit line)) }
+  if line.eat_token("<") { return :below(read_number(edit line)) }
+  if line.eat_token(">=") { return :at_least(read_number(edit line)) }
+  if line.eat_token(">") { return :above(read_number(edit line)) }
+
+  start = token_start(edit line)
+  low = read_number(edit line)
+  :between(low, if line.eat_token("..") { read_range_end(edit line, start, low) } else { low })
+}
+
+fn read_range_end(edit line: Scanner, start: Size, low: Int) -> Int {
+  high = read_number(edit line)
+  if high < low {
+    fail line.error_at(start, "the range {low}..{high} is backward")
+  }
+
+  high
+}
+
+fn read_number(edit line: Scanner) -> Int {
+  start = token_start(edit line)
+  _ = line.eat("-")
+  is_missing = line.eat_while(digits).is_empty()
+  has_fraction = line.rest.starts_with(".") and line.rest.get(1) is some('0'..='9')
+  if is_missing or has_fraction { fail line.error_at(start, "expected a whole number") }
+  line.text_since(start).to_int() else fail line.error_at(start, "a number has to fit in 64 bits")
+}
+
+// Reads one of the labels, and returns its position.
+fn read_one_of(edit line: Scanner, labels: [Text], kind: Str) -> Int {
+  start = token_start(edit line)
+  label = read_label(edit line, kind)
+  labels.find(label) else fail line.error_at(start, "\"{label}\" isn't {kind}")
+}
+
+// Reads a choice or an offer, which is a word or any text in quotes.
+fn read_label(edit line: Scanner, kind: Str) -> Text {
+  start = token_start(edit line)
+  if line.eat("\"") {
+    label = line.eat_chars_while(c => c != '"' and not c.is_unsafe_to_print())
+    if line.is_at_end() { fail line.error_at(start, "this quote isn't closed") }
+    if not line.eat("\"") { fail line.error("quotes can't hold a control character") }
+    return label
+  }
+
+  word = line.eat_word(word_bytes)
+  if word.is_empty() { fail line.error_at(start, "expected {kind}") }
+  if word is "not" | "none" {
+    fail line.error_at(start, "put \"{word}\" in quotes if it's {kind}")
+  }
+
+  word
+}
+
+// Skips to the next token, and returns where it is, for an error to point at.
+fn token_start(edit line: Scanner) -> Size {
+  _ = line.skip_to_token()
+  line.offset()
+}

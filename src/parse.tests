@@ -1,0 +1,68 @@
+const inputs = "input tenure: -5..600\ninput region: city, \"up north\", table\n"
+
+fn problem(text: Str) -> Text {
+  _ = parse(text) catch e { return "{e.line}:{e.column}: {e.message}" }
+  "accepted"
+}
+
+fn with_row(row: Str) -> Text { "{inputs}table offer: first\ntenure | region\n{row}\n" }
+
+fn cells_of(row: Str) -> List<Cell> { parse(with_row(row)).tables[0].rows[0].cells }
+
+test "reads inputs, tables and rows, among comments and blank lines" {
+  text = "\u{feff}# Offers\r\n{inputs}\ntable gifts: collect # all\r\n region\n- => mug\n"
+    + "- => \"#1 | fan\" # quoted\n- => \"mug\""
+  book = parse(text)
+  expect book.inputs[0] == Input { name: "tenure", low: -5, high: 600 }
+  expect book.inputs[1].choices == ["city", "up north", "table"] and book.inputs[1].high == 2
+  expect book.tables[0].policy == :collect and book.tables[0].offers == ["mug", "#1 | fan"]
+  expect book.tables[0].rows.map(row => (row.line, row.offer)) == [(7, 0), (8, 1), (9, 0)]
+}
+
+test "reads every kind of test" {
+  spans: List<Span> = [
+    :between(-2, -2),
+    :between(-1, 3),
+    :below(4),
+    :at_most(5),
+    :above(6),
+    :at_least(-7),
+  ]
+  expect cells_of("-2, -1..3, <4, <= 5, > 6, >=-7 | - => a")
+    == [Cell { is_negated: false, tests: spans.map(span => Test.within(0, span)) }]
+  expect cells_of("-|not \"up north\"=>a")
+    == [Cell { is_negated: true, tests: [:within(1, :between(1, 1))] }]
+}
+
+test "a row can begin with a choice that's spelled like a declaration" {
+  expect parse("{inputs}table t: first\nregion\ntable => a").tables[0].rows.size == 1
+}
+
+test "says where a declaration is wrong" {
+  expect problem("") == "1:1: expected a table"
+  expect problem("tenure") == "1:1: expected `input NAME: …` or `table NAME: …`"
+  expect problem("input Age: 1..2") == "1:7: a name has to begin with a lower-case letter"
+  expect problem("input class: a")
+    == "1:7: `class` means something in Python, so choose another name"
+  expect problem("input a: 2..1") == "1:10: the range 2..1 is backward"
+  expect problem("input a: x, \"x\"") == "1:13: \"x\" is listed twice"
+  expect problem("{inputs}table tenure: first") == "3:7: `tenure` is already declared"
+  expect problem("table t: last").starts_with("1:10: expected one of these policies: first, ")
+  expect problem("table t: first") == "1:15: expected the table's columns"
+  expect problem("table t: first\nage").starts_with("2:1: expected the name of an input")
+}
+
+test "says where a row is wrong" {
+  expect problem(with_row("1 => a")) == "5:3: expected `|`, as the table has 2 columns"
+  expect problem(with_row("1 | - | - => a")) == "5:7: expected `=>`, as the table has 2 columns"
+  expect problem(with_row("| - => a")) == "5:1: expected a whole number"
+  expect problem(with_row("< 1.5 | - => a")) == "5:3: expected a whole number"
+  expect problem(with_row("9223372036854775808 | - => a")) == "5:1: a number has to fit in 64 bits"
+  expect problem(with_row("9..3 | - => a")) == "5:1: the range 9..3 is backward"
+  expect problem(with_row("1 | town => a")) == "5:5: \"town\" isn't a choice of region"
+  expect problem(with_row("1 | - =>")) == "5:9: expected an offer"
+  expect problem(with_row("1 | - => none")) == "5:10: put \"none\" in quotes if it's an offer"
+  expect problem(with_row("1 | - => \"a")) == "5:10: this quote isn't closed"
+  expect problem(with_row("1 | - => \"a\rb\"")) == "5:12: quotes can't hold a control character"
+  expect problem(with_row("1 | - => free mug")).starts_with("5:15: ")
+}

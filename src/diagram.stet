@@ -1,0 +1,156 @@
+// A decision diagram gives every reader an answer, which is a list of numbers. A reader is a list
+// with a value for each input.
+//
+// Each question divides one input's whole range into branches. Every path asks about the inputs in
+// the same order, and about each at most once, so no answer can settle a later question.
+
+// An input's range, and its place in the order of questions. Lower ranks are asked first.
+pub data Axis { low: Int, high: Int, rank: Int } where low <= high
+
+// A branch takes the values up to and including `high` that the branches before it didn't.
+pub data Branch { high: Int, next: Size }
+
+pub type Node = answer(List<Int>) | ask(input: Size, branches: List<Branch>)
+
+// Branches refer to nodes by position, and always lead to an earlier one.
+pub type Diagram { pub readonly nodes: List<Node>, pub readonly root: Size }
+
+// The ways to combine two answers. As a condition, an answer is true unless it's empty.
+pub type Operation =
+  | when               // the right one, if the left one is true
+  | unless             // the right one, if the left one is false
+  | join(limit: Size)  // the left one and then the right one, cut off at a limit
+
+pub fn constant(answer: [Int]) -> Diagram { Diagram { nodes: [:answer(answer)], root: 0 } }
+
+// The condition that an input is from low to high. Those may lie outside its range.
+pub fn between(axes: [Axis], input: Size, low: Int, high: Int) -> Diagram {
+  axis = axes[input]
+  (first, last) = (max(low, axis.low), min(high, axis.high))
+  if first > last { return constant([]) }
+  if first == axis.low and last == axis.high { return constant([0]) }
+
+  (no, yes) = (Size(0), Size(1))
+  var branches = List<Branch>()
+  if first > axis.low { branches.push(Branch { high: first - 1, next: no }) }
+  branches.push(Branch { high: last, next: yes })
+  if last < axis.high { branches.push(Branch { high: axis.high, next: no }) }
+  Diagram { nodes: [:answer([]), :answer([0]), :ask(input, branches)], root: 2 }
+}
+
+// Gives each reader the combination of the answers that `left` and `right` give them.
+pub fn combine(axes: [Axis], operation: Operation, left: Diagram, right: Diagram) -> Diagram {
+  job = Job { axes, operation, left: left.nodes, right: right.nodes }
+  var builder = Builder {}, done = Map<(Size, Size), Size>()
+  root = job.combine(left.root, right.root, edit builder, edit done)
+  Diagram { nodes: take builder.nodes, root }
+}
+
+// Joins all the parts' answers in order, up to a limit. Halving keeps most of the joins small.
+pub fn join_all(axes: [Axis], parts: [Diagram], limit: Size) -> Diagram {
+  if parts.is_empty() { return constant([]) }
+  if parts.size == 1 { return combine(axes, :join(limit), parts[0], constant([])) }
+  middle = parts.size / 2
+  left = join_all(axes, parts[..middle], limit)
+  combine(axes, :join(limit), left, join_all(axes, parts[middle..], limit))
+}
+
+// Collects a diagram's nodes, and keeps one copy of each.
+type Builder { nodes: List<Node> = [], ids: Map<Node, Size> = Map() }
+
+fn Builder.add(edit self, take node: Node) -> Size {
+  if @ids.get(node) is some(known) { return known }
+  id = @nodes.size
+  @ids[node] = id
+  @nodes.push(node)
+  id
+}
+
+// What stays the same throughout one call of `combine`.
+type Job { axes: [Axis], operation: Operation, left: [Node], right: [Node] }
+
+// Combines a node from each side. `done` has the result for each pair that has been combined.
+fn Job.combine(
+  self,
+  left: Size,
+  right: Size,
+  edit builder: Builder,
+  edit done: Map<(Size, Size), Size>,
+) -> Size {
+  if done.get((left, right)) is some(known) { return known }
+
+  id = if settled_answer(@operation, @left[left], @right[right]) is some(answer) {
+    builder.add(:answer(answer))
+  } else {
+    @divide(left, right, edit builder, edit done)
+  }
+
+  done[(left, right)] = id
+  id
+}
+
+// Asks the earlier of the two nodes' questions. Its input's range is divided wherever either node
+// divides it, and then neighbors that lead to the same place are merged.
+fn Job.divide(
+  self,
+  left: Size,
+  right: Size,
+  edit builder: Builder,
+  edit done: Map<(Size, Size), Size>,
+) -> Size {
+  input = first_input(@axes, @left[left], @right[right])
+  end = @axes[input].high
+  (lefts, rights) = (branches_on(@left, left, input, end), branches_on(@right, right, input, end))
+
+  var branches = List<Branch>(), i = 0, j = 0
+  loop {
+    high = min(lefts[i].high, rights[j].high)
+    next = @combine(lefts[i].next, rights[j].next, edit builder, edit done)
+    extend(edit branches, Branch { high, next })
+    if high == end { break }
+    if lefts[i].high == high { i += 1 }
+    if rights[j].high == high { j += 1 }
+  }
+
+  if branches.size == 1 { branches[0].next } else { builder.add(:ask(input, branches)) }
+}
+
+fn extend(edit branches: List<Branch>, branch: Branch) {
+  if branches.last() is some(last) and last.next == branch.next { _ = branches.pop() }
+  branches.push(branch)
+}
+
+// Returns the combined answer, if it's plain without another question.
+fn settled_answer(operation: Operation, left: Node, right: Node) -> List<Int>? {
+  :answer(known) = left else return none
+  match operation {
+    :when if known.is_empty() => return []
+    :unless if not known.is_empty() => return []
+    :join(limit) if known.size >= limit => return copy known[..limit]
+    else => {}
+  }
+
+  :answer(other) = right else return none
+  match operation {
+    :when | :unless => other
+    :join(limit) => copy (known + other).first_items(limit)
+  }
+}
+
+fn first_input(axes: [Axis], left: Node, right: Node) -> Size {
+  match (left, right) {
+    (:ask(a, _), :ask(b, _)) => if is_before(axes, a, b) { a } else { b }
+    (:ask(input, _), :answer(_)) | (:answer(_), :ask(input, _)) => input
+    (:answer(_), :answer(_)) => panic("two answers always settle their combination")
+  }
+}
+
+fn is_before(axes: [Axis], a: Size, b: Size) -> Bool {
+  axes[a].rank < axes[b].rank or (axes[a].rank == axes[b].rank and a < b)
+}
+
+// A node that doesn't ask about the input acts as one branch, over its whole range.
+fn branches_on(nodes: [Node], id: Size, input: Size, end: Int) -> List<Branch> {
+  if nodes[id] is :ask(asked, branches) and asked == input { return branches }
+  [Branch { high: end, next: id }]
+}

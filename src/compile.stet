@@ -1,0 +1,60 @@
+// Turns each of a book's tables into a diagram that asks only about the inputs.
+import ./book { Book, Cell, Row, Span, Table, Test }
+import ./diagram { Axis, Diagram }
+
+// Returns a diagram for each table, whose answers are positions in the table's offers. `ranks` has
+// each input's place in the order of questions.
+pub fn compile(book: Book, ranks: [Int]) -> List<Diagram> {
+  axes = axes_of(book, ranks)
+  book.tables.map(each => compile_table(axes, each))
+}
+
+fn axes_of(book: Book, ranks: [Int]) -> List<Axis> {
+  var axes = List<Axis>()
+  for at, input in book.inputs {
+    axes.push(Axis { low: input.low, high: input.high, rank: ranks[at] })
+  }
+
+  axes
+}
+
+fn compile_table(axes: [Axis], source: Table) -> Diagram {
+  limit: Size = match source.policy {
+    :first => 1
+    :collect => source.rows.size
+  }
+
+  diagram.join_all(axes, source.rows.map(row => compile_row(axes, row, row.offer)), limit)
+}
+
+// Gives the label to the readers who match the row, and nothing to the rest.
+fn compile_row(axes: [Axis], row: Row, label: Int) -> Diagram {
+  var matched = diagram.constant([label])
+  for cell in row.cells {
+    operation: diagram.Operation = if cell.is_negated { :unless } else { :when }
+    matched = diagram.combine(axes, operation, any_test(axes, cell), matched)
+  }
+
+  matched
+}
+
+fn any_test(axes: [Axis], cell: Cell) -> Diagram {
+  diagram.join_all(axes, cell.tests.map(each => compile_test(axes, each)), 1)
+}
+
+fn compile_test(axes: [Axis], source: Test) -> Diagram {
+  :within(input, span) = source
+  (low, high) = ends_of(span) else return diagram.constant([])
+  diagram.between(axes, input, low, high)
+}
+
+// Returns the lowest and highest numbers in a span, or none if it lies beyond all numbers.
+fn ends_of(span: Span) -> (Int, Int)? {
+  match span {
+    :below(end) => (Int.min_value(), try end.checked_sub(1))
+    :at_most(high) => (Int.min_value(), high)
+    :above(end) => (try end.checked_add(1), Int.max_value())
+    :at_least(low) => (low, Int.max_value())
+    :between(low, high) => (low, high)
+  }
+}

@@ -1,0 +1,53 @@
+import ./parse
+import ./samples
+
+fn walk(tree: Diagram, reader: [Int]) -> List<Int> {
+  var id = tree.root
+  loop {
+    match tree.nodes[id] {
+      :answer(answer) => return answer
+      :ask(input, branches) => {
+        taken = branches.first_where(branch => reader[input] <= branch.high) else panic("no branch")
+        id = taken.next
+      }
+    }
+  }
+}
+
+// What the file's last table gives each of the readers.
+fn offers_for(text: Str, readers: [List<Int>]) -> List<Text> {
+  book = parse.parse(text)
+  last = book.tables.size - 1
+  tree = compile(book, book.inputs.map(_ => 0))[last]
+  readers.map(reader => walk(tree, reader).map(offer => book.tables[last].offers[offer]).join("+"))
+}
+
+test "random tables give every reader the right offers, in any order of questions" (
+  seed: u64,
+  ranks: [Int; 3],
+) {
+  sample = samples.sample(seed)
+  book = parse.parse(sample.text)
+  for at, tree in compile(book, ranks) {
+    names = book.tables[at].offers
+    offers = sample.readers.map(reader => walk(tree, reader).map(offer => names[offer]))
+    expect offers == sample.tables[at].offers
+  }
+}
+
+test "overlapping rows follow the table's policy, at the ends of each range" {
+  rows = "tenure\n12..23 => mug\n> 22 => tote\n<= 12 => mug"
+  readers: List<List<Int>> = [[0], [11], [12], [13], [22], [23], [24], [600]]
+  expect offers_for("input tenure: 0..600\ntable t: first\n{rows}", readers)
+    == ["mug", "mug", "mug", "mug", "mug", "mug", "tote", "tote"]
+  expect offers_for("input tenure: 0..600\ntable t: collect\n{rows}", readers)
+    == ["mug", "mug", "mug+mug", "mug", "mug", "mug+tote", "tote", "tote"]
+}
+
+test "the largest and smallest numbers are compared exactly" {
+  (low, high) = (Int.min_value(), Int.max_value())
+  text = "input n: {low}..{high}\ntable t: collect\nn\n< {low}, > {high} => never\n"
+    + "<= {low} => lowest\n>= {high} => highest\n> {low} => rest"
+  expect offers_for(text, [[low], [low + 1], [high - 1], [high]])
+    == ["lowest", "rest", "rest", "highest+rest"]
+}

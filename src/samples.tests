@@ -1,0 +1,92 @@
+// Makes random files of tables, and works out what they mean for every reader as it writes them.
+// It calls none of the program's code.
+import random { Rng }
+
+pub data Sample { text: Text, readers: List<List<Int>>, tables: List<SampleTable> }
+
+pub data SampleTable {
+  name: Text,
+  policy: Text,
+  matches: List<List<Int>>,  // for each reader, the positions of the rows that match
+  offers: List<List<Text>>,  // for each reader, what the table gives
+}
+
+// Part of a row, and whether each reader passes it.
+data Piece { text: Text, passes: List<Bool> }
+
+const regions: List<Text> = ["city", "suburbs", "rural"]
+const offer_names: List<Text> = ["mug", "tote", "discount"]
+
+pub fn sample(seed: u64) -> Sample {
+  var rng = random.new(seed), readers = List<List<Int>>()
+  for tenure in -2..=4 {
+    for region in 0..3 {
+      for days in 1..=3 { readers.push([tenure, region, days]) }
+    }
+  }
+
+  text = "input tenure: -2..4\ninput region: city, suburbs, rural\ninput days: 1..3\n"
+  var made = Sample { text, readers, tables: [] }
+  for _ in 0..=rng.below(4) { made.add_table(edit rng) }
+  made
+}
+
+fn Sample.add_table(edit self, edit rng: Rng) {
+  name = "t{@tables.size}"
+  policy = ["first", "collect"][rng.below(2)]
+  names: List<Text> = ["tenure", "region", "days"]
+  var columns = List<Int>()
+  for _ in 0..=rng.below(4) { columns.push(rng.below(names.size)) }
+  @text += "table {name}: {policy}\n{columns.map(column => names[column]).join(" | ")}\n"
+
+  var matches = List.filled(@readers.size, List<Int>()), given = List<Text>()
+  for row in 0..rng.below(7) {
+    var cells = List<Piece>()
+    for column in columns { cells.push(@cell(edit rng, column)) }
+    given.push(offer_names[rng.below(3)])
+    @text += "{cells.map(cell => cell.text).join(" | ")} => {given[row]}\n"
+    for reader in 0..@readers.size {
+      if cells.all(cell => cell.passes[reader]) { matches[reader].push(row) }
+    }
+  }
+
+  offers = matches.map(rows => {
+    kept = if policy == "collect" { rows[..] } else { rows.first_items(1) }
+    kept.map(row => given[row])
+  })
+
+  @tables.push(SampleTable { name, policy, matches, offers })
+}
+
+fn Sample.cell(self, edit rng: Rng, column: Int) -> Piece {
+  if rng.below(4) == 0 { return Piece { text: "-", passes: @readers.map(_ => true) } }
+  var cell = @part(edit rng, column)
+  if rng.below(4) == 0 {
+    other = @part(edit rng, column)
+    cell.text += ", {other.text}"
+    for reader, passes in other.passes { cell.passes[reader] = cell.passes[reader] or passes }
+  }
+
+  if rng.below(5) > 0 { return cell }
+  Piece { text: "not {cell.text}", passes: cell.passes.map(passes => not passes) }
+}
+
+fn Sample.part(self, edit rng: Rng, column: Int) -> Piece {
+  values = @readers.map(reader => reader[column])
+  if column == 1 {
+    region = rng.below(3)
+    return Piece { text: regions[region], passes: values.map(value => value == region) }
+  }
+
+  // These reach one past each end of the input's range.
+  n = if column == 0 { rng.below(9) - 3 } else { rng.below(5) }
+  end = n + rng.below(3)
+  match rng.below(6) {
+    0 => Piece { text: "{n}", passes: values.map(value => value == n) }
+    1 => Piece { text: "< {n}", passes: values.map(value => value < n) }
+    2 => Piece { text: "<= {n}", passes: values.map(value => value <= n) }
+    3 => Piece { text: "> {n}", passes: values.map(value => value > n) }
+    4 => Piece { text: ">= {n}", passes: values.map(value => value >= n) }
+    else => Piece { text: "{n}..{end}", passes: values.map(value => n <= value <= end) }
+  }
+}

@@ -1,17 +1,20 @@
 // offers FILE
 //
-// Reads a file of decision tables, and says where it's wrong.
+// Compiles a file of decision tables, and prints the code.
 import cli
 import io
 import system
+import ./compile
 import ./parse
+import ./python
 
-// Reads decision tables.
+// Compiles decision tables into nested tests, and prints them as Python.
 data Options { file: cli.FileOrDash }
 
 Options is cli.Cli { file as "FILE" }
 
 const bad_input: u8 = 2
+const lost_output: u8 = 3
 
 fn main() -> u8 {
   options = cli.read<Options>("offers") catch e { return cli.report(e) }
@@ -21,8 +24,13 @@ fn main() -> u8 {
 
   source = options.file.text()
   text = bytes.utf8() else return report(bad_input, "{source}: the file isn't UTF-8")
-  _ = parse.parse(text) catch e {
+  book = parse.parse(text) catch e {
     return report(bad_input, "{source}:{e.line}:{e.column}: {e.message}")
+  }
+
+  code = python.write_module(book, compile.compile(book, book.inputs.map(_ => 0)))
+  io.with_stdout(add => add(code)) catch e {
+    return report(lost_output, "the output is incomplete: {e}")
   }
 
   0

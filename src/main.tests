@@ -16,3 +16,30 @@ test "input that can't be read is reported, with exit code 2" with scenarios {
     expect run_command("").exit_code == 2
   })
 }
+
+test "prints a module that checks its inputs" with scenarios {
+  with_tool(() => {
+    write_file("in", "input days: 1..7\ninput region: city, rural\ntable t: first\ndays\n7 => a")
+    expect run_command("in") == CommandResult {
+      stdout: """
+        # Compiled from decision tables. To change it, edit the tables.
+
+
+        def t(*, days, region):
+            \"""Returns what the first matching row gives, or None.\"""
+            _check(days, region)
+            if days < 7:
+                return None
+            return "a"
+
+
+        def _check(days, region):
+            if not (isinstance(days, int) and 1 <= days <= 7):
+                raise ValueError("days has to be a whole number from 1 to 7")
+            if region not in ["city", "rural"]:
+                raise ValueError("region has to be one of its choices")
+
+        """,
+    }
+  })
+}

@@ -1,0 +1,54 @@
+import ./compile
+import ./parse
+
+const inputs =
+  "input tenure: 0..600\ninput region: city, suburbs, rural, abroad\ninput days: 1..7\n"
+
+// Asks about the inputs in the order that they're declared.
+fn code_for(text: Str) -> Text {
+  book = parse.parse(text)
+  table_functions(book.inputs, book.tables[0], compile.compile(book, book.inputs.map(_ => 0))[0])
+}
+
+test "a branch that's needed twice becomes a function of the inputs that it asks about" {
+  rows = "< 12, >= 60 | - | 7 => a\n12..59 | city, rural | - => \"b\\c\""
+  expect code_for("{inputs}table offer: first\ntenure | region | days\n{rows}").trim() == """
+    def offer(*, tenure, region, days):
+        \"""Returns what the first matching row gives, or None.\"""
+        _check(tenure, region, days)
+        if tenure < 12:
+            return _offer_1(days)
+        if tenure < 60:
+            if region in ["city", "rural"]:
+                return "b\\\\c"
+            return None
+        return _offer_1(days)
+
+
+    def _offer_1(days):
+        if days < 7:
+            return None
+        return "a"
+    """
+}
+
+test "a collecting table returns a list" {
+  code = code_for("{inputs}table gifts: collect\nregion\ncity => mug\nnot abroad => tote")
+  expect code.ends_with("""
+        if region == "city":
+            return ["mug", "tote"]
+        if region == "abroad":
+            return []
+        return ["tote"]
+
+    """)
+}
+
+test "tests that would nest too deeply move to a helper" {
+  var names = List<Text>()
+  for n in 0..30 { names.push("n{n}") }
+  declared = names.map(name => "input {name}: 0..1\n").join("")
+  code =
+    code_for("{declared}table t: first\n{names.join("|")}\n{names.map(_ => "0").join("|")} => a")
+  expect code.count("def _t_") == 2 and not code.contains("    ".repeat(12))
+}

@@ -7,7 +7,13 @@ pub data Book { inputs: List<Input> = [], tables: List<Table> = [] }
 pub data Input { name: Text, low: Int, high: Int, choices: List<Text> = [] } where low <= high
 
 // `offers` lists each thing that the rows give once, and the rows refer to them by position.
-pub data Table { name: Text, policy: Policy, offers: List<Text> = [], rows: List<Row> = [] }
+pub data Table {
+  name: Text,
+  policy: Policy,
+  offers: List<Text> = [],
+  rows: List<Row> = [],
+  feeds_another: Bool = false,
+}
 
 // What a table does when several of its rows match a reader.
 pub type Policy = first | collect
@@ -18,9 +24,23 @@ pub data Row { line: Int, cells: List<Cell>, offer: Int }
 // A cell matches when any of its tests passes or, if it's negated, when none does.
 pub data Cell { is_negated: Bool, tests: List<Test> }
 
-pub type Test = within(input: Size, span: Span)
+// A test can only read a table that comes before its own, so tables never form a loop.
+pub type Test =
+  | within(input: Size, span: Span)
+  | gives(source: Size, offer: Int)
+  | gives_nothing(source: Size)
 
 // The numbers that a test accepts, as they were written. `between` includes both of its ends.
 pub type Span = below(Int) | at_most(Int) | above(Int) | at_least(Int) | between(Int, Int)
 
 pub fn Input.is_number(self) -> Bool { @choices.is_empty() }
+
+// The positions of the tables that feed no other.
+pub fn Book.final_tables(self) -> List<Size> {
+  var finals = List<Size>()
+  for at, each in @tables {
+    if not each.feeds_another { finals.push(at) }
+  }
+
+  finals
+}

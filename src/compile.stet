@@ -1,4 +1,5 @@
-// Turns each of a book's tables into a diagram that asks only about the inputs.
+// Turns each of a book's tables into a diagram that asks only about the inputs. Where a row
+// reads an earlier table, that table's questions are merged in, so none is asked a second time.
 import ./book { Book, Cell, Row, Span, Table, Test }
 import ./diagram { Axis, Diagram }
 
@@ -6,7 +7,9 @@ import ./diagram { Axis, Diagram }
 // each input's place in the order of questions.
 pub fn compile(book: Book, ranks: [Int]) -> List<Diagram> {
   axes = axes_of(book, ranks)
-  book.tables.map(each => compile_table(axes, each))
+  var built = List<Diagram>()
+  for source in book.tables { built.push(compile_table(axes, built, source)) }
+  built
 }
 
 fn axes_of(book: Book, ranks: [Int]) -> List<Axis> {
@@ -18,34 +21,39 @@ fn axes_of(book: Book, ranks: [Int]) -> List<Axis> {
   axes
 }
 
-fn compile_table(axes: [Axis], source: Table) -> Diagram {
+fn compile_table(axes: [Axis], built: [Diagram], source: Table) -> Diagram {
   limit: Size = match source.policy {
     :first => 1
     :collect => source.rows.size
   }
 
-  diagram.join_all(axes, source.rows.map(row => compile_row(axes, row, row.offer)), limit)
+  diagram.join_all(axes, source.rows.map(row => compile_row(axes, built, row, row.offer)), limit)
 }
 
 // Gives the label to the readers who match the row, and nothing to the rest.
-fn compile_row(axes: [Axis], row: Row, label: Int) -> Diagram {
+fn compile_row(axes: [Axis], built: [Diagram], row: Row, label: Int) -> Diagram {
   var matched = diagram.constant([label])
   for cell in row.cells {
     operation: diagram.Operation = if cell.is_negated { :unless } else { :when }
-    matched = diagram.combine(axes, operation, any_test(axes, cell), matched)
+    matched = diagram.combine(axes, operation, any_test(axes, built, cell), matched)
   }
 
   matched
 }
 
-fn any_test(axes: [Axis], cell: Cell) -> Diagram {
-  diagram.join_all(axes, cell.tests.map(each => compile_test(axes, each)), 1)
+fn any_test(axes: [Axis], built: [Diagram], cell: Cell) -> Diagram {
+  diagram.join_all(axes, cell.tests.map(each => compile_test(axes, built, each)), 1)
 }
 
-fn compile_test(axes: [Axis], source: Test) -> Diagram {
-  :within(input, span) = source
-  (low, high) = ends_of(span) else return diagram.constant([])
-  diagram.between(axes, input, low, high)
+fn compile_test(axes: [Axis], built: [Diagram], source: Test) -> Diagram {
+  match source {
+    :within(input, span) => {
+      (low, high) = ends_of(span) else return diagram.constant([])
+      diagram.between(axes, input, low, high)
+    }
+    :gives(at, offer) => diagram.combine(axes, :when_has(offer), built[at], diagram.constant([0]))
+    :gives_nothing(at) => diagram.combine(axes, :unless, built[at], diagram.constant([0]))
+  }
 }
 
 // Returns the lowest and highest numbers in a span, or none if it lies beyond all numbers.

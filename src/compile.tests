@@ -51,3 +51,10 @@ test "the largest and smallest numbers are compared exactly" {
   expect offers_for(text, [[low], [low + 1], [high - 1], [high]])
     == ["lowest", "rest", "rest", "highest+rest"]
 }
+
+test "a row can test for one of the things that an earlier table gave, or for nothing" {
+  text = "input n: 0..3\ntable gifts: collect\nn\n1..2 => mug\n2..3 => tote\ntable t: collect\n"
+    + "gifts\nmug => has_mug\nnot mug => no_mug\nnone => nothing\nnot none => something"
+  expect offers_for(text, [[0], [1], [2], [3]])
+    == ["no_mug+nothing", "has_mug+something", "has_mug+something", "no_mug+something"]
+}

@@ -17,9 +17,10 @@ pub type Diagram { pub readonly nodes: List<Node>, pub readonly root: Size }
 
 // The ways to combine two answers. As a condition, an answer is true unless it's empty.
 pub type Operation =
-  | when               // the right one, if the left one is true
-  | unless             // the right one, if the left one is false
-  | join(limit: Size)  // the left one and then the right one, cut off at a limit
+  | when                 // the right one, if the left one is true
+  | unless               // the right one, if the left one is false
+  | when_has(item: Int)  // the right one, if the left one has this item
+  | join(limit: Size)    // the left one and then the right one, cut off at a limit
 
 pub fn constant(answer: [Int]) -> Diagram { Diagram { nodes: [:answer(answer)], root: 0 } }
 
@@ -126,13 +127,14 @@ fn settled_answer(operation: Operation, left: Node, right: Node) -> List<Int>? {
   match operation {
     :when if known.is_empty() => return []
     :unless if not known.is_empty() => return []
+    :when_has(item) if not known.has(item) => return []
     :join(limit) if known.size >= limit => return copy known[..limit]
     else => {}
   }
 
   :answer(other) = right else return none
   match operation {
-    :when | :unless => other
+    :when | :unless | :when_has(_) => other
     :join(limit) => copy (known + other).first_items(limit)
   }
 }

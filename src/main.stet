@@ -1,17 +1,23 @@
-// offers FILE
+// offers FILE [--table NAME]...
 //
 // Compiles a file of decision tables, and prints the code.
 import cli
 import io
 import system
+import ./book { Book }
 import ./compile
 import ./parse
 import ./python
 
 // Compiles decision tables into nested tests, and prints them as Python.
-data Options { file: cli.FileOrDash }
+data Options {
+  file: cli.FileOrDash,
+  tables: List<Text>,  // print this table, in place of those that feed no other
+}
 
-Options is cli.Cli { file as "FILE" }
+Options is cli.Cli { file as "FILE", tables as "-t --table NAME" }
+
+type UnknownTable { name: Text }
 
 const bad_input: u8 = 2
 const lost_output: u8 = 3
@@ -28,12 +34,27 @@ fn main() -> u8 {
     return report(bad_input, "{source}:{e.line}:{e.column}: {e.message}")
   }
 
-  code = python.write_module(book, compile.compile(book, book.inputs.map(_ => 0)))
+  printed = tables_to_print(book, options.tables) catch e {
+    return report(bad_input, "{source}: there's no table called {e.name}")
+  }
+
+  code = python.write_module(book, compile.compile(book, book.inputs.map(_ => 0)), printed)
   io.with_stdout(add => add(code)) catch e {
     return report(lost_output, "the output is incomplete: {e}")
   }
 
   0
+}
+
+fn tables_to_print(book: Book, names: [Text]) -> List<Size> {
+  if names.is_empty() { return book.final_tables() }
+  var chosen = List<Size>()
+  for name in names {
+    at = book.tables.find_where(each => each.name == name) else fail UnknownTable { name }
+    chosen.push_unique(at)
+  }
+
+  chosen
 }
 
 fn report(exit_code: u8, message: Str) -> u8 {

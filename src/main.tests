@@ -43,3 +43,32 @@ test "prints a module that checks its inputs" with scenarios {
     }
   })
 }
+
+const linked = """
+  input tenure: 0..600
+  table tier: first
+    tenure
+    >= 60 => gold
+    -     => basic
+  table offer: first
+    tier  | tenure
+    gold  | >= 12 => best
+    basic | < 100 => plain
+  """
+
+test "a table that feeds another is merged into it, and settles its tests" with scenarios {
+  with_tool(() => {
+    code = run_command("-", input: linked).stdout
+    expect code.contains("    if tenure < 60:\n        return \"plain\"\n    return \"best\"\n")
+    expect code.count("if tenure") == 1 and not code.contains("def tier")
+  })
+}
+
+test "--table chooses the tables to print" with scenarios {
+  with_tool(() => {
+    code = run_command("- --table tier -t tier", input: linked).stdout
+    expect code.count("def tier") == 1 and not code.contains("def offer")
+    expect run_command("- -t tenure", input: linked)
+      == CommandResult { exit_code: 2, stderr: "offers: -: there's no table called tenure\n" }
+  })
+}

@@ -13,7 +13,7 @@ const python_names: List<Text> = """
   .map(word => Text(word))
 
 // What a table's column tests.
-type Column = input(Size)
+type Column = input(Size) | link(Size)
 
 // What the next line may be, apart from a declaration.
 type Section = declarations | columns | rows(List<Column>)
@@ -36,7 +36,7 @@ pub fn parse(text: Str) -> Book fails ParseError {
 
 fn read_line(edit book: Book, edit section: Section, edit line: Scanner, number: Int) {
   if section is :columns {
-    section = :rows(read_columns(book, edit line))
+    section = :rows(read_columns(edit book, edit line))
   } else if eat_declaration(edit line, "input") {
     book.inputs.push(read_input(book, edit line))
     section = :declarations
@@ -112,17 +112,22 @@ fn read_new_name(book: Book, edit line: Scanner) -> Text {
   name
 }
 
-fn read_columns(book: Book, edit line: Scanner) -> List<Column> {
-  var columns = List<Column>()
-  loop {
-    start = token_start(edit line)
-    name = line.eat_word(word_bytes)
-    input = book.inputs.find_where(each => each.name == name)
-      else fail line.error_at(start, "expected the name of an input that's declared above")
+fn read_columns(edit book: Book, edit line: Scanner) -> List<Column> {
+  var columns: List<Column> = [read_column(edit book, edit line)]
+  while line.eat_token("|") { columns.push(read_column(edit book, edit line)) }
+  columns
+}
 
-    columns.push(:input(input))
-    if not line.eat_token("|") { return columns }
-  }
+fn read_column(edit book: Book, edit line: Scanner) -> Column {
+  start = token_start(edit line)
+  name = line.eat_word(word_bytes)
+  if book.inputs.find_where(input => input.name == name) is some(input) { return :input(input) }
+
+  source = book.tables[..book.tables.size - 1].find_where(earlier => earlier.name == name)
+    else fail line.error_at(start, "expected the name of an input or a table from above this table")
+
+  book.tables[source].feeds_another = true
+  :link(source)
 }
 
 // Adds a row to the book's last table.
@@ -156,11 +161,19 @@ fn read_cell(book: Book, column: Column, edit line: Scanner) -> Cell? {
 }
 
 fn read_test(book: Book, column: Column, edit line: Scanner) -> Test {
-  :input(at) = column
-  input = book.inputs[at]
-  if input.is_number() { return :within(at, read_span(edit line)) }
-  choice = read_one_of(edit line, input.choices, "a choice of {input.name}")
-  :within(at, :between(choice, choice))
+  match column {
+    :input(at) if book.inputs[at].is_number() => :within(at, read_span(edit line))
+    :input(at) => {
+      input = book.inputs[at]
+      choice = read_one_of(edit line, input.choices, "a choice of {input.name}")
+      :within(at, :between(choice, choice))
+    }
+    :link(at) => {
+      if line.eat_keyword("none", word_bytes) { return :gives_nothing(at) }
+      source = book.tables[at]
+      :gives(at, read_one_of(edit line, source.offers, "something that {source.name} gives"))
+    }
+  }
 }
 
 fn read_span(edit line: Scanner) -> Span {

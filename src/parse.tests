@@ -66,3 +66,12 @@ test "says where a row is wrong" {
   expect problem(with_row("1 | - => \"a\rb\"")) == "5:12: quotes can't hold a control character"
   expect problem(with_row("1 | - => free mug")).starts_with("5:15: ")
 }
+
+test "a column can only read an earlier table, and only for what that gives" {
+  tier = "{inputs}table tier: first\ntenure\n> 5 => gold\ntable offer: first\n"
+  expect parse("{tier}tier\nnone, gold => a").tables[1].rows[0].cells[0].tests
+    == [:gives_nothing(0), :gives(0, 0)]
+  expect problem("{tier}tier\nsilver => a") == "8:1: \"silver\" isn't something that tier gives"
+  expect problem("{tier}offer")
+    == "7:1: expected the name of an input or a table from above this table"
+}

@@ -6,9 +6,13 @@ import ./diagram { Diagram }
 // Deeper tests move to a function of their own. They'd be hard to read, and Python stops at 100.
 const max_nesting = 10
 
-pub fn write_module(book: Book, diagrams: [Diagram]) -> Text {
+// `printed` has the positions of the tables that get a function.
+pub fn write_module(book: Book, diagrams: [Diagram], printed: [Size]) -> Text {
   var code = "# Compiled from decision tables. To change it, edit the tables.\n"
-  for at, source in book.tables { code += table_functions(book.inputs, source, diagrams[at]) }
+  for at in printed {
+    code += table_functions(book.inputs, book.tables[at], diagrams[at])
+  }
+
   code + check_function(book.inputs)
 }
 

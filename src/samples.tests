@@ -7,6 +7,7 @@ pub data Sample { text: Text, readers: List<List<Int>>, tables: List<SampleTable
 pub data SampleTable {
   name: Text,
   policy: Text,
+  given: List<Text>,         // for each row, what it gives
   matches: List<List<Int>>,  // for each reader, the positions of the rows that match
   offers: List<List<Text>>,  // for each reader, what the table gives
 }
@@ -14,6 +15,7 @@ pub data SampleTable {
 // Part of a row, and whether each reader passes it.
 data Piece { text: Text, passes: List<Bool> }
 
+const input_names: List<Text> = ["tenure", "region", "days"]
 const regions: List<Text> = ["city", "suburbs", "rural"]
 const offer_names: List<Text> = ["mug", "tote", "discount"]
 
@@ -34,7 +36,7 @@ pub fn sample(seed: u64) -> Sample {
 fn Sample.add_table(edit self, edit rng: Rng) {
   name = "t{@tables.size}"
   policy = ["first", "collect"][rng.below(2)]
-  names: List<Text> = ["tenure", "region", "days"]
+  names = input_names + @tables.map(earlier => earlier.name)
   var columns = List<Int>()
   for _ in 0..=rng.below(4) { columns.push(rng.below(names.size)) }
   @text += "table {name}: {policy}\n{columns.map(column => names[column]).join(" | ")}\n"
@@ -55,7 +57,7 @@ fn Sample.add_table(edit self, edit rng: Rng) {
     kept.map(row => given[row])
   })
 
-  @tables.push(SampleTable { name, policy, matches, offers })
+  @tables.push(SampleTable { name, policy, given, matches, offers })
 }
 
 fn Sample.cell(self, edit rng: Rng, column: Int) -> Piece {
@@ -72,6 +74,10 @@ fn Sample.cell(self, edit rng: Rng, column: Int) -> Piece {
 }
 
 fn Sample.part(self, edit rng: Rng, column: Int) -> Piece {
+  if column >= input_names.size {
+    return link_part(edit rng, @tables[column - input_names.size])
+  }
+
   values = @readers.map(reader => reader[column])
   if column == 1 {
     region = rng.below(3)
@@ -89,4 +95,11 @@ fn Sample.part(self, edit rng: Rng, column: Int) -> Piece {
     4 => Piece { text: ">= {n}", passes: values.map(value => value >= n) }
     else => Piece { text: "{n}..{end}", passes: values.map(value => n <= value <= end) }
   }
+}
+
+fn link_part(edit rng: Rng, source: SampleTable) -> Piece {
+  offer = source.given.get(rng.below(source.given.size + 1))
+    else return Piece { text: "none", passes: source.offers.map(offers => offers.is_empty()) }
+
+  Piece { text: offer, passes: source.offers.map(offers => offers.has(offer)) }
 }

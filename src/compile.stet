@@ -3,13 +3,22 @@
 import ./book { Book, Cell, Row, Span, Table, Test }
 import ./diagram { Axis, Diagram }
 
-// Returns a diagram for each table, whose answers are positions in the table's offers. `ranks` has
-// each input's place in the order of questions.
-pub fn compile(book: Book, ranks: [Int]) -> List<Diagram> {
+const max_unmatched_examples = 3
+
+// There's a diagram for each table, whose answers are positions in the table's offers.
+pub type Compiled { axes: List<Axis>, pub readonly diagrams: List<Diagram> }
+
+// `ranks` has each input's place in the order of questions.
+pub fn compile(book: Book, ranks: [Int]) -> Compiled {
   axes = axes_of(book, ranks)
   var built = List<Diagram>()
   for source in book.tables { built.push(compile_table(axes, built, source)) }
-  built
+  Compiled { axes, diagrams: built }
+}
+
+// A few of the readers who match none of a table's rows.
+pub fn Compiled.unmatched(self, at: Size) -> List<List<Int>> {
+  diagram.readers_given(@axes, @diagrams[at], [], max_unmatched_examples)
 }
 
 fn axes_of(book: Book, ranks: [Int]) -> List<Axis> {

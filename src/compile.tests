@@ -18,7 +18,7 @@ fn walk(tree: Diagram, reader: [Int]) -> List<Int> {
 fn offers_for(text: Str, readers: [List<Int>]) -> List<Text> {
   book = parse.parse(text)
   last = book.tables.size - 1
-  tree = compile(book, book.inputs.map(_ => 0))[last]
+  tree = compile(book, book.inputs.map(_ => 0)).diagrams[last]
   readers.map(reader => walk(tree, reader).map(offer => book.tables[last].offers[offer]).join("+"))
 }
 
@@ -28,7 +28,7 @@ test "random tables give every reader the right offers, in any order of question
 ) {
   sample = samples.sample(seed)
   book = parse.parse(sample.text)
-  for at, tree in compile(book, ranks) {
+  for at, tree in compile(book, ranks).diagrams {
     names = book.tables[at].offers
     offers = sample.readers.map(reader => walk(tree, reader).map(offer => names[offer]))
     expect offers == sample.tables[at].offers
@@ -57,4 +57,20 @@ test "a row can test for one of the things that an earlier table gave, or for no
     + "gifts\nmug => has_mug\nnot mug => no_mug\nnone => nothing\nnot none => something"
   expect offers_for(text, [[0], [1], [2], [3]])
     == ["no_mug+nothing", "has_mug+something", "has_mug+something", "no_mug+something"]
+}
+
+test "readers who match no row are shown if there are any, and only those" (
+  seed: u64,
+  ranks: [Int; 3],
+) {
+  sample = samples.sample(seed)
+  compiled = compile(parse.parse(sample.text), ranks)
+  for at, expected in sample.tables {
+    shown = compiled.unmatched(at)
+    expect shown.is_empty() == expected.matches.all(rows => not rows.is_empty())
+    expect Set.of(shown).size == shown.size <= 3
+    for reader in shown {
+      expect expected.matches[sample.position_of(reader)].is_empty()
+    }
+  }
 }

@@ -56,6 +56,43 @@ pub fn join_all(axes: [Axis], parts: [Diagram], limit: Size) -> Diagram {
   combine(axes, :join(limit), left, join_all(axes, parts[middle..], limit))
 }
 
+// Finds up to `limit` readers who get the wanted answer. Each takes a different path, and has the
+// lowest values that take it.
+pub fn readers_given(axes: [Axis], tree: Diagram, wanted: [Int], limit: Size) -> List<List<Int>> {
+  lowest = axes.map(axis => axis.low)
+  var found = List<List<List<Int>>>()
+  for node in tree.nodes {
+    found.push(match node {
+      :answer(answer) => if answer == wanted { [lowest] } else { [] }
+      :ask(input, branches) => readers_through(input, axes[input].low, branches, found, limit)
+    })
+  }
+
+  found[tree.root]
+}
+
+// `found` has the readers for each node that a branch can lead to.
+fn readers_through(
+  input: Size,
+  lowest: Int,
+  branches: [Branch],
+  found: [List<List<Int>>],
+  limit: Size,
+) -> List<List<Int>> {
+  var readers = List<List<Int>>()
+  for at, branch in branches {
+    low = if at == 0 { lowest } else { branches[at - 1].high + 1 }
+    for below in found[branch.next] {
+      if readers.size >= limit { return readers }
+      var reader = copy below
+      reader[input] = low
+      readers.push(reader)
+    }
+  }
+
+  readers
+}
+
 // Collects a diagram's nodes, and keeps one copy of each.
 type Builder { nodes: List<Node> = [], ids: Map<Node, Size> = Map() }
 

@@ -17,12 +17,15 @@ test "input that can't be read is reported, with exit code 2" with scenarios {
   })
 }
 
-test "prints a module that checks its inputs" with scenarios {
+test "prints a module that shows who matches no row, and checks its inputs" with scenarios {
   with_tool(() => {
     write_file("in", "input days: 1..7\ninput region: city, rural\ntable t: first\ndays\n7 => a")
     expect run_command("in") == CommandResult {
       stdout: """
         # Compiled from decision tables. To change it, edit the tables.
+        #
+        # Some readers match no row of t, such as:
+        #   days=1, region="city"
 
 
         def t(*, days, region):
@@ -70,5 +73,13 @@ test "--table chooses the tables to print" with scenarios {
     expect code.count("def tier") == 1 and not code.contains("def offer")
     expect run_command("- -t tenure", input: linked)
       == CommandResult { exit_code: 2, stderr: "offers: -: there's no table called tenure\n" }
+  })
+}
+
+test "a table that only feeds others has its gaps shown too, even one value wide" with scenarios {
+  with_tool(() => {
+    code = run_command("-", input: linked.replace("-     =>", "1..58 =>")).stdout
+    expect code.contains("no row of tier, such as:\n#   tenure=0\n#   tenure=59\n#\n")
+    expect run_command("-", input: linked).stdout.contains("# Every reader matches a row of tier.")
   })
 }

@@ -1,19 +1,41 @@
 // Writes compiled tables as a Python module, with a function for each.
 import ./book { Book, Input, Table }
 import ./branching { Arm, Condition }
+import ./compile { Compiled }
 import ./diagram { Diagram }
 
 // Deeper tests move to a function of their own. They'd be hard to read, and Python stops at 100.
 const max_nesting = 10
 
 // `printed` has the positions of the tables that get a function.
-pub fn write_module(book: Book, diagrams: [Diagram], printed: [Size]) -> Text {
+pub fn write_module(book: Book, compiled: Compiled, printed: [Size]) -> Text {
   var code = "# Compiled from decision tables. To change it, edit the tables.\n"
+  for at, source in book.tables {
+    code += gap_comment(book.inputs, source, compiled.unmatched(at))
+  }
+
   for at in printed {
-    code += table_functions(book.inputs, book.tables[at], diagrams[at])
+    code += table_functions(book.inputs, book.tables[at], compiled.diagrams[at])
   }
 
   code + check_function(book.inputs)
+}
+
+// Writes a reader as the arguments of a call.
+pub fn arguments(inputs: [Input], reader: [Int]) -> Text {
+  var parts = List<Text>()
+  for at, input in inputs {
+    value = if input.is_number() { "{reader[at]}" } else { quoted(input.choices[reader[at]]) }
+    parts.push("{input.name}={value}")
+  }
+
+  parts.join(", ")
+}
+
+fn gap_comment(inputs: [Input], source: Table, unmatched: [List<Int>]) -> Text {
+  if unmatched.is_empty() { return "#\n# Every reader matches a row of {source.name}.\n" }
+  "#\n# Some readers match no row of {source.name}, such as:\n"
+    + unmatched.map(reader => "#   {arguments(inputs, reader)}\n").join("")
 }
 
 // Writes a table's function, and then the helpers that it turned out to need.

@@ -33,6 +33,10 @@ pub fn sample(seed: u64) -> Sample {
   made
 }
 
+pub fn Sample.position_of(self, reader: [Int]) -> Size {
+  @readers.find_where(each => each == reader) else panic("{reader} is out of range")
+}
+
 fn Sample.add_table(edit self, edit rng: Rng) {
   name = "t{@tables.size}"
   policy = ["first", "collect"][rng.below(2)]

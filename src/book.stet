@@ -15,8 +15,8 @@ pub data Table {
   feeds_another: Bool = false,
 }
 
-// What a table does when several of its rows match a reader.
-pub type Policy = first | collect
+// What a table does when several of its rows match a reader. A unique table is refused if they can.
+pub type Policy = first | collect | unique
 
 // A row matches when all of its cells do. A cell that accepts anything isn't stored.
 pub data Row { line: Int, cells: List<Cell>, offer: Int }

@@ -4,15 +4,31 @@ import ./book { Book, Cell, Row, Span, Table, Test }
 import ./diagram { Axis, Diagram }
 
 const max_unmatched_examples = 3
+const max_overlap_examples = 5
+
+// A unique table has rows that can both apply.
+pub data Conflict { source: Size, overlaps: List<Overlap> }
+
+// A reader who matches two rows, and those rows' positions.
+pub data Overlap { reader: List<Int>, first: Int, second: Int }
 
 // There's a diagram for each table, whose answers are positions in the table's offers.
 pub type Compiled { axes: List<Axis>, pub readonly diagrams: List<Diagram> }
 
-// `ranks` has each input's place in the order of questions.
+// `ranks` has each input's place in the order of questions. This stops at the first conflict, since
+// the tables after it may depend on how that's mended.
 pub fn compile(book: Book, ranks: [Int]) -> Compiled {
   axes = axes_of(book, ranks)
   var built = List<Diagram>()
-  for source in book.tables { built.push(compile_table(axes, built, source)) }
+  for at, source in book.tables {
+    if source.policy is :unique {
+      overlaps = find_overlaps(axes, built, source)
+      if not overlaps.is_empty() { fail Conflict { source: at, overlaps } }
+    }
+
+    built.push(compile_table(axes, built, source))
+  }
+
   Compiled { axes, diagrams: built }
 }
 
@@ -32,11 +48,30 @@ fn axes_of(book: Book, ranks: [Int]) -> List<Axis> {
 
 fn compile_table(axes: [Axis], built: [Diagram], source: Table) -> Diagram {
   limit: Size = match source.policy {
-    :first => 1
+    :first | :unique => 1
     :collect => source.rows.size
   }
 
   diagram.join_all(axes, source.rows.map(row => compile_row(axes, built, row, row.offer)), limit)
+}
+
+// Works out each reader's first two matching rows, and looks for answers that have both.
+fn find_overlaps(axes: [Axis], built: [Diagram], source: Table) -> List<Overlap> {
+  var rows = List<Diagram>()
+  for at, row in source.rows { rows.push(compile_row(axes, built, row, at)) }
+  first_two = diagram.join_all(axes, rows, 2)
+
+  var overlaps = List<Overlap>()
+  for node in first_two.nodes {
+    :answer([first, second]) = node else continue
+    for reader in diagram.readers_given(axes, first_two, [first, second], 1) {
+      overlaps.push(Overlap { reader, first, second })
+    }
+
+    if overlaps.size >= max_overlap_examples { break }
+  }
+
+  overlaps.sorted_by(overlap => (overlap.first, overlap.second))
 }
 
 // Gives the label to the readers who match the row, and nothing to the rest.

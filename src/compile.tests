@@ -26,7 +26,7 @@ test "random tables give every reader the right offers, in any order of question
   seed: u64,
   ranks: [Int; 3],
 ) {
-  sample = samples.sample(seed)
+  sample = samples.valid_sample(seed)
   book = parse.parse(sample.text)
   for at, tree in compile(book, ranks).diagrams {
     names = book.tables[at].offers
@@ -63,7 +63,7 @@ test "readers who match no row are shown if there are any, and only those" (
   seed: u64,
   ranks: [Int; 3],
 ) {
-  sample = samples.sample(seed)
+  sample = samples.valid_sample(seed)
   compiled = compile(parse.parse(sample.text), ranks)
   for at, expected in sample.tables {
     shown = compiled.unmatched(at)
@@ -73,4 +73,29 @@ test "readers who match no row are shown if there are any, and only those" (
       expect expected.matches[sample.position_of(reader)].is_empty()
     }
   }
+}
+
+test "a unique table is refused just when two rows can apply, with readers who show it" (
+  seed: u64,
+  ranks: [Int; 3],
+) {
+  sample = samples.sample(seed)
+  _ = compile(parse.parse(sample.text), ranks) catch Conflict(conflict) {
+    expect sample.refused_table() == conflict.source and 1 <= conflict.overlaps.size <= 5
+    for overlap in conflict.overlaps {
+      rows = sample.tables[conflict.source].matches[sample.position_of(overlap.reader)]
+      expect rows.first_items(2) == [overlap.first, overlap.second]
+    }
+
+    return
+  }
+
+  expect sample.refused_table() is none
+}
+
+test "rows don't conflict if only a reader who can't exist would match both" {
+  tier = "input n: 0..99\ntable tier: first\nn\n>= 60 => gold\ntable t: unique\ntier | n\n"
+  expect offers_for("{tier}gold | - => a\n- | < 60 => b", [[59], [60]]) == ["b", "a"]
+  expect offers_for("{tier}gold | - => a\n- | <= 60 => b", []) fails Conflict { source: 1, .. }
+  expect offers_for("{tier}- | >= 99 => a\n- | > 99 => b", [[99]]) == ["a"]
 }

@@ -5,7 +5,7 @@ import cli
 import io
 import system
 import ./book { Book }
-import ./compile
+import ./compile { Conflict }
 import ./parse
 import ./python
 
@@ -19,6 +19,7 @@ Options is cli.Cli { file as "FILE", tables as "-t --table NAME" }
 
 type UnknownTable { name: Text }
 
+const refused: u8 = 1
 const bad_input: u8 = 2
 const lost_output: u8 = 3
 
@@ -38,7 +39,12 @@ fn main() -> u8 {
     return report(bad_input, "{source}: there's no table called {e.name}")
   }
 
-  code = python.write_module(book, compile.compile(book, book.inputs.map(_ => 0)), printed)
+  compiled = compile.compile(book, book.inputs.map(_ => 0)) catch conflict {
+    io.print_error("offers: {source}: {describe(book, conflict)}")
+    return refused
+  }
+
+  code = python.write_module(book, compiled, printed)
   io.with_stdout(add => add(code)) catch e {
     return report(lost_output, "the output is incomplete: {e}")
   }
@@ -55,6 +61,17 @@ fn tables_to_print(book: Book, names: [Text]) -> List<Size> {
   }
 
   chosen
+}
+
+fn describe(book: Book, conflict: Conflict) -> Text {
+  source = book.tables[conflict.source]
+  var text = "{source.name} is declared unique, but some readers match two of its rows, such as:"
+  for overlap in conflict.overlaps {
+    (first, second) = (source.rows[overlap.first].line, source.rows[overlap.second].line)
+    text += "\n  lines {first} and {second}: {python.arguments(book.inputs, overlap.reader)}"
+  }
+
+  text
 }
 
 fn report(exit_code: u8, message: Str) -> u8 {

@@ -83,3 +83,12 @@ test "a table that only feeds others has its gaps shown too, even one value wide
     expect run_command("-", input: linked).stdout.contains("# Every reader matches a row of tier.")
   })
 }
+
+test "a conflict gives example readers, no code and exit code 1" with scenarios {
+  with_tool(() => {
+    write_file("in", "input n: 0..99\ntable t: unique\nn\n24..99 => a\n12..24 => a\n<= 12 => b")
+    stderr = "offers: in: t is declared unique, but some readers match two of its rows, such as:\n"
+      + "  lines 4 and 5: n=24\n  lines 5 and 6: n=12\n"
+    expect run_command("in") == CommandResult { exit_code: 1, stderr }
+  })
+}

@@ -61,6 +61,7 @@ fn table_functions(inputs: [Input], source: Table, tree: Diagram) -> Text {
 fn summary(source: Table) -> Str {
   match source.policy {
     :first => "Returns what the first matching row gives, or None."
+    :unique => "Returns what the one matching row gives, or None."
     :collect => "Returns a list of what the matching rows give, in their order."
   }
 }

@@ -19,6 +19,17 @@ const input_names: List<Text> = ["tenure", "region", "days"]
 const regions: List<Text> = ["city", "suburbs", "rural"]
 const offer_names: List<Text> = ["mug", "tote", "discount"]
 
+// Like `sample`, but tries the following seeds until no table has a conflict.
+pub fn valid_sample(seed: u64) -> Sample {
+  var made = sample(seed), next = seed
+  while made.refused_table() is not none {
+    next = next +% 1
+    made = sample(next)
+  }
+
+  made
+}
+
 pub fn sample(seed: u64) -> Sample {
   var rng = random.new(seed), readers = List<List<Int>>()
   for tenure in -2..=4 {
@@ -33,13 +44,18 @@ pub fn sample(seed: u64) -> Sample {
   made
 }
 
+// The first unique table that has two rows for some reader.
+pub fn Sample.refused_table(self) -> Size? {
+  @tables.find_where(each => each.policy == "unique" and each.matches.any(rows => rows.size > 1))
+}
+
 pub fn Sample.position_of(self, reader: [Int]) -> Size {
   @readers.find_where(each => each == reader) else panic("{reader} is out of range")
 }
 
 fn Sample.add_table(edit self, edit rng: Rng) {
   name = "t{@tables.size}"
-  policy = ["first", "collect"][rng.below(2)]
+  policy = ["first", "collect", "first", "collect", "unique"][rng.below(5)]
   names = input_names + @tables.map(earlier => earlier.name)
   var columns = List<Int>()
   for _ in 0..=rng.below(4) { columns.push(rng.below(names.size)) }

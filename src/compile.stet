@@ -1,7 +1,7 @@
 // Turns each of a book's tables into a diagram that asks only about the inputs. Where a row
 // reads an earlier table, that table's questions are merged in, so none is asked a second time.
-import ./book { Book, Cell, Row, Span, Table, Test }
-import ./diagram { Axis, Diagram }
+import ./book { Book, Row, Span, Table, Test }
+import ./diagram { Axis, Budget, Diagram }
 
 const max_unmatched_examples = 3
 const max_overlap_examples = 5
@@ -17,16 +17,18 @@ pub type Compiled { axes: List<Axis>, pub readonly diagrams: List<Diagram> }
 
 // `ranks` has each input's place in the order of questions. This stops at the first conflict, since
 // the tables after it may depend on how that's mended.
-pub fn compile(book: Book, ranks: [Int]) -> Compiled {
+pub fn compile(book: Book, ranks: [Int], edit budget: Budget) -> Compiled {
   axes = axes_of(book, ranks)
   var built = List<Diagram>()
   for at, source in book.tables {
+    scope = Scope { axes, built }
     if source.policy is :unique {
-      overlaps = find_overlaps(axes, built, source)
+      overlaps = scope.find_overlaps(source, edit budget)
       if not overlaps.is_empty() { fail Conflict { source: at, overlaps } }
     }
 
-    built.push(compile_table(axes, built, source))
+    tree = scope.compile_table(source, edit budget)
+    built.push(tree)
   }
 
   Compiled { axes, diagrams: built }
@@ -46,25 +48,25 @@ fn axes_of(book: Book, ranks: [Int]) -> List<Axis> {
   axes
 }
 
-fn compile_table(axes: [Axis], built: [Diagram], source: Table) -> Diagram {
+// What a table is compiled against: the inputs, and the diagrams of the tables before it.
+type Scope { axes: [Axis], built: [Diagram] }
+
+fn Scope.compile_table(self, source: Table, edit budget: Budget) -> Diagram {
   limit: Size = match source.policy {
     :first | :unique => 1
     :collect => source.rows.size
   }
 
-  diagram.join_all(axes, source.rows.map(row => compile_row(axes, built, row, row.offer)), limit)
+  @join_rows(source.rows, source.rows.map(row => row.offer), limit, edit budget)
 }
 
 // Works out each reader's first two matching rows, and looks for answers that have both.
-fn find_overlaps(axes: [Axis], built: [Diagram], source: Table) -> List<Overlap> {
-  var rows = List<Diagram>()
-  for at, row in source.rows { rows.push(compile_row(axes, built, row, at)) }
-  first_two = diagram.join_all(axes, rows, 2)
-
+fn Scope.find_overlaps(self, source: Table, edit budget: Budget) -> List<Overlap> {
+  first_two = @join_rows(source.rows, List.filled_by(source.rows.size, at => at), 2, edit budget)
   var overlaps = List<Overlap>()
   for node in first_two.nodes {
     :answer([first, second]) = node else continue
-    for reader in diagram.readers_given(axes, first_two, [first, second], 1) {
+    for reader in diagram.readers_given(@axes, first_two, [first, second], 1) {
       overlaps.push(Overlap { reader, first, second })
     }
 
@@ -74,29 +76,39 @@ fn find_overlaps(axes: [Axis], built: [Diagram], source: Table) -> List<Overlap>
   overlaps.sorted_by(overlap => (overlap.first, overlap.second))
 }
 
-// Gives the label to the readers who match the row, and nothing to the rest.
-fn compile_row(axes: [Axis], built: [Diagram], row: Row, label: Int) -> Diagram {
+// Gives each reader the labels of the rows that they match, up to a limit.
+fn Scope.join_rows(self, rows: [Row], labels: [Int], limit: Size, edit budget: Budget) -> Diagram {
+  var parts = List<Diagram>()
+  for at, row in rows { parts.push(@compile_row(row, labels[at], edit budget)) }
+  diagram.join_all(@axes, parts, limit, edit budget)
+}
+
+fn Scope.compile_row(self, row: Row, label: Int, edit budget: Budget) -> Diagram {
   var matched = diagram.constant([label])
   for cell in row.cells {
     operation: diagram.Operation = if cell.is_negated { :unless } else { :when }
-    matched = diagram.combine(axes, operation, any_test(axes, built, cell), matched)
+    condition = @any_test(cell.tests, edit budget)
+    matched = diagram.combine(@axes, operation, condition, matched, edit budget)
   }
 
   matched
 }
 
-fn any_test(axes: [Axis], built: [Diagram], cell: Cell) -> Diagram {
-  diagram.join_all(axes, cell.tests.map(each => compile_test(axes, built, each)), 1)
+fn Scope.any_test(self, tests: [Test], edit budget: Budget) -> Diagram {
+  var parts = List<Diagram>()
+  for each in tests { parts.push(@compile_test(each, edit budget)) }
+  diagram.join_all(@axes, parts, 1, edit budget)
 }
 
-fn compile_test(axes: [Axis], built: [Diagram], source: Test) -> Diagram {
+fn Scope.compile_test(self, source: Test, edit budget: Budget) -> Diagram {
+  yes = diagram.constant([0])
   match source {
     :within(input, span) => {
       (low, high) = ends_of(span) else return diagram.constant([])
-      diagram.between(axes, input, low, high)
+      diagram.between(@axes, input, low, high)
     }
-    :gives(at, offer) => diagram.combine(axes, :when_has(offer), built[at], diagram.constant([0]))
-    :gives_nothing(at) => diagram.combine(axes, :unless, built[at], diagram.constant([0]))
+    :gives(at, offer) => diagram.combine(@axes, :when_has(offer), @built[at], yes, edit budget)
+    :gives_nothing(at) => diagram.combine(@axes, :unless, @built[at], yes, edit budget)
   }
 }
 

@@ -1,6 +1,11 @@
 import ./parse
 import ./samples
 
+fn compile_fully(book: Book, ranks: [Int]) -> Compiled {
+  var budget = Budget { steps: Int.max_value() }
+  compile(book, ranks, edit budget)
+}
+
 fn walk(tree: Diagram, reader: [Int]) -> List<Int> {
   var id = tree.root
   loop {
@@ -18,7 +23,7 @@ fn walk(tree: Diagram, reader: [Int]) -> List<Int> {
 fn offers_for(text: Str, readers: [List<Int>]) -> List<Text> {
   book = parse.parse(text)
   last = book.tables.size - 1
-  tree = compile(book, book.inputs.map(_ => 0)).diagrams[last]
+  tree = compile_fully(book, book.inputs.map(_ => 0)).diagrams[last]
   readers.map(reader => walk(tree, reader).map(offer => book.tables[last].offers[offer]).join("+"))
 }
 
@@ -28,7 +33,7 @@ test "random tables give every reader the right offers, in any order of question
 ) {
   sample = samples.valid_sample(seed)
   book = parse.parse(sample.text)
-  for at, tree in compile(book, ranks).diagrams {
+  for at, tree in compile_fully(book, ranks).diagrams {
     names = book.tables[at].offers
     offers = sample.readers.map(reader => walk(tree, reader).map(offer => names[offer]))
     expect offers == sample.tables[at].offers
@@ -64,7 +69,7 @@ test "readers who match no row are shown if there are any, and only those" (
   ranks: [Int; 3],
 ) {
   sample = samples.valid_sample(seed)
-  compiled = compile(parse.parse(sample.text), ranks)
+  compiled = compile_fully(parse.parse(sample.text), ranks)
   for at, expected in sample.tables {
     shown = compiled.unmatched(at)
     expect shown.is_empty() == expected.matches.all(rows => not rows.is_empty())
@@ -80,7 +85,7 @@ test "a unique table is refused just when two rows can apply, with readers who s
   ranks: [Int; 3],
 ) {
   sample = samples.sample(seed)
-  _ = compile(parse.parse(sample.text), ranks) catch Conflict(conflict) {
+  _ = compile_fully(parse.parse(sample.text), ranks) catch Conflict(conflict) {
     expect sample.refused_table() == conflict.source and 1 <= conflict.overlaps.size <= 5
     for overlap in conflict.overlaps {
       rows = sample.tables[conflict.source].matches[sample.position_of(overlap.reader)]

@@ -22,6 +22,15 @@ pub type Operation =
   | when_has(item: Int)  // the right one, if the left one has this item
   | join(limit: Size)    // the left one and then the right one, cut off at a limit
 
+// A poor order of questions can take exponentially long, so an attempt has a limit on its steps.
+pub data Budget { steps: Int }
+pub data OverBudget {}
+
+fn Budget.spend(edit self) {
+  if @steps <= 0 { fail OverBudget {} }
+  @steps -= 1
+}
+
 pub fn constant(answer: [Int]) -> Diagram { Diagram { nodes: [:answer(answer)], root: 0 } }
 
 // The condition that an input is from low to high. Those may lie outside its range.
@@ -40,20 +49,30 @@ pub fn between(axes: [Axis], input: Size, low: Int, high: Int) -> Diagram {
 }
 
 // Gives each reader the combination of the answers that `left` and `right` give them.
-pub fn combine(axes: [Axis], operation: Operation, left: Diagram, right: Diagram) -> Diagram {
+pub fn combine(
+  axes: [Axis],
+  operation: Operation,
+  left: Diagram,
+  right: Diagram,
+  edit budget: Budget,
+) -> Diagram {
   job = Job { axes, operation, left: left.nodes, right: right.nodes }
-  var builder = Builder {}, done = Map<(Size, Size), Size>()
-  root = job.combine(left.root, right.root, edit builder, edit done)
+  var builder = Builder {}
+  root = job.combine(left.root, right.root, edit builder, edit budget)
   Diagram { nodes: take builder.nodes, root }
 }
 
 // Joins all the parts' answers in order, up to a limit. Halving keeps most of the joins small.
-pub fn join_all(axes: [Axis], parts: [Diagram], limit: Size) -> Diagram {
+pub fn join_all(axes: [Axis], parts: [Diagram], limit: Size, edit budget: Budget) -> Diagram {
   if parts.is_empty() { return constant([]) }
-  if parts.size == 1 { return combine(axes, :join(limit), parts[0], constant([])) }
+  if parts.size == 1 {
+    return combine(axes, :join(limit), parts[0], constant([]), edit budget)
+  }
+
   middle = parts.size / 2
-  left = join_all(axes, parts[..middle], limit)
-  combine(axes, :join(limit), left, join_all(axes, parts[middle..], limit))
+  left = join_all(axes, parts[..middle], limit, edit budget)
+  right = join_all(axes, parts[middle..], limit, edit budget)
+  combine(axes, :join(limit), left, right, edit budget)
 }
 
 // Finds up to `limit` readers who get the wanted answer. Each takes a different path, and has the
@@ -94,7 +113,11 @@ fn readers_through(
 }
 
 // Collects a diagram's nodes, and keeps one copy of each.
-type Builder { nodes: List<Node> = [], ids: Map<Node, Size> = Map() }
+type Builder {
+  nodes: List<Node> = [],
+  ids: Map<Node, Size> = Map(),
+  done: Map<(Size, Size), Size> = Map(),  // the result for each pair that has been combined
+}
 
 fn Builder.add(edit self, take node: Node) -> Size {
   if @ids.get(node) is some(known) { return known }
@@ -107,35 +130,24 @@ fn Builder.add(edit self, take node: Node) -> Size {
 // What stays the same throughout one call of `combine`.
 type Job { axes: [Axis], operation: Operation, left: [Node], right: [Node] }
 
-// Combines a node from each side. `done` has the result for each pair that has been combined.
-fn Job.combine(
-  self,
-  left: Size,
-  right: Size,
-  edit builder: Builder,
-  edit done: Map<(Size, Size), Size>,
-) -> Size {
-  if done.get((left, right)) is some(known) { return known }
+// Combines a node from each side.
+fn Job.combine(self, left: Size, right: Size, edit builder: Builder, edit budget: Budget) -> Size {
+  budget.spend()
+  if builder.done.get((left, right)) is some(known) { return known }
 
   id = if settled_answer(@operation, @left[left], @right[right]) is some(answer) {
     builder.add(:answer(answer))
   } else {
-    @divide(left, right, edit builder, edit done)
+    @divide(left, right, edit builder, edit budget)
   }
 
-  done[(left, right)] = id
+  builder.done[(left, right)] = id
   id
 }
 
 // Asks the earlier of the two nodes' questions. Its input's range is divided wherever either node
 // divides it, and then neighbors that lead to the same place are merged.
-fn Job.divide(
-  self,
-  left: Size,
-  right: Size,
-  edit builder: Builder,
-  edit done: Map<(Size, Size), Size>,
-) -> Size {
+fn Job.divide(self, left: Size, right: Size, edit builder: Builder, edit budget: Budget) -> Size {
   input = first_input(@axes, @left[left], @right[right])
   end = @axes[input].high
   (lefts, rights) = (branches_on(@left, left, input, end), branches_on(@right, right, input, end))
@@ -143,7 +155,7 @@ fn Job.divide(
   var branches = List<Branch>(), i = 0, j = 0
   loop {
     high = min(lefts[i].high, rights[j].high)
-    next = @combine(lefts[i].next, rights[j].next, edit builder, edit done)
+    next = @combine(lefts[i].next, rights[j].next, edit builder, edit budget)
     extend(edit branches, Branch { high, next })
     if high == end { break }
     if lefts[i].high == high { i += 1 }

@@ -1,5 +1,15 @@
 const axes: List<Axis> = [Axis { low: 0, high: 9, rank: 1 }, Axis { low: -3, high: 3, rank: 0 }]
 
+fn joined(parts: [Diagram], limit: Size) -> Diagram {
+  var budget = Budget { steps: 1000 }
+  join_all(axes, parts, limit, edit budget)
+}
+
+fn combined(operation: Operation, left: Diagram, right: Diagram) -> Diagram {
+  var budget = Budget { steps: 1000 }
+  combine(axes, operation, left, right, edit budget)
+}
+
 test "a range is divided only at the ends that lie inside the input's own" {
   expect between(axes, 0, 3, 5).nodes[2] == :ask(0, [
     Branch { high: 2, next: 0 },
@@ -14,14 +24,14 @@ test "a range is divided only at the ends that lie inside the input's own" {
 
 test "a question whose branches all agree disappears" {
   halves = [between(axes, 0, 0, 4), between(axes, 0, 5, 9)]
-  expect join_all(axes, halves, 1) == constant([0])
-  expect combine(axes, :when, halves[0], halves[1]) == constant([])
-  expect combine(axes, :unless, halves[0], halves[0]) == constant([])
+  expect joined(halves, 1) == constant([0])
+  expect combined(:when, halves[0], halves[1]) == constant([])
+  expect combined(:unless, halves[0], halves[0]) == constant([])
 }
 
 test "the input with the lower rank is asked first, and identical branches are one node" {
-  ends = join_all(axes, [between(axes, 1, -3, -3), between(axes, 1, 3, 3)], 1)
-  both = combine(axes, :when, between(axes, 0, 3, 5), ends)
+  ends = joined([between(axes, 1, -3, -3), between(axes, 1, 3, 3)], 1)
+  both = combined(:when, between(axes, 0, 3, 5), ends)
   :ask(input, branches) = both.nodes[both.root] else panic("expected a question")
   expect input == 1 and branches.map(branch => branch.high) == [-3, 2, 3]
   expect branches[0].next == branches[2].next and both.nodes.size == 4
@@ -29,7 +39,19 @@ test "the input with the lower rank is asked first, and identical branches are o
 
 test "answers are joined in order, up to the limit" {
   parts = [constant([7]), constant([]), constant([5, 7]), constant([1])]
-  expect join_all(axes, parts, 9) == constant([7, 5, 7, 1])
-  expect join_all(axes, parts, 2) == constant([7, 5])
-  expect join_all(axes, parts[..0], 2) == constant([])
+  expect joined(parts, 9) == constant([7, 5, 7, 1])
+  expect joined(parts, 2) == constant([7, 5])
+  expect joined(parts[..0], 2) == constant([])
+}
+
+test "work stops when the budget runs out" {
+  var budget = Budget { steps: 3 }
+  expect combine(
+    axes,
+    :when,
+    between(axes, 0, 3, 5),
+    constant([1]),
+    edit budget,
+  ) fails OverBudget {}
+  expect budget.steps == 0
 }

@@ -6,6 +6,7 @@ import io
 import system
 import ./book { Book }
 import ./compile { Conflict }
+import ./ordering
 import ./parse
 import ./python
 
@@ -39,7 +40,7 @@ fn main() -> u8 {
     return report(bad_input, "{source}: there's no table called {e.name}")
   }
 
-  compiled = compile.compile(book, book.inputs.map(_ => 0)) catch conflict {
+  compiled = ordering.compile_compactly(book, printed) catch conflict {
     io.print_error("offers: {source}: {describe(book, conflict)}")
     return refused
   }

@@ -1,4 +1,5 @@
 import ./compile
+import ./diagram { Budget }
 import ./parse
 
 const inputs =
@@ -7,11 +8,9 @@ const inputs =
 // Asks about the inputs in the order that they're declared.
 fn code_for(text: Str) -> Text {
   book = parse.parse(text)
-  table_functions(
-    book.inputs,
-    book.tables[0],
-    compile.compile(book, book.inputs.map(_ => 0)).diagrams[0],
-  )
+  var budget = Budget { steps: Int.max_value() }
+  compiled = compile.compile(book, book.inputs.map(_ => 0), edit budget)
+  table_functions(book.inputs, book.tables[0], compiled.diagrams[0])
 }
 
 test "a branch that's needed twice becomes a function of the inputs that it asks about" {

@@ -1,0 +1,116 @@
+// Chooses the order of the questions, by compiling the book in several and keeping the shortest
+// code. Every order gives the same offers, so a poor choice here only costs length.
+import ./book { Book }
+import ./branching
+import ./compile { Compiled }
+import ./diagram { Budget, OverBudget }
+
+// Effort is counted in steps and not in time, so that a file always gives the same code.
+const first_steps = 100_000
+const improvement_steps = 5_000_000
+
+// An order lists each input that some row tests.
+type Order = List<Size>
+
+type Attempt { order: Order, compiled: Compiled, test_count: Int, steps: Int }
+
+// Aims for the fewest tests in the printed tables.
+pub fn compile_compactly(book: Book, printed: [Size]) -> Compiled {
+  starts = starting_orders(book)
+  var best = first_to_finish(book, printed, starts)
+  var allowance = Budget { steps: improvement_steps }
+  for order in starts {
+    if order != best.order { _ = best.try_order(book, printed, order, edit allowance) }
+  }
+
+  while best.try_moves(book, printed, edit allowance) {}
+  take best.compiled
+}
+
+// The order of first use keeps together the inputs that are tested together. The inputs that are
+// tested most tend to rule out the most rows. The declared order is the author's own guess.
+fn starting_orders(book: Book) -> List<Order> {
+  var uses = Map<Size, Int>()
+  for source in book.tables {
+    for row in source.rows {
+      for cell in row.cells {
+        if cell.tests.first() is some(:within(input, _)) { uses.increment(input) }
+      }
+    }
+  }
+
+  by_first_use = uses.keys()
+  var orders: List<Order> = [by_first_use]
+  orders.push_unique(by_first_use.sorted_by(input => -uses[input]))
+  orders.push_unique(by_first_use.sorted())
+  orders
+}
+
+// The orders take turns with a growing budget, so a hopeless one can't hold up the others.
+fn first_to_finish(book: Book, printed: [Size], orders: [Order]) -> Attempt {
+  var steps = first_steps
+  loop {
+    for order in orders {
+      if attempt(book, printed, order, steps) is some(finished) { return finished }
+    }
+
+    steps *= 4
+  }
+}
+
+// Tries each input in each other place, and returns whether any of that helped.
+fn Attempt.try_moves(edit self, book: Book, printed: [Size], edit allowance: Budget) -> Bool {
+  var has_improved = false
+  for input in copy @order {
+    for place in 0..@order.size {
+      if allowance.steps < @steps { return false }
+      if @order[place] == input { continue }
+      var moved = @order.filter(other => other != input)
+      moved.insert(place, input)
+      if @try_order(book, printed, moved, edit allowance) { has_improved = true }
+    }
+  }
+
+  has_improved
+}
+
+// Switches to the order if it's better. One that takes far more work seldom is, so it's cut short.
+fn Attempt.try_order(
+  edit self,
+  book: Book,
+  printed: [Size],
+  order: Order,
+  edit allowance: Budget,
+) -> Bool {
+  steps = min(allowance.steps, @steps * 4)
+  other = attempt(book, printed, order, steps) else {
+    allowance.steps -= steps
+    return false
+  }
+
+  allowance.steps -= other.steps
+  if other.test_count >= @test_count { return false }
+  self = other
+  true
+}
+
+// Returns none if it would take more steps than these.
+fn attempt(book: Book, printed: [Size], order: Order, steps: Int) -> Attempt? {
+  var ranks = List.filled(book.inputs.size, 0), budget = Budget { steps }
+  for rank, input in order { ranks[input] = rank }
+  compiled = compile.compile(book, ranks, edit budget) catch OverBudget(_) { return none }
+  test_count = count_tests(book, compiled, printed)
+  Attempt { order, compiled, test_count, steps: steps - budget.steps }
+}
+
+fn count_tests(book: Book, compiled: Compiled, printed: [Size]) -> Int {
+  var count = 0
+  for at in printed {
+    for node in compiled.diagrams[at].nodes {
+      :ask(input, branches) = node else continue
+      count += branching.arms(book.inputs[input], branches).size - 1
+    }
+  }
+
+  count
+}

@@ -1,0 +1,53 @@
+import ./parse
+import ./samples
+
+fn tests_needed(text: Str) -> Int {
+  book = parse.parse(text)
+  printed = book.final_tables()
+  count_tests(book, compile_compactly(book, printed), printed)
+}
+
+// A table of yes-or-no inputs. Each row lists the inputs that it tests, and their values.
+fn flag_table(count: Size, rows: [List<(Int, Int)>]) -> Text {
+  names = List.filled_by(count, at => "n{at}")
+  var text = names.map(name => "input {name}: 0..1\n").join("")
+  text += "table t: first\n{names.join("|")}\n"
+  for row in rows {
+    var cells = names.map(_ => Text("-"))
+    for (input, value) in row { cells[input] = "{value}" }
+    text += "{cells.join("|")} => yes\n"
+  }
+
+  text
+}
+
+test "the input that picks which other one matters is asked first, though it's declared last" {
+  text = "input a: 0..1\ninput b: 0..1\ninput pick: 0..1\ntable t: first\na | b | pick\n"
+    + "1 | 1 | - => yes\n1 | - | 0 => yes\n- | 1 | 1 => yes"
+  expect starting_orders(parse.parse(text)) == [[0, 1, 2]]
+  expect tests_needed(text) == 3
+}
+
+test "pairs are kept together, where the declared order would need 2^30 tests" {
+  set_time_limit(120s)
+  expect tests_needed(flag_table(60, List.filled_by(30, at => [(at, 1), (at + 30, 1)]))) == 60
+}
+
+test "a hopeless order of first use doesn't hold up the others" {
+  set_time_limit(120s)
+
+  // The first row mentions the even inputs before any row mentions an odd one.
+  var rows: List<List<(Int, Int)>> = [List.filled_by(30, at => (at * 2, 1))]
+  for at in 0..30 { rows.push([(at * 2, 1), (at * 2 + 1, 1)]) }
+
+  // Each input is tested once where the first row can still match and once where it can't, apart
+  // from three at the ends.
+  expect tests_needed(flag_table(60, rows)) == 2 * 60 - 3
+}
+
+test "the chosen order is never worse than the declared one" (seed: u64) {
+  text = samples.valid_sample(seed).text
+  book = parse.parse(text)
+  declared = attempt(book, book.final_tables(), [0, 1, 2], 1_000_000) else panic("it's small")
+  expect tests_needed(text) <= declared.test_count
+}

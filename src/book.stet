@@ -7,13 +7,7 @@ pub data Book { inputs: List<Input> = [], tables: List<Table> = [] }
 pub data Input { name: Text, low: Int, high: Int, choices: List<Text> = [] } where low <= high
 
 // `offers` lists each thing that the rows give once, and the rows refer to them by position.
-pub data Table {
-  name: Text,
-  policy: Policy,
-  offers: List<Text> = [],
-  rows: List<Row> = [],
-  feeds_another: Bool = false,
-}
+pub data Table { name: Text, policy: Policy, offers: List<Text> = [], rows: List<Row> = [] }
 
 // What a table does when several of its rows match a reader. A unique table is refused if they can.
 pub type Policy = first | collect | unique
@@ -34,13 +28,3 @@ pub type Test =
 pub type Span = below(Int) | at_most(Int) | above(Int) | at_least(Int) | between(Int, Int)
 
 pub fn Input.is_number(self) -> Bool { @choices.is_empty() }
-
-// The positions of the tables that feed no other.
-pub fn Book.final_tables(self) -> List<Size> {
-  var finals = List<Size>()
-  for at, each in @tables {
-    if not each.feeds_another { finals.push(at) }
-  }
-
-  finals
-}

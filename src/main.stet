@@ -13,7 +13,7 @@ import ./python
 // Compiles decision tables into nested tests, and prints them as Python.
 data Options {
   file: cli.FileOrDash,
-  tables: List<Text>,  // print this table, in place of those that feed no other
+  tables: List<Text>,  // print only this table's function; can be repeated
 }
 
 Options is cli.Cli { file as "FILE", tables as "-t --table NAME" }
@@ -54,7 +54,7 @@ fn main() -> u8 {
 }
 
 fn tables_to_print(book: Book, names: [Text]) -> List<Size> {
-  if names.is_empty() { return book.final_tables() }
+  if names.is_empty() { return List.filled_by(book.tables.size, at => Size(at)) }
   var chosen = List<Size>()
   for name in names {
     at = book.tables.find_where(each => each.name == name) else fail UnknownTable { name }

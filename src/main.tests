@@ -61,7 +61,7 @@ const linked = """
 
 test "a table that feeds another is merged into it, and settles its tests" with scenarios {
   with_tool(() => {
-    code = run_command("-", input: linked).stdout
+    code = run_command("- --table offer", input: linked).stdout
     expect code.contains("    if tenure < 60:\n        return \"plain\"\n    return \"best\"\n")
     expect code.count("if tenure") == 1 and not code.contains("def tier")
   })
@@ -69,6 +69,8 @@ test "a table that feeds another is merged into it, and settles its tests" with 
 
 test "--table chooses the tables to print" with scenarios {
   with_tool(() => {
+    everything = run_command("-", input: linked).stdout
+    expect everything.contains("def tier") and everything.contains("def offer")
     code = run_command("- --table tier -t tier", input: linked).stdout
     expect code.count("def tier") == 1 and not code.contains("def offer")
     expect run_command("- -t tenure", input: linked)

@@ -1,9 +1,10 @@
 import ./parse
 import ./samples
 
+// For the file's last table.
 fn tests_needed(text: Str) -> Int {
   book = parse.parse(text)
-  printed = book.final_tables()
+  printed: List<Size> = [book.tables.size - 1]
   count_tests(book, compile_compactly(book, printed), printed)
 }
 
@@ -48,6 +49,6 @@ test "a hopeless order of first use doesn't hold up the others" {
 test "the chosen order is never worse than the declared one" (seed: u64) {
   text = samples.valid_sample(seed).text
   book = parse.parse(text)
-  declared = attempt(book, book.final_tables(), [0, 1, 2], 1_000_000) else panic("it's small")
+  declared = attempt(book, [book.tables.size - 1], [0, 1, 2], 1_000_000) else panic("it's small")
   expect tests_needed(text) <= declared.test_count
 }

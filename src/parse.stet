@@ -36,7 +36,7 @@ pub fn parse(text: Str) -> Book fails ParseError {
 
 fn read_line(edit book: Book, edit section: Section, edit line: Scanner, number: Int) {
   if section is :columns {
-    section = :rows(read_columns(edit book, edit line))
+    section = :rows(read_columns(book, edit line))
   } else if eat_declaration(edit line, "input") {
     book.inputs.push(read_input(book, edit line))
     section = :declarations
@@ -112,13 +112,13 @@ fn read_new_name(book: Book, edit line: Scanner) -> Text {
   name
 }
 
-fn read_columns(edit book: Book, edit line: Scanner) -> List<Column> {
-  var columns: List<Column> = [read_column(edit book, edit line)]
-  while line.eat_token("|") { columns.push(read_column(edit book, edit line)) }
+fn read_columns(book: Book, edit line: Scanner) -> List<Column> {
+  var columns: List<Column> = [read_column(book, edit line)]
+  while line.eat_token("|") { columns.push(read_column(book, edit line)) }
   columns
 }
 
-fn read_column(edit book: Book, edit line: Scanner) -> Column {
+fn read_column(book: Book, edit line: Scanner) -> Column {
   start = token_start(edit line)
   name = line.eat_word(word_bytes)
   if book.inputs.find_where(input => input.name == name) is some(input) { return :input(input) }
@@ -126,7 +126,6 @@ fn read_column(edit book: Book, edit line: Scanner) -> Column {
   source = book.tables[..book.tables.size - 1].find_where(earlier => earlier.name == name)
     else fail line.error_at(start, "expected the name of an input or a table from above this table")
 
-  book.tables[source].feeds_another = true
   :link(source)
 }
 

@@ -154,7 +154,7 @@ def check_paths(code, tables):
 
 def check(text, tables):
     """Returns whether the file compiled."""
-    command = [os.environ["PROGRAM"], "-"] + [f"--table={name}" for name in tables]
+    command = [os.environ["PROGRAM"], "-"]
     run = subprocess.run(command, input=text, capture_output=True, encoding="utf-8")
     readings = [read_tables(tables, reader) for reader in READERS]
     for name, table in tables.items():

@@ -4,15 +4,26 @@ import ./diagram { Branch }
 
 pub data Arm { condition: Condition, next: Size }
 
-pub type Condition = below(Int) | one_of(choices: List<Int>) | otherwise
+pub type Condition = below(Int) | between(Int, Int) | one_of(choices: List<Int>) | otherwise
 
 pub fn arms(input: Input, branches: [Branch]) -> List<Arm> {
   if input.is_number() { number_arms(input, branches) } else { choice_arms(branches) }
 }
 
-// The ranges are tested in rising order, so the earlier tests have settled each one's lower end.
+// A range whose two neighbors lead to the same place is tested first, which joins them. The rest
+// are tested in rising order, so the earlier tests have settled each one's lower end.
 fn number_arms(input: Input, branches: [Branch]) -> List<Arm> {
-  branches.map(branch => Arm {
+  var chain = List<Arm>(), rest = List<Branch>()
+  for branch in branches {
+    if rest.last_items(2) is [before, inner] and before.next == branch.next {
+      chain.push(Arm { condition: :between(before.high + 1, inner.high), next: inner.next })
+      rest.truncate(rest.size - 2)
+    }
+
+    rest.push(branch)
+  }
+
+  chain + rest.map(branch => Arm {
     condition: if branch.high < input.high { :below(branch.high + 1) } else { :otherwise },
     next: branch.next,
   })
@@ -37,4 +48,12 @@ test "choices that aren't neighbors are grouped, and the largest group needs no 
   branches = [Branch { high: 0, next: 7 }, Branch { high: 3, next: 8 }, Branch { high: 4, next: 7 }]
   expect arms(input, branches)
     == [Arm { condition: :one_of([0, 4]), next: 7 }, Arm { condition: :otherwise, next: 8 }]
+}
+
+test "ranges inside another are tested from the inside out" {
+  input = Input { name: "tenure", low: 0, high: 59 }
+  leads_to: List<Size> = [1, 2, 3, 2, 1, 4]
+  branches = List.filled_by(6, at => Branch { high: at * 10 + 9, next: leads_to[at] })
+  expect arms(input, branches).map(arm => (arm.condition, arm.next))
+    == [(:between(20, 29), 3), (:between(10, 39), 2), (:below(50), 1), (:otherwise, 4)]
 }

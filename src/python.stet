@@ -161,6 +161,8 @@ fn Writer.line(edit self, depth: Int, text: Str) { @code += "{"    ".repeat(dept
 fn condition_text(input: Input, condition: Condition) -> Text? {
   match condition {
     :below(end) => "{input.name} < {end}"
+    :between(low, high) if low == high => "{input.name} == {low}"
+    :between(low, high) => "{low} <= {input.name} <= {high}"
     :one_of([choice]) => "{input.name} == {quoted(input.choices[choice])}"
     :one_of(choices) => "{input.name} in [{quoted_list(choices.map(at => input.choices[at]))}]"
     :otherwise => none

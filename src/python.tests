@@ -14,24 +14,26 @@ fn code_for(text: Str) -> Text {
 }
 
 test "a branch that's needed twice becomes a function of the inputs that it asks about" {
-  rows = "< 12, >= 60 | - | 7 => a\n12..59 | city, rural | - => \"b\\c\""
+  rows = "< 12, >= 60 | - | 6 => a\n12..23 | city, rural | - => \"b\\c\""
   expect code_for("{inputs}table offer: first\ntenure | region | days\n{rows}").trim() == """
     def offer(*, tenure, region, days):
         \"""Returns what the first matching row gives, or None.\"""
         _check(tenure, region, days)
         if tenure < 12:
             return _offer_1(days)
-        if tenure < 60:
+        if tenure < 24:
             if region in ["city", "rural"]:
                 return "b\\\\c"
+            return None
+        if tenure < 60:
             return None
         return _offer_1(days)
 
 
     def _offer_1(days):
-        if days < 7:
-            return None
-        return "a"
+        if days == 6:
+            return "a"
+        return None
     """
 }
 
@@ -54,4 +56,9 @@ test "tests that would nest too deeply move to a helper" {
   code =
     code_for("{declared}table t: first\n{names.join("|")}\n{names.map(_ => "0").join("|")} => a")
   expect code.count("def _t_") == 2 and not code.contains("    ".repeat(12))
+}
+
+test "a range inside another is one test" {
+  expect code_for("{inputs}table t: first\ndays\n2..5 => a")
+    .ends_with("    if 2 <= days <= 5:\n        return \"a\"\n    return None\n")
 }

@@ -137,7 +137,7 @@ def check_paths(code, tables):
             if isinstance(first.value, ast.Call):
                 follow(bodies[first.value.func.id], possible, previous, branches)
             return
-        name = first.test.left.id
+        (name,) = {node.id for node in ast.walk(first.test) if isinstance(node, ast.Name)}
         if name != previous:
             text = "".join(ast.dump(statement) for statement in body)
             assert branches.setdefault(text, first.lineno) == first.lineno, "a branch is repeated"
@@ -145,6 +145,8 @@ def check_paths(code, tables):
         passed = [value for value in possible[name] if eval(test, {name: value})]
         failed = [value for value in possible[name] if value not in passed]
         assert passed and failed, f"line {first.lineno} asks a settled question"
+        if len(first.test.ops) == 2:
+            assert min(failed) < min(passed) and max(passed) < max(failed), "an end is settled"
         follow(first.body, {**possible, name: passed}, name, branches)
         follow(body[1:], {**possible, name: failed}, name, branches)
 

@@ -19,4 +19,4 @@ SPEC.md is a short brief, so these were decided here. The owner may want them ot
 3. A unique table is refused if two of its rows can both apply, and only then.
 4. Every example reader really does match no row, or both of the rows that are named.
 5. If any reader matches no row of a table, I'm shown one.
-6. A function's identical branches are written once.
+6. Identical branches are written once.

@@ -1,9 +1,9 @@
 // Chooses the order of the questions, by compiling the book in several and keeping the shortest
 // code. Every order gives the same offers, so a poor choice here only costs length.
 import ./book { Book }
-import ./branching
 import ./compile { Compiled }
 import ./diagram { Budget, OverBudget }
+import ./layout
 
 // Effort is counted in steps and not in time, so that a file always gives the same code.
 const first_steps = 100_000
@@ -99,18 +99,6 @@ fn attempt(book: Book, printed: [Size], order: Order, steps: Int) -> Attempt? {
   var ranks = List.filled(book.inputs.size, 0), budget = Budget { steps }
   for rank, input in order { ranks[input] = rank }
   compiled = compile.compile(book, ranks, edit budget) catch OverBudget(_) { return none }
-  test_count = count_tests(book, compiled, printed)
+  test_count = layout.lay_out(book, compiled.diagrams, printed).test_count()
   Attempt { order, compiled, test_count, steps: steps - budget.steps }
-}
-
-fn count_tests(book: Book, compiled: Compiled, printed: [Size]) -> Int {
-  var count = 0
-  for at in printed {
-    for node in compiled.diagrams[at].nodes {
-      :ask(input, branches) = node else continue
-      count += branching.arms(book.inputs[input], branches).size - 1
-    }
-  }
-
-  count
 }

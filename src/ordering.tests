@@ -5,7 +5,7 @@ import ./samples
 fn tests_needed(text: Str) -> Int {
   book = parse.parse(text)
   printed: List<Size> = [book.tables.size - 1]
-  count_tests(book, compile_compactly(book, printed), printed)
+  layout.lay_out(book, compile_compactly(book, printed).diagrams, printed).test_count()
 }
 
 // A table of yes-or-no inputs. Each row lists the inputs that it tests, and their values.

@@ -1,8 +1,8 @@
 // Writes compiled tables as a Python module, with a function for each.
 import ./book { Book, Input, Table }
-import ./branching { Arm, Condition }
+import ./branching { Condition }
 import ./compile { Compiled }
-import ./diagram { Diagram }
+import ./layout { Layout, Step }
 
 // Deeper tests move to a function of their own. They'd be hard to read, and Python stops at 100.
 const max_nesting = 10
@@ -14,10 +14,7 @@ pub fn write_module(book: Book, compiled: Compiled, printed: [Size]) -> Text {
     code += gap_comment(book.inputs, source, compiled.unmatched(at))
   }
 
-  for at in printed {
-    code += table_functions(book.inputs, book.tables[at], compiled.diagrams[at])
-  }
-
+  code += functions(book, layout.lay_out(book, compiled.diagrams, printed))
   code + check_function(book.inputs)
 }
 
@@ -38,14 +35,17 @@ fn gap_comment(inputs: [Input], source: Table, unmatched: [List<Int>]) -> Text {
     + unmatched.map(reader => "#   {arguments(inputs, reader)}\n").join("")
 }
 
-// Writes a table's function, and then the helpers that it turned out to need.
-fn table_functions(inputs: [Input], source: Table, tree: Diagram) -> Text {
-  var writer = Writer(inputs, source, tree)
-  names = inputs.map(input => input.name).join(", ")
-  writer.line(0, "\n\ndef {source.name}(*, {names}):")
-  writer.line(1, "\"\"\"{summary(source)}\"\"\"")
-  writer.line(1, "_check({names})")
-  writer.write_body(tree.root, 1)
+// Writes the tables' functions, and then the helpers that they turned out to need.
+fn functions(book: Book, laid_out: Layout) -> Text {
+  var writer = Writer(book.inputs, laid_out)
+  names = book.inputs.map(input => input.name).join(", ")
+  for entry in laid_out.entries {
+    source = book.tables[entry.source]
+    writer.line(0, "\n\ndef {source.name}(*, {names}):")
+    writer.line(1, "\"\"\"{summary(source)}\"\"\"")
+    writer.line(1, "_check({names})")
+    writer.write_or_call(entry.step, 1)
+  }
 
   var written = 0
   while written < writer.helpers.size {
@@ -86,61 +86,59 @@ fn check_function(inputs: [Input]) -> Text {
   code
 }
 
-// What the writer needs to know about one of a diagram's nodes.
+// What the writer needs to know about a step.
 type Plan {
-  arms: List<Arm> = [],
-  inputs: List<Size> = [],  // those that it or anything below it asks about, in declared order
-  callers: Int = 0,         // how many arms lead to it
+  inputs: List<Size>,  // those that it or anything after it asks about, in declared order
+  callers: Int = 0,    // how many arms and tables lead to it
   helper_number: Int? = none,
 }
 
 type Writer {
   inputs: [Input],
-  source: read Table,
-  tree: read Diagram,
+  steps: [Step],
   plans: List<Plan>,
-  helpers: List<Size> = [],  // the nodes that have a function, in the order of their first calls
+  helpers: List<Size> = [],  // the steps that have a function, in the order of their first calls
   code: Text = "",
 }
 
-fn Writer.new(inputs: [Input], source: Table, tree: Diagram) -> Writer {
+fn Writer.new(inputs: [Input], laid_out: Layout) -> Writer {
   var plans = List<Plan>()
-  for node in tree.nodes {
-    :ask(input, branches) = node else {
-      plans.push(Plan {})
-      continue
+  for step in laid_out.steps {
+    var asked = Set<Size>()
+    if step is :ask(input, arms) {
+      _ = asked.add(input)
+      for arm in arms {
+        plans[arm.next].callers += 1
+        asked.extend(plans[arm.next].inputs)
+      }
     }
 
-    arms = branching.arms(inputs[input], branches)
-    var asked = Set.of([input])
-    for arm in arms {
-      plans[arm.next].callers += 1
-      asked.extend(plans[arm.next].inputs)
-    }
-
-    plans.push(Plan { arms, inputs: asked.keys().sorted() })
+    plans.push(Plan { inputs: asked.keys().sorted() })
   }
 
-  Writer { inputs, source, tree, plans }
+  for entry in laid_out.entries { plans[entry.step].callers += 1 }
+  Writer { inputs, steps: laid_out.steps, plans }
 }
 
 // Every arm ends by returning, so none needs an else.
 fn Writer.write_body(edit self, id: Size, depth: Int) {
-  match @tree.nodes[id] {
-    :answer(offers) => @line(depth, "return {result_text(@source, offers)}")
-    :ask(input, _) => for arm in copy @plans[id].arms {
+  match @steps[id] {
+    :give_one(none) => @line(depth, "return None")
+    :give_one(some(offer)) => @line(depth, "return {quoted(offer)}")
+    :give_all(offers) => @line(depth, "return [{quoted_list(offers)}]")
+    :ask(input, arms) => for arm in arms {
       if condition_text(@inputs[input], arm.condition) is some(condition) {
         @line(depth, "if {condition}:")
-        @write_arm(arm.next, depth + 1)
+        @write_or_call(arm.next, depth + 1)
       } else {
-        @write_arm(arm.next, depth)
+        @write_or_call(arm.next, depth)
       }
     }
   }
 }
 
-fn Writer.write_arm(edit self, id: Size, depth: Int) {
-  needs_helper = @tree.nodes[id] is :ask(_, _) and (@plans[id].callers > 1 or depth > max_nesting)
+fn Writer.write_or_call(edit self, id: Size, depth: Int) {
+  needs_helper = @steps[id] is :ask(_, _) and (@plans[id].callers > 1 or depth > max_nesting)
   if not needs_helper { return @write_body(id, depth) }
   if @plans[id].helper_number is none {
     @helpers.push(id)
@@ -153,7 +151,7 @@ fn Writer.write_arm(edit self, id: Size, depth: Int) {
 // Declared names begin with a letter, so a helper's can't clash with one.
 fn Writer.helper_call(self, id: Size) -> Text {
   number = @plans[id].helper_number else panic("a helper is numbered before it's named")
-  "_{@source.name}_{number}({@plans[id].inputs.map(input => @inputs[input].name).join(", ")})"
+  "_branch_{number}({@plans[id].inputs.map(input => @inputs[input].name).join(", ")})"
 }
 
 fn Writer.line(edit self, depth: Int, text: Str) { @code += "{"    ".repeat(depth)}{text}\n" }
@@ -167,14 +165,6 @@ fn condition_text(input: Input, condition: Condition) -> Text? {
     :one_of(choices) => "{input.name} in [{quoted_list(choices.map(at => input.choices[at]))}]"
     :otherwise => none
   }
-}
-
-fn result_text(source: Table, offers: [Int]) -> Text {
-  if source.policy is :collect {
-    return "[{quoted_list(offers.map(at => source.offers[at]))}]"
-  }
-
-  if offers.first() is some(offer) { quoted(source.offers[offer]) } else { "None" }
 }
 
 fn quoted_list(labels: [Text]) -> Text { labels.map(label => quoted(label)).join(", ") }

@@ -10,7 +10,8 @@ fn code_for(text: Str) -> Text {
   book = parse.parse(text)
   var budget = Budget { steps: Int.max_value() }
   compiled = compile.compile(book, book.inputs.map(_ => 0), edit budget)
-  table_functions(book.inputs, book.tables[0], compiled.diagrams[0])
+  printed = List.filled_by(book.tables.size, at => Size(at))
+  functions(book, layout.lay_out(book, compiled.diagrams, printed))
 }
 
 test "a branch that's needed twice becomes a function of the inputs that it asks about" {
@@ -20,17 +21,17 @@ test "a branch that's needed twice becomes a function of the inputs that it asks
         \"""Returns what the first matching row gives, or None.\"""
         _check(tenure, region, days)
         if tenure < 12:
-            return _offer_1(days)
+            return _branch_1(days)
         if tenure < 24:
             if region in ["city", "rural"]:
                 return "b\\\\c"
             return None
         if tenure < 60:
             return None
-        return _offer_1(days)
+        return _branch_1(days)
 
 
-    def _offer_1(days):
+    def _branch_1(days):
         if days == 6:
             return "a"
         return None
@@ -55,10 +56,17 @@ test "tests that would nest too deeply move to a helper" {
   declared = names.map(name => "input {name}: 0..1\n").join("")
   code =
     code_for("{declared}table t: first\n{names.join("|")}\n{names.map(_ => "0").join("|")} => a")
-  expect code.count("def _t_") == 2 and not code.contains("    ".repeat(12))
+  expect code.count("def _branch_") == 2 and not code.contains("    ".repeat(12))
 }
 
 test "a range inside another is one test" {
   expect code_for("{inputs}table t: first\ndays\n2..5 => a")
     .ends_with("    if 2 <= days <= 5:\n        return \"a\"\n    return None\n")
+}
+
+test "two tables share a branch, unless one returns a list and the other doesn't" {
+  web = "{inputs}table web: first\ntenure | days\n< 12 | - => a\n- | 7 => b\n"
+  shared = code_for("{web}table phone: unique\ndays\n7 => b")
+  expect shared.count("if days") == 1 and shared.count("return _branch_1(days)") == 2
+  expect code_for("{web}table phone: collect\ndays\n7 => b").count("if days") == 2
 }

@@ -129,13 +129,14 @@ def check_offers(code, tables, readings):
 
 def check_paths(code, tables):
     bodies = {function.name: function.body for function in ast.parse(code).body}
+    branches = {}  # the line on which each branch is written
 
-    def follow(body, possible, previous, branches):
+    def follow(body, possible, previous):
         """`possible` has the values that each input can still have."""
         first = body[0]
         if isinstance(first, ast.Return):
             if isinstance(first.value, ast.Call):
-                follow(bodies[first.value.func.id], possible, previous, branches)
+                follow(bodies[first.value.func.id], possible, previous)
             return
         (name,) = {node.id for node in ast.walk(first.test) if isinstance(node, ast.Name)}
         if name != previous:
@@ -147,11 +148,11 @@ def check_paths(code, tables):
         assert passed and failed, f"line {first.lineno} asks a settled question"
         if len(first.test.ops) == 2:
             assert min(failed) < min(passed) and max(passed) < max(failed), "an end is settled"
-        follow(first.body, {**possible, name: passed}, name, branches)
-        follow(body[1:], {**possible, name: failed}, name, branches)
+        follow(first.body, {**possible, name: passed}, name)
+        follow(body[1:], {**possible, name: failed}, name)
 
     for name in tables:
-        follow(bodies[name][2:], DOMAINS, None, {})  # This skips the docstring and the input check.
+        follow(bodies[name][2:], DOMAINS, None)  # This skips the docstring and the input check.
 
 
 def check(text, tables):

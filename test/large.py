@@ -1,0 +1,71 @@
+#!/usr/bin/env python3
+"""Compiles long, wide and deeply linked files with $PROGRAM, and runs the code that it prints."""
+import os
+import random
+import subprocess
+
+rng = random.Random(1)
+
+
+def compile_lines(lines, *options):
+    command = [os.environ["PROGRAM"], "-", *options]
+    run = subprocess.run(command, input="\n".join(lines), capture_output=True, text=True, check=True)
+    module = {}
+    exec(run.stdout, module)
+    return module, run.stdout
+
+
+def many_ranges():
+    rows = [f"{n * 10}..{n * 10 + 8} => o{n}" for n in range(50_000)]
+    module, _ = compile_lines(["input n: 0..499999", "table t: unique", "n", *rows])
+    for n in [0, 49_999, *rng.sample(range(50_000), 50)]:
+        assert [module["t"](n=n * 10 + step) for step in (0, 8, 9)] == [f"o{n}", f"o{n}", None]
+
+
+def many_overlapping_rows():
+    regions = [f"r{n}" for n in range(50)]
+    rows = []
+    for n in range(5_000):
+        low, days = rng.randrange(600), rng.randint(1, 7)
+        rows.append((low, low + rng.randrange(100), rng.sample(regions, 5), days, f"o{n % 20}"))
+    lines = ["input tenure: 0..600", f"input region: {', '.join(regions)}", "input days: 1..7"]
+    for name, policy in [("one", "first"), ("every", "collect")]:
+        lines += [f"table {name}: {policy}", "tenure | region | days"]
+        lines += [f"{a}..{b} | {', '.join(where)} | {d} => {offer}" for a, b, where, d, offer in rows]
+    module, _ = compile_lines(lines)
+    for low, high, where, days, _ in rng.sample(rows, 100):
+        for tenure in [n for n in (low - 1, low, high, high + 1) if 0 <= n <= 600]:
+            offers = [
+                offer for a, b, places, d, offer in rows
+                if a <= tenure <= b and where[0] in places and d == days
+            ]
+            reader = {"tenure": tenure, "region": where[0], "days": days}
+            assert module["every"](**reader) == offers
+            assert module["one"](**reader) == (offers + [None])[0]
+
+
+def long_chain_of_tables():
+    """The last table says whether an odd number of inputs are 1. It has 2^200 paths."""
+    lines = [f"input n{n}: 0..1" for n in range(200)] + ["table t0: unique", "n0", "0 => even", "1 => odd"]
+    for n in range(1, 200):
+        lines += [f"table t{n}: unique", f"t{n - 1} | n{n}"]
+        lines += ["even | 0 => even", "even | 1 => odd", "odd | 0 => odd", "odd | 1 => even"]
+    module, code = compile_lines(lines, "--table", "t199")
+    assert code.count("    if n") - code.count("    if not") == 2 * 200 - 1
+    for _ in range(50):
+        reader = {f"n{n}": rng.randrange(2) for n in range(200)}
+        assert module["t199"](**reader) == ["even", "odd"][sum(reader.values()) % 2]
+
+
+def many_columns():
+    names = [f"n{n}" for n in range(1_000)]
+    lines = [f"input {name}: 0..1" for name in names]
+    module, _ = compile_lines([*lines, "table t: first", "|".join(names), "|".join("0" * 1_000) + " => a"])
+    reader = dict.fromkeys(names, 0)
+    assert module["t"](**reader) == "a" and module["t"](**{**reader, "n999": 1}) is None
+
+
+many_ranges()
+many_overlapping_rows()
+long_chain_of_tables()
+many_columns()

@@ -14,6 +14,8 @@ pub data Overlap { reader: List<Int>, first: Int, second: Int }
 
 // There's a diagram for each table, whose answers are positions in the table's offers.
 pub type Compiled { axes: List<Axis>, pub readonly diagrams: List<Diagram> }
+  // No path asks about an input twice, and every branch can be taken.
+  claim every tree in @diagrams { tree.is_orderly(@axes) }
 
 // `ranks` has each input's place in the order of questions. This stops at the first conflict, since
 // the tables after it may depend on how that's mended.
@@ -21,6 +23,8 @@ pub fn compile(book: Book, ranks: [Int], edit budget: Budget) -> Compiled {
   axes = axes_of(book, ranks)
   var built = List<Diagram>()
   for at, source in book.tables {
+    invariant every tree in built { tree.is_orderly(axes) }
+
     scope = Scope { axes, built }
     if source.policy is :unique {
       overlaps = scope.find_overlaps(source, edit budget)
@@ -50,8 +54,11 @@ fn axes_of(book: Book, ranks: [Int]) -> List<Axis> {
 
 // What a table is compiled against: the inputs, and the diagrams of the tables before it.
 type Scope { axes: [Axis], built: [Diagram] }
+  claim every tree in @built { tree.is_orderly(@axes) }
 
 fn Scope.compile_table(self, source: Table, edit budget: Budget) -> Diagram {
+  claim if succeeds { result.is_orderly(@axes) }
+
   limit: Size = match source.policy {
     :first | :unique => 1
     :collect => source.rows.size
@@ -78,12 +85,16 @@ fn Scope.find_overlaps(self, source: Table, edit budget: Budget) -> List<Overlap
 
 // Gives each reader the labels of the rows that they match, up to a limit.
 fn Scope.join_rows(self, rows: [Row], labels: [Int], limit: Size, edit budget: Budget) -> Diagram {
+  claim if succeeds { result.is_orderly(@axes) }
+
   var parts = List<Diagram>()
   for at, row in rows { parts.push(@compile_row(row, labels[at], edit budget)) }
   diagram.join_all(@axes, parts, limit, edit budget)
 }
 
 fn Scope.compile_row(self, row: Row, label: Int, edit budget: Budget) -> Diagram {
+  claim if succeeds { result.is_orderly(@axes) }
+
   var matched = diagram.constant([label])
   for cell in row.cells {
     operation: diagram.Operation = if cell.is_negated { :unless } else { :when }
@@ -95,12 +106,16 @@ fn Scope.compile_row(self, row: Row, label: Int, edit budget: Budget) -> Diagram
 }
 
 fn Scope.any_test(self, tests: [Test], edit budget: Budget) -> Diagram {
+  claim if succeeds { result.is_orderly(@axes) }
+
   var parts = List<Diagram>()
   for each in tests { parts.push(@compile_test(each, edit budget)) }
   diagram.join_all(@axes, parts, 1, edit budget)
 }
 
 fn Scope.compile_test(self, source: Test, edit budget: Budget) -> Diagram {
+  claim if succeeds { result.is_orderly(@axes) }
+
   yes = diagram.constant([0])
   match source {
     :within(input, span) => {

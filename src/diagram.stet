@@ -3,6 +3,7 @@
 //
 // Each question divides one input's whole range into branches. Every path asks about the inputs in
 // the same order, and about each at most once, so no answer can settle a later question.
+part proofs/diagram
 
 // An input's range, and its place in the order of questions. Lower ranks are asked first.
 pub data Axis { low: Int, high: Int, rank: Int } where low <= high
@@ -22,6 +23,50 @@ pub type Operation =
   | when_has(item: Int)  // the right one, if the left one has this item
   | join(limit: Size)    // the left one and then the right one, cut off at a limit
 
+pub spec fn Diagram.is_orderly(self, axes: [Axis]) -> Bool {
+  @root < @nodes.size and all_orderly(axes, @nodes)
+}
+
+spec fn all_orderly(axes: [Axis], nodes: [Node]) -> Bool {
+  every id in 0..nodes.size {
+    if nodes[id] is :ask(input, branches) { is_question(axes, nodes, id, input, branches) }
+  }
+}
+
+// A question has at least two branches, which cover its input's range and lead to later inputs.
+spec fn is_question(axes: [Axis], nodes: [Node], id: Int, input: Int, branches: [Branch]) -> Bool {
+  0 <= input < axes.size
+    and branches.size >= 2
+    and covers(axes[input], branches)
+    and every branch in branches {
+      branch.next < id and is_later(axes, nodes, branch.next, input)
+    }
+}
+
+spec fn covers(axis: Axis, branches: [Branch]) -> Bool {
+  branches.size > 0 and branches[branches.size - 1].high == axis.high and is_rising(axis, branches)
+}
+
+// Each branch takes at least one value from the range.
+spec fn is_rising(axis: Axis, branches: [Branch]) -> Bool {
+  every j in 0..branches.size {
+    axis.low <= branches[j].high <= axis.high
+      and every i in 0..j { branches[i].high < branches[j].high }
+  }
+}
+
+// The node is an answer, or asks about an input that comes after this one.
+spec fn is_later(axes: [Axis], nodes: [Node], id: Int, input: Int) -> Bool {
+  0 <= id < nodes.size
+    and if nodes[id] is :ask(asked, _) { precedes(axes, input, asked) } else { true }
+}
+
+spec fn precedes(axes: [Axis], a: Int, b: Int) -> Bool {
+  0 <= a < axes.size
+    and 0 <= b < axes.size
+    and (axes[a].rank < axes[b].rank or (axes[a].rank == axes[b].rank and a < b))
+}
+
 // A poor order of questions can take exponentially long, so an attempt has a limit on its steps.
 pub data Budget { steps: Int }
 pub data OverBudget {}
@@ -31,10 +76,16 @@ fn Budget.spend(edit self) {
   @steps -= 1
 }
 
-pub fn constant(answer: [Int]) -> Diagram { Diagram { nodes: [:answer(answer)], root: 0 } }
+pub fn constant(answer: [Int]) -> Diagram {
+  claim every axes: List<Axis> { result.is_orderly(axes) }
+
+  Diagram { nodes: [:answer(answer)], root: 0 }
+}
 
 // The condition that an input is from low to high. Those may lie outside its range.
 pub fn between(axes: [Axis], input: Size, low: Int, high: Int) -> Diagram {
+  claim result.is_orderly(axes)
+
   axis = axes[input]
   (first, last) = (max(low, axis.low), min(high, axis.high))
   if first > last { return constant([]) }
@@ -56,6 +107,9 @@ pub fn combine(
   right: Diagram,
   edit budget: Budget,
 ) -> Diagram {
+  proved require left.is_orderly(axes) and right.is_orderly(axes)
+  claim if succeeds { result.is_orderly(axes) }
+
   job = Job { axes, operation, left: left.nodes, right: right.nodes }
   var builder = Builder {}
   root = job.combine(left.root, right.root, edit builder, edit budget)
@@ -64,6 +118,9 @@ pub fn combine(
 
 // Joins all the parts' answers in order, up to a limit. Halving keeps most of the joins small.
 pub fn join_all(axes: [Axis], parts: [Diagram], limit: Size, edit budget: Budget) -> Diagram {
+  proved require every each in parts { each.is_orderly(axes) }
+  claim if succeeds { result.is_orderly(axes) }
+
   if parts.is_empty() { return constant([]) }
   if parts.size == 1 {
     return combine(axes, :join(limit), parts[0], constant([]), edit budget)
@@ -132,6 +189,13 @@ type Job { axes: [Axis], operation: Operation, left: [Node], right: [Node] }
 
 // Combines a node from each side.
 fn Job.combine(self, left: Size, right: Size, edit builder: Builder, edit budget: Budget) -> Size {
+  proved require @has_pair(left, right) and @accepts(builder)
+  claim if succeeds {
+    @accepts(builder) and (old builder.nodes).is_prefix_of(builder.nodes)
+  }
+
+  claim if succeeds { @is_combined(left, right, builder.nodes, result) }
+
   budget.spend()
   if builder.done.get((left, right)) is some(known) { return known }
 
@@ -148,12 +212,27 @@ fn Job.combine(self, left: Size, right: Size, edit builder: Builder, edit budget
 // Asks the earlier of the two nodes' questions. Its input's range is divided wherever either node
 // divides it, and then neighbors that lead to the same place are merged.
 fn Job.divide(self, left: Size, right: Size, edit builder: Builder, edit budget: Budget) -> Size {
+  proved require @has_pair(left, right) and @accepts(builder)
+  claim if succeeds {
+    @accepts(builder) and (old builder.nodes).is_prefix_of(builder.nodes)
+  }
+
+  claim if succeeds { @is_combined(left, right, builder.nodes, result) }
+
   input = first_input(@axes, @left[left], @right[right])
   end = @axes[input].high
   (lefts, rights) = (branches_on(@left, left, input, end), branches_on(@right, right, input, end))
 
   var branches = List<Branch>(), i = 0, j = 0
   loop {
+    invariant @accepts(builder) and (old builder.nodes).is_prefix_of(builder.nodes)
+    invariant 0 <= i < lefts.size and 0 <= j < rights.size and is_rising(@axes[input], branches)
+    invariant every branch in branches {
+      branch.high < lefts[i].high and branch.high < rights[j].high
+    }
+
+    invariant every branch in branches { is_later(@axes, builder.nodes, branch.next, input) }
+
     high = min(lefts[i].high, rights[j].high)
     next = @combine(lefts[i].next, rights[j].next, edit builder, edit budget)
     extend(edit branches, Branch { high, next })
@@ -202,6 +281,16 @@ fn is_before(axes: [Axis], a: Size, b: Size) -> Bool {
 
 // A node that doesn't ask about the input acts as one branch, over its whole range.
 fn branches_on(nodes: [Node], id: Size, input: Size, end: Int) -> List<Branch> {
+  claim every axes: List<Axis> {
+    if all_orderly(axes, nodes)
+        and input < axes.size
+        and end == axes[input].high
+        and (is_later(axes, nodes, id, input) or (nodes[id] is :ask(asked, _) and asked == input)) {
+      covers(axes[input], result)
+        and every branch in result { is_later(axes, nodes, branch.next, input) }
+    }
+  }
+
   if nodes[id] is :ask(asked, branches) and asked == input { return branches }
   [Branch { high: end, next: id }]
 }

@@ -1,7 +1,8 @@
 // Turns each of a book's tables into a diagram that asks only about the inputs. Where a row
 // reads an earlier table, that table's questions are merged in, so none is asked a second time.
 import ./book { Book, Row, Span, Table, Test }
-import ./diagram { Axis, Budget, Diagram }
+import ./diagram { Axis, Budget, Diagram, is_in_range }
+import ./meaning
 
 const max_unmatched_examples = 3
 const max_overlap_examples = 5
@@ -17,21 +18,43 @@ pub type Compiled { axes: List<Axis>, pub readonly diagrams: List<Diagram> }
   // No path asks about an input twice, and every branch can be taken.
   claim every tree in @diagrams { tree.is_orderly(@axes) }
 
+// Every table gives every reader just what its rows say.
+pub spec fn Compiled.is_right_for(self, book: Book) -> Bool {
+  @diagrams.size == book.tables.size and has_ranges_of(@axes, book) and every reader: List<Int> {
+    if meaning.is_reader(book, reader) { gives_offers(@diagrams, book.tables, reader) }
+  }
+}
+
+spec fn has_ranges_of(axes: [Axis], book: Book) -> Bool {
+  axes.size == book.inputs.size
+    and every at, input in book.inputs { axes[at].low == input.low and axes[at].high == input.high }
+}
+
+spec fn gives_offers(diagrams: [Diagram], tables: [Table], reader: [Int]) -> Bool {
+  every at, tree in diagrams { tree.answer(reader) == meaning.offers(tables, at, reader) }
+}
+
 // `ranks` has each input's place in the order of questions. This stops at the first conflict, since
 // the tables after it may depend on how that's mended.
 pub fn compile(book: Book, ranks: [Int], edit budget: Budget) -> Compiled {
+  claim if succeeds { result.is_right_for(book) }
+
   axes = axes_of(book, ranks)
   var built = List<Diagram>()
   for at, source in book.tables {
     invariant every tree in built { tree.is_orderly(axes) }
+    invariant built.size == at
+    invariant every reader: List<Int> {
+      if is_in_range(axes, reader) { gives_offers(built, book.tables, reader) }
+    }
 
-    scope = Scope { axes, built }
+    scope = Scope { axes, tables: book.tables, built }
     if source.policy is :unique {
       overlaps = scope.find_overlaps(source, edit budget)
       if not overlaps.is_empty() { fail Conflict { source: at, overlaps } }
     }
 
-    tree = scope.compile_table(source, edit budget)
+    tree = scope.compile_table(edit budget)
     built.push(tree)
   }
 
@@ -44,6 +67,8 @@ pub fn Compiled.unmatched(self, at: Size) -> List<List<Int>> {
 }
 
 fn axes_of(book: Book, ranks: [Int]) -> List<Axis> {
+  claim has_ranges_of(result, book)
+
   var axes = List<Axis>()
   for at, input in book.inputs {
     axes.push(Axis { low: input.low, high: input.high, rank: ranks[at] })
@@ -52,19 +77,71 @@ fn axes_of(book: Book, ranks: [Int]) -> List<Axis> {
   axes
 }
 
-// What a table is compiled against: the inputs, and the diagrams of the tables before it.
-type Scope { axes: [Axis], built: [Diagram] }
+// A book partway through being compiled. The current table is the first that has no diagram yet.
+type Scope { axes: [Axis], tables: [Table], built: [Diagram] }
+  claim @built.size < @tables.size
+  claim every reader: List<Int> {
+    if is_in_range(@axes, reader) { gives_offers(@built, @tables, reader) }
+  }
   claim every tree in @built { tree.is_orderly(@axes) }
 
-fn Scope.compile_table(self, source: Table, edit budget: Budget) -> Diagram {
-  claim if succeeds { result.is_orderly(@axes) }
+spec fn Scope.matches(self, row: Row, reader: [Int]) -> Bool {
+  meaning.row_matches(@tables, @built.size, row, reader)
+}
 
+spec fn Scope.passes(self, condition: Test, reader: [Int]) -> Bool {
+  meaning.passes(@tables, @built.size, condition, reader)
+}
+
+spec fn Scope.matching_labels(
+  self,
+  rows: [Row],
+  labels: [Int],
+  count: Int,
+  reader: [Int],
+) -> [Int] {
+  decreases count
+
+  if not 0 < count <= min(rows.size, labels.size) { return [] }
+  @matching_labels(rows, labels, count - 1, reader)
+    + if @matches(rows[count - 1], reader) { [labels[count - 1]] } else { [] }
+}
+
+proof fn labels_are_offers(scope: Scope, rows: [Row], labels: [Int], count: Int, reader: [Int]) {
+  require 0 <= count <= rows.size == labels.size
+    and every at, row in rows { labels[at] == row.offer }
+  claim scope.matching_labels(rows, labels, count, reader)
+    == meaning.all_offers(scope.tables, scope.built.size, rows[..count], reader)
+  claim scope.matching_labels(rows, labels, count, reader).size <= count
+  decreases count
+
+  if count > 0 { labels_are_offers(scope, rows, labels, count - 1, reader) }
+}
+
+fn Scope.compile_table(self, edit budget: Budget) -> Diagram {
+  claim if succeeds { result.is_orderly(@axes) }
+  claim every reader: List<Int> {
+    if succeeds and is_in_range(@axes, reader) {
+      result.answer(reader) == meaning.offers(@tables, @built.size, reader)
+    }
+  }
+
+  source = @tables[@built.size]
   limit: Size = match source.policy {
     :first | :unique => 1
     :collect => source.rows.size
   }
 
-  @join_rows(source.rows, source.rows.map(row => row.offer), limit, edit budget)
+  labels = source.rows.map(row => row.offer)
+  prove every reader: List<Int> {
+    @matching_labels(source.rows, labels, labels.size, reader)
+        == meaning.all_offers(@tables, @built.size, source.rows, reader)
+      and @matching_labels(source.rows, labels, labels.size, reader).size <= labels.size
+  } by {
+    labels_are_offers(self, source.rows, labels, labels.size, reader)
+  }
+
+  @join_rows(source.rows, labels, limit, edit budget)
 }
 
 // Works out each reader's first two matching rows, and looks for answers that have both.
@@ -86,17 +163,51 @@ fn Scope.find_overlaps(self, source: Table, edit budget: Budget) -> List<Overlap
 // Gives each reader the labels of the rows that they match, up to a limit.
 fn Scope.join_rows(self, rows: [Row], labels: [Int], limit: Size, edit budget: Budget) -> Diagram {
   claim if succeeds { result.is_orderly(@axes) }
+  claim every reader: List<Int> {
+    if succeeds and is_in_range(@axes, reader) {
+      result.answer(reader)
+        == diagram.cut_off(@matching_labels(rows, labels, rows.size, reader), limit)
+    }
+  }
 
   var parts = List<Diagram>()
-  for at, row in rows { parts.push(@compile_row(row, labels[at], edit budget)) }
+  for at, row in rows {
+    invariant at <= labels.size
+    invariant every reader: List<Int> {
+      if is_in_range(@axes, reader) {
+        diagram.all_answers(parts, reader) == @matching_labels(rows, labels, at, reader)
+      }
+    }
+
+    parts.push(@compile_row(row, labels[at], edit budget))
+  }
+
   diagram.join_all(@axes, parts, limit, edit budget)
 }
 
 fn Scope.compile_row(self, row: Row, label: Int, edit budget: Budget) -> Diagram {
   claim if succeeds { result.is_orderly(@axes) }
+  claim every reader: List<Int> {
+    if succeeds and is_in_range(@axes, reader) {
+      result.answer(reader) == if @matches(row, reader) { [label] } else { [] }
+    }
+  }
 
   var matched = diagram.constant([label])
-  for cell in row.cells {
+  for at, cell in row.cells {
+    invariant every reader: List<Int> {
+      if is_in_range(@axes, reader) {
+        matched.answer(reader)
+          == if every done in row.cells[..at] {
+            meaning.cell_matches(@tables, @built.size, done, reader)
+          } {
+            [label]
+          } else {
+            []
+          }
+      }
+    }
+
     operation: diagram.Operation = if cell.is_negated { :unless } else { :when }
     condition = @any_test(cell.tests, edit budget)
     matched = diagram.combine(@axes, operation, condition, matched, edit budget)
@@ -107,14 +218,34 @@ fn Scope.compile_row(self, row: Row, label: Int, edit budget: Budget) -> Diagram
 
 fn Scope.any_test(self, tests: [Test], edit budget: Budget) -> Diagram {
   claim if succeeds { result.is_orderly(@axes) }
+  claim every reader: List<Int> {
+    if succeeds and is_in_range(@axes, reader) {
+      (result.answer(reader).size > 0) == any each in tests { @passes(each, reader) }
+    }
+  }
 
   var parts = List<Diagram>()
-  for each in tests { parts.push(@compile_test(each, edit budget)) }
+  for at, each in tests {
+    invariant every reader: List<Int> {
+      if is_in_range(@axes, reader) {
+        (diagram.all_answers(parts, reader).size > 0)
+          == any done in tests[..at] { @passes(done, reader) }
+      }
+    }
+
+    parts.push(@compile_test(each, edit budget))
+  }
+
   diagram.join_all(@axes, parts, 1, edit budget)
 }
 
 fn Scope.compile_test(self, source: Test, edit budget: Budget) -> Diagram {
   claim if succeeds { result.is_orderly(@axes) }
+  claim every reader: List<Int> {
+    if succeeds and is_in_range(@axes, reader) {
+      (result.answer(reader).size > 0) == @passes(source, reader)
+    }
+  }
 
   yes = diagram.constant([0])
   match source {

@@ -23,6 +23,53 @@ pub type Operation =
   | when_has(item: Int)  // the right one, if the left one has this item
   | join(limit: Size)    // the left one and then the right one, cut off at a limit
 
+// The answer that a reader gets, by taking the first branch that fits at each question.
+pub spec fn Diagram.answer(self, reader: [Int]) -> [Int] { follow(@nodes, @root, reader) }
+
+spec fn follow(nodes: [Node], id: Int, reader: [Int]) -> [Int] {
+  decreases id
+
+  if not 0 <= id < nodes.size { return [] }
+  match nodes[id] {
+    :answer(answer) => answer
+    :ask(input, branches) => {
+      next = taken(branches, reader.get(input) else 0)
+      if 0 <= next < id { follow(nodes, next, reader) } else { [] }
+    }
+  }
+}
+
+// Where a value leads, or -1 if it's past the last branch.
+spec fn taken(branches: [Branch], value: Int) -> Int {
+  if branches.find_where(branch => value <= branch.high) is some(at) {
+    branches[at].next
+  } else {
+    -1
+  }
+}
+
+pub spec fn is_in_range(axes: [Axis], reader: [Int]) -> Bool {
+  reader.size == axes.size
+    and every at in 0..axes.size { axes[at].low <= reader[at] <= axes[at].high }
+}
+
+pub spec fn applied(operation: Operation, left: [Int], right: [Int]) -> [Int] {
+  match operation {
+    :when => if left.size > 0 { right } else { [] }
+    :unless => if left.size == 0 { right } else { [] }
+    :when_has(item) => if left.has(item) { right } else { [] }
+    :join(limit) => cut_off(left + right, limit)
+  }
+}
+
+pub spec fn cut_off(items: [Int], limit: Size) -> [Int] {
+  if items.size > limit { items[..limit] } else { items }
+}
+
+pub spec fn all_answers(parts: [Diagram], reader: [Int]) -> [Int] {
+  parts.flat_map(each => each.answer(reader))
+}
+
 pub spec fn Diagram.is_orderly(self, axes: [Axis]) -> Bool {
   @root < @nodes.size and all_orderly(axes, @nodes)
 }
@@ -78,6 +125,7 @@ fn Budget.spend(edit self) {
 
 pub fn constant(answer: [Int]) -> Diagram {
   claim every axes: List<Axis> { result.is_orderly(axes) }
+  claim every reader: List<Int> { result.answer(reader) == answer }
 
   Diagram { nodes: [:answer(answer)], root: 0 }
 }
@@ -85,6 +133,11 @@ pub fn constant(answer: [Int]) -> Diagram {
 // The condition that an input is from low to high. Those may lie outside its range.
 pub fn between(axes: [Axis], input: Size, low: Int, high: Int) -> Diagram {
   claim result.is_orderly(axes)
+  claim every reader: List<Int> {
+    if is_in_range(axes, reader) {
+      (result.answer(reader).size > 0) == (low <= reader[input] <= high)
+    }
+  }
 
   axis = axes[input]
   (first, last) = (max(low, axis.low), min(high, axis.high))
@@ -109,6 +162,11 @@ pub fn combine(
 ) -> Diagram {
   proved require left.is_orderly(axes) and right.is_orderly(axes)
   claim if succeeds { result.is_orderly(axes) }
+  claim every reader: List<Int> {
+    if succeeds and is_in_range(axes, reader) {
+      result.answer(reader) == applied(operation, left.answer(reader), right.answer(reader))
+    }
+  }
 
   job = Job { axes, operation, left: left.nodes, right: right.nodes }
   var builder = Builder {}
@@ -120,6 +178,11 @@ pub fn combine(
 pub fn join_all(axes: [Axis], parts: [Diagram], limit: Size, edit budget: Budget) -> Diagram {
   proved require every each in parts { each.is_orderly(axes) }
   claim if succeeds { result.is_orderly(axes) }
+  claim every reader: List<Int> {
+    if succeeds and is_in_range(axes, reader) {
+      result.answer(reader) == cut_off(all_answers(parts, reader), limit)
+    }
+  }
 
   if parts.is_empty() { return constant([]) }
   if parts.size == 1 {
@@ -177,6 +240,8 @@ type Builder {
 }
 
 fn Builder.add(edit self, take node: Node) -> Size {
+  claim (old @nodes).is_prefix_of(@nodes)
+
   if @ids.get(node) is some(known) { return known }
   id = @nodes.size
   @ids[node] = id
@@ -232,6 +297,11 @@ fn Job.divide(self, left: Size, right: Size, edit builder: Builder, edit budget:
     }
 
     invariant every branch in branches { is_later(@axes, builder.nodes, branch.next, input) }
+    invariant @is_combined_so_far(left, right, builder.nodes, input, branches)
+    invariant every k in 0..i { branches.last() is some(last) and lefts[k].high <= last.high }
+    invariant every k in 0..j {
+      branches.last() is some(last) and rights[k].high <= last.high
+    }
 
     high = min(lefts[i].high, rights[j].high)
     next = @combine(lefts[i].next, rights[j].next, edit builder, edit budget)

@@ -16,6 +16,8 @@ type Attempt { order: Order, compiled: Compiled, test_count: Int, steps: Int }
 
 // Aims for the fewest tests in the printed tables.
 pub fn compile_compactly(book: Book, printed: [Size]) -> Compiled {
+  claim if succeeds { result.is_right_for(book) }
+
   starts = starting_orders(book)
   var best = first_to_finish(book, printed, starts)
   var allowance = Budget { steps: improvement_steps }

@@ -15,12 +15,55 @@ spec fn Job.accepts(self, builder: Builder) -> Bool {
     and every pair, id in builder.done { @is_combined(pair.0, pair.1, builder.nodes, id) }
 }
 
-// The node `id` is the pair's combination.
+// The node `id` is the pair's combination, and asks nothing earlier than they do.
 spec fn Job.is_combined(self, left: Int, right: Int, nodes: [Node], id: Int) -> Bool {
-  0 <= id < nodes.size and every input in 0..@axes.size {
-    if is_later(@axes, @left, left, input) and is_later(@axes, @right, right, input) {
-      is_later(@axes, nodes, id, input)
+  0 <= id < nodes.size
+    and (every input in 0..@axes.size {
+      if is_later(@axes, @left, left, input) and is_later(@axes, @right, right, input) {
+        is_later(@axes, nodes, id, input)
+      }
+    })
+    and every reader: List<Int> {
+      if is_in_range(@axes, reader) { follow(nodes, id, reader) == @expected(left, right, reader) }
     }
+}
+
+spec fn Job.expected(self, left: Int, right: Int, reader: [Int]) -> [Int] {
+  applied(@operation, follow(@left, left, reader), follow(@right, right, reader))
+}
+
+// The branches that have been made are right for the readers who take them.
+spec fn Job.is_combined_so_far(
+  self,
+  left: Int,
+  right: Int,
+  nodes: [Node],
+  input: Int,
+  branches: [Branch],
+) -> Bool {
+  every reader: List<Int> {
+    if is_in_range(@axes, reader)
+        and 0 <= input < reader.size
+        and branches.last() is some(last)
+        and reader[input] <= last.high {
+      follow(nodes, taken(branches, reader[input]), reader) == @expected(left, right, reader)
+    }
+  }
+}
+
+// Adding nodes doesn't change what the earlier ones answer.
+proof fn growing_keeps_answers(nodes: [Node], grown: [Node], id: Int, reader: [Int]) {
+  about nodes.is_prefix_of(grown), follow(grown, id, reader)
+
+  require nodes.is_prefix_of(grown) and id < nodes.size
+
+  claim follow(grown, id, reader) == follow(nodes, id, reader)
+
+  decreases id
+
+  if id >= 0 and nodes[id] is :ask(input, branches) {
+    next = taken(branches, reader.get(input) else 0)
+    if 0 <= next < id { growing_keeps_answers(nodes, grown, next, reader) }
   }
 }
 

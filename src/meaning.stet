@@ -1,0 +1,59 @@
+// What a book means for one reader, read a row at a time. Only claims use this, and it shares no
+// code with the compiler. `at` is the position of the table that's being read.
+import ./book { Book, Cell, Row, Span, Table, Test }
+
+// A reader has a value for each input, within its range.
+pub spec fn is_reader(book: Book, reader: [Int]) -> Bool {
+  reader.size == book.inputs.size
+    and every at in 0..reader.size { book.inputs[at].low <= reader[at] <= book.inputs[at].high }
+}
+
+// What a table gives the reader.
+pub spec fn offers(tables: [Table], at: Size, reader: [Int]) -> [Int] {
+  decreases (at, 5, 0)
+
+  if at >= tables.size { return [] }
+  given = all_offers(tables, at, tables[at].rows, reader)
+  if tables[at].policy is :collect or given.is_empty() { given } else { given[..1] }
+}
+
+// The offer of each row that matches, in the rows' order.
+pub spec fn all_offers(tables: [Table], at: Size, rows: [Row], reader: [Int]) -> [Int] {
+  decreases (at, 4, rows.size)
+
+  last = rows.last() else return []
+  earlier = all_offers(tables, at, rows[..rows.size - 1], reader)
+  if row_matches(tables, at, last, reader) { earlier + [last.offer] } else { earlier }
+}
+
+pub spec fn row_matches(tables: [Table], at: Size, row: Row, reader: [Int]) -> Bool {
+  decreases (at, 3, 0)
+
+  every cell in row.cells { cell_matches(tables, at, cell, reader) }
+}
+
+pub spec fn cell_matches(tables: [Table], at: Size, cell: Cell, reader: [Int]) -> Bool {
+  decreases (at, 2, 0)
+
+  cell.is_negated != any each in cell.tests { passes(tables, at, each, reader) }
+}
+
+pub spec fn passes(tables: [Table], at: Size, condition: Test, reader: [Int]) -> Bool {
+  decreases (at, 1, 0)
+
+  match condition {
+    :within(input, span) => input < reader.size and is_within(reader[input], span)
+    :gives(source, offer) => source < at and offers(tables, source, reader).has(offer)
+    :gives_nothing(source) => source < at and offers(tables, source, reader).is_empty()
+  }
+}
+
+pub spec fn is_within(value: Int, span: Span) -> Bool {
+  match span {
+    :below(end) => value < end
+    :at_most(end) => value <= end
+    :above(end) => value > end
+    :at_least(end) => value >= end
+    :between(low, high) => low <= value <= high
+  }
+}

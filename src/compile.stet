@@ -63,6 +63,24 @@ pub fn compile(book: Book, ranks: [Int], edit budget: Budget) -> Compiled {
 
 // A few of the readers who match none of a table's rows.
 pub fn Compiled.unmatched(self, at: Size) -> List<List<Int>> {
+  // Each of them is a possible reader, and matches no row.
+  claim every book: Book {
+    if @is_right_for(book) {
+      every reader in result {
+        meaning.is_reader(book, reader) and meaning.match_count(book, at, reader) == 0
+      }
+    }
+  }
+
+  // If none is shown, there's none.
+  claim every book: Book {
+    every reader: List<Int> {
+      if @is_right_for(book) and result.is_empty() and meaning.is_reader(book, reader) {
+        meaning.match_count(book, at, reader) > 0
+      }
+    }
+  }
+
   diagram.readers_given(@axes, @diagrams[at], [], max_unmatched_examples)
 }
 

@@ -195,15 +195,41 @@ pub fn join_all(axes: [Axis], parts: [Diagram], limit: Size, edit budget: Budget
   combine(axes, :join(limit), left, right, edit budget)
 }
 
+// Each of the readers gets the wanted answer from a node, and there's one unless nobody does.
+pub spec fn are_examples(
+  axes: [Axis],
+  nodes: [Node],
+  id: Int,
+  wanted: [Int],
+  readers: [List<Int>],
+) -> Bool {
+  (every reader in readers {
+    is_in_range(axes, reader) and follow(nodes, id, reader) == wanted
+  })
+    and every reader: List<Int> {
+      if readers.is_empty() and is_in_range(axes, reader) { follow(nodes, id, reader) != wanted }
+    }
+}
+
 // Finds up to `limit` readers who get the wanted answer. Each takes a different path, and has the
 // lowest values that take it.
 pub fn readers_given(axes: [Axis], tree: Diagram, wanted: [Int], limit: Size) -> List<List<Int>> {
+  proved require tree.is_orderly(axes) and limit > 0
+  claim are_examples(axes, tree.nodes, tree.root, wanted, result)
+
   lowest = axes.map(axis => axis.low)
   var found = List<List<List<Int>>>()
-  for node in tree.nodes {
+  for id, node in tree.nodes {
+    invariant found.size == id
+    invariant every done in 0..id { are_examples(axes, tree.nodes, done, wanted, found[done]) }
+
     found.push(match node {
       :answer(answer) => if answer == wanted { [lowest] } else { [] }
-      :ask(input, branches) => readers_through(input, axes[input].low, branches, found, limit)
+      :ask(input, branches) => {
+        readers = readers_through(input, axes[input].low, branches, found, limit)
+        proof examples_lead_back(axes, tree.nodes, id, wanted, found, readers)
+        readers
+      }
     })
   }
 
@@ -218,10 +244,19 @@ fn readers_through(
   found: [List<List<Int>>],
   limit: Size,
 ) -> List<List<Int>> {
+  claim every reader in result { comes_through(input, lowest, branches, found, reader) }
+  claim if limit > 0 and result.is_empty() {
+    every branch in branches { found[branch.next].is_empty() }
+  }
+
   var readers = List<List<Int>>()
   for at, branch in branches {
+    invariant every reader in readers { comes_through(input, lowest, branches, found, reader) }
+
     low = if at == 0 { lowest } else { branches[at - 1].high + 1 }
     for below in found[branch.next] {
+      invariant every reader in readers { comes_through(input, lowest, branches, found, reader) }
+
       if readers.size >= limit { return readers }
       var reader = copy below
       reader[input] = low

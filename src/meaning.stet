@@ -8,6 +8,15 @@ pub spec fn is_reader(book: Book, reader: [Int]) -> Bool {
     and every at in 0..reader.size { book.inputs[at].low <= reader[at] <= book.inputs[at].high }
 }
 
+// How many of a table's rows match the reader.
+pub spec fn match_count(book: Book, at: Size, reader: [Int]) -> Int {
+  if at < book.tables.size {
+    all_offers(book.tables, at, book.tables[at].rows, reader).size
+  } else {
+    0
+  }
+}
+
 // What a table gives the reader.
 pub spec fn offers(tables: [Table], at: Size, reader: [Int]) -> [Int] {
   decreases (at, 5, 0)

@@ -100,3 +100,64 @@ pub proof fn nothing_is_asked_twice(axes: [Axis], tree: Diagram, id: Size, branc
     later_never_asks(axes, tree.nodes, branch.next, input)
   }
 }
+
+// The reader is one from below a branch, with the input set to that branch's lowest value.
+spec fn comes_through(
+  input: Int,
+  lowest: Int,
+  branches: [Branch],
+  found: [List<List<Int>>],
+  reader: [Int],
+) -> Bool {
+  any at in 0..branches.size {
+    branches[at].next < found.size and any below in found[branches[at].next] {
+      differs_only_at(input, below, reader)
+        and reader[input] == if at == 0 { lowest } else { branches[at - 1].high + 1 }
+    }
+  }
+}
+
+spec fn differs_only_at(input: Int, a: [Int], b: [Int]) -> Bool {
+  0 <= input < a.size == b.size and every at in 0..a.size { at == input or a[at] == b[at] }
+}
+
+proof fn later_ignores_input(axes: [Axis], nodes: [Node], id: Int, input: Int, a: [Int], b: [Int]) {
+  about is_later(axes, nodes, id, input), differs_only_at(input, a, b)
+
+  require all_orderly(axes, nodes)
+    and is_later(axes, nodes, id, input)
+    and differs_only_at(input, a, b)
+
+  claim follow(nodes, id, a) == follow(nodes, id, b)
+
+  decreases id
+
+  if nodes[id] is :ask(asked, branches) {
+    next = taken(branches, a.get(asked) else 0)
+    if 0 <= next < id { later_ignores_input(axes, nodes, next, input, a, b) }
+  }
+}
+
+// Examples for each of a question's branches give examples for the question.
+proof fn examples_lead_back(
+  axes: [Axis],
+  nodes: [Node],
+  id: Int,
+  wanted: [Int],
+  found: [List<List<Int>>],
+  readers: [List<Int>],
+) {
+  require all_orderly(axes, nodes) and id == found.size < nodes.size
+  require every done in 0..id { are_examples(axes, nodes, done, wanted, found[done]) }
+  require nodes[id] is :ask(input, branches)
+    and (every reader in readers {
+      comes_through(input, axes[input].low, branches, found, reader)
+    })
+    and if readers.is_empty() {
+      every branch in branches { found[branch.next].is_empty() }
+    } else {
+      true
+    }
+
+  claim are_examples(axes, nodes, id, wanted, readers)
+}

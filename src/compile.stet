@@ -1,5 +1,7 @@
 // Turns each of a book's tables into a diagram that asks only about the inputs. Where a row
 // reads an earlier table, that table's questions are merged in, so none is asked a second time.
+part proofs/compile
+
 import ./book { Book, Row, Span, Table, Test }
 import ./diagram { Axis, Budget, Diagram, is_in_range }
 import ./meaning
@@ -12,6 +14,19 @@ pub data Conflict { source: Size, overlaps: List<Overlap> }
 
 // A reader who matches two rows, and those rows' positions.
 pub data Overlap { reader: List<Int>, first: Int, second: Int }
+
+// The table is a unique one, and each of the examples is a possible reader who matches both rows.
+pub spec fn Conflict.is_real(self, book: Book) -> Bool {
+  @source < book.tables.size
+    and book.tables[@source].policy is :unique
+    and @overlaps.size > 0
+    and every overlap in @overlaps {
+      meaning.is_reader(book, overlap.reader)
+        and meaning.matches_both(
+          book.tables, @source, overlap.first, overlap.second, overlap.reader,
+        )
+    }
+}
 
 // There's a diagram for each table, whose answers are positions in the table's offers.
 pub type Compiled { axes: List<Axis>, pub readonly diagrams: List<Diagram> }
@@ -37,20 +52,24 @@ spec fn gives_offers(diagrams: [Diagram], tables: [Table], reader: [Int]) -> Boo
 // `ranks` has each input's place in the order of questions. This stops at the first conflict, since
 // the tables after it may depend on how that's mended.
 pub fn compile(book: Book, ranks: [Int], edit budget: Budget) -> Compiled {
-  claim if succeeds { result.is_right_for(book) }
+  claim if succeeds {
+    result.is_right_for(book) and meaning.is_unambiguous(book, book.tables.size)
+  }
+
+  claim if fails Conflict(conflict) { conflict.is_real(book) }
 
   axes = axes_of(book, ranks)
   var built = List<Diagram>()
   for at, source in book.tables {
     invariant every tree in built { tree.is_orderly(axes) }
-    invariant built.size == at
+    invariant built.size == at and meaning.is_unambiguous(book, at)
     invariant every reader: List<Int> {
       if is_in_range(axes, reader) { gives_offers(built, book.tables, reader) }
     }
 
     scope = Scope { axes, tables: book.tables, built }
     if source.policy is :unique {
-      overlaps = scope.find_overlaps(source, edit budget)
+      overlaps = scope.find_overlaps(edit budget)
       if not overlaps.is_empty() { fail Conflict { source: at, overlaps } }
     }
 
@@ -103,39 +122,6 @@ type Scope { axes: [Axis], tables: [Table], built: [Diagram] }
   }
   claim every tree in @built { tree.is_orderly(@axes) }
 
-spec fn Scope.matches(self, row: Row, reader: [Int]) -> Bool {
-  meaning.row_matches(@tables, @built.size, row, reader)
-}
-
-spec fn Scope.passes(self, condition: Test, reader: [Int]) -> Bool {
-  meaning.passes(@tables, @built.size, condition, reader)
-}
-
-spec fn Scope.matching_labels(
-  self,
-  rows: [Row],
-  labels: [Int],
-  count: Int,
-  reader: [Int],
-) -> [Int] {
-  decreases count
-
-  if not 0 < count <= min(rows.size, labels.size) { return [] }
-  @matching_labels(rows, labels, count - 1, reader)
-    + if @matches(rows[count - 1], reader) { [labels[count - 1]] } else { [] }
-}
-
-proof fn labels_are_offers(scope: Scope, rows: [Row], labels: [Int], count: Int, reader: [Int]) {
-  require 0 <= count <= rows.size == labels.size
-    and every at, row in rows { labels[at] == row.offer }
-  claim scope.matching_labels(rows, labels, count, reader)
-    == meaning.all_offers(scope.tables, scope.built.size, rows[..count], reader)
-  claim scope.matching_labels(rows, labels, count, reader).size <= count
-  decreases count
-
-  if count > 0 { labels_are_offers(scope, rows, labels, count - 1, reader) }
-}
-
 fn Scope.compile_table(self, edit budget: Budget) -> Diagram {
   claim if succeeds { result.is_orderly(@axes) }
   claim every reader: List<Int> {
@@ -163,10 +149,48 @@ fn Scope.compile_table(self, edit budget: Budget) -> Diagram {
 }
 
 // Works out each reader's first two matching rows, and looks for answers that have both.
-fn Scope.find_overlaps(self, source: Table, edit budget: Budget) -> List<Overlap> {
-  first_two = @join_rows(source.rows, List.filled_by(source.rows.size, at => at), 2, edit budget)
+fn Scope.find_overlaps(self, edit budget: Budget) -> List<Overlap> {
+  claim if succeeds {
+    every overlap in result { @is_real(overlap) }
+  }
+
+  claim every reader: List<Int> {
+    if succeeds and result.is_empty() and is_in_range(@axes, reader) {
+      meaning.all_offers(@tables, @built.size, @tables[@built.size].rows, reader).size <= 1
+    }
+  }
+
+  rows = @tables[@built.size].rows
+  positions: List<Int> = List.filled_by(rows.size, at => at)
+  first_two = @join_rows(rows, positions, 2, edit budget)
+  prove every reader: List<Int> {
+    @lists_matches(rows, rows.size, reader, @matching_labels(rows, positions, rows.size, reader))
+  } by {
+    labels_are_positions(self, rows, positions, rows.size, reader)
+  }
+
+  prove every reader: List<Int> {
+    first_two.answer(reader).is_empty() or any node in first_two.nodes {
+      node is :answer(answer) and answer == first_two.answer(reader)
+    }
+  } by {
+    diagram.answer_is_a_node(first_two.nodes, first_two.root, reader)
+  }
+
   var overlaps = List<Overlap>()
-  for node in first_two.nodes {
+  for at, node in first_two.nodes {
+    invariant every overlap in overlaps { @is_real(overlap) }
+    invariant every reader: List<Int> {
+      every seen in first_two.nodes[..at] {
+        if overlaps.is_empty()
+            and is_in_range(@axes, reader)
+            and seen is :answer(pair)
+            and pair.size == 2 {
+          first_two.answer(reader) != pair
+        }
+      }
+    }
+
     :answer([first, second]) = node else continue
     for reader in diagram.readers_given(@axes, first_two, [first, second], 1) {
       overlaps.push(Overlap { reader, first, second })

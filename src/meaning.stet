@@ -8,6 +8,31 @@ pub spec fn is_reader(book: Book, reader: [Int]) -> Bool {
     and every at in 0..reader.size { book.inputs[at].low <= reader[at] <= book.inputs[at].high }
 }
 
+// No reader matches two rows of any unique table before this position.
+pub spec fn is_unambiguous(book: Book, end: Int) -> Bool {
+  every reader: List<Int> {
+    every at, source in book.tables {
+      if at < end and source.policy is :unique and is_reader(book, reader) {
+        match_count(book, at, reader) <= 1
+      }
+    }
+  }
+}
+
+// The reader matches both of two different rows.
+pub spec fn matches_both(
+  tables: [Table],
+  at: Size,
+  first: Int,
+  second: Int,
+  reader: [Int],
+) -> Bool {
+  at < tables.size
+    and 0 <= first < second < tables[at].rows.size
+    and row_matches(tables, at, tables[at].rows[first], reader)
+    and row_matches(tables, at, tables[at].rows[second], reader)
+}
+
 // How many of a table's rows match the reader.
 pub spec fn match_count(book: Book, at: Size, reader: [Int]) -> Int {
   if at < book.tables.size {

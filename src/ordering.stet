@@ -1,9 +1,10 @@
 // Chooses the order of the questions, by compiling the book in several and keeping the shortest
 // code. Every order gives the same offers, so a poor choice here only costs length.
 import ./book { Book }
-import ./compile { Compiled }
+import ./compile { Compiled, Conflict }
 import ./diagram { Budget, OverBudget }
 import ./layout
+import ./meaning
 
 // Effort is counted in steps and not in time, so that a file always gives the same code.
 const first_steps = 100_000
@@ -16,7 +17,14 @@ type Attempt { order: Order, compiled: Compiled, test_count: Int, steps: Int }
 
 // Aims for the fewest tests in the printed tables.
 pub fn compile_compactly(book: Book, printed: [Size]) -> Compiled {
+  // Every reader gets the same offers from the diagrams as from the tables.
   claim if succeeds { result.is_right_for(book) }
+
+  // A book is accepted only if no reader matches two rows of a unique table.
+  claim if succeeds { meaning.is_unambiguous(book, book.tables.size) }
+
+  // A book is refused only for a real conflict, with readers who show it.
+  claim if fails { fails Conflict(conflict) and conflict.is_real(book) }
 
   starts = starting_orders(book)
   var best = first_to_finish(book, printed, starts)

@@ -161,3 +161,17 @@ proof fn examples_lead_back(
 
   claim are_examples(axes, nodes, id, wanted, readers)
 }
+
+// Any answer that isn't empty comes from one of the nodes.
+pub proof fn answer_is_a_node(nodes: [Node], id: Int, reader: [Int]) {
+  claim follow(nodes, id, reader).is_empty() or any node in nodes {
+    node is :answer(answer) and answer == follow(nodes, id, reader)
+  }
+
+  decreases id
+
+  if 0 <= id < nodes.size and nodes[id] is :ask(input, branches) {
+    next = taken(branches, reader.get(input) else 0)
+    if 0 <= next < id { answer_is_a_node(nodes, next, reader) }
+  }
+}

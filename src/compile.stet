@@ -61,8 +61,9 @@ pub fn compile(book: Book, ranks: [Int], edit budget: Budget) -> Compiled {
   axes = axes_of(book, ranks)
   var built = List<Diagram>()
   for at, source in book.tables {
-    invariant every tree in built { tree.is_orderly(axes) }
     invariant built.size == at and meaning.is_unambiguous(book, at)
+
+    // The earlier tables' diagrams are right, so a row can read those in place of the tables.
     invariant every reader: List<Int> {
       if is_in_range(axes, reader) { gives_offers(built, book.tables, reader) }
     }
@@ -214,7 +215,6 @@ fn Scope.join_rows(self, rows: [Row], labels: [Int], limit: Size, edit budget: B
 
   var parts = List<Diagram>()
   for at, row in rows {
-    invariant at <= labels.size
     invariant every reader: List<Int> {
       if is_in_range(@axes, reader) {
         diagram.all_answers(parts, reader) == @matching_labels(rows, labels, at, reader)

@@ -221,6 +221,8 @@ pub fn readers_given(axes: [Axis], tree: Diagram, wanted: [Int], limit: Size) ->
   var found = List<List<List<Int>>>()
   for id, node in tree.nodes {
     invariant found.size == id
+
+    // Each node's examples are made from those of the nodes that it leads to, which come earlier.
     invariant every done in 0..id { are_examples(axes, tree.nodes, done, wanted, found[done]) }
 
     found.push(match node {
@@ -251,12 +253,8 @@ fn readers_through(
 
   var readers = List<List<Int>>()
   for at, branch in branches {
-    invariant every reader in readers { comes_through(input, lowest, branches, found, reader) }
-
     low = if at == 0 { lowest } else { branches[at - 1].high + 1 }
     for below in found[branch.next] {
-      invariant every reader in readers { comes_through(input, lowest, branches, found, reader) }
-
       if readers.size >= limit { return readers }
       var reader = copy below
       reader[input] = low

@@ -20,3 +20,18 @@ SPEC.md is a short brief, so these were decided here. The owner may want them ot
 4. Every example reader really does match no row, or both of the rows that are named.
 5. If any reader matches no row of a table, I'm shown one.
 6. Identical branches are written once.
+
+## Other rules
+- The generated functions take every input by name, and raise `ValueError` if one is out of range.
+- A name begins with a lower-case letter, and can't be a Python keyword, `int` or `isinstance`.
+- Numbers have to fit in 64 bits. A cell may reach past its input's range, but not run backward.
+- A cell that names an unknown choice, or an offer that its table never lists, is a mistake.
+- A choice or an offer called `not` or `none` needs quotes. Quotes can't hold a quote or a control
+  character.
+- `collect` lists an offer twice if two matching rows give it.
+- A table may name a column twice, as when a row needs two offers from one list.
+- Every table is checked for gaps and conflicts, even if `--table` leaves it out.
+- Up to three readers are shown for a table's gaps, and up to five pairs of rows for a conflict.
+- Only the first mistake, or the first table with a conflict, is reported.
+- A branch that's only a `return` is repeated, and tests more than ten deep move to a helper.
+- The same file and options always give the same code.

@@ -13,7 +13,7 @@ import ./python
 // Compiles decision tables into nested tests, and prints them as Python.
 data Options {
   file: cli.FileOrDash,
-  tables: List<Text>,  // print only this table's function; can be repeated
+  tables: List<Text>,  // print only this table's function
 }
 
 Options is cli.Cli { file as "FILE", tables as "-t --table NAME" }

@@ -94,3 +94,15 @@ test "a conflict gives example readers, no code and exit code 1" with scenarios 
     expect run_command("in") == CommandResult { exit_code: 1, stderr }
   })
 }
+
+const example: [u8] = embed "../examples/renewals.tables"
+
+test "the README's example compiles, and is refused once two of its ranges touch" with scenarios {
+  with_tool(() => {
+    write_file("in", example)
+    run = run_command("in")
+    expect run.exit_code == 0 and run.stdout.contains("[\"anniversary mug\", \"museum pass\"]")
+    write_file("in", example.replace("12..59", "12..60"))
+    expect run_command("in").stderr.ends_with("lines 8 and 9: tenure=60, region=\"city\", days=1\n")
+  })
+}

@@ -36,13 +36,15 @@ table gifts: collect
   none    | -      | -      => "digital trial"
   -       | >= 60  | city   => "museum pass"
 ```
-Here is part of the output. `loyalty` has been merged into `renewal`, so no path asks about tenure
-for one and then again for the other.
+Here is part of what `./offers examples/renewals.tables --table renewal` prints. `loyalty` has been
+merged into `renewal`, so no path asks about tenure for one and then again for the other. The order
+of questions is chosen to suit the tables that are printed, so it differs without `--table`.
 ```python
 # Some readers match no row of renewal, such as:
 #   tenure=0, region="city", days=1
 #   tenure=0, region="rural", days=1
-
+```
+```python
 def renewal(*, tenure, region, days):
     """Returns what the first matching row gives, or None."""
     _check(tenure, region, days)

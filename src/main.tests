@@ -106,3 +106,30 @@ test "the README's example compiles, and is refused once two of its ranges touch
     expect run_command("in").stderr.ends_with("lines 8 and 9: tenure=60, region=\"city\", days=1\n")
   })
 }
+
+const readme: Str = embed "../README.md"
+
+// The README's text between two markers.
+fn quoted_in_readme(start: Str, end: Str) -> List<Text> {
+  var quoted = List<Text>()
+  for part in readme.split_text(start).list()[1..] { quoted.push(part.cut_text(end).0) }
+  quoted
+}
+
+test "the README shows its example's own text, and what its command prints" with scenarios {
+  with_tool(() => {
+    [tables] = quoted_in_readme("## An example\n```\n", "```") else panic("expected one example")
+    expect example.ends_with(tables)
+
+    write_file("examples/renewals.tables", example)
+    [command] = quoted_in_readme("what `./offers ", "` prints") else panic("expected one command")
+    code = run_command(command).stdout
+    excerpts = quoted_in_readme("```python\n", "```")
+    expect excerpts.size == 2
+    for excerpt in excerpts { expect code.contains(excerpt) }
+
+    write_file("examples/renewals.tables", example.replace("12..59", "12..60"))
+    refusal = run_command("examples/renewals.tables").stderr
+    expect readme.contains("\n\n    {refusal.trim().replace("\n", "\n    ")}\n\n")
+  })
+}

@@ -34,4 +34,6 @@ SPEC.md is a short brief, so these were decided here. The owner may want them ot
 - Up to three readers are shown for a table's gaps, and up to five pairs of rows for a conflict.
 - Only the first mistake, or the first table with a conflict, is reported.
 - A branch that's only a `return` is repeated, and tests more than ten deep move to a helper.
+- If helpers would call each other more than 500 deep, they return their calls for `_finish` to
+  make, since Python stops at 1,000.
 - The same file and options always give the same code.

@@ -7,6 +7,22 @@ import ./layout { Layout, Step }
 // Deeper tests move to a function of their own. They'd be hard to read, and Python stops at 100.
 const max_nesting = 10
 
+// Python stops at 1,000 calls inside one another, so this leaves half of them to the code's caller.
+const max_call_depth = 500
+
+// Declared names begin with a lower-case letter, so none can hide `Callable`.
+const finish_function = """
+
+
+  def _finish(result):
+      \"""Makes the helpers' calls one after another, as there are too many for Python to nest.\"""
+      from collections.abc import Callable
+      while isinstance(result, Callable):
+          result = result()
+      return result
+
+  """
+
 // `printed` has the positions of the tables that get a function.
 pub fn write_module(book: Book, compiled: Compiled, printed: [Size]) -> Text {
   var code = "# Compiled from decision tables. To change it, edit the tables.\n"
@@ -39,6 +55,8 @@ fn gap_comment(inputs: [Input], source: Table, unmatched: [List<Int>]) -> Text {
 fn functions(book: Book, laid_out: Layout) -> Text {
   var writer = Writer(book.inputs, laid_out)
   names = book.inputs.map(input => input.name).join(", ")
+  calls_too_deeply = writer.plans.any(plan => plan.call_depth > max_call_depth)
+  if calls_too_deeply { writer.call_style = :finished }
   for entry in laid_out.entries {
     source = book.tables[entry.source]
     writer.line(0, "\n\ndef {source.name}(*, {names}):")
@@ -47,6 +65,7 @@ fn functions(book: Book, laid_out: Layout) -> Text {
     writer.write_or_call(entry.step, 1)
   }
 
+  if calls_too_deeply { writer.call_style = :postponed }
   var written = 0
   while written < writer.helpers.size {
     id = writer.helpers[written]
@@ -55,6 +74,7 @@ fn functions(book: Book, laid_out: Layout) -> Text {
     written += 1
   }
 
+  if calls_too_deeply { writer.code += finish_function }
   writer.code
 }
 
@@ -88,16 +108,23 @@ fn check_function(inputs: [Input]) -> Text {
 
 // What the writer needs to know about a step.
 type Plan {
-  inputs: List<Size>,  // those that it or anything after it asks about, in declared order
-  callers: Int = 0,    // how many arms and tables lead to it
+  inputs: List<Size>,   // those that it or anything after it asks about, in declared order
+  callers: Int = 0,     // how many arms and tables lead to it
+  nesting: Int = 1,     // how far it's indented
+  call_depth: Int = 0,  // the most helpers that a path calls to reach it
+  is_helper: Bool = false,
   helper_number: Int? = none,
 }
+
+// Where calls would nest too deeply, a helper returns its call for `_finish` to make.
+type CallStyle = direct | postponed | finished
 
 type Writer {
   inputs: [Input],
   steps: [Step],
   plans: List<Plan>,
   helpers: List<Size> = [],  // the steps that have a function, in the order of their first calls
+  call_style: CallStyle = :direct,
   code: Text = "",
 }
 
@@ -117,7 +144,28 @@ fn Writer.new(inputs: [Input], laid_out: Layout) -> Writer {
   }
 
   for entry in laid_out.entries { plans[entry.step].callers += 1 }
+  choose_helpers(laid_out.steps, edit plans)
   Writer { inputs, steps: laid_out.steps, plans }
+}
+
+// Going backward reaches each step after all of its callers.
+fn choose_helpers(steps: [Step], edit plans: List<Plan>) {
+  for id, step in reverse steps {
+    :ask(_, arms) = step else continue
+    edit plan = plans[id]
+    if plan.callers > 1 or plan.nesting > max_nesting {
+      plan.is_helper = true
+      plan.nesting = 1
+      plan.call_depth += 1
+    }
+
+    (nesting, call_depth) = (plan.nesting, plan.call_depth)
+    for arm in arms {
+      edit next = plans[arm.next]
+      next.nesting = if arm.condition is :otherwise { nesting } else { nesting + 1 }
+      next.call_depth = max(next.call_depth, call_depth)
+    }
+  }
 }
 
 // Every arm ends by returning, so none needs an else.
@@ -138,14 +186,18 @@ fn Writer.write_body(edit self, id: Size, depth: Int) {
 }
 
 fn Writer.write_or_call(edit self, id: Size, depth: Int) {
-  needs_helper = @steps[id] is :ask(_, _) and (@plans[id].callers > 1 or depth > max_nesting)
-  if not needs_helper { return @write_body(id, depth) }
+  if not @plans[id].is_helper { return @write_body(id, depth) }
   if @plans[id].helper_number is none {
     @helpers.push(id)
     @plans[id].helper_number = @helpers.size
   }
 
-  @line(depth, "return {@helper_call(id)}")
+  call = @helper_call(id)
+  @line(depth, match @call_style {
+    :direct => "return {call}"
+    :postponed => "return lambda: {call}"
+    :finished => "return _finish({call})"
+  })
 }
 
 // Declared names begin with a letter, so a helper's can't clash with one.

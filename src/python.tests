@@ -70,3 +70,20 @@ test "two tables share a branch, unless one returns a list and the other doesn't
   expect shared.count("if days") == 1 and shared.count("return _branch_1(days)") == 2
   expect code_for("{web}table phone: collect\ndays\n7 => b").count("if days") == 2
 }
+
+// A path through this calls a helper for each input but the first.
+fn code_with_calls(count: Size) -> Text {
+  names = List.filled_by(count + 1, n => "n{n}")
+  declared = names.map(name => "input {name}: 0..4\n").join("")
+  code_for("{declared}table t: first\n{names.join("|")}\n{names.map(_ => "1, 3").join("|")} => a")
+}
+
+test "helpers call each other directly, until that would use half of Python's stack" {
+  set_time_limit(120s)
+  direct = code_with_calls(500)
+  expect not direct.contains("_finish") and not direct.contains("lambda")
+
+  postponed = code_with_calls(501)
+  expect postponed.count("return _finish(_branch_1(") == 2 and postponed.contains("def _finish(")
+  expect postponed.count("return lambda: _branch_") == 2 * 500
+}

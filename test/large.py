@@ -57,6 +57,18 @@ def long_chain_of_tables():
         assert module["t199"](**reader) == ["even", "odd"][sum(reader.values()) % 2]
 
 
+def more_calls_than_python_can_nest():
+    """Each input has two ways through to the next, so a path calls a helper for every one."""
+    names = [f"n{n}" for n in range(1_100)]
+    lines = [f"input {name}: 0..4" for name in names]
+    lines += ["table callable: collect", "|".join(names), "|".join(["1, 3"] * 1_100) + " => mug"]
+    module, _ = compile_lines([*lines, "table short: first", "n1", "1 => tote"])
+    reader = {name: rng.choice([1, 3]) for name in names} | {"n1": 1}
+    assert module["callable"](**reader) == ["mug"] and module["short"](**reader) == "tote"
+    for name in ["n0", "n600", "n1099"]:
+        assert module["callable"](**{**reader, name: 2}) == []
+
+
 def many_columns():
     names = [f"n{n}" for n in range(1_000)]
     lines = [f"input {name}: 0..1" for name in names]
@@ -68,4 +80,5 @@ def many_columns():
 many_ranges()
 many_overlapping_rows()
 long_chain_of_tables()
+more_calls_than_python_can_nest()
 many_columns()

@@ -12,6 +12,8 @@ SPEC.md is a short brief, so these were decided here. The owner may want them ot
   and `not gold` all match that reader, and `gold` doesn't.
 - **When "can" two rows both apply?** When some reader within the inputs' ranges matches both,
   given what the earlier tables give that reader. It counts even if the rows give the same offer.
+- **Is the rest of a chain of tests a branch?** Yes, since it's where a failed test leads. So two
+  chains that end alike call one helper, which makes the code shorter but splits the chains up.
 
 ## Rules that must always hold
 1. The code gives every reader the same offers as the tables, including at the ends of every range.
@@ -19,7 +21,7 @@ SPEC.md is a short brief, so these were decided here. The owner may want them ot
 3. A unique table is refused if two of its rows can both apply, and only then.
 4. Every example reader really does match no row, or both of the rows that are named.
 5. If any reader matches no row of a table, I'm shown one.
-6. Identical branches are written once.
+6. Identical branches are written once. A branch runs from any `if` to the end of its block.
 
 ## Other rules
 - The generated functions take every input by name, and raise `ValueError` if one is out of range.

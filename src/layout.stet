@@ -1,37 +1,60 @@
 // Merges the printed tables' diagrams into one list of steps, so that they share branches too.
 import ./book { Book, Table }
-import ./branching { Arm }
+import ./branching { Chain, Condition }
 import ./diagram { Branch, Diagram }
 
-pub type Step = give_one(Text?) | give_all(List<Text>) | ask(input: Size, arms: List<Arm>)
+pub type Step = give_one(Text?) | give_all(List<Text>) | ask(Question)
 
-// Arms refer to steps by position, and always lead to an earlier one.
+// One test of a chain. `no` leads to the rest of the chain, so that can be shared like any branch.
+pub data Question { input: Size, condition: Condition, yes: Size, no: Size }
+
+// Questions refer to steps by position, and always lead to earlier ones.
 pub data Layout { steps: List<Step>, entries: List<Entry> }
 
 // A table, and the step that its function begins with.
 pub data Entry { source: Size, step: Size }
 
 pub fn lay_out(book: Book, diagrams: [Diagram], printed: [Size]) -> Layout {
-  var ids = Map<Step, Size>(), entries = List<Entry>()
+  var builder = Builder {}, entries = List<Entry>()
   for source in printed {
-    var step_of_node = List<Size>()
-    for node in diagrams[source].nodes {
-      step: Step = match node {
-        :answer(offers) => result_step(book.tables[source], offers)
-        :ask(input, branches) => {
-          renumbered = branches.map(branch => Branch { ..branch, next: step_of_node[branch.next] })
-          :ask(input, branching.arms(book.inputs[input], renumbered))
-        }
-      }
-
-      new_id = ids.size
-      step_of_node.push(ids.get_or_insert(step, new_id))
-    }
-
-    entries.push(Entry { source, step: step_of_node[diagrams[source].root] })
+    step = builder.add_table(book, source, diagrams[source])
+    entries.push(Entry { source, step })
   }
 
-  Layout { steps: ids.keys(), entries }
+  Layout { steps: builder.ids.keys(), entries }
+}
+
+// Collects the steps, and keeps one copy of each. Its methods return the first step of what they
+// add.
+type Builder { ids: Map<Step, Size> = Map() }
+
+fn Builder.add_table(edit self, book: Book, source: Size, tree: Diagram) -> Size {
+  var step_of_node = List<Size>()
+  for node in tree.nodes {
+    step_of_node.push(match node {
+      :answer(offers) => @add(result_step(book.tables[source], offers))
+      :ask(input, branches) => {
+        renumbered = branches.map(branch => Branch { ..branch, next: step_of_node[branch.next] })
+        @add_chain(input, branching.chain(book.inputs[input], renumbered))
+      }
+    })
+  }
+
+  step_of_node[tree.root]
+}
+
+fn Builder.add_chain(edit self, input: Size, chain: Chain) -> Size {
+  var rest = chain.otherwise
+  for arm in reverse chain.arms {
+    rest = @add(:ask(Question { input, condition: arm.condition, yes: arm.next, no: rest }))
+  }
+
+  rest
+}
+
+fn Builder.add(edit self, step: Step) -> Size {
+  new_id = @ids.size
+  @ids.get_or_insert(step, new_id)
 }
 
 fn result_step(source: Table, offers: [Int]) -> Step {
@@ -42,6 +65,4 @@ fn result_step(source: Table, offers: [Int]) -> Step {
   }
 }
 
-pub fn Layout.test_count(self) -> Int {
-  @steps.sum(step => if step is :ask(_, arms) { arms.size - 1 } else { 0 })
-}
+pub fn Layout.test_count(self) -> Int { @steps.count(step => step is :ask(_)) }

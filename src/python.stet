@@ -109,7 +109,7 @@ fn check_function(inputs: [Input]) -> Text {
 // What the writer needs to know about a step.
 type Plan {
   inputs: List<Size>,   // those that it or anything after it asks about, in declared order
-  callers: Int = 0,     // how many arms and tables lead to it
+  callers: Int = 0,     // how many questions and tables lead to it
   nesting: Int = 1,     // how far it's indented
   call_depth: Int = 0,  // the most helpers that a path calls to reach it
   is_helper: Bool = false,
@@ -132,11 +132,11 @@ fn Writer.new(inputs: [Input], laid_out: Layout) -> Writer {
   var plans = List<Plan>()
   for step in laid_out.steps {
     var asked = Set<Size>()
-    if step is :ask(input, arms) {
-      _ = asked.add(input)
-      for arm in arms {
-        plans[arm.next].callers += 1
-        asked.extend(plans[arm.next].inputs)
+    if step is :ask(question) {
+      _ = asked.add(question.input)
+      for next in [question.yes, question.no] {
+        plans[next].callers += 1
+        asked.extend(plans[next].inputs)
       }
     }
 
@@ -151,7 +151,7 @@ fn Writer.new(inputs: [Input], laid_out: Layout) -> Writer {
 // Going backward reaches each step after all of its callers.
 fn choose_helpers(steps: [Step], edit plans: List<Plan>) {
   for id, step in reverse steps {
-    :ask(_, arms) = step else continue
+    :ask(question) = step else continue
     edit plan = plans[id]
     if plan.callers > 1 or plan.nesting > max_nesting {
       plan.is_helper = true
@@ -160,33 +160,37 @@ fn choose_helpers(steps: [Step], edit plans: List<Plan>) {
     }
 
     (nesting, call_depth) = (plan.nesting, plan.call_depth)
-    for arm in arms {
-      edit next = plans[arm.next]
-      next.nesting = if arm.condition is :otherwise { nesting } else { nesting + 1 }
-      next.call_depth = max(next.call_depth, call_depth)
+    for (next, indent) in [(question.yes, 1), (question.no, 0)] {
+      plans[next].nesting = nesting + indent
+      plans[next].call_depth = max(plans[next].call_depth, call_depth)
     }
   }
 }
 
-// Every arm ends by returning, so none needs an else.
-fn Writer.write_body(edit self, id: Size, depth: Int) {
-  match @steps[id] {
-    :give_one(none) => @line(depth, "return None")
-    :give_one(some(offer)) => @line(depth, "return {quoted(offer)}")
-    :give_all(offers) => @line(depth, "return [{quoted_list(offers)}]")
-    :ask(input, arms) => for arm in arms {
-      if condition_text(@inputs[input], arm.condition) is some(condition) {
-        @line(depth, "if {condition}:")
-        @write_or_call(arm.next, depth + 1)
-      } else {
-        @write_or_call(arm.next, depth)
+// Every branch ends by returning, so none needs an else. This loops, as a chain can be very long.
+fn Writer.write_body(edit self, first: Size, depth: Int) {
+  var id = first
+  loop {
+    match @steps[id] {
+      :give_one(none) => return @line(depth, "return None")
+      :give_one(some(offer)) => return @line(depth, "return {quoted(offer)}")
+      :give_all(offers) => return @line(depth, "return [{quoted_list(offers)}]")
+      :ask(question) => {
+        @line(depth, "if {condition_text(@inputs[question.input], question.condition)}:")
+        @write_or_call(question.yes, depth + 1)
+        id = question.no
       }
     }
+
+    if @plans[id].is_helper { return @write_call(id, depth) }
   }
 }
 
 fn Writer.write_or_call(edit self, id: Size, depth: Int) {
-  if not @plans[id].is_helper { return @write_body(id, depth) }
+  if @plans[id].is_helper { @write_call(id, depth) } else { @write_body(id, depth) }
+}
+
+fn Writer.write_call(edit self, id: Size, depth: Int) {
   if @plans[id].helper_number is none {
     @helpers.push(id)
     @plans[id].helper_number = @helpers.size
@@ -208,14 +212,13 @@ fn Writer.helper_call(self, id: Size) -> Text {
 
 fn Writer.line(edit self, depth: Int, text: Str) { @code += "{"    ".repeat(depth)}{text}\n" }
 
-fn condition_text(input: Input, condition: Condition) -> Text? {
+fn condition_text(input: Input, condition: Condition) -> Text {
   match condition {
     :below(end) => "{input.name} < {end}"
     :between(low, high) if low == high => "{input.name} == {low}"
     :between(low, high) => "{low} <= {input.name} <= {high}"
     :one_of([choice]) => "{input.name} == {quoted(input.choices[choice])}"
     :one_of(choices) => "{input.name} in [{quoted_list(choices.map(at => input.choices[at]))}]"
-    :otherwise => none
   }
 }
 

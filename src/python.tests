@@ -71,6 +71,35 @@ test "two tables share a branch, unless one returns a list and the other doesn't
   expect code_for("{web}table phone: collect\ndays\n7 => b").count("if days") == 2
 }
 
+test "the rest of a chain is shared like any other branch" {
+  rows = "< 12 => b\n< 60 => c\n- => d\n"
+  code = code_for(
+    "{inputs}table long: first\ntenure\n< 3 => a\n{rows}table short: first\ntenure\n{rows}"
+  )
+  expect code.trim() == """
+    def long(*, tenure, region, days):
+        \"""Returns what the first matching row gives, or None.\"""
+        _check(tenure, region, days)
+        if tenure < 3:
+            return "a"
+        return _branch_1(tenure)
+
+
+    def short(*, tenure, region, days):
+        \"""Returns what the first matching row gives, or None.\"""
+        _check(tenure, region, days)
+        return _branch_1(tenure)
+
+
+    def _branch_1(tenure):
+        if tenure < 12:
+            return "b"
+        if tenure < 60:
+            return "c"
+        return "d"
+    """
+}
+
 // A path through this calls a helper for each input but the first.
 fn code_with_calls(count: Size) -> Text {
   names = List.filled_by(count + 1, n => "n{n}")

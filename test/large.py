@@ -69,6 +69,15 @@ def more_calls_than_python_can_nest():
         assert module["callable"](**{**reader, name: 2}) == []
 
 
+def chains_that_end_alike():
+    """The chain for each value of one input is the rest of the chain for the value before."""
+    rows = [f"<= {n} | <= {n} => o{n}" for n in range(1_100)]
+    module, code = compile_lines(["input a: 0..1099", "input b: 0..1099", "table t: first", "a | b", *rows])
+    assert code.count("    if a") == code.count("    if b") == 1_099
+    for a, b in [(0, 0), (0, 1_099), (1_099, 0), *(rng.sample(range(1_100), 2) for _ in range(50))]:
+        assert module["t"](a=a, b=b) == f"o{max(a, b)}"
+
+
 def many_columns():
     names = [f"n{n}" for n in range(1_000)]
     lines = [f"input {name}: 0..1" for name in names]
@@ -81,4 +90,5 @@ many_ranges()
 many_overlapping_rows()
 long_chain_of_tables()
 more_calls_than_python_can_nest()
+chains_that_end_alike()
 many_columns()

@@ -62,21 +62,17 @@ def check_wrong_inputs(module, file, reader):
 
 def check_paths(tree, file):
     bodies = {function.name: function.body for function in tree.body}
-    branches = {}  # the line on which each branch is written
     reached = set()
 
-    def follow(body, possible, previous):
+    def follow(body, possible):
         """`possible` has the values that each input can still have."""
         first = body[0]
         reached.add(first)
         if isinstance(first, ast.Return):
             if isinstance(first.value, ast.Call):
-                follow(bodies[first.value.func.id], possible, previous)
+                follow(bodies[first.value.func.id], possible)
             return
         (name,) = {node.id for node in ast.walk(first.test) if isinstance(node, ast.Name)}
-        if name != previous:
-            text = "".join(ast.dump(statement) for statement in body)
-            assert branches.setdefault(text, first.lineno) == first.lineno, "a branch is repeated"
         test = compile(ast.Expression(first.test), "test", "eval")
         passed = [value for value in possible[name] if eval(test, {name: value})]
         failed = [value for value in possible[name] if value not in passed]
@@ -87,14 +83,38 @@ def check_paths(tree, file):
             assert len(first.test.comparators[0].elts) == len(passed), "a choice is settled"
         if file.inputs[name].marks:
             check_untried_values(first.test, name, file.inputs[name].values)
-        follow(first.body, {**possible, name: passed}, name)
-        follow(body[1:], {**possible, name: failed}, name)
+        follow(first.body, {**possible, name: passed})
+        follow(body[1:], {**possible, name: failed})
 
     for name in file.printed():
         # This skips the docstring and the input check.
-        follow(bodies[name][2:], {key: each.values for key, each in file.inputs.items()}, None)
+        follow(bodies[name][2:], {key: each.values for key, each in file.inputs.items()})
     for name, body in bodies.items():
         assert body[0] in reached or not name.startswith("_branch_"), f"{name} is never called"
+
+
+def check_sharing(tree):
+    """A branch runs from any `if` to the end of its block. Calls are followed, so none hides a copy."""
+    bodies = {function.name: function.body for function in tree.body if function.name != "_check"}
+    numbers = {}  # Identical branches get the same number.
+    lines = {}
+
+    def number_of(body):
+        first = body[0]
+        if isinstance(first, ast.Expr):
+            return number_of(body[1:])
+        if isinstance(first, ast.Return) and isinstance(first.value, ast.Call):
+            return number_of(bodies[first.value.func.id])
+        if isinstance(first, ast.Return):
+            return numbers.setdefault(ast.dump(first), len(numbers))
+        parts = (ast.dump(first.test), number_of(first.body), number_of(body[1:]))
+        assert parts[1] != parts[2], f"line {first.lineno} makes no difference"
+        number = numbers.setdefault(parts, len(numbers))
+        assert lines.setdefault(number, first.lineno) == first.lineno, f"line {first.lineno} is a copy"
+        return number
+
+    for body in bodies.values():
+        number_of(body)
 
 
 def check_untried_values(test, name, tried):
@@ -136,6 +156,7 @@ def check(file):
     check_offers(module, file, readings)
     check_wrong_inputs(module, file, readings[0][0])
     check_paths(ast.parse(code), file)
+    check_sharing(ast.parse(code))
     assert "    " * 11 + "if " not in code, "tests are more than ten deep"
     return features(code, file)
 

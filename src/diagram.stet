@@ -40,7 +40,7 @@ spec fn follow(nodes: [Node], id: Int, reader: [Int]) -> [Int] {
 }
 
 // Where a value leads, or -1 if it's past the last branch.
-spec fn taken(branches: [Branch], value: Int) -> Int {
+pub spec fn taken(branches: [Branch], value: Int) -> Int {
   if branches.find_where(branch => value <= branch.high) is some(at) {
     branches[at].next
   } else {

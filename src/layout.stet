@@ -1,7 +1,8 @@
 // Merges the printed tables' diagrams into one list of steps, so that they share branches too.
 import ./book { Book, Table }
 import ./branching { Chain, Condition }
-import ./diagram { Branch, Diagram }
+import ./compile { Compiled }
+import ./diagram { Branch }
 
 pub type Step = give_one(Text?) | give_all(List<Text>) | ask(Question)
 
@@ -14,10 +15,12 @@ pub data Layout { steps: List<Step>, entries: List<Entry> }
 // A table, and the step that its function begins with.
 pub data Entry { source: Size, step: Size }
 
-pub fn lay_out(book: Book, diagrams: [Diagram], printed: [Size]) -> Layout {
+pub fn lay_out(book: Book, compiled: Compiled, printed: [Size]) -> Layout {
+  proved require compiled.is_right_for(book)
+
   var builder = Builder {}, entries = List<Entry>()
   for source in printed {
-    step = builder.add_table(book, source, diagrams[source])
+    step = builder.add_table(book, compiled, source)
     entries.push(Entry { source, step })
   }
 
@@ -28,7 +31,10 @@ pub fn lay_out(book: Book, diagrams: [Diagram], printed: [Size]) -> Layout {
 // add.
 type Builder { ids: Map<Step, Size> = Map() }
 
-fn Builder.add_table(edit self, book: Book, source: Size, tree: Diagram) -> Size {
+fn Builder.add_table(edit self, book: Book, compiled: Compiled, source: Size) -> Size {
+  proved require compiled.is_right_for(book)
+
+  tree = compiled.diagrams[source]
   var step_of_node = List<Size>()
   for node in tree.nodes {
     step_of_node.push(match node {

@@ -109,6 +109,6 @@ fn attempt(book: Book, printed: [Size], order: Order, steps: Int) -> Attempt? {
   var ranks = List.filled(book.inputs.size, 0), budget = Budget { steps }
   for rank, input in order { ranks[input] = rank }
   compiled = compile.compile(book, ranks, edit budget) catch OverBudget(_) { return none }
-  test_count = layout.lay_out(book, compiled.diagrams, printed).test_count()
+  test_count = layout.lay_out(book, compiled, printed).test_count()
   Attempt { order, compiled, test_count, steps: steps - budget.steps }
 }

@@ -5,7 +5,7 @@ import ./samples
 fn tests_needed(text: Str) -> Int {
   book = parse.parse(text)
   printed: List<Size> = [book.tables.size - 1]
-  layout.lay_out(book, compile_compactly(book, printed).diagrams, printed).test_count()
+  layout.lay_out(book, compile_compactly(book, printed), printed).test_count()
 }
 
 // A table of yes-or-no inputs. Each row lists the inputs that it tests, and their values.

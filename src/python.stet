@@ -25,12 +25,14 @@ const finish_function = """
 
 // `printed` has the positions of the tables that get a function.
 pub fn write_module(book: Book, compiled: Compiled, printed: [Size]) -> Text {
+  proved require compiled.is_right_for(book)
+
   var code = "# Compiled from decision tables. To change it, edit the tables.\n"
   for at, source in book.tables {
     code += gap_comment(book.inputs, source, compiled.unmatched(at))
   }
 
-  code += functions(book, layout.lay_out(book, compiled.diagrams, printed))
+  code += functions(book, layout.lay_out(book, compiled, printed))
   code + check_function(book.inputs)
 }
 

@@ -11,7 +11,7 @@ fn code_for(text: Str) -> Text {
   var budget = Budget { steps: Int.max_value() }
   compiled = compile.compile(book, book.inputs.map(_ => 0), edit budget)
   printed = List.filled_by(book.tables.size, at => Size(at))
-  functions(book, layout.lay_out(book, compiled.diagrams, printed))
+  functions(book, layout.lay_out(book, compiled, printed))
 }
 
 test "a branch that's needed twice becomes a function of the inputs that it asks about" {

@@ -26,7 +26,7 @@ pub type Operation =
 // The answer that a reader gets, by taking the first branch that fits at each question.
 pub spec fn Diagram.answer(self, reader: [Int]) -> [Int] { follow(@nodes, @root, reader) }
 
-spec fn follow(nodes: [Node], id: Int, reader: [Int]) -> [Int] {
+pub spec fn follow(nodes: [Node], id: Int, reader: [Int]) -> [Int] {
   decreases id
 
   if not 0 <= id < nodes.size { return [] }

@@ -1,8 +1,11 @@
 // Merges the printed tables' diagrams into one list of steps, so that they share branches too.
+part proofs/layout
+
 import ./book { Book, Table }
-import ./branching { Chain, Condition }
+import ./branching { Arm, Chain, Condition, arm_taken }
 import ./compile { Compiled }
-import ./diagram { Branch }
+import ./diagram { Branch, Node, follow, taken }
+import ./meaning
 
 pub type Step = give_one(Text?) | give_all(List<Text>) | ask(Question)
 
@@ -15,11 +18,76 @@ pub data Layout { steps: List<Step>, entries: List<Entry> }
 // A table, and the step that its function begins with.
 pub data Entry { source: Size, step: Size }
 
+// The nested tests that begin at a step, with each shared branch written out in full.
+pub spec type Code = leaf(Step) | fork(input: Size, condition: Condition, yes: Code, no: Code)
+
+pub spec fn code_at(steps: [Step], id: Int) -> Code {
+  decreases id
+
+  if not 0 <= id < steps.size { return :leaf(:give_one(none)) }
+  match steps[id] {
+    :ask(question) if question.yes < id and question.no < id => {
+      :fork(
+        question.input,
+        question.condition,
+        code_at(steps, question.yes),
+        code_at(steps, question.no),
+      )
+    }
+    else => :leaf(steps[id])
+  }
+}
+
+// The step at which a reader ends up.
+pub spec fn Code.run(self, reader: [Int]) -> Step {
+  match self {
+    :leaf(step) => step
+    :fork(input, condition, yes, no) => {
+      if condition.holds(reader.get(input) else 0) { yes.run(reader) } else { no.run(reader) }
+    }
+  }
+}
+
+// The step gives these offers by name: as a list if the table collects, or else one or nothing.
+pub spec fn gives(step: Step, source: Table, offers: [Int]) -> Bool {
+  match step {
+    :give_all(labels) => source.policy is :collect
+      and labels.size == offers.size
+      and every at, offer in offers { source.offers.get(offer) == labels[at] }
+    :give_one(none) => source.policy is not :collect and offers.is_empty()
+    :give_one(some(label)) =>
+      source.policy is not :collect and offers.size > 0 and source.offers.get(offers[0]) == label
+    :ask(_) => false
+  }
+}
+
+// The code gives every reader just what the table's rows say.
+pub spec fn Code.is_right_for(self, book: Book, source: Size) -> Bool {
+  source < book.tables.size and every reader: List<Int> {
+    if meaning.is_reader(book, reader) {
+      gives(@run(reader), book.tables[source], meaning.offers(book.tables, source, reader))
+    }
+  }
+}
+
 pub fn lay_out(book: Book, compiled: Compiled, printed: [Size]) -> Layout {
   proved require compiled.is_right_for(book)
 
+  // Each of the tables has an entry, which gives every reader the same offers as its rows do.
+  claim result.entries.map(entry => entry.source) == printed
+  claim every entry in result.entries {
+    entry.step < result.steps.size
+      and code_at(result.steps, entry.step).is_right_for(book, entry.source)
+  }
+
   var builder = Builder {}, entries = List<Entry>()
-  for source in printed {
+  for at, source in printed {
+    invariant entries.map(entry => entry.source) == printed[..at]
+    invariant every entry in entries {
+      entry.step < builder.steps().size
+        and code_at(builder.steps(), entry.step).is_right_for(book, entry.source)
+    }
+
     step = builder.add_table(book, compiled, source)
     entries.push(Entry { source, step })
   }
@@ -30,13 +98,23 @@ pub fn lay_out(book: Book, compiled: Compiled, printed: [Size]) -> Layout {
 // Collects the steps, and keeps one copy of each. Its methods return the first step of what they
 // add.
 type Builder { ids: Map<Step, Size> = Map() }
+  claim every at, entry in @ids.entry_list() { entry.value == at }
+  claim every at, step in @steps() { leads_below(step, at) }
 
 fn Builder.add_table(edit self, book: Book, compiled: Compiled, source: Size) -> Size {
   proved require compiled.is_right_for(book)
+  claim (old self).steps().is_prefix_of(@steps()) and result < @steps().size
+  claim code_at(@steps(), result).is_right_for(book, source)
 
   tree = compiled.diagrams[source]
   var step_of_node = List<Size>()
-  for node in tree.nodes {
+  for id, node in tree.nodes {
+    invariant step_of_node.size == id and (old self).steps().is_prefix_of(@steps())
+    invariant every step in step_of_node { step < @steps().size }
+    invariant every done, step in step_of_node {
+      follows(code_at(@steps(), step), book, book.tables[source], tree.nodes, done)
+    }
+
     step_of_node.push(match node {
       :answer(offers) => @add(result_step(book.tables[source], offers))
       :ask(input, branches) => {
@@ -50,8 +128,15 @@ fn Builder.add_table(edit self, book: Book, compiled: Compiled, source: Size) ->
 }
 
 fn Builder.add_chain(edit self, input: Size, chain: Chain) -> Size {
+  proved require every at in 0..=chain.arms.size { chain.next_at(at) < @steps().size }
+  claim (old self).steps().is_prefix_of(@steps()) and result < @steps().size
+  claim code_at(@steps(), result) == chain_code((old self).steps(), input, chain, 0)
+
   var rest = chain.otherwise
-  for arm in reverse chain.arms {
+  for at, arm in reverse chain.arms {
+    invariant (old self).steps().is_prefix_of(@steps()) and rest < @steps().size
+    invariant code_at(@steps(), rest) == chain_code((old self).steps(), input, chain, at)
+
     rest = @add(:ask(Question { input, condition: arm.condition, yes: arm.next, no: rest }))
   }
 
@@ -59,11 +144,18 @@ fn Builder.add_chain(edit self, input: Size, chain: Chain) -> Size {
 }
 
 fn Builder.add(edit self, step: Step) -> Size {
+  proved require leads_below(step, @steps().size)
+  claim (old self).steps().is_prefix_of(@steps())
+    and result < @steps().size
+    and @steps()[result] == step
+
   new_id = @ids.size
   @ids.get_or_insert(step, new_id)
 }
 
 fn result_step(source: Table, offers: [Int]) -> Step {
+  claim gives(result, source, offers)
+
   labels = offers.map(offer => source.offers[offer])
   match source.policy {
     :first | :unique => :give_one(labels.first())

@@ -29,7 +29,7 @@ pub spec fn Conflict.is_real(self, book: Book) -> Bool {
 }
 
 // There's a diagram for each table, whose answers are positions in the table's offers.
-pub type Compiled { axes: List<Axis>, pub readonly diagrams: List<Diagram> }
+pub type Compiled { pub readonly axes: List<Axis>, pub readonly diagrams: List<Diagram> }
   // No path asks about an input twice, and every branch can be taken.
   claim every tree in @diagrams { tree.is_orderly(@axes) }
 

@@ -48,6 +48,16 @@ pub spec fn taken(branches: [Branch], value: Int) -> Int {
   }
 }
 
+// Whether any path from a node asks about the input.
+pub spec fn ever_asks(nodes: [Node], id: Int, input: Int) -> Bool {
+  decreases id
+
+  if not 0 <= id < nodes.size { return false }
+  :ask(asked, branches) = nodes[id] else return false
+  asked == input
+    or any branch in branches { branch.next < id and ever_asks(nodes, branch.next, input) }
+}
+
 pub spec fn is_in_range(axes: [Axis], reader: [Int]) -> Bool {
   reader.size == axes.size
     and every at in 0..axes.size { axes[at].low <= reader[at] <= axes[at].high }

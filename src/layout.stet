@@ -4,7 +4,7 @@ part proofs/layout
 import ./book { Book, Table }
 import ./branching { Arm, Chain, Condition, arm_taken }
 import ./compile { Compiled }
-import ./diagram { Branch, Node, follow, taken }
+import ./diagram { Branch, Node, ever_asks, follow, taken }
 import ./meaning
 
 pub type Step = give_one(Text?) | give_all(List<Text>) | ask(Question)
@@ -70,6 +70,29 @@ pub spec fn Code.is_right_for(self, book: Book, source: Size) -> Bool {
   }
 }
 
+// The reader passes and fails the tests on their way as `outcomes` says, as far as both go.
+pub spec fn Code.has_outcomes(self, reader: [Int], outcomes: [Bool]) -> Bool {
+  :fork(input, condition, yes, no) = self else return true
+  passes = outcomes.first() else return true
+  condition.holds(reader.get(input) else 0) == passes
+    and if passes {
+      yes.has_outcomes(reader, outcomes[1..])
+    } else {
+      no.has_outcomes(reader, outcomes[1..])
+    }
+}
+
+pub spec fn Code.is_possible(self, book: Book, outcomes: [Bool]) -> Bool {
+  any reader: List<Int> {
+    meaning.is_reader(book, reader) and @has_outcomes(reader, outcomes)
+  }
+}
+
+// Whichever way the earlier tests went, some reader passes the next one and some reader fails it.
+pub spec fn Code.has_no_settled_test(self, book: Book) -> Bool {
+  every outcomes: List<Bool> { @is_possible(book, outcomes) }
+}
+
 pub fn lay_out(book: Book, compiled: Compiled, printed: [Size]) -> Layout {
   proved require compiled.is_right_for(book)
 
@@ -80,12 +103,18 @@ pub fn lay_out(book: Book, compiled: Compiled, printed: [Size]) -> Layout {
       and code_at(result.steps, entry.step).is_right_for(book, entry.source)
   }
 
+  // No path asks a question that earlier answers have settled.
+  claim every entry in result.entries {
+    code_at(result.steps, entry.step).has_no_settled_test(book)
+  }
+
   var builder = Builder {}, entries = List<Entry>()
   for at, source in printed {
     invariant entries.map(entry => entry.source) == printed[..at]
     invariant every entry in entries {
       entry.step < builder.steps().size
         and code_at(builder.steps(), entry.step).is_right_for(book, entry.source)
+        and code_at(builder.steps(), entry.step).has_no_settled_test(book)
     }
 
     step = builder.add_table(book, compiled, source)
@@ -105,6 +134,7 @@ fn Builder.add_table(edit self, book: Book, compiled: Compiled, source: Size) ->
   proved require compiled.is_right_for(book)
   claim (old self).steps().is_prefix_of(@steps()) and result < @steps().size
   claim code_at(@steps(), result).is_right_for(book, source)
+  claim code_at(@steps(), result).has_no_settled_test(book)
 
   tree = compiled.diagrams[source]
   var step_of_node = List<Size>()
@@ -115,11 +145,34 @@ fn Builder.add_table(edit self, book: Book, compiled: Compiled, source: Size) ->
       follows(code_at(@steps(), step), book, book.tables[source], tree.nodes, done)
     }
 
+    invariant every step in step_of_node { code_at(@steps(), step).has_no_settled_test(book) }
+    invariant every done, step in step_of_node {
+      asks_no_more(code_at(@steps(), step), tree.nodes, done)
+    }
+
     step_of_node.push(match node {
-      :answer(offers) => @add(result_step(book.tables[source], offers))
+      :answer(offers) => {
+        proof some_reader_exists(book)
+        @add(result_step(book.tables[source], offers))
+      }
       :ask(input, branches) => {
         renumbered = branches.map(branch => Branch { ..branch, next: step_of_node[branch.next] })
-        @add_chain(input, branching.chain(book.inputs[input], renumbered))
+        chain = branching.chain(book.inputs[input], renumbered)
+        prove every branch in branches { not ever_asks(tree.nodes, branch.next, input) } by {
+          diagram.nothing_is_asked_twice(compiled.axes, tree, id, branch)
+        }
+
+        prove every at in 0..=chain.arms.size {
+          any branch in branches { chain.next_at(at) == step_of_node[branch.next] }
+        }
+
+        prove every outcomes: List<Bool> {
+          chain_code(@steps(), input, chain, 0).is_possible(book, outcomes)
+        } by {
+          chain_has_any_outcomes(book, @steps(), input, chain, 0, outcomes)
+        }
+
+        @add_chain(input, chain)
       }
     })
   }

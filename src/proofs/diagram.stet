@@ -67,16 +67,6 @@ proof fn growing_keeps_answers(nodes: [Node], grown: [Node], id: Int, reader: [I
   }
 }
 
-// Whether any path from a node asks about the input.
-spec fn ever_asks(nodes: [Node], id: Int, input: Int) -> Bool {
-  decreases id
-
-  if not 0 <= id < nodes.size { return false }
-  :ask(asked, branches) = nodes[id] else return false
-  asked == input
-    or any branch in branches { branch.next < id and ever_asks(nodes, branch.next, input) }
-}
-
 proof fn later_never_asks(axes: [Axis], nodes: [Node], id: Int, input: Int) {
   require all_orderly(axes, nodes) and is_later(axes, nodes, id, input)
   claim not ever_asks(nodes, id, input)

@@ -108,6 +108,11 @@ pub fn lay_out(book: Book, compiled: Compiled, printed: [Size]) -> Layout {
     code_at(result.steps, entry.step).has_no_settled_test(book)
   }
 
+  // Identical branches are one step.
+  claim every a in 0..result.steps.size {
+    every b in 0..a { code_at(result.steps, a) != code_at(result.steps, b) }
+  }
+
   var builder = Builder {}, entries = List<Entry>()
   for at, source in printed {
     invariant entries.map(entry => entry.source) == printed[..at]
@@ -119,6 +124,12 @@ pub fn lay_out(book: Book, compiled: Compiled, printed: [Size]) -> Layout {
 
     step = builder.add_table(book, compiled, source)
     entries.push(Entry { source, step })
+  }
+
+  prove every a in 0..builder.steps().size {
+    every b in 0..a { code_at(builder.steps(), a) != code_at(builder.steps(), b) }
+  } by {
+    same_code_is_one_step(builder, a, b)
   }
 
   Layout { steps: builder.ids.keys(), entries }

@@ -167,3 +167,14 @@ proof fn chain_has_any_outcomes(
     }
   }
 }
+
+proof fn same_code_is_one_step(builder: Builder, a: Int, b: Int) {
+  require 0 <= a < builder.steps().size and 0 <= b < builder.steps().size
+  claim if code_at(builder.steps(), a) == code_at(builder.steps(), b) { a == b }
+  decreases a
+
+  if builder.steps()[a] is :ask(first) and builder.steps()[b] is :ask(second) {
+    same_code_is_one_step(builder, first.yes, second.yes)
+    same_code_is_one_step(builder, first.no, second.no)
+  }
+}

@@ -65,6 +65,8 @@ fn tables_to_print(book: Book, names: [Text]) -> List<Size> {
 }
 
 fn describe(book: Book, conflict: Conflict) -> Text {
+  proved require conflict.is_real(book)
+
   source = book.tables[conflict.source]
   var text = "{source.name} is declared unique, but some readers match two of its rows, such as:"
   for overlap in conflict.overlaps {

@@ -2,7 +2,8 @@
 import ./book { Book, Input, Table }
 import ./branching { Condition }
 import ./compile { Compiled }
-import ./layout { Layout, Step }
+import ./layout { Layout, Step, code_at }
+import ./meaning
 
 // Deeper tests move to a function of their own. They'd be hard to read, and Python stops at 100.
 const max_nesting = 10
@@ -25,7 +26,8 @@ const finish_function = """
 
 // `printed` has the positions of the tables that get a function.
 pub fn write_module(book: Book, compiled: Compiled, printed: [Size]) -> Text {
-  proved require compiled.is_right_for(book)
+  // Code is only written from diagrams that are right, and never for a book that has a conflict.
+  proved require compiled.is_right_for(book) and meaning.is_unambiguous(book, book.tables.size)
 
   var code = "# Compiled from decision tables. To change it, edit the tables.\n"
   for at, source in book.tables {
@@ -55,6 +57,12 @@ fn gap_comment(inputs: [Input], source: Table, unmatched: [List<Int>]) -> Text {
 
 // Writes the tables' functions, and then the helpers that they turned out to need.
 fn functions(book: Book, laid_out: Layout) -> Text {
+  // This is where the proofs end, so nothing before it can spoil the steps.
+  proved require every entry in laid_out.entries {
+    code_at(laid_out.steps, entry.step).is_right_for(book, entry.source)
+      and code_at(laid_out.steps, entry.step).has_no_settled_test(book)
+  }
+
   var writer = Writer(book.inputs, laid_out)
   names = book.inputs.map(input => input.name).join(", ")
   calls_too_deeply = writer.plans.any(plan => plan.call_depth > max_call_depth)

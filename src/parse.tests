@@ -47,6 +47,8 @@ test "says where a declaration is wrong" {
   expect problem("input a: 2..1") == "1:10: the range 2..1 is backward"
   expect problem("input a: x, \"x\"") == "1:13: \"x\" is listed twice"
   expect problem("{inputs}table tenure: first") == "3:7: `tenure` is already declared"
+  expect problem("{with_row("")}table offer: first") == "6:7: `offer` is already declared"
+  expect problem("{with_row("")}input offer: a") == "6:7: `offer` is already declared"
   expect problem("table t: last").starts_with("1:10: expected one of these policies: first, ")
   expect problem("table t: first") == "1:15: expected the table's columns"
   expect problem("table t: first\nage").starts_with("2:1: expected the name of an input")
@@ -62,6 +64,7 @@ test "says where a row is wrong" {
   expect problem(with_row("1 | town => a")) == "5:5: \"town\" isn't a choice of region"
   expect problem(with_row("1 | - =>")) == "5:9: expected an offer"
   expect problem(with_row("1 | - => none")) == "5:10: put \"none\" in quotes if it's an offer"
+  expect problem(with_row("1 | - => not")) == "5:10: put \"not\" in quotes if it's an offer"
   expect problem(with_row("1 | - => \"a")) == "5:10: this quote isn't closed"
   expect problem(with_row("1 | - => \"a\rb\"")) == "5:12: quotes can't hold a control character"
   expect problem(with_row("1 | - => free mug")).starts_with("5:15: ")
@@ -74,4 +77,11 @@ test "a column can only read an earlier table, and only for what that gives" {
   expect problem("{tier}tier\nsilver => a") == "8:1: \"silver\" isn't something that tier gives"
   expect problem("{tier}offer")
     == "7:1: expected the name of an input or a table from above this table"
+}
+
+test "an input can be declared between tables, and ends the one above it" {
+  text = "{with_row("1 | - => a")}input days: 1..7\n"
+  expect parse("{text}table t: first\ndays\n7 => a").tables[1].rows[0].cells[0].tests
+    == [:within(2, :between(7, 7))]
+  expect problem("{text}2 | - => b") == "7:1: expected `input NAME: …` or `table NAME: …`"
 }

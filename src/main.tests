@@ -95,6 +95,17 @@ test "a conflict gives example readers, no code and exit code 1" with scenarios 
   })
 }
 
+test "three readers are shown for a table's gaps, and five pairs for a conflict" with scenarios {
+  with_tool(() => {
+    heading = "input n: 0..99\ntable t: unique\nn\n"
+    code = run_command("-", input: "{heading}1, 3, 5, 7 => a").stdout
+    expect code.contains("such as:\n#   n=0\n#   n=2\n#   n=4\n\n")
+
+    rows = List.filled_by(8, n => "{n}..{n + 1} => a").join("\n")
+    expect run_command("-", input: heading + rows).stderr.count("\n  lines ") == 5
+  })
+}
+
 const example: [u8] = embed "../examples/renewals.tables"
 
 test "the README's example compiles, and is refused once two of its ranges touch" with scenarios {

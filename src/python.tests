@@ -116,3 +116,12 @@ test "helpers call each other directly, until that would use half of Python's st
   expect postponed.count("return _finish(_branch_1(") == 2 and postponed.contains("def _finish(")
   expect postponed.count("return lambda: _branch_") == 2 * 500
 }
+
+test "a shortcut to a helper doesn't hide how deep the longest path to it is" {
+  set_time_limit(120s)
+  names = List.filled_by(502, n => "n{n}")
+  declared = names.map(name => "input {name}: 0..4\n").join("")
+  short = "table short: first\nn0 | n501\n0 | 1, 3 => a\n"
+  long = "table long: first\n{names.join("|")}\n{names.map(_ => "1, 3").join("|")} => a"
+  expect code_for(declared + short + long).contains("def _finish(")
+}

@@ -141,9 +141,13 @@ def features(code, file):
     return [feature for feature, is_found in found.items() if is_found]
 
 
-def check(file):
+def run_program(file):
     command = [os.environ["PROGRAM"], "-", *(f"--table={name}" for name in file.requested)]
-    run = subprocess.run(command, input=file.text, capture_output=True, encoding="utf-8")
+    return subprocess.run(command, input=file.text, capture_output=True, encoding="utf-8")
+
+
+def check(file):
+    run = run_program(file)
     readings = [(reader, *file.read(reader)) for reader in file.readers()]
     for name, table in file.tables.items():
         if table["policy"] == "unique" and any(len(lines[name]) > 1 for _, lines, _ in readings):
@@ -151,6 +155,7 @@ def check(file):
             return ["refused"]
     assert run.returncode == 0 and run.stderr == "", run.stderr
     code, module = run.stdout, {}
+    assert run_program(file).stdout == code, "a second run gives other code"
     exec(code, module)
     check_gaps(code, file, readings)
     check_offers(module, file, readings)

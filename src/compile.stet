@@ -61,6 +61,7 @@ pub fn compile(book: Book, ranks: [Int], edit budget: Budget) -> Compiled {
   axes = axes_of(book, ranks)
   var built = List<Diagram>()
   for at, source in book.tables {
+    // A conflict in an earlier table would have ended the loop.
     invariant built.size == at and meaning.is_unambiguous(book, at)
 
     // The earlier tables' diagrams are right, so a row can read those in place of the tables.

@@ -230,8 +230,6 @@ pub fn readers_given(axes: [Axis], tree: Diagram, wanted: [Int], limit: Size) ->
   lowest = axes.map(axis => axis.low)
   var found = List<List<List<Int>>>()
   for id, node in tree.nodes {
-    invariant found.size == id
-
     // Each node's examples are made from those of the nodes that it leads to, which come earlier.
     invariant every done in 0..id { are_examples(axes, tree.nodes, done, wanted, found[done]) }
 

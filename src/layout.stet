@@ -114,8 +114,7 @@ pub fn lay_out(book: Book, compiled: Compiled, printed: [Size]) -> Layout {
   }
 
   var builder = Builder {}, entries = List<Entry>()
-  for at, source in printed {
-    invariant entries.map(entry => entry.source) == printed[..at]
+  for source in printed {
     invariant every entry in entries {
       entry.step < builder.steps().size
         and code_at(builder.steps(), entry.step).is_right_for(book, entry.source)
@@ -199,6 +198,8 @@ fn Builder.add_chain(edit self, input: Size, chain: Chain) -> Size {
   var rest = chain.otherwise
   for at, arm in reverse chain.arms {
     invariant (old self).steps().is_prefix_of(@steps()) and rest < @steps().size
+
+    // The chain is built from its end, since a step can only lead to earlier ones.
     invariant code_at(@steps(), rest) == chain_code((old self).steps(), input, chain, at)
 
     rest = @add(:ask(Question { input, condition: arm.condition, yes: arm.next, no: rest }))

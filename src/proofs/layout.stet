@@ -149,7 +149,6 @@ proof fn chain_has_any_outcomes(
     chain_has_any_outcomes(book, steps, input, chain, from + 1, later)
   } else {
     next = code_at(steps, chain.next_at(from))
-    prove next.is_possible(book, later) and branching.is_taken(book.inputs[input], chain.arms, from)
     prove every reader: List<Int> {
       every value: Int {
         if meaning.is_reader(book, reader)
@@ -162,8 +161,6 @@ proof fn chain_has_any_outcomes(
     } by {
       outcomes_ignore_input(next, reader, input, value, later)
       prove meaning.is_reader(book, reader.with_item_at(input, value))
-      prove chain_code(steps, input, chain, from)
-        .has_outcomes(reader.with_item_at(input, value), outcomes)
     }
   }
 }

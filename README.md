@@ -92,21 +92,36 @@ any text in double quotes. `#` begins a comment, and indentation doesn't matter.
 | `not city, rural` | None of them |
 
 ## What's proved, and what's tested
-The tables are first compiled to decision diagrams, which are then written out as Python. These are
-proved for every set of tables as it was parsed, whenever the compiler finishes. src/meaning.stet
-says what a table means.
-- The diagrams give every reader the same offers as the tables, including at the ends of ranges.
-- No path in a diagram asks about an input twice, and every branch of a question has values that
-  take it.
+The tables are compiled to decision diagrams, and those are merged into steps. A step is one `if`
+test or one result, and the steps are then written out as Python. These are proved for every set of
+tables as it was parsed, whenever the compiler finishes. src/meaning.stet says what a table means,
+and src/layout_meaning.stet says what the steps mean.
+- Each printed table's steps give every reader the same offers as its rows, by name and in order,
+  including at the ends of ranges.
+- No test is settled by the answers before it. On every path through the steps, some reader passes
+  the next test and some reader fails it.
+- No two steps have the same tests and results from there on, even in different tables.
 - A file is refused for a conflict if some reader matches two rows of a unique table, and only then.
   Each example that's found for it is a possible reader, who matches both rows.
 - Each example that's found for a gap is a possible reader who matches no row, and one is found if
   there is any.
 
-Reading the file, writing the diagrams and examples out, sharing identical branches and choosing the
-order are only tested. The tests compare random files with a direct reading of their rows. They also
-run the printed Python on every reader, and follow its paths to check that every test can go both
-ways and that no branch is written twice.
+The proofs don't reach the text at either end. These are only tested:
+- Reading the file and the options.
+- Writing the steps as Python, which includes spelling each test, making helpers so that a shared
+  step is written once, and the check on the inputs.
+- Writing out the example readers and their rows' line numbers.
+- That no part of a test is settled, such as one end of `2 <= days <= 5` or one choice in a list.
+- Choosing a short order of questions, and that the compiler finishes without a panic.
+
+A script compiles about 1,000 random files, and compares the printed Python with a direct reading of
+their rows. It tries every reader, or for a wide range, the values at and next to each number that a
+row can name. It also follows every path, to check that each test can go both ways and that no
+branch is written twice. The files include inputs with one value, the 64-bit ends, deep nesting and
+`--table`. Other scripts try very large files and Python's own names, and a test compares this
+page's example with the real output.
+
+The proofs take each input to be within its range, which the printed functions check on every call.
 
 ## Size
 A table of 50,000 ranges takes about 2 seconds. The order of questions is the best that a bounded

@@ -149,6 +149,9 @@ proof fn chain_has_any_outcomes(
     chain_has_any_outcomes(book, steps, input, chain, from + 1, later)
   } else {
     next = code_at(steps, chain.next_at(from))
+
+    // These supply the reader and the value.
+    prove next.is_possible(book, later) and branching.is_taken(book.inputs[input], chain.arms, from)
     prove every reader: List<Int> {
       every value: Int {
         if meaning.is_reader(book, reader)
@@ -161,6 +164,10 @@ proof fn chain_has_any_outcomes(
     } by {
       outcomes_ignore_input(next, reader, input, value, later)
       prove meaning.is_reader(book, reader.with_item_at(input, value))
+
+      // With that value, the reader takes the arm and then goes the same way as before.
+      prove chain_code(steps, input, chain, from)
+        .has_outcomes(reader.with_item_at(input, value), outcomes)
     }
   }
 }

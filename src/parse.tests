@@ -85,3 +85,11 @@ test "an input can be declared between tables, and ends the one above it" {
     == [:within(2, :between(7, 7))]
   expect problem("{text}2 | - => b") == "7:1: expected `input NAME: …` or `table NAME: …`"
 }
+
+test "a thousands separator isn't read as the comma of a list" {
+  advice = "write a number without commas, or put a space after the comma in a list"
+  expect problem(with_row(">= 10,000 | - => a")) == "5:4: {advice}"
+  expect problem(with_row("1..1,500 | - => a")) == "5:4: {advice}"
+  expect problem("input cents: 0..1,000") == "1:17: {advice}"
+  expect cells_of("1,7,12,2024, 500 | - => a")[0].tests.size == 5
+}

@@ -93,3 +93,22 @@ test "a thousands separator isn't read as the comma of a list" {
   expect problem("input cents: 0..1,000") == "1:17: {advice}"
   expect cells_of("1,7,12,2024, 500 | - => a")[0].tests.size == 5
 }
+
+test "however a number's digits are grouped, it's read as that number or refused" (number: Int) {
+  mark = each(",", ".", " ", "'", "_", "\u{a0}")
+  cell = each("N", "< N", ">= N", "not 1, N", "N..N", "N, 7")
+  plain = cells_of("{cell.replace("N", "{number}")} | - => a")
+  grouped = cell.replace("N", number.with_commas().replace(",", mark))
+  read = cells_of("{grouped} | - => a") catch _ {
+    expect not -1000 < number < 1000
+    return
+  }
+
+  expect read == plain
+}
+
+test "any numbers can be listed, with a space after each comma" (first: Int, rest: List<Int>) {
+  numbers = [first] + rest
+  expect cells_of("{numbers.map(n => "{n}").join(", ")} | - => a")[0].tests
+    == numbers.map(n => Test.within(0, :between(n, n)))
+}

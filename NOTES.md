@@ -27,6 +27,8 @@ SPEC.md is a short brief, so these were decided here. The owner may want them ot
 - The generated functions take every input by name, and raise `ValueError` if one is out of range.
 - A name begins with a lower-case letter, and can't be a Python keyword, `int` or `isinstance`.
 - Numbers have to fit in 64 bits. A cell may reach past its input's range, but not run backward.
+- A number followed at once by a comma and just three digits, as in `12,500`, is a mistake, since it
+  could be one number or two. Write `12500` or `12, 500`.
 - A cell that names an unknown choice, or an offer that its table never lists, is a mistake.
 - A choice or an offer called `not` or `none` needs quotes. Quotes can't hold a quote or a control
   character.

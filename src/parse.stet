@@ -201,6 +201,13 @@ fn read_number(edit line: Scanner) -> Int {
   is_missing = line.eat_while(digits).is_empty()
   has_fraction = line.rest.starts_with(".") and line.rest.get(1) is some('0'..='9')
   if is_missing or has_fraction { fail line.error_at(start, "expected a whole number") }
+
+  // 12,500 could be one number or a list of two.
+  if line.rest.starts_with(",") and line.rest.skip(1, digits) == ",000".size {
+    advice = "write a number without commas, or put a space after the comma in a list"
+    fail line.error_at(start, advice)
+  }
+
   line.text_since(start).to_int() else fail line.error_at(start, "a number has to fit in 64 bits")
 }
 

@@ -52,3 +52,16 @@ test "the chosen order is never worse than the declared one" (seed: u64) {
   declared = attempt(book, [book.tables.size - 1], [0, 1, 2], 1_000_000) else panic("it's small")
   expect tests_needed(text) <= declared.test_count
 }
+
+test "an input that's read through a table is kept with those that it's tested with" {
+  set_time_limit(120s)
+  var text = "", columns = List<Text>(), rows = ""
+  for title in 0..14 {
+    text += "input tenure{title}: 0..600\ntable tier{title}: first\ntenure{title}\n>= 60 => gold\n"
+    columns.push("tier{title} | days{title}")
+    rows += "{List.filled_by(14, at => if at == title { "gold | 7" } else { "- | -" }).join("|")} => mug\n"
+  }
+
+  for title in 0..14 { text += "input days{title}: 0..7\n" }
+  expect tests_needed("{text}table offer: first\n{columns.join("|")}\n{rows}") == 2 * 14
+}

@@ -1,3 +1,4 @@
+import random
 import ./parse
 import ./samples
 
@@ -64,4 +65,51 @@ test "an input that's read through a table is kept with those that it's tested w
 
   for title in 0..14 { text += "input days{title}: 0..7\n" }
   expect tests_needed("{text}table offer: first\n{columns.join("|")}\n{rows}") == 2 * 14
+}
+
+// How a file mentions each title's tenure, before the last table tests it with that title's days.
+type Mention = linked | linked_twice | linked_with_region | unrelated_tables | one_wide_row
+
+// Returns the tables that mention a title's tenure, and the last table's column and cell for it.
+fn mention_tenure(mention: Mention, title: Int) -> (Text, Text, Text) {
+  (tenure, tier) = ("tenure{title}", "tier{title}")
+  plain = "table {tier}: first\n{tenure}\n>= 60 => gold\n"
+  match mention {
+    :linked => (plain, tier, "gold")
+    :linked_twice => ("{plain}table new{title}: first\n{tier}\nnone => yes\n", "new{title}", "none")
+    :linked_with_region => {
+      ("table {tier}: first\n{tenure} | region\n>= 60 | city => gold\n", tier, "gold")
+    }
+    :unrelated_tables => (plain, tenure, ">= 60")
+    :one_wide_row => ("", tenure, ">= 60")
+  }
+}
+
+test "rows about separate inputs need few tests, whatever mentions those first" (seed: u64) {
+  set_time_limit(120s)
+  mention = each(Mention.all)
+  var rng = random.new(seed), titles = List.filled_by(14, at => at)
+  var text = "input region: city, rural\n", columns = List<Text>(), rows = ""
+  for name in ["tenure", "days"] {
+    rng.shuffle(edit titles)
+    for title in titles { text += "input {name}{title}: 0..600\n" }
+  }
+
+  if mention is :one_wide_row {
+    text += "table wide: first\n{titles.map(title => "tenure{title}").join("|")}\n"
+    text += "{titles.map(_ => "0").join("|")} => new\n"
+  }
+
+  rng.shuffle(edit titles)
+  for title in titles {
+    (tables, column, cell) = mention_tenure(mention, title)
+    text += tables
+    columns.push("{column} | days{title}")
+    rows += "{titles.map(other => if other == title { "{cell} | 0" } else { "- | -" }).join("|")}"
+    rows += " => mug\n"
+  }
+
+  // Each input is tested once, which is the least that could do.
+  expect tests_needed("{text}table offer: first\n{columns.join("|")}\n{rows}")
+    == 2 * 14 + if mention is :linked_with_region { 1 } else { 0 }
 }

@@ -1,6 +1,6 @@
 // Chooses the order of the questions, by compiling the book in several and keeping the shortest
 // code. Every order gives the same offers, so a poor choice here only costs length.
-import ./book { Book }
+import ./book { Book, Row }
 import ./compile { Compiled, Conflict }
 import ./diagram { Budget, OverBudget }
 import ./layout
@@ -53,7 +53,50 @@ fn starting_orders(book: Book) -> List<Order> {
   var orders: List<Order> = [by_first_use]
   orders.push_unique(by_first_use.sorted_by(input => -uses[input]))
   orders.push_unique(by_first_use.sorted())
+  orders.push_unique(order_through_links(book))
   orders
+}
+
+// Starts from the rows of the tables that feed no other, and puts each linked table's inputs where
+// a row reads it. Those would otherwise come first, far from the ones that they're tested with.
+fn order_through_links(book: Book) -> Order {
+  var of_tables = List<Order>(), of_rows = List<List<Order>>(), feeders = Set<Size>()
+  for source in book.tables {
+    var rows = List<Order>()
+    for row in source.rows { rows.push(inputs_of(row, of_tables, edit feeders)) }
+    of_tables.push(narrowest_first(rows))
+    of_rows.push(rows)
+  }
+
+  var last_rows = List<Order>()
+  for at, rows in of_rows {
+    if not feeders.has(at) { last_rows.extend(rows) }
+  }
+
+  narrowest_first(last_rows)
+}
+
+// The inputs that a row depends on. The tables that it reads are added to `feeders`.
+fn inputs_of(row: Row, of_tables: [Order], edit feeders: Set<Size>) -> Order {
+  var inputs = Set<Size>()
+  for cell in row.cells {
+    match cell.tests[0] {
+      :within(input, _) => _ = inputs.add(input)
+      :gives(source, _) | :gives_nothing(source) => {
+        inputs.extend(of_tables[source])
+        _ = feeders.add(source)
+      }
+    }
+  }
+
+  inputs.keys()
+}
+
+// The fewer inputs a row has, the more closely it ties them together, unless it has only one.
+fn narrowest_first(rows: [Order]) -> Order {
+  var inputs = Set<Size>()
+  for row in rows.sorted_by(each => (each.size == 1, each.size)) { inputs.extend(row) }
+  inputs.keys()
 }
 
 // The orders take turns with a growing budget, so a hopeless one can't hold up the others.

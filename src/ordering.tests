@@ -85,7 +85,9 @@ fn mention_tenure(mention: Mention, title: Int) -> (Text, Text, Text) {
   }
 }
 
-test "rows about separate inputs need few tests, whatever mentions those first" (seed: u64) {
+type Shuffle = u64 where it < 10  // Each run is a whole search, so there are only a few.
+
+test "rows about separate inputs need few tests, whatever mentions those first" (seed: Shuffle) {
   set_time_limit(120s)
   mention = each(Mention.all)
   var rng = random.new(seed), titles = List.filled_by(14, at => at)

@@ -112,3 +112,9 @@ test "any numbers can be listed, with a space after each comma" (first: Int, res
   expect cells_of("{numbers.map(n => "{n}").join(", ")} | - => a")[0].tests
     == numbers.map(n => Test.within(0, :between(n, n)))
 }
+
+test "a comment can't hide the row after a carriage return" {
+  expect problem(with_row("1 | - => a # new\r2 | - => b"))
+    == "5:17: a line has to end with LF or CR LF"
+  expect problem(with_row("1 | - => a # new\r\r")) == "accepted"
+}

@@ -118,3 +118,26 @@ test "a comment can't hide the row after a carriage return" {
     == "5:17: a line has to end with LF or CR LF"
   expect problem(with_row("1 | - => a # new\r\r")) == "accepted"
 }
+
+// Everything that Unicode counts as the end of a line.
+table LineEnd         | characters: Str {
+  line_feed           | "\n"
+  windows             | "\r\n"
+  carriage_return     | "\r"
+  vertical_tab        | "\u{b}"
+  form_feed           | "\u{c}"
+  next_line           | "\u{85}"
+  line_separator      | "\u{2028}"
+  paragraph_separator | "\u{2029}"
+}
+
+test "however lines end, every row is read or the file is refused" (ends: List<LineEnd>) {
+  line = each("1 | - => a", "1 | - => \"#1\" # new", "# old\n1 | - => a")
+  rows = ends.map(end => "{line.replace("\n", end.characters)}{end.characters}").join("")
+  book = parse(with_row(rows)) catch _ {
+    expect ends.any(end => end is not :line_feed | :windows)
+    return
+  }
+
+  expect book.tables[0].rows.size == ends.size
+}

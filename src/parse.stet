@@ -22,8 +22,13 @@ pub fn parse(text: Str) -> Book fails ParseError {
   var book = Book {}, section = Section.declarations
   for index, source in text.trim_prefix("\u{feff}").lines() {
     var line = scan.new(source, scan.Comments { line: "#" })
-    if line.skip_to_token() is none { continue }
-    read_line(edit book, edit section, edit line, index + 1) catch e {
+    {
+      if line.skip_to_token() is not none {
+        read_line(edit book, edit section, edit line, index + 1)
+      }
+
+      check_comment(source)
+    } catch e {
       fail ParseError { ..e, line: index + 1 }
     }
   }
@@ -50,6 +55,16 @@ fn read_line(edit book: Book, edit section: Section, edit line: Scanner, number:
   }
 
   line.expect_end()
+}
+
+// An editor may start a new line at any of these characters, so a comment could hide a row.
+fn check_comment(source: Str) {
+  var line = scan.new(source.trim_end())
+  _ = line.eat_until('#')
+  _ = line.eat_chars_while(c => c is not '\u{b}'..='\r' | '\u{85}' | '\u{2028}' | '\u{2029}')
+  if not line.is_at_end() {
+    fail line.error_at(line.offset(), "a line has to end with LF or CR LF")
+  }
 }
 
 // A row may begin with a choice that's called input or table, but no other word can follow that.

@@ -141,3 +141,9 @@ test "however lines end, every row is read or the file is refused" (ends: List<L
 
   expect book.tables[0].rows.size == ends.size
 }
+
+test "the first choice can begin with a digit, but a bare number begins a range" {
+  expect parse("input plan: 7day, weekend\ntable t: first\nplan").inputs[0].choices
+    == ["7day", "weekend"]
+  expect problem("input days: 5, 7") == "1:14: expected `..`"
+}

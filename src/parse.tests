@@ -147,3 +147,12 @@ test "the first choice can begin with a digit, but a bare number begins a range"
     == ["7day", "weekend"]
   expect problem("input days: 5, 7") == "1:14: expected `..`"
 }
+
+test "any word but a bare number means the same with or without quotes" (picks: List<u8>) {
+  characters = ["7", "0", "a", "Z", "_"]
+  word = each(characters) + picks.map(pick => characters[Int(pick) % 5]).join("")
+  if word.bytes.all(byte => byte.is_digit()) { return }
+  text = "input p: W, x\ninput q: x, W\ntable t: first\np | q\nW | not x, W => W\n"
+    + "table u: first\nt\nW => x"
+  expect parse(text.replace("W", word)) == parse(text.replace("W", "\"{word}\""))
+}

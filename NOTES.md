@@ -30,8 +30,8 @@ SPEC.md is a short brief, so these were decided here. The owner may want them ot
 - A number followed at once by a comma and just three digits, as in `12,500`, is a mistake, since it
   could be one number or two. Write `12500` or `12, 500`.
 - A cell that names an unknown choice, or an offer that its table never lists, is a mistake.
-- A choice or an offer called `not` or `none` needs quotes. Quotes can't hold a quote or a control
-  character.
+- A choice or an offer called `not` or `none` needs quotes, and so does an input's first choice if
+  it's only digits. Quotes can't hold a quote or a control character.
 - Lines end with LF or CR LF. Any other line break in a comment, such as a lone CR, is a mistake.
 - `collect` lists an offer twice if two matching rows give it.
 - A table may name a column twice, as when a row needs two offers from one list.

@@ -78,7 +78,7 @@ fn eat_declaration(edit line: Scanner, keyword: Str) -> Bool {
 fn read_input(book: Book, edit line: Scanner) -> Input {
   name = read_new_name(book, edit line)
   start = token_start(edit line)
-  if line.peek_byte() is some('0'..='9' | '-') {
+  if begins_with_number(line.rest) {
     low = read_number(edit line)
     line.expect_token("..")
     return Input { name, low, high: read_range_end(edit line, start, low) }
@@ -94,6 +94,11 @@ fn read_input(book: Book, edit line: Scanner) -> Input {
       return Input { name, low: 0, high: choices.size - 1, choices }
     }
   }
+}
+
+// A word such as 7day isn't one.
+fn begins_with_number(text: Str) -> Bool {
+  text.starts_with("-") or 0 < text.skip(0, digits) == text.skip(0, word_bytes)
 }
 
 fn read_heading(book: Book, edit line: Scanner) -> Table {

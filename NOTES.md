@@ -14,6 +14,14 @@ SPEC.md is a short brief, so these were decided here. The owner may want them ot
   given what the earlier tables give that reader. It counts even if the rows give the same offer.
 - **Is the rest of a chain of tests a branch?** Yes, since it's where a failed test leads. So two
   chains that end alike call one helper, which makes the code shorter but splits the chains up.
+- **Should a huge result be refused?** It isn't, so the files under "Size" in README.md can use up
+  all the memory. A limit would refuse some valid files. A `collect` function could instead build
+  its list a row at a time, which is short but may ask a question twice.
+- **Should a cell that's probably a slip be refused?** These are accepted with no warning:
+  `>= 12, < 60` matches every number, as a comma means "or"; `< 9,99` is `< 9` or `99`; and a cell
+  wholly outside its input's range matches nobody.
+- **Does `#` begin a comment in the middle of a word?** Yes, so `=> plan#2` gives `plan`. It could
+  be refused instead, along with `=> plan# a comment`.
 
 ## Rules that must always hold
 1. The code gives every reader the same offers as the tables, including at the ends of every range.

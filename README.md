@@ -71,8 +71,9 @@ Change `12..59` to `12..60`, and there's no code:
 
 ## Writing tables
 An `input` is a range of whole numbers or a list of choices. After a `table` line come its columns,
-which name inputs or tables from further up, and then its rows. Choices and offers are words, or
-any text in double quotes. `#` begins a comment, and indentation doesn't matter.
+which name inputs or tables from further up, and then its rows. Choices and offers are words of
+ASCII letters, digits and `_`, or any text in double quotes. Numbers have no thousands separators.
+Outside quotes, `#` begins a comment, and indentation doesn't matter.
 
 | Policy | When rows overlap | When no row matches |
 |-|-|-|
@@ -107,7 +108,7 @@ and src/layout_meaning.stet says what the steps mean.
   there is any.
 
 The proofs don't reach the text at either end. These are only tested:
-- Reading the file and the options.
+- Reading the file and the options, and the exit code.
 - Writing the steps as Python, which includes spelling each test, making helpers so that a shared
   step is written once, and the check on the inputs.
 - Writing out the example readers and their rows' line numbers.
@@ -124,7 +125,13 @@ page's example with the real output.
 The proofs take each input to be within its range, which the printed functions check on every call.
 
 ## Size
-A table of 50,000 ranges takes about 2 seconds. The order of questions is the best that a bounded
-search finds, which may not be the best of all. The code has a `return` for every different result,
-so a `collect` table whose rows test unrelated inputs doubles with each row: 18 such rows give
-600,000 lines. Split that kind into several tables.
+A table of 50,000 ranges takes about 2 seconds. There's no limit on time or memory, and these kinds
+of file can take a lot of both:
+- A `collect` table whose rows test unrelated inputs doubles with each row, since the code has a
+  `return` for every different result. 18 such rows give 600,000 lines, and 23 take almost 5 GB even
+  if `--table` leaves that table out. Split that kind into several tables.
+- The order of questions is the best that a short search finds. With 30 or so inputs that different
+  tables pair up in different ways, it can give 400,000 lines where a few hundred would do. The
+  declared order is always tried, so declare inputs next to those that they're tested with.
+- Each cell that reads a table goes through all of that table. 10,000 rows that read a table of
+  10,000 take about 7 seconds, and twice as many take four times as long.

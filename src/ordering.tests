@@ -60,7 +60,8 @@ test "an input that's read through a table is kept with those that it's tested w
   for title in 0..14 {
     text += "input tenure{title}: 0..600\ntable tier{title}: first\ntenure{title}\n>= 60 => gold\n"
     columns.push("tier{title} | days{title}")
-    rows += "{List.filled_by(14, at => if at == title { "gold | 7" } else { "- | -" }).join("|")} => mug\n"
+    cells = List.filled_by(14, at => if at == title { "gold | 7" } else { "- | -" })
+    rows += "{cells.join("|")} => mug\n"
   }
 
   for title in 0..14 { text += "input days{title}: 0..7\n" }

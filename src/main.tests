@@ -144,3 +144,22 @@ test "the README shows its example's own text, and what its command prints" with
     expect readme.contains("\n\n    {refusal.trim().replace("\n", "\n    ")}\n\n")
   })
 }
+
+// What the command prints for a file with a mistake, which has to give exit code 2 and no code.
+fn mistake_in(text: Str) -> Text {
+  run = run_command("-", input: text)
+  expect run.exit_code == 2 and run.stdout.is_empty()
+  run.stderr
+}
+
+const renewal = "input tenure: 0..600\ntable renewal: first\n  tenure\n"
+
+test "a comma between the two ends of a range is refused" with scenarios {
+  with_tool(() => {
+    advice = "a comma means \"or\", so to ask for both tests, write the range"
+    expect mistake_in("{renewal}  >= 12, < 60 => \"10% off\"\n  - => \"full price\"\n")
+      == "offers: -:4:10: {advice} 12..59\n"
+    expect mistake_in("{renewal}  not <= 12, 100, >= 12 => \"10% off\"\n  - => \"full price\"\n")
+      == "offers: -:4:19: {advice} 12..12\n"
+  })
+}

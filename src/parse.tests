@@ -156,3 +156,48 @@ test "any word but a bare number means the same with or without quotes" (picks: 
     + "table u: first\nt\nW => x"
   expect parse(text.replace("W", word)) == parse(text.replace("W", "\"{word}\""))
 }
+
+// One part of a cell. Its numbers are small, so a test can try every value near them.
+data Part { kind: PartKind, number: Small }
+type PartKind = exactly | three_from | below | at_most | above | at_least
+type Small = Int where -4 <= it <= 4
+
+fn Part.text(self) -> Text {
+  match @kind {
+    :exactly => "{@number}"
+    :three_from => "{@number}..{@number + 2}"
+    :below => "< {@number}"
+    :at_most => "<= {@number}"
+    :above => "> {@number}"
+    :at_least => ">= {@number}"
+  }
+}
+
+fn Part.accepts(self, value: Int) -> Bool {
+  match @kind {
+    :exactly => value == @number
+    :three_from => @number <= value <= @number + 2
+    :below => value < @number
+    :at_most => value <= @number
+    :above => value > @number
+    :at_least => value >= @number
+  }
+}
+
+fn problem_with_cell(low: Int, high: Int, prefix: Str, parts: [Part]) -> Text {
+  cell = parts.map(part => part.text()).join(", ")
+  problem("input n: {low}..{high}\ntable t: first\nn\n{prefix}{cell} => a")
+}
+
+test "a cell is refused just when some number passes both a lower and an upper bound in it" (
+  drawn: [Part; 5],
+) {
+  parts = drawn[..each(2..=5)]
+  has_slip = any value in -9..=9 {
+    parts.any(part => part.accepts(value) and part.kind is :above | :at_least)
+      and parts.any(part => part.accepts(value) and part.kind is :below | :at_most)
+  }
+
+  found = problem_with_cell(-9, 9, each("", "not "), parts)
+  expect if has_slip { found.contains("a comma means \"or\"") } else { found == "accepted" }
+}

@@ -18,8 +18,7 @@ SPEC.md is a short brief, so these were decided here. The owner may want them ot
   all the memory. A limit would refuse some valid files. A `collect` function could instead build
   its list a row at a time, which is short but may ask a question twice.
 - **Should a cell that's probably a slip be refused?** These are accepted with no warning:
-  `>= 12, < 60` matches every number, as a comma means "or"; `< 9,99` is `< 9` or `99`; and a cell
-  wholly outside its input's range matches nobody.
+  `< 9,99` is `< 9` or `99`, and a cell wholly outside its input's range matches nobody.
 - **Does `#` begin a comment in the middle of a word?** Yes, so `=> plan#2` gives `plan`. It could
   be refused instead, along with `=> plan# a comment`.
 
@@ -37,6 +36,8 @@ SPEC.md is a short brief, so these were decided here. The owner may want them ot
 - Numbers have to fit in 64 bits. A cell may reach past its input's range, but not run backward.
 - A number followed at once by a comma and just three digits, as in `12,500`, is a mistake, since it
   could be one number or two. Write `12500` or `12, 500`.
+- A cell is a mistake if some whole number passes both a `>` or `>=` part of it and a `<` or `<=`
+  part, even after `not`. The message points at the later of the two.
 - A cell that names an unknown choice, or an offer that its table never lists, is a mistake.
 - A choice or an offer called `not` or `none` needs quotes, and so does an input's first choice if
   it's only digits. Quotes can't hold a quote or a control character.

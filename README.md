@@ -92,6 +92,9 @@ Outside quotes, `#` begins a comment, and indentation doesn't matter.
 | `city, rural` or `< 3, 7` | Any of them |
 | `not city, rural` | None of them |
 
+A comma always means "or". So `>= 12, < 60` is refused, since every number would match: write
+`12..59`. Bounds that don't overlap, such as `< 12, >= 60`, are fine.
+
 ## What's proved, and what's tested
 The tables are compiled to decision diagrams, and those are merged into steps. A step is one `if`
 test or one result, and the steps are then written out as Python. These are proved for every set of

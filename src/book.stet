@@ -28,3 +28,14 @@ pub type Test =
 pub type Span = below(Int) | at_most(Int) | above(Int) | at_least(Int) | between(Int, Int)
 
 pub fn Input.is_number(self) -> Bool { @choices.is_empty() }
+
+// Returns the lowest and highest numbers in a span, or none if it lies beyond all numbers.
+pub fn Span.ends(self) -> (Int, Int)? {
+  match self {
+    :below(end) => (Int.min_value(), try end.checked_sub(1))
+    :at_most(high) => (Int.min_value(), high)
+    :above(end) => (try end.checked_add(1), Int.max_value())
+    :at_least(low) => (low, Int.max_value())
+    :between(low, high) => (low, high)
+  }
+}

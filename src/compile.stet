@@ -2,7 +2,7 @@
 // reads an earlier table, that table's questions are merged in, so none is asked a second time.
 part proofs/compile
 
-import ./book { Book, Row, Span, Table, Test }
+import ./book { Book, Row, Table, Test }
 import ./diagram { Axis, Budget, Diagram, is_in_range }
 import ./meaning
 
@@ -293,21 +293,10 @@ fn Scope.compile_test(self, source: Test, edit budget: Budget) -> Diagram {
   yes = diagram.constant([0])
   match source {
     :within(input, span) => {
-      (low, high) = ends_of(span) else return diagram.constant([])
+      (low, high) = span.ends() else return diagram.constant([])
       diagram.between(@axes, input, low, high)
     }
     :gives(at, offer) => diagram.combine(@axes, :when_has(offer), @built[at], yes, edit budget)
     :gives_nothing(at) => diagram.combine(@axes, :unless, @built[at], yes, edit budget)
-  }
-}
-
-// Returns the lowest and highest numbers in a span, or none if it lies beyond all numbers.
-fn ends_of(span: Span) -> (Int, Int)? {
-  match span {
-    :below(end) => (Int.min_value(), try end.checked_sub(1))
-    :at_most(high) => (Int.min_value(), high)
-    :above(end) => (try end.checked_add(1), Int.max_value())
-    :at_least(low) => (low, Int.max_value())
-    :between(low, high) => (low, high)
   }
 }

@@ -174,9 +174,31 @@ fn read_cell(book: Book, column: Column, edit line: Scanner) -> Cell? {
   if not is_negative_number and line.eat("-") { return none }
 
   is_negated = line.eat_keyword("not", word_bytes)
-  var tests: List<Test> = [read_test(book, column, edit line)]
-  while line.eat_token(",") { tests.push(read_test(book, column, edit line)) }
-  Cell { is_negated, tests }
+  var tests = List<Test>(), bounds = Bounds {}
+  loop {
+    start = token_start(edit line)
+    part = read_test(book, column, edit line)
+    if part is :within(_, span) { bounds.add(span) }
+    if bounds is Bounds { low: some(low), high: some(high) } and low <= high {
+      advice = "a comma means \"or\", so to ask for both tests, write the range {low}..{high}"
+      fail line.error_at(start, advice)
+    }
+
+    tests.push(part)
+    if not line.eat_token(",") { return Cell { is_negated, tests } }
+  }
+}
+
+// The lowest number that passes a cell's `>` or `>=`, and the highest that passes its `<` or `<=`.
+type Bounds { low: Int? = none, high: Int? = none }
+
+fn Bounds.add(edit self, span: Span) {
+  (low, high) = span.ends() else return
+  match span {
+    :above(_) | :at_least(_) => @low = min(low, @low else low)
+    :below(_) | :at_most(_) => @high = max(high, @high else high)
+    :between(_, _) => {}
+  }
 }
 
 fn read_test(book: Book, column: Column, edit line: Scanner) -> Test {

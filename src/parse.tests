@@ -26,10 +26,11 @@ test "reads every kind of test" {
     :below(4),
     :at_most(5),
     :above(6),
-    :at_least(-7),
+    :at_least(7),
   ]
-  expect cells_of("-2, -1..3, <4, <= 5, > 6, >=-7 | - => a")
+  expect cells_of("-2, -1..3, <4, <= 5, > 6, >=7 | - => a")
     == [Cell { is_negated: false, tests: spans.map(span => Test.within(0, span)) }]
+  expect cells_of(">=-7 | - => a")[0].tests == [:within(0, :at_least(-7))]
   expect cells_of("-|not \"up north\"=>a")
     == [Cell { is_negated: true, tests: [:within(1, :between(1, 1))] }]
 }

@@ -12,8 +12,8 @@ pub data SampleTable {
   offers: List<List<Text>>,  // for each reader, what the table gives
 }
 
-// Part of a row, and whether each reader passes it.
-data Piece { text: Text, passes: List<Bool> }
+// Part of a row, and whether each reader passes it. A comparison has the last number that passes.
+data Piece { text: Text, passes: List<Bool>, down_to: Int? = none, up_to: Int? = none }
 
 const input_names: List<Text> = ["tenure", "region", "days"]
 const regions: List<Text> = ["city", "suburbs", "rural"]
@@ -84,13 +84,22 @@ fn Sample.cell(self, edit rng: Rng, column: Int) -> Piece {
   if rng.below(4) == 0 { return Piece { text: "-", passes: @readers.map(_ => true) } }
   var cell = @part(edit rng, column)
   if rng.below(4) == 0 {
-    other = @part(edit rng, column)
+    var other = @part(edit rng, column)
+    while bounds_overlap(cell, other) or bounds_overlap(other, cell) {
+      other = @part(edit rng, column)
+    }
+
     cell.text += ", {other.text}"
     for reader, passes in other.passes { cell.passes[reader] = cell.passes[reader] or passes }
   }
 
   if rng.below(5) > 0 { return cell }
   Piece { text: "not {cell.text}", passes: cell.passes.map(passes => not passes) }
+}
+
+// A cell that has two such parts is a mistake.
+fn bounds_overlap(lower: Piece, upper: Piece) -> Bool {
+  lower.down_to is some(low) and upper.up_to is some(high) and low <= high
 }
 
 fn Sample.part(self, edit rng: Rng, column: Int) -> Piece {
@@ -109,10 +118,10 @@ fn Sample.part(self, edit rng: Rng, column: Int) -> Piece {
   end = n + rng.below(3)
   match rng.below(6) {
     0 => Piece { text: "{n}", passes: values.map(value => value == n) }
-    1 => Piece { text: "< {n}", passes: values.map(value => value < n) }
-    2 => Piece { text: "<= {n}", passes: values.map(value => value <= n) }
-    3 => Piece { text: "> {n}", passes: values.map(value => value > n) }
-    4 => Piece { text: ">= {n}", passes: values.map(value => value >= n) }
+    1 => Piece { text: "< {n}", passes: values.map(value => value < n), up_to: n - 1 }
+    2 => Piece { text: "<= {n}", passes: values.map(value => value <= n), up_to: n }
+    3 => Piece { text: "> {n}", passes: values.map(value => value > n), down_to: n + 1 }
+    4 => Piece { text: ">= {n}", passes: values.map(value => value >= n), down_to: n }
     else => Piece { text: "{n}..{end}", passes: values.map(value => n <= value <= end) }
   }
 }

@@ -92,10 +92,19 @@ def random_part(rng, column, inputs, tables):
     ])
 
 
+def bounds_overlap(parts):
+    """Whether some number passes both a lower and an upper bound, which is a mistake in a cell."""
+    lower = [(int(text.split()[1]), passes) for text, passes in parts if text.startswith(">")]
+    upper = [passes for text, passes in parts if text.startswith("<")]
+    return any(above(n) and below(n) for end, above in lower for below in upper for n in (end, end + 1))
+
+
 def random_cell(rng, column, inputs, tables):
     if rng.random() < 0.3:
         return "-", lambda value: True
     parts = [random_part(rng, column, inputs, tables) for _ in range(rng.choice([1, 1, 2, 3]))]
+    if bounds_overlap(parts):
+        return random_cell(rng, column, inputs, tables)
     is_negated = rng.random() < 0.2
     text = ("not " if is_negated else "") + ", ".join(text for text, _ in parts)
     return text, lambda value: any(passes(value) for _, passes in parts) != is_negated

@@ -163,3 +163,40 @@ test "a comma between the two ends of a range is refused" with scenarios {
       == "offers: -:4:19: {advice} 12..12\n"
   })
 }
+
+test "a # in the middle of a word is refused" with scenarios {
+  with_tool(() => {
+    expect mistake_in("{renewal}  >= 12 => plan#2\n  - => plan#1\n")
+      == "offers: -:4:16: put text that has a # in quotes, or put a space before a comment\n"
+  })
+}
+
+test "a # in quotes is text, and one after a space or a tab begins a comment" with scenarios {
+  with_tool(() => {
+    rows = "  500..900 => \"plan#1\"\t# reaches past the range\n"
+      + "  < 12, >= 60 => \"plan#2\" # both ends\n  - => standard\n"
+    expect run_command("-", input: "# Renewals\n{renewal}{rows}") == CommandResult {
+      stdout: """
+        # Compiled from decision tables. To change it, edit the tables.
+        #
+        # Every reader matches a row of renewal.
+
+
+        def renewal(*, tenure):
+            \"""Returns what the first matching row gives, or None.\"""
+            _check(tenure)
+            if 12 <= tenure <= 59:
+                return "standard"
+            if tenure < 500:
+                return "plan#2"
+            return "plan#1"
+
+
+        def _check(tenure):
+            if not (isinstance(tenure, int) and 0 <= tenure <= 600):
+                raise ValueError("tenure has to be a whole number from 0 to 600")
+
+        """,
+    }
+  })
+}

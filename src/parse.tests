@@ -202,3 +202,35 @@ test "a cell is refused just when some number passes both a lower and an upper b
   found = problem_with_cell(-9, 9, each("", "not "), parts)
   expect if has_slip { found.contains("a comma means \"or\"") } else { found == "accepted" }
 }
+
+test "wherever a # is put, it's in quotes, it follows a blank or it's refused there" {
+  lines: List<Text> = [
+    "input n: -1..9",
+    "input c: a, \"b c\"",
+    "table t: first",
+    "\tn|c",
+    "not < 1,\t3..4 | \"b c\", a => \"x y\"",
+    "- | - => plan2",
+  ]
+  number = each(0..lines.size)
+  line = lines[number]
+  at = each(0..=line.size)
+  (before, after) = (line[..at], line[at..])
+  file_with =
+    lines[..number].map(done => "{done}\n").join("") + "LINE\n" + lines[number + 1..].join("\n")
+  text = file_with.replace("LINE", "{before}#{after}")
+  is_quoted = before.count("\"") % 2 == 1
+  if not is_quoted and before.bytes.last() is not none | some(' ' | '\t') {
+    expect problem(text).starts_with("{number + 1}:{at + 1}: put text that has a # in quotes")
+    return
+  }
+
+  // It then acts as any other character in quotes does, or as the end of the line.
+  same = file_with.replace("LINE", if is_quoted { "{before}%{after}" } else { before })
+  book = parse(same) catch e {
+    expect parse(text) fails ParseError { line: e.line, .. }
+    return
+  }
+
+  expect "{parse(text)}" == "{book}".replace("%", "#")
+}

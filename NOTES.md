@@ -19,8 +19,6 @@ SPEC.md is a short brief, so these were decided here. The owner may want them ot
   its list a row at a time, which is short but may ask a question twice.
 - **Should a cell that's probably a slip be refused?** These are accepted with no warning:
   `< 9,99` is `< 9` or `99`, and a cell wholly outside its input's range matches nobody.
-- **Does `#` begin a comment in the middle of a word?** Yes, so `=> plan#2` gives `plan`. It could
-  be refused instead, along with `=> plan# a comment`.
 
 ## Rules that must always hold
 1. The code gives every reader the same offers as the tables, including at the ends of every range.
@@ -46,7 +44,8 @@ SPEC.md is a short brief, so these were decided here. The owner may want them ot
 - A table may name a column twice, as when a row needs two offers from one list.
 - Every table is checked for gaps and conflicts, even if `--table` leaves it out.
 - Up to three readers are shown for a table's gaps, and up to five pairs of rows for a conflict.
-- Only the first mistake, or the first table with a conflict, is reported.
+- Only the first mistake, or the first table with a conflict, is reported. A misplaced `#` comes
+  before any other mistake on its line.
 - A branch that's only a `return` is repeated, and tests more than ten deep move to a helper.
 - If helpers would call each other more than 500 deep, they return their calls for `_finish` to
   make, since Python stops at 1,000.

@@ -73,7 +73,8 @@ Change `12..59` to `12..60`, and there's no code:
 An `input` is a range of whole numbers or a list of choices. After a `table` line come its columns,
 which name inputs or tables from further up, and then its rows. Choices and offers are words of
 ASCII letters, digits and `_`, or any text in double quotes. Numbers have no thousands separators.
-Outside quotes, `#` begins a comment, and indentation doesn't matter.
+Indentation doesn't matter. Outside quotes, `#` begins a comment at the start of a line or after a
+space or tab. Anywhere else it's a mistake, so write `"plan#2"` in quotes.
 
 | Policy | When rows overlap | When no row matches |
 |-|-|-|

@@ -23,11 +23,12 @@ pub fn parse(text: Str) -> Book fails ParseError {
   for index, source in text.trim_prefix("\u{feff}").lines() {
     var line = scan.new(source, scan.Comments { line: "#" })
     {
+      check_comment_start(source)
       if line.skip_to_token() is not none {
         read_line(edit book, edit section, edit line, index + 1)
       }
 
-      check_comment(source)
+      check_comment_end(source)
     } catch e {
       fail ParseError { ..e, line: index + 1 }
     }
@@ -57,8 +58,21 @@ fn read_line(edit book: Book, edit section: Section, edit line: Scanner, number:
   line.expect_end()
 }
 
+// If any # could begin a comment, `plan#1` and `plan#2` would both be `plan`.
+fn check_comment_start(source: Str) {
+  var is_quoted = false
+  for at, byte in source.bytes {
+    if byte == '"' { is_quoted = not is_quoted }
+    if byte != '#' or is_quoted { continue }
+    if at == 0 or source[at - 1] is ' ' | '\t' { return }
+
+    advice = "put text that has a # in quotes, or put a space before a comment"
+    fail scan.new(source).error_at(at, advice)
+  }
+}
+
 // An editor may start a new line at any of these characters, so a comment could hide a row.
-fn check_comment(source: Str) {
+fn check_comment_end(source: Str) {
   var line = scan.new(source.trim_end())
   _ = line.eat_until('#')
   _ = line.eat_chars_while(c => c is not '\u{b}'..='\r' | '\u{85}' | '\u{2028}' | '\u{2029}')

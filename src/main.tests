@@ -200,3 +200,14 @@ test "a # in quotes is text, and one after a space or a tab begins a comment" wi
     }
   })
 }
+
+test "a value that can't occur is refused" with scenarios {
+  with_tool(() => {
+    heading = "input days: 1..7\ntable renewal: first\n  days\n"
+    expect mistake_in("{heading}  6, 8 => \"15% off\"\n  - => \"full price\"\n")
+      == "offers: -:4:6: `8` is outside the range of days, which is 1..7\n"
+    expect mistake_in("{heading}  not > 7 => \"15% off\"\n")
+      == "offers: -:4:7: `> 7` is outside the range of days, which is 1..7\n"
+    expect run_command("-", input: "{heading}  5..9 => a").stdout.contains("if days < 5:")
+  })
+}

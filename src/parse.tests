@@ -234,3 +234,22 @@ test "wherever a # is put, it's in quotes, it follows a blank or it's refused th
 
   expect "{parse(text)}" == "{book}".replace("%", "#")
 }
+
+test "a part of a cell is refused just when no value in its input's range passes it" (part: Part) {
+  (low, high) = each((-2, 2), (0, 0))
+  inside = Part { kind: :exactly, number: 0 }
+  parts: List<Part> = each([part], [inside, part], [part, inside])
+  found = problem_with_cell(low, high, each("", "not "), parts)
+  if any value in low..=high { part.accepts(value) } {
+    expect found == "accepted"
+  } else {
+    expect found.ends_with(": `{part.text()}` is outside the range of n, which is {low}..{high}")
+  }
+}
+
+test "nothing lies beyond the 64-bit ends" {
+  (low, high) = (Int.min_value(), Int.max_value())
+  heading = "input n: {low}..{high}\ntable t: first\nn\n"
+  expect problem("{heading}{each("< {low}", "> {high}")} => a").contains("is outside the range")
+  expect problem("{heading}<= {low}, >= {high} => a") == "accepted"
+}

@@ -17,8 +17,6 @@ SPEC.md is a short brief, so these were decided here. The owner may want them ot
 - **Should a huge result be refused?** It isn't, so the files under "Size" in README.md can use up
   all the memory. A limit would refuse some valid files. A `collect` function could instead build
   its list a row at a time, which is short but may ask a question twice.
-- **Should a cell that's probably a slip be refused?** These are accepted with no warning:
-  `< 9,99` is `< 9` or `99`, and a cell wholly outside its input's range matches nobody.
 
 ## Rules that must always hold
 1. The code gives every reader the same offers as the tables, including at the ends of every range.
@@ -31,7 +29,8 @@ SPEC.md is a short brief, so these were decided here. The owner may want them ot
 ## Other rules
 - The generated functions take every input by name, and raise `ValueError` if one is out of range.
 - A name begins with a lower-case letter, and can't be a Python keyword, `int` or `isinstance`.
-- Numbers have to fit in 64 bits. A cell may reach past its input's range, but not run backward.
+- Numbers have to fit in 64 bits. A part of a cell may reach past its input's range, but it's a
+  mistake if it runs backward or no value in the range passes it, even after `not`.
 - A number followed at once by a comma and just three digits, as in `12,500`, is a mistake, since it
   could be one number or two. Write `12500` or `12, 500`.
 - A cell is a mistake if some whole number passes both a `>` or `>=` part of it and a `<` or `<=`

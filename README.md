@@ -94,7 +94,11 @@ space or tab. Anywhere else it's a mistake, so write `"plan#2"` in quotes.
 | `not city, rural` | None of them |
 
 A comma always means "or". So `>= 12, < 60` is refused, since every number would match: write
-`12..59`. Bounds that don't overlap, such as `< 12, >= 60`, are fine.
+`12..59`. Bounds that don't overlap, such as `< 12, >= 60`, are fine. **Beware of a comma inside a
+number:** `6,7` is 6 or 7, and `< 9,99` is `< 9` or 99, with no warning.
+
+Some value in the input's range has to pass each part of a cell. With `days: 1..7`, `8` and `> 7`
+are refused, even after `not`, while `5..9` is fine.
 
 ## What's proved, and what's tested
 The tables are compiled to decision diagrams, and those are merged into steps. A step is one `if`

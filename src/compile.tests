@@ -51,7 +51,7 @@ test "overlapping rows follow the table's policy, at the ends of each range" {
 
 test "the largest and smallest numbers are compared exactly" {
   (low, high) = (Int.min_value(), Int.max_value())
-  text = "input n: {low}..{high}\ntable t: collect\nn\n< {low}, > {high} => never\n"
+  text = "input n: {low}..{high}\ntable t: collect\nn\n"
     + "<= {low} => lowest\n>= {high} => highest\n> {low} => rest"
   expect offers_for(text, [[low], [low + 1], [high - 1], [high]])
     == ["lowest", "rest", "rest", "highest+rest"]
@@ -102,5 +102,5 @@ test "rows don't conflict if only a reader who can't exist would match both" {
   tier = "input n: 0..99\ntable tier: first\nn\n>= 60 => gold\ntable t: unique\ntier | n\n"
   expect offers_for("{tier}gold | - => a\n- | < 60 => b", [[59], [60]]) == ["b", "a"]
   expect offers_for("{tier}gold | - => a\n- | <= 60 => b", []) fails Conflict { source: 1, .. }
-  expect offers_for("{tier}- | >= 99 => a\n- | > 99 => b", [[99]]) == ["a"]
+  expect offers_for("{tier}- | >= 99 => a\n- | not <= 99 => b", [[99]]) == ["a"]
 }

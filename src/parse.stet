@@ -217,7 +217,8 @@ fn Bounds.add(edit self, span: Span) {
 
 fn read_test(book: Book, column: Column, edit line: Scanner) -> Test {
   match column {
-    :input(at) if book.inputs[at].is_number() => :within(at, read_span(edit line))
+    :input(at) if book.inputs[at].is_number() =>
+      :within(at, read_span_of(book.inputs[at], edit line))
     :input(at) => {
       input = book.inputs[at]
       choice = read_one_of(edit line, input.choices, "a choice of {input.name}")
@@ -229,6 +230,16 @@ fn read_test(book: Book, column: Column, edit line: Scanner) -> Test {
       :gives(at, read_one_of(edit line, source.offers, "something that {source.name} gives"))
     }
   }
+}
+
+// A span may reach past the input's range, but some value has to pass it.
+fn read_span_of(input: Input, edit line: Scanner) -> Span {
+  start = token_start(edit line)
+  span = read_span(edit line)
+  if span.ends() is some((low, high)) and low <= input.high and input.low <= high { return span }
+
+  (part, range) = (line.text_since(start).trim_end(), "{input.low}..{input.high}")
+  fail line.error_at(start, "`{part}` is outside the range of {input.name}, which is {range}")
 }
 
 fn read_span(edit line: Scanner) -> Span {

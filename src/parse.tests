@@ -7,7 +7,11 @@ fn problem(text: Str) -> Text {
 
 fn with_row(row: Str) -> Text { "{inputs}table offer: first\ntenure | region\n{row}\n" }
 
-fn cells_of(row: Str) -> List<Cell> { parse(with_row(row)).tables[0].rows[0].cells }
+// Here tenure can be any number.
+fn cells_of(row: Str) -> List<Cell> {
+  text = with_row(row).replace("-5..600", "{Int.min_value()}..{Int.max_value()}")
+  parse(text).tables[0].rows[0].cells
+}
 
 test "reads inputs, tables and rows, among comments and blank lines" {
   text = "\u{feff}# Offers\r\n{inputs}\ntable gifts: collect # all\r\n region\n- => mug\n"
@@ -98,6 +102,7 @@ test "a thousands separator isn't read as the comma of a list" {
 test "however a number's digits are grouped, it's read as that number or refused" (number: Int) {
   mark = each(",", ".", " ", "'", "_", "\u{a0}")
   cell = each("N", "< N", ">= N", "not 1, N", "N..N", "N, 7")
+  if cell == "< N" and number == Int.min_value() { return }  // No value passes that.
   plain = cells_of("{cell.replace("N", "{number}")} | - => a")
   grouped = cell.replace("N", number.with_commas().replace(",", mark))
   read = cells_of("{grouped} | - => a") catch _ {

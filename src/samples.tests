@@ -113,8 +113,15 @@ fn Sample.part(self, edit rng: Rng, column: Int) -> Piece {
     return Piece { text: regions[region], passes: values.map(value => value == region) }
   }
 
-  // These reach one past each end of the input's range.
-  n = if column == 0 { rng.below(9) - 3 } else { rng.below(5) }
+  // These reach one past each end of the input's range, but one that nobody passes is a mistake.
+  loop {
+    n = if column == 0 { rng.below(9) - 3 } else { rng.below(5) }
+    piece = number_part(edit rng, n, values)
+    if piece.passes.has(true) { return piece }
+  }
+}
+
+fn number_part(edit rng: Rng, n: Int, values: [Int]) -> Piece {
   end = n + rng.below(3)
   match rng.below(6) {
     0 => Piece { text: "{n}", passes: values.map(value => value == n) }

@@ -82,7 +82,7 @@ def random_part(rng, column, inputs, tables):
         return f'"{choice}"', lambda value: value == choice
     n = rng.choice(marks)
     end = rng.choice([mark for mark in marks if mark >= n])
-    return rng.choice([
+    text, passes = rng.choice([
         (f"{n}", lambda value: value == n),
         (f"< {n}", lambda value: value < n),
         (f"<= {n}", lambda value: value <= n),
@@ -90,6 +90,9 @@ def random_part(rng, column, inputs, tables):
         (f">= {n}", lambda value: value >= n),
         (f"{n}..{end}", lambda value: n <= value <= end),
     ])
+    if not any(map(passes, inputs[column].values)):  # That's a mistake in a file.
+        return random_part(rng, column, inputs, tables)
+    return text, passes
 
 
 def bounds_overlap(parts):

@@ -1,19 +1,6 @@
 # Notes
 
 ## Open questions
-SPEC.md is a short brief, so these were decided here. The owner may want them otherwise.
-
-- **Which language is the code in?** Python, since it reads well and its numbers are exact.
-- **What are "delivery days"?** A count, such as `1..7`, or a named plan, such as `weekend`. An
-  input can't hold a set of days, so use a yes-or-no input for each day that matters.
-- **Can a number have a fraction?** No. Count in months or cents.
-- **Is a reader who matches no row an error?** No. The code is printed, with examples of them.
-- **What does a table pass on for such a reader?** Nothing. In a table that it feeds, `-`, `none`
-  and `not gold` all match that reader, and `gold` doesn't.
-- **When "can" two rows both apply?** When some reader within the inputs' ranges matches both,
-  given what the earlier tables give that reader. It counts even if the rows give the same offer.
-- **Is the rest of a chain of tests a branch?** Yes, since it's where a failed test leads. So two
-  chains that end alike call one helper, which makes the code shorter but splits the chains up.
 - **Should a huge result be refused?** It isn't, so the files under "Size" in README.md can use up
   all the memory. A limit would refuse some valid files. A `collect` function could instead build
   its list a row at a time, which is short but may ask a question twice.
@@ -27,6 +14,14 @@ SPEC.md is a short brief, so these were decided here. The owner may want them ot
 6. Identical branches are written once. A branch runs from any `if` to the end of its block.
 
 ## Other rules
+- The code is in Python.
+- An input is a whole number or one of its choices. It can't hold a fraction or a set, so count in
+  months or cents, and use a yes-or-no input for each delivery day that matters.
+- A reader who matches no row isn't an error, and the table passes nothing on. In a table that it
+  feeds, `-`, `none` and `not gold` all match that reader, and `gold` doesn't.
+- Two rows can both apply if some reader within the inputs' ranges matches both, given what the
+  earlier tables give that reader. It counts even if the rows give the same offer.
+- The rest of a chain of tests is a branch, so two chains that end alike call one helper.
 - The generated functions take every input by name, and raise `ValueError` if one is out of range.
 - A name begins with a lower-case letter, and can't be a Python keyword, `int` or `isinstance`.
 - Numbers have to fit in 64 bits. A part of a cell may reach past its input's range, but it's a

@@ -211,3 +211,24 @@ test "a value that can't occur is refused" with scenarios {
     expect run_command("-", input: "{heading}  5..9 => a").stdout.contains("if days < 5:")
   })
 }
+
+// A collect table whose nth row gives pn if the input fn is yes. Each has the same cell for tenure.
+fn perks(count: Size, tenure: Str) -> Text {
+  names = List.filled_by(count, at => "f{at + 1}")
+  var text = "input tenure: 0..600\n" + names.map(name => "input {name}: yes, no\n").join("")
+  text += "table perks: collect\ntenure | {names.join(" | ")}\n"
+  for at, own in names {
+    cells = names.map(name => if name == own { "yes" } else { "-" })
+    text += "{tenure} | {cells.join(" | ")} => p{at + 1}\n"
+  }
+
+  text
+}
+
+test "a collect table tests each of its unrelated inputs once" with scenarios {
+  set_time_limit(120s)
+  with_tool(() => {
+    code = run_command("-", input: perks(10, "-")).stdout
+    expect code.count(" == \"yes\":") == 10 and code.lines().size < 100
+  })
+}

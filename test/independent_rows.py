@@ -1,0 +1,127 @@
+#!/usr/bin/env python3
+"""Draws collect tables whose rows have little in common, and checks that they stay cheap.
+
+Each kind of file is compiled by $PROGRAM with more and more rows, so a kind that doubles fails
+while it's still small. The code has to be short and right, and to take little time and memory.
+"""
+import os
+import random
+import resource
+import subprocess
+from concurrent.futures import ProcessPoolExecutor
+
+from random_files import File, Input, number_input
+
+TIERS = ["new", "bronze", "silver", "gold", "platinum"]
+YES = ("yes", lambda value: value == "yes")
+NO = ("no", lambda value: value == "no")
+LOYAL = (">= 12", lambda value: value >= 12)
+
+
+def gives(*offers):
+    return ", ".join(offers), lambda given: any(offer in given for offer in offers)
+
+
+def tier_rows(name):
+    return [({name: (f"< {n * 12 + 12}", lambda value, n=n: value < n * 12 + 12)}, tier) for n, tier in enumerate(TIERS)]
+
+
+def draw_tables(rng, count, kind):
+    """Returns each table's policy and rows. A row is its cells by column, and its offer."""
+    tables, numbers = {}, range(1, count + 1)
+    rows = [({f"f{n}": YES}, f"p{n}") for n in numbers]
+    for n, (cells, _) in enumerate(rows, 1):
+        if "two inputs" in kind:
+            cells[f"g{n}"] = NO
+        if "own table" in kind:
+            tables[f"own{n}"] = "first", [({f"g{n}": YES}, "member")]
+            cells[f"own{n}"] = gives("member")
+        if "neighbors" in kind:
+            cells[f"f{n + 1}"] = YES
+        if "tenure" in kind:
+            cells["tenure"] = LOYAL
+        if "tiers" in kind:
+            tables["tier"] = "first", tier_rows("tenure")
+            cells["tier"] = gives(*rng.sample(TIERS, rng.randint(1, 4)))
+    if "bundle" in kind:
+        rows.insert(rng.choice([0, count // 2, count]), ({"f1": YES, f"f{count}": YES}, "bundle"))
+    if "many bundles" in kind:
+        rows += [({f"f{n}": YES for n in rng.sample(numbers, 2)}, "bundle") for _ in range(count // 5)]
+    if "second rows" in kind:
+        rows += [({f"f{n}": NO}, f"p{n}") for n in rng.sample(numbers, count)]
+    tables["perks"] = "collect", rows
+
+    if "rivals" in kind:  # These pair the inputs in other ways, so no one order suits every table.
+        for name in ["rival1", "rival2", "rival3"]:
+            pairs = zip(rng.sample(numbers, count), rng.sample(numbers, count))
+            tables[name] = "collect", [({f"f{a}": YES, f"g{b}": YES}, f"r{a}") for a, b in pairs]
+    if "letter" in kind:
+        cells = [gives("p7"), gives("p1", f"p{count}"), ("none", lambda given: not given)]
+        tables["letter"] = "first", [({"perks": cell}, f"l{n}") for n, cell in enumerate(cells)]
+    if "inserts" in kind:
+        shuffled = rng.sample(numbers, count)
+        tables["inserts"] = "collect", [({"perks": gives(f"p{n}"), "tenure": LOYAL}, f"i{n}") for n in shuffled]
+    return tables
+
+
+def draw_file(rng, count, kind):
+    """The inputs and the columns come in any order."""
+    drawn = draw_tables(rng, count, kind)
+    names = sorted({column for _, rows in drawn.values() for cells, _ in rows for column in cells} - {*drawn})
+    rng.shuffle(names)
+    tenure = number_input(0, 600, range(12, 72, 12))
+    inputs = {name: tenure if name == "tenure" else Input(rng.sample(["yes", "no"], 2)) for name in names}
+    lines, tables = [f"input {name}: {each.declaration()}" for name, each in inputs.items()], {}
+    for name, (policy, rows) in drawn.items():
+        columns = sorted({column for cells, _ in rows for column in cells})
+        rng.shuffle(columns)
+        lines += [f"table {name}: {policy}", " | ".join(columns)]
+        tables[name] = {"policy": policy, "columns": columns, "rows": []}
+        for cells, offer in rows:
+            texts, tests = zip(*(cells.get(column, ("-", lambda value: True)) for column in columns))
+            lines.append(f"{' | '.join(texts)} => {offer}")
+            tables[name]["rows"].append({"line": len(lines), "cells": tests, "offer": offer})
+    return File("\n".join(lines), inputs, tables, list(tables)[-1:] if "only the last" in kind else [])
+
+
+def check(rng, count, kind):
+    file = draw_file(rng, count, kind)
+    command = [os.environ["PROGRAM"], "-", *(f"--table={name}" for name in file.requested)]
+    code = subprocess.run(command, input=file.text, capture_output=True, text=True, check=True, timeout=30).stdout
+    lines = code.count("\n")
+    assert lines < 50 * count, f"{kind}: {count} rows give {lines} lines"
+    assert resource.getrusage(resource.RUSAGE_CHILDREN).ru_maxrss < 200_000, f"{kind} takes over 200 MB"
+
+    module = {}
+    exec(code, module)
+    for _ in range(100):
+        share = rng.choice([0, 0.05, 0.5, 0.95, 1])
+        reader = {
+            name: rng.choice(each.values) if each.marks else "yes" if rng.random() < share else "no"
+            for name, each in file.inputs.items()
+        }
+        values = file.read(reader)[1]
+        for name in file.printed():
+            expected = values[name] if file.tables[name]["policy"] == "collect" else (values[name] + [None])[0]
+            assert module[name](**reader) == expected, f"{kind}: {name} is wrong for {reader}"
+
+
+def check_kind(kind):
+    for count in [12, 40]:
+        check(random.Random(f"{kind} {count}"), count, kind)
+
+
+KINDS = [
+    [],
+    *([each] for each in ["two inputs", "own table", "neighbors", "tenure", "tiers", "bundle", "many bundles"]),
+    *([each] for each in ["second rows", "letter", "inserts"]),
+    ["letter", "only the last"],
+    ["two inputs", "rivals"],
+    ["two inputs", "tiers", "letter"],
+    ["tenure", "bundle", "inserts", "only the last"],
+    ["tiers", "bundle", "letter"],
+]
+
+if __name__ == "__main__":
+    with ProcessPoolExecutor(4) as pool:
+        list(pool.map(check_kind, KINDS))

@@ -128,9 +128,9 @@ spec fn precedes(axes: [Axis], a: Int, b: Int) -> Bool {
 pub data Budget { steps: Int }
 pub data OverBudget {}
 
-fn Budget.spend(edit self) {
-  if @steps <= 0 { fail OverBudget {} }
-  @steps -= 1
+pub fn Budget.spend(edit self, steps: Int = 1) {
+  if @steps < steps { fail OverBudget {} }
+  @steps -= steps
 }
 
 pub fn constant(answer: [Int]) -> Diagram {
@@ -205,6 +205,23 @@ pub fn join_all(axes: [Axis], parts: [Diagram], limit: Size, edit budget: Budget
   combine(axes, :join(limit), left, right, edit budget)
 }
 
+// For each node, the inputs that any path from it asks about.
+pub fn inputs_by_node(tree: Diagram, edit budget: Budget) -> List<List<Size>> {
+  var by_node = List<List<Size>>()
+  for node in tree.nodes {
+    var inputs = Set<Size>()
+    if node is :ask(input, branches) {
+      inputs.add(input)
+      for branch in branches { inputs.extend(by_node[branch.next]) }
+    }
+
+    budget.spend(inputs.size)
+    by_node.push(inputs.keys())
+  }
+
+  by_node
+}
+
 // Each of the readers gets the wanted answer from a node, and there's one unless nobody does.
 pub spec fn are_examples(
   axes: [Axis],
@@ -247,7 +264,7 @@ pub fn readers_given(axes: [Axis], tree: Diagram, wanted: [Int], limit: Size) ->
 }
 
 // `found` has the readers for each node that a branch can lead to.
-fn readers_through(
+pub fn readers_through(
   input: Size,
   lowest: Int,
   branches: [Branch],
@@ -386,12 +403,12 @@ fn first_input(axes: [Axis], left: Node, right: Node) -> Size {
   }
 }
 
-fn is_before(axes: [Axis], a: Size, b: Size) -> Bool {
+pub fn is_before(axes: [Axis], a: Size, b: Size) -> Bool {
   axes[a].rank < axes[b].rank or (axes[a].rank == axes[b].rank and a < b)
 }
 
 // A node that doesn't ask about the input acts as one branch, over its whole range.
-fn branches_on(nodes: [Node], id: Size, input: Size, end: Int) -> List<Branch> {
+pub fn branches_on(nodes: [Node], id: Size, input: Size, end: Int) -> List<Branch> {
   claim every axes: List<Axis> {
     if all_orderly(axes, nodes)
         and input < axes.size

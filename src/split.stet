@@ -1,0 +1,188 @@
+// Finds the rows of a collect table that a reader matches, without listing every combination.
+//
+// A diagram has an answer for each set of rows that can match, so it doubles with every unrelated
+// row. Here the rows are split into groups that have no input in common, and each group is asked
+// about by itself. An answer can untie rows, so they're split again after every question.
+import ./diagram { Axis, Branch, Budget, Diagram }
+
+// `both` goes through one node and then the other. Those two never ask about the same input.
+pub type Node =
+  | found(rows: List<Size>)
+  | ask(input: Size, branches: List<Branch>)
+  | both(Size, Size)
+
+// Nodes refer to each other by position, and always lead to earlier ones.
+pub type Split { pub readonly nodes: List<Node>, pub readonly root: Size }
+
+// `rows` has the condition for each row. Within a group, inputs are asked in the axes' order.
+pub fn split(axes: [Axis], rows: [Diagram], edit budget: Budget) -> Split {
+  var inputs = List<List<List<Size>>>(), open = List<OpenRow>()
+  for row, condition in rows {
+    inputs.push(diagram.inputs_by_node(condition, edit budget))
+    open.push(OpenRow { row, node: condition.root })
+  }
+
+  job = Job { axes, rows, inputs }
+  var builder = Builder {}
+  root = job.add(open.filter(each => not job.has_failed(each)), edit builder, edit budget)
+  Split { nodes: take builder.nodes, root }
+}
+
+// A row, and the node of its condition that the answers so far lead to.
+data OpenRow { row: Size, node: Size }
+
+type Builder { nodes: List<Node> = [], done: Map<List<OpenRow>, Size> = Map() }
+
+// What stays the same throughout one call of `split`. `inputs` is by row, and then by node.
+type Job { axes: [Axis], rows: [Diagram], inputs: [List<List<Size>>] }
+
+// Adds a node that finds which of the open rows match.
+fn Job.add(self, open: [OpenRow], edit builder: Builder, edit budget: Budget) -> Size {
+  budget.spend(1 + open.size)
+  if builder.done.get(open) is some(known) { return known }
+
+  node: Node = if open.all(each => @is_decided(each)) {
+    :found(open.map(each => each.row))
+  } else {
+    (group, rest) = @separate(open, edit budget)
+    if rest.is_empty() {
+      @ask_first(open, edit builder, edit budget)
+    } else {
+      first = @add(group, edit builder, edit budget)
+      :both(first, @add(rest, edit builder, edit budget))
+    }
+  }
+
+  id = builder.nodes.size
+  builder.nodes.push(node)
+  builder.done[copy open] = id
+  id
+}
+
+// Returns a group of the rows, and the rest, which have no input in common with it. The group is
+// the rows that are decided or, if there are none, all that are tied to the first.
+fn Job.separate(self, open: [OpenRow], edit budget: Budget) -> (List<OpenRow>, List<OpenRow>) {
+  if open.any(each => @is_decided(each)) {
+    return (open.filter(each => @is_decided(each)), open.filter(each => not @is_decided(each)))
+  }
+
+  var tied = Set.of(@inputs_of(open[0]))
+  loop {
+    var group = List<OpenRow>(), rest = List<OpenRow>(), has_grown = false
+    for each in open {
+      inputs = @inputs_of(each)
+      budget.spend(inputs.size)
+      if inputs.any(input => tied.has(input)) {
+        if not inputs.all(input => tied.has(input)) {
+          tied.extend(inputs)
+          has_grown = true
+        }
+
+        group.push(each)
+      } else {
+        rest.push(each)
+      }
+    }
+
+    if not has_grown or rest.is_empty() { return (group, rest) }
+  }
+}
+
+// Asks the earliest of the rows' questions, and divides its range wherever any of the rows does.
+fn Job.ask_first(self, open: [OpenRow], edit builder: Builder, edit budget: Budget) -> Node {
+  input = @first_input(open)
+  var highs = List<Int>()
+  for each in open {
+    highs.extend(@branches_of(each, input).map(branch => branch.high))
+  }
+
+  highs.sort()
+  highs.dedup()
+
+  var open_after = List.filled(highs.size, List<OpenRow>())
+  for each in open { @pass_on(each, input, highs, edit open_after, edit budget) }
+
+  var branches = List<Branch>()
+  for at, high in highs {
+    branches.push(Branch { high, next: @add(open_after[at], edit builder, edit budget) })
+  }
+
+  :ask(input, branches)
+}
+
+// Adds a row to the open rows of each range where it can still match. The others aren't visited,
+// as a long table has about as many ranges as rows.
+fn Job.pass_on(
+  self,
+  each: OpenRow,
+  input: Size,
+  highs: [Int],
+  edit open_after: List<List<OpenRow>>,
+  edit budget: Budget,
+) {
+  var start = 0
+  for branch in @branches_of(each, input) {
+    end = highs.partition_point(high => high <= branch.high)
+    next = OpenRow { row: each.row, node: branch.next }
+    if not @has_failed(next) {
+      budget.spend(end - start)
+      for at in start..end { open_after[at].push(next) }
+    }
+
+    start = end
+  }
+}
+
+fn Job.first_input(self, open: [OpenRow]) -> Size {
+  var first: Size? = none
+  for each in open {
+    :ask(input, _) = @node_of(each) else continue
+    if first is some(known) and not diagram.is_before(@axes, input, known) { continue }
+    first = input
+  }
+
+  first else panic("some row is undecided")
+}
+
+fn Job.branches_of(self, each: OpenRow, input: Size) -> List<Branch> {
+  diagram.branches_on(@rows[each.row].nodes, each.node, input, @axes[input].high)
+}
+
+fn Job.node_of(self, each: OpenRow) -> read diagram.Node { @rows[each.row].nodes[each.node] }
+
+fn Job.inputs_of(self, each: OpenRow) -> [Size] { @inputs[each.row][each.node] }
+
+fn Job.is_decided(self, each: OpenRow) -> Bool { @node_of(each) is :answer(_) }
+
+fn Job.has_failed(self, each: OpenRow) -> Bool { @node_of(each) is :answer([]) }
+
+// A few readers for whom no row is found. Each takes a different path, and has the lowest values
+// that take it.
+pub fn Split.unmatched(self, axes: [Axis], limit: Size) -> List<List<Int>> {
+  lowest = axes.map(axis => axis.low)
+  var found = List<List<List<Int>>>()
+  for node in @nodes {
+    found.push(match node {
+      :found(rows) => if rows.is_empty() { [lowest] } else { [] }
+      :ask(input, branches) =>
+        diagram.readers_through(input, axes[input].low, branches, found, limit)
+      :both(first, second) => readers_of_both(found[first], found[second], limit)
+    })
+  }
+
+  found[@root]
+}
+
+// The two sides ask about different inputs and leave the others at their lowest, so a reader with
+// the higher of each value takes both paths.
+fn readers_of_both(firsts: [List<Int>], seconds: [List<Int>], limit: Size) -> List<List<Int>> {
+  var readers = List<List<Int>>()
+  for first in firsts {
+    for second in seconds {
+      if readers.size >= limit { return readers }
+      readers.push(List.filled_by(first.size, at => max(first[at], second[at])))
+    }
+  }
+
+  readers
+}

@@ -7,7 +7,17 @@ import ./compile { Compiled }
 import ./diagram { Branch, Node, ever_asks, follow, taken }
 import ./meaning
 
-pub type Step = give_one(Text?) | give_all(List<Text>) | ask(Question)
+// A split table's steps end in `found`, and only they use `both`, which takes one step and then
+// another.
+pub type Step =
+  | give_one(Text?)
+  | give_all(List<Text>)
+  | ask(Question)
+  | found(List<Found>)
+  | both(Size, Size)
+
+// A matching row's position in its table, and what it gives.
+pub data Found { row: Size, offer: Text }
 
 // One test of a chain. `no` leads to the rest of the chain, so that can be shared like any branch.
 pub data Question { input: Size, condition: Condition, yes: Size, no: Size }

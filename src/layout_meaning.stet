@@ -40,7 +40,7 @@ pub spec fn gives(step: Step, source: Table, offers: [Int]) -> Bool {
     :give_one(none) => source.policy is not :collect and offers.is_empty()
     :give_one(some(label)) =>
       source.policy is not :collect and offers.size > 0 and source.offers.get(offers[0]) == label
-    :ask(_) => false
+    :ask(_) | :found(_) | :both(_, _) => false
   }
 }
 

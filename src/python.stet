@@ -1,12 +1,17 @@
 // Writes compiled tables as a Python module, with a function for each.
+part python_split
+
 import ./book { Book, Input, Table }
 import ./branching { Condition }
 import ./compile { Compiled }
-import ./layout { Layout, Step, code_at }
+import ./layout { Found, Layout, Question, Step, code_at }
 import ./meaning
 
 // Deeper tests move to a function of their own. They'd be hard to read, and Python stops at 100.
 const max_nesting = 10
+
+// Python reads each elif as inside the one before, and stops at a few thousand.
+const max_elifs = 100
 
 // Python stops at 1,000 calls inside one another, so this leaves half of them to the code's caller.
 const max_call_depth = 500
@@ -72,7 +77,11 @@ fn functions(book: Book, laid_out: Layout) -> Text {
     writer.line(0, "\n\ndef {source.name}(*, {names}):")
     writer.line(1, "\"\"\"{summary(source)}\"\"\"")
     writer.line(1, "_check({names})")
-    writer.write_or_call(entry.step, 1)
+    if writer.plans[entry.step].is_split {
+      writer.write_split_table(entry.step)
+    } else {
+      writer.write_or_call(entry.step, 1)
+    }
   }
 
   if calls_too_deeply { writer.call_style = :postponed }
@@ -84,7 +93,15 @@ fn functions(book: Book, laid_out: Layout) -> Text {
     written += 1
   }
 
-  if calls_too_deeply { writer.code += finish_function }
+  if calls_too_deeply and writer.plans.any(plan => not plan.is_split) {
+    writer.code += finish_function
+  }
+
+  if writer.plans.any(plan => plan.is_split) {
+    if calls_too_deeply { writer.code += run_function }
+    writer.code += in_order_function
+  }
+
   writer.code
 }
 
@@ -119,14 +136,16 @@ fn check_function(inputs: [Input]) -> Text {
 // What the writer needs to know about a step.
 type Plan {
   inputs: List<Size>,   // those that it or anything after it asks about, in declared order
-  callers: Int = 0,     // how many questions and tables lead to it
+  is_split: Bool,       // whether it belongs to a split table
+  callers: Int = 0,     // how many steps and tables lead to it
   nesting: Int = 1,     // how far it's indented
+  elifs: Int = 0,       // how many lead to it in its function
   call_depth: Int = 0,  // the most helpers that a path calls to reach it
   is_helper: Bool = false,
   helper_number: Int? = none,
 }
 
-// Where calls would nest too deeply, a helper returns its call for `_finish` to make.
+// Where calls would nest too deeply, a helper returns its call for `_finish` or `_run` to make.
 type CallStyle = direct | postponed | finished
 
 type Writer {
@@ -142,15 +161,17 @@ fn Writer.new(inputs: [Input], laid_out: Layout) -> Writer {
   var plans = List<Plan>()
   for step in laid_out.steps {
     var asked = Set<Size>()
-    if step is :ask(question) {
-      _ = asked.add(question.input)
-      for next in [question.yes, question.no] {
+    if step is :ask(question) { _ = asked.add(question.input) }
+    var is_split = step is :found(_)
+    if next_steps(step) is some((first, second)) {
+      is_split = plans[first].is_split
+      for next in [first, second] {
         plans[next].callers += 1
         asked.extend(plans[next].inputs)
       }
     }
 
-    plans.push(Plan { inputs: asked.keys().sorted() })
+    plans.push(Plan { inputs: asked.keys().sorted(), is_split })
   }
 
   for entry in laid_out.entries { plans[entry.step].callers += 1 }
@@ -158,26 +179,47 @@ fn Writer.new(inputs: [Input], laid_out: Layout) -> Writer {
   Writer { inputs, steps: laid_out.steps, plans }
 }
 
+fn next_steps(step: Step) -> (Size, Size)? {
+  match step {
+    :ask(question) => (question.yes, question.no)
+    :both(first, second) => (first, second)
+    :give_one(_) | :give_all(_) | :found(_) => none
+  }
+}
+
 // Going backward reaches each step after all of its callers.
 fn choose_helpers(steps: [Step], edit plans: List<Plan>) {
   for id, step in reverse steps {
-    :ask(question) = step else continue
+    (first, second) = next_steps(step) else continue
     edit plan = plans[id]
-    if plan.callers > 1 or plan.nesting > max_nesting {
+    if plan.callers > 1 or plan.nesting > max_nesting or plan.elifs > max_elifs {
       plan.is_helper = true
       plan.nesting = 1
+      plan.elifs = 0
       plan.call_depth += 1
     }
 
-    (nesting, call_depth) = (plan.nesting, plan.call_depth)
-    for (next, indent) in [(question.yes, 1), (question.no, 0)] {
-      plans[next].nesting = nesting + indent
+    (nesting, elifs, call_depth) = (plan.nesting, plan.elifs, plan.call_depth)
+    is_split = plan.is_split
+    for next in [first, second] {
+      plans[next].nesting = nesting
+      plans[next].elifs = elifs
       plans[next].call_depth = max(plans[next].call_depth, call_depth)
+    }
+
+    :ask(question) = step else continue
+    plans[question.yes].nesting += 1
+    if not is_split { continue }
+    if is_elif(steps, question) {
+      plans[question.no].elifs += 1
+    } else {
+      plans[question.no].nesting += 1
     }
   }
 }
 
-// Every branch ends by returning, so none needs an else. This loops, as a chain can be very long.
+// Outside a split table, every branch ends by returning, so none needs an else. This loops, as a
+// chain can be very long.
 fn Writer.write_body(edit self, first: Size, depth: Int) {
   var id = first
   loop {
@@ -185,6 +227,12 @@ fn Writer.write_body(edit self, first: Size, depth: Int) {
       :give_one(none) => return @line(depth, "return None")
       :give_one(some(offer)) => return @line(depth, "return {quoted(offer)}")
       :give_all(offers) => return @line(depth, "return [{quoted_list(offers)}]")
+      :found(rows) => return @write_found(rows, depth)
+      :both(one, other) => {
+        @write_or_call(one, depth)
+        id = other
+      }
+      :ask(question) if @plans[id].is_split => return @write_if("if", question, depth)
       :ask(question) => {
         @line(depth, "if {condition_text(@inputs[question.input], question.condition)}:")
         @write_or_call(question.yes, depth + 1)
@@ -207,17 +255,22 @@ fn Writer.write_call(edit self, id: Size, depth: Int) {
   }
 
   call = @helper_call(id)
-  @line(depth, match @call_style {
-    :direct => "return {call}"
-    :postponed => "return lambda: {call}"
-    :finished => "return _finish({call})"
-  })
+  @line(depth, call_statement(call, @call_style, @plans[id].is_split))
+}
+
+fn call_statement(call: Str, style: CallStyle, is_split: Bool) -> Text {
+  match style {
+    :direct => if is_split { call } else { "return {call}" }
+    :postponed => if is_split { "yield {call}" } else { "return lambda: {call}" }
+    :finished => if is_split { "_run({call})" } else { "return _finish({call})" }
+  }
 }
 
 // Declared names begin with a letter, so a helper's can't clash with one.
 fn Writer.helper_call(self, id: Size) -> Text {
   number = @plans[id].helper_number else panic("a helper is numbered before it's named")
-  "_branch_{number}({@plans[id].inputs.map(input => @inputs[input].name).join(", ")})"
+  names = @plans[id].inputs.map(input => @inputs[input].name).join(", ")
+  "_branch_{number}({if @plans[id].is_split { "_found, " } else { "" }}{names})"
 }
 
 fn Writer.line(edit self, depth: Int, text: Str) { @code += "{"    ".repeat(depth)}{text}\n" }

@@ -125,3 +125,65 @@ test "a shortcut to a helper doesn't hide how deep the longest path to it is" {
   long = "table long: first\n{names.join("|")}\n{names.map(_ => "1, 3").join("|")} => a"
   expect code_for(declared + short + long).contains("def _finish(")
 }
+
+// The code for a collect table that begins at the last of the steps.
+fn code_of_steps(steps: [Step]) -> Text {
+  book = parse.parse("{inputs}table gifts: collect\ndays")
+  functions(book, Layout { steps, entries: [layout.Entry { source: 0, step: steps.size - 1 }] })
+}
+
+fn question(input: Size, condition: Condition, yes: Size, no: Size) -> Step {
+  :ask(Question { input, condition, yes, no })
+}
+
+test "a split table notes each group's offers, and then puts them in order" {
+  steps: List<Step> = [
+    :found([]),
+    :found([Found { row: 1, offer: "mug" }]),
+    :found([Found { row: 0, offer: "tote" }, Found { row: 2, offer: "pen" }]),
+    question(2, :below(7), 0, 1),
+    question(0, :below(60), 2, 3),
+    question(0, :below(12), 3, 4),
+    :found([Found { row: 3, offer: "map" }]),
+    question(1, :one_of([0]), 6, 0),
+    :both(5, 7),
+  ]
+  expect code_of_steps(steps).trim()
+    == """
+      def gifts(*, tenure, region, days):
+          \"""Returns a list of what the matching rows give, in their order.\"""
+          _check(tenure, region, days)
+          _found = \{}  # each matching row's offer, by the row's number
+          if tenure < 12:
+              _branch_1(_found, days)
+          elif tenure < 60:
+              _found.update(\{1: "tote", 3: "pen"})
+          else:
+              _branch_1(_found, days)
+          if region == "city":
+              _found[4] = "map"
+          return _in_order(_found)
+
+
+      def _branch_1(_found, days):
+          if days >= 7:
+              _found[2] = "mug"
+      """
+      + "\n"
+      + in_order_function.trim_end()
+}
+
+test "a test is turned around if passing it finds nothing" {
+  (input, condition, text) = each(
+    (Size(0), Condition.between(3, 3), "tenure != 3"),
+    (Size(0), Condition.between(3, 5), "not 3 <= tenure <= 5"),
+    (Size(1), Condition.one_of([2]), "region != \"rural\""),
+    (Size(1), Condition.one_of([0, 2]), "region not in [\"city\", \"rural\"]"),
+  )
+  steps: List<Step> = [
+    :found([]),
+    :found([Found { row: 0, offer: "mug" }]),
+    question(input, condition, 0, 1),
+  ]
+  expect code_of_steps(steps).contains("    if {text}:\n        _found[1] = \"mug\"\n    return")
+}

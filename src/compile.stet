@@ -1,13 +1,18 @@
-// Turns each of a book's tables into a diagram that asks only about the inputs. Where a row
-// reads an earlier table, that table's questions are merged in, so none is asked a second time.
+// Turns each of a book's tables into a form that asks only about the inputs. Where a row reads an
+// earlier table, that table's questions are merged in, so none is asked a second time.
 part proofs/compile
 
 import ./book { Book, Row, Table, Test }
-import ./diagram { Axis, Budget, Diagram, is_in_range }
+import ./diagram { Axis, Budget, Diagram, OverBudget, is_in_range }
 import ./meaning
+import ./split { Split }
 
 const max_unmatched_examples = 3
 const max_overlap_examples = 5
+
+// A diagram that takes more steps than this for each of a split's branches is unlikely to be
+// shorter.
+const steps_per_branch = 8
 
 // A unique table has rows that can both apply.
 pub data Conflict { source: Size, overlaps: List<Overlap> }
@@ -28,15 +33,26 @@ pub spec fn Conflict.is_real(self, book: Book) -> Bool {
     }
 }
 
-// There's a diagram for each table, whose answers are positions in the table's offers.
-pub type Compiled { pub readonly axes: List<Axis>, pub readonly diagrams: List<Diagram> }
+// A table is one diagram, whose answers are positions in the table's offers, unless it collects and
+// is shorter when it's split. It then keeps a diagram for each row, for other tables to read.
+pub type Form = whole(Diagram) | split(Split, rows: List<Diagram>)
+
+// There's a form for each table.
+pub type Compiled { pub readonly axes: List<Axis>, pub readonly forms: List<Form> }
   // No path asks about an input twice, and every branch can be taken.
-  claim every tree in @diagrams { tree.is_orderly(@axes) }
+  claim every form in @forms { form.is_orderly(@axes) }
+
+pub spec fn Form.is_orderly(self, axes: [Axis]) -> Bool {
+  match self {
+    :whole(tree) => tree.is_orderly(axes)
+    :split(groups, rows) => groups.is_orderly(axes) and every row in rows { row.is_orderly(axes) }
+  }
+}
 
 // Every table gives every reader just what its rows say.
 pub spec fn Compiled.is_right_for(self, book: Book) -> Bool {
-  @diagrams.size == book.tables.size and has_ranges_of(@axes, book) and every reader: List<Int> {
-    if meaning.is_reader(book, reader) { gives_offers(@diagrams, book.tables, reader) }
+  @forms.size == book.tables.size and has_ranges_of(@axes, book) and every reader: List<Int> {
+    if meaning.is_reader(book, reader) { gives_offers(@forms, book.tables, reader) }
   }
 }
 
@@ -45,8 +61,21 @@ spec fn has_ranges_of(axes: [Axis], book: Book) -> Bool {
     and every at, input in book.inputs { axes[at].low == input.low and axes[at].high == input.high }
 }
 
-spec fn gives_offers(diagrams: [Diagram], tables: [Table], reader: [Int]) -> Bool {
-  every at, tree in diagrams { tree.answer(reader) == meaning.offers(tables, at, reader) }
+spec fn gives_offers(forms: [Form], tables: [Table], reader: [Int]) -> Bool {
+  every at, form in forms { form.is_right_for(tables, at, reader) }
+}
+
+pub spec fn Form.is_right_for(self, tables: [Table], at: Size, reader: [Int]) -> Bool {
+  match self {
+    :whole(tree) => tree.answer(reader) == meaning.offers(tables, at, reader)
+    :split(groups, rows) => at < tables.size
+      and tables[at].policy is :collect
+      and rows.size == tables[at].rows.size
+      and every row: Int {
+        groups.finds(reader, row) == meaning.matches_row(tables, at, row, reader)
+          and split.holds(rows, row, reader) == meaning.matches_row(tables, at, row, reader)
+      }
+  }
 }
 
 // `ranks` has each input's place in the order of questions. This stops at the first conflict, since
@@ -59,12 +88,12 @@ pub fn compile(book: Book, ranks: [Int], edit budget: Budget) -> Compiled {
   claim if fails Conflict(conflict) { conflict.is_real(book) }
 
   axes = axes_of(book, ranks)
-  var built = List<Diagram>()
+  var built = List<Form>()
   for at, source in book.tables {
     // A conflict in an earlier table would have ended the loop.
     invariant built.size == at and meaning.is_unambiguous(book, at)
 
-    // The earlier tables' diagrams are right, so a row can read those in place of the tables.
+    // The earlier tables' forms are right, so a row can read those in place of the tables.
     invariant every reader: List<Int> {
       if is_in_range(axes, reader) { gives_offers(built, book.tables, reader) }
     }
@@ -75,11 +104,11 @@ pub fn compile(book: Book, ranks: [Int], edit budget: Budget) -> Compiled {
       if not overlaps.is_empty() { fail Conflict { source: at, overlaps } }
     }
 
-    tree = scope.compile_table(edit budget)
-    built.push(tree)
+    form = scope.compile_table(edit budget)
+    built.push(form)
   }
 
-  Compiled { axes, diagrams: built }
+  Compiled { axes, forms: built }
 }
 
 // A few of the readers who match none of a table's rows.
@@ -102,7 +131,10 @@ pub fn Compiled.unmatched(self, at: Size) -> List<List<Int>> {
     }
   }
 
-  diagram.readers_given(@axes, @diagrams[at], [], max_unmatched_examples)
+  match @forms[at] {
+    :whole(tree) => diagram.readers_given(@axes, tree, [], max_unmatched_examples)
+    :split(groups, _) => groups.unmatched(@axes, max_unmatched_examples)
+  }
 }
 
 fn axes_of(book: Book, ranks: [Int]) -> List<Axis> {
@@ -116,20 +148,18 @@ fn axes_of(book: Book, ranks: [Int]) -> List<Axis> {
   axes
 }
 
-// A book partway through being compiled. The current table is the first that has no diagram yet.
-type Scope { axes: [Axis], tables: [Table], built: [Diagram] }
+// A book partway through being compiled. The current table is the first that has no form yet.
+type Scope { axes: [Axis], tables: [Table], built: [Form] }
   claim @built.size < @tables.size
   claim every reader: List<Int> {
     if is_in_range(@axes, reader) { gives_offers(@built, @tables, reader) }
   }
-  claim every tree in @built { tree.is_orderly(@axes) }
+  claim every form in @built { form.is_orderly(@axes) }
 
-fn Scope.compile_table(self, edit budget: Budget) -> Diagram {
+fn Scope.compile_table(self, edit budget: Budget) -> Form {
   claim if succeeds { result.is_orderly(@axes) }
   claim every reader: List<Int> {
-    if succeeds and is_in_range(@axes, reader) {
-      result.answer(reader) == meaning.offers(@tables, @built.size, reader)
-    }
+    if succeeds and is_in_range(@axes, reader) { result.is_right_for(@tables, @built.size, reader) }
   }
 
   source = @tables[@built.size]
@@ -147,7 +177,31 @@ fn Scope.compile_table(self, edit budget: Budget) -> Diagram {
     labels_are_offers(self, source.rows, labels, labels.size, reader)
   }
 
-  @join_rows(source.rows, labels, limit, edit budget)
+  rows = @compile_rows(source.rows, labels, edit budget)
+  if source.policy is :collect and not ask_alike(rows) {
+    return shorter_form(@axes, rows, edit budget)
+  }
+
+  :whole(diagram.join_all(@axes, rows, limit, edit budget))
+}
+
+// Rows that all depend on the same inputs have little to gain from a split.
+fn ask_alike(rows: [Diagram]) -> Bool {
+  asked = rows.map(row => row.inputs()).filter(inputs => not inputs.is_empty())
+  asked.all(inputs => inputs == asked[0])
+}
+
+// Either form can be exponentially longer than the other, so each gets only a share of the budget.
+fn shorter_form(axes: [Axis], take rows: List<Diagram>, edit budget: Budget) -> Form {
+  groups = budget.with_share(budget.steps / 2, (edit share) => split.split(axes, rows, edit share))
+    else return :whole(diagram.join_all(axes, rows, rows.size, edit budget))
+
+  length = groups.branch_count()
+  steps = steps_per_branch * (length + rows.sum(row => row.nodes.size))
+  whole =
+    budget.with_share(steps, (edit share) => diagram.join_all(axes, rows, rows.size, edit share))
+  if whole is some(tree) and tree.branch_count() <= length { return :whole(tree) }
+  :split(groups, rows)
 }
 
 // Works out each reader's first two matching rows, and looks for answers that have both.
@@ -164,7 +218,8 @@ fn Scope.find_overlaps(self, edit budget: Budget) -> List<Overlap> {
 
   rows = @tables[@built.size].rows
   positions: List<Int> = List.filled_by(rows.size, at => at)
-  first_two = @join_rows(rows, positions, 2, edit budget)
+  parts = @compile_rows(rows, positions, edit budget)
+  first_two = diagram.join_all(@axes, parts, 2, edit budget)
   prove every reader: List<Int> {
     @lists_matches(rows, rows.size, reader, @matching_labels(rows, positions, rows.size, reader))
   } by {
@@ -204,13 +259,18 @@ fn Scope.find_overlaps(self, edit budget: Budget) -> List<Overlap> {
   overlaps.sorted_by(overlap => (overlap.first, overlap.second))
 }
 
-// Gives each reader the labels of the rows that they match, up to a limit.
-fn Scope.join_rows(self, rows: [Row], labels: [Int], limit: Size, edit budget: Budget) -> Diagram {
-  claim if succeeds { result.is_orderly(@axes) }
+// Each row's diagram gives its label to the readers who match it.
+fn Scope.compile_rows(self, rows: [Row], labels: [Int], edit budget: Budget) -> List<Diagram> {
+  claim if succeeds {
+    result.size == rows.size and every part in result { part.is_orderly(@axes) }
+  }
+
   claim every reader: List<Int> {
     if succeeds and is_in_range(@axes, reader) {
-      result.answer(reader)
-        == diagram.cut_off(@matching_labels(rows, labels, rows.size, reader), limit)
+      diagram.all_answers(result, reader) == @matching_labels(rows, labels, rows.size, reader)
+        and every at, row in rows {
+          (result[at].answer(reader).size > 0) == @matches(row, reader)
+        }
     }
   }
 
@@ -225,7 +285,7 @@ fn Scope.join_rows(self, rows: [Row], labels: [Int], limit: Size, edit budget: B
     parts.push(@compile_row(row, labels[at], edit budget))
   }
 
-  diagram.join_all(@axes, parts, limit, edit budget)
+  parts
 }
 
 fn Scope.compile_row(self, row: Row, label: Int, edit budget: Budget) -> Diagram {
@@ -296,7 +356,27 @@ fn Scope.compile_test(self, source: Test, edit budget: Budget) -> Diagram {
       (low, high) = span.ends() else return diagram.constant([])
       diagram.between(@axes, input, low, high)
     }
-    :gives(at, offer) => diagram.combine(@axes, :when_has(offer), @built[at], yes, edit budget)
-    :gives_nothing(at) => diagram.combine(@axes, :unless, @built[at], yes, edit budget)
+    :gives(at, offer) => match @built[at] {
+      :whole(tree) => diagram.combine(@axes, :when_has(offer), tree, yes, edit budget)
+      :split(_, rows) => {
+        diagram.join_all(@axes, rows_giving(@tables[at], rows, offer), 1, edit budget)
+      }
+    }
+    :gives_nothing(at) => match @built[at] {
+      :whole(tree) => diagram.combine(@axes, :unless, tree, yes, edit budget)
+      :split(_, rows) => {
+        any_row = diagram.join_all(@axes, rows, 1, edit budget)
+        diagram.combine(@axes, :unless, any_row, yes, edit budget)
+      }
+    }
   }
+}
+
+fn rows_giving(source: Table, rows: [Diagram], offer: Int) -> List<Diagram> {
+  var giving = List<Diagram>()
+  for at, row in rows {
+    if source.rows[at].offer == offer { giving.push(row) }
+  }
+
+  giving
 }

@@ -19,12 +19,34 @@ fn walk(tree: Diagram, reader: [Int]) -> List<Int> {
   }
 }
 
+fn rows_found(nodes: [split.Node], id: Size, reader: [Int]) -> List<Size> {
+  match nodes[id] {
+    :found(rows) => rows
+    :ask(input, branches) => {
+      taken = branches.first_where(branch => reader[input] <= branch.high) else panic("no branch")
+      rows_found(nodes, taken.next, reader)
+    }
+    :both(first, second) => rows_found(nodes, first, reader) + rows_found(nodes, second, reader)
+  }
+}
+
+fn offers_from(source: Table, form: Form, reader: [Int]) -> List<Text> {
+  positions = match form {
+    :whole(tree) => walk(tree, reader)
+    :split(groups, _) => {
+      rows_found(groups.nodes, groups.root, reader).sorted().map(row => source.rows[row].offer)
+    }
+  }
+
+  positions.map(offer => source.offers[offer])
+}
+
 // What the file's last table gives each of the readers.
 fn offers_for(text: Str, readers: [List<Int>]) -> List<Text> {
   book = parse.parse(text)
   last = book.tables.size - 1
-  tree = compile_fully(book, book.inputs.map(_ => 0)).diagrams[last]
-  readers.map(reader => walk(tree, reader).map(offer => book.tables[last].offers[offer]).join("+"))
+  form = compile_fully(book, book.inputs.map(_ => 0)).forms[last]
+  readers.map(reader => offers_from(book.tables[last], form, reader).join("+"))
 }
 
 test "random tables give every reader the right offers, in any order of questions" (
@@ -33,9 +55,8 @@ test "random tables give every reader the right offers, in any order of question
 ) {
   sample = samples.valid_sample(seed)
   book = parse.parse(sample.text)
-  for at, tree in compile_fully(book, ranks).diagrams {
-    names = book.tables[at].offers
-    offers = sample.readers.map(reader => walk(tree, reader).map(offer => names[offer]))
+  for at, form in compile_fully(book, ranks).forms {
+    offers = sample.readers.map(reader => offers_from(book.tables[at], form, reader))
     expect offers == sample.tables[at].offers
   }
 }

@@ -100,7 +100,7 @@ spec fn is_question(axes: [Axis], nodes: [Node], id: Int, input: Int, branches: 
     }
 }
 
-spec fn covers(axis: Axis, branches: [Branch]) -> Bool {
+pub spec fn covers(axis: Axis, branches: [Branch]) -> Bool {
   branches.size > 0 and branches[branches.size - 1].high == axis.high and is_rising(axis, branches)
 }
 
@@ -131,6 +131,18 @@ pub data OverBudget {}
 pub fn Budget.spend(edit self, steps: Int = 1) {
   if @steps < steps { fail OverBudget {} }
   @steps -= steps
+}
+
+// Gives some work a budget of its own, which is paid from this one. Returns none if that runs out.
+pub fn Budget.with_share<T>(
+  edit self,
+  steps: Int,
+  work: fn(edit Budget) -> T fails OverBudget,
+) -> T? {
+  var share = Budget { steps }
+  made: T? = work(edit share) catch _ { none }
+  @spend(steps - share.steps)
+  made
 }
 
 pub fn constant(answer: [Int]) -> Diagram {
@@ -205,6 +217,14 @@ pub fn join_all(axes: [Axis], parts: [Diagram], limit: Size, edit budget: Budget
   combine(axes, :join(limit), left, right, edit budget)
 }
 
+pub fn Diagram.branch_count(self) -> Int {
+  @nodes.sum(node => if node is :ask(_, branches) { branches.size } else { 0 })
+}
+
+pub fn Diagram.inputs(self) -> Set<Size> {
+  Set.of(@nodes.filter_map(node => if node is :ask(input, _) { input } else { none }))
+}
+
 // For each node, the inputs that any path from it asks about.
 pub fn inputs_by_node(tree: Diagram, edit budget: Budget) -> List<List<Size>> {
   var by_node = List<List<Size>>()
@@ -215,7 +235,7 @@ pub fn inputs_by_node(tree: Diagram, edit budget: Budget) -> List<List<Size>> {
       for branch in branches { inputs.extend(by_node[branch.next]) }
     }
 
-    budget.spend(inputs.size)
+    budget.spend()
     by_node.push(inputs.keys())
   }
 

@@ -1,11 +1,12 @@
-// Merges the printed tables' diagrams into one list of steps, so that they share branches too.
+// Merges the printed tables' forms into one list of steps, so that they share branches too.
 part layout_meaning, proofs/layout
 
 import ./book { Book, Table }
 import ./branching { Arm, Chain, Condition, arm_taken }
 import ./compile { Compiled }
-import ./diagram { Branch, Node, ever_asks, follow, taken }
+import ./diagram { Axis, Branch, Diagram, Node, ever_asks, follow, taken }
 import ./meaning
+import ./split { Split }
 
 // A split table's steps end in `found`, and only they use `both`, which takes one step and then
 // another.
@@ -81,7 +82,13 @@ fn Builder.add_table(edit self, book: Book, compiled: Compiled, source: Size) ->
   claim code_at(@steps(), result).is_right_for(book, source)
   claim code_at(@steps(), result).has_no_settled_test(book)
 
-  tree = compiled.diagrams[source]
+  match compiled.forms[source] {
+    :whole(tree) => @add_diagram(book, compiled.axes, source, tree)
+    :split(groups, _) => @add_split(book, compiled.axes, source, groups)
+  }
+}
+
+fn Builder.add_diagram(edit self, book: Book, axes: [Axis], source: Size, tree: Diagram) -> Size {
   var step_of_node = List<Size>()
   for id, node in tree.nodes {
     invariant step_of_node.size == id and (old self).steps().is_prefix_of(@steps())
@@ -104,7 +111,7 @@ fn Builder.add_table(edit self, book: Book, compiled: Compiled, source: Size) ->
         renumbered = branches.map(branch => Branch { ..branch, next: step_of_node[branch.next] })
         chain = branching.chain(book.inputs[input], renumbered)
         prove every branch in branches { not ever_asks(tree.nodes, branch.next, input) } by {
-          diagram.nothing_is_asked_twice(compiled.axes, tree, id, branch)
+          diagram.nothing_is_asked_twice(axes, tree, id, branch)
         }
 
         prove every at in 0..=chain.arms.size {
@@ -123,6 +130,22 @@ fn Builder.add_table(edit self, book: Book, compiled: Compiled, source: Size) ->
   }
 
   step_of_node[tree.root]
+}
+
+fn Builder.add_split(edit self, book: Book, _axes: [Axis], source: Size, groups: Split) -> Size {
+  var step_of_node = List<Size>()
+  for node in groups.nodes {
+    step_of_node.push(match node {
+      :found(rows) => @add(found_step(book.tables[source], rows))
+      :ask(input, branches) => {
+        renumbered = branches.map(branch => Branch { ..branch, next: step_of_node[branch.next] })
+        @add_chain(input, branching.chain(book.inputs[input], renumbered))
+      }
+      :both(first, second) => @add(:both(step_of_node[first], step_of_node[second]))
+    })
+  }
+
+  step_of_node[groups.root]
 }
 
 fn Builder.add_chain(edit self, input: Size, chain: Chain) -> Size {
@@ -163,4 +186,9 @@ fn result_step(source: Table, offers: [Int]) -> Step {
   }
 }
 
-pub fn Layout.test_count(self) -> Int { @steps.count(step => step is :ask(_)) }
+fn found_step(source: Table, rows: [Size]) -> Step {
+  :found(rows.map(row => Found { row, offer: source.offers[source.rows[row].offer] }))
+}
+
+// Counts the tests, and the places where one group of rows follows another.
+pub fn Layout.length(self) -> Int { @steps.count(step => step is :ask(_) | :both(_, _)) }

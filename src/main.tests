@@ -232,3 +232,39 @@ test "a collect table tests each of its unrelated inputs once" with scenarios {
     expect code.count(" == \"yes\":") == 10 and code.lines().size < 100
   })
 }
+
+test "a table can read a long collect table that isn't printed" with scenarios {
+  set_time_limit(120s)
+  with_tool(() => {
+    newsletter = "{"- | ".repeat(40)}- => newsletter\n"
+    text = "{perks(40, "-")}{newsletter}table letter: first\nperks\np7 => thanks\n- => plain\n"
+    names = "tenure, " + List.filled_by(40, at => "f{at + 1}").join(", ")
+    expect run_command("- --table letter", input: text).stdout.starts_with("""
+      # Compiled from decision tables. To change it, edit the tables.
+      #
+      # Every reader matches a row of perks.
+      #
+      # Every reader matches a row of letter.
+
+
+      def letter(*, {names}):
+          \"""Returns what the first matching row gives, or None.\"""
+          _check({names})
+          if f7 == "yes":
+              return "thanks"
+          return "plain"
+
+
+      def _check({names}):
+      """)
+  })
+}
+
+test "a unique table that reads a long collect table is checked for conflicts" with scenarios {
+  with_tool(() => {
+    insert = "table insert: unique\nperks\np1 => leaflet\np40 => voucher\n"
+    run = run_command("-", input: perks(40, ">= 12") + insert)
+    expect run.exit_code == 1 and run.stdout.is_empty()
+    expect run.stderr.contains("insert is declared unique") and run.stderr.contains("tenure=12, ")
+  })
+}

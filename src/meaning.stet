@@ -33,6 +33,13 @@ pub spec fn matches_both(
     and row_matches(tables, at, tables[at].rows[second], reader)
 }
 
+// The table has a row at this position, and the reader matches it.
+pub spec fn matches_row(tables: [Table], at: Size, row: Int, reader: [Int]) -> Bool {
+  at < tables.size
+    and 0 <= row < tables[at].rows.size
+    and row_matches(tables, at, tables[at].rows[row], reader)
+}
+
 // How many of a table's rows match the reader.
 pub spec fn match_count(book: Book, at: Size, reader: [Int]) -> Int {
   if at < book.tables.size {

@@ -13,11 +13,11 @@ const improvement_steps = 5_000_000
 // An order lists each input that some row tests.
 type Order = List<Size>
 
-type Attempt { order: Order, compiled: Compiled, test_count: Int, steps: Int }
+type Attempt { order: Order, compiled: Compiled, length: Int, steps: Int }
 
 // Aims for the fewest tests in the printed tables.
 pub fn compile_compactly(book: Book, printed: [Size]) -> Compiled {
-  // Every reader gets the same offers from the diagrams as from the tables.
+  // Every reader gets the same offers from the compiled forms as from the tables.
   claim if succeeds { result.is_right_for(book) }
 
   // A book is accepted only if no reader matches two rows of a unique table.
@@ -142,7 +142,7 @@ fn Attempt.try_order(
   }
 
   allowance.steps -= other.steps
-  if other.test_count >= @test_count { return false }
+  if other.length >= @length { return false }
   self = other
   true
 }
@@ -152,6 +152,6 @@ fn attempt(book: Book, printed: [Size], order: Order, steps: Int) -> Attempt? {
   var ranks = List.filled(book.inputs.size, 0), budget = Budget { steps }
   for rank, input in order { ranks[input] = rank }
   compiled = compile.compile(book, ranks, edit budget) catch OverBudget(_) { return none }
-  test_count = layout.lay_out(book, compiled, printed).test_count()
-  Attempt { order, compiled, test_count, steps: steps - budget.steps }
+  length = layout.lay_out(book, compiled, printed).length()
+  Attempt { order, compiled, length, steps: steps - budget.steps }
 }

@@ -6,7 +6,7 @@ import ./samples
 fn tests_needed(text: Str) -> Int {
   book = parse.parse(text)
   printed: List<Size> = [book.tables.size - 1]
-  layout.lay_out(book, compile_compactly(book, printed), printed).test_count()
+  layout.lay_out(book, compile_compactly(book, printed), printed).length()
 }
 
 // A table of yes-or-no inputs. Each row lists the inputs that it tests, and their values.
@@ -51,7 +51,7 @@ test "the chosen order is never worse than the declared one" (seed: u64) {
   text = samples.valid_sample(seed).text
   book = parse.parse(text)
   declared = attempt(book, [book.tables.size - 1], [0, 1, 2], 1_000_000) else panic("it's small")
-  expect tests_needed(text) <= declared.test_count
+  expect tests_needed(text) <= declared.length
 }
 
 test "an input that's read through a table is kept with those that it's tested with" {

@@ -3,7 +3,10 @@
 // A diagram has an answer for each set of rows that can match, so it doubles with every unrelated
 // row. Here the rows are split into groups that have no input in common, and each group is asked
 // about by itself. An answer can untie rows, so they're split again after every question.
-import ./diagram { Axis, Branch, Budget, Diagram }
+import ./diagram { Axis, Branch, Budget, Diagram, follow, is_in_range, taken }
+
+// Looking at a row is far less work than a step of combining diagrams.
+const rows_per_step = 16
 
 // `both` goes through one node and then the other. Those two never ask about the same input.
 pub type Node =
@@ -13,6 +16,69 @@ pub type Node =
 
 // Nodes refer to each other by position, and always lead to earlier ones.
 pub type Split { pub readonly nodes: List<Node>, pub readonly root: Size }
+
+// Whether a reader comes to the row, on their way through the nodes.
+pub spec fn Split.finds(self, reader: [Int], row: Int) -> Bool { finds(@nodes, @root, reader, row) }
+
+pub spec fn finds(nodes: [Node], id: Int, reader: [Int], row: Int) -> Bool {
+  decreases id
+
+  if not 0 <= id < nodes.size { return false }
+  match nodes[id] {
+    :found(rows) => any each in rows { each == row }
+    :ask(input, branches) => {
+      next = taken(branches, reader.get(input) else 0)
+      0 <= next < id and finds(nodes, next, reader, row)
+    }
+    :both(first, second) => first < id
+      and second < id
+      and (finds(nodes, first, reader, row) or finds(nodes, second, reader, row))
+  }
+}
+
+// Whether any path from a node asks about the input.
+pub spec fn ever_asks(nodes: [Node], id: Int, input: Int) -> Bool {
+  decreases id
+
+  if not 0 <= id < nodes.size { return false }
+  match nodes[id] {
+    :found(_) => false
+    :ask(asked, branches) => asked == input
+      or any branch in branches { branch.next < id and ever_asks(nodes, branch.next, input) }
+    :both(first, second) => first < id
+      and second < id
+      and (ever_asks(nodes, first, input) or ever_asks(nodes, second, input))
+  }
+}
+
+// Every branch can be taken, and no path asks about an input twice.
+pub spec fn Split.is_orderly(self, axes: [Axis]) -> Bool {
+  @root < @nodes.size and all_orderly(axes, @nodes)
+}
+
+spec fn all_orderly(axes: [Axis], nodes: [Node]) -> Bool {
+  every id, node in nodes { can_follow(axes, nodes, id, node) }
+}
+
+// The node leads only to those before `end`, and asks nothing twice.
+spec fn can_follow(axes: [Axis], nodes: [Node], end: Int, node: Node) -> Bool {
+  match node {
+    :found(_) => true
+    :ask(input, branches) => input < axes.size
+      and diagram.covers(axes[input], branches)
+      and every branch in branches {
+        branch.next < end and not ever_asks(nodes, branch.next, input)
+      }
+    :both(first, second) => first < end and second < end and every input: Int {
+      not (ever_asks(nodes, first, input) and ever_asks(nodes, second, input))
+    }
+  }
+}
+
+// There's such a row, and the reader meets its condition.
+pub spec fn holds(rows: [Diagram], row: Int, reader: [Int]) -> Bool {
+  0 <= row < rows.size and rows[row].answer(reader).size > 0
+}
 
 // `rows` has the condition for each row. Within a group, inputs are asked in the axes' order.
 pub fn split(axes: [Axis], rows: [Diagram], edit budget: Budget) -> Split {
@@ -38,7 +104,7 @@ type Job { axes: [Axis], rows: [Diagram], inputs: [List<List<Size>>] }
 
 // Adds a node that finds which of the open rows match.
 fn Job.add(self, open: [OpenRow], edit builder: Builder, edit budget: Budget) -> Size {
-  budget.spend(1 + open.size)
+  budget.spend(1 + open.size / rows_per_step)
   if builder.done.get(open) is some(known) { return known }
 
   node: Node = if open.all(each => @is_decided(each)) {
@@ -68,10 +134,11 @@ fn Job.separate(self, open: [OpenRow], edit budget: Budget) -> (List<OpenRow>, L
 
   var tied = Set.of(@inputs_of(open[0]))
   loop {
+    budget.spend(open.size / rows_per_step)
     var group = List<OpenRow>(), rest = List<OpenRow>(), has_grown = false
     for each in open {
       inputs = @inputs_of(each)
-      budget.spend(inputs.size)
+      budget.spend(inputs.size / rows_per_step)
       if inputs.any(input => tied.has(input)) {
         if not inputs.all(input => tied.has(input)) {
           tied.extend(inputs)
@@ -125,7 +192,7 @@ fn Job.pass_on(
     end = highs.partition_point(high => high <= branch.high)
     next = OpenRow { row: each.row, node: branch.next }
     if not @has_failed(next) {
-      budget.spend(end - start)
+      budget.spend((end - start) / rows_per_step)
       for at in start..end { open_after[at].push(next) }
     }
 
@@ -155,6 +222,15 @@ fn Job.inputs_of(self, each: OpenRow) -> [Size] { @inputs[each.row][each.node] }
 fn Job.is_decided(self, each: OpenRow) -> Bool { @node_of(each) is :answer(_) }
 
 fn Job.has_failed(self, each: OpenRow) -> Bool { @node_of(each) is :answer([]) }
+
+// A rough measure of the code's length, to compare with a diagram's.
+pub fn Split.branch_count(self) -> Int {
+  @nodes.sum(node => match node {
+    :found(_) => 0
+    :ask(_, branches) => branches.size
+    :both(_, _) => 2
+  })
+}
 
 // A few readers for whom no row is found. Each takes a different path, and has the lowest values
 // that take it.

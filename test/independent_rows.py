@@ -2,8 +2,9 @@
 """Draws collect tables whose rows have little in common, and checks that they stay cheap.
 
 Each kind of file is compiled by $PROGRAM with more and more rows, so a kind that doubles fails
-while it's still small. The code has to be short and right, and to take little time and memory.
+while it's still small. The code has to be short and right, ask no settled question, and take little time and memory.
 """
+import ast
 import os
 import random
 import resource
@@ -11,6 +12,7 @@ import subprocess
 from concurrent.futures import ProcessPoolExecutor
 
 from random_files import File, Input, number_input
+from run_the_code import check_paths, check_sharing
 
 TIERS = ["new", "bronze", "silver", "gold", "platinum"]
 YES = ("yes", lambda value: value == "yes")
@@ -92,6 +94,8 @@ def check(rng, count, kind):
     assert lines < 50 * count, f"{kind}: {count} rows give {lines} lines"
     assert resource.getrusage(resource.RUSAGE_CHILDREN).ru_maxrss < 200_000, f"{kind} takes over 200 MB"
 
+    check_paths(ast.parse(code), file)
+    check_sharing(ast.parse(code))
     module = {}
     exec(code, module)
     for _ in range(100):

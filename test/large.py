@@ -44,6 +44,26 @@ def many_overlapping_rows():
             assert module["one"](**reader) == (offers + [None])[0]
 
 
+def many_unrelated_rows():
+    names = [f"n{n}" for n in range(1_000)]
+    rows = ["|".join("1" if other == name else "-" for other in names) + f" => {name}" for name in names]
+    module, code = compile_lines([*(f"input {name}: 0..1" for name in names), "table t: collect", "|".join(names), *rows])
+    assert code.count("\n") < 4_100
+    reader = {name: rng.randrange(2) for name in names}
+    assert module["t"](**reader) == [name for name in names if reader[name]]
+
+
+def longer_chain_than_python_can_nest():
+    """In a split table this chain is made of elifs, and then of more helpers than can call each other."""
+    rows = [f"{n} | - | - => o{n}" for n in range(55_000)] + ["- | 1 | - => mug", "- | - | 1 => tote"]
+    lines = ["input n: 0..54999", "input a: 0..1", "input b: 0..1", "table t: collect", "n | a | b", *rows]
+    module, code = compile_lines([*lines, "table short: first", "t | a", "tote | - => yes"])
+    assert "def _run(" in code
+    for n in [0, 100, 101, 102, 54_999, *rng.sample(range(55_000), 50)]:
+        assert module["t"](n=n, a=n % 2, b=1) == [f"o{n}", *["mug"] * (n % 2), "tote"]
+        assert module["short"](n=n, a=0, b=n % 2) == [None, "yes"][n % 2]
+
+
 def long_chain_of_tables():
     """The last table says whether an odd number of inputs are 1. It has 2^200 paths."""
     lines = [f"input n{n}: 0..1" for n in range(200)] + ["table t0: unique", "n0", "0 => even", "1 => odd"]
@@ -88,6 +108,8 @@ def many_columns():
 
 many_ranges()
 many_overlapping_rows()
+many_unrelated_rows()
+longer_chain_than_python_can_nest()
 long_chain_of_tables()
 more_calls_than_python_can_nest()
 chains_that_end_alike()

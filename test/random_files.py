@@ -102,12 +102,12 @@ def bounds_overlap(parts):
     return any(above(n) and below(n) for end, above in lower for below in upper for n in (end, end + 1))
 
 
-def random_cell(rng, column, inputs, tables):
-    if rng.random() < 0.3:
+def random_cell(rng, column, inputs, tables, share_of_dashes=0.3):
+    if rng.random() < share_of_dashes:
         return "-", lambda value: True
     parts = [random_part(rng, column, inputs, tables) for _ in range(rng.choice([1, 1, 2, 3]))]
     if bounds_overlap(parts):
-        return random_cell(rng, column, inputs, tables)
+        return random_cell(rng, column, inputs, tables, share_of_dashes)
     is_negated = rng.random() < 0.2
     text = ("not " if is_negated else "") + ", ".join(text for text, _ in parts)
     return text, lambda value: any(passes(value) for _, passes in parts) != is_negated
@@ -159,4 +159,28 @@ def deep_file(rng):
         columns = [*rng.sample(list(inputs), len(inputs)), *tables]
         rows = [[cell(column) for column in columns] for _ in range(rng.randint(1, 3))]
         add_table(rng, lines, tables, f"t{number}", rng.choice(["first", "collect"]), columns, rows)
+    return finish(rng, lines, inputs, tables)
+
+
+def sparse_file(rng):
+    """Has five inputs, and rows that test only one or two columns, so collect tables get split."""
+    inputs = {
+        name: rng.choice([Input(rng.sample(CHOICES, rng.choice([2, 2, 4]))), number_input(1, 4, range(6))])
+        for name in rng.sample(NAMES + ["sorted", "offer", "found"], 5)
+    }
+    lines, tables = [f"input {name}: {each.declaration()}" for name, each in inputs.items()], {}
+
+    def cell(column, tested):
+        if column not in tested:
+            return "-", lambda value: True
+        if column in inputs and inputs[column].marks and rng.random() < 0.2:
+            return "not 2..3", lambda value: not 2 <= value <= 3
+        return random_cell(rng, column, inputs, tables, share_of_dashes=0)
+
+    for number in range(rng.randint(1, 3)):
+        columns, rows = [*inputs, *tables], []
+        for _ in range(rng.randint(3, 8)):
+            tested = rng.sample(columns, rng.choice([1, 1, 2]))
+            rows.append([cell(column, tested) for column in columns])
+        add_table(rng, lines, tables, f"t{number}", rng.choice(["first", "collect", "collect", "collect"]), columns, rows)
     return finish(rng, lines, inputs, tables)

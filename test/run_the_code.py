@@ -6,12 +6,13 @@ paths is followed, to check that every test can go both ways and that no branch 
 """
 import ast
 import collections
+import functools
 import os
 import random
 import re
 import subprocess
 
-from random_files import HIGHEST, LOWEST, deep_file, varied_file
+from random_files import HIGHEST, LOWEST, deep_file, sparse_file, varied_file
 
 
 def matching_lines(file, name, arguments):
@@ -60,61 +61,121 @@ def check_wrong_inputs(module, file, reader):
                 raise AssertionError(f"{name} accepted {key}={wrong!r}")
 
 
+def is_split(body):
+    """The statements of a split table's functions run one after another, and don't return."""
+    return any(isinstance(node, ast.Name) and node.id == "_found" for each in body for node in ast.walk(each))
+
+
+def helper_called(statement):
+    call = getattr(statement, "value", None)
+    return call.func.id if isinstance(call, ast.Call) and getattr(call.func, "id", "").startswith("_branch_") else None
+
+
+def check_test(test, possible, file):
+    """Returns the input that's tested, and the possible values that pass and that fail."""
+    if isinstance(test, ast.UnaryOp):
+        name, failed, passed = check_test(test.operand, possible, file)
+        return name, passed, failed
+    (name,) = {node.id for node in ast.walk(test) if isinstance(node, ast.Name)}
+    code = compile(ast.Expression(test), "test", "eval")
+    passed = tuple(value for value in possible[name] if eval(code, {name: value}))
+    failed = tuple(value for value in possible[name] if value not in passed)
+    assert passed and failed, f"line {test.lineno} asks a settled question"
+    if len(test.ops) == 2:
+        assert min(failed) < min(passed) and max(passed) < max(failed), "an end is settled"
+    if isinstance(test.ops[0], (ast.In, ast.NotIn)):
+        listed = passed if isinstance(test.ops[0], ast.In) else failed
+        assert len(test.comparators[0].elts) == len(listed), "a choice is settled"
+    if file.inputs[name].marks:
+        check_untried_values(test, name, file.inputs[name].values)
+    return name, passed, failed
+
+
 def check_paths(tree, file):
     bodies = {function.name: function.body for function in tree.body}
-    reached = set()
+    followed = {}
+
+    def follow_call(statement, possible):
+        """A helper is followed once for each thing that can be known about its arguments."""
+        name = helper_called(statement)
+        known = {each.id: possible[each.id] for each in statement.value.args if each.id != "_found"}
+        key = (name, *known.values())
+        if key not in followed:
+            followed[key] = (follow_split if is_split(bodies[name]) else follow)(bodies[name], known)
+        return followed[key]
 
     def follow(body, possible):
         """`possible` has the values that each input can still have."""
         first = body[0]
-        reached.add(first)
         if isinstance(first, ast.Return):
-            if isinstance(first.value, ast.Call):
-                follow(bodies[first.value.func.id], possible)
+            if helper_called(first):
+                follow_call(first, possible)
             return
-        (name,) = {node.id for node in ast.walk(first.test) if isinstance(node, ast.Name)}
-        test = compile(ast.Expression(first.test), "test", "eval")
-        passed = [value for value in possible[name] if eval(test, {name: value})]
-        failed = [value for value in possible[name] if value not in passed]
-        assert passed and failed, f"line {first.lineno} asks a settled question"
-        if len(first.test.ops) == 2:
-            assert min(failed) < min(passed) and max(passed) < max(failed), "an end is settled"
-        if isinstance(first.test.ops[0], ast.In):
-            assert len(first.test.comparators[0].elts) == len(passed), "a choice is settled"
-        if file.inputs[name].marks:
-            check_untried_values(first.test, name, file.inputs[name].values)
+        name, passed, failed = check_test(first.test, possible, file)
         follow(first.body, {**possible, name: passed})
         follow(body[1:], {**possible, name: failed})
 
+    def follow_split(block, possible):
+        """Returns the inputs that are asked about. No two statements share one, so neither settles the other."""
+        asked = set()
+        for statement in block:
+            own = follow_call(statement, possible) if helper_called(statement) else set()
+            if isinstance(statement, ast.If):
+                name, passed, failed = check_test(statement.test, possible, file)
+                own = {name} | follow_split(statement.body, {**possible, name: passed})
+                own |= follow_split(statement.orelse, {**possible, name: failed})
+            assert not own & asked, f"line {statement.lineno} asks about {own & asked} again"
+            asked |= own
+        return asked
+
     for name in file.printed():
-        # This skips the docstring and the input check.
-        follow(bodies[name][2:], {key: each.values for key, each in file.inputs.items()})
-    for name, body in bodies.items():
-        assert body[0] in reached or not name.startswith("_branch_"), f"{name} is never called"
+        body = bodies[name][2:]  # This skips the docstring and the input check.
+        (follow_split if is_split(body) else follow)(body, {key: tuple(each.values) for key, each in file.inputs.items()})
+    for name in bodies:
+        assert any(key[0] == name for key in followed) or not name.startswith("_branch_"), f"{name} is never called"
 
 
 def check_sharing(tree):
     """A branch runs from any `if` to the end of its block. Calls are followed, so none hides a copy."""
-    bodies = {function.name: function.body for function in tree.body if function.name != "_check"}
+    bodies = {function.name: function.body for function in tree.body}
     numbers = {}  # Identical branches get the same number.
     lines = {}
+
+    def number_of_if(statement, yes, no):
+        assert yes != no, f"line {statement.lineno} makes no difference"
+        number = numbers.setdefault((ast.dump(statement.test), yes, no), len(numbers))
+        assert lines.setdefault(number, statement.lineno) == statement.lineno, f"line {statement.lineno} is a copy"
+        return number
+
+    @functools.cache
+    def number_of_function(name):
+        return (numbers_in_split if is_split(bodies[name]) else number_of)(bodies[name])
 
     def number_of(body):
         first = body[0]
         if isinstance(first, ast.Expr):
             return number_of(body[1:])
-        if isinstance(first, ast.Return) and isinstance(first.value, ast.Call):
-            return number_of(bodies[first.value.func.id])
+        if helper_called(first):
+            return number_of_function(helper_called(first))
         if isinstance(first, ast.Return):
             return numbers.setdefault(ast.dump(first), len(numbers))
-        parts = (ast.dump(first.test), number_of(first.body), number_of(body[1:]))
-        assert parts[1] != parts[2], f"line {first.lineno} makes no difference"
-        number = numbers.setdefault(parts, len(numbers))
-        assert lines.setdefault(number, first.lineno) == first.lineno, f"line {first.lineno} is a copy"
-        return number
+        return number_of_if(first, number_of(first.body), number_of(body[1:]))
 
-    for body in bodies.values():
-        number_of(body)
+    def numbers_in_split(block):
+        """Here no `if` statement is written twice, whatever comes after it."""
+        found = ()
+        for each in block:
+            if helper_called(each):
+                found += number_of_function(helper_called(each))
+            elif isinstance(each, ast.If):
+                found += (number_of_if(each, numbers_in_split(each.body), numbers_in_split(each.orelse)),)
+            else:
+                found += (numbers.setdefault(ast.dump(each), len(numbers)),)
+        return found
+
+    for name in bodies:
+        if name not in ["_check", "_in_order"]:
+            number_of_function(name)
 
 
 def check_untried_values(test, name, tried):
@@ -129,6 +190,7 @@ def features(code, file):
     """Names the cases that a file has reached, so that a change can't leave one untried."""
     columns = {column for name in file.printed() for column in file.tables[name]["columns"]}
     helpers = re.findall(r"_branch_\d+", code)
+    split = set(re.findall(r"^def (\w+)\(.*\n.*\n.*\n    _found = ", code, re.M))
     found = {
         "compiled": True,
         "a table left out": len(file.printed()) < len(file.tables),
@@ -137,6 +199,13 @@ def features(code, file):
         "a test at the highest number": f" < {HIGHEST}:" in code,
         "a shared helper": any(helpers.count(helper) > 2 for helper in helpers),
         "a helper for deep tests": any(helpers.count(helper) == 2 for helper in helpers),
+        "a split table that's read": split & columns,
+        "a split table with gaps": any(f"no row of {name}," in code for name in split),
+        "a split table with no gaps": any(f"a row of {name}." in code for name in split),
+        "a helper in a split table": "(_found, " in code,
+        "an elif": "elif" in code,
+        "a range that's turned around": re.search(r"if not -?\d", code),
+        "a list that's turned around": re.search(r"not in .*\n *(_|if)", code),
     }
     return [feature for feature, is_found in found.items() if is_found]
 
@@ -166,15 +235,16 @@ def check(file):
     return features(code, file)
 
 
-counts = collections.Counter()
-for make_file, count in [(varied_file, 1000), (deep_file, 40)]:
-    for seed in range(count):
-        file = make_file(random.Random(seed))
-        try:
-            counts.update(check(file))
-        except Exception:
-            print(f"{make_file.__name__}, seed {seed}, --table {file.requested}:\n{file.text}")
-            raise
-print(counts)
-assert len(counts) == 8 and min(counts.values()) >= 15
-assert counts["compiled"] > 500 and counts["refused"] > 50
+if __name__ == "__main__":
+    counts = collections.Counter()
+    for make_file, count in [(varied_file, 1000), (deep_file, 40), (sparse_file, 300)]:
+        for seed in range(count):
+            file = make_file(random.Random(seed))
+            try:
+                counts.update(check(file))
+            except Exception:
+                print(f"{make_file.__name__}, seed {seed}, --table {file.requested}:\n{file.text}")
+                raise
+    print(counts)
+    assert len(counts) == 15 and min(counts.values()) >= 15
+    assert counts["compiled"] > 500 and counts["refused"] > 50

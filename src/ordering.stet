@@ -10,6 +10,9 @@ import ./meaning
 const first_steps = 100_000
 const improvement_steps = 5_000_000
 
+// An input that fewer collect rows depend on costs little, however late it's asked.
+const min_shared_rows = 3
+
 // An order lists each input that some row tests.
 type Order = List<Size>
 
@@ -54,7 +57,54 @@ fn starting_orders(book: Book) -> List<Order> {
   orders.push_unique(by_first_use.sorted_by(input => -uses[input]))
   orders.push_unique(by_first_use.sorted())
   orders.push_unique(order_through_links(book))
+
+  // Collect rows can't be split until the inputs that they share have been asked about.
+  shared = shared_inputs(book)
+  for order in copy orders {
+    orders.push_unique(order.sorted_by(input => -(shared.get(input) else 0)))
+  }
+
   orders
+}
+
+// The inputs that a table depends on, and those of the rows that give each of its offers.
+type Reach { all: Set<Size>, by_offer: List<Set<Size>> }
+
+// For each input that several collect rows depend on, even through other tables, how many do.
+fn shared_inputs(book: Book) -> Map<Size, Int> {
+  var counts = Map<Size, Int>(), reaches = List<Reach>()
+  for source in book.tables {
+    var reach = Reach { all: Set(), by_offer: List.filled(source.offers.size, Set<Size>()) }
+    for row in source.rows {
+      for input in reach_of(book, row, reaches) {
+        reach.all.add(input)
+        reach.by_offer[row.offer].add(input)
+        if source.policy is :collect { counts.increment(input) }
+      }
+    }
+
+    reaches.push(reach)
+  }
+
+  counts.filter((_, count) => count >= min_shared_rows)
+}
+
+// Whether a collect table gives an offer depends only on the rows that give it.
+fn reach_of(book: Book, row: Row, reaches: [Reach]) -> Set<Size> {
+  var inputs = Set<Size>()
+  for cell in row.cells {
+    for part in cell.tests {
+      match part {
+        :within(input, _) => _ = inputs.add(input)
+        :gives(source, offer) if book.tables[source].policy is :collect => {
+          inputs.add_all(reaches[source].by_offer[offer])
+        }
+        :gives(source, _) | :gives_nothing(source) => inputs.add_all(reaches[source].all)
+      }
+    }
+  }
+
+  inputs
 }
 
 // Starts from the rows of the tables that feed no other, and puts each linked table's inputs where

@@ -116,3 +116,11 @@ test "rows about separate inputs need few tests, whatever mentions those first" 
   expect tests_needed("{text}table offer: first\n{columns.join("|")}\n{rows}")
     == 2 * 14 + if mention is :linked_with_region { 1 } else { 0 }
 }
+
+test "a collect row that reads one offer of a collect table shares only that offer's inputs" {
+  inputs = ["a", "b", "c", "tenure"].map(name => "input {name}: 0..1\n").join("")
+  perks = "table perks: collect\na | b | c\n1 | - | - => x\n- | 1 | - => y\n- | - | 1 => z\n"
+  inserts = "table tier: first\ntenure\n1 => gold\ntable inserts: collect\nperks | tier\n"
+    + "x | gold => i\ny | gold => j\nz | none => k"
+  expect shared_inputs(parse.parse(inputs + perks + inserts)) == Map.of_pairs([(Size(3), 3)])
+}

@@ -32,6 +32,8 @@ def draw_tables(rng, count, kind):
     """Returns each table's policy and rows. A row is its cells by column, and its offer."""
     tables, numbers = {}, range(1, count + 1)
     rows = [({f"f{n}": YES}, f"p{n}") for n in numbers]
+    if "decoy" in kind:  # This mentions the rows' own inputs first, and more often than the shared one.
+        tables["decoy"] = "first", [({f"f{n}": YES, f"f{n + 1}": NO}, "d") for n in numbers[::2]] * 6
     for n, (cells, _) in enumerate(rows, 1):
         if "two inputs" in kind:
             cells[f"g{n}"] = NO
@@ -60,6 +62,9 @@ def draw_tables(rng, count, kind):
     if "letter" in kind:
         cells = [gives("p7"), gives("p1", f"p{count}"), ("none", lambda given: not given)]
         tables["letter"] = "first", [({"perks": cell}, f"l{n}") for n, cell in enumerate(cells)]
+    if "inserts by tier" in kind:
+        tables["tier"] = "first", [({"staff": YES, "city": YES}, "gold"), *tier_rows("tenure")[:2]]
+        tables["inserts"] = "collect", [({"perks": gives(f"p{n}"), "tier": gives("bronze")}, f"i{n}") for n in numbers]
     if "inserts" in kind:
         shuffled = rng.sample(numbers, count)
         tables["inserts"] = "collect", [({"perks": gives(f"p{n}"), "tenure": LOYAL}, f"i{n}") for n in shuffled]
@@ -71,6 +76,8 @@ def draw_file(rng, count, kind):
     drawn = draw_tables(rng, count, kind)
     names = sorted({column for _, rows in drawn.values() for cells, _ in rows for column in cells} - {*drawn})
     rng.shuffle(names)
+    if "tenure last" in kind:
+        names.sort(key=lambda name: name == "tenure")
     tenure = number_input(0, 600, range(12, 72, 12))
     inputs = {name: tenure if name == "tenure" else Input(rng.sample(["yes", "no"], 2)) for name in names}
     lines, tables = [f"input {name}: {each.declaration()}" for name, each in inputs.items()], {}
@@ -124,6 +131,8 @@ KINDS = [
     ["two inputs", "tiers", "letter"],
     ["tenure", "bundle", "inserts", "only the last"],
     ["tiers", "bundle", "letter"],
+    ["tiers", "decoy", "tenure last"],
+    ["inserts by tier", "tenure last"],
 ]
 
 if __name__ == "__main__":

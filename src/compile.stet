@@ -3,7 +3,7 @@
 part proofs/compile
 
 import ./book { Book, Row, Table, Test }
-import ./diagram { Axis, Budget, Diagram, OverBudget, is_in_range }
+import ./diagram { Axis, Budget, Diagram, Operation, is_in_range }
 import ./meaning
 import ./split { Split }
 
@@ -34,8 +34,8 @@ pub spec fn Conflict.is_real(self, book: Book) -> Bool {
 }
 
 // A table is one diagram, whose answers are positions in the table's offers, unless it collects and
-// is shorter when it's split. It then keeps a diagram for each row, for other tables to read.
-pub type Form = whole(Diagram) | split(Split, rows: List<Diagram>)
+// is shorter when it's split. It then has a diagram for each test that another table makes of it.
+pub type Form = whole(Diagram) | split(Split, tests: Map<Test, Diagram>)
 
 // There's a form for each table.
 pub type Compiled { pub readonly axes: List<Axis>, pub readonly forms: List<Form> }
@@ -45,7 +45,8 @@ pub type Compiled { pub readonly axes: List<Axis>, pub readonly forms: List<Form
 pub spec fn Form.is_orderly(self, axes: [Axis]) -> Bool {
   match self {
     :whole(tree) => tree.is_orderly(axes)
-    :split(groups, rows) => groups.is_orderly(axes) and every row in rows { row.is_orderly(axes) }
+    :split(groups, tests) => groups.is_orderly(axes)
+      and every _, tree in tests { tree.is_orderly(axes) }
   }
 }
 
@@ -68,12 +69,14 @@ spec fn gives_offers(forms: [Form], tables: [Table], reader: [Int]) -> Bool {
 pub spec fn Form.is_right_for(self, tables: [Table], at: Size, reader: [Int]) -> Bool {
   match self {
     :whole(tree) => tree.answer(reader) == meaning.offers(tables, at, reader)
-    :split(groups, rows) => at < tables.size
+    :split(groups, tests) => at < tables.size
       and tables[at].policy is :collect
-      and rows.size == tables[at].rows.size
-      and every row: Int {
+      and (every row: Int {
         groups.finds(reader, row) == meaning.matches_row(tables, at, row, reader)
-          and split.holds(rows, row, reader) == meaning.matches_row(tables, at, row, reader)
+      })
+      and every condition, tree in tests {
+        (tree.answer(reader).size > 0)
+          == meaning.passes(tables, Size(tables.size), condition, reader)
       }
   }
 }
@@ -178,9 +181,7 @@ fn Scope.compile_table(self, edit budget: Budget) -> Form {
   }
 
   rows = @compile_rows(source.rows, labels, edit budget)
-  if source.policy is :collect and not ask_alike(rows) {
-    return shorter_form(@axes, rows, edit budget)
-  }
+  if source.policy is :collect and not ask_alike(rows) { return @shorter_form(rows, edit budget) }
 
   :whole(diagram.join_all(@axes, rows, limit, edit budget))
 }
@@ -192,16 +193,59 @@ fn ask_alike(rows: [Diagram]) -> Bool {
 }
 
 // Either form can be exponentially longer than the other, so each gets only a share of the budget.
-fn shorter_form(axes: [Axis], take rows: List<Diagram>, edit budget: Budget) -> Form {
-  groups = budget.with_share(budget.steps / 2, (edit share) => split.split(axes, rows, edit share))
-    else return :whole(diagram.join_all(axes, rows, rows.size, edit budget))
+fn Scope.shorter_form(self, rows: [Diagram], edit budget: Budget) -> Form {
+  groups = budget.with_share(budget.steps / 2, (edit share) => split.split(@axes, rows, edit share))
+    else return :whole(diagram.join_all(@axes, rows, rows.size, edit budget))
 
   length = groups.branch_count()
   steps = steps_per_branch * (length + rows.sum(row => row.nodes.size))
   whole =
-    budget.with_share(steps, (edit share) => diagram.join_all(axes, rows, rows.size, edit share))
+    budget.with_share(steps, (edit share) => diagram.join_all(@axes, rows, rows.size, edit share))
   if whole is some(tree) and tree.branch_count() <= length { return :whole(tree) }
-  :split(groups, rows)
+  :split(groups, @tests_from_rows(rows, edit budget))
+}
+
+// Compiles each test that reads the current table, from just the rows that it depends on.
+fn Scope.tests_from_rows(self, rows: [Diagram], edit budget: Budget) -> Map<Test, Diagram> {
+  var tests = Map<Test, Diagram>()
+  for each in link_tests(@tables[@built.size + 1..]) {
+    match each {
+      :gives(at, offer) if at == @built.size => {
+        giving = rows_giving(@tables[at], rows, offer)
+        tests[each] = diagram.join_all(@axes, giving, 1, edit budget)
+      }
+      :gives_nothing(at) if at == @built.size => {
+        any_row = diagram.join_all(@axes, rows, 1, edit budget)
+        tests[each] = diagram.combine(@axes, :unless, any_row, diagram.constant([0]), edit budget)
+      }
+      else => {}
+    }
+  }
+
+  tests
+}
+
+// Each different test in these tables that reads another table.
+fn link_tests(tables: [Table]) -> List<Test> {
+  var found = Set<Test>()
+  for source in tables {
+    for row in source.rows {
+      for cell in row.cells {
+        found.extend(cell.tests.filter(each => each is not :within(_, _)))
+      }
+    }
+  }
+
+  found.keys()
+}
+
+fn rows_giving(source: Table, rows: [Diagram], offer: Int) -> List<Diagram> {
+  var giving = List<Diagram>()
+  for at, row in rows {
+    if source.rows[at].offer == offer { giving.push(row) }
+  }
+
+  giving
 }
 
 // Works out each reader's first two matching rows, and looks for answers that have both.
@@ -311,7 +355,7 @@ fn Scope.compile_row(self, row: Row, label: Int, edit budget: Budget) -> Diagram
       }
     }
 
-    operation: diagram.Operation = if cell.is_negated { :unless } else { :when }
+    operation: Operation = if cell.is_negated { :unless } else { :when }
     condition = @any_test(cell.tests, edit budget)
     matched = diagram.combine(@axes, operation, condition, matched, edit budget)
   }
@@ -350,33 +394,26 @@ fn Scope.compile_test(self, source: Test, edit budget: Budget) -> Diagram {
     }
   }
 
-  yes = diagram.constant([0])
   match source {
     :within(input, span) => {
       (low, high) = span.ends() else return diagram.constant([])
       diagram.between(@axes, input, low, high)
     }
-    :gives(at, offer) => match @built[at] {
-      :whole(tree) => diagram.combine(@axes, :when_has(offer), tree, yes, edit budget)
-      :split(_, rows) => {
-        diagram.join_all(@axes, rows_giving(@tables[at], rows, offer), 1, edit budget)
-      }
-    }
-    :gives_nothing(at) => match @built[at] {
-      :whole(tree) => diagram.combine(@axes, :unless, tree, yes, edit budget)
-      :split(_, rows) => {
-        any_row = diagram.join_all(@axes, rows, 1, edit budget)
-        diagram.combine(@axes, :unless, any_row, yes, edit budget)
-      }
-    }
+    :gives(at, offer) => @read_table(at, source, :when_has(offer), edit budget)
+    :gives_nothing(at) => @read_table(at, source, :unless, edit budget)
   }
 }
 
-fn rows_giving(source: Table, rows: [Diagram], offer: Int) -> List<Diagram> {
-  var giving = List<Diagram>()
-  for at, row in rows {
-    if source.rows[at].offer == offer { giving.push(row) }
+// `operation` makes the test on the table's answer.
+fn Scope.read_table(
+  self,
+  at: Size,
+  source: Test,
+  operation: Operation,
+  edit budget: Budget,
+) -> Diagram {
+  match @built[at] {
+    :whole(tree) => diagram.combine(@axes, operation, tree, diagram.constant([0]), edit budget)
+    :split(_, tests) => tests.get(source) else panic("a split table has every test that reads it")
   }
-
-  giving
 }

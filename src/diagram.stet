@@ -118,6 +118,11 @@ spec fn is_later(axes: [Axis], nodes: [Node], id: Int, input: Int) -> Bool {
     and if nodes[id] is :ask(asked, _) { precedes(axes, input, asked) } else { true }
 }
 
+pub spec fn is_no_earlier(axes: [Axis], nodes: [Node], id: Int, input: Int) -> Bool {
+  is_later(axes, nodes, id, input)
+    or (0 <= id < nodes.size and nodes[id] is :ask(asked, _) and asked == input)
+}
+
 spec fn precedes(axes: [Axis], a: Int, b: Int) -> Bool {
   0 <= a < axes.size
     and 0 <= b < axes.size
@@ -225,14 +230,39 @@ pub fn Diagram.inputs(self) -> Set<Size> {
   Set.of(@nodes.filter_map(node => if node is :ask(input, _) { input } else { none }))
 }
 
+pub spec fn lists_inputs(nodes: [Node], by_node: [List<Size>]) -> Bool {
+  by_node.size == nodes.size and every id, inputs in by_node { are_inputs_of(nodes, id, inputs) }
+}
+
+// Only one direction matters: a list that had an extra input would just tie more rows together.
+pub spec fn are_inputs_of(nodes: [Node], id: Int, inputs: [Size]) -> Bool {
+  every input: Int {
+    if ever_asks(nodes, id, input) {
+      any each in inputs { each == input }
+    }
+  }
+}
+
 // For each node, the inputs that any path from it asks about.
 pub fn inputs_by_node(tree: Diagram, edit budget: Budget) -> List<List<Size>> {
+  claim if succeeds { lists_inputs(tree.nodes, result) }
+
   var by_node = List<List<Size>>()
-  for node in tree.nodes {
+  for id, node in tree.nodes {
+    invariant by_node.size == id
+      and every done, listed in by_node { are_inputs_of(tree.nodes, done, listed) }
+
     var inputs = Set<Size>()
     if node is :ask(input, branches) {
       inputs.add(input)
-      for branch in branches { inputs.extend(by_node[branch.next]) }
+      for at, branch in branches {
+        invariant inputs.has(input)
+        invariant every done in branches[..at] {
+          done.next < id and every each in by_node[done.next] { inputs.has(each) }
+        }
+
+        inputs.extend(by_node[branch.next])
+      }
     }
 
     budget.spend()

@@ -3,6 +3,8 @@
 // A diagram has an answer for each set of rows that can match, so it doubles with every unrelated
 // row. Here the rows are split into groups that have no input in common, and each group is asked
 // about by itself. An answer can untie rows, so they're split again after every question.
+part proofs/split
+
 import ./diagram { Axis, Branch, Budget, Diagram, follow, is_in_range, taken }
 
 // Looking at a row is far less work than a step of combining diagrams.
@@ -82,8 +84,22 @@ pub spec fn holds(rows: [Diagram], row: Int, reader: [Int]) -> Bool {
 
 // `rows` has the condition for each row. Within a group, inputs are asked in the axes' order.
 pub fn split(axes: [Axis], rows: [Diagram], edit budget: Budget) -> Split {
+  proved require every row in rows { row.is_orderly(axes) }
+  claim if succeeds { result.is_orderly(axes) }
+  claim every reader: List<Int> {
+    every row: Int {
+      if succeeds and is_in_range(axes, reader) {
+        result.finds(reader, row) == holds(rows, row, reader)
+      }
+    }
+  }
+
   var inputs = List<List<List<Size>>>(), open = List<OpenRow>()
   for row, condition in rows {
+    invariant inputs.size == row and open.size == row
+    invariant every done in 0..row { diagram.lists_inputs(rows[done].nodes, inputs[done]) }
+    invariant every done, each in open { each.row == done and each.node == rows[done].root }
+
     inputs.push(diagram.inputs_by_node(condition, edit budget))
     open.push(OpenRow { row, node: condition.root })
   }
@@ -101,33 +117,58 @@ type Builder { nodes: List<Node> = [], done: Map<List<OpenRow>, Size> = Map() }
 
 // What stays the same throughout one call of `split`. `inputs` is by row, and then by node.
 type Job { axes: [Axis], rows: [Diagram], inputs: [List<List<Size>>] }
+  claim @inputs.size == @rows.size
+  claim every at, row in @rows {
+    row.is_orderly(@axes) and diagram.lists_inputs(row.nodes, @inputs[at])
+  }
 
 // Adds a node that finds which of the open rows match.
 fn Job.add(self, open: [OpenRow], edit builder: Builder, edit budget: Budget) -> Size {
+  proved require @are_open(open) and @accepts(builder)
+  claim if succeeds {
+    @accepts(builder) and (old builder.nodes).is_prefix_of(builder.nodes)
+  }
+
+  claim if succeeds { @decides(open, builder.nodes, result) }
+
   budget.spend(1 + open.size / rows_per_step)
   if builder.done.get(open) is some(known) { return known }
 
-  node: Node = if open.all(each => @is_decided(each)) {
-    :found(open.map(each => each.row))
-  } else {
-    (group, rest) = @separate(open, edit budget)
-    if rest.is_empty() {
-      @ask_first(open, edit builder, edit budget)
-    } else {
-      first = @add(group, edit builder, edit budget)
-      :both(first, @add(rest, edit builder, edit budget))
-    }
-  }
-
+  node = @node_for(open, edit builder, edit budget)
+  spec before = builder.nodes
   id = builder.nodes.size
   builder.nodes.push(node)
+  proof adding_decides(self, open, before, builder.nodes)
   builder.done[copy open] = id
   id
+}
+
+fn Job.node_for(self, open: [OpenRow], edit builder: Builder, edit budget: Budget) -> Node {
+  proved require @are_open(open) and @accepts(builder)
+  claim if succeeds {
+    @accepts(builder) and (old builder.nodes).is_prefix_of(builder.nodes)
+  }
+
+  claim if succeeds { @would_decide(open, builder.nodes, result) }
+
+  if open.all(each => @is_decided(each)) { return :found(open.map(each => each.row)) }
+  (group, rest) = @separate(open, edit budget)
+  if rest.is_empty() { return @ask_first(open, edit builder, edit budget) }
+
+  first = @add(group, edit builder, edit budget)
+  second = @add(rest, edit builder, edit budget)
+  proof both_decide(self, open, group, rest, builder.nodes, first, second)
+  :both(first, second)
 }
 
 // Returns a group of the rows, and the rest, which have no input in common with it. The group is
 // the rows that are decided or, if there are none, all that are tied to the first.
 fn Job.separate(self, open: [OpenRow], edit budget: Budget) -> (List<OpenRow>, List<OpenRow>) {
+  proved require @are_open(open)
+  claim if succeeds {
+    is_divided(open, result.0, result.1) and @are_apart(result.0, result.1)
+  }
+
   if open.any(each => @is_decided(each)) {
     return (open.filter(each => @is_decided(each)), open.filter(each => not @is_decided(each)))
   }
@@ -136,7 +177,16 @@ fn Job.separate(self, open: [OpenRow], edit budget: Budget) -> (List<OpenRow>, L
   loop {
     budget.spend(open.size / rows_per_step)
     var group = List<OpenRow>(), rest = List<OpenRow>(), has_grown = false
-    for each in open {
+    for at, each in open {
+      invariant is_divided(open[..at], group, rest)
+      invariant every member in group {
+        every input in @inputs_of(member) { tied.has(input) }
+      }
+
+      invariant has_grown or every other in rest {
+        every input in @inputs_of(other) { not tied.has(input) }
+      }
+
       inputs = @inputs_of(each)
       budget.spend(inputs.size / rows_per_step)
       if inputs.any(input => tied.has(input)) {
@@ -157,24 +207,53 @@ fn Job.separate(self, open: [OpenRow], edit budget: Budget) -> (List<OpenRow>, L
 
 // Asks the earliest of the rows' questions, and divides its range wherever any of the rows does.
 fn Job.ask_first(self, open: [OpenRow], edit builder: Builder, edit budget: Budget) -> Node {
-  input = @first_input(open)
-  var highs = List<Int>()
-  for each in open {
-    highs.extend(@branches_of(each, input).map(branch => branch.high))
+  proved require @are_open(open) and @accepts(builder)
+  claim if succeeds {
+    @accepts(builder) and (old builder.nodes).is_prefix_of(builder.nodes)
   }
 
-  highs.sort()
-  highs.dedup()
+  claim if succeeds { @would_decide(open, builder.nodes, result) }
 
+  input = @first_input(open)
+  highs = @range_ends(open, input)
   var open_after = List.filled(highs.size, List<OpenRow>())
-  for each in open { @pass_on(each, input, highs, edit open_after, edit budget) }
+  for done, each in open {
+    invariant open_after.size == highs.size
+    invariant every at, high in highs { @follow_from(open[..done], input, high, open_after[at]) }
+
+    @pass_on(each, input, highs, edit open_after, edit budget)
+  }
 
   var branches = List<Branch>()
   for at, high in highs {
+    invariant @accepts(builder) and (old builder.nodes).is_prefix_of(builder.nodes)
+    invariant branches.size == at and every done, branch in branches {
+      branch.high == highs[done] and @decides(open_after[done], builder.nodes, branch.next)
+    }
+
+    proof rows_stay_open(self, open, input, high, open_after[at])
     branches.push(Branch { high, next: @add(open_after[at], edit builder, edit budget) })
   }
 
+  proof branches_decide(self, open, input, highs, open_after, builder.nodes, branches)
   :ask(input, branches)
+}
+
+// The highest value of each range that the rows divide an input into, in rising order.
+fn Job.range_ends(self, open: [OpenRow], input: Size) -> List<Int> {
+  proved require @are_open(open) and @is_first(open, input)
+  claim @are_range_ends(open, input, result)
+
+  var highs = Set<Int>()
+  for at, each in open {
+    invariant every high in highs { @axes[input].low <= high <= @axes[input].high }
+    invariant at == 0 or highs.has(@axes[input].high)
+    invariant every done in open[..at] { @ends_among(done, input, highs.keys()) }
+
+    highs.extend(@branches_of(each, input).map(branch => branch.high))
+  }
+
+  highs.keys().sorted()
 }
 
 // Adds a row to the open rows of each range where it can still match. The others aren't visited,
@@ -187,8 +266,29 @@ fn Job.pass_on(
   edit open_after: List<List<OpenRow>>,
   edit budget: Budget,
 ) {
+  proved require @are_open([each]) and @is_first([each], input)
+  proved require open_after.size == highs.size and rises(highs)
+  proved require every high in highs { high <= @axes[input].high }
+  claim open_after.size == highs.size
+  claim every at, high in highs {
+    if succeeds {
+      @has_passed_on(each, input, high, (old open_after)[at], open_after[at])
+    }
+  }
+
   var start = 0
-  for branch in @branches_of(each, input) {
+  branches = @branches_of(each, input)
+  for done, branch in branches {
+    invariant open_after.size == highs.size and 0 <= start <= highs.size
+    invariant every at, high in highs {
+      (at < start) == (done > 0 and high <= branches[done - 1].high)
+    }
+
+    invariant every at in start..highs.size { open_after[at] == (old open_after)[at] }
+    invariant every at in 0..start {
+      @has_passed_on(each, input, highs[at], (old open_after)[at], open_after[at])
+    }
+
     end = highs.partition_point(high => high <= branch.high)
     next = OpenRow { row: each.row, node: branch.next }
     if not @has_failed(next) {
@@ -201,8 +301,16 @@ fn Job.pass_on(
 }
 
 fn Job.first_input(self, open: [OpenRow]) -> Size {
+  proved require @are_open(open)
+  claim @is_first(open, result) and @depend_on(open, result)
+
   var first: Size? = none
-  for each in open {
+  for at, each in open {
+    invariant match first {
+      some(known) => @is_first(open[..at], known) and @depend_on(open, known)
+      none => every done in open[..at] { @is_decided(done) }
+    }
+
     :ask(input, _) = @node_of(each) else continue
     if first is some(known) and not diagram.is_before(@axes, input, known) { continue }
     first = input
@@ -232,17 +340,50 @@ pub fn Split.branch_count(self) -> Int {
   })
 }
 
+// No row is found for any of the readers, and there's one unless a row is found for everybody. They
+// have the lowest value of each input that isn't asked about.
+pub spec fn are_unmatched(axes: [Axis], nodes: [Node], id: Int, readers: [List<Int>]) -> Bool {
+  (every reader in readers {
+    is_in_range(axes, reader) and finds_nothing(nodes, id, reader) and every input in 0..axes.size {
+      ever_asks(nodes, id, input) or reader[input] == axes[input].low
+    }
+  })
+    and every reader: List<Int> {
+      if readers.is_empty() and is_in_range(axes, reader) { not finds_nothing(nodes, id, reader) }
+    }
+}
+
+pub spec fn finds_nothing(nodes: [Node], id: Int, reader: [Int]) -> Bool {
+  every row: Int { not finds(nodes, id, reader, row) }
+}
+
 // A few readers for whom no row is found. Each takes a different path, and has the lowest values
 // that take it.
 pub fn Split.unmatched(self, axes: [Axis], limit: Size) -> List<List<Int>> {
+  proved require @is_orderly(axes) and limit > 0
+  claim are_unmatched(axes, @nodes, @root, result)
+
   lowest = axes.map(axis => axis.low)
   var found = List<List<List<Int>>>()
-  for node in @nodes {
+  for id, node in @nodes {
+    invariant found.size == id
+      and every done in 0..id { are_unmatched(axes, @nodes, done, found[done]) }
+
     found.push(match node {
-      :found(rows) => if rows.is_empty() { [lowest] } else { [] }
-      :ask(input, branches) =>
-        diagram.readers_through(input, axes[input].low, branches, found, limit)
-      :both(first, second) => readers_of_both(found[first], found[second], limit)
+      :found(rows) => {
+        prove every reader: List<Int> { rows.is_empty() or finds(@nodes, id, reader, rows[0]) }
+        if rows.is_empty() { [lowest] } else { [] }
+      }
+      :ask(input, branches) => {
+        readers = diagram.readers_through(input, axes[input].low, branches, found, limit)
+        proof unmatched_lead_back(axes, @nodes, id, found, readers)
+        readers
+      }
+      :both(first, second) => {
+        readers = readers_of_both(found[first], found[second], limit)
+        proof unmatched_combine(axes, @nodes, id, found, readers)
+        readers
+      }
     })
   }
 
@@ -252,6 +393,14 @@ pub fn Split.unmatched(self, axes: [Axis], limit: Size) -> List<List<Int>> {
 // The two sides ask about different inputs and leave the others at their lowest, so a reader with
 // the higher of each value takes both paths.
 fn readers_of_both(firsts: [List<Int>], seconds: [List<Int>], limit: Size) -> List<List<Int>> {
+  claim every reader in result {
+    any first in firsts {
+      any second in seconds { has_higher_values(first, second, reader) }
+    }
+  }
+
+  claim if limit > 0 and result.is_empty() { firsts.is_empty() or seconds.is_empty() }
+
   var readers = List<List<Int>>()
   for first in firsts {
     for second in seconds {

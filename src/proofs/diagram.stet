@@ -67,7 +67,7 @@ proof fn growing_keeps_answers(nodes: [Node], grown: [Node], id: Int, reader: [I
   }
 }
 
-proof fn later_never_asks(axes: [Axis], nodes: [Node], id: Int, input: Int) {
+pub proof fn later_never_asks(axes: [Axis], nodes: [Node], id: Int, input: Int) {
   require all_orderly(axes, nodes) and is_later(axes, nodes, id, input)
   claim not ever_asks(nodes, id, input)
   decreases id
@@ -92,7 +92,7 @@ pub proof fn nothing_is_asked_twice(axes: [Axis], tree: Diagram, id: Size, branc
 }
 
 // The reader is one from below a branch, with the input set to that branch's lowest value.
-spec fn comes_through(
+pub spec fn comes_through(
   input: Int,
   lowest: Int,
   branches: [Branch],
@@ -107,7 +107,7 @@ spec fn comes_through(
   }
 }
 
-spec fn differs_only_at(input: Int, a: [Int], b: [Int]) -> Bool {
+pub spec fn differs_only_at(input: Int, a: [Int], b: [Int]) -> Bool {
   0 <= input < a.size == b.size and every at in 0..a.size { at == input or a[at] == b[at] }
 }
 

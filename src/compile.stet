@@ -57,7 +57,7 @@ pub spec fn Compiled.is_right_for(self, book: Book) -> Bool {
   }
 }
 
-spec fn has_ranges_of(axes: [Axis], book: Book) -> Bool {
+pub spec fn has_ranges_of(axes: [Axis], book: Book) -> Bool {
   axes.size == book.inputs.size
     and every at, input in book.inputs { axes[at].low == input.low and axes[at].high == input.high }
 }
@@ -136,7 +136,20 @@ pub fn Compiled.unmatched(self, at: Size) -> List<List<Int>> {
 
   match @forms[at] {
     :whole(tree) => diagram.readers_given(@axes, tree, [], max_unmatched_examples)
-    :split(groups, _) => groups.unmatched(@axes, max_unmatched_examples)
+    :split(groups, _) => {
+      prove every book: Book {
+        every reader: List<Int> {
+          if @is_right_for(book) and meaning.is_reader(book, reader) {
+            split.finds_nothing(groups.nodes, groups.root, reader)
+              == (meaning.match_count(book, at, reader) == 0)
+          }
+        }
+      } by {
+        nothing_found_is_no_match(book, at, groups, reader)
+      }
+
+      groups.unmatched(@axes, max_unmatched_examples)
+    }
   }
 }
 
@@ -194,6 +207,19 @@ fn ask_alike(rows: [Diagram]) -> Bool {
 
 // Either form can be exponentially longer than the other, so each gets only a share of the budget.
 fn Scope.shorter_form(self, rows: [Diagram], edit budget: Budget) -> Form {
+  proved require @tables[@built.size].policy is :collect and @are_rows(rows)
+  proved require every reader: List<Int> {
+    if is_in_range(@axes, reader) {
+      diagram.cut_off(diagram.all_answers(rows, reader), rows.size)
+        == meaning.offers(@tables, @built.size, reader)
+    }
+  }
+
+  claim if succeeds { result.is_orderly(@axes) }
+  claim every reader: List<Int> {
+    if succeeds and is_in_range(@axes, reader) { result.is_right_for(@tables, @built.size, reader) }
+  }
+
   groups = budget.with_share(budget.steps / 2, (edit share) => split.split(@axes, rows, edit share))
     else return :whole(diagram.join_all(@axes, rows, rows.size, edit budget))
 
@@ -207,15 +233,19 @@ fn Scope.shorter_form(self, rows: [Diagram], edit budget: Budget) -> Form {
 
 // Compiles each test that reads the current table, from just the rows that it depends on.
 fn Scope.tests_from_rows(self, rows: [Diagram], edit budget: Budget) -> Map<Test, Diagram> {
+  proved require @tables[@built.size].policy is :collect and @are_rows(rows)
+  claim if succeeds {
+    every condition, tree in result { @is_test(condition, tree) }
+  }
+
   var tests = Map<Test, Diagram>()
   for each in link_tests(@tables[@built.size + 1..]) {
+    invariant every condition, tree in tests { @is_test(condition, tree) }
+
     match each {
-      :gives(at, offer) if at == @built.size => {
-        giving = rows_giving(@tables[at], rows, offer)
-        tests[each] = diagram.join_all(@axes, giving, 1, edit budget)
-      }
+      :gives(at, offer) if at == @built.size => { tests[each] = @any_row(rows, offer, edit budget) }
       :gives_nothing(at) if at == @built.size => {
-        any_row = diagram.join_all(@axes, rows, 1, edit budget)
+        any_row = @any_row(rows, none, edit budget)
         tests[each] = diagram.combine(@axes, :unless, any_row, diagram.constant([0]), edit budget)
       }
       else => {}
@@ -223,6 +253,31 @@ fn Scope.tests_from_rows(self, rows: [Diagram], edit budget: Budget) -> Map<Test
   }
 
   tests
+}
+
+// The condition that some row matches. If there's an offer, only the rows that give it count.
+fn Scope.any_row(self, rows: [Diagram], offer: Int?, edit budget: Budget) -> Diagram {
+  proved require @are_rows(rows)
+  claim if succeeds { result.is_orderly(@axes) }
+  claim every reader: List<Int> {
+    if succeeds and is_in_range(@axes, reader) {
+      (result.answer(reader).size > 0) == @has_offer(rows.size, offer, reader)
+    }
+  }
+
+  var parts = List<Diagram>()
+  for at, row in @tables[@built.size].rows {
+    invariant every part in parts { part.is_orderly(@axes) }
+    invariant every reader: List<Int> {
+      if is_in_range(@axes, reader) {
+        (diagram.all_answers(parts, reader).size > 0) == @has_offer(at, offer, reader)
+      }
+    }
+
+    if offer is none or offer == row.offer { parts.push(rows[at]) }
+  }
+
+  diagram.join_all(@axes, parts, 1, edit budget)
 }
 
 // Each different test in these tables that reads another table.
@@ -237,15 +292,6 @@ fn link_tests(tables: [Table]) -> List<Test> {
   }
 
   found.keys()
-}
-
-fn rows_giving(source: Table, rows: [Diagram], offer: Int) -> List<Diagram> {
-  var giving = List<Diagram>()
-  for at, row in rows {
-    if source.rows[at].offer == offer { giving.push(row) }
-  }
-
-  giving
 }
 
 // Works out each reader's first two matching rows, and looks for answers that have both.
@@ -412,6 +458,19 @@ fn Scope.read_table(
   operation: Operation,
   edit budget: Budget,
 ) -> Diagram {
+  proved require match source {
+    :gives(linked, offer) => linked == at and operation is :when_has(item) and item == offer
+    :gives_nothing(linked) => linked == at and operation is :unless
+    :within(_, _) => false
+  }
+
+  claim if succeeds { result.is_orderly(@axes) }
+  claim every reader: List<Int> {
+    if succeeds and is_in_range(@axes, reader) {
+      (result.answer(reader).size > 0) == @passes(source, reader)
+    }
+  }
+
   match @built[at] {
     :whole(tree) => diagram.combine(@axes, operation, tree, diagram.constant([0]), edit budget)
     :split(_, tests) => tests.get(source) else panic("a split table has every test that reads it")

@@ -89,6 +89,12 @@ fn Builder.add_table(edit self, book: Book, compiled: Compiled, source: Size) ->
 }
 
 fn Builder.add_diagram(edit self, book: Book, axes: [Axis], source: Size, tree: Diagram) -> Size {
+  proved require source < book.tables.size
+  proved require compile.has_ranges_of(axes, book) and tree.is_orderly(axes)
+  claim (old self).steps().is_prefix_of(@steps()) and result < @steps().size
+  claim follows(code_at(@steps(), result), book, book.tables[source], tree.nodes, tree.root)
+  claim code_at(@steps(), result).has_no_settled_test(book)
+
   var step_of_node = List<Size>()
   for id, node in tree.nodes {
     invariant step_of_node.size == id and (old self).steps().is_prefix_of(@steps())
@@ -108,23 +114,11 @@ fn Builder.add_diagram(edit self, book: Book, axes: [Axis], source: Size, tree: 
         @add(result_step(book.tables[source], offers))
       }
       :ask(input, branches) => {
-        renumbered = branches.map(branch => Branch { ..branch, next: step_of_node[branch.next] })
-        chain = branching.chain(book.inputs[input], renumbered)
         prove every branch in branches { not ever_asks(tree.nodes, branch.next, input) } by {
           diagram.nothing_is_asked_twice(axes, tree, id, branch)
         }
 
-        prove every at in 0..=chain.arms.size {
-          any branch in branches { chain.next_at(at) == step_of_node[branch.next] }
-        }
-
-        prove every outcomes: List<Bool> {
-          chain_code(@steps(), input, chain, 0).is_possible(book, outcomes)
-        } by {
-          chain_has_any_outcomes(book, @steps(), input, chain, 0, outcomes)
-        }
-
-        @add_chain(input, chain)
+        @add_question(book, input, branches, step_of_node)
       }
     })
   }
@@ -132,20 +126,86 @@ fn Builder.add_diagram(edit self, book: Book, axes: [Axis], source: Size, tree: 
   step_of_node[tree.root]
 }
 
-fn Builder.add_split(edit self, book: Book, _axes: [Axis], source: Size, groups: Split) -> Size {
+fn Builder.add_split(edit self, book: Book, axes: [Axis], source: Size, groups: Split) -> Size {
+  proved require source < book.tables.size
+  proved require compile.has_ranges_of(axes, book) and groups.is_orderly(axes)
+  claim (old self).steps().is_prefix_of(@steps()) and result < @steps().size
+  claim finds_same(code_at(@steps(), result), book, book.tables[source], groups.nodes, groups.root)
+  claim code_at(@steps(), result).has_no_settled_test(book)
+
   var step_of_node = List<Size>()
-  for node in groups.nodes {
+  for id, node in groups.nodes {
+    invariant step_of_node.size == id and (old self).steps().is_prefix_of(@steps())
+    invariant every step in step_of_node { step < @steps().size }
+    invariant every done, step in step_of_node {
+      finds_same(code_at(@steps(), step), book, book.tables[source], groups.nodes, done)
+    }
+
+    invariant every step in step_of_node { code_at(@steps(), step).has_no_settled_test(book) }
+    invariant every done, step in step_of_node {
+      asks_no_more_than_split(code_at(@steps(), step), groups.nodes, done)
+    }
+
     step_of_node.push(match node {
-      :found(rows) => @add(found_step(book.tables[source], rows))
-      :ask(input, branches) => {
-        renumbered = branches.map(branch => Branch { ..branch, next: step_of_node[branch.next] })
-        @add_chain(input, branching.chain(book.inputs[input], renumbered))
+      :found(rows) => {
+        proof some_reader_exists(book)
+        @add(found_step(book.tables[source], rows))
       }
-      :both(first, second) => @add(:both(step_of_node[first], step_of_node[second]))
+      :ask(input, branches) => @add_question(book, input, branches, step_of_node)
+      :both(first, second) => {
+        proof both_have_any_outcomes(
+          book,
+          code_at(@steps(), step_of_node[first]),
+          code_at(@steps(), step_of_node[second]),
+        )
+        @add(:both(step_of_node[first], step_of_node[second]))
+      }
     })
   }
 
   step_of_node[groups.root]
+}
+
+// The branches lead to nodes, whose steps have already been added.
+fn Builder.add_question(
+  edit self,
+  book: Book,
+  input: Size,
+  branches: [Branch],
+  step_of_node: [Size],
+) -> Size {
+  proved require input < book.inputs.size and branching.divide(book.inputs[input], branches)
+  proved require every branch in branches {
+    branch.next < step_of_node.size
+      and step_of_node[branch.next] < @steps().size
+      and code_at(@steps(), step_of_node[branch.next]).has_no_settled_test(book)
+      and not code_at(@steps(), step_of_node[branch.next]).asks(input)
+  }
+
+  claim (old self).steps().is_prefix_of(@steps()) and result < @steps().size
+  claim code_at(@steps(), result).has_no_settled_test(book)
+  claim is_question(
+    code_at(@steps(), result),
+    book,
+    input,
+    branches,
+    (old self).steps(),
+    step_of_node,
+  )
+
+  renumbered = branches.map(branch => Branch { ..branch, next: step_of_node[branch.next] })
+  chain = branching.chain(book.inputs[input], renumbered)
+  prove every at in 0..=chain.arms.size {
+    any branch in branches { chain.next_at(at) == step_of_node[branch.next] }
+  }
+
+  prove every outcomes: List<Bool> {
+    chain_code(@steps(), input, chain, 0).is_possible(book, outcomes)
+  } by {
+    chain_has_any_outcomes(book, @steps(), input, chain, 0, outcomes)
+  }
+
+  @add_chain(input, chain)
 }
 
 fn Builder.add_chain(edit self, input: Size, chain: Chain) -> Size {
@@ -187,6 +247,10 @@ fn result_step(source: Table, offers: [Int]) -> Step {
 }
 
 fn found_step(source: Table, rows: [Size]) -> Step {
+  claim result is :found(noted)
+    and noted.size == rows.size
+    and every at, found in noted { found.row == rows[at] and is_offer_of(source, found) }
+
   :found(rows.map(row => Found { row, offer: source.offers[source.rows[row].offer] }))
 }
 

@@ -2,7 +2,10 @@
 part of layout
 
 // The nested tests that begin at a step, with each shared branch written out in full.
-pub spec type Code = leaf(Step) | fork(input: Size, condition: Condition, yes: Code, no: Code)
+pub spec type Code =
+  | leaf(Step)
+  | fork(input: Size, condition: Condition, yes: Code, no: Code)
+  | both(Code, Code)
 
 pub spec fn code_at(steps: [Step], id: Int) -> Code {
   decreases id
@@ -17,18 +20,49 @@ pub spec fn code_at(steps: [Step], id: Int) -> Code {
         code_at(steps, question.no),
       )
     }
+    :both(first, second) if first < id and second < id =>
+      :both(code_at(steps, first), code_at(steps, second))
     else => :leaf(steps[id])
   }
 }
 
-// The step at which a reader ends up.
+// The step at which a reader ends up, unless the code is split. That gives nothing by itself.
 pub spec fn Code.run(self, reader: [Int]) -> Step {
   match self {
     :leaf(step) => step
     :fork(input, condition, yes, no) => {
       if condition.holds(reader.get(input) else 0) { yes.run(reader) } else { no.run(reader) }
     }
+    :both(_, _) => :found([])
   }
+}
+
+// Every path ends by noting the rows that it found, and none returns.
+pub spec fn Code.is_split(self) -> Bool {
+  match self {
+    :leaf(step) => step is :found(_)
+    :fork(_, _, first, second) | :both(first, second) => first.is_split() and second.is_split()
+  }
+}
+
+// A reader comes to a step that notes this offer for this row.
+pub spec fn Code.notes(self, reader: [Int], found: Found) -> Bool {
+  match self {
+    :leaf(step) => step is :found(rows) and rows.has(found)
+    :fork(input, condition, yes, no) => {
+      if condition.holds(reader.get(input) else 0) {
+        yes.notes(reader, found)
+      } else {
+        no.notes(reader, found)
+      }
+    }
+    :both(first, second) => first.notes(reader, found) or second.notes(reader, found)
+  }
+}
+
+// The table has that row, and this is the name of its offer.
+pub spec fn is_offer_of(source: Table, found: Found) -> Bool {
+  found.row < source.rows.size and source.offers.get(source.rows[found.row].offer) == found.offer
 }
 
 // The step gives these offers by name: as a list if the table collects, or else one or nothing.
@@ -44,8 +78,12 @@ pub spec fn gives(step: Step, source: Table, offers: [Int]) -> Bool {
   }
 }
 
-// The code gives every reader just what the table's rows say.
+// The code gives every reader just what the table's rows say, in one way or the other.
 pub spec fn Code.is_right_for(self, book: Book, source: Size) -> Bool {
+  @returns_offers(book, source) or @notes_offers(book, source)
+}
+
+pub spec fn Code.returns_offers(self, book: Book, source: Size) -> Bool {
   source < book.tables.size and every reader: List<Int> {
     if meaning.is_reader(book, reader) {
       gives(@run(reader), book.tables[source], meaning.offers(book.tables, source, reader))
@@ -53,8 +91,29 @@ pub spec fn Code.is_right_for(self, book: Book, source: Size) -> Bool {
   }
 }
 
+// The table collects, and the code notes each matching row with its offer, and nothing else.
+pub spec fn Code.notes_offers(self, book: Book, source: Size) -> Bool {
+  source < book.tables.size
+    and book.tables[source].policy is :collect
+    and @is_split()
+    and every reader: List<Int> {
+      every found: Found {
+        if meaning.is_reader(book, reader) {
+          @notes(reader, found)
+            == (meaning.matches_row(book.tables, source, found.row, reader)
+              and is_offer_of(book.tables[source], found))
+        }
+      }
+    }
+}
+
 // The reader passes and fails the tests on their way as `outcomes` says, as far as both go.
 pub spec fn Code.has_outcomes(self, reader: [Int], outcomes: [Bool]) -> Bool {
+  if self is :both(first, second) {
+    return first.has_outcomes(reader, outcomes)
+      and second.has_outcomes(reader, first.outcomes_after(outcomes))
+  }
+
   :fork(input, condition, yes, no) = self else return true
   passes = outcomes.first() else return true
   condition.holds(reader.get(input) else 0) == passes
@@ -63,6 +122,20 @@ pub spec fn Code.has_outcomes(self, reader: [Int], outcomes: [Bool]) -> Bool {
     } else {
       no.has_outcomes(reader, outcomes[1..])
     }
+}
+
+// The outcomes that are left for the tests that come after this code.
+pub spec fn Code.outcomes_after(self, outcomes: [Bool]) -> [Bool] {
+  claim result.size <= outcomes.size
+
+  match self {
+    :leaf(_) => outcomes
+    :fork(_, _, yes, no) => {
+      passes = outcomes.first() else return outcomes
+      if passes { yes.outcomes_after(outcomes[1..]) } else { no.outcomes_after(outcomes[1..]) }
+    }
+    :both(first, second) => second.outcomes_after(first.outcomes_after(outcomes))
+  }
 }
 
 pub spec fn Code.is_possible(self, book: Book, outcomes: [Bool]) -> Bool {

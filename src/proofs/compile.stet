@@ -55,3 +55,58 @@ proof fn labels_are_offers(scope: Scope, rows: [Row], labels: [Int], count: Int,
 
   if count > 0 { labels_are_offers(scope, rows, labels, count - 1, reader) }
 }
+
+// There's a diagram for each of the current table's rows, which says whether it matches.
+spec fn Scope.are_rows(self, rows: [Diagram]) -> Bool {
+  rows.size == @tables[@built.size].rows.size
+    and (every row in rows { row.is_orderly(@axes) })
+    and every reader: List<Int> {
+      every at, row in @tables[@built.size].rows {
+        if is_in_range(@axes, reader) {
+          (rows[at].answer(reader).size > 0) == @matches(row, reader)
+        }
+      }
+    }
+}
+
+// The diagram says who passes a test that reads a table.
+spec fn Scope.is_test(self, condition: Test, tree: Diagram) -> Bool {
+  tree.is_orderly(@axes) and every reader: List<Int> {
+    if is_in_range(@axes, reader) {
+      (tree.answer(reader).size > 0)
+        == meaning.passes(@tables, Size(@tables.size), condition, reader)
+    }
+  }
+}
+
+// The current table's first `count` rows give the reader this offer or, without one, anything.
+spec fn Scope.has_offer(self, count: Int, offer: Int?, reader: [Int]) -> Bool {
+  rows = @tables[@built.size].rows
+  if not 0 <= count <= rows.size { return false }
+  given = meaning.all_offers(@tables, @built.size, rows[..count], reader)
+  if offer is some(wanted) { given.has(wanted) } else { given.size > 0 }
+}
+
+proof fn no_offers_is_no_match(tables: [Table], at: Size, rows: [Row], reader: [Int]) {
+  claim meaning.all_offers(tables, at, rows, reader).is_empty()
+    == every row in rows { not meaning.row_matches(tables, at, row, reader) }
+  decreases rows.size
+
+  if rows.size > 0 {
+    no_offers_is_no_match(tables, at, rows[..rows.size - 1], reader)
+  }
+}
+
+proof fn nothing_found_is_no_match(book: Book, at: Size, groups: Split, reader: [Int]) {
+  require at < book.tables.size and every row: Int {
+    groups.finds(reader, row) == meaning.matches_row(book.tables, at, row, reader)
+  }
+
+  claim split.finds_nothing(groups.nodes, groups.root, reader)
+    == (meaning.match_count(book, at, reader) == 0)
+
+  no_offers_is_no_match(book.tables, at, book.tables[at].rows, reader)
+  prove every position, row in book.tables[at].rows {
+    groups.finds(reader, position) == meaning.row_matches(book.tables, at, row, reader)
+  }
+}

@@ -4,7 +4,11 @@ part of layout
 spec fn Builder.steps(self) -> [Step] { @ids.keys() }
 
 spec fn leads_below(step: Step, end: Int) -> Bool {
-  if step is :ask(question) { question.yes < end and question.no < end } else { true }
+  match step {
+    :ask(question) => question.yes < end and question.no < end
+    :both(first, second) => first < end and second < end
+    :give_one(_) | :give_all(_) | :found(_) => true
+  }
 }
 
 // Adding steps doesn't change the code of the earlier ones.
@@ -20,6 +24,11 @@ proof fn growing_keeps_code(steps: [Step], grown: [Step], id: Int) {
   if id >= 0 and steps[id] is :ask(question) and question.yes < id and question.no < id {
     growing_keeps_code(steps, grown, question.yes)
     growing_keeps_code(steps, grown, question.no)
+  }
+
+  if id >= 0 and steps[id] is :both(first, second) and first < id and second < id {
+    growing_keeps_code(steps, grown, first)
+    growing_keeps_code(steps, grown, second)
   }
 }
 
@@ -41,6 +50,83 @@ spec fn follows(code: Code, book: Book, source: Table, nodes: [Node], id: Int) -
   }
 }
 
+// The code notes the rows that a split's node finds, each with its offer.
+spec fn finds_same(code: Code, book: Book, source: Table, nodes: [split.Node], id: Int) -> Bool {
+  code.is_split() and every reader: List<Int> {
+    every found: Found {
+      if meaning.is_reader(book, reader) {
+        code.notes(reader, found)
+          == (split.finds(nodes, id, reader, found.row) and is_offer_of(source, found))
+      }
+    }
+  }
+}
+
+// The code sends each reader on to their branch's code, and adds nothing but tests of the input.
+spec fn is_question(
+  code: Code,
+  book: Book,
+  input: Size,
+  branches: [Branch],
+  steps: [Step],
+  step_of_node: [Size],
+) -> Bool {
+  (every reader: List<Int> {
+    if meaning.is_reader(book, reader) {
+      step_of_node.get(taken(branches, reader.get(input) else 0)) is some(step)
+        and code.run(reader) == code_at(steps, step).run(reader)
+        and every found: Found {
+          code.notes(reader, found) == code_at(steps, step).notes(reader, found)
+        }
+    }
+  })
+    and (every other: Int {
+      if code.asks(other) {
+        other == input or any branch in branches {
+          branch.next < step_of_node.size and code_at(steps, step_of_node[branch.next]).asks(other)
+        }
+      }
+    })
+    and (code.is_split() or any branch in branches {
+      branch.next < step_of_node.size and not code_at(steps, step_of_node[branch.next]).is_split()
+    })
+}
+
+proof fn chain_notes_one_arm(
+  steps: [Step],
+  input: Size,
+  chain: Chain,
+  from: Int,
+  reader: [Int],
+  found: Found,
+) {
+  about chain_code(steps, input, chain, from).notes(reader, found)
+
+  require input < reader.size and 0 <= from <= arm_taken(chain.arms, reader[input])
+
+  claim chain_code(steps, input, chain, from).notes(reader, found)
+    == code_at(steps, chain.next_at(arm_taken(chain.arms, reader[input]))).notes(reader, found)
+
+  decreases chain.arms.size - from
+
+  if from < arm_taken(chain.arms, reader[input]) {
+    chain_notes_one_arm(steps, input, chain, from + 1, reader, found)
+  }
+}
+
+proof fn chain_stays_split(steps: [Step], input: Size, chain: Chain, from: Int) {
+  about chain_code(steps, input, chain, from).is_split()
+
+  require 0 <= from <= chain.arms.size
+
+  claim chain_code(steps, input, chain, from).is_split()
+    or any at in from..=chain.arms.size { not code_at(steps, chain.next_at(at)).is_split() }
+
+  decreases chain.arms.size - from
+
+  if from < chain.arms.size { chain_stays_split(steps, input, chain, from + 1) }
+}
+
 proof fn chain_runs_one_arm(steps: [Step], input: Size, chain: Chain, from: Int, reader: [Int]) {
   about chain_code(steps, input, chain, from).run(reader)
 
@@ -57,14 +143,23 @@ proof fn chain_runs_one_arm(steps: [Step], input: Size, chain: Chain, from: Int,
 }
 
 spec fn Code.asks(self, wanted: Int) -> Bool {
-  :fork(input, _, yes, no) = self else return false
-  input == wanted or yes.asks(wanted) or no.asks(wanted)
+  match self {
+    :leaf(_) => false
+    :fork(input, _, yes, no) => input == wanted or yes.asks(wanted) or no.asks(wanted)
+    :both(first, second) => first.asks(wanted) or second.asks(wanted)
+  }
 }
 
 // The code only asks about inputs that a diagram's node does.
 spec fn asks_no_more(code: Code, nodes: [Node], id: Int) -> Bool {
   every input: Int {
     if code.asks(input) { ever_asks(nodes, id, input) }
+  }
+}
+
+spec fn asks_no_more_than_split(code: Code, nodes: [split.Node], id: Int) -> Bool {
+  every input: Int {
+    if code.asks(input) { split.ever_asks(nodes, id, input) }
   }
 }
 
@@ -89,20 +184,62 @@ proof fn some_reader_exists(book: Book) {
   prove meaning.is_reader(book, book.inputs.map(input => input.low))
 }
 
-proof fn outcomes_ignore_input(
-  code: Code,
-  reader: [Int],
-  input: Size,
-  value: Int,
-  outcomes: [Bool],
-) {
-  require input < reader.size and not code.asks(input)
-  claim code.has_outcomes(reader.with_item_at(input, value), outcomes)
-    == code.has_outcomes(reader, outcomes)
+proof fn only_asked_inputs_matter(code: Code, a: [Int], b: [Int], outcomes: [Bool]) {
+  require a.size == b.size
+    and every input in 0..a.size { a[input] == b[input] or not code.asks(input) }
+  claim code.has_outcomes(a, outcomes) == code.has_outcomes(b, outcomes)
 
   if code is :fork(_, _, yes, no) and outcomes.size > 0 {
-    outcomes_ignore_input(yes, reader, input, value, outcomes[1..])
-    outcomes_ignore_input(no, reader, input, value, outcomes[1..])
+    only_asked_inputs_matter(yes, a, b, outcomes[1..])
+    only_asked_inputs_matter(no, a, b, outcomes[1..])
+  }
+
+  if code is :both(first, second) {
+    only_asked_inputs_matter(first, a, b, outcomes)
+    only_asked_inputs_matter(second, a, b, first.outcomes_after(outcomes))
+  }
+}
+
+// The two sides ask about different inputs. So take a reader for each side, and mix their values.
+proof fn readers_mix(
+  book: Book,
+  first: Code,
+  second: Code,
+  a: List<Int>,
+  b: List<Int>,
+  outcomes: [Bool],
+) {
+  require every input: Int { not (first.asks(input) and second.asks(input)) }
+  require meaning.is_reader(book, a) and first.has_outcomes(a, outcomes)
+  require meaning.is_reader(book, b) and second.has_outcomes(b, first.outcomes_after(outcomes))
+  claim Code.both(first, second).is_possible(book, outcomes)
+
+  mixed = range_list(0, a.size).map(input => if first.asks(input) { a[input] } else { b[input] })
+  only_asked_inputs_matter(first, a, mixed, outcomes)
+  only_asked_inputs_matter(second, b, mixed, first.outcomes_after(outcomes))
+  prove meaning.is_reader(book, mixed) and Code.both(first, second).has_outcomes(mixed, outcomes)
+}
+
+proof fn both_have_any_outcomes(book: Book, first: Code, second: Code) {
+  require first.has_no_settled_test(book) and second.has_no_settled_test(book)
+  require every input: Int { not (first.asks(input) and second.asks(input)) }
+  claim Code.both(first, second).has_no_settled_test(book)
+
+  prove every outcomes: List<Bool> { Code.both(first, second).is_possible(book, outcomes) } by {
+    later = first.outcomes_after(outcomes)
+    prove first.is_possible(book, outcomes) and second.is_possible(book, later)
+    prove every a: List<Int> {
+      every b: List<Int> {
+        if meaning.is_reader(book, a)
+            and first.has_outcomes(a, outcomes)
+            and meaning.is_reader(book, b)
+            and second.has_outcomes(b, later) {
+          Code.both(first, second).is_possible(book, outcomes)
+        }
+      }
+    } by {
+      readers_mix(book, first, second, a, b, outcomes)
+    }
   }
 }
 
@@ -162,7 +299,7 @@ proof fn chain_has_any_outcomes(
         }
       }
     } by {
-      outcomes_ignore_input(next, reader, input, value, later)
+      only_asked_inputs_matter(next, reader, reader.with_item_at(input, value), later)
       prove meaning.is_reader(book, reader.with_item_at(input, value))
 
       // With that value, the reader takes the arm and then goes the same way as before.
@@ -180,5 +317,11 @@ proof fn same_code_is_one_step(builder: Builder, a: Int, b: Int) {
   if builder.steps()[a] is :ask(first) and builder.steps()[b] is :ask(second) {
     same_code_is_one_step(builder, first.yes, second.yes)
     same_code_is_one_step(builder, first.no, second.no)
+  }
+
+  if builder.steps()[a] is :both(a_first, a_second)
+      and builder.steps()[b] is :both(b_first, b_second) {
+    same_code_is_one_step(builder, a_first, b_first)
+    same_code_is_one_step(builder, a_second, b_second)
   }
 }

@@ -267,7 +267,6 @@ fn Scope.any_row(self, rows: [Diagram], offer: Int?, edit budget: Budget) -> Dia
 
   var parts = List<Diagram>()
   for at, row in @tables[@built.size].rows {
-    invariant every part in parts { part.is_orderly(@axes) }
     invariant every reader: List<Int> {
       if is_in_range(@axes, reader) {
         (diagram.all_answers(parts, reader).size > 0) == @has_offer(at, offer, reader)

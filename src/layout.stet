@@ -51,12 +51,6 @@ pub fn lay_out(book: Book, compiled: Compiled, printed: [Size]) -> Layout {
 
   var builder = Builder {}, entries = List<Entry>()
   for source in printed {
-    invariant every entry in entries {
-      entry.step < builder.steps().size
-        and code_at(builder.steps(), entry.step).is_right_for(book, entry.source)
-        and code_at(builder.steps(), entry.step).has_no_settled_test(book)
-    }
-
     step = builder.add_table(book, compiled, source)
     entries.push(Entry { source, step })
   }

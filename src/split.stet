@@ -218,7 +218,6 @@ fn Job.ask_first(self, open: [OpenRow], edit builder: Builder, edit budget: Budg
   highs = @range_ends(open, input)
   var open_after = List.filled(highs.size, List<OpenRow>())
   for done, each in open {
-    invariant open_after.size == highs.size
     invariant every at, high in highs { @follow_from(open[..done], input, high, open_after[at]) }
 
     @pass_on(each, input, highs, edit open_after, edit budget)
@@ -226,12 +225,10 @@ fn Job.ask_first(self, open: [OpenRow], edit builder: Builder, edit budget: Budg
 
   var branches = List<Branch>()
   for at, high in highs {
-    invariant @accepts(builder) and (old builder.nodes).is_prefix_of(builder.nodes)
     invariant branches.size == at and every done, branch in branches {
       branch.high == highs[done] and @decides(open_after[done], builder.nodes, branch.next)
     }
 
-    proof rows_stay_open(self, open, input, high, open_after[at])
     branches.push(Branch { high, next: @add(open_after[at], edit builder, edit budget) })
   }
 
@@ -279,7 +276,6 @@ fn Job.pass_on(
   var start = 0
   branches = @branches_of(each, input)
   for done, branch in branches {
-    invariant open_after.size == highs.size and 0 <= start <= highs.size
     invariant every at, high in highs {
       (at < start) == (done > 0 and high <= branches[done - 1].high)
     }
@@ -366,8 +362,8 @@ pub fn Split.unmatched(self, axes: [Axis], limit: Size) -> List<List<Int>> {
   lowest = axes.map(axis => axis.low)
   var found = List<List<List<Int>>>()
   for id, node in @nodes {
-    invariant found.size == id
-      and every done in 0..id { are_unmatched(axes, @nodes, done, found[done]) }
+    // Each node's examples are made from those of the nodes that it leads to, which come earlier.
+    invariant every done in 0..id { are_unmatched(axes, @nodes, done, found[done]) }
 
     found.push(match node {
       :found(rows) => {

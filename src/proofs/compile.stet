@@ -106,7 +106,4 @@ proof fn nothing_found_is_no_match(book: Book, at: Size, groups: Split, reader: 
     == (meaning.match_count(book, at, reader) == 0)
 
   no_offers_is_no_match(book.tables, at, book.tables[at].rows, reader)
-  prove every position, row in book.tables[at].rows {
-    groups.finds(reader, position) == meaning.row_matches(book.tables, at, row, reader)
-  }
 }

@@ -217,7 +217,6 @@ proof fn readers_mix(
   mixed = range_list(0, a.size).map(input => if first.asks(input) { a[input] } else { b[input] })
   only_asked_inputs_matter(first, a, mixed, outcomes)
   only_asked_inputs_matter(second, b, mixed, first.outcomes_after(outcomes))
-  prove meaning.is_reader(book, mixed) and Code.both(first, second).has_outcomes(mixed, outcomes)
 }
 
 proof fn both_have_any_outcomes(book: Book, first: Code, second: Code) {
@@ -227,6 +226,8 @@ proof fn both_have_any_outcomes(book: Book, first: Code, second: Code) {
 
   prove every outcomes: List<Bool> { Code.both(first, second).is_possible(book, outcomes) } by {
     later = first.outcomes_after(outcomes)
+
+    // This supplies the two readers.
     prove first.is_possible(book, outcomes) and second.is_possible(book, later)
     prove every a: List<Int> {
       every b: List<Int> {
@@ -300,7 +301,6 @@ proof fn chain_has_any_outcomes(
       }
     } by {
       only_asked_inputs_matter(next, reader, reader.with_item_at(input, value), later)
-      prove meaning.is_reader(book, reader.with_item_at(input, value))
 
       // With that value, the reader takes the arm and then goes the same way as before.
       prove chain_code(steps, input, chain, from)

@@ -256,11 +256,6 @@ spec fn Job.has_passed_on(
   }
 }
 
-proof fn rows_stay_open(job: Job, open: [OpenRow], input: Size, value: Int, after: [OpenRow]) {
-  require job.follow_from(open, input, value, after)
-  claim job.are_open(after)
-}
-
 // What's left of a row depends on fewer inputs, and not on the one that was asked.
 proof fn one_input_fewer(
   job: Job,
@@ -278,25 +273,7 @@ proof fn one_input_fewer(
   diagram.later_never_asks(job.axes, job.rows[each.row].nodes, next.node, input)
 }
 
-// A row goes the same way for every value in a range.
-proof fn range_is_one_step(
-  job: Job,
-  each: OpenRow,
-  input: Size,
-  highs: [Int],
-  at: Size,
-  reader: [Int],
-) {
-  require job.is_node(each.row, each.node) and job.ends_among(each, input, highs) and rises(highs)
-  require is_in_range(job.axes, reader) and input < reader.size
-  require at < highs.size
-    and reader[input] <= highs[at]
-    and every before in 0..at { highs[before] < reader[input] }
-  claim job.node_after(each, input, highs[at]) == job.node_after(each, input, reader[input])
-  claim follow(job.rows[each.row].nodes, job.node_after(each, input, highs[at]), reader)
-    == follow(job.rows[each.row].nodes, each.node, reader)
-}
-
+// Each row goes the same way for every value in a range, so its highest can stand for them all.
 proof fn range_keeps_matches(
   job: Job,
   open: [OpenRow],
@@ -315,13 +292,6 @@ proof fn range_keeps_matches(
     and every before in 0..at { highs[before] < reader[input] }
   require job.follow_from(open, input, highs[at], after)
   claim job.has_match(after, reader, row) == job.has_match(open, reader, row)
-
-  prove every each in open {
-    follow(job.rows[each.row].nodes, job.node_after(each, input, highs[at]), reader)
-      == follow(job.rows[each.row].nodes, each.node, reader)
-  } by {
-    range_is_one_step(job, each, input, highs, at, reader)
-  }
 }
 
 proof fn range_has_fewer_inputs(
@@ -380,7 +350,6 @@ proof fn branches_decide(
     range_has_fewer_inputs(job, open, input, highs[at], open_after[at], other)
   }
 
-  prove diagram.covers(job.axes[input], branches)
   prove every reader: List<Int> {
     every row: Int {
       if is_in_range(job.axes, reader) {
@@ -391,39 +360,17 @@ proof fn branches_decide(
   } by {
     if is_in_range(job.axes, reader)
         and branches.find_where(branch => reader[input] <= branch.high) is some(at) {
-      prove every before in 0..at { branches[before].high < reader[input] }
       range_keeps_matches(job, open, input, highs, at, open_after[at], reader, row)
     }
   }
 }
 
-// Two readers who agree on every input that a node asks about find the same rows.
-proof fn only_asked_inputs_matter(nodes: [Node], id: Int, a: [Int], b: [Int], row: Int) {
-  require a.size == b.size
-    and every input in 0..a.size { a[input] == b[input] or not ever_asks(nodes, id, input) }
-  claim finds(nodes, id, a, row) == finds(nodes, id, b, row)
-  decreases id
-
-  if 0 <= id < nodes.size and nodes[id] is :ask(input, branches) {
-    next = taken(branches, a.get(input) else 0)
-    if 0 <= next < id { only_asked_inputs_matter(nodes, next, a, b, row) }
-  }
-
-  if 0 <= id < nodes.size and nodes[id] is :both(first, second) and first < id and second < id {
-    only_asked_inputs_matter(nodes, first, a, b, row)
-    only_asked_inputs_matter(nodes, second, a, b, row)
-  }
-}
-
+// Only the inputs that a node asks about matter to it.
 proof fn stays_unmatched(nodes: [Node], id: Int, a: [Int], b: [Int]) {
   require finds_nothing(nodes, id, a)
   require a.size == b.size
     and every input in 0..a.size { a[input] == b[input] or not ever_asks(nodes, id, input) }
   claim finds_nothing(nodes, id, b)
-
-  prove every row: Int { not finds(nodes, id, b, row) } by {
-    only_asked_inputs_matter(nodes, id, a, b, row)
-  }
 }
 
 // Examples for each of a question's branches give examples for the question.

@@ -56,10 +56,11 @@ fn starting_orders(book: Book) -> List<Order> {
   var orders: List<Order> = [by_first_use]
   orders.push_unique(by_first_use.sorted_by(input => -uses[input]))
   orders.push_unique(by_first_use.sorted())
-  orders.push_unique(order_through_links(book))
+  (reaches, feeders) = follow_links(book)
+  orders.push_unique(order_through_links(reaches, feeders))
 
   // Collect rows can't be split until the inputs that they share have been asked about.
-  shared = shared_inputs(book)
+  shared = shared_inputs(book, reaches)
   for order in copy orders {
     orders.push_unique(order.sorted_by(input => -(shared.get(input) else 0)))
   }
@@ -67,79 +68,75 @@ fn starting_orders(book: Book) -> List<Order> {
   orders
 }
 
-// The inputs that a table depends on, and those of the rows that give each of its offers.
-type Reach { all: Set<Size>, by_offer: List<Set<Size>> }
+// The inputs that a table depends on, even through other tables: in all, by row and by offer.
+type Reach { all: Order, by_row: List<Order>, by_offer: List<Set<Size>> }
 
-// For each input that several collect rows depend on, even through other tables, how many do.
-fn shared_inputs(book: Book) -> Map<Size, Int> {
-  var counts = Map<Size, Int>(), reaches = List<Reach>()
+// Returns each table's reach, and the tables that feed another.
+fn follow_links(book: Book) -> (List<Reach>, Set<Size>) {
+  var reaches = List<Reach>(), feeders = Set<Size>()
   for source in book.tables {
-    var reach = Reach { all: Set(), by_offer: List.filled(source.offers.size, Set<Size>()) }
+    var by_row = List<Order>(), by_offer = List.filled(source.offers.size, Set<Size>())
     for row in source.rows {
-      for input in reach_of(book, row, reaches) {
-        reach.all.add(input)
-        reach.by_offer[row.offer].add(input)
-        if source.policy is :collect { counts.increment(input) }
-      }
+      inputs = inputs_of(book, row, reaches, edit feeders)
+      by_offer[row.offer].extend(inputs)
+      by_row.push(inputs)
     }
 
-    reaches.push(reach)
+    reaches.push(Reach { all: narrowest_first(by_row), by_row, by_offer })
   }
 
-  counts.filter((_, count) => count >= min_shared_rows)
+  (reaches, feeders)
 }
 
-// Whether a collect table gives an offer depends only on the rows that give it.
-fn reach_of(book: Book, row: Row, reaches: [Reach]) -> Set<Size> {
+// The inputs that a row depends on. The tables that it reads are added to `feeders`.
+fn inputs_of(book: Book, row: Row, reaches: [Reach], edit feeders: Set<Size>) -> Order {
   var inputs = Set<Size>()
   for cell in row.cells {
     for part in cell.tests {
       match part {
         :within(input, _) => _ = inputs.add(input)
-        :gives(source, offer) if book.tables[source].policy is :collect => {
-          inputs.add_all(reaches[source].by_offer[offer])
+        :gives(source, _) | :gives_nothing(source) => {
+          // Whether a collect table gives an offer depends only on the rows that give it.
+          if part is :gives(_, offer) and book.tables[source].policy is :collect {
+            inputs.add_all(reaches[source].by_offer[offer])
+          } else {
+            inputs.extend(reaches[source].all)
+          }
+
+          _ = feeders.add(source)
         }
-        :gives(source, _) | :gives_nothing(source) => inputs.add_all(reaches[source].all)
-      }
-    }
-  }
-
-  inputs
-}
-
-// Starts from the rows of the tables that feed no other, and puts each linked table's inputs where
-// a row reads it. Those would otherwise come first, far from the ones that they're tested with.
-fn order_through_links(book: Book) -> Order {
-  var of_tables = List<Order>(), of_rows = List<List<Order>>(), feeders = Set<Size>()
-  for source in book.tables {
-    var rows = List<Order>()
-    for row in source.rows { rows.push(inputs_of(row, of_tables, edit feeders)) }
-    of_tables.push(narrowest_first(rows))
-    of_rows.push(rows)
-  }
-
-  var last_rows = List<Order>()
-  for at, rows in of_rows {
-    if not feeders.has(at) { last_rows.extend(rows) }
-  }
-
-  narrowest_first(last_rows)
-}
-
-// The inputs that a row depends on. The tables that it reads are added to `feeders`.
-fn inputs_of(row: Row, of_tables: [Order], edit feeders: Set<Size>) -> Order {
-  var inputs = Set<Size>()
-  for cell in row.cells {
-    match cell.tests[0] {
-      :within(input, _) => _ = inputs.add(input)
-      :gives(source, _) | :gives_nothing(source) => {
-        inputs.extend(of_tables[source])
-        _ = feeders.add(source)
       }
     }
   }
 
   inputs.keys()
+}
+
+// Starts from the rows of the tables that feed no other, and puts each linked table's inputs where
+// a row reads it. Those would otherwise come first, far from the ones that they're tested with.
+fn order_through_links(reaches: [Reach], feeders: Set<Size>) -> Order {
+  var last_rows = List<Order>()
+  for at, reach in reaches {
+    if not feeders.has(at) { last_rows.extend(reach.by_row) }
+  }
+
+  // That leaves out the rows of a collect table whose offers no row reads.
+  var inputs = Set.of(narrowest_first(last_rows))
+  for reach in reaches { inputs.extend(reach.all) }
+  inputs.keys()
+}
+
+// For each input that several collect rows depend on, how many do.
+fn shared_inputs(book: Book, reaches: [Reach]) -> Map<Size, Int> {
+  var counts = Map<Size, Int>()
+  for at, source in book.tables {
+    if source.policy is not :collect { continue }
+    for inputs in reaches[at].by_row {
+      for input in inputs { counts.increment(input) }
+    }
+  }
+
+  counts.filter((_, count) => count >= min_shared_rows)
 }
 
 // The fewer inputs a row has, the more closely it ties them together, unless it has only one.

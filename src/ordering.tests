@@ -122,5 +122,6 @@ test "a collect row that reads one offer of a collect table shares only that off
   perks = "table perks: collect\na | b | c\n1 | - | - => x\n- | 1 | - => y\n- | - | 1 => z\n"
   inserts = "table tier: first\ntenure\n1 => gold\ntable inserts: collect\nperks | tier\n"
     + "x | gold => i\ny | gold => j\nz | none => k"
-  expect shared_inputs(parse.parse(inputs + perks + inserts)) == Map.of_pairs([(Size(3), 3)])
+  book = parse.parse(inputs + perks + inserts)
+  expect shared_inputs(book, follow_links(book).0) == Map.of_pairs([(Size(3), 3)])
 }

@@ -62,6 +62,10 @@ def draw_tables(rng, count, kind):
     if "letter" in kind:
         cells = [gives("p7"), gives("p1", f"p{count}"), ("none", lambda given: not given)]
         tables["letter"] = "first", [({"perks": cell}, f"l{n}") for n, cell in enumerate(cells)]
+    if "letter for pairs" in kind:  # This reads a second table like perks, so it can name two perks in a row.
+        tables["again"] = "collect", rows
+        pairs = [{"perks": gives(f"p{n}"), "again": gives(f"p{n + count // 2}")} for n in numbers[:count // 2]]
+        tables["letter"] = "first", [(cells, "thanks") for cells in pairs]
     if "inserts by tier" in kind:
         tables["tier"] = "first", [({"staff": YES, "city": YES}, "gold"), *tier_rows("tenure")[:2]]
         tables["inserts"] = "collect", [({"perks": gives(f"p{n}"), "tier": gives("bronze")}, f"i{n}") for n in numbers]
@@ -131,6 +135,7 @@ KINDS = [
     ["two inputs", "tiers", "letter"],
     ["tenure", "bundle", "inserts", "only the last"],
     ["tiers", "bundle", "letter"],
+    ["letter for pairs"],
     ["tiers", "decoy", "tenure last"],
     ["inserts by tier", "tenure last"],
 ]

@@ -1,9 +1,7 @@
 # Notes
 
 ## Open questions
-- **Should a huge result be refused?** It isn't, so the files under "Size" in README.md can use up
-  all the memory. A limit would refuse some valid files. A `collect` function could instead build
-  its list a row at a time, which is short but may ask a question twice.
+None.
 
 ## Rules that must always hold
 1. The code gives every reader the same offers as the tables, including at the ends of every range.
@@ -12,9 +10,13 @@
 4. Every example reader really does match no row, or both of the rows that are named.
 5. If any reader matches no row of a table, I'm shown one.
 6. Identical branches are written once. A branch runs from any `if` to the end of its block.
+7. Collect rows that have no input in common never double the code, the time or the memory. Where
+   short code would break rule 2, the code is longer.
+8. A file never gives code if it has overlapping bounds in one cell, a misplaced `#`, or a part of a
+   cell that no value passes.
 
 ## Other rules
-- The code is in Python.
+- The code is in Python, and no file is refused for the size of its code.
 - An input is a whole number or one of its choices. It can't hold a fraction or a set, so count in
   months or cents, and use a yes-or-no input for each delivery day that matters.
 - A reader who matches no row isn't an error, and the table passes nothing on. In a table that it
@@ -40,7 +42,10 @@
 - Up to three readers are shown for a table's gaps, and up to five pairs of rows for a conflict.
 - Only the first mistake, or the first table with a conflict, is reported. A misplaced `#` comes
   before any other mistake on its line.
-- A branch that's only a `return` is repeated, and tests more than ten deep move to a helper.
-- If helpers would call each other more than 500 deep, they return their calls for `_finish` to
-  make, since Python stops at 1,000.
+- A branch that's only a `return`, or only notes offers, is repeated. Tests more than ten deep, or
+  after more than 100 `elif`s, move to a helper.
+- In a split collect table, rows are numbered from 1, and an `if` that's needed twice is a helper
+  even if different groups come after it. Two rows are told apart even if they give the same offer.
+- If helpers would call each other more than 500 deep, they hand their calls to `_finish` or `_run`
+  to make, since Python stops at 1,000.
 - The same file and options always give the same code.

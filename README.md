@@ -100,15 +100,52 @@ number:** `6,7` is 6 or 7, and `< 9,99` is `< 9` or 99, with no warning.
 Some value in the input's range has to pass each part of a cell. With `days: 1..7`, `8` and `> 7`
 are refused, even after `not`, while `5..9` is fine.
 
+## Long collect tables
+A short `collect` table has a `return` for each different list. That would double with every
+unrelated row, so where it's shorter, the table is split into groups of rows that have no input in
+common. Each group is asked about once, and the function still returns a plain list in the rows'
+order. examples/perks.tables has this table:
+```
+table perks: collect
+  student | autopay | tenure | days
+  yes     | -       | -      | -    => "campus edition"
+  -       | yes     | -      | -    => "free month"
+  -       | -       | >= 12  | -    => archive
+  -       | -       | -      | 7    => crossword
+  yes     | -       | -      | 7    => "book token"
+```
+Its first and last rows share an input, so they're asked about together:
+```python
+def perks(*, student, autopay, tenure, days):
+    """Returns a list of what the matching rows give, in their order."""
+    _check(student, autopay, tenure, days)
+    _found = {}  # each matching row's offer, by the row's number
+    if student == "yes":
+        _found[1] = "campus edition"
+        if days >= 7:
+            _found.update({4: "crossword", 5: "book token"})
+    elif days >= 7:
+        _found[4] = "crossword"
+    if autopay == "yes":
+        _found[2] = "free month"
+    if tenure >= 12:
+        _found[3] = "archive"
+    return _in_order(_found)
+```
+An input that many rows share, such as tenure or a table of tiers, is asked about first, and the
+rows are split under each answer. "Size" below says when the code still has to be long.
+
 ## What's proved, and what's tested
-The tables are compiled to decision diagrams, and those are merged into steps. A step is one `if`
-test or one result, and the steps are then written out as Python. These are proved for every set of
-tables as it was parsed, whenever the compiler finishes. src/meaning.stet says what a table means,
-and src/layout_meaning.stet says what the steps mean.
+The tables are compiled to decision diagrams or split into groups, and those are merged into steps.
+A step is one `if` test, one result, or one group followed by another, and the steps are then
+written out as Python. These are proved for every set of tables as it was parsed, whenever the
+compiler finishes. src/meaning.stet says what a table means, and src/layout_meaning.stet says what
+the steps mean.
 - Each printed table's steps give every reader the same offers as its rows, by name and in order,
-  including at the ends of ranges.
+  including at the ends of ranges. A split table's steps note just the rows that match, each with
+  its number and its offer.
 - No test is settled by the answers before it. On every path through the steps, some reader passes
-  the next test and some reader fails it.
+  the next test and some reader fails it. A path through a split table goes through all its groups.
 - No two steps have the same tests and results from there on, even in different tables.
 - A file is refused for a conflict if some reader matches two rows of a unique table, and only then.
   Each example that's found for it is a possible reader, who matches both rows.
@@ -116,30 +153,37 @@ and src/layout_meaning.stet says what the steps mean.
   there is any.
 
 The proofs don't reach the text at either end. These are only tested:
-- Reading the file and the options, and the exit code.
+- Reading the file and the options, which includes refusing mistakes, and the exit code.
 - Writing the steps as Python, which includes spelling each test, making helpers so that a shared
-  step is written once, and the check on the inputs.
+  step is written once, sorting a split table's offers by row number, and the check on the inputs.
 - Writing out the example readers and their rows' line numbers.
 - That no part of a test is settled, such as one end of `2 <= days <= 5` or one choice in a list.
-- Choosing a short order of questions, and that the compiler finishes without a panic.
+- Choosing a short order of questions and whether to split a table, so all that's said about length,
+  time and memory, and that the compiler finishes without a panic.
 
-A script compiles about 1,000 random files, and compares the printed Python with a direct reading of
+A script compiles about 1,300 random files, and compares the printed Python with a direct reading of
 their rows. It tries every reader, or for a wide range, the values at and next to each number that a
 row can name. It also follows every path, to check that each test can go both ways and that no
-branch is written twice. The files include inputs with one value, the 64-bit ends, deep nesting and
-`--table`. Other scripts try very large files and Python's own names, and a test compares this
-page's example with the real output.
+branch is written twice. The files include inputs with one value, the 64-bit ends, deep nesting,
+split tables and `--table`. Other scripts try very large files, Python's own names, and the cost of
+19 kinds of 40-row collect table. Tests compare this page's examples with the real output.
 
 The proofs take each input to be within its range, which the printed functions check on every call.
 
 ## Size
-A table of 50,000 ranges takes about 2 seconds. There's no limit on time or memory, and these kinds
-of file can take a lot of both:
-- A `collect` table whose rows test unrelated inputs doubles with each row, since the code has a
-  `return` for every different result. 18 such rows give 600,000 lines, and 23 take almost 5 GB even
-  if `--table` leaves that table out. Split that kind into several tables.
+A table of 50,000 ranges takes about 2 seconds. A `collect` table of 40 unrelated rows gives under
+200 lines in under a second, and one of 1,000 gives 4,000 lines. Rows that share an input are listed
+once under each answer to it that matters, so 40 rows that read five tiers give about 450 lines.
+
+There's no limit on time or memory, and these kinds of file can take a lot of both:
+- A `collect` table is long when its rows tie many inputs to each other, so that they only fall into
+  groups after many answers. Short code would ask about those inputs again in each row, which is a
+  settled question, so the code has a branch for each combination of answers. Adding rows that each
+  test a random pair of 40 yes-or-no inputs, 40 such rows give about 700 lines, 60 give 5,000 and 80
+  give 75,000, and 120 take gigabytes. The work is done even if `--table` leaves that table out.
 - The order of questions is the best that a short search finds. With 30 or so inputs that different
   tables pair up in different ways, it can give 400,000 lines where a few hundred would do. The
-  declared order is always tried, so declare inputs next to those that they're tested with.
-- Each cell that reads a table goes through all of that table. 10,000 rows that read a table of
-  10,000 take about 7 seconds, and twice as many take four times as long.
+  declared order is always tried, so declare inputs next to those that they're tested with. A cell
+  that asks a split table for `none` depends on all its rows, so it needs a good order too.
+- Each cell that reads a table goes through all of that table, unless it's split. 10,000 rows that
+  read a table of 10,000 take about 7 seconds, and twice as many take four times as long.

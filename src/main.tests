@@ -120,28 +120,44 @@ test "the README's example compiles, and is refused once two of its ranges touch
 
 const readme: Str = embed "../README.md"
 
-// The README's text between two markers.
-fn quoted_in_readme(start: Str, end: Str) -> List<Text> {
+// The text between two markers, in the README's section with this heading.
+fn quoted_in_readme(heading: Str, start: Str, end: Str) -> List<Text> {
+  section = readme.split_text("\n## ").first_where(each => each.starts_with(heading))
+    else panic("expected a section called {heading}")
+
   var quoted = List<Text>()
-  for part in readme.split_text(start).list()[1..] { quoted.push(part.cut_text(end).0) }
+  for part in section.split_text(start).list()[1..] { quoted.push(part.cut_text(end).0) }
   quoted
 }
 
 test "the README shows its example's own text, and what its command prints" with scenarios {
   with_tool(() => {
-    [tables] = quoted_in_readme("## An example\n```\n", "```") else panic("expected one example")
+    [tables] =
+      quoted_in_readme("An example", "example\n```\n", "```") else panic("expected one example")
     expect example.ends_with(tables)
 
     write_file("examples/renewals.tables", example)
-    [command] = quoted_in_readme("what `./offers ", "` prints") else panic("expected one command")
+    [command] = quoted_in_readme("An example", "what `./offers ", "` prints")
+      else panic("expected one command")
     code = run_command(command).stdout
-    excerpts = quoted_in_readme("```python\n", "```")
+    excerpts = quoted_in_readme("An example", "```python\n", "```")
     expect excerpts.size == 2
     for excerpt in excerpts { expect code.contains(excerpt) }
 
     write_file("examples/renewals.tables", example.replace("12..59", "12..60"))
     refusal = run_command("examples/renewals.tables").stderr
     expect readme.contains("\n\n    {refusal.trim().replace("\n", "\n    ")}\n\n")
+  })
+}
+
+const perks_example: Str = embed "../examples/perks.tables"
+
+test "the README shows a split table, and the function that it gives" with scenarios {
+  with_tool(() => {
+    [rows] = quoted_in_readme("Long collect", "table:\n```\n", "```") else panic("expected a table")
+    [code] = quoted_in_readme("Long collect", "```python\n", "```") else panic("expected its code")
+    expect perks_example.ends_with(rows)
+    expect run_command("-", input: perks_example).stdout.contains(code)
   })
 }
 

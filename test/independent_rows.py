@@ -24,8 +24,11 @@ def gives(*offers):
     return ", ".join(offers), lambda given: any(offer in given for offer in offers)
 
 
-def tier_rows(name):
-    return [({name: (f"< {n * 12 + 12}", lambda value, n=n: value < n * 12 + 12)}, tier) for n, tier in enumerate(TIERS)]
+def below(end):
+    return f"< {end}", lambda value: value < end
+
+
+TIER_ROWS = [({"tenure": below(n * 12 + 12)}, tier) for n, tier in enumerate(TIERS)]
 
 
 def draw_tables(rng, count, kind):
@@ -45,7 +48,7 @@ def draw_tables(rng, count, kind):
         if "tenure" in kind:
             cells["tenure"] = LOYAL
         if "tiers" in kind:
-            tables["tier"] = "first", tier_rows("tenure")
+            tables["tier"] = "first", TIER_ROWS
             cells["tier"] = gives(*rng.sample(TIERS, rng.randint(1, 4)))
     if "bundle" in kind:
         rows.insert(rng.choice([0, count // 2, count]), ({"f1": YES, f"f{count}": YES}, "bundle"))
@@ -67,7 +70,7 @@ def draw_tables(rng, count, kind):
         pairs = [{"perks": gives(f"p{n}"), "again": gives(f"p{n + count // 2}")} for n in numbers[:count // 2]]
         tables["letter"] = "first", [(cells, "thanks") for cells in pairs]
     if "inserts by tier" in kind:
-        tables["tier"] = "first", [({"staff": YES, "city": YES}, "gold"), *tier_rows("tenure")[:2]]
+        tables["tier"] = "first", [({"staff": YES, "city": YES}, "gold"), *TIER_ROWS[:2]]
         tables["inserts"] = "collect", [({"perks": gives(f"p{n}"), "tier": gives("bronze")}, f"i{n}") for n in numbers]
     if "inserts" in kind:
         shuffled = rng.sample(numbers, count)

@@ -47,7 +47,8 @@ def many_overlapping_rows():
 def many_unrelated_rows():
     names = [f"n{n}" for n in range(1_000)]
     rows = ["|".join("1" if other == name else "-" for other in names) + f" => {name}" for name in names]
-    module, code = compile_lines([*(f"input {name}: 0..1" for name in names), "table t: collect", "|".join(names), *rows])
+    lines = [f"input {name}: 0..1" for name in names]
+    module, code = compile_lines([*lines, "table t: collect", "|".join(names), *rows])
     assert code.count("\n") < 4_100
     reader = {name: rng.randrange(2) for name in names}
     assert module["t"](**reader) == [name for name in names if reader[name]]

@@ -182,5 +182,6 @@ def sparse_file(rng):
         for _ in range(rng.randint(3, 8)):
             tested = rng.sample(columns, rng.choice([1, 1, 2]))
             rows.append([cell(column, tested) for column in columns])
-        add_table(rng, lines, tables, f"t{number}", rng.choice(["first", "collect", "collect", "collect"]), columns, rows)
+        policy = rng.choice(["first", "collect", "collect", "collect"])
+        add_table(rng, lines, tables, f"t{number}", policy, columns, rows)
     return finish(rng, lines, inputs, tables)

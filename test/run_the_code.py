@@ -130,7 +130,8 @@ def check_paths(tree, file):
 
     for name in file.printed():
         body = bodies[name][2:]  # This skips the docstring and the input check.
-        (follow_split if is_split(body) else follow)(body, {key: tuple(each.values) for key, each in file.inputs.items()})
+        possible = {key: tuple(each.values) for key, each in file.inputs.items()}
+        (follow_split if is_split(body) else follow)(body, possible)
     for name in bodies:
         assert any(key[0] == name for key in followed) or not name.startswith("_branch_"), f"{name} is never called"
 

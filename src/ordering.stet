@@ -196,6 +196,11 @@ fn Attempt.try_order(
 
 // Returns none if it would take more steps than these.
 fn attempt(book: Book, printed: [Size], order: Order, steps: Int) -> Attempt? {
+  claim if fails { fails Conflict(conflict) and conflict.is_real(book) }
+  claim if succeeds and result is some(finished) {
+    finished.compiled.is_right_for(book) and meaning.is_unambiguous(book, book.tables.size)
+  }
+
   var ranks = List.filled(book.inputs.size, 0), budget = Budget { steps }
   for rank, input in order { ranks[input] = rank }
   compiled = compile.compile(book, ranks, edit budget) catch OverBudget(_) { return none }

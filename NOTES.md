@@ -14,6 +14,10 @@ None.
    short code would break rule 2, the code is longer.
 8. A file never gives code if it has overlapping bounds in one cell, a misplaced `#`, or a part of a
    cell that no value passes.
+9. `--against` hides no change. Every compared reader whose result differs, apart from a list's
+   order, falls under a change that's shown, within its listed values.
+10. `--against` invents no change. Each example reader really has that change, and `all readers` is
+    true whenever it's said.
 
 ## Other rules
 - The code is in Python, and no file is refused for the size of its code.
@@ -49,3 +53,9 @@ None.
 - If helpers would call each other more than 500 deep, they hand their calls to `_finish` or `_run`
   to make, since Python stops at 1,000.
 - The same file and options always give the same code.
+- With `--against`, the first of these is reported: `-` for both files, anything wrong with FILE,
+  anything wrong with OLD, a `--table` that's in neither, and an input with no value in common.
+- An input with no value in common is refused even if no reported table reads it. A number is never
+  the same value as a choice, even one such as `"7"`.
+- A name that's an input in one file and a table in the other is one that's gone and one that's new.
+- A change of policy isn't reported by itself, so `"mug"` becoming `["mug"]` is no change.

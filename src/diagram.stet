@@ -18,10 +18,11 @@ pub type Diagram { pub readonly nodes: List<Node>, pub readonly root: Size }
 
 // The ways to combine two answers. As a condition, an answer is true unless it's empty.
 pub type Operation =
-  | when                 // the right one, if the left one is true
-  | unless               // the right one, if the left one is false
-  | when_has(item: Int)  // the right one, if the left one has this item
-  | join(limit: Size)    // the left one and then the right one, cut off at a limit
+  | when                           // the right one, if the left one is true
+  | unless                         // the right one, if the left one is false
+  | when_has(item: Int)            // the right one, if the left one has this item
+  | join(limit: Size)              // the left one and then the right one, cut off at a limit
+  | only(answers: Set<List<Int>>)  // the left one, if it's one of these
 
 // The answer that a reader gets, by taking the first branch that fits at each question.
 pub spec fn Diagram.answer(self, reader: [Int]) -> [Int] { follow(@nodes, @root, reader) }
@@ -69,6 +70,7 @@ pub spec fn applied(operation: Operation, left: [Int], right: [Int]) -> [Int] {
     :unless => if left.size == 0 { right } else { [] }
     :when_has(item) => if left.has(item) { right } else { [] }
     :join(limit) => cut_off(left + right, limit)
+    :only(answers) => if answers.has(left) { left } else { [] }
   }
 }
 
@@ -220,6 +222,33 @@ pub fn join_all(axes: [Axis], parts: [Diagram], limit: Size, edit budget: Budget
   left = join_all(axes, parts[..middle], limit, edit budget)
   right = join_all(axes, parts[middle..], limit, edit budget)
   combine(axes, :join(limit), left, right, edit budget)
+}
+
+// One answer, and a diagram that gives it to some readers and nothing to the rest.
+pub data Piece { answer: List<Int>, tree: Diagram }
+
+// Returns a piece for each of the diagram's answers, apart from the empty one.
+pub fn separate(axes: [Axis], tree: Diagram, edit budget: Budget) -> List<Piece> {
+  proved require tree.is_orderly(axes)
+
+  answers = tree.answers()
+  if answers.size <= 1 { return answers.map(answer => Piece { answer, tree }) }
+
+  // Taking out one answer at a time would go through the whole diagram for each.
+  middle = answers.size / 2
+  left = combine(axes, :only(Set.of(answers[..middle])), tree, constant([]), edit budget)
+  right = combine(axes, :only(Set.of(answers[middle..])), tree, constant([]), edit budget)
+  separate(axes, left, edit budget) + separate(axes, right, edit budget)
+}
+
+// Each different answer, apart from the empty one.
+fn Diagram.answers(self) -> List<List<Int>> {
+  var found = Set<List<Int>>()
+  for node in @nodes {
+    if node is :answer(answer) and not answer.is_empty() { found.add(answer) }
+  }
+
+  found.keys()
 }
 
 pub fn Diagram.branch_count(self) -> Int {
@@ -435,6 +464,7 @@ fn settled_answer(operation: Operation, left: Node, right: Node) -> List<Int>? {
     :unless if not known.is_empty() => return []
     :when_has(item) if not known.has(item) => return []
     :join(limit) if known.size >= limit => return copy known[..limit]
+    :only(answers) if not answers.has(known) => return []
     else => {}
   }
 
@@ -442,6 +472,7 @@ fn settled_answer(operation: Operation, left: Node, right: Node) -> List<Int>? {
   match operation {
     :when | :unless | :when_has(_) => other
     :join(limit) => copy (known + other).first_items(limit)
+    :only(_) => known
   }
 }
 

@@ -55,3 +55,18 @@ test "work stops when the budget runs out" {
   ) fails OverBudget {}
   expect budget.steps == 0
 }
+
+fn giving(answer: [Int], condition: Diagram) -> Diagram {
+  combined(:when, condition, constant(answer))
+}
+
+test "a diagram is separated into a piece for each answer, which asks only what it needs to" {
+  (low, high) = (giving([7], between(axes, 0, 0, 4)), giving([8], between(axes, 0, 3, 5)))
+  var budget = Budget { steps: 1000 }
+  expect separate(axes, joined([low, high], 2), edit budget) == [
+    Piece { answer: [7], tree: giving([7], between(axes, 0, 0, 2)) },
+    Piece { answer: [7, 8], tree: giving([7, 8], between(axes, 0, 3, 4)) },
+    Piece { answer: [8], tree: giving([8], between(axes, 0, 5, 5)) },
+  ]
+  expect separate(axes, constant([]), edit budget).is_empty()
+}

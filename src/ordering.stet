@@ -7,14 +7,14 @@ import ./layout
 import ./meaning
 
 // Effort is counted in steps and not in time, so that a file always gives the same code.
-const first_steps = 100_000
+pub const first_steps = 100_000
 const improvement_steps = 5_000_000
 
 // An input that fewer collect rows depend on costs little, however late it's asked.
 const min_shared_rows = 3
 
 // An order lists each input that some row tests.
-type Order = List<Size>
+pub type Order = List<Size>
 
 type Attempt { order: Order, compiled: Compiled, length: Int, steps: Int }
 
@@ -201,9 +201,16 @@ fn attempt(book: Book, printed: [Size], order: Order, steps: Int) -> Attempt? {
     finished.compiled.is_right_for(book) and meaning.is_unambiguous(book, book.tables.size)
   }
 
-  var ranks = List.filled(book.inputs.size, 0), budget = Budget { steps }
-  for rank, input in order { ranks[input] = rank }
+  var budget = Budget { steps }
+  ranks = ranks_of(book, order)
   compiled = compile.compile(book, ranks, edit budget) catch OverBudget(_) { return none }
   length = layout.lay_out(book, compiled, printed).length()
   Attempt { order, compiled, length, steps: steps - budget.steps }
+}
+
+// Each input's place in the order.
+pub fn ranks_of(book: Book, order: Order) -> List<Int> {
+  var ranks = List.filled(book.inputs.size, 0)
+  for rank, input in order { ranks[input] = rank }
+  ranks
 }

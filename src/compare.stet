@@ -9,7 +9,8 @@ import ./ordering { Order }
 // The positions of a table's two versions.
 pub data Versions { older: Size, newer: Size }
 
-pub type Change = becomes(was: Text?, now: Text?)
+// A reader gains an offer if they get it more times than before, and loses it if fewer.
+pub type Change = becomes(was: Text?, now: Text?) | gains(Text) | loses(Text)
 
 // A change, and the readers who have it.
 pub data Finding { change: Change, readers: Audience }
@@ -47,8 +48,17 @@ pub fn compare(book: Book, tables: [Versions], orders: [Order]) -> List<List<Fin
 // What stays the same throughout one order's turn.
 type Job { book: read Book, compiled: read Compiled }
 
-// Gives each reader their two results side by side, and then separates the different pairs.
 fn Job.findings(self, versions: Versions, edit budget: Budget) -> List<Finding> {
+  (older, newer) = (@book.tables[versions.older], @book.tables[versions.newer])
+  if older.policy is :collect or newer.policy is :collect {
+    @changed_counts(versions, edit budget)
+  } else {
+    @changed_results(versions, edit budget)
+  }
+}
+
+// Gives each reader their two results side by side, and then separates the different pairs.
+fn Job.changed_results(self, versions: Versions, edit budget: Budget) -> List<Finding> {
   axes = @compiled.axes
   (older, newer) = (@result(versions.older, edit budget), @result(versions.newer, edit budget))
   pairs = diagram.combine(axes, :join(2), older, newer, edit budget)
@@ -73,4 +83,51 @@ fn Job.result(self, at: Size, edit budget: Budget) -> Diagram {
 
 fn offer_name(source: Table, offer: Int) -> Text? {
   if offer == no_offer { none } else { source.offers[offer] }
+}
+
+// Compares each offer by itself, so that unrelated rows are never combined.
+fn Job.changed_counts(self, versions: Versions, edit budget: Budget) -> List<Finding> {
+  axes = @compiled.axes
+  older = @conditions_by_offer(versions.older, edit budget)
+  newer = @conditions_by_offer(versions.newer, edit budget)
+  var found = List<Finding>()
+  for offer in Set.of(older.keys() + newer.keys()) {
+    (removed, added) = without_common(older.get(offer) else [], newer.get(offer) else [])
+    was = diagram.join_all(axes, removed, removed.size, edit budget)
+    now = diagram.join_all(axes, added, added.size, edit budget)
+    gainers = diagram.combine(axes, :is_longer, now, was, edit budget)
+    if audience.of(axes, gainers, [0]) is some(readers) {
+      found.push(Finding { change: :gains(offer), readers })
+    }
+
+    losers = diagram.combine(axes, :is_longer, was, now, edit budget)
+    if audience.of(axes, losers, [0]) is some(readers) {
+      found.push(Finding { change: :loses(offer), readers })
+    }
+  }
+
+  found
+}
+
+// A reader gets an offer once for each of its conditions that they meet. The answer for that is
+// always [0], so a condition is the same diagram in both versions.
+fn Job.conditions_by_offer(self, at: Size, edit budget: Budget) -> Map<Text, List<Diagram>> {
+  var conditions = Map<Text, List<Diagram>>()
+  for piece in @compiled.pieces(@book, at, edit budget) {
+    condition =
+      diagram.combine(@compiled.axes, :when, piece.tree, diagram.constant([0]), edit budget)
+    conditions.get_or_insert(@book.tables[at].offers[piece.answer[0]], []).push(condition)
+  }
+
+  conditions
+}
+
+// A condition that's in both versions adds the same to both counts, and an edit leaves most alone.
+fn without_common(older: [Diagram], newer: [Diagram]) -> (List<Diagram>, List<Diagram>) {
+  var removed = copy older, added = List<Diagram>()
+  for condition in newer {
+    if removed.find(condition) is some(at) { _ = removed.remove(at) } else { added.push(condition) }
+  }
+
+  (removed, added)
 }

@@ -27,3 +27,28 @@ test "a table changes with those that feed it" {
   (newer, older) = ("table tier: first\nn\n>= 4 => gold\n", "table tier: first\nn\n>= 6 => gold\n")
   expect changes(newer + offer, older + offer) == [(:becomes(none, "mug"), [(4, 5)])]
 }
+
+test "a collect table is compared by how many times it gives each offer, in any order" {
+  older = "table t: collect\nn\n0..5 => mug\n3..7 => mug\n- => tote"
+  expect changes("table t: collect\nn\n- => tote\n3..5 => mug\n0..7 => mug", older).is_empty()
+  expect changes("table t: collect\nn\n0..5 => mug\n7..8 => mug\n9 => pen\n9 => pen", older) == [
+    (:gains("mug"), [(8, 8)]),
+    (:loses("mug"), [(3, 6)]),
+    (:loses("tote"), [(0, 9)]),
+    (:gains("pen"), [(9, 9)]),
+  ]
+}
+
+test "a row that's repeated gives its offer again" {
+  once = "table t: collect\nn\n4 => mug"
+  expect changes("{once}\n4 => mug", once) == [(:gains("mug"), [(4, 4)])]
+  expect changes(once, "{once}\n4 => mug") == [(:loses("mug"), [(4, 4)])]
+}
+
+test "a table that collects in one version is compared offer by offer" {
+  rows = "n\n0..5 => mug\n4..7 => tote"
+  (first, collect) = ("table t: first\n{rows}", "table t: collect\n{rows}")
+  expect changes(collect, first) == [(:gains("tote"), [(4, 5)])]
+  expect changes(first, collect) == [(:loses("tote"), [(4, 5)])]
+  expect changes("table t: collect\nn\n0..5 => mug\n6..7 => tote", first).is_empty()
+}

@@ -3,7 +3,7 @@
 part proofs/compile
 
 import ./book { Book, Row, Table, Test }
-import ./diagram { Axis, Budget, Diagram, Operation, is_in_range }
+import ./diagram { Axis, Budget, Diagram, Operation, Piece, is_in_range }
 import ./meaning
 import ./split { Split }
 
@@ -151,6 +151,24 @@ pub fn Compiled.unmatched(self, at: Size) -> List<List<Int>> {
       groups.unmatched(@axes, max_unmatched_examples)
     }
   }
+}
+
+// What a table gives, in pieces that each have one offer: a piece for each row if it collects.
+pub fn Compiled.pieces(self, book: Book, at: Size, edit budget: Budget) -> List<Piece> {
+  proved require @is_right_for(book) and at < book.tables.size
+
+  source = book.tables[at]
+  if source.policy is not :collect and @forms[at] is :whole(tree) {
+    return diagram.separate(@axes, tree, edit budget)
+  }
+
+  scope = Scope { axes: @axes, tables: book.tables, built: @forms[..at] }
+  var pieces = List<Piece>()
+  for row in source.rows {
+    pieces.push(Piece { answer: [row.offer], tree: scope.compile_row(row, row.offer, edit budget) })
+  }
+
+  pieces
 }
 
 fn axes_of(book: Book, ranks: [Int]) -> List<Axis> {

@@ -23,6 +23,7 @@ pub type Operation =
   | when_has(item: Int)            // the right one, if the left one has this item
   | join(limit: Size)              // the left one and then the right one, cut off at a limit
   | only(answers: Set<List<Int>>)  // the left one, if it's one of these
+  | is_longer                      // [0], if the left one has more items than the right one
 
 // The answer that a reader gets, by taking the first branch that fits at each question.
 pub spec fn Diagram.answer(self, reader: [Int]) -> [Int] { follow(@nodes, @root, reader) }
@@ -71,6 +72,7 @@ pub spec fn applied(operation: Operation, left: [Int], right: [Int]) -> [Int] {
     :when_has(item) => if left.has(item) { right } else { [] }
     :join(limit) => cut_off(left + right, limit)
     :only(answers) => if answers.has(left) { left } else { [] }
+    :is_longer => if left.size > right.size { [0] } else { [] }
   }
 }
 
@@ -473,6 +475,7 @@ fn settled_answer(operation: Operation, left: Node, right: Node) -> List<Int>? {
     :when | :unless | :when_has(_) => other
     :join(limit) => copy (known + other).first_items(limit)
     :only(_) => known
+    :is_longer => if known.size > other.size { [0] } else { [] }
   }
 }
 

@@ -27,6 +27,8 @@ pub type Test =
 // The numbers that a test accepts, as they were written. `between` includes both of its ends.
 pub type Span = below(Int) | at_most(Int) | above(Int) | at_least(Int) | between(Int, Int)
 
+pub fn Book.table_at(self, name: Str) -> Size? { @tables.find_where(each => each.name == name) }
+
 pub fn Input.is_number(self) -> Bool { @choices.is_empty() }
 
 // Returns the lowest and highest numbers in a span, or none if it lies beyond all numbers.

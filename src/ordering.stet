@@ -42,7 +42,7 @@ pub fn compile_compactly(book: Book, printed: [Size]) -> Compiled {
 
 // The order of first use keeps together the inputs that are tested together. The inputs that are
 // tested most tend to rule out the most rows. The declared order is the author's own guess.
-fn starting_orders(book: Book) -> List<Order> {
+pub fn starting_orders(book: Book) -> List<Order> {
   var uses = Map<Size, Int>()
   for source in book.tables {
     for row in source.rows {

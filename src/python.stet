@@ -285,7 +285,7 @@ fn condition_text(input: Input, condition: Condition) -> Text {
   }
 }
 
-fn quoted_list(labels: [Text]) -> Text { labels.map(label => quoted(label)).join(", ") }
+pub fn quoted_list(labels: [Text]) -> Text { labels.map(label => quoted(label)).join(", ") }
 
 // The parser lets no quote or control character into a label.
-fn quoted(label: Str) -> Text { "\"{label.replace("\\", "\\\\")}\"" }
+pub fn quoted(label: Str) -> Text { "\"{label.replace("\\", "\\\\")}\"" }

@@ -284,3 +284,48 @@ test "a unique table that reads a long collect table is checked for conflicts" w
     expect run.stderr.contains("insert is declared unique") and run.stderr.contains("tenure=12, ")
   })
 }
+
+// Runs `offers new --against old`, on files with these texts.
+fn run_against(newer: Str, older: Str, options: Str = "") -> CommandResult {
+  write_file("new", newer)
+  write_file("old", older)
+  run_command("new --against old {options}")
+}
+
+test "--against takes standard input for either file, but not for both" with scenarios {
+  with_tool(() => {
+    write_file("in", linked)
+    expect run_command(each("in --against -", "- --against in"), input: linked)
+      == CommandResult { stdout: "tier: no change\noffer: no change\n" }
+
+    stderr = "offers: FILE and OLD can't both be standard input\n"
+    expect run_command("- --against -", input: linked) == CommandResult { exit_code: 2, stderr }
+  })
+}
+
+test "--against refuses each file as if it were alone, and FILE first" with scenarios {
+  with_tool(() => {
+    faulty = ["input n: 9..0", "input n: 0..9\ntable t: unique\nn\n0..5 => a\n5..9 => b"]
+    (one, other) = (faulty[each(0, 1)], faulty[each(0, 1)])
+    expect run_against(one, other, "-t unknown") == run_command("new")
+    expect run_command("new --against missing") == run_command("new")
+    expect run_against(linked, other, "-t tier") == run_command("old")
+    expect run_command("new --against missing") == run_command("missing")
+  })
+}
+
+test "--against refuses a table that's in neither file" with scenarios {
+  with_tool(() => {
+    stderr = "offers: new and old: there's no table called tenure\n"
+    expect run_against(linked, linked, "-t tenure") == CommandResult { exit_code: 2, stderr }
+  })
+}
+
+test "only the tables that are reported count toward the exit code" with scenarios {
+  with_tool(() => {
+    newer = linked.replace("=> best", "=> better")
+    expect run_against(newer, linked, "-t offer").exit_code == 4
+    expect run_against(newer, linked, "-t tier -t tier")
+      == CommandResult { stdout: "tier: no change\n" }
+  })
+}

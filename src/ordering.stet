@@ -40,6 +40,14 @@ pub fn compile_compactly(book: Book, printed: [Size]) -> Compiled {
   take best.compiled
 }
 
+// Refuses a book with the same examples as `compile_compactly`, but doesn't look for short code.
+pub fn check(book: Book) {
+  claim if succeeds { meaning.is_unambiguous(book, book.tables.size) }
+  claim if fails { fails Conflict(conflict) and conflict.is_real(book) }
+
+  _ = first_to_finish(book, [], starting_orders(book))
+}
+
 // The order of first use keeps together the inputs that are tested together. The inputs that are
 // tested most tend to rule out the most rows. The declared order is the author's own guess.
 pub fn starting_orders(book: Book) -> List<Order> {

@@ -15,4 +15,9 @@ if [ -w /dev/full ]; then
   "$PROGRAM" good > /dev/full 2> err || code=$?
   test "$code" = 3
   grep -q 'the output is incomplete' err
+
+  code=0
+  sed s/daily/weekly/ good | "$PROGRAM" good --against - > /dev/full 2> err || code=$?
+  test "$code" = 3
+  grep -q 'the output is incomplete' err
 fi

@@ -78,9 +78,8 @@ def draw_tables(rng, count, kind):
     return tables
 
 
-def draw_file(rng, count, kind):
+def draw_file(rng, drawn, kind):
     """The inputs and the columns come in any order."""
-    drawn = draw_tables(rng, count, kind)
     names = sorted({column for _, rows in drawn.values() for cells, _ in rows for column in cells} - {*drawn})
     rng.shuffle(names)
     if "tenure last" in kind:
@@ -101,7 +100,7 @@ def draw_file(rng, count, kind):
 
 
 def check(rng, count, kind):
-    file = draw_file(rng, count, kind)
+    file = draw_file(rng, draw_tables(rng, count, kind), kind)
     command = [os.environ["PROGRAM"], "-", *(f"--table={name}" for name in file.requested)]
     code = subprocess.run(command, input=file.text, capture_output=True, text=True, check=True, timeout=30).stdout
     lines = code.count("\n")

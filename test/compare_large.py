@@ -1,0 +1,101 @@
+#!/usr/bin/env python3
+"""Compares large files with $PROGRAM. Each report has to come quickly, and be right."""
+import os
+import random
+import re
+import subprocess
+
+from compare_files import changes
+from independent_rows import KINDS, NO, YES, draw_file, draw_tables
+
+
+def compare(new, old):
+    """These take a second or two at most. The time limit leaves room for a slow machine."""
+    for name, text in [("new", new), ("old", old)]:
+        with open(name, "w") as saved:
+            saved.write(text)
+    command = [os.environ["PROGRAM"], "new", "--against", "old"]
+    run = subprocess.run(command, capture_output=True, text=True, timeout=20)
+    assert run.returncode in (0, 4), run.stderr
+    return run.stdout
+
+
+def ranges(policy, letter, shift):
+    rows = [f"{n * 10 + shift}..{n * 10 + shift + 9} => {letter}{n}" for n in range(5_000)]
+    return "\n".join(["input n: 0..59999", f"table t: {policy}", "n", *rows])
+
+
+def check_ranges(new_policy, old_policy, shift):
+    """Every offer changes. With a shift, each old range overlaps two new ones."""
+    runs = {}
+    for n in range(50_000 + shift):
+        was, now = [f"a{n // 10}"] * (n < 50_000), [f"b{(n - shift) // 10}"] * (n >= shift)
+        for change in changes(was, now, "collect" in (new_policy, old_policy)):
+            runs.setdefault(change, [n, n])[1] = n
+    assert compare(ranges(new_policy, "b", shift), ranges(old_policy, "a", 0)) == "".join(
+        f"t: {change}\n  all readers with n {low}..{high}\n  such as: n={low}\n"
+        for change, (low, high) in sorted(runs.items())
+    )
+
+
+def edited(rng, rows, edit):
+    rows = rng.sample(rows, len(rows))
+    if edit == "one row":
+        return [({**rows[0][0], "f1": NO}, rows[0][1]), *rows[1:]]
+    return [({key: NO if cell is YES else cell for key, cell in cells.items()}, offer) for cells, offer in rows]
+
+
+def is_listed(reader, limits):
+    for limit in limits.split("; ") if limits else []:
+        name, values = limit.split(" ", 1)
+        if name == "tenure":
+            runs = [[*map(int, run.split(".."))] for run in values.split(", ")]
+            if not any(run[0] <= reader[name] <= run[-1] for run in runs):
+                return False
+        elif f'"{reader[name]}"' not in values:
+            return False
+    return True
+
+
+def check_perks(kind, edit):
+    """Each version of the 40 rows declares its inputs in an order of its own."""
+    rng = random.Random(f"{kind} {edit}")
+    tables = draw_tables(rng, 40, kind)
+    rows = [(cells, "mug" if "one offer" in kind else offer) for cells, offer in tables["perks"][1]]
+    if "nothing" in kind:
+        tables["letter"] = "first", [({"perks": ("none", lambda given: not given)}, "sorry")]
+    old = draw_file(rng, {**tables, "perks": ("first" if "was first" in kind else "collect", rows)}, kind)
+    new = draw_file(rng, {**tables, "perks": ("collect", edited(rng, rows, edit))}, kind)
+
+    def changes_for(reader):
+        was, now = old.read(reader)[1], new.read(reader)[1]
+        return {
+            f"{name}: {change}"
+            for name, table in new.tables.items()
+            for change in changes(was[name], now[name], table["policy"] == "collect")
+        }
+
+    report = compare(new.text, old.text)
+    shown = re.findall(r"(.*)\n  (all|some) readers(?: with (.*))?\n  such as: (.*)\n", report)
+    for change, _, _, example in shown:
+        assert change in changes_for(eval(f"dict({example})")), f"{change} is invented"
+    for _ in range(20):
+        share = rng.choice([0, 0.05, 0.5, 0.95, 1])
+        reader = {name: "yes" if rng.random() < share else "no" for name in {**new.inputs, **old.inputs}}
+        reader["tenure"] = rng.randrange(72)
+        listed = {change: amount for change, amount, limits, _ in shown if is_listed(reader, limits)}
+        assert {change for change in listed if listed[change] == "all"} <= changes_for(reader) <= {*listed}
+
+
+for policies in [("first", "first"), ("unique", "unique"), ("collect", "collect"), ("collect", "unique")]:
+    for shift in [0, 5]:
+        check_ranges(*policies, shift)
+
+PAIRS = [
+    ["two inputs", *extra]
+    for extra in [["one offer"], ["nothing"], ["was first"], ["one offer", "tiers"], ["one offer", "nothing", "tenure"]]
+]
+
+for kind in [*KINDS, ["one offer"], ["two inputs", "one offer", "rivals"], *PAIRS]:
+    for edit in ["one row", "every row"]:
+        check_perks(kind, edit)

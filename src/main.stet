@@ -6,7 +6,7 @@ import io
 import system
 import ./book { Book }
 import ./compile { Conflict }
-import ./ordering
+import ./ordering { Checked }
 import ./parse
 import ./python
 import ./report
@@ -68,7 +68,7 @@ fn print_changes(file: cli.FileOrDash, old_file: cli.FileOrDash, names: [Text]) 
   newer = read_checked_book(file)
   older = read_checked_book(old_file)
   both = "{file.text()} and {old_file.text()}"
-  reported = tables_to_report(newer, older, names) catch e {
+  reported = tables_to_report(newer.book, older.book, names) catch e {
     fail stop(bad_input, "{both}: there's no table called {e.name}")
   }
 
@@ -92,10 +92,9 @@ fn read_book(file: cli.FileOrDash) -> Book {
   }
 }
 
-fn read_checked_book(file: cli.FileOrDash) -> Book {
+fn read_checked_book(file: cli.FileOrDash) -> Checked {
   book = read_book(file)
   ordering.check(book) catch conflict { fail refuse(file, book, conflict) }
-  book
 }
 
 fn print(text: Str) {

@@ -5,6 +5,7 @@ import ./compile { Compiled, Conflict }
 import ./diagram { Budget, OverBudget }
 import ./layout
 import ./meaning
+import ./pairing
 
 // Effort is counted in steps and not in time, so that a file always gives the same code.
 pub const first_steps = 100_000
@@ -12,6 +13,9 @@ const improvement_steps = 5_000_000
 
 // An input that fewer collect rows depend on costs little, however late it's asked.
 const min_shared_rows = 3
+
+// A row that depends on more inputs than this says little about which of them belong together.
+const max_followed_inputs = 8
 
 // An order lists each input that some row tests.
 pub type Order = List<Size>
@@ -40,17 +44,60 @@ pub fn compile_compactly(book: Book, printed: [Size]) -> Compiled {
   take best.compiled
 }
 
+// A book, and an order that it compiles in.
+pub type Checked { pub readonly book: Book, order: Order }
+  claim meaning.is_unambiguous(@book, @book.tables.size)
+
 // Refuses a book with the same examples as `compile_compactly`, but doesn't look for short code.
-pub fn check(book: Book) {
-  claim if succeeds { meaning.is_unambiguous(book, book.tables.size) }
+pub fn check(book: Book) -> Checked {
+  claim if succeeds { result.book == book }
   claim if fails { fails Conflict(conflict) and conflict.is_real(book) }
 
-  _ = first_to_finish(book, [], starting_orders(book))
+  Checked { book, order: first_to_finish(book, [], starting_orders(book)).order }
+}
+
+// The orders to try for a book that holds two versions. An order has to suit both at once.
+pub fn joint_orders(joint: Book, versions: [Checked]) -> List<Order> {
+  reaches = follow_links(joint).0
+  chained = order_through_rows(reaches)
+  var orders: List<Order> = [chained, shared_first(chained, shared_inputs(joint, reaches))]
+  for version in versions {
+    var inputs = Set<Size>()
+    for own in version.order {
+      inputs.add(pairing.position_of(version.book.inputs[own], joint.inputs))
+    }
+
+    inputs.extend(chained)
+    orders.push(inputs.keys())
+  }
+
+  Set.of(orders + starting_orders(joint)).keys()
+}
+
+// Goes from each row to the others that share an input with it. So where two versions group their
+// inputs in different ways, both versions' groups stay close together.
+fn order_through_rows(reaches: [Reach]) -> Order {
+  rows = reaches.flat_map(reach => reach.by_row).filter(row => row.size <= max_followed_inputs)
+  var rows_by_input = Map<Size, List<Size>>()
+  for at, row in rows {
+    for input in row { rows_by_input.get_or_insert(input, []).push(at) }
+  }
+
+  var inputs = Set<Size>(), waiting = List.filled_by(rows.size, at => Size(at)).reversed()
+  while waiting.pop() is some(at) {
+    // An input that many rows share leads anywhere, so its rows wait the longest.
+    for input in rows[at].sorted_by(each => -rows_by_input[each].size) {
+      if inputs.add(input) { waiting.extend(rows_by_input[input]) }
+    }
+  }
+
+  for reach in reaches { inputs.extend(reach.all) }
+  inputs.keys()
 }
 
 // The order of first use keeps together the inputs that are tested together. The inputs that are
 // tested most tend to rule out the most rows. The declared order is the author's own guess.
-pub fn starting_orders(book: Book) -> List<Order> {
+fn starting_orders(book: Book) -> List<Order> {
   var uses = Map<Size, Int>()
   for source in book.tables {
     for row in source.rows {
@@ -69,11 +116,12 @@ pub fn starting_orders(book: Book) -> List<Order> {
 
   // Collect rows can't be split until the inputs that they share have been asked about.
   shared = shared_inputs(book, reaches)
-  for order in copy orders {
-    orders.push_unique(order.sorted_by(input => -(shared.get(input) else 0)))
-  }
-
+  for order in copy orders { orders.push_unique(shared_first(order, shared)) }
   orders
+}
+
+fn shared_first(order: Order, shared: Map<Size, Int>) -> Order {
+  order.sorted_by(input => -(shared.get(input) else 0))
 }
 
 // The inputs that a table depends on, even through other tables: in all, by row and by offer.

@@ -53,8 +53,13 @@ fn moved_tables(version: Book, inputs: [Input], first_table: Size) -> List<Table
   version.tables.map(source => Table { ..source, rows: source.rows.map(row => move.row(row)) })
 }
 
+// Where one of a version's inputs is among the joint book's.
+pub fn position_of(own: Input, inputs: [Input]) -> Size {
+  inputs.find_where(each => each.name == own.name) else panic("every input is compared")
+}
+
 fn place_of(own: Input, inputs: [Input]) -> Place {
-  input = inputs.find_where(each => each.name == own.name) else panic("every input is compared")
+  input = position_of(own, inputs)
   own_choices = inputs[input].choices.map(choice => {
     Int(own.choices.find(choice) else panic("a compared choice is in both versions"))
   })

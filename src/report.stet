@@ -2,14 +2,15 @@
 import ./audience { Run }
 import ./book { Book, Input }
 import ./compare { Change, Finding, Versions }
-import ./ordering
+import ./ordering { Checked }
 import ./pairing
 import ./python { quoted }
 
 pub data Report { text: Text = "", has_change: Bool = false }
 
-// `names` has the tables to report on. Neither version can have a conflict.
-pub fn write(newer: Book, older: Book, names: [Text]) -> Report {
+// `names` has the tables to report on.
+pub fn write(new_file: Checked, old_file: Checked, names: [Text]) -> Report {
+  (newer, older) = (new_file.book, old_file.book)
   joint = pairing.joint_book(newer, older)
   var report = Report {}
   for input in joint.inputs {
@@ -25,7 +26,7 @@ pub fn write(newer: Book, older: Book, names: [Text]) -> Report {
     }
   }
 
-  found = compare.compare(joint, kept, ordering.starting_orders(joint))
+  found = compare.compare(joint, kept, ordering.joint_orders(joint, [new_file, old_file]))
   for name in names {
     if kept.find_where(versions => joint.tables[versions.newer].name == name) is some(at) {
       report.add_findings(joint.inputs, name, found[at])

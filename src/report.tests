@@ -2,7 +2,7 @@ import ./parse
 
 // Reports on the table t.
 fn report_on(newer: Str, older: Str) -> Report {
-  write(parse.parse(newer), parse.parse(older), ["t"])
+  write(ordering.check(parse.parse(newer)), ordering.check(parse.parse(older)), ["t"])
 }
 
 test "an input that differs is a change by itself, unless its choices were only reordered" {

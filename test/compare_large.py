@@ -42,7 +42,15 @@ def edited(rng, rows, edit):
     rows = rng.sample(rows, len(rows))
     if edit == "one row":
         return [({**rows[0][0], "f1": NO}, rows[0][1]), *rows[1:]]
-    return [({key: NO if cell is YES else cell for key, cell in cells.items()}, offer) for cells, offer in rows]
+    if edit == "every row":
+        return [({key: NO if cell is YES else cell for key, cell in cells.items()}, offer) for cells, offer in rows]
+    if edit == "other inputs":
+        return [({key.replace("g", "h"): cell for key, cell in cells.items()}, offer) for cells, offer in rows]
+    assert edit == "other pairs"
+    return [
+        ({re.sub(r"^g\d+", f"g{n}", key): cell for key, cell in cells.items()}, offer)
+        for n, (cells, offer) in enumerate(rows, 1)
+    ]
 
 
 def is_listed(reader, limits):
@@ -98,4 +106,8 @@ PAIRS = [
 
 for kind in [*KINDS, ["one offer"], ["two inputs", "one offer", "rivals"], *PAIRS]:
     for edit in ["one row", "every row"]:
+        check_perks(kind, edit)
+
+for kind in PAIRS:
+    for edit in ["other inputs", "other pairs"]:
         check_perks(kind, edit)

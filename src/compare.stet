@@ -1,9 +1,13 @@
 // Finds whose results differ between two versions of a table. Both are in one book, so their
 // diagrams ask the same questions in the same order, and can be combined.
+part proofs/compare
+
 import ./audience { Audience }
 import ./book { Book, Table }
+import ./change_meaning { are_right, is_shown, times_given, times_named }
 import ./compile { Compiled, Conflict }
-import ./diagram { Budget, Diagram, OverBudget }
+import ./diagram { Axis, Budget, Diagram, OverBudget, Piece, is_in_range }
+import ./meaning
 import ./ordering { Order }
 
 // The positions of a table's two versions.
@@ -24,14 +28,26 @@ const no_offer = -1
 // the orders take turns with a growing budget, and each goes on from the table where the last
 // stopped.
 pub fn compare(book: Book, tables: [Versions], orders: [Order]) -> List<List<Finding>> {
+  // For each table, no change is hidden and none is invented.
+  claim result.size == tables.size
+    and every at, findings in result { are_right(book, tables[at], findings) }
+
   var found = List<List<Finding>>(), steps = ordering.first_steps
   loop {
+    invariant are_right_so_far(book, tables, found)
+
     for order in orders {
+      invariant are_right_so_far(book, tables, found)
+
       var budget = Budget { steps }
       {
         compiled = compile.compile(book, ordering.ranks_of(book, order), edit budget)
-        job = Job { book, compiled }
-        while found.size < tables.size { found.push(job.findings(tables[found.size], edit budget)) }
+        while found.size < tables.size {
+          invariant are_right_so_far(book, tables, found)
+
+          found.push(Job { book, compiled, versions: tables[found.size] }.findings(edit budget))
+        }
+
         return found
       } catch e {
         match e {
@@ -45,31 +61,54 @@ pub fn compare(book: Book, tables: [Versions], orders: [Order]) -> List<List<Fin
   }
 }
 
-// What stays the same throughout one order's turn.
-type Job { book: read Book, compiled: read Compiled }
+// What stays the same while one table is compared.
+type Job { book: read Book, compiled: read Compiled, versions: Versions }
+  claim @compiled.is_right_for(@book)
 
-fn Job.findings(self, versions: Versions, edit budget: Budget) -> List<Finding> {
-  (older, newer) = (@book.tables[versions.older], @book.tables[versions.newer])
+fn Job.findings(self, edit budget: Budget) -> List<Finding> {
+  claim if succeeds { are_right(@book, @versions, result) }
+
+  (older, newer) = (@book.tables[@versions.older], @book.tables[@versions.newer])
   if older.policy is :collect or newer.policy is :collect {
-    @changed_counts(versions, edit budget)
+    @changed_counts(edit budget)
   } else {
-    @changed_results(versions, edit budget)
+    @changed_results(edit budget)
   }
 }
 
+// Adds a finding for the readers who get the piece's answer, if there are any.
+fn Job.add_finding(self, edit found: List<Finding>, change: Change, piece: Piece) {
+  proved require piece.tree.is_orderly(@compiled.axes) and @are_real(found)
+  proved require every reader: List<Int> {
+    if @is_in(piece, reader) { @has_change(reader, change) }
+  }
+
+  claim @are_real(found) and (old found).is_prefix_of(found)
+  claim every reader: List<Int> {
+    if @is_in(piece, reader) { is_shown(found, reader, change) }
+  }
+
+  readers = audience.of(@compiled.axes, piece.tree, piece.answer) else return
+  found.push(Finding { change, readers })
+}
+
 // Gives each reader their two results side by side, and then separates the different pairs.
-fn Job.changed_results(self, versions: Versions, edit budget: Budget) -> List<Finding> {
-  axes = @compiled.axes
-  (older, newer) = (@result(versions.older, edit budget), @result(versions.newer, edit budget))
-  pairs = diagram.combine(axes, :join(2), older, newer, edit budget)
+fn Job.changed_results(self, edit budget: Budget) -> List<Finding> {
+  proved require @has_tables() and not @collects()
+  claim if succeeds { are_right(@book, @versions, result) }
+
+  (older, newer) = (@result(@versions.older, edit budget), @result(@versions.newer, edit budget))
+  pairs = diagram.combine(@compiled.axes, :join(2), older, newer, edit budget)
+  pieces = diagram.separate(@compiled.axes, pairs, edit budget)
+  prove @are_pairs(pieces)
+
   var found = List<Finding>()
-  for piece in diagram.separate(axes, pairs, edit budget) {
-    was = offer_name(@book.tables[versions.older], piece.answer[0])
-    now = offer_name(@book.tables[versions.newer], piece.answer[1])
-    if was == now { continue }
-    if audience.of(axes, piece.tree, piece.answer) is some(readers) {
-      found.push(Finding { change: :becomes(was, now), readers })
-    }
+  for at, piece in pieces {
+    invariant @are_real(found) and every done in pieces[..at] { @shows_piece(found, done) }
+
+    was = offer_name(@book.tables[@versions.older], piece.answer[0])
+    now = offer_name(@book.tables[@versions.newer], piece.answer[1])
+    if was != now { @add_finding(edit found, :becomes(was, now), piece) }
   }
 
   found
@@ -77,6 +116,14 @@ fn Job.changed_results(self, versions: Versions, edit budget: Budget) -> List<Fi
 
 // A diagram whose answers each have one item, for a table that doesn't collect.
 fn Job.result(self, at: Size, edit budget: Budget) -> Diagram {
+  proved require at < @book.tables.size and @book.tables[at].policy is not :collect
+  claim if succeeds { result.is_orderly(@compiled.axes) }
+  claim every reader: List<Int> {
+    if succeeds and is_in_range(@compiled.axes, reader) {
+      result.answer(reader) == [@first_offer(at, reader)]
+    }
+  }
+
   :whole(tree) = @compiled.forms[at] else panic("only a collect table is split")
   diagram.combine(@compiled.axes, :join(1), tree, diagram.constant([no_offer]), edit budget)
 }
@@ -86,37 +133,87 @@ fn offer_name(source: Table, offer: Int) -> Text? {
 }
 
 // Compares each offer by itself, so that unrelated rows are never combined.
-fn Job.changed_counts(self, versions: Versions, edit budget: Budget) -> List<Finding> {
-  axes = @compiled.axes
-  older = @conditions_by_offer(versions.older, edit budget)
-  newer = @conditions_by_offer(versions.newer, edit budget)
-  var found = List<Finding>()
-  for offer in Set.of(older.keys() + newer.keys()) {
-    (removed, added) = without_common(older.get(offer) else [], newer.get(offer) else [])
-    was = diagram.join_all(axes, removed, removed.size, edit budget)
-    now = diagram.join_all(axes, added, added.size, edit budget)
-    gainers = diagram.combine(axes, :is_longer, now, was, edit budget)
-    if audience.of(axes, gainers, [0]) is some(readers) {
-      found.push(Finding { change: :gains(offer), readers })
-    }
+fn Job.changed_counts(self, edit budget: Budget) -> List<Finding> {
+  proved require @has_tables() and @collects()
+  claim if succeeds { are_right(@book, @versions, result) }
 
-    losers = diagram.combine(axes, :is_longer, was, now, edit budget)
-    if audience.of(axes, losers, [0]) is some(readers) {
-      found.push(Finding { change: :loses(offer), readers })
-    }
+  older = @conditions_by_offer(@versions.older, edit budget)
+  newer = @conditions_by_offer(@versions.newer, edit budget)
+  offers = Set.of(older.keys() + newer.keys()).keys()
+  prove every name: Text { offers.has(name) or @never_gives(name) }
+
+  var found = List<Finding>()
+  for at, offer in offers {
+    invariant @are_real(found) and every done in offers[..at] { @shows_offer(found, done) }
+
+    @compare_offer(
+      edit found,
+      offer,
+      older.get(offer) else [],
+      newer.get(offer) else [],
+      edit budget,
+    )
   }
 
+  proof other_offers_stay(self, offers, found)
   found
+}
+
+// `older` and `newer` have the offer's conditions in each version.
+fn Job.compare_offer(
+  self,
+  edit found: List<Finding>,
+  offer: Text,
+  older: [Diagram],
+  newer: [Diagram],
+  edit budget: Budget,
+) {
+  proved require @has_tables() and @collects() and @are_real(found)
+  proved require @are_conditions(older, @versions.older, offer)
+  proved require @are_conditions(newer, @versions.newer, offer)
+  claim if succeeds {
+    @are_real(found) and (old found).is_prefix_of(found) and @shows_offer(found, offer)
+  }
+
+  axes = @compiled.axes
+  (removed, added) = without_common(older, newer)
+  was = diagram.join_all(axes, removed, removed.size, edit budget)
+  now = diagram.join_all(axes, added, added.size, edit budget)
+  prove every reader: List<Int> {
+    if is_in_range(axes, reader) {
+      was.answer(reader).size == times_met(removed, reader)
+        and now.answer(reader).size == times_met(added, reader)
+    }
+  } by {
+    each_counts_once(removed, reader)
+    each_counts_once(added, reader)
+  }
+
+  gainers = diagram.combine(axes, :is_longer, now, was, edit budget)
+  losers = diagram.combine(axes, :is_longer, was, now, edit budget)
+  @add_finding(edit found, :gains(offer), Piece { answer: [0], tree: gainers })
+  @add_finding(edit found, :loses(offer), Piece { answer: [0], tree: losers })
 }
 
 // A reader gets an offer once for each of its conditions that they meet. The answer for that is
 // always [0], so a condition is the same diagram in both versions.
 fn Job.conditions_by_offer(self, at: Size, edit budget: Budget) -> Map<Text, List<Diagram>> {
+  proved require at < @book.tables.size
+  claim every name: Text {
+    if succeeds { @are_conditions(result.get(name) else [], at, name) }
+  }
+
+  (axes, names) = (@compiled.axes, @book.tables[at].offers)
+  pieces = @compiled.pieces(@book, at, edit budget)
   var conditions = Map<Text, List<Diagram>>()
-  for piece in @compiled.pieces(@book, at, edit budget) {
-    condition =
-      diagram.combine(@compiled.axes, :when, piece.tree, diagram.constant([0]), edit budget)
-    conditions.get_or_insert(@book.tables[at].offers[piece.answer[0]], []).push(condition)
+  for done, piece in pieces {
+    invariant every name: Text {
+      count_pieces(axes, conditions.get(name) else [], pieces[..done], names, name)
+    }
+
+    [offer] = piece.answer else panic("a piece of a table has one offer")
+    condition = diagram.combine(axes, :when, piece.tree, diagram.constant([0]), edit budget)
+    conditions.get_or_insert(names[offer], []).push(condition)
   }
 
   conditions
@@ -124,8 +221,20 @@ fn Job.conditions_by_offer(self, at: Size, edit budget: Budget) -> Map<Text, Lis
 
 // A condition that's in both versions adds the same to both counts, and an edit leaves most alone.
 fn without_common(older: [Diagram], newer: [Diagram]) -> (List<Diagram>, List<Diagram>) {
+  claim every condition in result.0 { older.has(condition) }
+  claim every condition in result.1 { newer.has(condition) }
+  claim every reader: List<Int> {
+    times_met(result.1, reader) - times_met(result.0, reader)
+      == times_met(newer, reader) - times_met(older, reader)
+  }
+
   var removed = copy older, added = List<Diagram>()
-  for condition in newer {
+  for done, condition in newer {
+    invariant every reader: List<Int> {
+      times_met(added, reader) - times_met(removed, reader)
+        == times_met(newer[..done], reader) - times_met(older, reader)
+    }
+
     if removed.find(condition) is some(at) { _ = removed.remove(at) } else { added.push(condition) }
   }
 

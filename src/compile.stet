@@ -156,6 +156,15 @@ pub fn Compiled.unmatched(self, at: Size) -> List<List<Int>> {
 // What a table gives, in pieces that each have one offer: a piece for each row if it collects.
 pub fn Compiled.pieces(self, book: Book, at: Size, edit budget: Budget) -> List<Piece> {
   proved require @is_right_for(book) and at < book.tables.size
+  claim if succeeds {
+    every piece in result { piece.is_sound(@axes) }
+  }
+
+  claim every reader: List<Int> {
+    if succeeds and is_in_range(@axes, reader) {
+      diagram.all_pieces(result, reader) == meaning.offers(book.tables, at, reader)
+    }
+  }
 
   source = book.tables[at]
   if source.policy is not :collect and @forms[at] is :whole(tree) {
@@ -164,7 +173,15 @@ pub fn Compiled.pieces(self, book: Book, at: Size, edit budget: Budget) -> List<
 
   scope = Scope { axes: @axes, tables: book.tables, built: @forms[..at] }
   var pieces = List<Piece>()
-  for row in source.rows {
+  for done, row in source.rows {
+    invariant every piece in pieces { piece.is_sound(@axes) }
+    invariant every reader: List<Int> {
+      if is_in_range(@axes, reader) {
+        diagram.all_pieces(pieces, reader)
+          == meaning.all_offers(book.tables, at, source.rows[..done], reader)
+      }
+    }
+
     pieces.push(Piece { answer: [row.offer], tree: scope.compile_row(row, row.offer, edit budget) })
   }
 

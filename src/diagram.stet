@@ -229,9 +229,37 @@ pub fn join_all(axes: [Axis], parts: [Diagram], limit: Size, edit budget: Budget
 // One answer, and a diagram that gives it to some readers and nothing to the rest.
 pub data Piece { answer: List<Int>, tree: Diagram }
 
+pub spec fn Piece.is_sound(self, axes: [Axis]) -> Bool {
+  @answer.size > 0 and @tree.is_orderly(axes) and every reader: List<Int> {
+    if is_in_range(axes, reader) {
+      @tree.answer(reader).is_empty() or @tree.answer(reader) == @answer
+    }
+  }
+}
+
+pub spec fn all_pieces(pieces: [Piece], reader: [Int]) -> [Int] {
+  pieces.flat_map(piece => piece.tree.answer(reader))
+}
+
 // Returns a piece for each of the diagram's answers, apart from the empty one.
 pub fn separate(axes: [Axis], tree: Diagram, edit budget: Budget) -> List<Piece> {
   proved require tree.is_orderly(axes)
+  claim if succeeds {
+    every piece in result { piece.is_sound(axes) }
+  }
+
+  claim every reader: List<Int> {
+    if succeeds and is_in_range(axes, reader) { all_pieces(result, reader) == tree.answer(reader) }
+  }
+
+  claim every reader: List<Int> {
+    if succeeds and is_in_range(axes, reader) {
+      (tree.answer(reader).is_empty() or any piece in result { piece.tree.answer(reader).size > 0 })
+        and every piece in result {
+          piece.tree.answer(reader).is_empty() or piece.tree.answer(reader) == tree.answer(reader)
+        }
+    }
+  }
 
   answers = tree.answers()
   if answers.size <= 1 { return answers.map(answer => Piece { answer, tree }) }
@@ -245,8 +273,18 @@ pub fn separate(axes: [Axis], tree: Diagram, edit budget: Budget) -> List<Piece>
 
 // Each different answer, apart from the empty one.
 fn Diagram.answers(self) -> List<List<Int>> {
+  claim every at, answer in result { answer.size > 0 and not result[..at].has(answer) }
+  claim every reader: List<Int> { @answer(reader).is_empty() or result.has(@answer(reader)) } by {
+    answer_is_a_node(@nodes, @root, reader)
+  }
+
   var found = Set<List<Int>>()
-  for node in @nodes {
+  for at, node in @nodes {
+    invariant every answer in found { answer.size > 0 }
+    invariant every done in @nodes[..at] {
+      if done is :answer(answer) and answer.size > 0 { found.has(answer) }
+    }
+
     if node is :answer(answer) and not answer.is_empty() { found.add(answer) }
   }
 

@@ -129,7 +129,7 @@ proof fn later_ignores_input(axes: [Axis], nodes: [Node], id: Int, input: Int, a
 }
 
 // Examples for each of a question's branches give examples for the question.
-proof fn examples_lead_back(
+pub proof fn examples_lead_back(
   axes: [Axis],
   nodes: [Node],
   id: Int,

@@ -1,15 +1,70 @@
 // Puts two versions of a book into one, whose readers are those that can be compared.
+part proofs/pairing
+
 import ./book { Book, Cell, Input, Row, Span, Table, Test }
+import ./meaning
 
 // The input is in both versions, but no value is.
 pub data NothingInCommon { input: Text }
 
+// From the position `first` on, the joint book has the version's tables, and each gives every
+// reader what it gives the same reader in the version.
+pub spec fn has_version(joint: Book, version: Book, first: Size) -> Bool {
+  first + version.tables.size <= joint.tables.size and every at, source in version.tables {
+    is_alike(source, joint.tables[first + at]) and every reader: List<Int> {
+      every own: List<Int> {
+        if is_same_reader(joint.inputs, reader, version.inputs, own) {
+          meaning.offers(joint.tables, Size(first + at), reader)
+            == meaning.offers(version.tables, at, own)
+        }
+      }
+    }
+  }
+}
+
+pub spec fn is_alike(source: Table, moved: Table) -> Bool {
+  moved.name == source.name and moved.policy == source.policy and moved.offers == source.offers
+}
+
+// For each of a version's inputs, `own` has the number or the choice that `reader` has for the
+// input of that name.
+pub spec fn is_same_reader(
+  inputs: [Input],
+  reader: [Int],
+  own_inputs: [Input],
+  own: [Int],
+) -> Bool {
+  reader.size == inputs.size and own.size == own_inputs.size and every own_at, input in own_inputs {
+    inputs.find_where(each => each.name == input.name) is some(at)
+      and is_same_value(inputs[at], reader[at], input, own[own_at])
+  }
+}
+
+pub spec fn is_same_value(input: Input, value: Int, own_input: Input, own: Int) -> Bool {
+  if input.choices.is_empty() { return value == own }
+  0 <= value < input.choices.size
+    and own_input.choices.find(input.choices[value]) is some(at)
+    and at == own
+}
+
 // The newer version's inputs and tables come first. Every table of the older one follows, even if
 // its name is taken, and reads only its own version's tables.
 pub fn joint_book(newer: Book, older: Book) -> Book {
+  claim if succeeds {
+    has_version(result, newer, 0) and has_version(result, older, newer.tables.size)
+  }
+
   inputs = compared_inputs(newer.inputs, older.inputs)
-  tables = moved_tables(newer, inputs, 0) + moved_tables(older, inputs, newer.tables.size)
-  Book { inputs, tables }
+  new_move = Move(newer.inputs, inputs, 0)
+  old_move = Move(older.inputs, inputs, newer.tables.size)
+  joint = Book {
+    inputs,
+    tables: new_move.of_tables(newer.tables) + old_move.of_tables(older.tables),
+  }
+
+  proof moving_keeps_offers(new_move, newer, joint)
+  proof moving_keeps_offers(old_move, older, joint)
+  joint
 }
 
 fn compared_inputs(newer: [Input], older: [Input]) -> List<Input> {
@@ -48,9 +103,10 @@ data Place { input: Size, own_choices: List<Int> }
 // What it takes to move a version's tables into the joint book, where they begin at `first_table`.
 type Move { places: List<Place>, first_table: Size }
 
-fn moved_tables(version: Book, inputs: [Input], first_table: Size) -> List<Table> {
-  move = Move { places: version.inputs.map(own => place_of(own, inputs)), first_table }
-  version.tables.map(source => Table { ..source, rows: source.rows.map(row => move.row(row)) })
+fn Move.new(own_inputs: [Input], inputs: [Input], first_table: Size) -> Move {
+  claim result.is_for(own_inputs, inputs) and result.first_table == first_table
+
+  Move { places: own_inputs.map(own => place_of(own, inputs)), first_table }
 }
 
 // Where one of a version's inputs is among the joint book's.
@@ -59,6 +115,8 @@ pub fn position_of(own: Input, inputs: [Input]) -> Size {
 }
 
 fn place_of(own: Input, inputs: [Input]) -> Place {
+  claim result.is_for(own, inputs)
+
   input = position_of(own, inputs)
   own_choices = inputs[input].choices.map(choice => {
     Int(own.choices.find(choice) else panic("a compared choice is in both versions"))
@@ -67,13 +125,42 @@ fn place_of(own: Input, inputs: [Input]) -> Place {
   Place { input, own_choices }
 }
 
-fn Move.row(self, row: Row) -> Row {
-  cells = row.cells.map(cell => Cell { ..cell, tests: cell.tests.flat_map(each => @tests(each)) })
-  Row { ..row, cells }
+fn Move.of_tables(self, tables: [Table]) -> List<Table> {
+  claim result.size == tables.size
+    and every at, source in tables { @keeps_table(source, result[at]) }
+
+  tables.map(source => @of_table(source))
+}
+
+fn Move.of_table(self, source: Table) -> Table {
+  claim @keeps_table(source, result)
+
+  Table { ..source, rows: source.rows.map(row => @of_row(row)) }
+}
+
+fn Move.of_row(self, row: Row) -> Row {
+  claim @keeps_row(row, result)
+
+  Row { ..row, cells: row.cells.map(cell => @of_cell(cell)) }
+}
+
+fn Move.of_cell(self, cell: Cell) -> Cell {
+  claim @keeps_cell(cell, result)
+
+  var tests = List<Test>()
+  for at, each in cell.tests {
+    invariant @keeps_tests(cell.tests[..at], tests)
+
+    tests.extend(@of_test(each))
+  }
+
+  Cell { ..cell, tests }
 }
 
 // A test for a choice that isn't compared leaves no test at all, since no reader passes it.
-fn Move.tests(self, condition: Test) -> List<Test> {
+fn Move.of_test(self, condition: Test) -> List<Test> {
+  claim @keeps_tests([condition], result)
+
   match condition {
     :within(input, span) => @places[input].tests(span)
     :gives(source, offer) => [:gives(@first_table + source, offer)]
@@ -82,10 +169,22 @@ fn Move.tests(self, condition: Test) -> List<Test> {
 }
 
 fn Place.tests(self, span: Span) -> List<Test> {
+  claim every each in result { each is :within(input, _) and input == @input }
+  claim every value: Int {
+    every own: Int {
+      if @stands_for(value, own) { accepts(result, value) == meaning.is_within(own, span) }
+    }
+  }
+
   if @own_choices.is_empty() { return [:within(@input, span)] }
   (low, high) = span.ends() else return []
   var tests = List<Test>()
   for choice, own in @own_choices {
+    invariant every each in tests { each is :within(input, _) and input == @input }
+    invariant every value: Int {
+      accepts(tests, value) == (0 <= value < choice and low <= @own_choices[value] <= high)
+    }
+
     if low <= own <= high { tests.push(:within(@input, :between(choice, choice))) }
   }
 

@@ -46,19 +46,7 @@ pub fn of(axes: [Axis], tree: Diagram, wanted: [Int]) -> Audience? {
 
   earliest = try earliest_reader(axes, tree, wanted)
   var values = List<List<Run>>()
-  for input in 0..axes.size {
-    invariant values.size == input
-    invariant every reader: List<Int> {
-      every done, runs in values {
-        if is_in_range(axes, reader) and tree.answer(reader) == wanted {
-          is_in_runs(runs, reader[done])
-        }
-      }
-    }
-
-    values.push(values_of(axes, tree, wanted, input))
-  }
-
+  for input in 0..axes.size { values.push(values_of(axes, tree, wanted, input)) }
   Audience { is_all: is_given_to_all(axes, tree, wanted, values), values, earliest }
 }
 
@@ -74,10 +62,6 @@ fn earliest_reader(axes: [Axis], tree: Diagram, wanted: [Int]) -> List<Int>? {
   // Each node has its earliest reader, or nobody. An input that it doesn't ask about stays lowest.
   var found = List<List<List<Int>>>()
   for id, node in tree.nodes {
-    invariant every done in 0..id {
-      diagram.are_examples(axes, tree.nodes, done, wanted, found[done])
-    }
-
     found.push(match node {
       :answer(answer) => if answer == wanted { [lowest] } else { [] }
       :ask(input, branches) => {
@@ -174,10 +158,6 @@ fn merged(runs: [Run]) -> List<Run> {
 
   var joined = List<Run>()
   for at, run in runs {
-    invariant every value: Int {
-      if is_in_runs(runs[..at], value) { is_in_runs(joined, value) }
-    }
-
     invariant if joined.last() is some(last) {
       every later in runs[at..] { last.low <= later.low }
     }

@@ -34,17 +34,15 @@ pub fn compare(book: Book, tables: [Versions], orders: [Order]) -> List<List<Fin
 
   var found = List<List<Finding>>(), steps = ordering.first_steps
   loop {
-    invariant are_right_so_far(book, tables, found)
+    // A table's findings are right whichever order found them, so a later turn can keep them.
+    invariant found.size <= tables.size
+      and every at, findings in found { are_right(book, tables[at], findings) }
 
     for order in orders {
-      invariant are_right_so_far(book, tables, found)
-
       var budget = Budget { steps }
       {
         compiled = compile.compile(book, ordering.ranks_of(book, order), edit budget)
         while found.size < tables.size {
-          invariant are_right_so_far(book, tables, found)
-
           found.push(Job { book, compiled, versions: tables[found.size] }.findings(edit budget))
         }
 
@@ -140,8 +138,6 @@ fn Job.changed_counts(self, edit budget: Budget) -> List<Finding> {
   older = @conditions_by_offer(@versions.older, edit budget)
   newer = @conditions_by_offer(@versions.newer, edit budget)
   offers = Set.of(older.keys() + newer.keys()).keys()
-  prove every name: Text { offers.has(name) or @never_gives(name) }
-
   var found = List<Finding>()
   for at, offer in offers {
     invariant @are_real(found) and every done in offers[..at] { @shows_offer(found, done) }

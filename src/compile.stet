@@ -174,7 +174,6 @@ pub fn Compiled.pieces(self, book: Book, at: Size, edit budget: Budget) -> List<
   scope = Scope { axes: @axes, tables: book.tables, built: @forms[..at] }
   var pieces = List<Piece>()
   for done, row in source.rows {
-    invariant every piece in pieces { piece.is_sound(@axes) }
     invariant every reader: List<Int> {
       if is_in_range(@axes, reader) {
         diagram.all_pieces(pieces, reader)

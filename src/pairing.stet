@@ -148,11 +148,7 @@ fn Move.of_cell(self, cell: Cell) -> Cell {
   claim @keeps_cell(cell, result)
 
   var tests = List<Test>()
-  for at, each in cell.tests {
-    invariant @keeps_tests(cell.tests[..at], tests)
-
-    tests.extend(@of_test(each))
-  }
+  for each in cell.tests { tests.extend(@of_test(each)) }
 
   Cell { ..cell, tests }
 }
@@ -180,7 +176,6 @@ fn Place.tests(self, span: Span) -> List<Test> {
   (low, high) = span.ends() else return []
   var tests = List<Test>()
   for choice, own in @own_choices {
-    invariant every each in tests { each is :within(input, _) and input == @input }
     invariant every value: Int {
       accepts(tests, value) == (0 <= value < choice and low <= @own_choices[value] <= high)
     }

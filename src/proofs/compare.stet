@@ -1,11 +1,6 @@
 // The terms and lemmas that the proofs about comparing use.
 part of compare
 
-spec fn are_right_so_far(book: Book, tables: [Versions], found: [List<Finding>]) -> Bool {
-  found.size <= tables.size
-    and every at, findings in found { are_right(book, tables[at], findings) }
-}
-
 spec fn Job.has_tables(self) -> Bool {
   @versions.older < @book.tables.size and @versions.newer < @book.tables.size
 }
@@ -131,11 +126,6 @@ proof fn other_offers_stay(job: Job, offers: [Text], found: [Finding]) {
       if is_in_range(job.compiled.axes, reader) and job.has_change(reader, change) {
         is_shown(found, reader, change)
       }
-    }
-  } by {
-    if change is :gains(offer) | :loses(offer) {
-      prove offers.has(offer) or job.never_gives(offer)
-      prove job.shows_offer(found, offer)
     }
   }
 }

@@ -85,28 +85,14 @@ spec fn Move.keeps_tables(self, tables: [Table], joint: [Table]) -> Bool {
     and every at, source in tables { @keeps_table(source, joint[@first_table + at]) }
 }
 
-proof fn row_matches_alike(move: Move, own: Reading, joint: Reading, row: Row, moved: Row) {
-  require move.agree(own, joint) and move.keeps_row(row, moved)
-  claim meaning.row_matches(joint.tables, joint.at, moved, joint.reader)
-    == meaning.row_matches(own.tables, own.at, row, own.reader)
-
-  prove every at, cell in row.cells {
-    meaning.cell_matches(joint.tables, joint.at, moved.cells[at], joint.reader)
-      == meaning.cell_matches(own.tables, own.at, cell, own.reader)
-  } by {
-    prove joint.passes_any(moved.cells[at].tests) == own.passes_any(cell.tests)
-  }
-}
-
 proof fn rows_give_alike(move: Move, own: Reading, joint: Reading, rows: [Row], moved: [Row]) {
   require move.agree(own, joint) and move.keeps_rows(rows, moved)
   claim meaning.all_offers(joint.tables, joint.at, moved, joint.reader)
     == meaning.all_offers(own.tables, own.at, rows, own.reader)
   decreases rows.size
 
-  if rows.size > 0 {
-    last = rows.size - 1
-    row_matches_alike(move, own, joint, rows[last], moved[last])
+  last = rows.size - 1
+  if last >= 0 {
     rows_give_alike(move, own, joint, rows[..last], moved[..last])
   }
 }

@@ -3,6 +3,7 @@
 Compiles linked decision tables into nested tests in Python. It divides number ranges where the
 rows do, searches for a short order of questions, and writes identical branches once. It also shows
 readers who match no row, and refuses a unique table if two of its rows can both apply.
+With `--against OLD`, it shows whose offers an edit changes.
 
     stet build -o offers
     ./offers examples/renewals.tables > renewals.py
@@ -10,7 +11,8 @@ readers who match no row, and refuses a unique table if two of its rows can both
 
 That prints `15% off`. Every table becomes a function, or only those that you name with
 `--table NAME`. A file called `-` is standard input. The exit code is 1 for a conflict, 2 for a
-mistake in the file or the command line, and 3 if the output couldn't be written.
+mistake in the file or the command line, 3 if the output couldn't be written, and 4 if `--against`
+finds a change.
 
 ## An example
 ```
@@ -135,6 +137,41 @@ def perks(*, student, autopay, tenure, days):
 An input that many rows share, such as tenure or a table of tiers, is asked about first, and the
 rows are split under each answer. "Size" below says when the code still has to be long.
 
+## Whose offers an edit changes
+`offers FILE --against OLD` prints a report in place of the code. In a copy of the example above,
+make readers veterans after 48 months and not 60. This is what
+`./offers edited.tables --against examples/renewals.tables` prints:
+```
+loyalty: "regular" -> "veteran"
+  all readers with tenure 48..59
+  such as: tenure=48, region="city", days=1
+renewal: "10% off" -> "25% off"
+  some readers with tenure 48..59
+  such as: tenure=48, region="city", days=1
+renewal: "15% off" -> "25% off"
+  all readers with tenure 48..59; region "city", "suburbs"; days 6..7
+  such as: tenure=48, region="city", days=6
+gifts: no change
+```
+Either file may be `-`, but not both. Each is first checked as if it were alone. The exit code is 0
+if every line of the report says `no change`, and otherwise 4.
+
+Inputs, choices, tables and offers are matched by name, and only what readers get counts. An input
+that's in both files takes the values that both allow, and is refused if there are none. So
+**readers whose values only one file allows aren't compared.** An input that's in one file takes all
+of its values. The report opens with a line for each input that differs, such as `input days: new`,
+`gone` or `values changed`. A table that's in one file is just `new` or `gone`. `--table` limits the
+tables that are reported, and may name one from either file.
+
+Every change is shown, in three lines:
+1. The old result and the new one, where a bare `none` is no offer. If the table collects in either
+   file, the line says that readers gain or lose an offer, which means that they get it more or
+   fewer times than before. **A list's order isn't compared.**
+2. For each input, the values that some reader with the change has, unless that's all of them. It
+   says `all readers` if everybody with those values has the change, and otherwise `some readers`.
+3. The earliest reader with the change, who has the lowest number or the earliest choice for the
+   first input, then for the second, and so on. FILE sets the order.
+
 ## What's proved, and what's tested
 The tables are compiled to decision diagrams or split into groups, and those are merged into steps.
 A step is one `if` test, one result, or one group followed by another, and the steps are then
@@ -152,11 +189,23 @@ the steps mean.
 - Each example that's found for a gap is a possible reader who matches no row, and one is found if
   there is any.
 
+For `--against`, both files' tables are put in one book, whose inputs have the compared values.
+src/change_meaning.stet says what a change is. These are proved whenever the comparison finishes:
+- In that book, each table gives a reader what it gives the same reader in its own file, going by
+  the names of inputs and choices.
+- For each pair of tables that's compared, no change is hidden. Every reader who has a change is
+  within the values that are found for it.
+- No change is invented. Each example is a possible reader who has that change, and wherever
+  `all readers` is found, every reader with those values has it.
+
 The proofs don't reach the text at either end. These are only tested:
 - Reading the file and the options, which includes refusing mistakes, and the exit code.
 - Writing the steps as Python, which includes spelling each test, making helpers so that a shared
   step is written once, sorting a split table's offers by row number, and the check on the inputs.
 - Writing out the example readers and their rows' line numbers.
+- For `--against`: finding the values that both files allow, pairing the tables by name, and writing
+  out and sorting the report. Also that each change is shown once, that its example is the earliest,
+  that it lists no needless value, and that `some readers` is never said where `all` would be true.
 - That no part of a test is settled, such as one end of `2 <= days <= 5` or one choice in a list.
 - Choosing a short order of questions and whether to split a table, so all that's said about length,
   time and memory, and that the compiler finishes without a panic.
@@ -166,7 +215,9 @@ their rows. It tries every reader, or for a wide range, the values at and next t
 row can name. It also follows every path, to check that each test can go both ways and that no
 branch is written twice. The files include inputs with one value, the 64-bit ends, deep nesting,
 split tables and `--table`. Other scripts try very large files, Python's own names, and the cost of
-19 kinds of 40-row collect table. Tests compare this page's examples with the real output.
+19 kinds of 40-row collect table. One compares 1,500 random pairs of files, and checks each whole
+report against a list of every reader. Another compares large files, with a limit on the time. Tests
+compare this page's examples with the real output.
 
 The proofs take each input to be within its range, which the printed functions check on every call.
 
@@ -187,3 +238,14 @@ There's no limit on time or memory, and these kinds of file can take a lot of bo
   that asks a split table for `none` depends on all its rows, so it needs a good order too.
 - Each cell that reads a table goes through all of that table, unless it's split. 10,000 rows that
   read a table of 10,000 take about 7 seconds, and twice as many take four times as long.
+
+With `--against`, two versions of 40 unrelated collect rows take under a second, in any order of
+inputs, and so do two tables of 5,000 ranges in which every offer has changed. 50,000 take about 4
+seconds. Both files are compiled, alone and then together, so the limits above apply, even to tables
+that `--table` leaves out. There are two more:
+- One order of questions has to suit both files. There may be none if an edit regroups many inputs,
+  in a table that doesn't collect, among collect rows that give the same offer, or among rows that a
+  `none` cell reads. 40 rows that all give one offer are quick with two inputs each, however they're
+  paired again. They take gigabytes if each gets three other inputs at random, or if they're paired
+  again while several other tables pair the same inputs in their own ways.
+- Every change is shown. If 5,000 ranges of one input become 5,000 of another, that's 25 million.

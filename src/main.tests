@@ -613,3 +613,15 @@ test "two versions of 40 unrelated rows are compared, whatever their orders" wit
     expect run_against(newer, older) == CommandResult { exit_code: 4, stdout }
   })
 }
+
+test "the README shows the report on an edit to its example" with scenarios {
+  with_tool(() => {
+    write_file("examples/renewals.tables", example)
+    edited = example.replace("12..59", "12..47").replace(">= 60  =>", ">= 48  =>")
+    write_file("edited.tables", edited)
+    [command] = quoted_in_readme("Whose offers", "`./offers ", "`") else panic("expected a command")
+    [stdout] =
+      quoted_in_readme("Whose offers", "prints:\n```\n", "```") else panic("expected a report")
+    expect run_command(command) == CommandResult { exit_code: 4, stdout }
+  })
+}

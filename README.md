@@ -248,4 +248,5 @@ that `--table` leaves out. There are two more:
   `none` cell reads. 40 rows that all give one offer are quick with two inputs each, however they're
   paired again. They take gigabytes if each gets three other inputs at random, or if they're paired
   again while several other tables pair the same inputs in their own ways.
-- Every change is shown. If 5,000 ranges of one input become 5,000 of another, that's 25 million.
+- Every change is shown. If a `first` table's 5,000 ranges of one input become 5,000 ranges of
+  another, that's 25 million changes.

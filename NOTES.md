@@ -18,6 +18,9 @@ None.
    order, falls under a change that's shown, within its listed values.
 10. `--against` invents no change. Each example reader really has that change, and `all readers` is
     true whenever it's said.
+11. Every reader gets the same offers with `--rows` as without it.
+12. The comments of `--rows` are true. The row that gave a reader an offer is named on the line that
+    gave it, and every row named on a line gives some reader an offer there.
 
 ## Other rules
 - The code is in Python, and no file is refused for the size of its code.
@@ -53,8 +56,12 @@ None.
 - If helpers would call each other more than 500 deep, they hand their calls to `_finish` or `_run`
   to make, since Python stops at 1,000.
 - The same file and options always give the same code.
-- With `--against`, the first of these is reported: `-` for both files, anything wrong with FILE,
-  anything wrong with OLD, a `--table` that's in neither, and an input with no value in common.
+- `--rows` adds comments and never a test, so that identical branches are still written once. Where
+  rows that give the same offer share a line, it names them all, even in a `first` table.
+- A helper that several printed tables call names the rows of each, and none from a table that
+  `--table` leaves out.
+- With `--against`, the first of these is reported: `--rows`, `-` for both files, anything wrong with
+  FILE, anything wrong with OLD, a `--table` that's in neither, and an input with no value in common.
 - An input with no value in common is refused even if no reported table reads it. A number is never
   the same value as a choice, even one such as `"7"`.
 - A name that's an input in one file and a table in the other is one that's gone and one that's new.

@@ -291,6 +291,46 @@ fn Diagram.answers(self) -> List<List<Int>> {
   found.keys()
 }
 
+// The answers that some reader gets.
+pub fn Diagram.given_answers(self) -> List<List<Int>> {
+  var is_reached = List.filled(@nodes.size, false), given = List<List<Int>>()
+  is_reached[@root] = true
+  for id, node in reverse @nodes {
+    if not is_reached[id] { continue }
+    match node {
+      :answer(answer) => given.push(answer)
+      :ask(_, branches) => for branch in branches { is_reached[branch.next] = true }
+    }
+  }
+
+  given
+}
+
+// These three build a diagram a node at a time. The first two return the node's position.
+pub fn Diagram.add_answer(edit self, answer: [Int]) -> Size {
+  @nodes.push(:answer(answer))
+  @nodes.size - 1
+}
+
+// `router` is one question, whose answers are the positions of the nodes to go on to.
+pub fn Diagram.add_question(edit self, axes: [Axis], router: Diagram) -> Size {
+  :ask(input, routes) = router.nodes[router.root] else panic("a router asks a question")
+  var branches = List<Branch>()
+  for route in routes {
+    :answer([next]) = router.nodes[route.next] else panic("a router's answer is a position")
+    if @nodes[next] is :ask(later, _) and not is_before(axes, input, later) {
+      panic("a question leads only to later inputs")
+    }
+
+    branches.push(Branch { high: route.high, next: Size(next) })
+  }
+
+  @nodes.push(:ask(input, branches))
+  @nodes.size - 1
+}
+
+pub fn Diagram.start_at(edit self, root: Size) { @root = root }
+
 pub fn Diagram.branch_count(self) -> Int {
   @nodes.sum(node => if node is :ask(_, branches) { branches.size } else { 0 })
 }

@@ -17,6 +17,14 @@ pub type Step =
   | found(List<Found>)
   | both(Size, Size)
 
+pub fn Step.next_steps(self) -> (Size, Size)? {
+  match self {
+    :ask(question) => (question.yes, question.no)
+    :both(first, second) => (first, second)
+    :give_one(_) | :give_all(_) | :found(_) => none
+  }
+}
+
 // A matching row's position in its table, and what it gives.
 pub data Found { row: Size, offer: Text }
 

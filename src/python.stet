@@ -163,7 +163,7 @@ fn Writer.new(inputs: [Input], laid_out: Layout) -> Writer {
     var asked = Set<Size>()
     if step is :ask(question) { _ = asked.add(question.input) }
     var is_split = step is :found(_)
-    if next_steps(step) is some((first, second)) {
+    if step.next_steps() is some((first, second)) {
       is_split = plans[first].is_split
       for next in [first, second] {
         plans[next].callers += 1
@@ -179,18 +179,10 @@ fn Writer.new(inputs: [Input], laid_out: Layout) -> Writer {
   Writer { inputs, steps: laid_out.steps, plans }
 }
 
-fn next_steps(step: Step) -> (Size, Size)? {
-  match step {
-    :ask(question) => (question.yes, question.no)
-    :both(first, second) => (first, second)
-    :give_one(_) | :give_all(_) | :found(_) => none
-  }
-}
-
 // Going backward reaches each step after all of its callers.
 fn choose_helpers(steps: [Step], edit plans: List<Plan>) {
   for id, step in reverse steps {
-    (first, second) = next_steps(step) else continue
+    (first, second) = step.next_steps() else continue
     edit plan = plans[id]
     if plan.callers > 1 or plan.nesting > max_nesting or plan.elifs > max_elifs {
       plan.is_helper = true

@@ -187,6 +187,13 @@ pub fn Compiled.pieces(self, book: Book, at: Size, edit budget: Budget) -> List<
   pieces
 }
 
+// A diagram for each of a table's rows, which gives the row's position to the readers who match it.
+pub fn Compiled.rows(self, book: Book, at: Size, edit budget: Budget) -> List<Diagram> {
+  rows = book.tables[at].rows
+  scope = Scope { axes: @axes, tables: book.tables, built: @forms[..at] }
+  scope.compile_rows(rows, List.filled_by(rows.size, row => row), edit budget)
+}
+
 fn axes_of(book: Book, ranks: [Int]) -> List<Axis> {
   claim has_ranges_of(result, book)
 

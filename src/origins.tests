@@ -1,0 +1,75 @@
+import ./branching { Condition }
+import ./parse
+import ./samples { Sample }
+
+fn passes(condition: Condition, value: Int) -> Bool {
+  match condition {
+    :below(end) => value < end
+    :between(low, high) => low <= value <= high
+    :one_of(choices) => choices.has(value)
+  }
+}
+
+// Follows one reader through the steps. `rows` are those that give them an offer.
+fn walk(steps: [Step], id: Size, place: Place, reader: [Int], rows: [Int]) -> List<Giving> {
+  match steps[id] {
+    :ask(question) if passes(question.condition, reader[question.input]) =>
+      walk(steps, question.yes, places.first_of(id), reader, rows)
+    :ask(question) => walk(steps, question.no, places.second_of(id), reader, rows)
+    :both(first, second) => walk(steps, first, places.first_of(id), reader, rows)
+      + walk(steps, second, places.second_of(id), reader, rows)
+    :found(noted) => noted.map(found => Giving { row: found.row, place })
+    :give_one(_) | :give_all(_) => rows.map(row => Giving { row, place })
+  }
+}
+
+fn givings_of_each_reader(sample: Sample, steps: [Step], entry: Entry) -> Set<Giving> {
+  source = sample.tables[entry.source]
+  var givings = Set<Giving>()
+  for at, reader in sample.readers {
+    rows = source.matches[at][..source.offers[at].size]
+    givings.extend(walk(steps, entry.step, places.top_of(entry.source), reader, rows))
+  }
+
+  givings
+}
+
+fn lay_out_all(book: Book, ranks: [Int]) -> (Compiled, Layout) {
+  var budget = Budget { steps: Int.max_value() }
+  compiled = compile.compile(book, ranks, edit budget)
+  (compiled, layout.lay_out(book, compiled, List.filled_by(book.tables.size, at => Size(at))))
+}
+
+test "each place has just the rows whose readers come to it" (seed: u64, ranks: [Int; 3]) {
+  sample = samples.valid_sample(seed)
+  book = parse.parse(sample.text)
+  (compiled, laid_out) = lay_out_all(book, ranks)
+  var lines = Map<Place, Set<Int>>()
+  for entry in laid_out.entries {
+    for giving in givings_of_each_reader(sample, laid_out.steps, entry) {
+      lines.get_or_insert(giving.place, Set()).add(book.tables[entry.source].rows[giving.row].line)
+    }
+  }
+
+  origins = find(book, compiled, laid_out)
+  expect origins.lines == lines
+  for place, expected in lines { expect origins.lines_at(place) == expected.keys().sorted() }
+}
+
+test "the same is found when the rows have to be taken half at a time" (
+  seed: u64,
+  ranks: [Int; 3],
+) {
+  sample = samples.valid_sample(seed)
+  book = parse.parse(sample.text)
+  (compiled, laid_out) = lay_out_all(book, ranks)
+  var budget = Budget { steps: Int.max_value() }
+  for entry in laid_out.entries.filter(entry => compiled.forms[entry.source] is :whole(_)) {
+    rows = compiled.rows(book, entry.source, edit budget)
+    limit: Size = if sample.tables[entry.source].policy == "collect" { rows.size } else { 1 }
+    job = Job { axes: compiled.axes, limit, steps_per_branch: each(0, 2) }
+    returns = places.returns(compiled.axes, laid_out.steps, entry, edit budget)
+    expect Set.of(job.givings(rows, returns, edit budget))
+      == givings_of_each_reader(sample, laid_out.steps, entry)
+  }
+}

@@ -1,4 +1,4 @@
-// offers FILE [--against OLD] [--table NAME]...
+// offers FILE [--against OLD | --rows] [--table NAME]...
 //
 // Compiles a file of decision tables, and prints the code, or how it differs from an older file.
 import cli
@@ -15,6 +15,7 @@ import ./report
 data Options {
   file: cli.FileOrDash,
   against: cli.FileOrDash?,  // print whose offers differ from this file's, in place of the code
+  rows: Bool,                // end each line that gives an offer with its row's line number
   tables: List<Text>,        // print only this table's function, or its changes
 }
 
@@ -36,17 +37,21 @@ fn main() -> u8 {
   options = cli.read<Options>("offers") catch e { return cli.report(e) }
   {
     if options.against is some(old_file) {
+      if options.rows {
+        fail stop(bad_input, "--rows can't go with --against, which prints no code")
+      }
+
       return print_changes(options.file, old_file, options.tables)
     }
 
-    print_code(options.file, options.tables)
+    print_code(options.file, options.tables, options.rows)
     0
   } catch stopped {
     stopped.exit_code
   }
 }
 
-fn print_code(file: cli.FileOrDash, names: [Text]) {
+fn print_code(file: cli.FileOrDash, names: [Text], names_rows: Bool) {
   book = read_book(file)
   printed = tables_to_print(book, names) catch e {
     fail stop(bad_input, "{file.text()}: there's no table called {e.name}")
@@ -56,7 +61,7 @@ fn print_code(file: cli.FileOrDash, names: [Text]) {
     fail refuse(file, book, conflict)
   }
 
-  print(python.write_module(book, compiled, printed))
+  print(python.write_module(book, compiled, printed, names_rows))
 }
 
 // Returns the exit code.

@@ -625,3 +625,93 @@ test "the README shows the report on an edit to its example" with scenarios {
     expect run_command(command) == CommandResult { exit_code: 4, stdout }
   })
 }
+
+// Runs `offers - --rows` on the text, and returns the code. Without its comments on rows, that has
+// to be what's printed without the option.
+fn code_with_rows(text: Str, options: Str = "") -> Text {
+  run = run_command("- --rows {options}", input: text)
+  stdout = run.stdout.lines().map(line => "{line.cut_text("  # line").0}\n").join("")
+  expect run_command("- {options}", input: text) == CommandResult { ..run, stdout }
+  expect run.exit_code == 0 and run.stderr.is_empty()
+  run.stdout
+}
+
+test "--rows counts blank lines and comments" with scenarios {
+  with_tool(() => {
+    text = """
+      # Tiers for the spring campaign.
+      input tenure: 0..600
+
+      table loyalty: unique
+        tenure
+        >= 60  => veteran
+
+        # The first year counts as new.
+        < 12   => new
+        12..59 => regular
+      """
+
+    expect code_with_rows(text).contains("""
+          if tenure < 12:
+              return "new"  # line 9
+          if tenure < 60:
+              return "regular"  # line 10
+          return "veteran"  # line 6
+
+      """)
+  })
+}
+
+const by_days = """
+  input days: 1..7
+  table renewal: first
+    days
+    7    => "plan #2"
+    >= 5 => "15% off"
+    6    => "never given"
+    >= 2 => "5% off"
+  """
+
+test "--rows names the row that wins, and none where there's no offer" with scenarios {
+  with_tool(() => {
+    code = code_with_rows(by_days)
+    expect code.contains("""
+          if days < 2:
+              return None
+          if days < 5:
+              return "5% off"  # line 7
+          if days < 7:
+              return "15% off"  # line 5
+          return "plan #2"  # line 4
+
+      """)
+
+    write_file("a.tables", by_days)
+    expect run_command("a.tables --rows") == CommandResult { stdout: code }
+  })
+}
+
+test "--rows refuses a conflict or a mistake in the same words" with scenarios {
+  with_tool(() => {
+    (policy, exit_code) = each(("unique", u8(1)), ("last", u8(2)))
+    write_file("a.tables", by_days.replace("first", policy))
+    run = run_command("a.tables --rows")
+    expect run == run_command("a.tables") and run.exit_code == exit_code and run.stdout.is_empty()
+    expect run.stderr.contains("unique")
+  })
+}
+
+test "--rows is refused with --against, before either file is read" with scenarios {
+  with_tool(() => {
+    write_file("in", by_days)
+    stderr = "offers: --rows can't go with --against, which prints no code\n"
+    expect run_command("{each("in", "missing", "-")} --rows --against {each("in", "missing", "-")}")
+      == CommandResult { exit_code: 2, stderr }
+  })
+}
+
+test "the help describes --rows" with scenarios {
+  with_tool(() => {
+    expect run_command("--help").stdout.contains("  --rows            end each line that gives")
+  })
+}

@@ -6,6 +6,8 @@ import ./branching { Condition }
 import ./compile { Compiled }
 import ./layout { Found, Layout, Question, Step, code_at }
 import ./meaning
+import ./origins { Origins }
+import ./places { Place, first_of, second_of, top_of }
 
 // Deeper tests move to a function of their own. They'd be hard to read, and Python stops at 100.
 const max_nesting = 10
@@ -29,8 +31,9 @@ const finish_function = """
 
   """
 
-// `printed` has the positions of the tables that get a function.
-pub fn write_module(book: Book, compiled: Compiled, printed: [Size]) -> Text {
+// `printed` has the positions of the tables that get a function. Naming the rows only adds
+// comments.
+pub fn write_module(book: Book, compiled: Compiled, printed: [Size], names_rows: Bool) -> Text {
   // Code is only written from diagrams that are right, and never for a book that has a conflict.
   proved require compiled.is_right_for(book) and meaning.is_unambiguous(book, book.tables.size)
 
@@ -39,7 +42,9 @@ pub fn write_module(book: Book, compiled: Compiled, printed: [Size]) -> Text {
     code += gap_comment(book.inputs, source, compiled.unmatched(at))
   }
 
-  code += functions(book, layout.lay_out(book, compiled, printed))
+  laid_out = layout.lay_out(book, compiled, printed)
+  named = if names_rows { origins.find(book, compiled, laid_out) } else { Origins.empty() }
+  code += functions(book, laid_out, named)
   code + check_function(book.inputs)
 }
 
@@ -61,14 +66,14 @@ fn gap_comment(inputs: [Input], source: Table, unmatched: [List<Int>]) -> Text {
 }
 
 // Writes the tables' functions, and then the helpers that they turned out to need.
-fn functions(book: Book, laid_out: Layout) -> Text {
+fn functions(book: Book, laid_out: Layout, named: Origins) -> Text {
   // This is where the proofs end, so nothing before it can spoil the steps.
   proved require every entry in laid_out.entries {
     code_at(laid_out.steps, entry.step).is_right_for(book, entry.source)
       and code_at(laid_out.steps, entry.step).has_no_settled_test(book)
   }
 
-  var writer = Writer(book.inputs, laid_out)
+  var writer = Writer(book.inputs, laid_out, named)
   names = book.inputs.map(input => input.name).join(", ")
   calls_too_deeply = writer.plans.any(plan => plan.call_depth > max_call_depth)
   if calls_too_deeply { writer.call_style = :finished }
@@ -78,9 +83,9 @@ fn functions(book: Book, laid_out: Layout) -> Text {
     writer.line(1, "\"\"\"{summary(source)}\"\"\"")
     writer.line(1, "_check({names})")
     if writer.plans[entry.step].is_split {
-      writer.write_split_table(entry.step)
+      writer.write_split_table(entry.step, top_of(entry.source))
     } else {
-      writer.write_or_call(entry.step, 1)
+      writer.write_or_call(entry.step, top_of(entry.source), 1)
     }
   }
 
@@ -151,13 +156,14 @@ type CallStyle = direct | postponed | finished
 type Writer {
   inputs: [Input],
   steps: [Step],
+  named: read Origins,
   plans: List<Plan>,
   helpers: List<Size> = [],  // the steps that have a function, in the order of their first calls
   call_style: CallStyle = :direct,
   code: Text = "",
 }
 
-fn Writer.new(inputs: [Input], laid_out: Layout) -> Writer {
+fn Writer.new(inputs: [Input], laid_out: Layout, named: Origins) -> Writer {
   var plans = List<Plan>()
   for step in laid_out.steps {
     var asked = Set<Size>()
@@ -176,7 +182,7 @@ fn Writer.new(inputs: [Input], laid_out: Layout) -> Writer {
 
   for entry in laid_out.entries { plans[entry.step].callers += 1 }
   choose_helpers(laid_out.steps, edit plans)
-  Writer { inputs, steps: laid_out.steps, plans }
+  Writer { inputs, steps: laid_out.steps, named, plans }
 }
 
 // Going backward reaches each step after all of its callers.
@@ -215,29 +221,45 @@ fn choose_helpers(steps: [Step], edit plans: List<Plan>) {
 fn Writer.write_body(edit self, first: Size, depth: Int) {
   var id = first
   loop {
-    match @steps[id] {
-      :give_one(none) => return @line(depth, "return None")
-      :give_one(some(offer)) => return @line(depth, "return {quoted(offer)}")
-      :give_all(offers) => return @line(depth, "return [{quoted_list(offers)}]")
-      :found(rows) => return @write_found(rows, depth)
-      :both(one, other) => {
-        @write_or_call(one, depth)
-        id = other
-      }
-      :ask(question) if @plans[id].is_split => return @write_if("if", question, depth)
-      :ask(question) => {
-        @line(depth, "if {condition_text(@inputs[question.input], question.condition)}:")
-        @write_or_call(question.yes, depth + 1)
-        id = question.no
-      }
+    (one, other) = @steps[id].next_steps() else panic("a body begins with a test or a group")
+    if @steps[id] is :ask(question) {
+      if @plans[id].is_split { return @write_if("if", id, depth) }
+      @line(depth, "if {condition_text(@inputs[question.input], question.condition)}:")
+      @write_or_call(one, first_of(id), depth + 1)
+    } else {
+      @write_or_call(one, first_of(id), depth)
     }
 
-    if @plans[id].is_helper { return @write_call(id, depth) }
+    if @plans[other].is_helper or @steps[other].next_steps() is none {
+      return @write_or_call(other, second_of(id), depth)
+    }
+
+    id = other
   }
 }
 
-fn Writer.write_or_call(edit self, id: Size, depth: Int) {
-  if @plans[id].is_helper { @write_call(id, depth) } else { @write_body(id, depth) }
+// Writes the step that a place leads to.
+fn Writer.write_or_call(edit self, id: Size, place: Place, depth: Int) {
+  match @steps[id] {
+    :give_one(none) => @line(depth, "return None")
+    :give_one(some(offer)) => @write_offers("return {quoted(offer)}", place, depth)
+    :give_all(offers) => @write_offers("return [{quoted_list(offers)}]", place, depth)
+    :found(rows) => @write_found(rows, place, depth)
+    :ask(_) | :both(_, _) if @plans[id].is_helper => @write_call(id, depth)
+    :ask(_) | :both(_, _) => @write_body(id, depth)
+  }
+}
+
+fn Writer.write_offers(edit self, statement: Str, place: Place, depth: Int) {
+  @line(depth, statement + rows_comment(@named.lines_at(place)))
+}
+
+fn rows_comment(lines: [Int]) -> Text {
+  match lines {
+    [] => ""
+    [only] => "  # line {only}"
+    else => "  # lines {lines.map(line => "{line}").join(", ")}"
+  }
 }
 
 fn Writer.write_call(edit self, id: Size, depth: Int) {

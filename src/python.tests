@@ -11,7 +11,7 @@ fn code_for(text: Str) -> Text {
   var budget = Budget { steps: Int.max_value() }
   compiled = compile.compile(book, book.inputs.map(_ => 0), edit budget)
   printed = List.filled_by(book.tables.size, at => Size(at))
-  functions(book, layout.lay_out(book, compiled, printed))
+  functions(book, layout.lay_out(book, compiled, printed), Origins.empty())
 }
 
 test "a branch that's needed twice becomes a function of the inputs that it asks about" {
@@ -129,7 +129,8 @@ test "a shortcut to a helper doesn't hide how deep the longest path to it is" {
 // The code for a collect table that begins at the last of the steps.
 fn code_of_steps(steps: [Step]) -> Text {
   book = parse.parse("{inputs}table gifts: collect\ndays")
-  functions(book, Layout { steps, entries: [layout.Entry { source: 0, step: steps.size - 1 }] })
+  laid_out = Layout { steps, entries: [layout.Entry { source: 0, step: steps.size - 1 }] }
+  functions(book, laid_out, Origins.empty())
 }
 
 fn question(input: Size, condition: Condition, yes: Size, no: Size) -> Step {

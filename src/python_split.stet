@@ -25,39 +25,39 @@ const run_function = """
 
   """
 
-fn Writer.write_split_table(edit self, first: Size) {
+fn Writer.write_split_table(edit self, first: Size, top: Place) {
   @line(1, "_found = \{}  # each matching row's offer, by the row's number")
-  @write_or_call(first, 1)
+  @write_or_call(first, top, 1)
   @line(1, "return _in_order(_found)")
 }
 
-fn Writer.write_found(edit self, rows: [Found], depth: Int) {
+fn Writer.write_found(edit self, rows: [Found], place: Place, depth: Int) {
   match rows {
     [] => {}
-    [only] => @line(depth, "_found[{only.row + 1}] = {quoted(only.offer)}")
+    [only] => @write_offers("_found[{only.row + 1}] = {quoted(only.offer)}", place, depth)
     else => {
       entries = rows.map(each => "{each.row + 1}: {quoted(each.offer)}")
-      @line(depth, "_found.update(\{{entries.join(", ")}})")
+      @write_offers("_found.update(\{{entries.join(", ")}})", place, depth)
     }
   }
 }
 
 // A side that finds nothing is left out, which turns the test around if it's the first side.
-fn Writer.write_if(edit self, keyword: Str, question: Question, depth: Int) {
+fn Writer.write_if(edit self, keyword: Str, id: Size, depth: Int) {
+  :ask(question) = @steps[id] else panic("an if is a question")
   input = @inputs[question.input]
   if finds_nothing(@steps[question.yes]) {
     @line(depth, "{keyword} {opposite_text(input, question.condition)}:")
-    return @write_or_call(question.no, depth + 1)
+    return @write_or_call(question.no, second_of(id), depth + 1)
   }
 
   @line(depth, "{keyword} {condition_text(input, question.condition)}:")
-  @write_or_call(question.yes, depth + 1)
+  @write_or_call(question.yes, first_of(id), depth + 1)
   if is_elif(@steps, question) and not @plans[question.no].is_helper {
-    :ask(next) = @steps[question.no] else panic("an elif is a question")
-    @write_if("elif", next, depth)
+    @write_if("elif", question.no, depth)
   } else if not finds_nothing(@steps[question.no]) {
     @line(depth, "else:")
-    @write_or_call(question.no, depth + 1)
+    @write_or_call(question.no, second_of(id), depth + 1)
   }
 }
 

@@ -715,3 +715,127 @@ test "the help describes --rows" with scenarios {
     expect run_command("--help").stdout.contains("  --rows            end each line that gives")
   })
 }
+
+test "--rows tells apart two lines that give the same offer" with scenarios {
+  with_tool(() => {
+    rows = "< 3 => \"half price\"\n< 12 => \"10% off\"\n< 120 => \"5% off\"\n- => \"half price\""
+    expect code_with_rows(renewal + rows).contains("""
+          if tenure < 3:
+              return "half price"  # line 4
+          if tenure < 12:
+              return "10% off"  # line 5
+          if tenure < 120:
+              return "5% off"  # line 6
+          return "half price"  # line 7
+
+      """)
+  })
+}
+
+test "--rows names no row of a feeding table, and none on a helper's call" with scenarios {
+  with_tool(() => {
+    text = """
+      input tenure: 0..600
+      input region: city, suburbs, rural
+      input days: 1..7
+
+      table loyalty: unique
+        tenure
+        < 12   => new
+        12..59 => regular
+        >= 60  => veteran
+
+      table renewal: first
+        loyalty | region    | days
+        veteran | -         | -    => "25% off"
+        -       | not rural | >= 6 => "15% off"
+        regular | -         | -    => "10% off"
+      """
+
+    expect code_with_rows(text, "--table renewal").contains("""
+          if region == "rural":
+              return _branch_1(tenure)
+          if days < 6:
+              return _branch_1(tenure)
+          if tenure < 60:
+              return "15% off"  # line 14
+          return "25% off"  # line 13
+
+
+      def _branch_1(tenure):
+          if tenure < 12:
+              return None
+          if tenure < 60:
+              return "10% off"  # line 15
+          return "25% off"  # line 13
+
+      """)
+  })
+}
+
+test "--rows names each row of a list" with scenarios {
+  with_tool(() => {
+    text = "{renewal.replace("first", "collect")}>= 120 => mug\n>= 12 => archive\n>= 240 => mug"
+    expect code_with_rows(text).contains("""
+          if tenure < 12:
+              return []
+          if tenure < 120:
+              return ["archive"]  # line 5
+          if tenure < 240:
+              return ["mug", "archive"]  # lines 4, 5
+          return ["mug", "archive", "mug"]  # lines 4, 5, 6
+
+      """)
+  })
+}
+
+test "--rows names a split table's rows where they're noted" with scenarios {
+  with_tool(() => {
+    expect code_with_rows(perks_example).contains("""
+          _found = \{}  # each matching row's offer, by the row's number
+          if student == "yes":
+              _found[1] = "campus edition"  # line 9
+              if days >= 7:
+                  _found.update(\{4: "crossword", 5: "book token"})  # lines 12, 13
+          elif days >= 7:
+              _found[4] = "crossword"  # line 12
+          if autopay == "yes":
+              _found[2] = "free month"  # line 10
+          if tenure >= 12:
+              _found[3] = "archive"  # line 11
+          return _in_order(_found)
+
+      """)
+  })
+}
+
+test "rows that share a line are all named, unless they never give its offer" with scenarios {
+  with_tool(() => {
+    text = "{renewal}12..59 => mug\n< 12 => mug\n< 24 => mug\n"
+    expect code_with_rows(text).contains("< 60:\n        return \"mug\"  # lines 4, 5\n")
+    expect code_with_rows(text.replace("first", "collect")).contains(
+      "[\"mug\", \"mug\"]  # lines 4, 5, 6\n    if tenure < 60:\n        return [\"mug\"]  # line 4\n"
+    )
+    expect code_with_rows("{text}- => mug")
+      .contains("(tenure)\n    return \"mug\"  # lines 4, 5, 7\n")
+  })
+}
+
+test "a helper names the rows of each printed table that calls it" with scenarios {
+  with_tool(() => {
+    text = "{renewal}>= 12 => mug\ntable gift: unique\ntenure\n>= 12 => mug"
+    code = code_with_rows(text)
+    expect code.count("\"mug\"") == 1 and code.contains("\"mug\"  # lines 4, 7\n")
+    expect code_with_rows(text, "-t gift -t renewal").contains("\"mug\"  # lines 4, 7\n")
+    expect code_with_rows(text, "-t gift").contains("\"mug\"  # line 7\n")
+  })
+}
+
+test "two split tables that share a helper each have their rows named in it" with scenarios {
+  with_tool(() => {
+    again = perks_example.cut_text("table perks").1 else panic("expected the table")
+    text = "{perks_example}table again{again}"
+    expect code_with_rows(text).contains("_found[2] = \"free month\"  # lines 10, 17\n")
+    expect code_with_rows(text, "-t again").contains("_found[2] = \"free month\"  # line 17\n")
+  })
+}

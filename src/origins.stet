@@ -67,9 +67,18 @@ fn Job.givings(self, rows: [Diagram], returns: Diagram, edit budget: Budget) -> 
   givings = @givings(earlier, returns, edit budget)
   if @limit > 1 { return givings + @givings(later, returns, edit budget) }
 
-  has_won = diagram.join_all(@axes, earlier, 1, edit budget)
-  others = diagram.combine(@axes, :unless, has_won, returns, edit budget)
+  others = diagram.combine(@axes, :unless, @any_of(earlier, edit budget), returns, edit budget)
   givings + @givings(later, others, edit budget)
+}
+
+// The condition that some row matches. It doesn't say which, as that's what takes so long.
+fn Job.any_of(self, rows: [Diagram], edit budget: Budget) -> Diagram {
+  var conditions = List<Diagram>()
+  for row in rows {
+    conditions.push(diagram.combine(@axes, :when, row, diagram.constant([0]), edit budget))
+  }
+
+  diagram.join_all(@axes, conditions, 1, edit budget)
 }
 
 fn Job.givings_at_once(

@@ -73,3 +73,25 @@ test "the same is found when the rows have to be taken half at a time" (
       == givings_of_each_reader(sample, laid_out.steps, entry)
   }
 }
+
+test "rows that make no difference to the code don't double the work, in the worst order" {
+  set_time_limit(120s)
+
+  // Each of the first 40 inputs only decides which of two rows gives a mug.
+  policy = each("first", "collect")
+  names = List.filled_by(80, at => "n{at}")
+  var text = names.map(name => "input {name}: 0..1\n").join("")
+  text += "table t: {policy}\n{names.join("|")}\n"
+  for at in 0..80 {
+    var cells = names.map(_ => Text("-"))
+    cells[at / 2] = "{at % 2}"
+    if policy == "first" { cells[40 + at / 2] = "1" }
+    text += "{cells.join("|")} => mug\n"
+  }
+
+  book = parse.parse(text)
+  (compiled, laid_out) = lay_out_all(book, names.map(_ => 0))
+  expect compiled.forms[0] is :whole(_)
+  named = Set.of(find(book, compiled, laid_out).lines.values().flat_map(lines => lines.keys()))
+  expect named == Set.of(book.tables[0].rows.map(row => row.line))
+}

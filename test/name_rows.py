@@ -1,0 +1,134 @@
+#!/usr/bin/env python3
+"""Checks the comments that $PROGRAM prints with --rows, on random files and on large ones.
+
+The code is run, and each line keeps count of the rows whose offers it gives. Those come from a direct
+reading of the tables. Once every reader has been tried, they have to be just the rows that it names.
+"""
+import collections
+import os
+import random
+import re
+import subprocess
+
+from independent_rows import KINDS, draw_file, draw_tables
+from random_files import deep_file, finish, sparse_file, varied_file
+
+COMMENT = re.compile(r"  # lines? (\d+(?:, \d+)*)$", re.M)
+
+
+def compile_both_ways(text, requested=()):
+    """Returns the code with comments, or nothing if it's refused. All else has to be as without --rows."""
+    command = [os.environ["PROGRAM"], "-", *(f"--table={name}" for name in requested)]
+    plain, named = (
+        subprocess.run(command + option, input=text, capture_output=True, encoding="utf-8", timeout=30)
+        for option in ([], ["--rows"])
+    )
+    assert plain.returncode in (0, 1) and not COMMENT.search(plain.stdout)
+    assert (named.returncode, named.stderr) == (plain.returncode, plain.stderr)
+    assert COMMENT.sub("", named.stdout) == plain.stdout
+    return named.stdout
+
+
+def comment_for(rows):
+    return f"  # line{'s' * (len(rows) > 1)} {', '.join(map(str, sorted(rows)))}" if rows else ""
+
+
+def rows_by_line(code, file, readers):
+    """For each line of the code, the rows whose offers it gives to any of the readers."""
+    lines, ran, found = COMMENT.sub("", code).split("\n"), [], collections.defaultdict(set)
+    for at, line in enumerate(lines):
+        if statement := re.fullmatch(r'( +)((?:return ["\[](?!offer for)|_found[\[.]).*)', line):
+            numbers = re.findall(r'(\d+)(?:\] =|:) "', line) if statement[2].startswith("_found") else None
+            lines[at] = f"{statement[1]}_ran.append(({at}, {numbers})); {statement[2]}"
+    module = {"_ran": ran}
+    exec("\n".join(lines), module)
+    for reader in readers:
+        matched, offers = file.read(reader)
+        for name in file.printed():
+            ran.clear()
+            module[name](**reader)
+            giving, seen = matched[name][:len(offers[name])], []
+            for at, numbers in ran:
+                rows = [file.tables[name]["rows"][int(n) - 1]["line"] for n in numbers] if numbers else giving
+                found[at].update(rows)
+                seen += rows
+            assert sorted(seen) == giving, f"{name} is wrong for {reader}"
+    return found
+
+
+def twin_file(rng):
+    """Ends with a copy of one of its tables, perhaps short of a row, so the two share helpers."""
+    file = rng.choice([varied_file, sparse_file])(rng)
+    table, lines = rng.choice([*file.tables.values()]), file.text.split("\n")
+    lines += [f"table twin: {table['policy']}", " | ".join(table["columns"])]
+    file.tables["twin"] = {**table, "rows": []}
+    for row in table["rows"]:
+        if rng.random() < 0.9:
+            lines.append(lines[row["line"] - 1])
+            file.tables["twin"]["rows"].append({**row, "line": len(lines)})
+    return finish(rng, lines, file.inputs, file.tables)
+
+
+def check_random(file):
+    """Returns the cases that the file has reached, so that a change can't leave one untried."""
+    code = compile_both_ways(file.text, file.requested)
+    if not code:
+        return ["refused"]
+    found, reached = rows_by_line(code, file, file.readers()), set()
+    table_of = {row["line"]: name for name, table in file.tables.items() for row in table["rows"]}
+    for at, line in enumerate(code.split("\n")):
+        assert line == COMMENT.sub("", line) + comment_for(found[at]), f"{line} comes from {found[at]}"
+        if len({table_of[row] for row in found[at]}) > 1:
+            reached.add("a line that two tables share")
+        elif len(found[at]) > 1 and 'return "' in line:
+            reached.add("one offer from several rows")
+        if found[at] and "_found" in line:
+            reached.add("a split table")
+    return reached
+
+
+def check_unrelated_rows(kind):
+    """There are too many readers to try them all, so this only looks for rows that aren't named."""
+    rng = random.Random(str(kind))
+    file = draw_file(rng, draw_tables(rng, 40, kind), kind)
+    code = compile_both_ways(file.text, file.requested)
+    readers = [{name: rng.choice(each.values) for name, each in file.inputs.items()} for _ in range(20)]
+    lines = code.split("\n")
+    for at, rows in rows_by_line(code, file, readers).items():
+        assert not rows or rows <= {*map(int, COMMENT.search(lines[at])[1].split(", "))}, lines[at]
+
+
+def check_many_ranges(policy):
+    """Each two neighbors give the same offer, so they share a line."""
+    rows = [f"{n * 10}..{n * 10 + 9} => o{n // 2 % 7}" for n in range(50_000)]
+    code = compile_both_ways("\n".join(["input n: 0..499999", f"table t: {policy}", "n", *rows]))
+    assert COMMENT.findall(code) == [f"{n + 4}, {n + 5}" for n in range(0, 50_000, 2)]
+
+
+def check_two_long_lists():
+    """The readers of each later row come by way of every gap between the earlier ones."""
+    rows = [f"{n * 2} | - => a{n % 7}" for n in range(20_000)] + [f"- | {n * 2} => b{n % 7}" for n in range(20_000)]
+    code = compile_both_ways("\n".join(["input a: 0..39999", "input b: 0..39999", "table t: first", "a | b", *rows]))
+    comments = re.findall(r'return "(\w+)"  # lines? (.*)', code)
+    named = sorted((int(row), offer) for offer, listed in comments for row in listed.split(", "))
+    assert named == [(line, row.split()[-1]) for line, row in enumerate(rows, 5)]
+
+
+if __name__ == "__main__":
+    counts = collections.Counter()
+    for make_file, count in [(varied_file, 1000), (deep_file, 20), (sparse_file, 300), (twin_file, 300)]:
+        for seed in range(count):
+            file = make_file(random.Random(seed))
+            try:
+                counts.update(check_random(file))
+            except Exception:
+                print(f"{make_file.__name__}, seed {seed}, --table {file.requested}:\n{file.text}")
+                raise
+    print(counts)
+    assert len(counts) == 4 and min(counts.values()) >= 50
+
+    for kind in KINDS:
+        check_unrelated_rows(kind)
+    for policy in ["first", "unique", "collect"]:
+        check_many_ranges(policy)
+    check_two_long_lists()

@@ -291,32 +291,109 @@ fn Diagram.answers(self) -> List<List<Int>> {
   found.keys()
 }
 
+// Some reader gets this answer from the node.
+pub spec fn is_given(axes: [Axis], nodes: [Node], id: Int, answer: [Int]) -> Bool {
+  any reader: List<Int> {
+    is_in_range(axes, reader) and follow(nodes, id, reader) == answer
+  }
+}
+
 // The answers that some reader gets.
-pub fn Diagram.given_answers(self) -> List<List<Int>> {
+pub fn Diagram.given_answers(self, axes: [Axis]) -> List<List<Int>> {
+  proved require @is_orderly(axes)
+  claim every answer in result { is_given(axes, @nodes, @root, answer) }
+  claim every reader: List<Int> {
+    if is_in_range(axes, reader) { result.has(@answer(reader)) }
+  }
+
   var is_reached = List.filled(@nodes.size, false), given = List<List<Int>>()
   is_reached[@root] = true
   for id, node in reverse @nodes {
+    invariant is_reached.size == @nodes.size
+    invariant every answer in given { is_given(axes, @nodes, @root, answer) }
+    invariant every other in 0..@nodes.size {
+      if is_reached[other] { gives_no_more(axes, @nodes, other, @root) }
+    }
+
+    // Each reader's answer has been listed, or their path has come to a node that's still ahead.
+    invariant every reader: List<Int> {
+      if is_in_range(axes, reader) {
+        given.has(@answer(reader)) or any other in 0..id {
+          is_reached[other] and follow(@nodes, other, reader) == @answer(reader)
+        }
+      }
+    }
+
     if not is_reached[id] { continue }
     match node {
-      :answer(answer) => given.push(answer)
-      :ask(_, branches) => for branch in branches { is_reached[branch.next] = true }
+      :answer(answer) => {
+        prove is_in_range(axes, axes.map(axis => axis.low))
+        prove is_given(axes, @nodes, id, answer)
+        given.push(answer)
+      }
+      :ask(_, branches) => {
+        prove every at in 0..branches.size {
+          gives_no_more(axes, @nodes, branches[at].next, id)
+        } by {
+          branch_gives_no_more(axes, @nodes, id, at)
+        }
+
+        mark(edit is_reached, branches)
+      }
     }
   }
 
   given
 }
 
+fn mark(edit is_reached: List<Bool>, branches: [Branch]) {
+  claim is_reached.size == old is_reached.size and every id in 0..is_reached.size {
+    is_reached[id] == ((old is_reached)[id] or any branch in branches { branch.next == id })
+  }
+
+  for branch in branches { is_reached[branch.next] = true }
+}
+
+// The diagram has only gained nodes, so each of the older one's still gives the same answers.
+pub spec fn Diagram.extends(self, older: Diagram) -> Bool {
+  older.nodes.size <= @nodes.size and every id in 0..older.nodes.size {
+    every reader: List<Int> {
+      follow(@nodes, id, reader) == follow(older.nodes, id, reader)
+    }
+  }
+}
+
 // These three build a diagram a node at a time. The first two return the node's position.
-pub fn Diagram.add_answer(edit self, answer: [Int]) -> Size {
+pub fn Diagram.add_answer(edit self, axes: [Axis], answer: [Int]) -> Size {
+  proved require @is_orderly(axes)
+  claim @is_orderly(axes) and @extends(old self) and result < @nodes.size
+  claim every reader: List<Int> { follow(@nodes, result, reader) == answer }
+
   @nodes.push(:answer(answer))
   @nodes.size - 1
 }
 
 // `router` is one question, whose answers are the positions of the nodes to go on to.
 pub fn Diagram.add_question(edit self, axes: [Axis], router: Diagram) -> Size {
+  proved require @is_orderly(axes) and router.is_orderly(axes)
+  claim @is_orderly(axes) and @extends(old self) and result < @nodes.size
+  claim every reader: List<Int> {
+    if is_in_range(axes, reader) {
+      router.answer(reader) is [next]
+        and follow(@nodes, result, reader) == follow(old @nodes, next, reader)
+    }
+  }
+
   :ask(input, routes) = router.nodes[router.root] else panic("a router asks a question")
   var branches = List<Branch>()
-  for route in routes {
+  for at, route in routes {
+    invariant branches.size == at and every done, branch in branches {
+      branch.high == routes[done].high
+        and router.nodes[routes[done].next] is :answer([position])
+        and position == branch.next
+        and is_later(axes, @nodes, branch.next, input)
+    }
+
     :answer([next]) = router.nodes[route.next] else panic("a router's answer is a position")
     if @nodes[next] is :ask(later, _) and not is_before(axes, input, later) {
       panic("a question leads only to later inputs")
@@ -329,7 +406,11 @@ pub fn Diagram.add_question(edit self, axes: [Axis], router: Diagram) -> Size {
   @nodes.size - 1
 }
 
-pub fn Diagram.start_at(edit self, root: Size) { @root = root }
+pub fn Diagram.start_at(edit self, root: Size) {
+  claim @nodes == old @nodes and @root == root
+
+  @root = root
+}
 
 pub fn Diagram.branch_count(self) -> Int {
   @nodes.sum(node => if node is :ask(_, branches) { branches.size } else { 0 })

@@ -73,13 +73,13 @@ test "a diagram is separated into a piece for each answer, which asks only what 
 
 test "a diagram that's built a node at a time gives only the answers that its root leads to" {
   var tree = constant([7])
-  (eight, nine) = (tree.add_answer([8]), tree.add_answer([9]))
+  (eight, nine) = (tree.add_answer(axes, [8]), tree.add_answer(axes, [9]))
   router = joined([giving([eight], between(axes, 0, 3, 5)), constant([nine])], 1)
   root = tree.add_question(axes, router)
-  expect tree.given_answers() == [[7]]
+  expect tree.given_answers(axes) == [[7]]
 
   tree.start_at(root)
-  expect tree.given_answers().sorted() == [[8], [9]]
+  expect tree.given_answers(axes).sorted() == [[8], [9]]
   expect combined(:when_has(8), tree, constant([0]))
     == combined(:when, between(axes, 0, 3, 5), constant([0]))
 }

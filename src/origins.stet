@@ -93,7 +93,7 @@ fn Job.givings_at_once(
 
   // Each answer is a place and then the rows, or else empty.
   var givings = List<Giving>()
-  for answer in both.given_answers() {
+  for answer in both.given_answers(@axes) {
     place = answer.first() else continue
     givings += answer[1..].map(row => Giving { row, place })
   }

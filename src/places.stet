@@ -57,7 +57,7 @@ type Job { axes: [Axis], steps: [Step] }
 // Adds a node for the step that a place leads to.
 fn Job.add(self, id: Size, place: Place, edit builder: Builder, edit budget: Budget) -> Size {
   if @steps[id] is :found(_) | :both(_, _) { panic("only a split table notes its offers") }
-  :ask(question) = @steps[id] else return builder.tree.add_answer([place])
+  :ask(question) = @steps[id] else return builder.tree.add_answer(@axes, [place])
   if builder.done.get(id) is some(known) { return known }
 
   node = @add_chain(id, question.input, edit builder, edit budget)

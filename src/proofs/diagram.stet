@@ -165,3 +165,29 @@ pub proof fn answer_is_a_node(nodes: [Node], id: Int, reader: [Int]) {
     if 0 <= next < id { answer_is_a_node(nodes, next, reader) }
   }
 }
+
+// Whatever some reader gets from the node `id`, some reader gets from the node `from`.
+spec fn gives_no_more(axes: [Axis], nodes: [Node], id: Int, from: Int) -> Bool {
+  every reader: List<Int> {
+    if is_in_range(axes, reader) { is_given(axes, nodes, from, follow(nodes, id, reader)) }
+  }
+}
+
+// Nothing after a branch asks about its input, so any reader can be given a value that takes it.
+proof fn branch_gives_no_more(axes: [Axis], nodes: [Node], id: Int, at: Int) {
+  require all_orderly(axes, nodes) and 0 <= id < nodes.size
+  require nodes[id] is :ask(_, branches) and 0 <= at < branches.size
+  claim nodes[id] is :ask(_, branches) and gives_no_more(axes, nodes, branches[at].next, id)
+
+  :ask(input, branches) = nodes[id] else return
+  prove every reader: List<Int> {
+    if is_in_range(axes, reader) {
+      is_given(axes, nodes, id, follow(nodes, branches[at].next, reader))
+    }
+  } by {
+    moved = reader.with_item_at(input, branches[at].high)
+    later_ignores_input(axes, nodes, branches[at].next, input, reader, moved)
+    prove is_in_range(axes, moved) and taken(branches, moved[input]) == branches[at].next
+    prove follow(nodes, id, moved) == follow(nodes, branches[at].next, reader)
+  }
+}

@@ -189,6 +189,11 @@ pub fn Compiled.pieces(self, book: Book, at: Size, edit budget: Budget) -> List<
 
 // A diagram for each of a table's rows, which gives the row's position to the readers who match it.
 pub fn Compiled.rows(self, book: Book, at: Size, edit budget: Budget) -> List<Diagram> {
+  proved require @is_right_for(book) and at < book.tables.size
+  claim if succeeds {
+    every row in result { row.is_orderly(@axes) }
+  }
+
   rows = book.tables[at].rows
   scope = Scope { axes: @axes, tables: book.tables, built: @forms[..at] }
   scope.compile_rows(rows, List.filled_by(rows.size, row => row), edit budget)

@@ -47,6 +47,13 @@ pub fn lay_out(book: Book, compiled: Compiled, printed: [Size]) -> Layout {
       and code_at(result.steps, entry.step).is_right_for(book, entry.source)
   }
 
+  // A split table notes its offers, and every step leads only to earlier ones.
+  claim leads_downward(result.steps) and every entry in result.entries {
+    if compiled.forms[entry.source] is :split(_, _) {
+      code_at(result.steps, entry.step).notes_offers(book, entry.source)
+    }
+  }
+
   // No path asks a question that earlier answers have settled.
   claim every entry in result.entries {
     code_at(result.steps, entry.step).has_no_settled_test(book)
@@ -82,6 +89,10 @@ fn Builder.add_table(edit self, book: Book, compiled: Compiled, source: Size) ->
   proved require compiled.is_right_for(book)
   claim (old self).steps().is_prefix_of(@steps()) and result < @steps().size
   claim code_at(@steps(), result).is_right_for(book, source)
+  claim if compiled.forms[source] is :split(_, _) {
+    code_at(@steps(), result).notes_offers(book, source)
+  }
+
   claim code_at(@steps(), result).has_no_settled_test(book)
 
   match compiled.forms[source] {
@@ -201,10 +212,10 @@ fn Builder.add_question(
     any branch in branches { chain.next_at(at) == step_of_node[branch.next] }
   }
 
-  prove every outcomes: List<Bool> {
-    chain_code(@steps(), input, chain, 0).is_possible(book, outcomes)
+  prove every route: Route {
+    chain_code(@steps(), input, chain, 0).is_possible(book, route.outcomes)
   } by {
-    chain_has_any_outcomes(book, @steps(), input, chain, 0, outcomes)
+    chain_has_any_outcomes(book, @steps(), input, chain, 0, route.outcomes)
   }
 
   @add_chain(input, chain)

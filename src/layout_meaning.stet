@@ -144,7 +144,10 @@ pub spec fn Code.is_possible(self, book: Book, outcomes: [Bool]) -> Bool {
   }
 }
 
+// A list of outcomes, with no limit on its length.
+pub spec data Route { outcomes: List<Bool> }
+
 // Whichever way the earlier tests went, some reader passes the next one and some reader fails it.
 pub spec fn Code.has_no_settled_test(self, book: Book) -> Bool {
-  every outcomes: List<Bool> { @is_possible(book, outcomes) }
+  every route: Route { @is_possible(book, route.outcomes) }
 }

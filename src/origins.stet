@@ -23,6 +23,8 @@ pub fn Origins.lines_at(self, place: Place) -> List<Int> {
 }
 
 pub fn find(book: Book, compiled: Compiled, laid_out: Layout) -> Origins {
+  proved require layout.leads_downward(laid_out.steps)
+
   var origins = Origins.empty()
   for entry in laid_out.entries {
     rows = book.tables[entry.source].rows
@@ -35,6 +37,8 @@ pub fn find(book: Book, compiled: Compiled, laid_out: Layout) -> Origins {
 }
 
 fn givings_of(book: Book, compiled: Compiled, steps: [Step], entry: Entry) -> List<Giving> {
+  proved require layout.leads_downward(steps)
+
   if compiled.forms[entry.source] is :split(_, _) { return places.noted(steps, entry) }
 
   var budget = Budget { steps: Int.max_value() }

@@ -11,6 +11,10 @@ spec fn leads_below(step: Step, end: Int) -> Bool {
   }
 }
 
+pub spec fn leads_downward(steps: [Step]) -> Bool {
+  every at, step in steps { leads_below(step, at) }
+}
+
 // Adding steps doesn't change the code of the earlier ones.
 proof fn growing_keeps_code(steps: [Step], grown: [Step], id: Int) {
   about steps.is_prefix_of(grown), code_at(grown, id)
@@ -224,11 +228,13 @@ proof fn both_have_any_outcomes(book: Book, first: Code, second: Code) {
   require every input: Int { not (first.asks(input) and second.asks(input)) }
   claim Code.both(first, second).has_no_settled_test(book)
 
-  prove every outcomes: List<Bool> { Code.both(first, second).is_possible(book, outcomes) } by {
+  prove every route: Route { Code.both(first, second).is_possible(book, route.outcomes) } by {
+    outcomes = route.outcomes
     later = first.outcomes_after(outcomes)
 
     // This supplies the two readers.
-    prove first.is_possible(book, outcomes) and second.is_possible(book, later)
+    prove first.is_possible(book, outcomes)
+      and second.is_possible(book, Route { outcomes: later }.outcomes)
     prove every a: List<Int> {
       every b: List<Int> {
         if meaning.is_reader(book, a)
@@ -289,7 +295,8 @@ proof fn chain_has_any_outcomes(
     next = code_at(steps, chain.next_at(from))
 
     // These supply the reader and the value.
-    prove next.is_possible(book, later) and branching.is_taken(book.inputs[input], chain.arms, from)
+    prove next.is_possible(book, Route { outcomes: later }.outcomes)
+      and branching.is_taken(book.inputs[input], chain.arms, from)
     prove every reader: List<Int> {
       every value: Int {
         if meaning.is_reader(book, reader)

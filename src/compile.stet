@@ -194,9 +194,23 @@ pub fn Compiled.rows(self, book: Book, at: Size, edit budget: Budget) -> List<Di
     every row in result { row.is_orderly(@axes) }
   }
 
+  claim every reader: List<Int> {
+    if succeeds and is_in_range(@axes, reader) {
+      meaning.are_matching_rows(book.tables, at, reader, diagram.all_answers(result, reader))
+        and diagram.all_answers(result, reader).size <= result.size
+    }
+  }
+
   rows = book.tables[at].rows
   scope = Scope { axes: @axes, tables: book.tables, built: @forms[..at] }
-  scope.compile_rows(rows, List.filled_by(rows.size, row => row), edit budget)
+  positions: List<Int> = List.filled_by(rows.size, row => row)
+  prove every reader: List<Int> {
+    scope.lists_rows(rows.size, reader, scope.matching_labels(rows, positions, rows.size, reader))
+  } by {
+    labels_list_rows(scope, positions, rows.size, reader)
+  }
+
+  scope.compile_rows(rows, positions, edit budget)
 }
 
 fn axes_of(book: Book, ranks: [Int]) -> List<Axis> {

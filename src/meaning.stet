@@ -40,6 +40,21 @@ pub spec fn matches_row(tables: [Table], at: Size, row: Int, reader: [Int]) -> B
     and row_matches(tables, at, tables[at].rows[row], reader)
 }
 
+// The reader gets this row's offer: it matches, and the table collects or no earlier row matches.
+pub spec fn gets_row(tables: [Table], at: Size, row: Int, reader: [Int]) -> Bool {
+  matches_row(tables, at, row, reader)
+    and (tables[at].policy is :collect
+      or every earlier in 0..row { not matches_row(tables, at, earlier, reader) })
+}
+
+// `rows` has the position of each row that the reader matches, in rising order.
+pub spec fn are_matching_rows(tables: [Table], at: Size, reader: [Int], rows: [Int]) -> Bool {
+  (every row: Int { rows.has(row) == matches_row(tables, at, row, reader) })
+    and every j in 0..rows.size {
+      every i in 0..j { rows[i] < rows[j] }
+    }
+}
+
 // How many of a table's rows match the reader.
 pub spec fn match_count(book: Book, at: Size, reader: [Int]) -> Int {
   if at < book.tables.size {

@@ -2,10 +2,13 @@
 //
 // Compiling forgets which row gave an offer, so that rows with the same offer can share their
 // tests. This leaves the code as it is, and works out which rows' readers come to each place in it.
-import ./book { Book }
+part proofs/origins
+
+import ./book { Book, Row }
 import ./compile { Compiled }
-import ./diagram { Axis, Budget, Diagram }
-import ./layout { Entry, Layout, Step }
+import ./diagram { Axis, Budget, Diagram, all_answers, cut_off, is_in_range }
+import ./layout { Entry, Layout, Step, code_at }
+import ./meaning
 import ./places { Giving, Place }
 
 // Rows that take more steps than this for each branch are taken half at a time.
@@ -16,37 +19,121 @@ pub type Origins { lines: Map<Place, Set<Int>> }
 
 pub fn Origins.empty() -> Origins { Origins { lines: Map() } }
 
-// Lists each line once, in rising order.
+pub spec fn Origins.names(self, place: Place, line: Int) -> Bool {
+  @lines.get(place) is some(lines) and lines.has(line)
+}
+
 pub fn Origins.lines_at(self, place: Place) -> List<Int> {
+  claim every line: Int { result.has(line) == @names(place, line) }
+
+  // Each line is listed once, in rising order.
+  claim every at in 1..result.size { result[at - 1] < result[at] }
+
   lines = @lines.get(place) else return []
   lines.keys().sorted()
 }
 
+// Some reader gets the row's offer from the entry's table, and gets it at that place.
+pub spec fn is_true(book: Book, steps: [Step], entry: Entry, giving: Giving) -> Bool {
+  any reader: List<Int> {
+    meaning.is_reader(book, reader)
+      and meaning.gets_row(book.tables, entry.source, giving.row, reader)
+      and places.comes_to(steps, entry.step, places.top_of(entry.source), reader, giving)
+  }
+}
+
+// The entry's table has a row on this line of the file, which gives some reader an offer there.
+pub spec fn gives_there(book: Book, steps: [Step], entry: Entry, place: Place, line: Int) -> Bool {
+  any giving: Giving {
+    is_true(book, steps, entry, giving)
+      and giving.place == place
+      and book.tables[entry.source].rows[giving.row].line == line
+  }
+}
+
 pub fn find(book: Book, compiled: Compiled, laid_out: Layout) -> Origins {
-  proved require layout.leads_downward(laid_out.steps)
+  proved require compiled.is_right_for(book)
+  proved require every entry in laid_out.entries {
+    is_laid_out(book, compiled, laid_out.steps, entry)
+  }
+
+  // Every row that gives a reader an offer at a place is named there, and no other row is.
+  claim every place: Place {
+    every line: Int {
+      result.names(place, line)
+        == any entry in laid_out.entries { gives_there(book, laid_out.steps, entry, place, line) }
+    }
+  }
 
   var origins = Origins.empty()
-  for entry in laid_out.entries {
-    rows = book.tables[entry.source].rows
-    for giving in givings_of(book, compiled, laid_out.steps, entry) {
-      origins.lines.get_or_insert(giving.place, Set()).add(rows[giving.row].line)
+  for at, entry in laid_out.entries {
+    invariant every place: Place {
+      every line: Int {
+        origins.names(place, line) == any done in laid_out.entries[..at] {
+          gives_there(book, laid_out.steps, done, place, line)
+        }
+      }
     }
+
+    origins.add(book.tables[entry.source].rows, givings_of(book, compiled, laid_out.steps, entry))
   }
 
   origins
 }
 
-fn givings_of(book: Book, compiled: Compiled, steps: [Step], entry: Entry) -> List<Giving> {
-  proved require layout.leads_downward(steps)
+fn Origins.add(edit self, rows: [Row], givings: [Giving]) {
+  claim every place: Place {
+    every line: Int {
+      @names(place, line) == ((old self).names(place, line) or is_among(rows, givings, place, line))
+    }
+  }
 
-  if compiled.forms[entry.source] is :split(_, _) { return places.noted(steps, entry) }
+  for at, giving in givings {
+    invariant every place: Place {
+      every line: Int {
+        @names(place, line)
+          == ((old self).names(place, line) or is_among(rows, givings[..at], place, line))
+      }
+    }
+
+    @lines.get_or_insert(giving.place, Set()).add(rows[giving.row].line)
+  }
+}
+
+fn givings_of(book: Book, compiled: Compiled, steps: [Step], entry: Entry) -> List<Giving> {
+  proved require compiled.is_right_for(book) and is_laid_out(book, compiled, steps, entry)
+  claim every giving: Giving { result.has(giving) == is_true(book, steps, entry, giving) }
+
+  if compiled.forms[entry.source] is :split(_, _) {
+    prove every giving: Giving {
+      places.can_note(steps, entry.step, places.top_of(entry.source), giving)
+        == is_true(book, steps, entry, giving)
+    } by {
+      noted_rows_are_true(book, steps, entry, giving)
+    }
+
+    return places.noted(steps, entry)
+  }
 
   var budget = Budget { steps: Int.max_value() }
   {
     rows = compiled.rows(book, entry.source, edit budget)
     limit: Size = if book.tables[entry.source].policy is :collect { rows.size } else { 1 }
-    returns = places.returns(compiled.axes, steps, entry, edit budget)
-    Job { axes: compiled.axes, limit, steps_per_branch }.givings(rows, returns, edit budget)
+    prove every reader: List<Int> {
+      every row: Int {
+        if is_in_range(compiled.axes, reader) {
+          cut_off(all_answers(rows, reader), limit).has(row)
+            == meaning.gets_row(book.tables, entry.source, row, reader)
+        }
+      }
+    } by {
+      if is_in_range(compiled.axes, reader) {
+        first_rows_win(book, entry.source, reader, all_answers(rows, reader), limit, row)
+      }
+    }
+
+    endings = places.endings(compiled.axes, steps, entry, edit budget)
+    Job { axes: compiled.axes, limit, steps_per_branch }.givings(rows, endings, edit budget)
   } catch _ {
     panic("the budget has no limit")
   }
@@ -56,29 +143,52 @@ fn givings_of(book: Book, compiled: Compiled, steps: [Step], entry: Entry) -> Li
 // them.
 type Job { axes: [Axis], limit: Size, steps_per_branch: Int }
 
-// `returns` gives each reader their place, or nothing if an earlier row has won.
+// `endings` gives each reader their place, or nothing if an earlier row has won.
 //
 // Telling all the rows apart at once can take exponentially long, even where the code is short.
 // Taking one at a time would go through all of the code for each.
-fn Job.givings(self, rows: [Diagram], returns: Diagram, edit budget: Budget) -> List<Giving> {
-  if rows.size <= 1 { return @givings_at_once(rows, returns, edit budget) }
+fn Job.givings(self, rows: [Diagram], endings: Diagram, edit budget: Budget) -> List<Giving> {
+  proved require @accepts(rows, endings)
+  claim every giving: Giving {
+    if succeeds { result.has(giving) == @is_given(rows, endings, giving) }
+  }
 
-  steps = @steps_per_branch * (returns.branch_count() + rows.sum(row => row.branch_count()))
-  at_once = budget.with_share(steps, (edit share) => @givings_at_once(rows, returns, edit share))
+  if rows.size <= 1 { return @givings_at_once(rows, endings, edit budget) }
+
+  steps = @steps_per_branch * (endings.branch_count() + rows.sum(row => row.branch_count()))
+  at_once = budget.with_share(steps, (edit share) => @givings_at_once(rows, endings, edit share))
   if at_once is some(givings) { return givings }
 
   (earlier, later) = (rows[..rows.size / 2], rows[rows.size / 2..])
-  givings = @givings(earlier, returns, edit budget)
-  if @limit > 1 { return givings + @givings(later, returns, edit budget) }
+  prove every reader: List<Int> {
+    all_answers(rows, reader) == all_answers(earlier, reader) + all_answers(later, reader)
+  }
 
-  others = diagram.combine(@axes, :unless, @any_of(earlier, edit budget), returns, edit budget)
+  givings = @givings(earlier, endings, edit budget)
+  if @limit > 1 { return givings + @givings(later, endings, edit budget) }
+
+  others = diagram.combine(@axes, :unless, @any_of(earlier, edit budget), endings, edit budget)
   givings + @givings(later, others, edit budget)
 }
 
 // The condition that some row matches. It doesn't say which, as that's what takes so long.
 fn Job.any_of(self, rows: [Diagram], edit budget: Budget) -> Diagram {
+  proved require every row in rows { row.is_orderly(@axes) }
+  claim if succeeds { result.is_orderly(@axes) }
+  claim every reader: List<Int> {
+    if succeeds and is_in_range(@axes, reader) {
+      (result.answer(reader).size > 0) == (all_answers(rows, reader).size > 0)
+    }
+  }
+
   var conditions = List<Diagram>()
-  for row in rows {
+  for at, row in rows {
+    invariant every reader: List<Int> {
+      if is_in_range(@axes, reader) {
+        (all_answers(conditions, reader).size > 0) == (all_answers(rows[..at], reader).size > 0)
+      }
+    }
+
     conditions.push(diagram.combine(@axes, :when, row, diagram.constant([0]), edit budget))
   }
 
@@ -88,16 +198,40 @@ fn Job.any_of(self, rows: [Diagram], edit budget: Budget) -> Diagram {
 fn Job.givings_at_once(
   self,
   rows: [Diagram],
-  returns: Diagram,
+  endings: Diagram,
   edit budget: Budget,
 ) -> List<Giving> {
-  matched = diagram.join_all(@axes, rows, @limit, edit budget)
-  given = diagram.combine(@axes, :when, returns, matched, edit budget)
-  both = diagram.combine(@axes, :join(@limit + 1), returns, given, edit budget)
+  proved require @accepts(rows, endings)
+  claim every giving: Giving {
+    if succeeds { result.has(giving) == @is_given(rows, endings, giving) }
+  }
 
-  // Each answer is a place and then the rows, or else empty.
+  matched = diagram.join_all(@axes, rows, @limit, edit budget)
+  given = diagram.combine(@axes, :when, endings, matched, edit budget)
+  both = diagram.combine(@axes, :join(@limit + 1), endings, given, edit budget)
+  prove every reader: List<Int> {
+    every giving: Giving {
+      if is_in_range(@axes, reader) {
+        is_in_answer(both.answer(reader), giving) == @gives(rows, endings, reader, giving)
+      }
+    }
+  }
+
+  givings_in(both.given_answers(@axes))
+}
+
+// Each answer is a place and then the rows, or else empty.
+fn givings_in(answers: [List<Int>]) -> List<Giving> {
+  claim every giving: Giving {
+    result.has(giving) == any answer in answers { is_in_answer(answer, giving) }
+  }
+
   var givings = List<Giving>()
-  for answer in both.given_answers(@axes) {
+  for at, answer in answers {
+    invariant every giving: Giving {
+      givings.has(giving) == any done in answers[..at] { is_in_answer(done, giving) }
+    }
+
     place = answer.first() else continue
     givings += answer[1..].map(row => Giving { row, place })
   }

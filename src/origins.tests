@@ -68,8 +68,8 @@ test "the same is found when the rows have to be taken half at a time" (
     rows = compiled.rows(book, entry.source, edit budget)
     limit: Size = if sample.tables[entry.source].policy == "collect" { rows.size } else { 1 }
     job = Job { axes: compiled.axes, limit, steps_per_branch: each(0, 2) }
-    returns = places.returns(compiled.axes, laid_out.steps, entry, edit budget)
-    expect Set.of(job.givings(rows, returns, edit budget))
+    endings = places.endings(compiled.axes, laid_out.steps, entry, edit budget)
+    expect Set.of(job.givings(rows, endings, edit budget))
       == givings_of_each_reader(sample, laid_out.steps, entry)
   }
 }

@@ -79,7 +79,7 @@ fn noted_at(step: Step, place: Place) -> List<Giving> {
 }
 
 // For a table that isn't split, a diagram that gives each reader the place at which they return.
-pub fn returns(axes: [Axis], steps: [Step], entry: Entry, edit budget: Budget) -> Diagram {
+pub fn endings(axes: [Axis], steps: [Step], entry: Entry, edit budget: Budget) -> Diagram {
   proved require leads_downward(steps)
   claim if succeeds { result.is_orderly(axes) }
   claim every reader: List<Int> {
@@ -99,7 +99,7 @@ pub fn returns(axes: [Axis], steps: [Step], entry: Entry, edit budget: Budget) -
 // `done` has the node for each chain of tests that has been added, by its first step.
 type Builder { tree: Diagram, done: Map<Size, Size> = Map() }
 
-// What stays the same throughout one call of `returns`.
+// What stays the same throughout one call of `endings`.
 type Job { axes: [Axis], steps: [Step] }
   claim leads_downward(@steps)
 

@@ -5,7 +5,7 @@ const axes: List<Axis> = [Axis { low: 0, high: 9, rank: 0 }, Axis { low: 0, high
 // Where the reader returns, in a table that begins at this step.
 fn place_for(steps: [Step], step: Size, reader: [Int]) -> Place {
   var budget = Budget { steps: 1000 }
-  tree = returns(axes, steps, Entry { source: 4, step }, edit budget)
+  tree = endings(axes, steps, Entry { source: 4, step }, edit budget)
   var id = tree.root
   while tree.nodes[id] is :ask(input, branches) {
     taken = branches.first_where(branch => reader[input] <= branch.high) else panic("no branch")

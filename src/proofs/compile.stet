@@ -45,6 +45,30 @@ proof fn labels_are_positions(scope: Scope, rows: [Row], labels: [Int], count: I
   if count > 0 { labels_are_positions(scope, rows, labels, count - 1, reader) }
 }
 
+// `found` has just the current table's matching rows among the first `count`, in rising order.
+spec fn Scope.lists_rows(self, count: Int, reader: [Int], found: [Int]) -> Bool {
+  found.size <= count
+    and (every row: Int {
+      found.has(row) == (row < count and meaning.matches_row(@tables, @built.size, row, reader))
+    })
+    and every j in 0..found.size {
+      every i in 0..j { found[i] < found[j] }
+    }
+}
+
+proof fn labels_list_rows(scope: Scope, labels: [Int], count: Int, reader: [Int]) {
+  require 0 <= count <= scope.tables[scope.built.size].rows.size == labels.size
+    and every at, label in labels { label == at }
+  claim scope.lists_rows(
+    count,
+    reader,
+    scope.matching_labels(scope.tables[scope.built.size].rows, labels, count, reader),
+  )
+  decreases count
+
+  if count > 0 { labels_list_rows(scope, labels, count - 1, reader) }
+}
+
 proof fn labels_are_offers(scope: Scope, rows: [Row], labels: [Int], count: Int, reader: [Int]) {
   require 0 <= count <= rows.size == labels.size
     and every at, row in rows { labels[at] == row.offer }

@@ -66,15 +66,7 @@ pub fn find(book: Book, compiled: Compiled, laid_out: Layout) -> Origins {
   }
 
   var origins = Origins.empty()
-  for at, entry in laid_out.entries {
-    invariant every place: Place {
-      every line: Int {
-        origins.names(place, line) == any done in laid_out.entries[..at] {
-          gives_there(book, laid_out.steps, done, place, line)
-        }
-      }
-    }
-
+  for entry in laid_out.entries {
     origins.add(book.tables[entry.source].rows, givings_of(book, compiled, laid_out.steps, entry))
   }
 
@@ -160,10 +152,6 @@ fn Job.givings(self, rows: [Diagram], endings: Diagram, edit budget: Budget) -> 
   if at_once is some(givings) { return givings }
 
   (earlier, later) = (rows[..rows.size / 2], rows[rows.size / 2..])
-  prove every reader: List<Int> {
-    all_answers(rows, reader) == all_answers(earlier, reader) + all_answers(later, reader)
-  }
-
   givings = @givings(earlier, endings, edit budget)
   if @limit > 1 { return givings + @givings(later, endings, edit budget) }
 
@@ -209,14 +197,6 @@ fn Job.givings_at_once(
   matched = diagram.join_all(@axes, rows, @limit, edit budget)
   given = diagram.combine(@axes, :when, endings, matched, edit budget)
   both = diagram.combine(@axes, :join(@limit + 1), endings, given, edit budget)
-  prove every reader: List<Int> {
-    every giving: Giving {
-      if is_in_range(@axes, reader) {
-        is_in_answer(both.answer(reader), giving) == @gives(rows, endings, reader, giving)
-      }
-    }
-  }
-
   givings_in(both.given_answers(@axes))
 }
 
@@ -227,11 +207,7 @@ fn givings_in(answers: [List<Int>]) -> List<Giving> {
   }
 
   var givings = List<Giving>()
-  for at, answer in answers {
-    invariant every giving: Giving {
-      givings.has(giving) == any done in answers[..at] { is_in_answer(done, giving) }
-    }
-
+  for answer in answers {
     place = answer.first() else continue
     givings += answer[1..].map(row => Giving { row, place })
   }

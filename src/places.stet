@@ -53,7 +53,6 @@ pub fn noted(steps: [Step], entry: Entry) -> List<Giving> {
   is_reached[entry.step] = true
   var givings = noted_at(steps[entry.step], top_of(entry.source))
   for id in reverse 0..entry.step + 1 {
-    invariant is_reached.size == entry.step + 1
     invariant every giving: Giving {
       can_note(steps, entry.step, top_of(entry.source), giving)
         == (givings.has(giving) or any ahead in 0..id {
@@ -133,9 +132,6 @@ fn Job.add_chain(
 
   var routes = List<Diagram>(), id = first, place = start
   while @steps[id] is :ask(question) and question.input == input {
-    invariant @accepts(builder) and builder.tree.extends(old builder.tree)
-    invariant every route in routes { route.is_orderly(@axes) }
-
     // A reader who has passed a test takes the first route that answers, and the rest are at `id`.
     invariant every reader: List<Int> {
       if is_in_range(@axes, reader) {

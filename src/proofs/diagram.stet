@@ -187,7 +187,5 @@ proof fn branch_gives_no_more(axes: [Axis], nodes: [Node], id: Int, at: Int) {
   } by {
     moved = reader.with_item_at(input, branches[at].high)
     later_ignores_input(axes, nodes, branches[at].next, input, reader, moved)
-    prove is_in_range(axes, moved) and taken(branches, moved[input]) == branches[at].next
-    prove follow(nodes, id, moved) == follow(nodes, branches[at].next, reader)
   }
 }

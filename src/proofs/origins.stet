@@ -54,10 +54,6 @@ proof fn first_rows_win(
   require at < book.tables.size and meaning.are_matching_rows(book.tables, at, reader, matched)
   require if book.tables[at].policy is :collect { matched.size <= limit } else { limit == 1 }
   claim cut_off(matched, limit).has(row) == meaning.gets_row(book.tables, at, row, reader)
-
-  if matched.size > 0 {
-    prove matched.has(matched[0]) and meaning.matches_row(book.tables, at, matched[0], reader)
-  }
 }
 
 proof fn noted_rows_are_true(book: Book, steps: [Step], entry: Entry, giving: Giving) {

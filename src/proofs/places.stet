@@ -120,8 +120,6 @@ pub proof fn some_reader_comes(book: Book, steps: [Step], id: Size, start: Place
     meaning.is_reader(book, reader) and comes_to(steps, id, start, reader, giving)
   }
 
-  prove code_at(steps, id)
-    .is_possible(book, Route { outcomes: path_to(steps, id, giving) }.outcomes)
   prove every reader: List<Int> {
     if code_at(steps, id).has_outcomes(reader, path_to(steps, id, giving)) {
       comes_to(steps, id, start, reader, giving)

@@ -1,7 +1,9 @@
 # Notes
 
 ## Open questions
-None.
+- With `--rows`, should rows that give the same offer get a line each? That would pin down a
+  reader's row, but it takes extra tests, and writes branches twice that differ only in their
+  comments, against rule 6. So today they share the line, and it names them all.
 
 ## Rules that must always hold
 1. The code gives every reader the same offers as the tables, including at the ends of every range.
@@ -60,8 +62,9 @@ None.
   rows that give the same offer share a line, it names them all, even in a `first` table.
 - A helper that several printed tables call names the rows of each, and none from a table that
   `--table` leaves out.
-- With `--against`, the first of these is reported: `--rows`, `-` for both files, anything wrong with
-  FILE, anything wrong with OLD, a `--table` that's in neither, and an input with no value in common.
+- With `--against`, the first of these is reported: `--rows`, `-` for both files, anything wrong
+  with FILE, anything wrong with OLD, a `--table` that's in neither, and an input with no value in
+  common.
 - An input with no value in common is refused even if no reported table reads it. A number is never
   the same value as a choice, even one such as `"7"`.
 - A name that's an input in one file and a table in the other is one that's gone and one that's new.

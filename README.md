@@ -3,7 +3,8 @@
 Compiles linked decision tables into nested tests in Python. It divides number ranges where the
 rows do, searches for a short order of questions, and writes identical branches once. It also shows
 readers who match no row, and refuses a unique table if two of its rows can both apply.
-With `--against OLD`, it shows whose offers an edit changes.
+With `--rows`, it says which row gave each offer. With `--against OLD`, it shows whose offers an
+edit changes.
 
     stet build -o offers
     ./offers examples/renewals.tables > renewals.py
@@ -137,6 +138,28 @@ def perks(*, student, autopay, tenure, days):
 An input that many rows share, such as tenure or a table of tiers, is asked about first, and the
 rows are split under each answer. "Size" below says when the code still has to be long.
 
+## Which row gave an offer
+With `--rows`, each line of the code that gives an offer ends with a comment that names its row, by
+the row's line in the file. Lines count from 1, including blank lines and comments. Here is part of
+what `./offers examples/renewals.tables --table renewal --rows` prints:
+```python
+    if days < 6:
+        return _branch_1(tenure)
+    if tenure < 60:
+        return "15% off"  # line 14
+    return "25% off"  # line 13
+```
+- It names the row that gives the offer, and not the rows of the tables that feed its table. In a
+  `first` table, that's the row that wins.
+- A line that comes from several rows names each once, in rising order: `# lines 4, 5, 6`.
+- In a long collect table, the comments go on the lines that note the offers.
+- A line that gives no offer, or only calls a helper, has no comment.
+
+The comments are all that `--rows` changes. So **a line can name several rows even in a `first` or
+`unique` table,** where rows that give the same offer share it. Each of them gives some reader the
+offer there, and a reader's own row is one of them. Likewise, a helper that two printed tables call
+names the rows of both. `--against` prints no code, so the two options are refused together.
+
 ## Whose offers an edit changes
 `offers FILE --against OLD` prints a report in place of the code. In a copy of the example above,
 make readers veterans after 48 months and not 60. This is what
@@ -189,6 +212,10 @@ the steps mean.
 - Each example that's found for a gap is a possible reader who matches no row, and one is found if
   there is any.
 
+For `--rows`, it's proved that the rows found for each line of the steps are true. Every row that
+gives a reader an offer there is among them, and each of them gives some reader an offer there. They
+are listed once each, in rising order. src/places.stet says which line a reader comes to.
+
 For `--against`, both files' tables are put in one book, whose inputs have the compared values.
 src/change_meaning.stet says what a change is. These are proved whenever the comparison finishes:
 - In that book, each table gives a reader what it gives the same reader in its own file, going by
@@ -203,6 +230,8 @@ The proofs don't reach the text at either end. These are only tested:
 - Writing the steps as Python, which includes spelling each test, making helpers so that a shared
   step is written once, sorting a split table's offers by row number, and the check on the inputs.
 - Writing out the example readers and their rows' line numbers.
+- For `--rows`: counting the file's lines, putting each comment on its line of Python, and that the
+  code is otherwise the same, so that every reader gets the same offers.
 - For `--against`: finding the values that both files allow, pairing the tables by name, and writing
   out and sorting the report. Also that each change is shown once, that its example is the earliest,
   that it lists no needless value, and that `some readers` is never said where `all` would be true.
@@ -216,8 +245,10 @@ row can name. It also follows every path, to check that each test can go both wa
 branch is written twice. The files include inputs with one value, the 64-bit ends, deep nesting,
 split tables and `--table`. Other scripts try very large files, Python's own names, and the cost of
 19 kinds of 40-row collect table. One compares 1,500 random pairs of files, and checks each whole
-report against a list of every reader. Another compares large files, with a limit on the time. Tests
-compare this page's examples with the real output.
+report against a list of every reader. Another compares large files, with a limit on the time. For
+`--rows`, one runs the code of about 1,600 random files on every reader, and checks that each line
+names just the rows whose offers it gave. It tries large files too. Tests compare this page's
+examples with the real output.
 
 The proofs take each input to be within its range, which the printed functions check on every call.
 
@@ -238,6 +269,12 @@ There's no limit on time or memory, and these kinds of file can take a lot of bo
   that asks a split table for `none` depends on all its rows, so it needs a good order too.
 - Each cell that reads a table goes through all of that table, unless it's split. 10,000 rows that
   read a table of 10,000 take about 7 seconds, and twice as many take four times as long.
+
+`--rows` adds a few tenths of a second for 50,000 ranges, and next to nothing for 40 unrelated rows.
+It compiles the printed tables' rows once more, so cells that read a long table cost twice as much.
+It also has to find out which rows of a `first` table can win, even if they all give the same offer
+and the code is short. That can be costly when the rows tie many inputs to each other: 60 rows that
+each test three of 40 inputs at random took 2 seconds and 200 MB, against 0.3 seconds without it.
 
 With `--against`, two versions of 40 unrelated collect rows take under a second, in any order of
 inputs, and so do two tables of 5,000 ranges in which every offer has changed. 50,000 take about 4

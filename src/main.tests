@@ -839,3 +839,12 @@ test "two split tables that share a helper each have their rows named in it" wit
     expect code_with_rows(text, "-t again").contains("_found[2] = \"free month\"  # line 17\n")
   })
 }
+
+test "the README shows what --rows prints for its example" with scenarios {
+  with_tool(() => {
+    write_file("examples/renewals.tables", example)
+    [command] = quoted_in_readme("Which row", "`./offers ", "`") else panic("expected a command")
+    [code] = quoted_in_readme("Which row", "```python\n", "```") else panic("expected its code")
+    expect run_command(command).stdout.contains(code)
+  })
+}

@@ -196,45 +196,50 @@ Every change is shown, in three lines:
    first input, then for the second, and so on. FILE sets the order.
 
 ## What's proved, and what's tested
-The tables are compiled to decision diagrams or split into groups, and those are merged into steps.
-A step is one `if` test, one result, or one group followed by another, and the steps are then
-written out as Python. These are proved for every set of tables as it was parsed, whenever the
-compiler finishes. src/meaning.stet says what a table means, and src/layout_meaning.stet says what
-the steps mean.
-- Each printed table's steps give every reader the same offers as its rows, by name and in order,
-  including at the ends of ranges. A split table's steps note just the rows that match, each with
-  its number and its offer.
-- No test is settled by the answers before it. On every path through the steps, some reader passes
-  the next test and some reader fails it. A path through a split table goes through all its groups.
-- No two steps have the same tests and results from there on, even in different tables.
+The tables are first compiled to *steps*, which are then written out as Python. A step is one `if`
+test, one result, or one group of a split table's rows followed by another. **The proofs are about
+the steps, and not about the text that's read or printed.** They hold for every set of tables,
+whenever the program finishes.
+
+These are proved of the code:
+- Each printed table gives every reader the same offers as its rows, including at the ends of ranges.
+  A list is in the rows' order. For a split table, it's proved that the right offers are noted under
+  the right row numbers, and sorting them is only tested.
+- No test is settled by the answers before it. On every path, even from one group of a split table
+  to the next, some reader passes the next test and some reader fails it.
+- Identical branches are one step, even in different tables.
 - A file is refused for a conflict if some reader matches two rows of a unique table, and only then.
-  Each example that's found for it is a possible reader, who matches both rows.
-- Each example that's found for a gap is a possible reader who matches no row, and one is found if
-  there is any.
+  Each example is a possible reader, who matches both rows.
+- If any reader matches no row of a table, an example is found. Each example is a possible reader
+  who matches no row.
 
-For `--rows`, it's proved that the rows found for each line of the steps are true. Every row that
-gives a reader an offer there is among them, and each of them gives some reader an offer there. They
-are listed once each, in rising order. src/places.stet says which line a reader comes to.
+These are proved of `--rows`, for each place in the steps that gives an offer:
+- Every row that gives a reader an offer there is named. In a `first` table, that's the row that wins.
+- Every row that's named gives some reader an offer there.
+- The rows are listed once each, in rising order.
 
-For `--against`, both files' tables are put in one book, whose inputs have the compared values.
-src/change_meaning.stet says what a change is. These are proved whenever the comparison finishes:
-- In that book, each table gives a reader what it gives the same reader in its own file, going by
-  the names of inputs and choices.
-- For each pair of tables that's compared, no change is hidden. Every reader who has a change is
-  within the values that are found for it.
-- No change is invented. Each example is a possible reader who has that change, and wherever
-  `all readers` is found, every reader with those values has it.
+These are proved of `--against`, for the readers who are compared. A list's order isn't a change.
+- Putting the two files side by side alters nobody's offers: each table gives a reader what it gives
+  them in its own file, going by the names of inputs and choices.
+- No change is hidden. In each pair of tables that's compared, every reader who has a change is
+  within the values that are listed for it.
+- No change is invented. Each example is a possible reader who has that change. Where it says
+  `all readers`, every reader with those values has it.
 
-The proofs don't reach the text at either end. These are only tested:
+The exact terms are in src/meaning.stet for a table, src/layout_meaning.stet for the steps,
+src/places.stet for a place, and src/change_meaning.stet for a change.
+
+These are only tested:
 - Reading the file and the options, which includes refusing mistakes, and the exit code.
 - Writing the steps as Python, which includes spelling each test, making helpers so that a shared
-  step is written once, sorting a split table's offers by row number, and the check on the inputs.
+  step is written once, and the check on the inputs.
 - Writing out the example readers and their rows' line numbers.
-- For `--rows`: counting the file's lines, putting each comment on its line of Python, and that the
-  code is otherwise the same, so that every reader gets the same offers.
-- For `--against`: finding the values that both files allow, pairing the tables by name, and writing
-  out and sorting the report. Also that each change is shown once, that its example is the earliest,
-  that it lists no needless value, and that `some readers` is never said where `all` would be true.
+- For `--rows`: counting the file's lines, that each line of Python is a place of its own and gets
+  that place's comment, and that the code is otherwise the same, so every reader gets the same offers.
+- For `--against`: choosing the readers to compare, who have the values that both files allow,
+  pairing the tables by name, and writing out and sorting the report. Also that each change is shown
+  once, that its example is the earliest, that it lists no needless value, and that `some readers`
+  is never said where `all` would be true.
 - That no part of a test is settled, such as one end of `2 <= days <= 5` or one choice in a list.
 - Choosing a short order of questions and whether to split a table, so all that's said about length,
   time and memory, and that the compiler finishes without a panic.

@@ -1,10 +1,5 @@
 # Notes
 
-## Open questions
-- With `--rows`, should rows that give the same offer get a line each? That would pin down a
-  reader's row, but it takes extra tests, and writes branches twice that differ only in their
-  comments, against rule 6. So today they share the line, and it names them all.
-
 ## Rules that must always hold
 1. The code gives every reader the same offers as the tables, including at the ends of every range.
 2. No path through the code asks a question that earlier answers have settled.

@@ -228,6 +228,65 @@ test "a value that can't occur is refused" with scenarios {
   })
 }
 
+const doubtful_none =
+  "renewal has an offer called \"none\", so use quotes for that offer, or rename it"
+
+test "a bare none is refused under a table that has an offer called none" with scenarios {
+  with_tool(() => {
+    rows = "  >= 12 => \"10% off\"\n  -     => \"none\"\n"
+    expect mistake_in("{renewal}{rows}table gifts: collect\n  renewal\n  none => trial\n")
+      == "offers: -:8:3: {doubtful_none}\n"
+  })
+}
+
+test "a bare none is refused in OLD too, after not and among other parts" with scenarios {
+  with_tool(() => {
+    older = """
+      input days: 1..7
+      table renewal: collect
+        days
+        7 => mug
+        6 => "none"
+      table letter: first
+        renewal
+        not mug, none => sorry
+      """
+
+    expect run_against(older.replace(", none", ", \"none\""), older)
+      == CommandResult { exit_code: 2, stderr: "offers: old:8:12: {doubtful_none}\n" }
+  })
+}
+
+test "a cell can name both kinds of none, and other tables' none is bare" with scenarios {
+  with_tool(() => {
+    text = """
+      input tenure: 0..600
+      table renewal: first
+        tenure
+        >= 60 => "25% off"
+        >= 12 => "none"
+      table gifts: collect
+        renewal
+        "none"       => trial
+        none, "none" => leaflet
+      table letter: first
+        gifts
+        none    => thanks
+        trial   => "try us"
+        leaflet => welcome
+      """
+
+    expect run_command("- --table letter", input: text).stdout.contains("""
+          if tenure < 12:
+              return "welcome"
+          if tenure < 60:
+              return "try us"
+          return "thanks"
+
+      """)
+  })
+}
+
 // A collect table whose nth row gives pn if the input fn is yes. Each has the same cell for tenure.
 fn perks(count: Size, tenure: Str) -> Text {
   names = List.filled_by(count, at => "f{at + 1}")

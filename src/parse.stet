@@ -18,7 +18,29 @@ type Column = input(Size) | link(Size)
 // What the next line may be, apart from a declaration.
 type Section = declarations | columns | rows(List<Column>)
 
+spec fn has_no_doubtful_none(tables: [Table]) -> Bool {
+  every at, source in tables {
+    every row in source.rows {
+      every cell in row.cells { is_beyond_doubt(tables[..at], cell) }
+    }
+  }
+}
+
+// If the cell asks for nothing from a table that has an offer called "none", it asks for that offer
+// too. So it matches the same readers, whichever its author meant.
+spec fn is_beyond_doubt(earlier: [Table], cell: Cell) -> Bool {
+  every part in cell.tests {
+    if part is :gives_nothing(source) {
+      source < earlier.size and every offer, name in earlier[source].offers {
+        if name == "none" { cell.tests.has(:gives(source, offer)) }
+      }
+    }
+  }
+}
+
 pub fn parse(text: Str) -> Book fails ParseError {
+  claim if succeeds { has_no_doubtful_none(result.tables) }
+
   var book = Book {}, section = Section.declarations
   for index, source in text.trim_prefix("\u{feff}").lines() {
     var line = scan.new(source, scan.Comments { line: "#" })

@@ -258,3 +258,30 @@ test "nothing lies beyond the 64-bit ends" {
   expect problem("{heading}{each("< {low}", "> {high}")} => a").contains("is outside the range")
   expect problem("{heading}<= {low}, >= {high} => a") == "accepted"
 }
+
+table Spelling | text: Str {
+  bare         | "none"
+  quoted       | "\"none\""
+  capital      | "None"
+  other        | "mug"
+}
+
+test "a bare none is refused just when its table has that offer and its cell doesn't name it" (
+  drawn: [Spelling; 4],
+) {
+  (parts, prefix, has_offer) = (drawn[..each(1..=4)], each("", "not "), each(true, false))
+  if parts.has(:quoted) and not has_offer { return }
+
+  // Neither the other table nor the cell before makes any difference.
+  text = "input n: 0..9\ntable other: first\nn\n- => \"none\"\n"
+    + "table tier: {each(Policy.all).name}\nn\n1 => mug\n2 => None\n"
+    + "{if has_offer { "3 => \"none\"" } else { "" }}\ntable t: first\nother | tier\n"
+  start = "\"none\" | {prefix}"
+  found = problem("{text}{start}{parts.map(part => part.text).join(", ")} => a")
+  if has_offer and not parts.has(:quoted) and parts.find(:bare) is some(at) {
+    column = start.size + parts[..at].sum(part => part.text.size + 2) + 1
+    expect found.starts_with("12:{column}: tier has an offer called \"none\"")
+  } else {
+    expect found == "accepted"
+  }
+}

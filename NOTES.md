@@ -9,8 +9,8 @@
 6. Identical branches are written once. A branch runs from any `if` to the end of its block.
 7. Collect rows that have no input in common never double the code, the time or the memory. Where
    short code would break rule 2, the code is longer.
-8. A file never gives code if it has overlapping bounds in one cell, a misplaced `#`, or a part of a
-   cell that no value passes.
+8. A file never gives code if it has overlapping bounds in one cell, a misplaced `#`, a part of a
+   cell that no value passes, or a `none` that could mean either no offer or one called `"none"`.
 9. `--against` hides no change. Every compared reader whose result differs, apart from a list's
    order, falls under a change that's shown, within its listed values.
 10. `--against` invents no change. Each example reader really has that change, and `all readers` is
@@ -45,7 +45,7 @@
 - Every table is checked for gaps and conflicts, even if `--table` leaves it out.
 - Up to three readers are shown for a table's gaps, and up to five pairs of rows for a conflict.
 - Only the first mistake, or the first table with a conflict, is reported. A misplaced `#` comes
-  before any other mistake on its line.
+  before any other mistake on its line, and a doubtful `none` after any other in its cell.
 - A branch that's only a `return`, or only notes offers, is repeated. Tests more than ten deep, or
   after more than 100 `elif`s, move to a helper.
 - In a split collect table, rows are numbered from 1, and an `if` that's needed twice is a helper

@@ -103,6 +103,10 @@ number:** `6,7` is 6 or 7, and `< 9,99` is `< 9` or 99, with no warning.
 Some value in the input's range has to pass each part of a cell. With `days: 1..7`, `8` and `> 7`
 are refused, even after `not`, while `5..9` is fine.
 
+Under a table that has an offer called `"none"`, a bare `none` could mean either thing, so it's
+refused, even among other parts or after `not`. Use quotes for the offer, or rename it. A cell that
+names both, as in `none, "none"`, is fine.
+
 ## Long collect tables
 A short `collect` table has a `return` for each different list. That would double with every
 unrelated row, so where it's shorter, the table is split into groups of rows that have no input in
@@ -198,8 +202,8 @@ Every change is shown, in three lines:
 ## What's proved, and what's tested
 The tables are first compiled to *steps*, which are then written out as Python. A step is one `if`
 test, one result, or one group of a split table's rows followed by another. **The proofs are about
-the steps, and not about the text that's read or printed.** They hold for every set of tables,
-whenever the program finishes.
+the tables as they were read and the steps, and not about the text that's read or printed.** They
+hold for every set of tables, whenever the program finishes.
 
 These are proved of the code:
 - Each printed table gives every reader the same offers as its rows, including at the ends of ranges.
@@ -212,6 +216,9 @@ These are proved of the code:
   Each example is a possible reader, who matches both rows.
 - If any reader matches no row of a table, an example is found. Each example is a possible reader
   who matches no row.
+
+One thing is proved of reading a file: none is accepted with a cell that asks for no offer from a
+table that has an offer called `"none"`, unless the cell asks for that offer too.
 
 These are proved of `--rows`, for each place in the steps that gives an offer:
 - Every row that gives a reader an offer there is named. In a `first` table, that's the row that wins.
@@ -230,7 +237,8 @@ The exact terms are in src/meaning.stet for a table, src/layout_meaning.stet for
 src/places.stet for a place, and src/change_meaning.stet for a change.
 
 These are only tested:
-- Reading the file and the options, which includes refusing mistakes, and the exit code.
+- The rest of reading the file and the options, which includes refusing other mistakes, the
+  messages and the exit code.
 - Writing the steps as Python, which includes spelling each test, making helpers so that a shared
   step is written once, and the check on the inputs.
 - Writing out the example readers and their rows' line numbers.

@@ -1,4 +1,6 @@
 // Reads a book from its text, a line at a time. README.md describes the format.
+part proofs/parse
+
 import scan { ParseError, Scanner }
 import ./book { Book, Cell, Input, Policy, Row, Span, Table, Test }
 
@@ -21,18 +23,19 @@ type Section = declarations | columns | rows(List<Column>)
 spec fn has_no_doubtful_none(tables: [Table]) -> Bool {
   every at, source in tables {
     every row in source.rows {
-      every cell in row.cells { is_beyond_doubt(tables[..at], cell) }
+      every cell in row.cells { is_beyond_doubt(tables, at, cell) }
     }
   }
 }
 
 // If the cell asks for nothing from a table that has an offer called "none", it asks for that offer
 // too. So it matches the same readers, whichever its author meant.
-spec fn is_beyond_doubt(earlier: [Table], cell: Cell) -> Bool {
+spec fn is_beyond_doubt(tables: [Table], at: Int, cell: Cell) -> Bool {
   every part in cell.tests {
     if part is :gives_nothing(source) {
-      source < earlier.size and every offer, name in earlier[source].offers {
-        if name == "none" { cell.tests.has(:gives(source, offer)) }
+      source < at < tables.size and match tables[source].offers.find("none") {
+        some(offer) => cell.tests.has(:gives(source, offer))
+        none => true
       }
     }
   }
@@ -43,6 +46,8 @@ pub fn parse(text: Str) -> Book fails ParseError {
 
   var book = Book {}, section = Section.declarations
   for index, source in text.trim_prefix("\u{feff}").lines() {
+    invariant is_sound(book, section)
+
     var line = scan.new(source, scan.Comments { line: "#" })
     {
       check_comment_start(source)
@@ -63,6 +68,9 @@ pub fn parse(text: Str) -> Book fails ParseError {
 }
 
 fn read_line(edit book: Book, edit section: Section, edit line: Scanner, number: Int) {
+  proved require is_sound(book, section)
+  claim if succeeds { is_sound(book, section) }
+
   if section is :columns {
     section = :rows(read_columns(book, edit line))
   } else if eat_declaration(edit line, "input") {
@@ -169,6 +177,10 @@ fn read_new_name(book: Book, edit line: Scanner) -> Text {
 }
 
 fn read_columns(book: Book, edit line: Scanner) -> List<Column> {
+  claim if succeeds {
+    every column in result { reads_earlier(book, column) }
+  }
+
   var columns: List<Column> = [read_column(book, edit line)]
   while line.eat_token("|") { columns.push(read_column(book, edit line)) }
   columns
@@ -187,6 +199,12 @@ fn read_column(book: Book, edit line: Scanner) -> Column {
 
 // Adds a row to the book's last table.
 fn read_row(edit book: Book, columns: [Column], edit line: Scanner, number: Int) {
+  proved require has_no_doubtful_none(book.tables)
+  proved require every column in columns { reads_earlier(book, column) }
+  claim if succeeds {
+    has_no_doubtful_none(book.tables) and book.tables.size == old book.tables.size
+  }
+
   var cells = List<Cell>()
   for index, column in columns {
     if read_cell(book, column, edit line) is some(cell) { cells.push(cell) }
@@ -206,14 +224,24 @@ fn read_row(edit book: Book, columns: [Column], edit line: Scanner, number: Int)
 
 // Returns none for a dash, which accepts anything.
 fn read_cell(book: Book, column: Column, edit line: Scanner) -> Cell? {
+  proved require reads_earlier(book, column)
+  claim if succeeds and result is some(cell) {
+    is_beyond_doubt(book.tables, book.tables.size - 1, cell)
+  }
+
   is_negative_number = line.skip_to_token() is some('-') and line.rest.get(1) is some('0'..='9')
   if not is_negative_number and line.eat("-") { return none }
 
   is_negated = line.eat_keyword("not", word_bytes)
-  var tests = List<Test>(), bounds = Bounds {}
+  var tests = List<Test>(), bounds = Bounds {}, bare_none_at: Size? = none
   loop {
+    invariant every each in tests {
+      if each is :gives_nothing(source) { column == :link(source) and bare_none_at is not none }
+    }
+
     start = token_start(edit line)
     part = read_test(book, column, edit line)
+    if part is :gives_nothing(_) and bare_none_at is none { bare_none_at = start }
     if part is :within(_, span) { bounds.add(span) }
     if bounds is Bounds { low: some(low), high: some(high) } and low <= high {
       advice = "a comma means \"or\", so to ask for both tests, write the range {low}..{high}"
@@ -221,8 +249,18 @@ fn read_cell(book: Book, column: Column, edit line: Scanner) -> Cell? {
     }
 
     tests.push(part)
-    if not line.eat_token(",") { return Cell { is_negated, tests } }
+    if not line.eat_token(",") { break }
   }
+
+  if column is :link(source)
+      and bare_none_at is some(start)
+      and book.tables[source].offers.find("none") is some(offer)
+      and not tests.has(:gives(source, offer)) {
+    advice = "has an offer called \"none\", so use quotes for that offer, or rename it"
+    fail line.error_at(start, "{book.tables[source].name} {advice}")
+  }
+
+  Cell { is_negated, tests }
 }
 
 // The lowest number that passes a cell's `>` or `>=`, and the highest that passes its `<` or `<=`.

@@ -22,8 +22,8 @@ pub type Order = List<Size>
 
 type Attempt { order: Order, compiled: Compiled, length: Int, steps: Int }
 
-// Aims for the fewest tests in the printed tables.
-pub fn compile_compactly(book: Book, printed: [Size]) -> Compiled {
+// Aims for the fewest tests in the printed tables. `effort` is for improving on the first order.
+pub fn compile_compactly(book: Book, printed: [Size], effort: Int = improvement_steps) -> Compiled {
   // Every reader gets the same offers from the compiled forms as from the tables.
   claim if succeeds { result.is_right_for(book) }
 
@@ -35,7 +35,7 @@ pub fn compile_compactly(book: Book, printed: [Size]) -> Compiled {
 
   starts = starting_orders(book)
   var best = first_to_finish(book, printed, starts)
-  var allowance = Budget { steps: improvement_steps }
+  var allowance = Budget { steps: effort }
   for order in starts {
     if order != best.order { _ = best.try_order(book, printed, order, edit allowance) }
   }

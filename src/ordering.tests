@@ -3,10 +3,10 @@ import ./parse
 import ./samples
 
 // For the file's last table.
-fn tests_needed(text: Str) -> Int {
+fn tests_needed(text: Str, effort: Int = improvement_steps) -> Int {
   book = parse.parse(text)
   printed: List<Size> = [book.tables.size - 1]
-  layout.lay_out(book, compile_compactly(book, printed), printed).length()
+  layout.lay_out(book, compile_compactly(book, printed, effort), printed).length()
 }
 
 // A table of yes-or-no inputs. Each row lists the inputs that it tests, and their values.
@@ -51,7 +51,9 @@ test "the chosen order is never worse than the declared one" (seed: u64) {
   text = samples.valid_sample(seed).text
   book = parse.parse(text)
   declared = attempt(book, [book.tables.size - 1], [0, 1, 2], 1_000_000) else panic("it's small")
-  expect tests_needed(text) <= declared.length
+
+  // A small effort is to a small file what the usual one is to a large file.
+  expect tests_needed(text, each(improvement_steps, 1000, 100, 0)) <= declared.length
 }
 
 test "an input that's read through a table is kept with those that it's tested with" {

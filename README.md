@@ -277,9 +277,15 @@ There's no limit on time or memory, and these kinds of file can take a lot of bo
   test a random pair of 40 yes-or-no inputs, 40 such rows give about 700 lines, 60 give 5,000 and 80
   give 75,000, and 120 take gigabytes. The work is done even if `--table` leaves that table out.
 - The order of questions is the best that a short search finds. With 30 or so inputs that different
-  tables pair up in different ways, it can give 400,000 lines where a few hundred would do. The
-  declared order is always tried, so declare inputs next to those that they're tested with. A cell
-  that asks a split table for `none` depends on all its rows, so it needs a good order too.
+  tables pair up in different ways, it can give 400,000 lines where a few hundred would do. A file
+  that takes over a second to compile once gets hardly any search. The declared order is tried in
+  files of every size, so declare inputs next to those that they're tested with, and those with
+  long tables, such as postal codes, first. A cell that asks a split table for `none` depends on
+  all its rows, so it needs a good order too.
+- **The declared order is given up** if compiling the file in it takes over four times the work of
+  the best order so far, and more than a few hundredths of a second. Its code would usually be long
+  too. It could have been short if the work goes into a table that `--table` leaves out, or into
+  rows that other rows hide or that give the same offer.
 - Each cell that reads a table goes through all of that table, unless it's split. 10,000 rows that
   read a table of 10,000 take about 7 seconds, and twice as many take four times as long.
 

@@ -11,6 +11,9 @@ import ./pairing
 pub const first_steps = 100_000
 const improvement_steps = 5_000_000
 
+// An order that takes more than this many times the work of the best so far is seldom better.
+const max_work_ratio = 4
+
 // An input that fewer collect rows depend on costs little, however late it's asked.
 const min_shared_rows = 3
 
@@ -37,7 +40,16 @@ pub fn compile_compactly(book: Book, printed: [Size], effort: Int = improvement_
   var best = first_to_finish(book, printed, starts)
   var allowance = Budget { steps: effort }
   for order in starts {
-    if order != best.order { _ = best.try_order(book, printed, order, edit allowance) }
+    if order == best.order { continue }
+
+    // The declared order is the author's cure for long code, so it doesn't depend on what's left.
+    limit = if order.is_sorted() {
+      max(first_steps, best.steps * max_work_ratio)
+    } else {
+      best.trial_steps(allowance)
+    }
+
+    _ = best.try_order(book, printed, order, limit, edit allowance)
   }
 
   while best.try_moves(book, printed, edit allowance) {}
@@ -223,22 +235,28 @@ fn Attempt.try_moves(edit self, book: Book, printed: [Size], edit allowance: Bud
       if @order[place] == input { continue }
       var moved = @order.filter(other => other != input)
       moved.insert(place, input)
-      if @try_order(book, printed, moved, edit allowance) { has_improved = true }
+      if @try_order(book, printed, moved, @trial_steps(allowance), edit allowance) {
+        has_improved = true
+      }
     }
   }
 
   has_improved
 }
 
-// Switches to the order if it's better. One that takes far more work seldom is, so it's cut short.
+fn Attempt.trial_steps(self, allowance: Budget) -> Int {
+  min(allowance.steps, @steps * max_work_ratio)
+}
+
+// Switches to the order if it compiles within the steps, and is better.
 fn Attempt.try_order(
   edit self,
   book: Book,
   printed: [Size],
   order: Order,
+  steps: Int,
   edit allowance: Budget,
 ) -> Bool {
-  steps = min(allowance.steps, @steps * 4)
   other = attempt(book, printed, order, steps) else {
     allowance.steps -= steps
     return false

@@ -4,6 +4,7 @@
 Each kind of file is tried with more and more rows, so one that runs away fails while it's small.
 """
 import os
+import random
 import resource
 import subprocess
 from concurrent.futures import ProcessPoolExecutor
@@ -19,6 +20,10 @@ def run(text, *options, exit_code=0, megabytes=100):
     return done
 
 
+def cells(count, tested):
+    return " | ".join(tested.get(at, "-") for at in range(count))
+
+
 def check_postal_zones():
     """The declared order is the short one, whichever feeding table comes first."""
     for zips, years, lines in [(10_000, 25, 40_409), (40_000, 50, 160_759)]:
@@ -32,7 +37,39 @@ def check_postal_zones():
             assert length == lines, f"{zips} postal codes give {length} lines"
 
 
-CHECKS = [check_postal_zones]
+def cross_sell(count, order, extra=()):
+    """A reader who has any add-on is offered a trial of each one that they lack."""
+    names = [f"a{n}" for n in range(count)]
+    lines = [f"input a{n}: yes, no" for n in order] + ["table owned: collect", " | ".join(names)]
+    lines += [f"{cells(count, {n: 'yes'})} => has{n}" for n in range(count)]
+    lines += ["table trials: collect", " | ".join(["owned", *names])]
+    lines += [f"not none | {cells(count, {n: 'no'})} => try{n}" for n in range(count)]
+    return "\n".join([*lines, *extra])
+
+
+def check_cross_sell():
+    for count in [12, 40]:
+        everybody = [f"{cells(count + 1, {})} => newsletter"]
+        shuffled = random.Random(count).sample(range(count), count)
+        for text in [cross_sell(count, range(count)), cross_sell(count, shuffled, everybody)]:
+            for options in [[], ["--rows"], ["--table=owned"], ["--table=trials"]]:
+                length = run(text, *options).stdout.count("\n")
+                assert length < 50 * count, f"{count} add-ons give {length} lines"
+
+    letter = ["table letter: first", "a7", "yes => thanks", "- => plain"]
+    code = run(cross_sell(40, range(40), everybody + letter), "--table=letter").stdout
+    assert "# Every reader matches a row of trials.\n" in code
+    assert '    if a7 == "yes":\n        return "thanks"\n    return "plain"\n' in code
+
+    with open("cross_sell", "w") as old:
+        old.write(cross_sell(40, shuffled))
+    report = run(cross_sell(40, range(40)).replace("try7", "mug"), "--against=cross_sell", exit_code=4).stdout
+    reader = ", ".join(f'a{n}="{"no" if n == 7 else "yes"}"' for n in range(40))
+    readers = f'  some readers with a7 "no"\n  such as: {reader}\n'
+    assert report == f'owned: no change\ntrials: gains "mug"\n{readers}trials: loses "try7"\n{readers}'
+
+
+CHECKS = [check_postal_zones, check_cross_sell]
 
 if __name__ == "__main__":
     # Each check has a process of its own, so the memory that's measured is its own too.

@@ -257,7 +257,7 @@ their rows. It tries every reader, or for a wide range, the values at and next t
 row can name. It also follows every path, to check that each test can go both ways and that no
 branch is written twice. The files include inputs with one value, the 64-bit ends, deep nesting,
 split tables and `--table`. Other scripts try very large files, Python's own names, and the cost of
-19 kinds of 40-row collect table. One compares 1,500 random pairs of files, and checks each whole
+26 kinds of 40-row collect table. One compares 1,500 random pairs of files, and checks each whole
 report against a list of every reader. Another compares large files, with a limit on the time. For
 `--rows`, one runs the code of about 1,600 random files on every reader, and checks that each line
 names just the rows whose offers it gave. It tries large files too. Tests compare this page's

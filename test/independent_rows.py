@@ -50,6 +50,14 @@ def draw_tables(rng, count, kind):
         if "tiers" in kind:
             tables["tier"] = "first", TIER_ROWS
             cells["tier"] = gives(*rng.sample(TIERS, rng.randint(1, 4)))
+    if "cross-sell" in kind:  # Through this table, every row depends on all the other rows' inputs.
+        flags = {key: cell for cells, _ in rows for key, cell in cells.items() if cell in (YES, NO)}
+        opposites = [({key: NO if cell is YES else YES}, key) for key, cell in flags.items()]
+        tables["lacks"] = ("first" if "fed by first" in kind else "collect"), opposites
+        for cells, _ in rows:
+            cells["lacks"] = "not none", bool
+    if "everybody" in kind:
+        rows.append(({}, "newsletter"))
     if "bundle" in kind:
         rows.insert(rng.choice([0, count // 2, count]), ({"f1": YES, f"f{count}": YES}, "bundle"))
     if "many bundles" in kind:
@@ -140,6 +148,9 @@ KINDS = [
     ["letter for pairs"],
     ["tiers", "decoy", "tenure last"],
     ["inserts by tier", "tenure last"],
+    ["cross-sell"],
+    *(["cross-sell", each] for each in ["fed by first", "everybody", "two inputs", "tiers", "letter"]),
+    ["cross-sell", "tenure", "tenure last"],
 ]
 
 if __name__ == "__main__":

@@ -140,7 +140,9 @@ def perks(*, student, autopay, tenure, days):
     return _in_order(_found)
 ```
 An input that many rows share, such as tenure or a table of tiers, is asked about first, and the
-rows are split under each answer. "Size" below says when the code still has to be long.
+rows are split under each answer. Rows that all depend on the same inputs, as when each asks whether
+another table gives anything, are split if that about halves the code. "Size" below says when the
+code still has to be long.
 
 ## Which row gave an offer
 With `--rows`, each line of the code that gives an offer ends with a comment that names its row, by

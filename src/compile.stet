@@ -14,6 +14,11 @@ const max_overlap_examples = 5
 // shorter.
 const steps_per_branch = 8
 
+// Rows that all depend on the same inputs seldom gain from a split, and take longer to join. So
+// their diagram gets more steps, and is kept unless it has this many times the split's branches.
+const alike_steps_per_branch = 32
+const alike_margin = 2
+
 // A unique table has rows that can both apply.
 pub data Conflict { source: Size, overlaps: List<Overlap> }
 
@@ -254,12 +259,16 @@ fn Scope.compile_table(self, edit budget: Budget) -> Form {
   }
 
   rows = @compile_rows(source.rows, labels, edit budget)
-  if source.policy is :collect and not ask_alike(rows) { return @shorter_form(rows, edit budget) }
+  if source.policy is :collect and can_come_apart(rows) { return @shorter_form(rows, edit budget) }
 
   :whole(diagram.join_all(@axes, rows, limit, edit budget))
 }
 
-// Rows that all depend on the same inputs have little to gain from a split.
+// Rows that depend on the same inputs stay tied, unless an answer can free a row of another input.
+fn can_come_apart(rows: [Diagram]) -> Bool {
+  not ask_alike(rows) or rows.any(row => row.can_skip_input())
+}
+
 fn ask_alike(rows: [Diagram]) -> Bool {
   asked = rows.map(row => row.inputs()).filter(inputs => not inputs.is_empty())
   asked.all(inputs => inputs == asked[0])
@@ -284,10 +293,16 @@ fn Scope.shorter_form(self, rows: [Diagram], edit budget: Budget) -> Form {
     else return :whole(diagram.join_all(@axes, rows, rows.size, edit budget))
 
   length = groups.branch_count()
-  steps = steps_per_branch * (length + rows.sum(row => row.nodes.size))
+  (per_branch, margin) = if ask_alike(rows) {
+    (alike_steps_per_branch, alike_margin)
+  } else {
+    (steps_per_branch, 1)
+  }
+
+  steps = per_branch * (length + rows.sum(row => row.nodes.size))
   whole =
     budget.with_share(steps, (edit share) => diagram.join_all(@axes, rows, rows.size, edit share))
-  if whole is some(tree) and tree.branch_count() <= length { return :whole(tree) }
+  if whole is some(tree) and tree.branch_count() <= margin * length { return :whole(tree) }
   :split(groups, @tests_from_rows(rows, edit budget))
 }
 

@@ -142,15 +142,20 @@ pub fn Budget.spend(edit self, steps: Int = 1) {
   @steps -= steps
 }
 
-// Gives some work a budget of its own, which is paid from this one. Returns none if that runs out.
+// Gives some work a budget of its own, which is paid from this one. Returns none if that runs out,
+// and fails as soon as this one does.
 pub fn Budget.with_share<T>(
   edit self,
   steps: Int,
   work: fn(edit Budget) -> T fails OverBudget,
 ) -> T? {
-  var share = Budget { steps }
-  made: T? = work(edit share) catch _ { none }
-  @spend(steps - share.steps)
+  allowed = min(steps, @steps)
+  var share = Budget { steps: allowed }
+  made: T? = work(edit share) catch e {
+    if allowed < steps { fail e } else { none }
+  }
+
+  @spend(allowed - share.steps)
   made
 }
 
@@ -416,6 +421,21 @@ pub fn Diagram.branch_count(self) -> Int {
 
 pub fn Diagram.inputs(self) -> Set<Size> {
   Set.of(@nodes.filter_map(node => if node is :ask(input, _) { input } else { none }))
+}
+
+// Whether some reader gets an answer without being asked about all of the diagram's inputs.
+pub fn Diagram.can_skip_input(self) -> Bool {
+  var fewest_questions = List<Int?>()
+  for node in @nodes {
+    fewest_questions.push(match node {
+      :answer(answer) => if answer.is_empty() { none } else { 0 }
+      :ask(_, branches) => {
+        branches.filter_map(branch => fewest_questions[branch.next]).min().map(later => later + 1)
+      }
+    })
+  }
+
+  fewest_questions[@root] is some(fewest) and fewest < @inputs().size
 }
 
 pub spec fn lists_inputs(nodes: [Node], by_node: [List<Size>]) -> Bool {

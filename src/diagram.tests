@@ -56,6 +56,30 @@ test "work stops when the budget runs out" {
   expect budget.steps == 0
 }
 
+test "a share stops at its own limit, or at what's left of the budget" {
+  var budget = Budget { steps: 10 }, done = 0
+  expect budget.with_share(4, (edit share) => {
+    for _ in 0..99 { share.spend() }
+  }) is none
+
+  expect budget.steps == 6
+  expect budget.with_share(50, (edit share) => {
+    for _ in 0..99 {
+      share.spend()
+      done += 1
+    }
+  }) fails OverBudget {}
+
+  expect done == 6
+}
+
+test "an input can be skipped if one answer is enough, but not if it only rules a reader out" {
+  (one, other) = (between(axes, 0, 3, 5), between(axes, 1, 0, 0))
+  expect joined([one, other], 1).can_skip_input()
+  expect not combined(:when, one, other).can_skip_input()
+  expect not constant([]).can_skip_input() and not constant([0]).can_skip_input()
+}
+
 fn giving(answer: [Int], condition: Diagram) -> Diagram {
   combined(:when, condition, constant(answer))
 }

@@ -69,7 +69,17 @@ def check_cross_sell():
     assert report == f'owned: no change\ntrials: gains "mug"\n{readers}trials: loses "try7"\n{readers}'
 
 
-CHECKS = [check_postal_zones, check_cross_sell]
+def check_cross_sell_by_tier():
+    """Tenure has to be asked first, though it's declared and mentioned after every add-on."""
+    tier = "input tenure: 0..600\ntable tier: first\ntenure\n>= 12 => gold\n"
+    for count in [20, 40]:
+        text = cross_sell(count, range(count)).replace("not none |", "not none | gold |")
+        text = text.replace("table trials: collect\nowned |", f"{tier}table trials: collect\nowned | tier |")
+        length = run(text, megabytes=200).stdout.count("\n")
+        assert length < 50 * count, f"{count} add-ons give {length} lines"
+
+
+CHECKS = [check_postal_zones, check_cross_sell, check_cross_sell_by_tier]
 
 if __name__ == "__main__":
     # Each check has a process of its own, so the memory that's measured is its own too.

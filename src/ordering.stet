@@ -1,6 +1,6 @@
 // Chooses the order of the questions, by compiling the book in several and keeping the shortest
 // code. Every order gives the same offers, so a poor choice here only costs length.
-import ./book { Book, Row }
+import ./book { Book, Cell }
 import ./compile { Compiled, Conflict }
 import ./diagram { Budget, OverBudget }
 import ./layout
@@ -17,7 +17,7 @@ const max_work_ratio = 4
 // An input that fewer collect rows depend on costs little, however late it's asked.
 const min_shared_rows = 3
 
-// A row that depends on more inputs than this says little about which of them belong together.
+// A row or a cell that depends on more inputs than this says little about which belong together.
 const max_followed_inputs = 8
 
 // An order lists each input that some row tests.
@@ -129,7 +129,24 @@ fn starting_orders(book: Book) -> List<Order> {
   // Collect rows can't be split until the inputs that they share have been asked about.
   shared = shared_inputs(book, reaches)
   for order in copy orders { orders.push_unique(shared_first(order, shared)) }
+
+  // A cell that depends on very many inputs makes them all look as shared as the few that matter.
+  narrow = without_wide_cells(book, reaches)
+  orders.push_unique(shared_first(by_first_use, shared_inputs(narrow, follow_links(narrow).0)))
   orders
+}
+
+fn without_wide_cells(book: Book, reaches: [Reach]) -> Book {
+  var narrow = copy book, feeders = Set<Size>()
+  for edit source in narrow.tables {
+    for edit row in source.rows {
+      row.cells.retain(
+        cell => inputs_of(book, [cell], reaches, edit feeders).size <= max_followed_inputs
+      )
+    }
+  }
+
+  narrow
 }
 
 fn shared_first(order: Order, shared: Map<Size, Int>) -> Order {
@@ -145,7 +162,7 @@ fn follow_links(book: Book) -> (List<Reach>, Set<Size>) {
   for source in book.tables {
     var by_row = List<Order>(), by_offer = List.filled(source.offers.size, Set<Size>())
     for row in source.rows {
-      inputs = inputs_of(book, row, reaches, edit feeders)
+      inputs = inputs_of(book, row.cells, reaches, edit feeders)
       by_offer[row.offer].extend(inputs)
       by_row.push(inputs)
     }
@@ -156,10 +173,10 @@ fn follow_links(book: Book) -> (List<Reach>, Set<Size>) {
   (reaches, feeders)
 }
 
-// The inputs that a row depends on. The tables that it reads are added to `feeders`.
-fn inputs_of(book: Book, row: Row, reaches: [Reach], edit feeders: Set<Size>) -> Order {
+// The inputs that the cells depend on. The tables that they read are added to `feeders`.
+fn inputs_of(book: Book, cells: [Cell], reaches: [Reach], edit feeders: Set<Size>) -> Order {
   var inputs = Set<Size>()
-  for cell in row.cells {
+  for cell in cells {
     for part in cell.tests {
       match part {
         :within(input, _) => _ = inputs.add(input)

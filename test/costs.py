@@ -5,6 +5,7 @@ Each kind of file is tried with more and more rows, so one that runs away fails 
 """
 import os
 import random
+import re
 import resource
 import subprocess
 from concurrent.futures import ProcessPoolExecutor
@@ -79,7 +80,23 @@ def check_cross_sell_by_tier():
         assert length < 50 * count, f"{count} add-ons give {length} lines"
 
 
-CHECKS = [check_postal_zones, check_cross_sell, check_cross_sell_by_tier]
+def check_bundles():
+    """Each row wants three of 40 add-ons, so any two rows conflict."""
+    names = [f"a{n}" for n in range(40)]
+    for count in [40, 80]:
+        rng = random.Random(1)
+        rows = [rng.sample(range(40), 3) for _ in range(count)]
+        lines = [f"input {name}: yes, no" for name in names] + ["table bundles: unique", " | ".join(names)]
+        text = "\n".join(lines + [f"{cells(40, dict.fromkeys(row, 'yes'))} => discount" for row in rows])
+        refusal = run(text, exit_code=1)
+        assert refusal.stdout == "" and "bundles is declared unique" in refusal.stderr
+        pairs = re.findall(r"lines (\d+) and (\d+): (.*)", refusal.stderr)
+        assert len({pair[:2] for pair in pairs}) == len(pairs) == 5
+        for *both, reader in pairs:
+            assert all(f'a{n}="yes"' in reader for line in both for n in rows[int(line) - len(lines) - 1])
+
+
+CHECKS = [check_postal_zones, check_cross_sell, check_cross_sell_by_tier, check_bundles]
 
 if __name__ == "__main__":
     # Each check has a process of its own, so the memory that's measured is its own too.

@@ -1,3 +1,4 @@
+import random
 import ./parse
 import ./samples
 
@@ -124,4 +125,26 @@ test "rows don't conflict if only a reader who can't exist would match both" {
   expect offers_for("{tier}gold | - => a\n- | < 60 => b", [[59], [60]]) == ["b", "a"]
   expect offers_for("{tier}gold | - => a\n- | <= 60 => b", []) fails Conflict { source: 1, .. }
   expect offers_for("{tier}- | >= 99 => a\n- | not <= 99 => b", [[99]]) == ["a"]
+}
+
+type Shuffle = u64 where it < 10
+
+test "a conflict is found without working out the rest of the table" (seed: Shuffle) {
+  // Each row wants three of 40 flags, and a code of its own unless it's from `start` up to `end`.
+  // The other rows are costly too, unless the code is asked first.
+  (start, end, code_rank) =
+    each((0, 80, 1), (0, 2, 1), (3, 4, 1), (40, 80, -1), (20, 60, -1), (70, 80, -1))
+  var rng = random.new(seed), flags = List.filled_by(40, at => at)
+  names = flags.map(at => "n{at}")
+  var text = names.map(name => "input {name}: 0..1\n").join("")
+  text += "input code: 0..79\ntable t: unique\n{names.join("|")}|code\n"
+  for row in 0..80 {
+    rng.shuffle(edit flags)
+    text += List.filled_by(40, at => if flags[..3].has(at) { "1|" } else { "-|" }).join("")
+    text += if start <= row < end { "- => mug\n" } else { "{row} => mug\n" }
+  }
+
+  var budget = Budget { steps: 100_000 }
+  ranks = names.map(_ => 0) + [code_rank]
+  expect compile(parse.parse(text), ranks, edit budget) fails Conflict { source: 0, .. }
 }

@@ -10,6 +10,10 @@ import ./split { Split }
 const max_unmatched_examples = 3
 const max_overlap_examples = 5
 
+// Once a conflict is known, looking for more examples of it gets about the steps of a plain table.
+const min_example_steps = 20_000
+const example_steps_per_branch = 32
+
 // A diagram that takes more steps than this for each of a split's branches is unlikely to be
 // shorter.
 const steps_per_branch = 8
@@ -368,7 +372,7 @@ fn link_tests(tables: [Table]) -> List<Test> {
   found.keys()
 }
 
-// Works out each reader's first two matching rows, and looks for answers that have both.
+// One overlap is enough to refuse the table, so more are looked for only while that's cheap.
 fn Scope.find_overlaps(self, edit budget: Budget) -> List<Overlap> {
   claim if succeeds {
     every overlap in result { @is_real(overlap) }
@@ -383,11 +387,66 @@ fn Scope.find_overlaps(self, edit budget: Budget) -> List<Overlap> {
   rows = @tables[@built.size].rows
   positions: List<Int> = List.filled_by(rows.size, at => at)
   parts = @compile_rows(rows, positions, edit budget)
-  first_two = diagram.join_all(@axes, parts, 2, edit budget)
   prove every reader: List<Int> {
     @lists_matches(rows, rows.size, reader, @matching_labels(rows, positions, rows.size, reader))
   } by {
     labels_are_positions(self, rows, positions, rows.size, reader)
+  }
+
+  found = search(@axes, parts, 1, edit budget).overlaps
+  if found.is_empty() { return [] }
+
+  steps = min_example_steps + example_steps_per_branch * parts.sum(part => part.branch_count())
+  more = budget.with_share(
+    steps,
+    (edit share) => search(@axes, parts, max_overlap_examples, edit share).overlaps,
+  )
+  (more else found).sorted_by(overlap => (overlap.first, overlap.second))
+}
+
+// Each reader's first two matches among some rows, and the overlaps that those show.
+data Searched { first_two: Diagram, overlaps: List<Overlap> }
+
+// Takes the rows half at a time, and stops at the first part of them that has enough overlaps. Rows
+// that overlap a lot can take exponentially long to tell apart.
+fn search(axes: [Axis], rows: [Diagram], enough: Size, edit budget: Budget) -> Searched {
+  proved require enough > 0 and every row in rows { row.is_orderly(axes) }
+  claim if succeeds {
+    result.first_two.is_orderly(axes)
+      and every overlap in result.overlaps { overlap.is_among(axes, rows) }
+  }
+
+  claim every reader: List<Int> {
+    if succeeds and result.overlaps.size < enough and is_in_range(axes, reader) {
+      result.first_two.answer(reader) == diagram.cut_off(diagram.all_answers(rows, reader), 2)
+    }
+  }
+
+  claim every reader: List<Int> {
+    if succeeds and result.overlaps.is_empty() and is_in_range(axes, reader) {
+      diagram.all_answers(rows, reader).size <= 1
+    }
+  }
+
+  first_two = if rows.size <= 1 {
+    diagram.join_all(axes, rows, 2, edit budget)
+  } else {
+    earlier = search(axes, rows[..rows.size / 2], enough, edit budget)
+    if earlier.overlaps.size >= enough { return earlier }
+    later = search(axes, rows[rows.size / 2..], enough, edit budget)
+    if later.overlaps.size >= enough { return later }
+    diagram.combine(axes, :join(2), earlier.first_two, later.first_two, edit budget)
+  }
+
+  Searched { overlaps: overlaps_in(axes, first_two), first_two }
+}
+
+// Looks for answers that have two rows.
+fn overlaps_in(axes: [Axis], first_two: Diagram) -> List<Overlap> {
+  proved require first_two.is_orderly(axes)
+  claim every overlap in result { overlap.is_answer_of(axes, first_two) }
+  claim every reader: List<Int> {
+    if result.is_empty() and is_in_range(axes, reader) { first_two.answer(reader).size != 2 }
   }
 
   prove every reader: List<Int> {
@@ -400,11 +459,11 @@ fn Scope.find_overlaps(self, edit budget: Budget) -> List<Overlap> {
 
   var overlaps = List<Overlap>()
   for at, node in first_two.nodes {
-    invariant every overlap in overlaps { @is_real(overlap) }
+    invariant every overlap in overlaps { overlap.is_answer_of(axes, first_two) }
     invariant every reader: List<Int> {
       every seen in first_two.nodes[..at] {
         if overlaps.is_empty()
-            and is_in_range(@axes, reader)
+            and is_in_range(axes, reader)
             and seen is :answer(pair)
             and pair.size == 2 {
           first_two.answer(reader) != pair
@@ -413,14 +472,14 @@ fn Scope.find_overlaps(self, edit budget: Budget) -> List<Overlap> {
     }
 
     :answer([first, second]) = node else continue
-    for reader in diagram.readers_given(@axes, first_two, [first, second], 1) {
+    for reader in diagram.readers_given(axes, first_two, [first, second], 1) {
       overlaps.push(Overlap { reader, first, second })
     }
 
     if overlaps.size >= max_overlap_examples { break }
   }
 
-  overlaps.sorted_by(overlap => (overlap.first, overlap.second))
+  overlaps
 }
 
 // Each row's diagram gives its label to the readers who match it.

@@ -29,6 +29,17 @@ spec fn Scope.is_real(self, overlap: Overlap) -> Bool {
     and meaning.matches_both(@tables, @built.size, overlap.first, overlap.second, overlap.reader)
 }
 
+spec fn Overlap.is_answer_of(self, axes: [Axis], tree: Diagram) -> Bool {
+  is_in_range(axes, @reader) and tree.answer(@reader) == [@first, @second]
+}
+
+// The two rows come one after the other, among those that the reader matches.
+spec fn Overlap.is_among(self, axes: [Axis], rows: [Diagram]) -> Bool {
+  matched = diagram.all_answers(rows, @reader)
+  is_in_range(axes, @reader)
+    and any at in 1..matched.size { matched[at - 1] == @first and matched[at] == @second }
+}
+
 // `found` has the position of each matching row among the first `count`, in order.
 spec fn Scope.lists_matches(self, rows: [Row], count: Int, reader: [Int], found: [Int]) -> Bool {
   0 <= count <= rows.size

@@ -3,6 +3,7 @@
 
 Each kind of file is tried with more and more rows, so one that runs away fails while it's small.
 """
+import itertools
 import os
 import random
 import re
@@ -96,7 +97,26 @@ def check_bundles():
             assert all(f'a{n}="yes"' in reader for line in both for n in rows[int(line) - len(lines) - 1])
 
 
-CHECKS = [check_postal_zones, check_cross_sell, check_cross_sell_by_tier, check_bundles]
+def check_pairs_of_flags():
+    """Each row wants two flags of its own, and the last gives the same offer without them."""
+    for count, has_defaults in itertools.product([18, 22, 24, 26, 27, 40], [False, True]):
+        fs, gs = ([f"{letter}{n}" for n in range(count)] for letter in "fg")
+        own = [cells(count, {n: "yes"}) for n in range(count)]
+        inputs = [*(f"input {name}: yes, no" for name in fs + gs), "input tenure: 0..600"]
+        member = ["table member: first", " | ".join(fs), *(f"{row} => member" for row in own)]
+        renewal = ["table renewal: first", " | ".join([*fs, *gs, "tenure"])]
+        renewal += [f"{row} | {row} | >= 12 => discount" for row in [*own, cells(count, {})]]
+        if has_defaults:
+            member.append(f"{cells(count, {})} => guest")
+            renewal.append(f"{cells(2 * count + 1, {})} => standard")
+        for lines in [inputs + member + renewal, inputs + renewal + member]:
+            code = run("\n".join(lines), "--rows", *["--table=renewal"] * has_defaults).stdout
+            named = ", ".join(str(at) for at, line in enumerate(lines, 1) if line.endswith("discount"))
+            other = f'"standard"  # line {lines.index(renewal[-1]) + 1}' if has_defaults else "None"
+            assert f'< 12:\n        return {other}\n    return "discount"  # lines {named}\n' in code
+
+
+CHECKS = [check_postal_zones, check_cross_sell, check_cross_sell_by_tier, check_bundles, check_pairs_of_flags]
 
 if __name__ == "__main__":
     # Each check has a process of its own, so the memory that's measured is its own too.

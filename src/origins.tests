@@ -1,3 +1,4 @@
+import random
 import ./branching { Condition }
 import ./parse
 import ./samples { Sample }
@@ -94,4 +95,37 @@ test "rows that make no difference to the code don't double the work, in the wor
   expect compiled.forms[0] is :whole(_)
   named = Set.of(find(book, compiled, laid_out).lines.values().flat_map(lines => lines.keys()))
   expect named == Set.of(book.tables[0].rows.map(row => row.line))
+}
+
+type Shuffle = u64 where it < 5
+
+// The flags that each row wants.
+type Ties = pairs | triples | neighbors
+
+test "rows that an order makes costly to tell apart are named, though the code is short" (
+  seed: Shuffle,
+) {
+  set_time_limit(120s)
+  (ties, count) = (each(Ties.all), 24)
+  var rng = random.new(seed), rows = List.filled_by(count, at => at)
+  rng.shuffle(edit rows)
+  names = List.filled_by(3 * count, at => "n{at}")
+  var text = names.map(name => "input {name}: 0..1\n").join("")
+  text += "table t: first\n{names.join("|")}\n"
+  for row in rows {
+    wanted: List<Int> = match ties {
+      :pairs => [row, count + row]
+      :triples => [row, count + row, 2 * count + row]
+      :neighbors => [row, count + row, count + (row + 1) % count]
+    }
+
+    text += "{List.filled_by(names.size, at => if wanted.has(at) { "1" } else { "-" }).join("|")} => mug\n"
+  }
+
+  // The first of these makes the code short, and hides the second.
+  text += "{names.map(_ => Text("-")).join("|")} => mug\n".repeat(2)
+  book = parse.parse(text)
+  (compiled, laid_out) = lay_out_all(book, names.map(_ => 0))
+  expect find(book, compiled, laid_out).lines_at(places.top_of(0))
+    == book.tables[0].rows[..count + 1].map(row => row.line)
 }

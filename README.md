@@ -294,8 +294,10 @@ There's no limit on time or memory, and these kinds of file can take a lot of bo
 `--rows` adds a few tenths of a second for 50,000 ranges, and next to nothing for 40 unrelated rows.
 It compiles the printed tables' rows once more, so cells that read a long table cost twice as much.
 It also has to find out which rows of a `first` table can win, even if they all give the same offer
-and the code is short. That can be costly when the rows tie many inputs to each other: 60 rows that
-each test three of 40 inputs at random took 2 seconds and 200 MB, against 0.3 seconds without it.
+and the code is short. For that it tries the code's order of questions, and one that keeps each row's
+inputs together. Neither helps when the rows tie many inputs to each other: 60 rows that each test
+three of 40 inputs at random took 3 seconds and 270 MB, against 0.3 seconds without it, and 80 took
+12 seconds and 540 MB.
 
 With `--against`, two versions of 40 unrelated collect rows take under a second, in any order of
 inputs, and so do two tables of 5,000 ranges in which every offer has changed. 50,000 take about 4

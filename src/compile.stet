@@ -222,7 +222,7 @@ pub fn Compiled.rows(self, book: Book, at: Size, edit budget: Budget) -> List<Di
   scope.compile_rows(rows, positions, edit budget)
 }
 
-fn axes_of(book: Book, ranks: [Int]) -> List<Axis> {
+pub fn axes_of(book: Book, ranks: [Int]) -> List<Axis> {
   claim has_ranges_of(result, book)
 
   var axes = List<Axis>()

@@ -231,6 +231,88 @@ pub fn join_all(axes: [Axis], parts: [Diagram], limit: Size, edit budget: Budget
   combine(axes, :join(limit), left, right, edit budget)
 }
 
+pub spec fn have_same_ranges(a: [Axis], b: [Axis]) -> Bool {
+  a.size == b.size and every at in 0..a.size { a[at].low == b[at].low and a[at].high == b[at].high }
+}
+
+// Gives the same answers, but asks its questions in the order of `axes`.
+pub fn Diagram.reordered(self, own_axes: [Axis], axes: [Axis], edit budget: Budget) -> Diagram {
+  proved require @is_orderly(own_axes) and have_same_ranges(own_axes, axes)
+  claim if succeeds { result.is_orderly(axes) }
+  claim every reader: List<Int> {
+    if succeeds and is_in_range(axes, reader) { result.answer(reader) == @answer(reader) }
+  }
+
+  var by_node = List<Diagram>()
+  for id, node in @nodes {
+    invariant by_node.size == id and every tree in by_node { tree.is_orderly(axes) }
+    invariant every reader: List<Int> {
+      every done, tree in by_node {
+        if is_in_range(axes, reader) { tree.answer(reader) == follow(@nodes, done, reader) }
+      }
+    }
+
+    by_node.push(match node {
+      :answer(answer) => constant(answer)
+      :ask(input, branches) => choose(axes, input, branches, by_node, edit budget)
+    })
+  }
+
+  by_node[@root]
+}
+
+// Gives each reader their answer from the diagram that their branch leads to.
+fn choose(
+  axes: [Axis],
+  input: Size,
+  branches: [Branch],
+  trees: [Diagram],
+  edit budget: Budget,
+) -> Diagram {
+  proved require input < axes.size and branches.size > 0 and is_rising(axes[input], branches)
+  proved require every branch in branches {
+    branch.next < trees.size and trees[branch.next].is_orderly(axes)
+  }
+
+  claim if succeeds { result.is_orderly(axes) }
+  claim every reader: List<Int> {
+    if succeeds
+        and is_in_range(axes, reader)
+        and reader[input] <= branches[branches.size - 1].high {
+      0 <= taken(branches, reader[input]) < trees.size
+        and result.answer(reader) == trees[taken(branches, reader[input])].answer(reader)
+    }
+  }
+
+  if branches is [only] { return trees[only.next] }
+
+  middle = branches.size / 2
+  is_low = between(axes, input, Int.min_value(), branches[middle - 1].high)
+  low = choose(axes, input, branches[..middle], trees, edit budget)
+  high = choose(axes, input, branches[middle..], trees, edit budget)
+  if_low = combine(axes, :when, is_low, low, edit budget)
+  if_high = combine(axes, :unless, is_low, high, edit budget)
+  prove every reader: List<Int> {
+    low.answer(reader).size <= Size.largest() and high.answer(reader).size <= Size.largest()
+  } by {
+    answer_is_a_node(low.nodes, low.root, reader)
+    answer_is_a_node(high.nodes, high.root, reader)
+  }
+
+  prove every value: Int {
+    if value <= branches[branches.size - 1].high {
+      taken(branches, value)
+        == if value <= branches[middle - 1].high {
+          taken(branches[..middle], value)
+        } else {
+          taken(branches[middle..], value)
+        }
+    }
+  }
+
+  combine(axes, :join(Size.largest()), if_low, if_high, edit budget)
+}
+
 // One answer, and a diagram that gives it to some readers and nothing to the rest.
 pub data Piece { answer: List<Int>, tree: Diagram }
 

@@ -71,7 +71,10 @@ pub fn check(book: Book) -> Checked {
 // The orders to try for a book that holds two versions. An order has to suit both at once.
 pub fn joint_orders(joint: Book, versions: [Checked]) -> List<Order> {
   reaches = follow_links(joint).0
-  chained = order_through_rows(reaches)
+  chained = order_through_rows(
+    reaches.flat_map(reach => reach.by_row),
+    reaches.flat_map(reach => reach.all),
+  )
   var orders: List<Order> = [chained, shared_first(chained, shared_inputs(joint, reaches))]
   for version in versions {
     var inputs = Set<Size>()
@@ -86,10 +89,15 @@ pub fn joint_orders(joint: Book, versions: [Checked]) -> List<Order> {
   Set.of(orders + starting_orders(joint)).keys()
 }
 
+// An order for telling rows apart, given each one's inputs.
+pub fn order_for_rows(by_row: [Order]) -> Order {
+  order_through_rows(by_row, narrowest_first(by_row))
+}
+
 // Goes from each row to the others that share an input with it. So where two versions group their
-// inputs in different ways, both versions' groups stay close together.
-fn order_through_rows(reaches: [Reach]) -> Order {
-  rows = reaches.flat_map(reach => reach.by_row).filter(row => row.size <= max_followed_inputs)
+// inputs in different ways, both versions' groups stay close together. The rest of `all` come last.
+fn order_through_rows(by_row: [Order], all: [Size]) -> Order {
+  rows = by_row.filter(row => row.size <= max_followed_inputs)
   var rows_by_input = Map<Size, List<Size>>()
   for at, row in rows {
     for input in row { rows_by_input.get_or_insert(input, []).push(at) }
@@ -103,7 +111,7 @@ fn order_through_rows(reaches: [Reach]) -> Order {
     }
   }
 
-  for reach in reaches { inputs.extend(reach.all) }
+  inputs.extend(all)
   inputs.keys()
 }
 

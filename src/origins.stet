@@ -9,6 +9,7 @@ import ./compile { Compiled }
 import ./diagram { Axis, Budget, Diagram, all_answers, cut_off, is_in_range }
 import ./layout { Entry, Layout, Step, code_at }
 import ./meaning
+import ./ordering
 import ./places { Giving, Place }
 
 // Rows that take more steps than this for each branch are taken half at a time.
@@ -125,7 +126,8 @@ fn givings_of(book: Book, compiled: Compiled, steps: [Step], entry: Entry) -> Li
     }
 
     endings = places.endings(compiled.axes, steps, entry, edit budget)
-    Job { axes: compiled.axes, limit, steps_per_branch }.givings(rows, endings, edit budget)
+    job = Job { axes: compiled.axes, limit, steps_per_branch }
+    job.givings_in_either_order(book, rows, endings, edit budget)
   } catch _ {
     panic("the budget has no limit")
   }
@@ -134,6 +136,68 @@ fn givings_of(book: Book, compiled: Compiled, steps: [Step], entry: Entry) -> Li
 // A reader gets the offers of their first matching rows, up to `limit`, which is one or all of
 // them.
 type Job { axes: [Axis], limit: Size, steps_per_branch: Int }
+
+// The code's order of questions was chosen for its length. Rows that make no difference to the code
+// had no say in that, so it takes turns with an order that suits the rows, with a growing budget.
+fn Job.givings_in_either_order(
+  self,
+  book: Book,
+  rows: [Diagram],
+  endings: Diagram,
+  edit budget: Budget,
+) -> List<Giving> {
+  proved require @accepts(rows, endings) and compile.has_ranges_of(@axes, book)
+  claim every giving: Giving {
+    if succeeds { result.has(giving) == @is_given(rows, endings, giving) }
+  }
+
+  // The first turn is enough for a table that's only long.
+  var steps = ordering.first_steps + 4 * @steps_at_once(rows, endings)
+  loop {
+    own = budget.with_share(steps, (edit share) => @givings(rows, endings, edit share))
+    if own is some(givings) { return givings }
+
+    other =
+      budget.with_share(steps, (edit share) => @reordered_givings(book, rows, endings, edit share))
+    if other is some(givings) { return givings }
+
+    steps *= 4
+  }
+}
+
+fn Job.reordered_givings(
+  self,
+  book: Book,
+  rows: [Diagram],
+  endings: Diagram,
+  edit budget: Budget,
+) -> List<Giving> {
+  proved require @accepts(rows, endings) and compile.has_ranges_of(@axes, book)
+  claim every giving: Giving {
+    if succeeds { result.has(giving) == @is_given(rows, endings, giving) }
+  }
+
+  order = ordering.order_for_rows(rows.map(row => row.inputs().keys()))
+  axes = compile.axes_of(book, ordering.ranks_of(book, order))
+  var reordered = List<Diagram>()
+  for at, row in rows {
+    invariant every done in reordered { done.is_orderly(axes) }
+    invariant every reader: List<Int> {
+      if is_in_range(axes, reader) {
+        all_answers(reordered, reader) == all_answers(rows[..at], reader)
+      }
+    }
+
+    reordered.push(row.reordered(@axes, axes, edit budget))
+  }
+
+  job = Job { axes, limit: @limit, steps_per_branch: @steps_per_branch }
+  job.givings(reordered, endings.reordered(@axes, axes, edit budget), edit budget)
+}
+
+fn Job.steps_at_once(self, rows: [Diagram], endings: Diagram) -> Int {
+  @steps_per_branch * (endings.branch_count() + rows.sum(row => row.branch_count()))
+}
 
 // `endings` gives each reader their place, or nothing if an earlier row has won.
 //
@@ -147,7 +211,7 @@ fn Job.givings(self, rows: [Diagram], endings: Diagram, edit budget: Budget) -> 
 
   if rows.size <= 1 { return @givings_at_once(rows, endings, edit budget) }
 
-  steps = @steps_per_branch * (endings.branch_count() + rows.sum(row => row.branch_count()))
+  steps = @steps_at_once(rows, endings)
   at_once = budget.with_share(steps, (edit share) => @givings_at_once(rows, endings, edit share))
   if at_once is some(givings) { return givings }
 

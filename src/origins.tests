@@ -57,7 +57,7 @@ test "each place has just the rows whose readers come to it" (seed: u64, ranks: 
   for place, expected in lines { expect origins.lines_at(place) == expected.keys().sorted() }
 }
 
-test "the same is found when the rows have to be taken half at a time" (
+test "the same is found when the rows have to be taken half at a time, or reordered" (
   seed: u64,
   ranks: [Int; 3],
 ) {
@@ -70,8 +70,9 @@ test "the same is found when the rows have to be taken half at a time" (
     limit: Size = if sample.tables[entry.source].policy == "collect" { rows.size } else { 1 }
     job = Job { axes: compiled.axes, limit, steps_per_branch: each(0, 2) }
     endings = places.endings(compiled.axes, laid_out.steps, entry, edit budget)
-    expect Set.of(job.givings(rows, endings, edit budget))
-      == givings_of_each_reader(sample, laid_out.steps, entry)
+    expected = givings_of_each_reader(sample, laid_out.steps, entry)
+    expect Set.of(job.givings(rows, endings, edit budget)) == expected
+    expect Set.of(job.reordered_givings(book, rows, endings, edit budget)) == expected
   }
 }
 

@@ -78,6 +78,8 @@ which name inputs or tables from further up, and then its rows. Choices and offe
 ASCII letters, digits and `_`, or any text in double quotes. Numbers have no thousands separators.
 Indentation doesn't matter. Outside quotes, `#` begins a comment at the start of a line or after a
 space or tab. Anywhere else it's a mistake, so write `"plan#2"` in quotes.
+**Two slips give another offer with no warning:** `=> plan #2` gives `"plan"`, and a file that's cut
+short inside its last offer compiles with what's left of it, unless that offer is in quotes.
 
 | Policy | When rows overlap | When no row matches |
 |-|-|-|
@@ -183,14 +185,15 @@ renewal: "15% off" -> "25% off"
 gifts: no change
 ```
 Either file may be `-`, but not both. Each is first checked as if it were alone. The exit code is 0
-if every line of the report says `no change`, and otherwise 4.
+if every line of the report says `no change`, and otherwise 4. If `--against` is given twice, only
+the last counts, with no warning.
 
 Inputs, choices, tables and offers are matched by name, and only what readers get counts. An input
 that's in both files takes the values that both allow, and is refused if there are none. So
-**readers whose values only one file allows aren't compared.** An input that's in one file takes all
-of its values. The report opens with a line for each input that differs, such as `input days: new`,
-`gone` or `values changed`. A table that's in one file is just `new` or `gone`. `--table` limits the
-tables that are reported, and may name one from either file.
+**readers whose values only one file allows aren't compared,** or listed. An input that's in one
+file takes all of its values. The report opens with a line for each input that differs, such as
+`input days: new`, `gone` or `values changed`. A table that's in one file is just `new` or `gone`.
+`--table` limits the tables that are reported, and may name one from either file.
 
 Every change is shown, in three lines:
 1. The old result and the new one, where a bare `none` is no offer. If the table collects in either
@@ -200,6 +203,9 @@ Every change is shown, in three lines:
    says `all readers` if everybody with those values has the change, and otherwise `some readers`.
 3. The earliest reader with the change, who has the lowest number or the earliest choice for the
    first input, then for the second, and so on. FILE sets the order.
+
+So **`no change` doesn't mean that a function returns the same value.** It's also said if collect
+rows swap places, or if `first` becomes `collect`, so that `"a"` and `None` become `["a"]` and `[]`.
 
 ## What's proved, and what's tested
 The tables are first compiled to *steps*, which are then written out as Python. A step is one `if`
@@ -219,8 +225,9 @@ These are proved of the code:
 - If any reader matches no row of a table, an example is found. Each example is a possible reader
   who matches no row.
 
-One thing is proved of reading a file: none is accepted with a cell that asks for no offer from a
-table that has an offer called `"none"`, unless the cell asks for that offer too.
+One thing is proved of reading a file. If it's accepted, and a cell is read as asking for no offer
+from a table that has an offer called `"none"`, then the cell asks for that offer too. That a bare
+`none` is read that way, and that no other `none` is refused, is only tested.
 
 These are proved of `--rows`, for each place in the steps that gives an offer:
 - Every row that gives a reader an offer there is named. In a `first` table, that's the row that wins.
@@ -262,8 +269,9 @@ split tables and `--table`. Other scripts try very large files, Python's own nam
 26 kinds of 40-row collect table. One compares 1,500 random pairs of files, and checks each whole
 report against a list of every reader. Another compares large files, with a limit on the time. For
 `--rows`, one runs the code of about 1,600 random files on every reader, and checks that each line
-names just the rows whose offers it gave. It tries large files too. Tests compare this page's
-examples with the real output.
+names just the rows whose offers it gave. It tries large files too. Another limits the length and
+the memory for postal zones, cross-sell tables, a long conflict and `--rows` on pairs of flags. Tests
+compare this page's examples with the real output.
 
 The proofs take each input to be within its range, which the printed functions check on every call.
 
@@ -271,19 +279,29 @@ The proofs take each input to be within its range, which the printed functions c
 A table of 50,000 ranges takes about 2 seconds. A `collect` table of 40 unrelated rows gives under
 200 lines in under a second, and one of 1,000 gives 4,000 lines. Rows that share an input are listed
 once under each answer to it that matters, so 40 rows that read five tiers give about 450 lines.
+Offering a trial of each of 40 add-ons to readers who have any other gives 540 lines in about a
+second. 40,000 postal codes and 50 loyalty years give 160,000 lines in about 5 seconds.
 
-There's no limit on time or memory, and these kinds of file can take a lot of both:
+There's no limit on time or memory, and no warning when the code is far too long to read. These
+kinds of file can take a lot of both, and may grow until they're stopped:
 - A `collect` table is long when its rows tie many inputs to each other, so that they only fall into
   groups after many answers. Short code would ask about those inputs again in each row, which is a
   settled question, so the code has a branch for each combination of answers. Adding rows that each
   test a random pair of 40 yes-or-no inputs, 40 such rows give about 700 lines, 60 give 5,000 and 80
   give 75,000, and 120 take gigabytes. The work is done even if `--table` leaves that table out.
+- A `first` table with such tied rows is long too, and is never split. 60 rows on random pairs, each
+  with its own offer, have given from 50,000 to 330,000 lines.
+- A `unique` table is refused as soon as a conflict is found, so 80 tied rows that all conflict take
+  no time. If the first conflict comes after many tied rows that have none, those cost as much as in
+  a `first` table in which each has its own offer. So do the tables above it in the file.
 - The order of questions is the best that a short search finds. With 30 or so inputs that different
-  tables pair up in different ways, it can give 400,000 lines where a few hundred would do. A file
-  that takes over a second to compile once gets hardly any search. The declared order is tried in
-  files of every size, so declare inputs next to those that they're tested with, and those with
-  long tables, such as postal codes, first. A cell that asks a split table for `none` depends on
-  all its rows, so it needs a good order too.
+  tables pair up in different ways, it can give 400,000 lines where a few hundred would do. One table
+  can be enough: 20 rows that each test one flag, and then 20 that pair each with a second flag, gave
+  6.8 million lines with the second flags declared last. A file that takes about a second to compile
+  once gets hardly any search, so with `tenure` declared before `zip`, the postal codes above can
+  give 4 million lines. The declared order is tried in files of every size, so declare inputs next
+  to those that they're tested with, and those with long tables first. A cell that asks a split
+  table for `none` depends on all its rows, so it needs a good order too.
 - **The declared order is given up** if compiling the file in it takes over four times the work of
   the best order so far, and more than a few hundredths of a second. Its code would usually be long
   too. It could have been short if the work goes into a table that `--table` leaves out, or into

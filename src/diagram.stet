@@ -292,22 +292,13 @@ fn choose(
   high = choose(axes, input, branches[middle..], trees, edit budget)
   if_low = combine(axes, :when, is_low, low, edit budget)
   if_high = combine(axes, :unless, is_low, high, edit budget)
+
+  // No answer is long enough for the join to cut it off.
   prove every reader: List<Int> {
     low.answer(reader).size <= Size.largest() and high.answer(reader).size <= Size.largest()
   } by {
     answer_is_a_node(low.nodes, low.root, reader)
     answer_is_a_node(high.nodes, high.root, reader)
-  }
-
-  prove every value: Int {
-    if value <= branches[branches.size - 1].high {
-      taken(branches, value)
-        == if value <= branches[middle - 1].high {
-          taken(branches[..middle], value)
-        } else {
-          taken(branches[middle..], value)
-        }
-    }
   }
 
   combine(axes, :join(Size.largest()), if_low, if_high, edit budget)

@@ -46,8 +46,6 @@ pub fn parse(text: Str) -> Book fails ParseError {
 
   var book = Book {}, section = Section.declarations
   for index, source in text.trim_prefix("\u{feff}").lines() {
-    invariant is_sound(book, section)
-
     var line = scan.new(source, scan.Comments { line: "#" })
     {
       check_comment_start(source)

@@ -44,7 +44,7 @@
 - A table may name a column twice, as when a row needs two offers from one list.
 - Every table is checked for gaps and conflicts, even if `--table` leaves it out.
 - Up to three readers are shown for a table's gaps, and up to five pairs of rows for a conflict.
-  Fewer may be shown than there are, and a pair needn't be the first two rows that its reader matches.
+  There may be more than are shown, and a pair needn't be its reader's first two matching rows.
 - Only the first mistake, or the first table with a conflict, is reported. A misplaced `#` comes
   before any other mistake on its line, and a doubtful `none` after any other in its cell.
 - A branch that's only a `return`, or only notes offers, is repeated. Tests more than ten deep, or

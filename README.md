@@ -266,7 +266,7 @@ their rows. It tries every reader, or for a wide range, the values at and next t
 row can name. It also follows every path, to check that each test can go both ways and that no
 branch is written twice. The files include inputs with one value, the 64-bit ends, deep nesting,
 split tables and `--table`. Other scripts try very large files, Python's own names, and the cost of
-26 kinds of 40-row collect table. One compares 1,500 random pairs of files, and checks each whole
+26 kinds of 40-row collect table. One compares 2,000 random pairs of files, and checks each whole
 report against a list of every reader. Another compares large files, with a limit on the time. For
 `--rows`, one runs the code of about 1,600 random files on every reader, and checks that each line
 names just the rows whose offers it gave. It tries large files too. Another limits the length and
@@ -292,8 +292,8 @@ kinds of file can take a lot of both, and may grow until they're stopped:
 - A `first` table with such tied rows is long too, and is never split. 60 rows on random pairs, each
   with its own offer, have given from 50,000 to 330,000 lines.
 - A `unique` table is refused as soon as a conflict is found, so 80 tied rows that all conflict take
-  no time. If the first conflict comes after many tied rows that have none, those cost as much as in
-  a `first` table in which each has its own offer. So do the tables above it in the file.
+  no time. But the tables above it are compiled first, and a long run of tied rows with no conflict
+  among them can cost as much as a `first` table in which each has its own offer.
 - The order of questions is the best that a short search finds. With 30 or so inputs that different
   tables pair up in different ways, it can give 400,000 lines where a few hundred would do. One table
   can be enough: 20 rows that each test one flag, and then 20 that pair each with a second flag, gave

@@ -121,9 +121,23 @@ def has_conflict(file):
     return any(len(file.read(reader)[0][name]) > 1 for name in unique for reader in file.readers())
 
 
+def doubtful_line(file):
+    """The first line with a bare none under a table that gives "none", in a cell that doesn't name both."""
+    givers = [name for name, table in file.tables.items() if any(row["offer"] == "none" for row in table["rows"])]
+    for table in file.tables.values():
+        for row in table["rows"]:
+            for column, (text, _) in row["kept"].items():
+                parts = text.removeprefix("not ").split(", ")
+                if column in givers and "none" in parts and '"none"' not in parts:
+                    return row["line"]
+    return None
+
+
 def model(new, old, requested):
     """Returns the exit code, the report, and part of the error message."""
     for name, file in [("new", new), ("old", old)]:
+        if line := doubtful_line(file):
+            return 2, "", f"offers: {name}:{line}:"
         if has_conflict(file):
             return 1, "", f"offers: {name}: "
     compared, lines = {}, []
@@ -157,13 +171,14 @@ def check(rng):
     assert (run.returncode, run.stdout, bool(run.stderr)) == (code, report, bool(error)) and error in run.stderr, (
         f"{new.text}\n\n{old.text}\n\nexpected {code}:\n{report}{error}\ngot:\n{run.stdout}{run.stderr}"
     )
-    return f"exit {code}\n{report}"
+    return f"exit {code}\n{report}{run.stderr}"
 
 
 if __name__ == "__main__":
-    printed = "".join(check(random.Random(seed)) for seed in range(1_500))
+    printed = "".join(check(random.Random(seed)) for seed in range(2_000))
     for kind in [
         "exit 0", "exit 1", "exit 2", ": new", ": gone", "values changed", "no change", "gains", "loses",
         "none ->", "-> none", '" -> "', "all readers with", "some readers with", "all readers\n", "some readers\n",
+        "has no value", "use quotes",
     ]:
         assert printed.count(kind) >= 10, f"too few of the reports have {kind!r}"

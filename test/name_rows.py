@@ -9,6 +9,7 @@ import os
 import random
 import re
 import subprocess
+from concurrent.futures import ProcessPoolExecutor
 
 from independent_rows import KINDS, draw_file, draw_tables
 from random_files import deep_file, finish, sparse_file, varied_file
@@ -127,8 +128,8 @@ if __name__ == "__main__":
     print(counts)
     assert len(counts) == 4 and min(counts.values()) >= 50
 
-    for kind in KINDS:
-        check_unrelated_rows(kind)
+    with ProcessPoolExecutor(4) as pool:
+        list(pool.map(check_unrelated_rows, KINDS))
     for policy in ["first", "unique", "collect"]:
         check_many_ranges(policy)
     check_two_long_lists()

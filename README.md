@@ -11,7 +11,8 @@ edit changes.
     python3 -c 'import renewals; print(renewals.renewal(tenure=12, region="city", days=7))'
 
 That prints `15% off`. Every table becomes a function, or only those that you name with
-`--table NAME`. A file called `-` is standard input. The exit code is 1 for a conflict, 2 for a
+`--table NAME`. Each takes every input by name, and raises `ValueError` if one is out of range.
+A file called `-` is standard input. The exit code is 1 for a conflict, 2 for a
 mistake in the file or the command line, 3 if the output couldn't be written, and 4 if `--against`
 finds a change.
 
@@ -73,7 +74,10 @@ Change `12..59` to `12..60`, and there's no code:
       lines 8 and 9: tenure=60, region="city", days=1
 
 ## Writing tables
-An `input` is a range of whole numbers or a list of choices. After a `table` line come its columns,
+An `input` is a range of whole numbers or a list of choices. It can't hold a fraction or a set, so
+count in months or cents, and use a yes-or-no input for each delivery day that matters.
+
+After a `table` line come its columns,
 which name inputs or tables from further up, and then its rows. Choices and offers are words of
 ASCII letters, digits and `_`, or any text in double quotes. Numbers have no thousands separators.
 Indentation doesn't matter. Outside quotes, `#` begins a comment at the start of a line or after a
@@ -107,7 +111,11 @@ are refused, even after `not`, while `5..9` is fine.
 
 Under a table that has an offer called `"none"`, a bare `none` could mean either thing, so it's
 refused, even among other parts or after `not`. Use quotes for the offer, or rename it. A cell that
-names both, as in `none, "none"`, is fine.
+names both, as in `none, "none"`, is fine. **A bare `-` always means anything,** with no warning,
+even under a table that has an offer called `"-"`. Write `"-"` in quotes to ask for that offer.
+
+A reader who matches no row isn't an error, and the table passes nothing on. In a table that it
+feeds, `-`, `none` and `not gold` all match that reader, and `gold` doesn't.
 
 ## Long collect tables
 A short `collect` table has a `return` for each different list. That would double with every
@@ -282,7 +290,7 @@ once under each answer to it that matters, so 40 rows that read five tiers give 
 Offering a trial of each of 40 add-ons to readers who have any other gives 540 lines in about a
 second. 40,000 postal codes and 50 loyalty years give 160,000 lines in about 5 seconds.
 
-There's no limit on time or memory, and no warning when the code is far too long to read. These
+There's no limit on time, memory or the code's length, and no warning when it's far too long. These
 kinds of file can take a lot of both, and may grow until they're stopped:
 - A `collect` table is long when its rows tie many inputs to each other, so that they only fall into
   groups after many answers. Short code would ask about those inputs again in each row, which is a

@@ -1,0 +1,96 @@
+// The code that's printed, with its readers who match no row.
+import server/scenarios { CommandResult, run_command, write_file }
+import ../main { with_tool }
+import ./fixtures { linked, perks }
+
+test "prints a module that shows who matches no row, and checks its inputs" with scenarios {
+  with_tool(() => {
+    write_file("in", "input days: 1..7\ninput region: city, rural\ntable t: first\ndays\n7 => a")
+    expect run_command("in") == CommandResult {
+      stdout: """
+        # Compiled from decision tables. To change it, edit the tables.
+        #
+        # Some readers match no row of t, such as:
+        #   days=1, region="city"
+
+
+        def t(*, days, region):
+            \"""Returns what the first matching row gives, or None.\"""
+            _check(days, region)
+            if days < 7:
+                return None
+            return "a"
+
+
+        def _check(days, region):
+            if not (isinstance(days, int) and 1 <= days <= 7):
+                raise ValueError("days has to be a whole number from 1 to 7")
+            if region not in ["city", "rural"]:
+                raise ValueError("region has to be one of its choices")
+
+        """,
+    }
+  })
+}
+
+test "a table that feeds another is merged into it, and settles its tests" with scenarios {
+  with_tool(() => {
+    code = run_command("- --table offer", input: linked).stdout
+    expect code.contains("    if tenure < 60:\n        return \"plain\"\n    return \"best\"\n")
+    expect code.count("if tenure") == 1 and not code.contains("def tier")
+  })
+}
+
+test "a table that only feeds others has its gaps shown too, even one value wide" with scenarios {
+  with_tool(() => {
+    code = run_command("-", input: linked.replace("-     =>", "1..58 =>")).stdout
+    expect code.contains("no row of tier, such as:\n#   tenure=0\n#   tenure=59\n#\n")
+    expect run_command("-", input: linked).stdout.contains("# Every reader matches a row of tier.")
+  })
+}
+
+test "three readers are shown for a table's gaps, and five pairs for a conflict" with scenarios {
+  with_tool(() => {
+    heading = "input n: 0..99\ntable t: unique\nn\n"
+    code = run_command("-", input: "{heading}1, 3, 5, 7 => a").stdout
+    expect code.contains("such as:\n#   n=0\n#   n=2\n#   n=4\n\n")
+
+    rows = List.filled_by(8, n => "{n}..{n + 1} => a").join("\n")
+    expect run_command("-", input: heading + rows).stderr.count("\n  lines ") == 5
+  })
+}
+
+test "a collect table tests each of its unrelated inputs once" with scenarios {
+  set_time_limit(120s)
+  with_tool(() => {
+    code = run_command("-", input: perks(10, "-")).stdout
+    expect code.count(" == \"yes\":") == 10 and code.lines().size < 100
+  })
+}
+
+test "a table can read a long collect table that isn't printed" with scenarios {
+  set_time_limit(120s)
+  with_tool(() => {
+    newsletter = "{"- | ".repeat(40)}- => newsletter\n"
+    text = "{perks(40, "-")}{newsletter}table letter: first\nperks\np7 => thanks\n- => plain\n"
+    names = "tenure, " + List.filled_by(40, at => "f{at + 1}").join(", ")
+    expect run_command("- --table letter", input: text).stdout.starts_with("""
+      # Compiled from decision tables. To change it, edit the tables.
+      #
+      # Every reader matches a row of perks.
+      #
+      # Every reader matches a row of letter.
+
+
+      def letter(*, {names}):
+          \"""Returns what the first matching row gives, or None.\"""
+          _check({names})
+          if f7 == "yes":
+              return "thanks"
+          return "plain"
+
+
+      def _check({names}):
+      """)
+  })
+}

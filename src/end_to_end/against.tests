@@ -116,6 +116,14 @@ test "a table that collects in either file gains and loses offers" with scenario
   })
 }
 
+test "a change of policy isn't a change by itself" with scenarios {
+  with_tool(() => {
+    newer = "input days: 1..7\ntable gift: collect\ndays\n7 => mug\n3..6 => tote"
+    older = "input days: 1..7\ntable gift: first\ndays\n7 => mug\n>= 3 => tote"
+    expect run_against(newer, older) == CommandResult { stdout: "gift: no change\n" }
+  })
+}
+
 test "inputs and tables may be new or gone, and values may change" with scenarios {
   with_tool(() => {
     newer = """

@@ -94,3 +94,96 @@ test "a table can read a long collect table that isn't printed" with scenarios {
       """)
   })
 }
+
+test "a bare - means anything, even under a table that has an offer called -" with scenarios {
+  with_tool(() => {
+    text = """
+      input days: 1..7
+      table plan: first
+        days
+        < 3 => "-"
+        < 6 => weekday
+      table letter: collect
+        plan
+        "-" => dash
+        -   => anyone
+      """
+
+    expect run_command("- --table letter", input: text) == CommandResult {
+      stdout: """
+        # Compiled from decision tables. To change it, edit the tables.
+        #
+        # Some readers match no row of plan, such as:
+        #   days=6
+        #
+        # Every reader matches a row of letter.
+
+
+        def letter(*, days):
+            \"""Returns a list of what the matching rows give, in their order.\"""
+            _check(days)
+            if days < 3:
+                return ["dash", "anyone"]
+            return ["anyone"]
+
+
+        def _check(days):
+            if not (isinstance(days, int) and 1 <= days <= 7):
+                raise ValueError("days has to be a whole number from 1 to 7")
+
+        """,
+    }
+  })
+}
+
+test "a column can be named twice, in a file with a byte-order mark and CR LF" with scenarios {
+  with_tool(() => {
+    text = """
+      input days: 1..7
+      table perks: collect
+        days
+        >= 3 => mug
+        <= 5 => tote
+      table letter: first
+        perks | perks
+        mug   | tote  => both
+
+      """
+
+    write_file("a.tables", "\u{feff}{text.replace("\n", "\r\n")}")
+    code = run_command("a.tables -t letter").stdout
+    expect code.contains("no row of letter, such as:\n#   days=1\n#   days=6\n\n")
+    expect code.contains("    if 3 <= days <= 5:\n        return \"both\"\n    return None\n")
+  })
+}
+
+test "the ends of 64 bits are tested and checked exactly" with scenarios {
+  with_tool(() => {
+    (low, high) = (Int.min_value(), Int.max_value())
+    text = "input n: {low}..{high}\ntable ends: unique\nn\n<= {low} => lowest\n>= {high} => highest"
+    expect run_command("-", input: text) == CommandResult {
+      stdout: """
+        # Compiled from decision tables. To change it, edit the tables.
+        #
+        # Some readers match no row of ends, such as:
+        #   n=-9223372036854775807
+
+
+        def ends(*, n):
+            \"""Returns what the one matching row gives, or None.\"""
+            _check(n)
+            if n < -9223372036854775807:
+                return "lowest"
+            if n < 9223372036854775807:
+                return None
+            return "highest"
+
+
+        def _check(n):
+            if not (isinstance(n, int) and {low} <= n <= {high}):
+                raise ValueError("n has to be a whole number from {low} to {high}")
+
+        """,
+    }
+  })
+}

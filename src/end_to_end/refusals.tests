@@ -21,6 +21,29 @@ test "a unique table that reads a long collect table is checked for conflicts" w
   })
 }
 
+test "rows conflict only if a real reader matches both, even if they aren't printed"
+    with scenarios {
+  with_tool(() => {
+    text = """
+      input tenure: 0..600
+      table tier: first
+        tenure
+        >= 60 => gold
+      table renewal: unique
+        tier | tenure
+        gold | -    => "25% off"
+        -    | < 60 => "10% off"
+      """
+
+    code = run_command("- --table renewal", input: text).stdout
+    expect code.contains("# Every reader matches a row of renewal.\n")
+    expect code.contains("if tenure < 60:\n        return \"10% off\"\n    return \"25% off\"\n")
+
+    run = run_command("- --table tier", input: text.replace("< 60", "<= 60"))
+    expect run.exit_code == 1 and run.stdout.is_empty() and run.stderr.ends_with(": tenure=60\n")
+  })
+}
+
 // What the command prints for a file with a mistake, which has to give exit code 2 and no code.
 fn mistake_in(text: Str) -> Text {
   run = run_command("-", input: text)
@@ -36,6 +59,14 @@ test "a comma between the two ends of a range is refused" with scenarios {
     expect mistake_in(
       "{renewal_heading}  not <= 12, 100, >= 12 => \"10% off\"\n  - => \"full price\"\n"
     ) == "offers: -:4:19: {advice} 12..12\n"
+  })
+}
+
+test "a thousands separator is refused" with scenarios {
+  with_tool(() => {
+    text = "input cents: 0..99999\ntable renewal: first\n  cents\n  >= 12,500 => \"10% off\"\n"
+    advice = "write a number without commas, or put a space after the comma in a list"
+    expect mistake_in(text) == "offers: -:4:6: {advice}\n"
   })
 }
 

@@ -184,6 +184,35 @@ test "a helper names the rows of each printed table that calls it" with scenario
   })
 }
 
+test "the shared end of two chains names the rows that win there, in both tables" with scenarios {
+  with_tool(() => {
+    text = """
+      input tenure: 0..600
+      table web: first
+        tenure
+        < 3    => welcome
+        < 12   => archive
+        12..59 => mug
+        < 24   => mug
+        -      => mug
+      table phone: unique
+        tenure
+        < 12  => archive
+        >= 12 => mug
+      """
+
+    code = code_with_rows(text)
+    expect code.contains("        return \"welcome\"  # line 4\n    return _branch_1(tenure)\n")
+    expect code.contains("""
+      def _branch_1(tenure):
+          if tenure < 12:
+              return "archive"  # lines 5, 11
+          return "mug"  # lines 6, 8, 12
+
+      """)
+  })
+}
+
 test "two split tables that share a helper each have their rows named in it" with scenarios {
   with_tool(() => {
     again = perks_example.cut_text("table perks").1 else panic("expected the table")

@@ -1,39 +1,11 @@
 import random
+import ./helpers { answer_for, compile_fully, declared_ranks, rows_found }
 import ./parse
 import ./samples
 
-fn compile_fully(book: Book, ranks: [Int]) -> Compiled {
-  var budget = Budget { steps: Int.max_value() }
-  compile(book, ranks, edit budget)
-}
-
-fn walk(tree: Diagram, reader: [Int]) -> List<Int> {
-  var id = tree.root
-  loop {
-    match tree.nodes[id] {
-      :answer(answer) => return answer
-      :ask(input, branches) => {
-        taken = branches.first_where(branch => reader[input] <= branch.high) else panic("no branch")
-        id = taken.next
-      }
-    }
-  }
-}
-
-fn rows_found(nodes: [split.Node], id: Size, reader: [Int]) -> List<Size> {
-  match nodes[id] {
-    :found(rows) => rows
-    :ask(input, branches) => {
-      taken = branches.first_where(branch => reader[input] <= branch.high) else panic("no branch")
-      rows_found(nodes, taken.next, reader)
-    }
-    :both(first, second) => rows_found(nodes, first, reader) + rows_found(nodes, second, reader)
-  }
-}
-
 fn offers_from(source: Table, form: Form, reader: [Int]) -> List<Text> {
   positions = match form {
-    :whole(tree) => walk(tree, reader)
+    :whole(tree) => answer_for(tree, reader)
     :split(groups, _) => {
       rows_found(groups.nodes, groups.root, reader).sorted().map(row => source.rows[row].offer)
     }
@@ -46,7 +18,7 @@ fn offers_from(source: Table, form: Form, reader: [Int]) -> List<Text> {
 fn offers_for(text: Str, readers: [List<Int>]) -> List<Text> {
   book = parse.parse(text)
   last = book.tables.size - 1
-  form = compile_fully(book, book.inputs.map(_ => 0)).forms[last]
+  form = compile_fully(book, declared_ranks(book)).forms[last]
   readers.map(reader => offers_from(book.tables[last], form, reader).join("+"))
 }
 
@@ -135,16 +107,16 @@ test "a conflict is found without working out the rest of the table" (seed: Shuf
   (start, end, code_rank) =
     each((0, 80, 1), (0, 2, 1), (3, 4, 1), (40, 80, -1), (20, 60, -1), (70, 80, -1))
   var rng = random.new(seed), flags = List.filled_by(40, at => at)
-  names = flags.map(at => "n{at}")
-  var text = names.map(name => "input {name}: 0..1\n").join("")
-  text += "input code: 0..79\ntable t: unique\n{names.join("|")}|code\n"
+  var rows = List<List<(Int, Text)>>()
   for row in 0..80 {
     rng.shuffle(edit flags)
-    text += List.filled_by(40, at => if flags[..3].has(at) { "1|" } else { "-|" }).join("")
-    text += if start <= row < end { "- => mug\n" } else { "{row} => mug\n" }
+    code = if start <= row < end { "-" } else { "{row}" }
+    rows.push(flags[..3].map(flag => (flag, Text("1"))) + [(40, code)])
   }
 
+  text = helpers.numbered_inputs(List.filled(40, 1) + [79])
+    + helpers.numbered_table("t", "unique", 41, rows)
   var budget = Budget { steps: 100_000 }
-  ranks = names.map(_ => 0) + [code_rank]
+  ranks = List.filled(40, 0) + [code_rank]
   expect compile(parse.parse(text), ranks, edit budget) fails Conflict { source: 0, .. }
 }

@@ -1,4 +1,5 @@
 import random
+import ./helpers { flag_table }
 import ./parse
 import ./samples
 
@@ -7,20 +8,6 @@ fn tests_needed(text: Str, effort: Int = improvement_steps) -> Int {
   book = parse.parse(text)
   printed: List<Size> = [book.tables.size - 1]
   layout.lay_out(book, compile_compactly(book, printed, effort), printed).length()
-}
-
-// A table of yes-or-no inputs. Each row lists the inputs that it tests, and their values.
-fn flag_table(count: Size, rows: [List<(Int, Int)>]) -> Text {
-  names = List.filled_by(count, at => "n{at}")
-  var text = names.map(name => "input {name}: 0..1\n").join("")
-  text += "table t: first\n{names.join("|")}\n"
-  for row in rows {
-    var cells = names.map(_ => Text("-"))
-    for (input, value) in row { cells[input] = "{value}" }
-    text += "{cells.join("|")} => yes\n"
-  }
-
-  text
 }
 
 test "the input that picks which other one matters is asked first, though it's declared last" {

@@ -1,5 +1,6 @@
 import random
 import ./branching { Condition }
+import ./helpers { declared_ranks, flag_table, lay_out_all }
 import ./parse
 import ./samples { Sample }
 
@@ -33,12 +34,6 @@ fn givings_of_each_reader(sample: Sample, steps: [Step], entry: Entry) -> Set<Gi
   }
 
   givings
-}
-
-fn lay_out_all(book: Book, ranks: [Int]) -> (Compiled, Layout) {
-  var budget = Budget { steps: Int.max_value() }
-  compiled = compile.compile(book, ranks, edit budget)
-  (compiled, layout.lay_out(book, compiled, List.filled_by(book.tables.size, at => Size(at))))
 }
 
 test "each place has just the rows whose readers come to it" (seed: u64, ranks: [Int; 3]) {
@@ -81,18 +76,14 @@ test "rows that make no difference to the code don't double the work, in the wor
 
   // Each of the first 40 inputs only decides which of two rows gives a mug.
   policy = each("first", "collect")
-  names = List.filled_by(80, at => "n{at}")
-  var text = names.map(name => "input {name}: 0..1\n").join("")
-  text += "table t: {policy}\n{names.join("|")}\n"
+  var rows = List<List<(Int, Int)>>()
   for at in 0..80 {
-    var cells = names.map(_ => Text("-"))
-    cells[at / 2] = "{at % 2}"
-    if policy == "first" { cells[40 + at / 2] = "1" }
-    text += "{cells.join("|")} => mug\n"
+    rows.push([(at / 2, at % 2)])
+    if policy == "first" { rows[at].push((40 + at / 2, 1)) }
   }
 
-  book = parse.parse(text)
-  (compiled, laid_out) = lay_out_all(book, names.map(_ => 0))
+  book = parse.parse(flag_table(80, rows, policy))
+  (compiled, laid_out) = lay_out_all(book, declared_ranks(book))
   expect compiled.forms[0] is :whole(_)
   named = Set.of(find(book, compiled, laid_out).lines.values().flat_map(lines => lines.keys()))
   expect named == Set.of(book.tables[0].rows.map(row => row.line))
@@ -108,25 +99,23 @@ test "rows that an order makes costly to tell apart are named, though the code i
 ) {
   set_time_limit(120s)
   (ties, count) = (each(Ties.all), 24)
-  var rng = random.new(seed), rows = List.filled_by(count, at => at)
-  rng.shuffle(edit rows)
-  names = List.filled_by(3 * count, at => "n{at}")
-  var text = names.map(name => "input {name}: 0..1\n").join("")
-  text += "table t: first\n{names.join("|")}\n"
-  for row in rows {
+  var rng = random.new(seed), numbers = List.filled_by(count, at => at)
+  rng.shuffle(edit numbers)
+  var rows = List<List<(Int, Int)>>()
+  for n in numbers {
     wanted: List<Int> = match ties {
-      :pairs => [row, count + row]
-      :triples => [row, count + row, 2 * count + row]
-      :neighbors => [row, count + row, count + (row + 1) % count]
+      :pairs => [n, count + n]
+      :triples => [n, count + n, 2 * count + n]
+      :neighbors => [n, count + n, count + (n + 1) % count]
     }
 
-    text += "{List.filled_by(names.size, at => if wanted.has(at) { "1" } else { "-" }).join("|")} => mug\n"
+    rows.push(wanted.map(flag => (flag, 1)))
   }
 
-  // The first of these makes the code short, and hides the second.
-  text += "{names.map(_ => Text("-")).join("|")} => mug\n".repeat(2)
-  book = parse.parse(text)
-  (compiled, laid_out) = lay_out_all(book, names.map(_ => 0))
+  // These two match everybody. The first makes the code short, and hides the second.
+  rows.grow_by(2, [])
+  book = parse.parse(flag_table(3 * count, rows))
+  (compiled, laid_out) = lay_out_all(book, declared_ranks(book))
   expect find(book, compiled, laid_out).lines_at(places.top_of(0))
     == book.tables[0].rows[..count + 1].map(row => row.line)
 }

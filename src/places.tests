@@ -1,3 +1,4 @@
+import ./helpers { answer_for }
 import ./layout { Found }
 
 const axes: List<Axis> = [Axis { low: 0, high: 9, rank: 0 }, Axis { low: 0, high: 3, rank: 1 }]
@@ -6,13 +7,7 @@ const axes: List<Axis> = [Axis { low: 0, high: 9, rank: 0 }, Axis { low: 0, high
 fn place_for(steps: [Step], step: Size, reader: [Int]) -> Place {
   var budget = Budget { steps: 1000 }
   tree = endings(axes, steps, Entry { source: 4, step }, edit budget)
-  var id = tree.root
-  while tree.nodes[id] is :ask(input, branches) {
-    taken = branches.first_where(branch => reader[input] <= branch.high) else panic("no branch")
-    id = taken.next
-  }
-
-  :answer([place]) = tree.nodes[id] else panic("expected one place")
+  [place] = answer_for(tree, reader) else panic("expected one place")
   place
 }
 

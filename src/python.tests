@@ -1,5 +1,4 @@
-import ./compile
-import ./diagram { Budget }
+import ./helpers { declared_ranks, flag_table, lay_out_all, numbered_inputs, numbered_table }
 import ./parse
 
 const inputs =
@@ -8,10 +7,8 @@ const inputs =
 // Asks about the inputs in the order that they're declared.
 fn code_for(text: Str) -> Text {
   book = parse.parse(text)
-  var budget = Budget { steps: Int.max_value() }
-  compiled = compile.compile(book, book.inputs.map(_ => 0), edit budget)
-  printed = List.filled_by(book.tables.size, at => Size(at))
-  functions(book, layout.lay_out(book, compiled, printed), Origins.empty())
+  (_, laid_out) = lay_out_all(book, declared_ranks(book))
+  functions(book, laid_out, Origins.empty())
 }
 
 test "a branch that's needed twice becomes a function of the inputs that it asks about" {
@@ -51,11 +48,7 @@ test "a collecting table returns a list" {
 }
 
 test "tests that would nest too deeply move to a helper" {
-  var names = List<Text>()
-  for n in 0..30 { names.push("n{n}") }
-  declared = names.map(name => "input {name}: 0..1\n").join("")
-  code =
-    code_for("{declared}table t: first\n{names.join("|")}\n{names.map(_ => "0").join("|")} => a")
+  code = code_for(flag_table(30, [List.filled_by(30, at => (at, 0))]))
   expect code.count("def _branch_") == 2 and not code.contains("    ".repeat(12))
 }
 
@@ -100,11 +93,14 @@ test "the rest of a chain is shared like any other branch" {
     """
 }
 
-// A path through this calls a helper for each input but the first.
+// Each of its inputs has two ways through to the next, so a path calls a helper for all but the
+// first.
+fn long_table(count: Size) -> Text {
+  numbered_table("long", "first", count, [List.filled_by(count, at => (at, Text("1, 3")))])
+}
+
 fn code_with_calls(count: Size) -> Text {
-  names = List.filled_by(count + 1, n => "n{n}")
-  declared = names.map(name => "input {name}: 0..4\n").join("")
-  code_for("{declared}table t: first\n{names.join("|")}\n{names.map(_ => "1, 3").join("|")} => a")
+  code_for(numbered_inputs(List.filled(count + 1, 4)) + long_table(count + 1))
 }
 
 test "helpers call each other directly, until that would use half of Python's stack" {
@@ -119,11 +115,9 @@ test "helpers call each other directly, until that would use half of Python's st
 
 test "a shortcut to a helper doesn't hide how deep the longest path to it is" {
   set_time_limit(120s)
-  names = List.filled_by(502, n => "n{n}")
-  declared = names.map(name => "input {name}: 0..4\n").join("")
-  short = "table short: first\nn0 | n501\n0 | 1, 3 => a\n"
-  long = "table long: first\n{names.join("|")}\n{names.map(_ => "1, 3").join("|")} => a"
-  expect code_for(declared + short + long).contains("def _finish(")
+  short = numbered_table("short", "first", 502, [[(0, "0"), (501, "1, 3")]])
+  expect code_for(numbered_inputs(List.filled(502, 4)) + short + long_table(502))
+    .contains("def _finish(")
 }
 
 // The code for a collect table that begins at the last of the steps.

@@ -1,3 +1,5 @@
+import ./helpers { rows_found }
+
 // Each input is 0 or 1.
 fn flags(count: Size) -> List<Axis> { List.filled(count, Axis { low: 0, high: 1, rank: 0 }) }
 
@@ -15,14 +17,6 @@ fn split_rows(axes: [Axis], rows: [List<Size>], value: Int) -> Split {
   }
 
   split(axes, conditions, edit budget)
-}
-
-fn rows_found(nodes: [Node], id: Size, reader: [Int]) -> List<Size> {
-  match nodes[id] {
-    :found(rows) => rows
-    :ask(input, branches) => rows_found(nodes, branches[reader[input]].next, reader)
-    :both(first, second) => rows_found(nodes, first, reader) + rows_found(nodes, second, reader)
-  }
 }
 
 fn Split.question_count(self) -> Int { @nodes.count(node => node is :ask(_, _)) }

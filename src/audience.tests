@@ -1,8 +1,9 @@
-import ./diagram { Budget }
+import ./budget { Budget }
+import ./diagram
 
 // The condition that a reader lies in one of the boxes, each of which has a run for every input.
 fn any_box(axes: [Axis], boxes: [List<Run>]) -> Diagram {
-  var budget = Budget { steps: Int.max_value() }, parts = List<Diagram>()
+  var budget = Budget.unlimited(), parts = List<Diagram>()
   for box in boxes {
     var part = diagram.constant([0])
     for input, run in box {

@@ -4,9 +4,10 @@ part proofs/compare
 
 import ./audience { Audience }
 import ./book { Book, Table }
+import ./budget { Budget, OverBudget }
 import ./change_meaning { are_right, is_shown, times_given, times_named }
 import ./compile { Compiled, Conflict }
-import ./diagram { Axis, Budget, Diagram, OverBudget, Piece, is_in_range }
+import ./diagram { Axis, Diagram, Piece, is_in_range }
 import ./meaning
 import ./ordering { Order }
 
@@ -32,14 +33,14 @@ pub fn compare(book: Book, tables: [Versions], orders: [Order]) -> List<List<Fin
   claim result.size == tables.size
     and every at, findings in result { are_right(book, tables[at], findings) }
 
-  var found = List<List<Finding>>(), steps = ordering.first_steps
+  var found = List<List<Finding>>(), work = ordering.first_turn_work
   loop {
     // A table's findings are right whichever order found them, so a later turn can keep them.
     invariant found.size <= tables.size
       and every at, findings in found { are_right(book, tables[at], findings) }
 
     for order in orders {
-      var budget = Budget { steps }
+      var budget = Budget { left: work }
       {
         compiled = compile.compile(book, ordering.ranks_of(book, order), edit budget)
         while found.size < tables.size {
@@ -55,7 +56,7 @@ pub fn compare(book: Book, tables: [Versions], orders: [Order]) -> List<List<Fin
       }
     }
 
-    steps *= 4
+    work *= 4
   }
 }
 

@@ -3,24 +3,25 @@
 part proofs/compile
 
 import ./book { Book, Row, Table, Test }
-import ./diagram { Axis, Budget, Diagram, Operation, Piece, is_in_range }
+import ./budget { Budget }
+import ./diagram { Axis, Diagram, Operation, Piece, is_in_range }
 import ./meaning
 import ./split { Split }
 
 const max_unmatched_examples = 3
 const max_overlap_examples = 5
 
-// Once a conflict is known, looking for more examples of it gets about the steps of a plain table.
-const min_example_steps = 20_000
-const example_steps_per_branch = 32
+// Once a conflict is known, looking for more examples of it gets about the work of a plain table.
+const min_example_work = 20_000
+const example_work_per_branch = 32
 
-// A diagram that takes more steps than this for each of a split's branches is unlikely to be
+// A diagram that takes more work than this for each of a split's branches is unlikely to be
 // shorter.
-const steps_per_branch = 8
+const whole_work_per_branch = 8
 
 // Rows that all depend on the same inputs seldom gain from a split, and take longer to join. So
-// their diagram gets more steps, and is kept unless it has this many times the split's branches.
-const alike_steps_per_branch = 32
+// their diagram gets more work, and is kept unless it has this many times the split's branches.
+const alike_work_per_branch = 32
 const alike_margin = 2
 
 // A unique table has rows that can both apply.
@@ -293,19 +294,19 @@ fn Scope.shorter_form(self, rows: [Diagram], edit budget: Budget) -> Form {
     if succeeds and is_in_range(@axes, reader) { result.is_right_for(@tables, @built.size, reader) }
   }
 
-  groups = budget.with_share(budget.steps / 2, (edit share) => split.split(@axes, rows, edit share))
+  groups = budget.with_share(budget.left / 2, (edit share) => split.split(@axes, rows, edit share))
     else return :whole(diagram.join_all(@axes, rows, rows.size, edit budget))
 
   length = groups.branch_count()
   (per_branch, margin) = if ask_alike(rows) {
-    (alike_steps_per_branch, alike_margin)
+    (alike_work_per_branch, alike_margin)
   } else {
-    (steps_per_branch, 1)
+    (whole_work_per_branch, 1)
   }
 
-  steps = per_branch * (length + rows.sum(row => row.nodes.size))
+  work = per_branch * (length + rows.sum(row => row.nodes.size))
   whole =
-    budget.with_share(steps, (edit share) => diagram.join_all(@axes, rows, rows.size, edit share))
+    budget.with_share(work, (edit share) => diagram.join_all(@axes, rows, rows.size, edit share))
   if whole is some(tree) and tree.branch_count() <= margin * length { return :whole(tree) }
   :split(groups, @tests_from_rows(rows, edit budget))
 }
@@ -396,9 +397,9 @@ fn Scope.find_overlaps(self, edit budget: Budget) -> List<Overlap> {
   found = search(@axes, parts, 1, edit budget).overlaps
   if found.is_empty() { return [] }
 
-  steps = min_example_steps + example_steps_per_branch * parts.sum(part => part.branch_count())
+  work = min_example_work + example_work_per_branch * parts.sum(part => part.branch_count())
   more = budget.with_share(
-    steps,
+    work,
     (edit share) => search(@axes, parts, max_overlap_examples, edit share).overlaps,
   )
   (more else found).sorted_by(overlap => (overlap.first, overlap.second))

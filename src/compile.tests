@@ -1,4 +1,5 @@
 import random
+import ./budget { Budget }
 import ./helpers { answer_for, compile_fully, declared_ranks, rows_found }
 import ./parse
 import ./samples
@@ -116,7 +117,7 @@ test "a conflict is found without working out the rest of the table" (seed: Shuf
 
   text = helpers.numbered_inputs(List.filled(40, 1) + [79])
     + helpers.numbered_table("t", "unique", 41, rows)
-  var budget = Budget { steps: 100_000 }
+  var budget = Budget { left: 100_000 }
   ranks = List.filled(40, 0) + [code_rank]
   expect compile(parse.parse(text), ranks, edit budget) fails Conflict { source: 0, .. }
 }

@@ -5,6 +5,8 @@
 // the same order, and about each at most once, so no answer can settle a later question.
 part proofs/diagram
 
+import ./budget { Budget }
+
 // An input's range, and its place in the order of questions. Lower ranks are asked first.
 pub data Axis { low: Int, high: Int, rank: Int } where low <= high
 
@@ -131,32 +133,6 @@ spec fn precedes(axes: [Axis], a: Int, b: Int) -> Bool {
   0 <= a < axes.size
     and 0 <= b < axes.size
     and (axes[a].rank < axes[b].rank or (axes[a].rank == axes[b].rank and a < b))
-}
-
-// A poor order of questions can take exponentially long, so an attempt has a limit on its steps.
-pub data Budget { steps: Int }
-pub data OverBudget {}
-
-pub fn Budget.spend(edit self, steps: Int = 1) {
-  if @steps < steps { fail OverBudget {} }
-  @steps -= steps
-}
-
-// Gives some work a budget of its own, which is paid from this one. Returns none if that runs out,
-// and fails as soon as this one does.
-pub fn Budget.with_share<T>(
-  edit self,
-  steps: Int,
-  work: fn(edit Budget) -> T fails OverBudget,
-) -> T? {
-  allowed = min(steps, @steps)
-  var share = Budget { steps: allowed }
-  made: T? = work(edit share) catch e {
-    if allowed < steps { fail e } else { none }
-  }
-
-  @spend(allowed - share.steps)
-  made
 }
 
 pub fn constant(answer: [Int]) -> Diagram {

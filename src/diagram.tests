@@ -1,12 +1,14 @@
+import ./budget { Budget, OverBudget }
+
 const axes: List<Axis> = [Axis { low: 0, high: 9, rank: 1 }, Axis { low: -3, high: 3, rank: 0 }]
 
 fn joined(parts: [Diagram], limit: Size) -> Diagram {
-  var budget = Budget { steps: 1000 }
+  var budget = Budget { left: 1000 }
   join_all(axes, parts, limit, edit budget)
 }
 
 fn combined(operation: Operation, left: Diagram, right: Diagram) -> Diagram {
-  var budget = Budget { steps: 1000 }
+  var budget = Budget { left: 1000 }
   combine(axes, operation, left, right, edit budget)
 }
 
@@ -45,7 +47,7 @@ test "answers are joined in order, up to the limit" {
 }
 
 test "work stops when the budget runs out" {
-  var budget = Budget { steps: 3 }
+  var budget = Budget { left: 3 }
   expect combine(
     axes,
     :when,
@@ -53,24 +55,7 @@ test "work stops when the budget runs out" {
     constant([1]),
     edit budget,
   ) fails OverBudget {}
-  expect budget.steps == 0
-}
-
-test "a share stops at its own limit, or at what's left of the budget" {
-  var budget = Budget { steps: 10 }, done = 0
-  expect budget.with_share(4, (edit share) => {
-    for _ in 0..99 { share.spend() }
-  }) is none
-
-  expect budget.steps == 6
-  expect budget.with_share(50, (edit share) => {
-    for _ in 0..99 {
-      share.spend()
-      done += 1
-    }
-  }) fails OverBudget {}
-
-  expect done == 6
+  expect budget.left == 0
 }
 
 test "an input can be skipped if one answer is enough, but not if it only rules a reader out" {
@@ -86,7 +71,7 @@ fn giving(answer: [Int], condition: Diagram) -> Diagram {
 
 test "a diagram is separated into a piece for each answer, which asks only what it needs to" {
   (low, high) = (giving([7], between(axes, 0, 0, 4)), giving([8], between(axes, 0, 3, 5)))
-  var budget = Budget { steps: 1000 }
+  var budget = Budget { left: 1000 }
   expect separate(axes, joined([low, high], 2), edit budget) == [
     Piece { answer: [7], tree: giving([7], between(axes, 0, 0, 2)) },
     Piece { answer: [7, 8], tree: giving([7, 8], between(axes, 0, 3, 4)) },

@@ -1,8 +1,9 @@
 // What the tests of several modules need: files of numbered inputs, a compile with no limit on its
 // work, and plain ways to follow one reader through the result.
 import ./book { Book }
+import ./budget { Budget }
 import ./compile { Compiled }
-import ./diagram { Branch, Budget, Diagram }
+import ./diagram { Branch, Diagram }
 import ./layout { Layout }
 import ./split
 
@@ -35,7 +36,7 @@ pub fn flag_table(count: Size, rows: [List<(Int, Int)>], policy: Str = "first") 
 pub fn declared_ranks(book: Book) -> List<Int> { book.inputs.map(_ => 0) }
 
 pub fn compile_fully(book: Book, ranks: [Int]) -> Compiled {
-  var budget = Budget { steps: Int.max_value() }
+  var budget = Budget.unlimited()
   compile.compile(book, ranks, edit budget)
 }
 

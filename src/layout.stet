@@ -2,7 +2,7 @@
 part layout_meaning, proofs/layout
 
 import ./book { Book, Table }
-import ./branching { Arm, Chain, Condition, arm_taken }
+import ./branching { Chain, Condition, arm_taken }
 import ./compile { Compiled }
 import ./diagram { Axis, Branch, Diagram, Node, ever_asks, follow, taken }
 import ./meaning

@@ -1,15 +1,14 @@
 // Chooses the order of the questions, by compiling the book in several and keeping the shortest
 // code. Every order gives the same offers, so a poor choice here only costs length.
 import ./book { Book, Cell }
+import ./budget { Budget, OverBudget }
 import ./compile { Compiled, Conflict }
-import ./diagram { Budget, OverBudget }
 import ./layout
 import ./meaning
 import ./pairing
 
-// Effort is counted in steps and not in time, so that a file always gives the same code.
-pub const first_steps = 100_000
-const improvement_steps = 5_000_000
+pub const first_turn_work = 100_000
+const improvement_work = 5_000_000
 
 // An order that takes more than this many times the work of the best so far is seldom better.
 const max_work_ratio = 4
@@ -23,10 +22,10 @@ const max_followed_inputs = 8
 // An order lists each input that some row tests.
 pub type Order = List<Size>
 
-type Attempt { order: Order, compiled: Compiled, length: Int, steps: Int }
+type Attempt { order: Order, compiled: Compiled, length: Int, work: Int }
 
 // Aims for the fewest tests in the printed tables. `effort` is for improving on the first order.
-pub fn compile_compactly(book: Book, printed: [Size], effort: Int = improvement_steps) -> Compiled {
+pub fn compile_compactly(book: Book, printed: [Size], effort: Int = improvement_work) -> Compiled {
   // Every reader gets the same offers from the compiled forms as from the tables.
   claim if succeeds { result.is_right_for(book) }
 
@@ -38,15 +37,15 @@ pub fn compile_compactly(book: Book, printed: [Size], effort: Int = improvement_
 
   starts = starting_orders(book)
   var best = first_to_finish(book, printed, starts)
-  var allowance = Budget { steps: effort }
+  var allowance = Budget { left: effort }
   for order in starts {
     if order == best.order { continue }
 
     // The declared order is the author's cure for long code, so it doesn't depend on what's left.
     limit = if order.is_sorted() {
-      max(first_steps, best.steps * max_work_ratio)
+      max(first_turn_work, best.work * max_work_ratio)
     } else {
-      best.trial_steps(allowance)
+      best.trial_work(allowance)
     }
 
     _ = best.try_order(book, printed, order, limit, edit allowance)
@@ -241,13 +240,13 @@ fn narrowest_first(rows: [Order]) -> Order {
 
 // The orders take turns with a growing budget, so a hopeless one can't hold up the others.
 fn first_to_finish(book: Book, printed: [Size], orders: [Order]) -> Attempt {
-  var steps = first_steps
+  var work = first_turn_work
   loop {
     for order in orders {
-      if attempt(book, printed, order, steps) is some(finished) { return finished }
+      if attempt(book, printed, order, work) is some(finished) { return finished }
     }
 
-    steps *= 4
+    work *= 4
   }
 }
 
@@ -256,11 +255,11 @@ fn Attempt.try_moves(edit self, book: Book, printed: [Size], edit allowance: Bud
   var has_improved = false
   for input in copy @order {
     for place in 0..@order.size {
-      if allowance.steps < @steps { return false }
+      if allowance.left < @work { return false }
       if @order[place] == input { continue }
       var moved = @order.filter(other => other != input)
       moved.insert(place, input)
-      if @try_order(book, printed, moved, @trial_steps(allowance), edit allowance) {
+      if @try_order(book, printed, moved, @trial_work(allowance), edit allowance) {
         has_improved = true
       }
     }
@@ -269,42 +268,42 @@ fn Attempt.try_moves(edit self, book: Book, printed: [Size], edit allowance: Bud
   has_improved
 }
 
-fn Attempt.trial_steps(self, allowance: Budget) -> Int {
-  min(allowance.steps, @steps * max_work_ratio)
+fn Attempt.trial_work(self, allowance: Budget) -> Int {
+  min(allowance.left, @work * max_work_ratio)
 }
 
-// Switches to the order if it compiles within the steps, and is better.
+// Switches to the order if it compiles within the work, and is better.
 fn Attempt.try_order(
   edit self,
   book: Book,
   printed: [Size],
   order: Order,
-  steps: Int,
+  work: Int,
   edit allowance: Budget,
 ) -> Bool {
-  other = attempt(book, printed, order, steps) else {
-    allowance.steps -= steps
+  other = attempt(book, printed, order, work) else {
+    allowance.left -= work
     return false
   }
 
-  allowance.steps -= other.steps
+  allowance.left -= other.work
   if other.length >= @length { return false }
   self = other
   true
 }
 
-// Returns none if it would take more steps than these.
-fn attempt(book: Book, printed: [Size], order: Order, steps: Int) -> Attempt? {
+// Returns none if it would take more work than this.
+fn attempt(book: Book, printed: [Size], order: Order, work: Int) -> Attempt? {
   claim if fails { fails Conflict(conflict) and conflict.is_real(book) }
   claim if succeeds and result is some(finished) {
     finished.compiled.is_right_for(book) and meaning.is_unambiguous(book, book.tables.size)
   }
 
-  var budget = Budget { steps }
+  var budget = Budget { left: work }
   ranks = ranks_of(book, order)
   compiled = compile.compile(book, ranks, edit budget) catch OverBudget(_) { return none }
   length = layout.lay_out(book, compiled, printed).length()
-  Attempt { order, compiled, length, steps: steps - budget.steps }
+  Attempt { order, compiled, length, work: work - budget.left }
 }
 
 // Each input's place in the order.

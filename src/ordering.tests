@@ -4,7 +4,7 @@ import ./parse
 import ./samples
 
 // For the file's last table.
-fn tests_needed(text: Str, effort: Int = improvement_steps) -> Int {
+fn tests_needed(text: Str, effort: Int = improvement_work) -> Int {
   book = parse.parse(text)
   printed: List<Size> = [book.tables.size - 1]
   layout.lay_out(book, compile_compactly(book, printed, effort), printed).length()
@@ -40,7 +40,7 @@ test "the chosen order is never worse than the declared one" (seed: u64) {
   declared = attempt(book, [book.tables.size - 1], [0, 1, 2], 1_000_000) else panic("it's small")
 
   // A small effort is to a small file what the usual one is to a large file.
-  expect tests_needed(text, each(improvement_steps, 1000, 100, 0)) <= declared.length
+  expect tests_needed(text, each(improvement_work, 1000, 100, 0)) <= declared.length
 }
 
 test "an input that's read through a table is kept with those that it's tested with" {

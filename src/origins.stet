@@ -5,15 +5,16 @@
 part proofs/origins
 
 import ./book { Book, Row }
+import ./budget { Budget }
 import ./compile { Compiled }
-import ./diagram { Axis, Budget, Diagram, all_answers, cut_off, is_in_range }
+import ./diagram { Axis, Diagram, all_answers, cut_off, is_in_range }
 import ./layout { Entry, Layout, Step, code_at }
 import ./meaning
 import ./ordering
 import ./places { Giving, Place }
 
-// Rows that take more steps than this for each branch are taken half at a time.
-const steps_per_branch = 32
+// Rows that take more work than this for each branch are taken half at a time.
+const at_once_work_per_branch = 32
 
 // For each place that gives an offer, its rows' lines in the file.
 pub type Origins { lines: Map<Place, Set<Int>> }
@@ -108,7 +109,7 @@ fn givings_of(book: Book, compiled: Compiled, steps: [Step], entry: Entry) -> Li
     return places.noted(steps, entry)
   }
 
-  var budget = Budget { steps: Int.max_value() }
+  var budget = Budget.unlimited()
   {
     rows = compiled.rows(book, entry.source, edit budget)
     limit: Size = if book.tables[entry.source].policy is :collect { rows.size } else { 1 }
@@ -126,7 +127,7 @@ fn givings_of(book: Book, compiled: Compiled, steps: [Step], entry: Entry) -> Li
     }
 
     endings = places.endings(compiled.axes, steps, entry, edit budget)
-    job = Job { axes: compiled.axes, limit, steps_per_branch }
+    job = Job { axes: compiled.axes, limit, work_per_branch: at_once_work_per_branch }
     job.givings_in_either_order(book, rows, endings, edit budget)
   } catch _ {
     panic("the budget has no limit")
@@ -135,7 +136,7 @@ fn givings_of(book: Book, compiled: Compiled, steps: [Step], entry: Entry) -> Li
 
 // A reader gets the offers of their first matching rows, up to `limit`, which is one or all of
 // them.
-type Job { axes: [Axis], limit: Size, steps_per_branch: Int }
+type Job { axes: [Axis], limit: Size, work_per_branch: Int }
 
 // The code's order of questions was chosen for its length. Rows that make no difference to the code
 // had no say in that, so it takes turns with an order that suits the rows, with a growing budget.
@@ -152,16 +153,16 @@ fn Job.givings_in_either_order(
   }
 
   // The first turn is enough for a table that's only long.
-  var steps = ordering.first_steps + 4 * @steps_at_once(rows, endings)
+  var work = ordering.first_turn_work + 4 * @work_at_once(rows, endings)
   loop {
-    own = budget.with_share(steps, (edit share) => @givings(rows, endings, edit share))
+    own = budget.with_share(work, (edit share) => @givings(rows, endings, edit share))
     if own is some(givings) { return givings }
 
     other =
-      budget.with_share(steps, (edit share) => @reordered_givings(book, rows, endings, edit share))
+      budget.with_share(work, (edit share) => @reordered_givings(book, rows, endings, edit share))
     if other is some(givings) { return givings }
 
-    steps *= 4
+    work *= 4
   }
 }
 
@@ -191,12 +192,12 @@ fn Job.reordered_givings(
     reordered.push(row.reordered(@axes, axes, edit budget))
   }
 
-  job = Job { axes, limit: @limit, steps_per_branch: @steps_per_branch }
+  job = Job { axes, limit: @limit, work_per_branch: @work_per_branch }
   job.givings(reordered, endings.reordered(@axes, axes, edit budget), edit budget)
 }
 
-fn Job.steps_at_once(self, rows: [Diagram], endings: Diagram) -> Int {
-  @steps_per_branch * (endings.branch_count() + rows.sum(row => row.branch_count()))
+fn Job.work_at_once(self, rows: [Diagram], endings: Diagram) -> Int {
+  @work_per_branch * (endings.branch_count() + rows.sum(row => row.branch_count()))
 }
 
 // `endings` gives each reader their place, or nothing if an earlier row has won.
@@ -211,8 +212,8 @@ fn Job.givings(self, rows: [Diagram], endings: Diagram, edit budget: Budget) -> 
 
   if rows.size <= 1 { return @givings_at_once(rows, endings, edit budget) }
 
-  steps = @steps_at_once(rows, endings)
-  at_once = budget.with_share(steps, (edit share) => @givings_at_once(rows, endings, edit share))
+  work = @work_at_once(rows, endings)
+  at_once = budget.with_share(work, (edit share) => @givings_at_once(rows, endings, edit share))
   if at_once is some(givings) { return givings }
 
   (earlier, later) = (rows[..rows.size / 2], rows[rows.size / 2..])

@@ -1,5 +1,6 @@
 import random
 import ./branching { Condition }
+import ./budget { Budget }
 import ./helpers { declared_ranks, flag_table, lay_out_all }
 import ./parse
 import ./samples { Sample }
@@ -59,11 +60,11 @@ test "the same is found when the rows have to be taken half at a time, or reorde
   sample = samples.valid_sample(seed)
   book = parse.parse(sample.text)
   (compiled, laid_out) = lay_out_all(book, ranks)
-  var budget = Budget { steps: Int.max_value() }
+  var budget = Budget.unlimited()
   for entry in laid_out.entries.filter(entry => compiled.forms[entry.source] is :whole(_)) {
     rows = compiled.rows(book, entry.source, edit budget)
     limit: Size = if sample.tables[entry.source].policy == "collect" { rows.size } else { 1 }
-    job = Job { axes: compiled.axes, limit, steps_per_branch: each(0, 2) }
+    job = Job { axes: compiled.axes, limit, work_per_branch: each(0, 2) }
     endings = places.endings(compiled.axes, laid_out.steps, entry, edit budget)
     expected = givings_of_each_reader(sample, laid_out.steps, entry)
     expect Set.of(job.givings(rows, endings, edit budget)) == expected

@@ -5,8 +5,9 @@
 part proofs/places
 
 import ./book { Book }
-import ./diagram { Axis, Budget, Diagram, all_answers, follow, is_in_range }
-import ./layout { Code, Entry, Found, Question, Route, Step, code_at, leads_downward }
+import ./budget { Budget }
+import ./diagram { Axis, Diagram, all_answers, follow, is_in_range }
+import ./layout { Code, Entry, Found, Question, Step, code_at, leads_downward }
 import ./meaning
 
 // Places are numbered, so that a diagram can give one as its answer.

@@ -1,3 +1,4 @@
+import ./budget { Budget }
 import ./helpers { answer_for }
 import ./layout { Found }
 
@@ -5,7 +6,7 @@ const axes: List<Axis> = [Axis { low: 0, high: 9, rank: 0 }, Axis { low: 0, high
 
 // Where the reader returns, in a table that begins at this step.
 fn place_for(steps: [Step], step: Size, reader: [Int]) -> Place {
-  var budget = Budget { steps: 1000 }
+  var budget = Budget { left: 1000 }
   tree = endings(axes, steps, Entry { source: 4, step }, edit budget)
   [place] = answer_for(tree, reader) else panic("expected one place")
   place

@@ -5,10 +5,11 @@
 // about by itself. An answer can untie rows, so they're split again after every question.
 part proofs/split
 
-import ./diagram { Axis, Branch, Budget, Diagram, follow, is_in_range, taken }
+import ./budget { Budget }
+import ./diagram { Axis, Branch, Diagram, follow, is_in_range, taken }
 
-// Looking at a row is far less work than a step of combining diagrams.
-const rows_per_step = 16
+// Looking at a row is far less work than combining two nodes of diagrams.
+const rows_per_unit_of_work = 16
 
 // `both` goes through one node and then the other. Those two never ask about the same input.
 pub type Node =
@@ -131,7 +132,7 @@ fn Job.add(self, open: [OpenRow], edit builder: Builder, edit budget: Budget) ->
 
   claim if succeeds { @decides(open, builder.nodes, result) }
 
-  budget.spend(1 + open.size / rows_per_step)
+  budget.spend(1 + open.size / rows_per_unit_of_work)
   if builder.done.get(open) is some(known) { return known }
 
   node = @node_for(open, edit builder, edit budget)
@@ -175,7 +176,7 @@ fn Job.separate(self, open: [OpenRow], edit budget: Budget) -> (List<OpenRow>, L
 
   var tied = Set.of(@inputs_of(open[0]))
   loop {
-    budget.spend(open.size / rows_per_step)
+    budget.spend(open.size / rows_per_unit_of_work)
     var group = List<OpenRow>(), rest = List<OpenRow>(), has_grown = false
     for at, each in open {
       invariant is_divided(open[..at], group, rest)
@@ -188,7 +189,7 @@ fn Job.separate(self, open: [OpenRow], edit budget: Budget) -> (List<OpenRow>, L
       }
 
       inputs = @inputs_of(each)
-      budget.spend(inputs.size / rows_per_step)
+      budget.spend(inputs.size / rows_per_unit_of_work)
       if inputs.any(input => tied.has(input)) {
         if not inputs.all(input => tied.has(input)) {
           tied.extend(inputs)
@@ -288,7 +289,7 @@ fn Job.pass_on(
     end = highs.partition_point(high => high <= branch.high)
     next = OpenRow { row: each.row, node: branch.next }
     if not @has_failed(next) {
-      budget.spend((end - start) / rows_per_step)
+      budget.spend((end - start) / rows_per_unit_of_work)
       for at in start..end { open_after[at].push(next) }
     }
 

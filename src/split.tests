@@ -1,3 +1,4 @@
+import ./budget { Budget }
 import ./helpers { rows_found }
 
 // Each input is 0 or 1.
@@ -5,7 +6,7 @@ fn flags(count: Size) -> List<Axis> { List.filled(count, Axis { low: 0, high: 1,
 
 // Each row lists the inputs that have to have the value.
 fn split_rows(axes: [Axis], rows: [List<Size>], value: Int) -> Split {
-  var budget = Budget { steps: 100_000 }, conditions = List<Diagram>()
+  var budget = Budget { left: 100_000 }, conditions = List<Diagram>()
   for inputs in rows {
     var condition = diagram.constant([0])
     for input in inputs {

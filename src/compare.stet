@@ -4,7 +4,7 @@ part proofs/compare
 
 import ./audience { Audience }
 import ./book { Book, Table }
-import ./budget { Budget, OverBudget }
+import ./budget { Budget, take_turns }
 import ./change_meaning { are_right, is_shown, times_given, times_named }
 import ./compile { Compiled, Conflict }
 import ./diagram { Axis, Diagram, Piece, is_in_range }
@@ -26,38 +26,28 @@ const no_offer = -1
 // Returns the findings for each of the tables. The book can't have a conflict.
 //
 // Every order of questions gives the same findings, but a poor one can take exponentially long. So
-// the orders take turns with a growing budget, and each goes on from the table where the last
-// stopped.
+// the orders take turns, and each goes on from the table where the last stopped.
 pub fn compare(book: Book, tables: [Versions], orders: [Order]) -> List<List<Finding>> {
   // For each table, no change is hidden and none is invented.
   claim result.size == tables.size
     and every at, findings in result { are_right(book, tables[at], findings) }
 
-  var found = List<List<Finding>>(), work = ordering.first_turn_work
-  loop {
+  var found = List<List<Finding>>()
+  take_turns(orders, (order, edit turn) => {
     // A table's findings are right whichever order found them, so a later turn can keep them.
     invariant found.size <= tables.size
       and every at, findings in found { are_right(book, tables[at], findings) }
 
-    for order in orders {
-      var budget = Budget { left: work }
-      {
-        compiled = compile.compile(book, ordering.ranks_of(book, order), edit budget)
-        while found.size < tables.size {
-          found.push(Job { book, compiled, versions: tables[found.size] }.findings(edit budget))
-        }
-
-        return found
-      } catch e {
-        match e {
-          OverBudget(_) => {}
-          Conflict(_) => panic("each version has been checked for conflicts")
-        }
-      }
+    compiled = compile.compile(book, ordering.ranks_of(book, order), edit turn) catch Conflict(_) {
+      panic("each version has been checked for conflicts")
     }
 
-    work *= 4
-  }
+    while found.size < tables.size {
+      found.push(Job { book, compiled, versions: tables[found.size] }.findings(edit turn))
+    }
+  })
+
+  found
 }
 
 // What stays the same while one table is compared.

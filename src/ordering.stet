@@ -1,13 +1,12 @@
 // Chooses the order of the questions, by compiling the book in several and keeping the shortest
 // code. Every order gives the same offers, so a poor choice here only costs length.
 import ./book { Book, Cell }
-import ./budget { Budget, OverBudget }
+import ./budget { Budget, OverBudget, first_turn_work, take_turns }
 import ./compile { Compiled, Conflict }
 import ./layout
 import ./meaning
 import ./pairing
 
-pub const first_turn_work = 100_000
 const improvement_work = 5_000_000
 
 // An order that takes more than this many times the work of the best so far is seldom better.
@@ -238,16 +237,13 @@ fn narrowest_first(rows: [Order]) -> Order {
   inputs.keys()
 }
 
-// The orders take turns with a growing budget, so a hopeless one can't hold up the others.
 fn first_to_finish(book: Book, printed: [Size], orders: [Order]) -> Attempt {
-  var work = first_turn_work
-  loop {
-    for order in orders {
-      if attempt(book, printed, order, work) is some(finished) { return finished }
-    }
-
-    work *= 4
+  claim if fails { fails Conflict(conflict) and conflict.is_real(book) }
+  claim if succeeds {
+    result.compiled.is_right_for(book) and meaning.is_unambiguous(book, book.tables.size)
   }
+
+  take_turns(orders, (order, edit turn) => attempt(book, printed, order, edit turn))
 }
 
 // Tries each input in each other place, and returns whether any of that helped.
@@ -281,7 +277,8 @@ fn Attempt.try_order(
   work: Int,
   edit allowance: Budget,
 ) -> Bool {
-  other = attempt(book, printed, order, work) else {
+  var trial = Budget { left: work }
+  other = attempt(book, printed, order, edit trial) catch OverBudget(_) {
     allowance.left -= work
     return false
   }
@@ -292,18 +289,16 @@ fn Attempt.try_order(
   true
 }
 
-// Returns none if it would take more work than this.
-fn attempt(book: Book, printed: [Size], order: Order, work: Int) -> Attempt? {
-  claim if fails { fails Conflict(conflict) and conflict.is_real(book) }
-  claim if succeeds and result is some(finished) {
-    finished.compiled.is_right_for(book) and meaning.is_unambiguous(book, book.tables.size)
+fn attempt(book: Book, printed: [Size], order: Order, edit budget: Budget) -> Attempt {
+  claim if fails Conflict(conflict) { conflict.is_real(book) }
+  claim if succeeds {
+    result.compiled.is_right_for(book) and meaning.is_unambiguous(book, book.tables.size)
   }
 
-  var budget = Budget { left: work }
-  ranks = ranks_of(book, order)
-  compiled = compile.compile(book, ranks, edit budget) catch OverBudget(_) { return none }
+  allowed = budget.left
+  compiled = compile.compile(book, ranks_of(book, order), edit budget)
   length = layout.lay_out(book, compiled, printed).length()
-  Attempt { order, compiled, length, work: work - budget.left }
+  Attempt { order, compiled, length, work: allowed - budget.left }
 }
 
 // Each input's place in the order.

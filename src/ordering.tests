@@ -37,7 +37,8 @@ test "a hopeless order of first use doesn't hold up the others" {
 test "the chosen order is never worse than the declared one" (seed: u64) {
   text = samples.valid_sample(seed).text
   book = parse.parse(text)
-  declared = attempt(book, [book.tables.size - 1], [0, 1, 2], 1_000_000) else panic("it's small")
+  var budget = Budget { left: 1_000_000 }
+  declared = attempt(book, [book.tables.size - 1], [0, 1, 2], edit budget)
 
   // A small effort is to a small file what the usual one is to a large file.
   expect tests_needed(text, each(improvement_work, 1000, 100, 0)) <= declared.length

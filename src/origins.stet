@@ -5,7 +5,7 @@
 part proofs/origins
 
 import ./book { Book, Row }
-import ./budget { Budget }
+import ./budget { Budget, take_turns }
 import ./compile { Compiled }
 import ./diagram { Axis, Diagram, all_answers, cut_off, is_in_range }
 import ./layout { Entry, Layout, Step, code_at }
@@ -15,6 +15,9 @@ import ./places { Giving, Place }
 
 // Rows that take more work than this for each branch are taken half at a time.
 const at_once_work_per_branch = 32
+
+// The first turn also gets this many times that work, which is enough for a table that's only long.
+const first_turn_multiple = 4
 
 // For each place that gives an offer, its rows' lines in the file.
 pub type Origins { lines: Map<Place, Set<Int>> }
@@ -128,7 +131,7 @@ fn givings_of(book: Book, compiled: Compiled, steps: [Step], entry: Entry) -> Li
 
     endings = places.endings(compiled.axes, steps, entry, edit budget)
     job = Job { axes: compiled.axes, limit, work_per_branch: at_once_work_per_branch }
-    job.givings_in_either_order(book, rows, endings, edit budget)
+    job.givings_in_either_order(book, rows, endings)
   } catch _ {
     panic("the budget has no limit")
   }
@@ -139,31 +142,23 @@ fn givings_of(book: Book, compiled: Compiled, steps: [Step], entry: Entry) -> Li
 type Job { axes: [Axis], limit: Size, work_per_branch: Int }
 
 // The code's order of questions was chosen for its length. Rows that make no difference to the code
-// had no say in that, so it takes turns with an order that suits the rows, with a growing budget.
+// had no say in that, so it takes turns with an order that suits the rows.
+type OrderChoice = code_order | row_order
+
 fn Job.givings_in_either_order(
   self,
   book: Book,
   rows: [Diagram],
   endings: Diagram,
-  edit budget: Budget,
 ) -> List<Giving> {
   proved require @accepts(rows, endings) and compile.has_ranges_of(@axes, book)
-  claim every giving: Giving {
-    if succeeds { result.has(giving) == @is_given(rows, endings, giving) }
-  }
+  claim every giving: Giving { result.has(giving) == @is_given(rows, endings, giving) }
 
-  // The first turn is enough for a table that's only long.
-  var work = ordering.first_turn_work + 4 * @work_at_once(rows, endings)
-  loop {
-    own = budget.with_share(work, (edit share) => @givings(rows, endings, edit share))
-    if own is some(givings) { return givings }
-
-    other =
-      budget.with_share(work, (edit share) => @reordered_givings(book, rows, endings, edit share))
-    if other is some(givings) { return givings }
-
-    work *= 4
-  }
+  extra_work = first_turn_multiple * @work_at_once(rows, endings)
+  take_turns(OrderChoice.all, extra_work, (choice, edit turn) => match choice {
+    :code_order => @givings(rows, endings, edit turn)
+    :row_order => @reordered_givings(book, rows, endings, edit turn)
+  })
 }
 
 fn Job.reordered_givings(

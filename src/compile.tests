@@ -100,24 +100,41 @@ test "rows don't conflict if only a reader who can't exist would match both" {
   expect offers_for("{tier}- | >= 99 => a\n- | not <= 99 => b", [[99]]) == ["a"]
 }
 
-type Shuffle = u64 where it < 10
-
-test "a conflict is found without working out the rest of the table" (seed: Shuffle) {
-  // Each row wants three of 40 flags, and a code of its own unless it's from `start` up to `end`.
-  // The other rows are costly too, unless the code is asked first.
-  (start, end, code_rank) =
-    each((0, 80, 1), (0, 2, 1), (3, 4, 1), (40, 80, -1), (20, 60, -1), (70, 80, -1))
+// A unique table, whose rows each want three of 40 flags, and have these cells for a last input.
+fn bundles(seed: u64, codes: [Text]) -> Book {
   var rng = random.new(seed), flags = List.filled_by(40, at => at)
   var rows = List<List<(Int, Text)>>()
-  for row in 0..80 {
+  for code in codes {
     rng.shuffle(edit flags)
-    code = if start <= row < end { "-" } else { "{row}" }
     rows.push(flags[..3].map(flag => (flag, Text("1"))) + [(40, code)])
   }
 
-  text = helpers.numbered_inputs(List.filled(40, 1) + [79])
-    + helpers.numbered_table("t", "unique", 41, rows)
+  inputs = helpers.numbered_inputs(List.filled(40, 1) + [79])
+  parse.parse(inputs + helpers.numbered_table("t", "unique", 41, rows))
+}
+
+type Shuffle = u64 where it < 10
+
+test "a conflict is found without working out the rest of the table" (seed: Shuffle) {
+  // Each row has a code of its own, unless it's from `start` up to `end`. The other rows are costly
+  // too, unless the code is asked first.
+  (start, end, code_rank) =
+    each((0, 80, 1), (0, 2, 1), (3, 4, 1), (40, 80, -1), (20, 60, -1), (70, 80, -1))
+  book = bundles(seed, List.filled_by(80, row => if start <= row < end { "-" } else { "{row}" }))
   var budget = Budget { left: 100_000 }
-  ranks = List.filled(40, 0) + [code_rank]
-  expect compile(parse.parse(text), ranks, edit budget) fails Conflict { source: 0, .. }
+  expect compile(book, List.filled(40, 0) + [code_rank], edit budget) fails Conflict {
+    source: 0,
+    ..,
+  }
+}
+
+test "if more overlaps are costly to find, those that came with the first are all shown" {
+  // The first five rows are searched as two and then three, and those halves share two codes.
+  codes = List.filled_by(80, row => if row is 2 | 3 { "{row - 2}" } else { "{row}" })
+  _ = compile_fully(bundles(0, codes), List.filled(40, 0) + [1]) catch Conflict(conflict) {
+    expect conflict.overlaps.map(overlap => (overlap.first, overlap.second)) == [(0, 2), (1, 3)]
+    return
+  }
+
+  panic("expected a conflict")
 }

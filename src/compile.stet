@@ -211,16 +211,7 @@ pub fn Compiled.rows(self, book: Book, at: Size, edit budget: Budget) -> List<Di
     }
   }
 
-  rows = book.tables[at].rows
-  scope = Scope { axes: @axes, tables: book.tables, built: @forms[..at] }
-  positions: List<Int> = List.filled_by(rows.size, row => row)
-  prove every reader: List<Int> {
-    scope.lists_rows(rows.size, reader, scope.matching_labels(rows, positions, rows.size, reader))
-  } by {
-    labels_list_rows(scope, positions, rows.size, reader)
-  }
-
-  scope.compile_rows(rows, positions, edit budget)
+  Scope { axes: @axes, tables: book.tables, built: @forms[..at] }.rows_by_position(edit budget)
 }
 
 pub fn axes_of(book: Book, ranks: [Int]) -> List<Axis> {
@@ -385,22 +376,14 @@ fn Scope.find_overlaps(self, edit budget: Budget) -> List<Overlap> {
     }
   }
 
-  rows = @tables[@built.size].rows
-  positions: List<Int> = List.filled_by(rows.size, at => at)
-  parts = @compile_rows(rows, positions, edit budget)
-  prove every reader: List<Int> {
-    @lists_matches(rows, rows.size, reader, @matching_labels(rows, positions, rows.size, reader))
-  } by {
-    labels_are_positions(self, rows, positions, rows.size, reader)
-  }
-
-  found = search(@axes, parts, 1, edit budget).overlaps
+  rows = @rows_by_position(edit budget)
+  found = search(@axes, rows, 1, edit budget).overlaps
   if found.is_empty() { return [] }
 
-  work = min_example_work + example_work_per_branch * parts.sum(part => part.branch_count())
+  work = min_example_work + example_work_per_branch * rows.sum(row => row.branch_count())
   more = budget.with_share(
     work,
-    (edit share) => search(@axes, parts, max_overlap_examples, edit share).overlaps,
+    (edit share) => search(@axes, rows, max_overlap_examples, edit share).overlaps,
   )
   (more else found).sorted_by(overlap => (overlap.first, overlap.second))
 }
@@ -481,6 +464,29 @@ fn overlaps_in(axes: [Axis], first_two: Diagram) -> List<Overlap> {
   }
 
   overlaps
+}
+
+// A diagram for each of the table's rows, which gives the row's position to the readers who match.
+fn Scope.rows_by_position(self, edit budget: Budget) -> List<Diagram> {
+  claim if succeeds {
+    result.size == @tables[@built.size].rows.size and every row in result { row.is_orderly(@axes) }
+  }
+
+  claim every reader: List<Int> {
+    if succeeds and is_in_range(@axes, reader) {
+      @lists_rows(result.size, reader, diagram.all_answers(result, reader))
+    }
+  }
+
+  rows = @tables[@built.size].rows
+  positions: List<Int> = List.filled_by(rows.size, at => at)
+  prove every reader: List<Int> {
+    @lists_rows(rows.size, reader, @matching_labels(rows, positions, rows.size, reader))
+  } by {
+    labels_list_rows(self, positions, rows.size, reader)
+  }
+
+  @compile_rows(rows, positions, edit budget)
 }
 
 // Each row's diagram gives its label to the readers who match it.

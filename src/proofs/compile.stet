@@ -40,25 +40,11 @@ spec fn Overlap.is_among(self, axes: [Axis], rows: [Diagram]) -> Bool {
     and any at in 1..matched.size { matched[at - 1] == @first and matched[at] == @second }
 }
 
-// `found` has the position of each matching row among the first `count`, in order.
-spec fn Scope.lists_matches(self, rows: [Row], count: Int, reader: [Int], found: [Int]) -> Bool {
-  0 <= count <= rows.size
-    and found.size == meaning.all_offers(@tables, @built.size, rows[..count], reader).size
-    and (every at in found { 0 <= at < count and @matches(rows[at], reader) })
-    and every k in 1..found.size { found[k - 1] < found[k] }
-}
-
-proof fn labels_are_positions(scope: Scope, rows: [Row], labels: [Int], count: Int, reader: [Int]) {
-  require 0 <= count <= rows.size == labels.size and every at, label in labels { label == at }
-  claim scope.lists_matches(rows, count, reader, scope.matching_labels(rows, labels, count, reader))
-  decreases count
-
-  if count > 0 { labels_are_positions(scope, rows, labels, count - 1, reader) }
-}
-
 // `found` has just the current table's matching rows among the first `count`, in rising order.
 spec fn Scope.lists_rows(self, count: Int, reader: [Int], found: [Int]) -> Bool {
-  found.size <= count
+  rows = @tables[@built.size].rows
+  found.size <= count <= rows.size
+    and found.size == meaning.all_offers(@tables, @built.size, rows[..count], reader).size
     and (every row: Int {
       found.has(row) == (row < count and meaning.matches_row(@tables, @built.size, row, reader))
     })

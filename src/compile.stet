@@ -15,14 +15,13 @@ const max_overlap_examples = 5
 const min_example_work = 20_000
 const example_work_per_branch = 32
 
-// A diagram that takes more work than this for each of a split's branches is unlikely to be
-// shorter.
-const whole_work_per_branch = 8
-
-// Rows that all depend on the same inputs seldom gain from a split, and take longer to join. So
-// their diagram gets more work, and is kept unless it has this many times the split's branches.
-const alike_work_per_branch = 32
-const alike_margin = 2
+// How readily a collect table is split. Its whole diagram is given up if it takes more work than
+// `work_per_branch` for each of the split's branches, or has over `margin` times as many branches.
+// Rows that all depend on the same inputs seldom gain from a split, and take longer to join.
+table Splitting | work_per_branch: Int | margin: Int {
+  likely        | 8                    | 1
+  unlikely      | 32                   | 2
+}
 
 // A unique table has rows that can both apply.
 pub data Conflict { source: Size, overlaps: List<Overlap> }
@@ -255,23 +254,23 @@ fn Scope.compile_table(self, edit budget: Budget) -> Form {
   }
 
   rows = @compile_rows(source.rows, labels, edit budget)
-  if source.policy is :collect and can_come_apart(rows) { return @shorter_form(rows, edit budget) }
+  if source.policy is :collect and splitting_of(rows) is some(splitting) {
+    return @shorter_form(rows, splitting, edit budget)
+  }
 
   :whole(diagram.join_all(@axes, rows, limit, edit budget))
 }
 
-// Rows that depend on the same inputs stay tied, unless an answer can free a row of another input.
-fn can_come_apart(rows: [Diagram]) -> Bool {
-  not ask_alike(rows) or rows.any(row => row.can_skip_input())
-}
-
-fn ask_alike(rows: [Diagram]) -> Bool {
+// Returns none if the rows can't come apart. Those that depend on the same inputs stay tied, unless
+// an answer can free a row of another input.
+fn splitting_of(rows: [Diagram]) -> Splitting? {
   asked = rows.map(row => row.inputs()).filter(inputs => not inputs.is_empty())
-  asked.all(inputs => inputs == asked[0])
+  if asked.any(inputs => inputs != asked[0]) { return :likely }
+  if rows.any(row => row.can_skip_input()) { :unlikely } else { none }
 }
 
 // Either form can be exponentially longer than the other, so each gets only a share of the budget.
-fn Scope.shorter_form(self, rows: [Diagram], edit budget: Budget) -> Form {
+fn Scope.shorter_form(self, rows: [Diagram], splitting: Splitting, edit budget: Budget) -> Form {
   proved require @tables[@built.size].policy is :collect and @are_rows(rows)
   proved require every reader: List<Int> {
     if is_in_range(@axes, reader) {
@@ -289,16 +288,13 @@ fn Scope.shorter_form(self, rows: [Diagram], edit budget: Budget) -> Form {
     else return :whole(diagram.join_all(@axes, rows, rows.size, edit budget))
 
   length = groups.branch_count()
-  (per_branch, margin) = if ask_alike(rows) {
-    (alike_work_per_branch, alike_margin)
-  } else {
-    (whole_work_per_branch, 1)
-  }
-
-  work = per_branch * (length + rows.sum(row => row.nodes.size))
+  work = splitting.work_per_branch * (length + rows.sum(row => row.nodes.size))
   whole =
     budget.with_share(work, (edit share) => diagram.join_all(@axes, rows, rows.size, edit share))
-  if whole is some(tree) and tree.branch_count() <= margin * length { return :whole(tree) }
+  if whole is some(tree) and tree.branch_count() <= splitting.margin * length {
+    return :whole(tree)
+  }
+
   :split(groups, @tests_from_rows(rows, edit budget))
 }
 

@@ -373,18 +373,21 @@ fn Scope.find_overlaps(self, edit budget: Budget) -> List<Overlap> {
   }
 
   rows = @rows_by_position(edit budget)
-  found = search(@axes, rows, 1, edit budget).overlaps
-  if found.is_empty() { return [] }
+  found = search(@axes, rows, 1, edit budget)
+  if found.overlaps.is_empty() { return [] }
 
   work = min_example_work + example_work_per_branch * rows.sum(row => row.branch_count())
   more = budget.with_share(
     work,
     (edit share) => search(@axes, rows, max_overlap_examples, edit share).overlaps,
   )
-  (more else found).sorted_by(overlap => (overlap.first, overlap.second))
+
+  // The rows that showed the first overlap may show others, with no more searching.
+  overlaps = more else overlaps_in(@axes, found.first_two, max_overlap_examples)
+  overlaps.sorted_by(overlap => (overlap.first, overlap.second))
 }
 
-// Each reader's first two matches among some rows, and the overlaps that those show.
+// Each reader's first two matches among some rows, and as many of their overlaps as were wanted.
 data Searched { first_two: Diagram, overlaps: List<Overlap> }
 
 // Takes the rows half at a time, and stops at the first part of them that has enough overlaps. Rows
@@ -393,7 +396,11 @@ fn search(axes: [Axis], rows: [Diagram], enough: Size, edit budget: Budget) -> S
   proved require enough > 0 and every row in rows { row.is_orderly(axes) }
   claim if succeeds {
     result.first_two.is_orderly(axes)
-      and every overlap in result.overlaps { overlap.is_among(axes, rows) }
+      and every overlap in result.overlaps { overlap.is_answer_of(axes, result.first_two) }
+  }
+
+  claim every overlap: Overlap {
+    if succeeds and overlap.is_answer_of(axes, result.first_two) { overlap.is_among(axes, rows) }
   }
 
   claim every reader: List<Int> {
@@ -418,12 +425,12 @@ fn search(axes: [Axis], rows: [Diagram], enough: Size, edit budget: Budget) -> S
     diagram.combine(axes, :join(2), earlier.first_two, later.first_two, edit budget)
   }
 
-  Searched { overlaps: overlaps_in(axes, first_two), first_two }
+  Searched { overlaps: overlaps_in(axes, first_two, enough), first_two }
 }
 
-// Looks for answers that have two rows.
-fn overlaps_in(axes: [Axis], first_two: Diagram) -> List<Overlap> {
-  proved require first_two.is_orderly(axes)
+// Looks for answers that have two rows, until it has enough.
+fn overlaps_in(axes: [Axis], first_two: Diagram, enough: Size) -> List<Overlap> {
+  proved require enough > 0 and first_two.is_orderly(axes)
   claim every overlap in result { overlap.is_answer_of(axes, first_two) }
   claim every reader: List<Int> {
     if result.is_empty() and is_in_range(axes, reader) { first_two.answer(reader).size != 2 }
@@ -456,7 +463,7 @@ fn overlaps_in(axes: [Axis], first_two: Diagram) -> List<Overlap> {
       overlaps.push(Overlap { reader, first, second })
     }
 
-    if overlaps.size >= max_overlap_examples { break }
+    if overlaps.size >= enough { break }
   }
 
   overlaps

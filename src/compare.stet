@@ -6,7 +6,8 @@ import ./audience { Audience }
 import ./book { Book, Table }
 import ./budget { Budget, take_turns }
 import ./change_meaning { are_right, is_shown, times_given, times_named }
-import ./compile { Compiled, Conflict }
+import ./compile { Compiled }
+import ./conflicts { Conflict }
 import ./diagram { Axis, Diagram, Piece, is_in_range }
 import ./meaning
 import ./ordering { Order }

@@ -5,7 +5,7 @@ import cli
 import io
 import system
 import ./book { Book }
-import ./compile { Conflict }
+import ./conflicts { Conflict }
 import ./ordering { Checked }
 import ./parse
 import ./python

@@ -2,7 +2,8 @@
 // code. Every order gives the same offers, so a poor choice here only costs length.
 import ./book { Book, Cell }
 import ./budget { Budget, OverBudget, first_turn_work, take_turns }
-import ./compile { Compiled, Conflict }
+import ./compile { Compiled }
+import ./conflicts { Conflict }
 import ./layout
 import ./meaning
 import ./pairing

@@ -192,7 +192,7 @@ fn Job.conditions_by_offer(self, at: Size, edit budget: Budget) -> Map<Text, Lis
   }
 
   (axes, names) = (@compiled.axes, @book.tables[at].offers)
-  pieces = @compiled.pieces(@book, at, edit budget)
+  pieces = @pieces(at, edit budget)
   var conditions = Map<Text, List<Diagram>>()
   for done, piece in pieces {
     invariant every name: Text {
@@ -205,6 +205,40 @@ fn Job.conditions_by_offer(self, at: Size, edit budget: Budget) -> Map<Text, Lis
   }
 
   conditions
+}
+
+// What a table gives, in pieces that each have one offer: a piece for each row if it collects.
+fn Job.pieces(self, at: Size, edit budget: Budget) -> List<Piece> {
+  proved require at < @book.tables.size
+  claim if succeeds {
+    every piece in result { piece.is_sound(@compiled.axes) }
+  }
+
+  claim every reader: List<Int> {
+    if succeeds and is_in_range(@compiled.axes, reader) {
+      diagram.all_pieces(result, reader) == meaning.offers(@book.tables, at, reader)
+    }
+  }
+
+  source = @book.tables[at]
+  if source.policy is not :collect and @compiled.forms[at] is :whole(tree) {
+    return diagram.separate(@compiled.axes, tree, edit budget)
+  }
+
+  scope = @compiled.scope_at(@book, at)
+  var pieces = List<Piece>()
+  for done, row in source.rows {
+    invariant every reader: List<Int> {
+      if is_in_range(@compiled.axes, reader) {
+        diagram.all_pieces(pieces, reader)
+          == meaning.all_offers(@book.tables, at, source.rows[..done], reader)
+      }
+    }
+
+    pieces.push(Piece { answer: [row.offer], tree: scope.compile_row(row, row.offer, edit budget) })
+  }
+
+  pieces
 }
 
 // A condition that's in both versions adds the same to both counts, and an edit leaves most alone.

@@ -4,7 +4,7 @@ part proofs/compile
 import ./book { Book, Row, Table }
 import ./budget { Budget }
 import ./conflicts { Conflict }
-import ./diagram { Axis, Diagram, Piece, is_in_range }
+import ./diagram { Axis, is_in_range }
 import ./form { Form, gives_offers }
 import ./form_choice
 import ./meaning
@@ -102,55 +102,11 @@ pub fn Compiled.unmatched(self, at: Size) -> List<List<Int>> {
   }
 }
 
-// What a table gives, in pieces that each have one offer: a piece for each row if it collects.
-pub fn Compiled.pieces(self, book: Book, at: Size, edit budget: Budget) -> List<Piece> {
+// Goes back to where a table was about to be compiled, so that its rows can be taken one by one.
+pub fn Compiled.scope_at(self, book: Book, at: Size) -> Scope {
   proved require @is_right_for(book) and at < book.tables.size
-  claim if succeeds {
-    every piece in result { piece.is_sound(@axes) }
-  }
 
-  claim every reader: List<Int> {
-    if succeeds and is_in_range(@axes, reader) {
-      diagram.all_pieces(result, reader) == meaning.offers(book.tables, at, reader)
-    }
-  }
-
-  source = book.tables[at]
-  if source.policy is not :collect and @forms[at] is :whole(tree) {
-    return diagram.separate(@axes, tree, edit budget)
-  }
-
-  scope = Scope(@axes, book.tables, @forms[..at])
-  var pieces = List<Piece>()
-  for done, row in source.rows {
-    invariant every reader: List<Int> {
-      if is_in_range(@axes, reader) {
-        diagram.all_pieces(pieces, reader)
-          == meaning.all_offers(book.tables, at, source.rows[..done], reader)
-      }
-    }
-
-    pieces.push(Piece { answer: [row.offer], tree: scope.compile_row(row, row.offer, edit budget) })
-  }
-
-  pieces
-}
-
-// A diagram for each of a table's rows, which gives the row's position to the readers who match it.
-pub fn Compiled.rows(self, book: Book, at: Size, edit budget: Budget) -> List<Diagram> {
-  proved require @is_right_for(book) and at < book.tables.size
-  claim if succeeds {
-    every row in result { row.is_orderly(@axes) }
-  }
-
-  claim every reader: List<Int> {
-    if succeeds and is_in_range(@axes, reader) {
-      meaning.are_matching_rows(book.tables, at, reader, diagram.all_answers(result, reader))
-        and diagram.all_answers(result, reader).size <= result.size
-    }
-  }
-
-  Scope(@axes, book.tables, @forms[..at]).rows_by_position(edit budget)
+  Scope(@axes, book.tables, @forms[..at])
 }
 
 pub fn axes_of(book: Book, ranks: [Int]) -> List<Axis> {

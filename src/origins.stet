@@ -114,7 +114,7 @@ fn givings_of(book: Book, compiled: Compiled, steps: [Step], entry: Entry) -> Li
 
   var budget = Budget.unlimited()
   {
-    rows = compiled.rows(book, entry.source, edit budget)
+    rows = compiled.scope_at(book, entry.source).rows_by_position(edit budget)
     limit: Size = if book.tables[entry.source].policy is :collect { rows.size } else { 1 }
     prove every reader: List<Int> {
       every row: Int {

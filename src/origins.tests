@@ -62,7 +62,7 @@ test "the same is found when the rows have to be taken half at a time, or reorde
   (compiled, laid_out) = lay_out_all(book, ranks)
   var budget = Budget.unlimited()
   for entry in laid_out.entries.filter(entry => compiled.forms[entry.source] is :whole(_)) {
-    rows = compiled.rows(book, entry.source, edit budget)
+    rows = compiled.scope_at(book, entry.source).rows_by_position(edit budget)
     limit: Size = if sample.tables[entry.source].policy == "collect" { rows.size } else { 1 }
     job = Job { axes: compiled.axes, limit, work_per_branch: each(0, 2) }
     endings = places.endings(compiled.axes, laid_out.steps, entry, edit budget)

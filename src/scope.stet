@@ -63,7 +63,8 @@ pub fn Scope.rows_by_position(self, edit budget: Budget) -> List<Diagram> {
 
   claim every reader: List<Int> {
     if succeeds and is_in_range(@axes, reader) {
-      @lists_rows(result.size, reader, diagram.all_answers(result, reader))
+      meaning.are_matching_rows(@tables, @built.size, reader, diagram.all_answers(result, reader))
+        and @lists_rows(result.size, reader, diagram.all_answers(result, reader))
     }
   }
 

@@ -9,8 +9,8 @@ import ./change_meaning { are_right, is_shown, times_given, times_named }
 import ./compile { Compiled }
 import ./conflicts { Conflict }
 import ./diagram { Axis, Diagram, Piece, is_in_range }
+import ./guesses { Order }
 import ./meaning
-import ./ordering { Order }
 
 // The positions of a table's two versions.
 pub data Versions { older: Size, newer: Size }
@@ -39,7 +39,7 @@ pub fn compare(book: Book, tables: [Versions], orders: [Order]) -> List<List<Fin
     invariant found.size <= tables.size
       and every at, findings in found { are_right(book, tables[at], findings) }
 
-    compiled = compile.compile(book, ordering.ranks_of(book, order), edit turn) catch Conflict(_) {
+    compiled = compile.compile(book, guesses.ranks_of(book, order), edit turn) catch Conflict(_) {
       panic("each version has been checked for conflicts")
     }
 

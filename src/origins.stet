@@ -8,9 +8,9 @@ import ./book { Book, Row }
 import ./budget { Budget, take_turns }
 import ./compile { Compiled }
 import ./diagram { Axis, Diagram, all_answers, cut_off, is_in_range }
+import ./guesses
 import ./layout { Entry, Layout, Step, code_at }
 import ./meaning
-import ./ordering
 import ./places { Giving, Place }
 
 // Rows that take more work than this for each branch are taken half at a time.
@@ -173,8 +173,8 @@ fn Job.reordered_givings(
     if succeeds { result.has(giving) == @is_given(rows, endings, giving) }
   }
 
-  order = ordering.order_for_rows(rows.map(row => row.inputs().keys()))
-  axes = compile.axes_of(book, ordering.ranks_of(book, order))
+  order = guesses.order_for_rows(rows.map(row => row.inputs().keys()))
+  axes = compile.axes_of(book, guesses.ranks_of(book, order))
   var reordered = List<Diagram>()
   for at, row in rows {
     invariant every done in reordered { done.is_orderly(axes) }

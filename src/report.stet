@@ -2,6 +2,7 @@
 import ./audience { Run }
 import ./book { Book, Input }
 import ./compare { Change, Finding, Versions }
+import ./guesses
 import ./ordering { Checked }
 import ./pairing
 import ./python { quoted }
@@ -26,7 +27,8 @@ pub fn write(new_file: Checked, old_file: Checked, names: [Text]) -> Report {
     }
   }
 
-  found = compare.compare(joint, kept, ordering.joint_orders(joint, [new_file, old_file]))
+  orders = guesses.joint_orders(joint, [new_file.order_in(joint), old_file.order_in(joint)])
+  found = compare.compare(joint, kept, orders)
   for name in names {
     if kept.find_where(versions => joint.tables[versions.newer].name == name) is some(at) {
       report.add_findings(joint.inputs, name, found[at])

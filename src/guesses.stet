@@ -1,6 +1,7 @@
 // Guesses at good orders of questions, without compiling anything: for a book's code, for comparing
 // two versions with --against, and for telling rows apart with --rows.
-import ./book { Book, Cell }
+import ./book { Book }
+import ./reach { Reach, narrowest_first }
 
 // An input that fewer collect rows depend on costs little, however late it's asked.
 const min_shared_rows = 3
@@ -18,22 +19,76 @@ pub fn ranks_of(book: Book, order: Order) -> List<Int> {
   ranks
 }
 
+// `all` has each guess once, in the order to try them. `declared` is one of them, and the author's.
+pub data StartingOrders { all: List<Order>, declared: Order }
+
+pub fn starting_orders(book: Book) -> StartingOrders {
+  (uses, reaches) = (count_uses(book), reach.of_tables(book))
+
+  // This keeps together the inputs that are tested together.
+  by_first_use = uses.keys()
+
+  // The inputs that are tested most tend to rule out the most rows.
+  by_most_use = by_first_use.sorted_by(input => -uses[input])
+  declared = by_first_use.sorted()
+  plain: List<Order> = [by_first_use, by_most_use, declared, order_through_links(book, reaches)]
+
+  // Collect rows can't be split until the inputs that they share have been asked about.
+  shared = shared_inputs(book, reaches)
+  for_splitting = plain.map(order => shared_first(order, shared))
+    + [shared_first(by_first_use, narrowly_shared_inputs(book, reaches))]
+
+  StartingOrders { all: Set.of(plain + for_splitting).keys(), declared }
+}
+
 // The orders to try for a book that holds two versions. An order has to suit both at once.
 // `own_orders` has those that suit each version alone.
 pub fn joint_orders(joint: Book, own_orders: [Order]) -> List<Order> {
-  reaches = follow_links(joint).0
-  chained = order_through_rows(
-    reaches.flat_map(reach => reach.by_row),
-    reaches.flat_map(reach => reach.all),
-  )
+  reaches = reach.of_tables(joint)
+  chained =
+    order_through_rows(reaches.flat_map(each => each.by_row), reaches.flat_map(each => each.all))
   var orders: List<Order> = [chained, shared_first(chained, shared_inputs(joint, reaches))]
-  for own in own_orders { orders.push(Set.of(own + chained).keys()) }
-  Set.of(orders + starting_orders(joint)).keys()
+  for own in own_orders {
+    var inputs = Set.of(own)
+    inputs.extend(chained)
+    orders.push(inputs.keys())
+  }
+
+  Set.of(orders + starting_orders(joint).all).keys()
 }
 
 // An order for telling rows apart, given each one's inputs.
 pub fn order_for_rows(by_row: [Order]) -> Order {
   order_through_rows(by_row, narrowest_first(by_row))
+}
+
+// How many cells test each input, in the order of first use.
+fn count_uses(book: Book) -> Map<Size, Int> {
+  var uses = Map<Size, Int>()
+  for source in book.tables {
+    for row in source.rows {
+      for cell in row.cells {
+        if cell.tests.first() is some(:within(input, _)) { uses.increment(input) }
+      }
+    }
+  }
+
+  uses
+}
+
+// Starts from the rows of the tables that feed no other, and puts each linked table's inputs where
+// a row reads it. Those would otherwise come first, far from the ones that they're tested with.
+fn order_through_links(book: Book, reaches: [Reach]) -> Order {
+  feeders = reach.feeders(book)
+  var last_rows = List<Order>()
+  for at, each in reaches {
+    if not feeders.has(at) { last_rows.extend(each.by_row) }
+  }
+
+  // That leaves out the rows of a collect table whose offers no row reads.
+  var inputs = Set.of(narrowest_first(last_rows))
+  for each in reaches { inputs.extend(each.all) }
+  inputs.keys()
 }
 
 // Goes from each row to the others that share an input with it. So where two versions group their
@@ -57,108 +112,8 @@ fn order_through_rows(by_row: [Order], all: [Size]) -> Order {
   inputs.keys()
 }
 
-// The order of first use keeps together the inputs that are tested together. The inputs that are
-// tested most tend to rule out the most rows. The declared order is the author's own guess.
-pub fn starting_orders(book: Book) -> List<Order> {
-  var uses = Map<Size, Int>()
-  for source in book.tables {
-    for row in source.rows {
-      for cell in row.cells {
-        if cell.tests.first() is some(:within(input, _)) { uses.increment(input) }
-      }
-    }
-  }
-
-  by_first_use = uses.keys()
-  var orders: List<Order> = [by_first_use]
-  orders.push_unique(by_first_use.sorted_by(input => -uses[input]))
-  orders.push_unique(by_first_use.sorted())
-  (reaches, feeders) = follow_links(book)
-  orders.push_unique(order_through_links(reaches, feeders))
-
-  // Collect rows can't be split until the inputs that they share have been asked about.
-  shared = shared_inputs(book, reaches)
-  for order in copy orders { orders.push_unique(shared_first(order, shared)) }
-
-  // A cell that depends on very many inputs makes them all look as shared as the few that matter.
-  narrow = without_wide_cells(book, reaches)
-  orders.push_unique(shared_first(by_first_use, shared_inputs(narrow, follow_links(narrow).0)))
-  orders
-}
-
-fn without_wide_cells(book: Book, reaches: [Reach]) -> Book {
-  var narrow = copy book, feeders = Set<Size>()
-  for edit source in narrow.tables {
-    for edit row in source.rows {
-      row.cells.retain(
-        cell => inputs_of(book, [cell], reaches, edit feeders).size <= max_followed_inputs
-      )
-    }
-  }
-
-  narrow
-}
-
 fn shared_first(order: Order, shared: Map<Size, Int>) -> Order {
   order.sorted_by(input => -(shared.get(input) else 0))
-}
-
-// The inputs that a table depends on, even through other tables: in all, by row and by offer.
-type Reach { all: Order, by_row: List<Order>, by_offer: List<Set<Size>> }
-
-// Returns each table's reach, and the tables that feed another.
-fn follow_links(book: Book) -> (List<Reach>, Set<Size>) {
-  var reaches = List<Reach>(), feeders = Set<Size>()
-  for source in book.tables {
-    var by_row = List<Order>(), by_offer = List.filled(source.offers.size, Set<Size>())
-    for row in source.rows {
-      inputs = inputs_of(book, row.cells, reaches, edit feeders)
-      by_offer[row.offer].extend(inputs)
-      by_row.push(inputs)
-    }
-
-    reaches.push(Reach { all: narrowest_first(by_row), by_row, by_offer })
-  }
-
-  (reaches, feeders)
-}
-
-// The inputs that the cells depend on. The tables that they read are added to `feeders`.
-fn inputs_of(book: Book, cells: [Cell], reaches: [Reach], edit feeders: Set<Size>) -> Order {
-  var inputs = Set<Size>()
-  for cell in cells {
-    for part in cell.tests {
-      match part {
-        :within(input, _) => _ = inputs.add(input)
-        :gives(source, _) | :gives_nothing(source) => {
-          // Whether a collect table gives an offer depends only on the rows that give it.
-          if part is :gives(_, offer) and book.tables[source].policy is :collect {
-            inputs.add_all(reaches[source].by_offer[offer])
-          } else {
-            inputs.extend(reaches[source].all)
-          }
-
-          _ = feeders.add(source)
-        }
-      }
-    }
-  }
-
-  inputs.keys()
-}
-
-// Starts from the rows of the tables that feed no other, and puts each linked table's inputs where
-// a row reads it. Those would otherwise come first, far from the ones that they're tested with.
-fn order_through_links(reaches: [Reach], feeders: Set<Size>) -> Order {
-  var last_rows = List<Order>()
-  for at, reach in reaches {
-    if not feeders.has(at) { last_rows.extend(reach.by_row) }
-  }
-
-  // That leaves out the rows of a collect table whose offers no row reads.
-  var inputs = Set.of(narrowest_first(last_rows))
-  for reach in reaches { inputs.extend(reach.all) }
-  inputs.keys()
 }
 
 // For each input that several collect rows depend on, how many do.
@@ -174,9 +129,10 @@ fn shared_inputs(book: Book, reaches: [Reach]) -> Map<Size, Int> {
   counts.filter((_, count) => count >= min_shared_rows)
 }
 
-// The fewer inputs a row has, the more closely it ties them together, unless it has only one.
-fn narrowest_first(rows: [Order]) -> Order {
-  var inputs = Set<Size>()
-  for row in rows.sorted_by(each => (each.size == 1, each.size)) { inputs.extend(row) }
-  inputs.keys()
+// The same, without the cells that depend on very many inputs. Those make all of theirs look as
+// shared as the few that matter.
+fn narrowly_shared_inputs(book: Book, reaches: [Reach]) -> Map<Size, Int> {
+  narrow =
+    reach.through_cells(book, cell => reach.width_of(book, cell, reaches) <= max_followed_inputs)
+  shared_inputs(book, narrow)
 }

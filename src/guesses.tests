@@ -8,7 +8,7 @@ test "a collect row that reads one offer of a collect table shares only that off
   inserts = "table tier: first\ntenure\n1 => gold\ntable inserts: collect\nperks | tier\n"
     + "x | gold => i\ny | gold => j\nz | none => k"
   book = parse.parse(inputs + perks + inserts)
-  expect shared_inputs(book, follow_links(book).0) == Map.of_pairs([(Size(3), 3)])
+  expect shared_inputs(book, reach.of_tables(book)) == Map.of_pairs([(Size(3), 3)])
 }
 
 test "where two versions pair their inputs in different ways, the order goes along the pairs" {
@@ -16,4 +16,9 @@ test "where two versions pair their inputs in different ways, the order goes alo
   newer = flag_table(6, [[(0, 1), (4, 1)], [(1, 1), (5, 1)], [(2, 1), (3, 1)]])
   joint = pairing.joint_book(parse.parse(newer), parse.parse(older))
   expect joint_orders(joint, [])[0] == [0, 4, 1, 5, 2, 3]
+}
+
+test "the declared order is known among the guesses, and leaves out inputs that no row tests" {
+  starts = starting_orders(parse.parse(flag_table(4, [[(3, 1)], [(0, 1)], [(2, 1)], [(2, 0)]])))
+  expect starts == StartingOrders { all: [[3, 0, 2], [2, 3, 0], [0, 2, 3]], declared: [0, 2, 3] }
 }

@@ -29,13 +29,13 @@ pub fn compile_compactly(book: Book, printed: [Size], effort: Int = improvement_
   claim if fails { fails Conflict(conflict) and conflict.is_real(book) }
 
   starts = starting_orders(book)
-  var best = first_to_finish(book, printed, starts)
+  var best = first_to_finish(book, printed, starts.all)
   var allowance = Budget { left: effort }
-  for order in starts {
+  for order in starts.all {
     if order == best.order { continue }
 
     // The declared order is the author's cure for long code, so it doesn't depend on what's left.
-    limit = if order.is_sorted() {
+    limit = if order == starts.declared {
       max(first_turn_work, best.work * max_work_ratio)
     } else {
       best.trial_work(allowance)
@@ -57,7 +57,7 @@ pub fn check(book: Book) -> Checked {
   claim if succeeds { result.book == book }
   claim if fails { fails Conflict(conflict) and conflict.is_real(book) }
 
-  Checked { book, order: first_to_finish(book, [], starting_orders(book)).order }
+  Checked { book, order: first_to_finish(book, [], starting_orders(book).all).order }
 }
 
 // The order that it compiled in, as positions among the inputs of a book that holds both versions.

@@ -13,7 +13,7 @@ fn tests_needed(text: Str, effort: Int = improvement_work) -> Int {
 test "the input that picks which other one matters is asked first, though it's declared last" {
   text = "input a: 0..1\ninput b: 0..1\ninput pick: 0..1\ntable t: first\na | b | pick\n"
     + "1 | 1 | - => yes\n1 | - | 0 => yes\n- | 1 | 1 => yes"
-  expect starting_orders(parse.parse(text)) == [[0, 1, 2]]
+  expect starting_orders(parse.parse(text)).all == [[0, 1, 2]]
   expect tests_needed(text) == 3
 }
 

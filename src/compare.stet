@@ -44,18 +44,18 @@ pub fn compare(book: Book, tables: [Versions], orders: [Order]) -> List<List<Fin
     }
 
     while found.size < tables.size {
-      found.push(Job { book, compiled, versions: tables[found.size] }.findings(edit turn))
+      found.push(Comparison { book, compiled, versions: tables[found.size] }.findings(edit turn))
     }
   })
 
   found
 }
 
-// What stays the same while one table is compared.
-type Job { book: read Book, compiled: read Compiled, versions: Versions }
+// The comparison of one table's two versions.
+type Comparison { book: read Book, compiled: read Compiled, versions: Versions }
   claim @compiled.is_right_for(@book)
 
-fn Job.findings(self, edit budget: Budget) -> List<Finding> {
+fn Comparison.findings(self, edit budget: Budget) -> List<Finding> {
   claim if succeeds { are_right(@book, @versions, result) }
 
   (older, newer) = (@book.tables[@versions.older], @book.tables[@versions.newer])
@@ -67,7 +67,7 @@ fn Job.findings(self, edit budget: Budget) -> List<Finding> {
 }
 
 // Adds a finding for the readers who get the piece's answer, if there are any.
-fn Job.add_finding(self, edit found: List<Finding>, change: Change, piece: Piece) {
+fn Comparison.add_finding(self, edit found: List<Finding>, change: Change, piece: Piece) {
   proved require piece.tree.is_orderly(@compiled.axes) and @are_real(found)
   proved require every reader: List<Int> {
     if @is_in(piece, reader) { @has_change(reader, change) }
@@ -83,7 +83,7 @@ fn Job.add_finding(self, edit found: List<Finding>, change: Change, piece: Piece
 }
 
 // Gives each reader their two results side by side, and then separates the different pairs.
-fn Job.changed_results(self, edit budget: Budget) -> List<Finding> {
+fn Comparison.changed_results(self, edit budget: Budget) -> List<Finding> {
   proved require @has_tables() and not @collects()
   claim if succeeds { are_right(@book, @versions, result) }
 
@@ -105,7 +105,7 @@ fn Job.changed_results(self, edit budget: Budget) -> List<Finding> {
 }
 
 // A diagram whose answers each have one item, for a table that doesn't collect.
-fn Job.result(self, at: Size, edit budget: Budget) -> Diagram {
+fn Comparison.result(self, at: Size, edit budget: Budget) -> Diagram {
   proved require at < @book.tables.size and @book.tables[at].policy is not :collect
   claim if succeeds { result.is_orderly(@compiled.axes) }
   claim every reader: List<Int> {
@@ -123,7 +123,7 @@ fn offer_name(source: Table, offer: Int) -> Text? {
 }
 
 // Compares each offer by itself, so that unrelated rows are never combined.
-fn Job.changed_counts(self, edit budget: Budget) -> List<Finding> {
+fn Comparison.changed_counts(self, edit budget: Budget) -> List<Finding> {
   proved require @has_tables() and @collects()
   claim if succeeds { are_right(@book, @versions, result) }
 
@@ -148,7 +148,7 @@ fn Job.changed_counts(self, edit budget: Budget) -> List<Finding> {
 }
 
 // `older` and `newer` have the offer's conditions in each version.
-fn Job.compare_offer(
+fn Comparison.compare_offer(
   self,
   edit found: List<Finding>,
   offer: Text,
@@ -185,7 +185,7 @@ fn Job.compare_offer(
 
 // A reader gets an offer once for each of its conditions that they meet. The answer for that is
 // always [0], so a condition is the same diagram in both versions.
-fn Job.conditions_by_offer(self, at: Size, edit budget: Budget) -> Map<Text, List<Diagram>> {
+fn Comparison.conditions_by_offer(self, at: Size, edit budget: Budget) -> Map<Text, List<Diagram>> {
   proved require at < @book.tables.size
   claim every name: Text {
     if succeeds { @are_conditions(result.get(name) else [], at, name) }
@@ -208,7 +208,7 @@ fn Job.conditions_by_offer(self, at: Size, edit budget: Budget) -> Map<Text, Lis
 }
 
 // What a table gives, in pieces that each have one offer: a piece for each row if it collects.
-fn Job.pieces(self, at: Size, edit budget: Budget) -> List<Piece> {
+fn Comparison.pieces(self, at: Size, edit budget: Budget) -> List<Piece> {
   proved require at < @book.tables.size
   claim if succeeds {
     every piece in result { piece.is_sound(@compiled.axes) }

@@ -180,9 +180,9 @@ pub fn combine(
     }
   }
 
-  job = Job { axes, operation, left: left.nodes, right: right.nodes }
+  combination = Combination { axes, operation, left: left.nodes, right: right.nodes }
   var builder = Builder {}
-  root = job.combine(left.root, right.root, edit builder, edit budget)
+  root = combination.combine(left.root, right.root, edit builder, edit budget)
   Diagram { nodes: take builder.nodes, root }
 }
 
@@ -614,11 +614,17 @@ fn Builder.add(edit self, take node: Node) -> Size {
   id
 }
 
-// What stays the same throughout one call of `combine`.
-type Job { axes: [Axis], operation: Operation, left: [Node], right: [Node] }
+// The nodes of two diagrams, and how to combine their answers.
+type Combination { axes: [Axis], operation: Operation, left: [Node], right: [Node] }
 
 // Combines a node from each side.
-fn Job.combine(self, left: Size, right: Size, edit builder: Builder, edit budget: Budget) -> Size {
+fn Combination.combine(
+  self,
+  left: Size,
+  right: Size,
+  edit builder: Builder,
+  edit budget: Budget,
+) -> Size {
   proved require @has_pair(left, right) and @accepts(builder)
   claim if succeeds {
     @accepts(builder) and (old builder.nodes).is_prefix_of(builder.nodes)
@@ -641,7 +647,13 @@ fn Job.combine(self, left: Size, right: Size, edit builder: Builder, edit budget
 
 // Asks the earlier of the two nodes' questions. Its input's range is divided wherever either node
 // divides it, and then neighbors that lead to the same place are merged.
-fn Job.divide(self, left: Size, right: Size, edit builder: Builder, edit budget: Budget) -> Size {
+fn Combination.divide(
+  self,
+  left: Size,
+  right: Size,
+  edit builder: Builder,
+  edit budget: Budget,
+) -> Size {
   proved require @has_pair(left, right) and @accepts(builder)
   claim if succeeds {
     @accepts(builder) and (old builder.nodes).is_prefix_of(builder.nodes)

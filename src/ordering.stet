@@ -74,15 +74,15 @@ fn first_to_finish(book: Book, printed: [Size], orders: [Order]) -> Attempt {
   take_turns(orders, (order, edit turn) => attempt(book, printed, order, edit turn))
 }
 
-// Tries each input in each other place, and returns whether any of that helped.
+// Tries each input at each other rank, and returns whether any of that helped.
 fn Attempt.try_moves(edit self, book: Book, printed: [Size], edit allowance: Budget) -> Bool {
   var has_improved = false
   for input in copy @order {
-    for place in 0..@order.size {
+    for rank in 0..@order.size {
       if allowance.left < @work { return false }
-      if @order[place] == input { continue }
+      if @order[rank] == input { continue }
       var moved = @order.filter(other => other != input)
-      moved.insert(place, input)
+      moved.insert(rank, input)
       if @try_order(book, printed, moved, @trial_work(allowance), edit allowance) {
         has_improved = true
       }

@@ -130,22 +130,22 @@ fn givings_of(book: Book, compiled: Compiled, steps: [Step], entry: Entry) -> Li
     }
 
     endings = places.endings(compiled.axes, steps, entry, edit budget)
-    job = Job { axes: compiled.axes, limit, work_per_branch: at_once_work_per_branch }
-    job.givings_in_either_order(book, rows, endings)
+    search = GivingSearch { axes: compiled.axes, limit, work_per_branch: at_once_work_per_branch }
+    search.givings_in_either_order(book, rows, endings)
   } catch _ {
     panic("the budget has no limit")
   }
 }
 
-// A reader gets the offers of their first matching rows, up to `limit`, which is one or all of
-// them.
-type Job { axes: [Axis], limit: Size, work_per_branch: Int }
+// Finds the givings of a table that isn't split. A reader gets the offers of their first matching
+// rows, up to `limit`, which is one or all of them.
+type GivingSearch { axes: [Axis], limit: Size, work_per_branch: Int }
 
 // The code's order of questions was chosen for its length. Rows that make no difference to the code
 // had no say in that, so it takes turns with an order that suits the rows.
 type OrderChoice = code_order | row_order
 
-fn Job.givings_in_either_order(
+fn GivingSearch.givings_in_either_order(
   self,
   book: Book,
   rows: [Diagram],
@@ -161,7 +161,7 @@ fn Job.givings_in_either_order(
   })
 }
 
-fn Job.reordered_givings(
+fn GivingSearch.reordered_givings(
   self,
   book: Book,
   rows: [Diagram],
@@ -187,11 +187,11 @@ fn Job.reordered_givings(
     reordered.push(row.reordered(@axes, axes, edit budget))
   }
 
-  job = Job { axes, limit: @limit, work_per_branch: @work_per_branch }
-  job.givings(reordered, endings.reordered(@axes, axes, edit budget), edit budget)
+  search = GivingSearch { axes, limit: @limit, work_per_branch: @work_per_branch }
+  search.givings(reordered, endings.reordered(@axes, axes, edit budget), edit budget)
 }
 
-fn Job.work_at_once(self, rows: [Diagram], endings: Diagram) -> Int {
+fn GivingSearch.work_at_once(self, rows: [Diagram], endings: Diagram) -> Int {
   @work_per_branch * (endings.branch_count() + rows.sum(row => row.branch_count()))
 }
 
@@ -199,7 +199,12 @@ fn Job.work_at_once(self, rows: [Diagram], endings: Diagram) -> Int {
 //
 // Telling all the rows apart at once can take exponentially long, even where the code is short.
 // Taking one at a time would go through all of the code for each.
-fn Job.givings(self, rows: [Diagram], endings: Diagram, edit budget: Budget) -> List<Giving> {
+fn GivingSearch.givings(
+  self,
+  rows: [Diagram],
+  endings: Diagram,
+  edit budget: Budget,
+) -> List<Giving> {
   proved require @accepts(rows, endings)
   claim every giving: Giving {
     if succeeds { result.has(giving) == @is_given(rows, endings, giving) }
@@ -220,7 +225,7 @@ fn Job.givings(self, rows: [Diagram], endings: Diagram, edit budget: Budget) -> 
 }
 
 // The condition that some row matches. It doesn't say which, as that's what takes so long.
-fn Job.any_of(self, rows: [Diagram], edit budget: Budget) -> Diagram {
+fn GivingSearch.any_of(self, rows: [Diagram], edit budget: Budget) -> Diagram {
   proved require every row in rows { row.is_orderly(@axes) }
   claim if succeeds { result.is_orderly(@axes) }
   claim every reader: List<Int> {
@@ -243,7 +248,7 @@ fn Job.any_of(self, rows: [Diagram], edit budget: Budget) -> Diagram {
   diagram.join_all(@axes, conditions, 1, edit budget)
 }
 
-fn Job.givings_at_once(
+fn GivingSearch.givings_at_once(
   self,
   rows: [Diagram],
   endings: Diagram,

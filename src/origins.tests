@@ -64,11 +64,11 @@ test "the same is found when the rows have to be taken half at a time, or reorde
   for entry in laid_out.entries.filter(entry => compiled.forms[entry.source] is :whole(_)) {
     rows = compiled.scope_at(book, entry.source).rows_by_position(edit budget)
     limit: Size = if sample.tables[entry.source].policy == "collect" { rows.size } else { 1 }
-    job = Job { axes: compiled.axes, limit, work_per_branch: each(0, 2) }
+    search = GivingSearch { axes: compiled.axes, limit, work_per_branch: each(0, 2) }
     endings = places.endings(compiled.axes, laid_out.steps, entry, edit budget)
     expected = givings_of_each_reader(sample, laid_out.steps, entry)
-    expect Set.of(job.givings(rows, endings, edit budget)) == expected
-    expect Set.of(job.reordered_givings(book, rows, endings, edit budget)) == expected
+    expect Set.of(search.givings(rows, endings, edit budget)) == expected
+    expect Set.of(search.reordered_givings(book, rows, endings, edit budget)) == expected
   }
 }
 

@@ -98,15 +98,15 @@ fn in_common(input: Input, other: Input) -> Input? {
 
 // Where one of a version's inputs is in the joint book. For each choice that it has there,
 // `own_choices` has that choice's position in the version.
-data Place { input: Size, own_choices: List<Int> }
+data MovedInput { position: Size, own_choices: List<Int> }
 
 // What it takes to move a version's tables into the joint book, where they begin at `first_table`.
-type Move { places: List<Place>, first_table: Size }
+type Move { inputs: List<MovedInput>, first_table: Size }
 
 fn Move.new(own_inputs: [Input], inputs: [Input], first_table: Size) -> Move {
   claim result.is_for(own_inputs, inputs) and result.first_table == first_table
 
-  Move { places: own_inputs.map(own => place_of(own, inputs)), first_table }
+  Move { inputs: own_inputs.map(own => MovedInput(own, inputs)), first_table }
 }
 
 // Where one of a version's inputs is among the joint book's.
@@ -114,15 +114,15 @@ pub fn position_of(own: Input, inputs: [Input]) -> Size {
   inputs.find_where(each => each.name == own.name) else panic("every input is compared")
 }
 
-fn place_of(own: Input, inputs: [Input]) -> Place {
+fn MovedInput.new(own: Input, inputs: [Input]) -> MovedInput {
   claim result.is_for(own, inputs)
 
-  input = position_of(own, inputs)
-  own_choices = inputs[input].choices.map(choice => {
+  position = position_of(own, inputs)
+  own_choices = inputs[position].choices.map(choice => {
     Int(own.choices.find(choice) else panic("a compared choice is in both versions"))
   })
 
-  Place { input, own_choices }
+  MovedInput { position, own_choices }
 }
 
 fn Move.of_tables(self, tables: [Table]) -> List<Table> {
@@ -158,21 +158,21 @@ fn Move.of_test(self, condition: Test) -> List<Test> {
   claim @keeps_tests([condition], result)
 
   match condition {
-    :within(input, span) => @places[input].tests(span)
+    :within(input, span) => @inputs[input].tests(span)
     :gives(source, offer) => [:gives(@first_table + source, offer)]
     :gives_nothing(source) => [:gives_nothing(@first_table + source)]
   }
 }
 
-fn Place.tests(self, span: Span) -> List<Test> {
-  claim every each in result { each is :within(input, _) and input == @input }
+fn MovedInput.tests(self, span: Span) -> List<Test> {
+  claim every each in result { each is :within(input, _) and input == @position }
   claim every value: Int {
     every own: Int {
       if @stands_for(value, own) { accepts(result, value) == meaning.is_within(own, span) }
     }
   }
 
-  if @own_choices.is_empty() { return [:within(@input, span)] }
+  if @own_choices.is_empty() { return [:within(@position, span)] }
   (low, high) = span.ends() else return []
   var tests = List<Test>()
   for choice, own in @own_choices {
@@ -180,7 +180,7 @@ fn Place.tests(self, span: Span) -> List<Test> {
       accepts(tests, value) == (0 <= value < choice and low <= @own_choices[value] <= high)
     }
 
-    if low <= own <= high { tests.push(:within(@input, :between(choice, choice))) }
+    if low <= own <= high { tests.push(:within(@position, :between(choice, choice))) }
   }
 
   tests

@@ -91,7 +91,7 @@ pub fn endings(axes: [Axis], steps: [Step], entry: Entry, edit budget: Budget) -
   }
 
   var builder = Builder { tree: diagram.constant([]) }
-  root = Job { axes, steps }.add(entry.step, top_of(entry.source), edit builder, edit budget)
+  root = Tracer { axes, steps }.add(entry.step, top_of(entry.source), edit builder, edit budget)
   builder.tree.start_at(root)
   take builder.tree
 }
@@ -99,12 +99,12 @@ pub fn endings(axes: [Axis], steps: [Step], entry: Entry, edit budget: Budget) -
 // `done` has the node for each chain of tests that has been added, by its first step.
 type Builder { tree: Diagram, done: Map<Size, Size> = Map() }
 
-// What stays the same throughout one call of `endings`.
-type Job { axes: [Axis], steps: [Step] }
+// Follows every path through the steps, to the place at which it returns.
+type Tracer { axes: [Axis], steps: [Step] }
   claim leads_downward(@steps)
 
 // Adds a node for the step that a place leads to.
-fn Job.add(self, id: Size, place: Place, edit builder: Builder, edit budget: Budget) -> Size {
+fn Tracer.add(self, id: Size, place: Place, edit builder: Builder, edit budget: Budget) -> Size {
   proved require @accepts(builder)
   claim if succeeds { @accepts(builder) and builder.tree.extends(old builder.tree) }
   claim if succeeds { @is_node_for(id, place, builder.tree, result) }
@@ -119,7 +119,7 @@ fn Job.add(self, id: Size, place: Place, edit builder: Builder, edit budget: Bud
 }
 
 // A whole chain of tests becomes one question, as a diagram asks about an input only once.
-fn Job.add_chain(
+fn Tracer.add_chain(
   self,
   first: Size,
   start: Place,

@@ -105,9 +105,9 @@ pub fn split(axes: [Axis], rows: [Diagram], edit budget: Budget) -> Split {
     open.push(OpenRow { row, node: condition.root })
   }
 
-  job = Job { axes, rows, inputs }
+  splitter = Splitter { axes, rows, inputs }
   var builder = Builder {}
-  root = job.add(open.filter(each => not job.has_failed(each)), edit builder, edit budget)
+  root = splitter.add(open.filter(each => not splitter.has_failed(each)), edit builder, edit budget)
   Split { nodes: take builder.nodes, root }
 }
 
@@ -116,15 +116,15 @@ data OpenRow { row: Size, node: Size }
 
 type Builder { nodes: List<Node> = [], done: Map<List<OpenRow>, Size> = Map() }
 
-// What stays the same throughout one call of `split`. `inputs` is by row, and then by node.
-type Job { axes: [Axis], rows: [Diagram], inputs: [List<List<Size>>] }
+// The rows that are being split, and the inputs that each depends on, by row and then by node.
+type Splitter { axes: [Axis], rows: [Diagram], inputs: [List<List<Size>>] }
   claim @inputs.size == @rows.size
   claim every at, row in @rows {
     row.is_orderly(@axes) and diagram.lists_inputs(row.nodes, @inputs[at])
   }
 
 // Adds a node that finds which of the open rows match.
-fn Job.add(self, open: [OpenRow], edit builder: Builder, edit budget: Budget) -> Size {
+fn Splitter.add(self, open: [OpenRow], edit builder: Builder, edit budget: Budget) -> Size {
   proved require @are_open(open) and @accepts(builder)
   claim if succeeds {
     @accepts(builder) and (old builder.nodes).is_prefix_of(builder.nodes)
@@ -144,7 +144,7 @@ fn Job.add(self, open: [OpenRow], edit builder: Builder, edit budget: Budget) ->
   id
 }
 
-fn Job.node_for(self, open: [OpenRow], edit builder: Builder, edit budget: Budget) -> Node {
+fn Splitter.node_for(self, open: [OpenRow], edit builder: Builder, edit budget: Budget) -> Node {
   proved require @are_open(open) and @accepts(builder)
   claim if succeeds {
     @accepts(builder) and (old builder.nodes).is_prefix_of(builder.nodes)
@@ -164,7 +164,7 @@ fn Job.node_for(self, open: [OpenRow], edit builder: Builder, edit budget: Budge
 
 // Returns a group of the rows, and the rest, which have no input in common with it. The group is
 // the rows that are decided or, if there are none, all that are tied to the first.
-fn Job.separate(self, open: [OpenRow], edit budget: Budget) -> (List<OpenRow>, List<OpenRow>) {
+fn Splitter.separate(self, open: [OpenRow], edit budget: Budget) -> (List<OpenRow>, List<OpenRow>) {
   proved require @are_open(open)
   claim if succeeds {
     is_divided(open, result.0, result.1) and @are_apart(result.0, result.1)
@@ -207,7 +207,7 @@ fn Job.separate(self, open: [OpenRow], edit budget: Budget) -> (List<OpenRow>, L
 }
 
 // Asks the earliest of the rows' questions, and divides its range wherever any of the rows does.
-fn Job.ask_first(self, open: [OpenRow], edit builder: Builder, edit budget: Budget) -> Node {
+fn Splitter.ask_first(self, open: [OpenRow], edit builder: Builder, edit budget: Budget) -> Node {
   proved require @are_open(open) and @accepts(builder)
   claim if succeeds {
     @accepts(builder) and (old builder.nodes).is_prefix_of(builder.nodes)
@@ -238,7 +238,7 @@ fn Job.ask_first(self, open: [OpenRow], edit builder: Builder, edit budget: Budg
 }
 
 // The highest value of each range that the rows divide an input into, in rising order.
-fn Job.range_ends(self, open: [OpenRow], input: Size) -> List<Int> {
+fn Splitter.range_ends(self, open: [OpenRow], input: Size) -> List<Int> {
   proved require @are_open(open) and @is_first(open, input)
   claim @are_range_ends(open, input, result)
 
@@ -256,7 +256,7 @@ fn Job.range_ends(self, open: [OpenRow], input: Size) -> List<Int> {
 
 // Adds a row to the open rows of each range where it can still match. The others aren't visited,
 // as a long table has about as many ranges as rows.
-fn Job.pass_on(
+fn Splitter.pass_on(
   self,
   each: OpenRow,
   input: Size,
@@ -297,7 +297,7 @@ fn Job.pass_on(
   }
 }
 
-fn Job.first_input(self, open: [OpenRow]) -> Size {
+fn Splitter.first_input(self, open: [OpenRow]) -> Size {
   proved require @are_open(open)
   claim @is_first(open, result) and @depend_on(open, result)
 
@@ -316,17 +316,17 @@ fn Job.first_input(self, open: [OpenRow]) -> Size {
   first else panic("some row is undecided")
 }
 
-fn Job.branches_of(self, each: OpenRow, input: Size) -> List<Branch> {
+fn Splitter.branches_of(self, each: OpenRow, input: Size) -> List<Branch> {
   diagram.branches_on(@rows[each.row].nodes, each.node, input, @axes[input].high)
 }
 
-fn Job.node_of(self, each: OpenRow) -> read diagram.Node { @rows[each.row].nodes[each.node] }
+fn Splitter.node_of(self, each: OpenRow) -> read diagram.Node { @rows[each.row].nodes[each.node] }
 
-fn Job.inputs_of(self, each: OpenRow) -> [Size] { @inputs[each.row][each.node] }
+fn Splitter.inputs_of(self, each: OpenRow) -> [Size] { @inputs[each.row][each.node] }
 
-fn Job.is_decided(self, each: OpenRow) -> Bool { @node_of(each) is :answer(_) }
+fn Splitter.is_decided(self, each: OpenRow) -> Bool { @node_of(each) is :answer(_) }
 
-fn Job.has_failed(self, each: OpenRow) -> Bool { @node_of(each) is :answer([]) }
+fn Splitter.has_failed(self, each: OpenRow) -> Bool { @node_of(each) is :answer([]) }
 
 // A rough measure of the code's length, to compare with a diagram's.
 pub fn Split.branch_count(self) -> Int {

@@ -1,38 +1,38 @@
 // The terms and lemmas that the proofs about comparing use.
 part of compare
 
-spec fn Job.has_tables(self) -> Bool {
+spec fn Comparison.has_tables(self) -> Bool {
   @versions.older < @book.tables.size and @versions.newer < @book.tables.size
 }
 
-spec fn Job.collects(self) -> Bool {
+spec fn Comparison.collects(self) -> Bool {
   @has_tables()
     and (@book.tables[@versions.older].policy is :collect
       or @book.tables[@versions.newer].policy is :collect)
 }
 
-spec fn Job.has_change(self, reader: [Int], change: Change) -> Bool {
+spec fn Comparison.has_change(self, reader: [Int], change: Change) -> Bool {
   change_meaning.has_change(@book.tables, @versions, reader, change)
 }
 
-spec fn Job.are_real(self, found: [Finding]) -> Bool {
+spec fn Comparison.are_real(self, found: [Finding]) -> Bool {
   every finding in found { change_meaning.is_real(@book, @versions, finding) }
 }
 
-spec fn Job.is_in(self, piece: Piece, reader: [Int]) -> Bool {
+spec fn Comparison.is_in(self, piece: Piece, reader: [Int]) -> Bool {
   is_in_range(@compiled.axes, reader) and piece.tree.answer(reader) == piece.answer
 }
 
-spec fn Job.first_offer(self, at: Size, reader: [Int]) -> Int {
+spec fn Comparison.first_offer(self, at: Size, reader: [Int]) -> Int {
   meaning.offers(@book.tables, at, reader).first() else no_offer
 }
 
-spec fn Job.pair_for(self, reader: [Int]) -> [Int] {
+spec fn Comparison.pair_for(self, reader: [Int]) -> [Int] {
   [@first_offer(@versions.older, reader), @first_offer(@versions.newer, reader)]
 }
 
 // Every reader is in a piece, whose answer is their two results.
-spec fn Job.are_pairs(self, pieces: [Piece]) -> Bool {
+spec fn Comparison.are_pairs(self, pieces: [Piece]) -> Bool {
   (every reader: List<Int> {
     if is_in_range(@compiled.axes, reader) {
       any piece in pieces { @is_in(piece, reader) }
@@ -46,7 +46,7 @@ spec fn Job.are_pairs(self, pieces: [Piece]) -> Bool {
 }
 
 // Whatever change the piece's readers have is shown.
-spec fn Job.shows_piece(self, found: [Finding], piece: Piece) -> Bool {
+spec fn Comparison.shows_piece(self, found: [Finding], piece: Piece) -> Bool {
   every reader: List<Int> {
     every change: Change {
       if @is_in(piece, reader) and @has_change(reader, change) { is_shown(found, reader, change) }
@@ -55,7 +55,7 @@ spec fn Job.shows_piece(self, found: [Finding], piece: Piece) -> Bool {
 }
 
 // Everybody who gains or loses the offer is shown.
-spec fn Job.shows_offer(self, found: [Finding], offer: Text) -> Bool {
+spec fn Comparison.shows_offer(self, found: [Finding], offer: Text) -> Bool {
   every reader: List<Int> {
     every change: Change {
       if is_in_range(@compiled.axes, reader)
@@ -78,7 +78,7 @@ spec fn is_condition(axes: [Axis], tree: Diagram) -> Bool {
 }
 
 // Every reader meets as many of the conditions as the times that the table gives them the offer.
-spec fn Job.are_conditions(self, conditions: [Diagram], at: Size, name: Text) -> Bool {
+spec fn Comparison.are_conditions(self, conditions: [Diagram], at: Size, name: Text) -> Bool {
   (every each in conditions { is_condition(@compiled.axes, each) }) and every reader: List<Int> {
     if is_in_range(@compiled.axes, reader) {
       times_met(conditions, reader) == times_given(@book.tables, at, reader, name)
@@ -108,7 +108,7 @@ proof fn each_counts_once(conditions: [Diagram], reader: [Int]) {
     <= conditions.size
 }
 
-spec fn Job.never_gives(self, name: Text) -> Bool {
+spec fn Comparison.never_gives(self, name: Text) -> Bool {
   every reader: List<Int> {
     if is_in_range(@compiled.axes, reader) {
       times_given(@book.tables, @versions.older, reader, name) == 0
@@ -118,12 +118,12 @@ spec fn Job.never_gives(self, name: Text) -> Bool {
 }
 
 // Nobody gains or loses an offer that neither version gives.
-proof fn other_offers_stay(job: Job, offers: [Text], found: [Finding]) {
-  require job.collects() and every offer in offers { job.shows_offer(found, offer) }
-  require every name: Text { offers.has(name) or job.never_gives(name) }
+proof fn other_offers_stay(comparison: Comparison, offers: [Text], found: [Finding]) {
+  require comparison.collects() and every offer in offers { comparison.shows_offer(found, offer) }
+  require every name: Text { offers.has(name) or comparison.never_gives(name) }
   claim every reader: List<Int> {
     every change: Change {
-      if is_in_range(job.compiled.axes, reader) and job.has_change(reader, change) {
+      if is_in_range(comparison.compiled.axes, reader) and comparison.has_change(reader, change) {
         is_shown(found, reader, change)
       }
     }

@@ -1,7 +1,7 @@
 // The terms and lemmas that the proofs about diagrams use.
 part of diagram
 
-spec fn Job.has_pair(self, left: Int, right: Int) -> Bool {
+spec fn Combination.has_pair(self, left: Int, right: Int) -> Bool {
   0 <= left < @left.size
     and 0 <= right < @right.size
     and all_orderly(@axes, @left)
@@ -9,14 +9,14 @@ spec fn Job.has_pair(self, left: Int, right: Int) -> Bool {
 }
 
 // Everything that the builder has made or remembered is right.
-spec fn Job.accepts(self, builder: Builder) -> Bool {
+spec fn Combination.accepts(self, builder: Builder) -> Bool {
   all_orderly(@axes, builder.nodes)
     and (every node, id in builder.ids { id < builder.nodes.size and builder.nodes[id] == node })
     and every pair, id in builder.done { @is_combined(pair.0, pair.1, builder.nodes, id) }
 }
 
 // The node `id` is the pair's combination, and asks nothing earlier than they do.
-spec fn Job.is_combined(self, left: Int, right: Int, nodes: [Node], id: Int) -> Bool {
+spec fn Combination.is_combined(self, left: Int, right: Int, nodes: [Node], id: Int) -> Bool {
   0 <= id < nodes.size
     and (every input in 0..@axes.size {
       if is_later(@axes, @left, left, input) and is_later(@axes, @right, right, input) {
@@ -28,12 +28,12 @@ spec fn Job.is_combined(self, left: Int, right: Int, nodes: [Node], id: Int) -> 
     }
 }
 
-spec fn Job.expected(self, left: Int, right: Int, reader: [Int]) -> [Int] {
+spec fn Combination.expected(self, left: Int, right: Int, reader: [Int]) -> [Int] {
   applied(@operation, follow(@left, left, reader), follow(@right, right, reader))
 }
 
 // The branches that have been made are right for the readers who take them.
-spec fn Job.is_combined_so_far(
+spec fn Combination.is_combined_so_far(
   self,
   left: Int,
   right: Int,

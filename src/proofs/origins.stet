@@ -20,7 +20,7 @@ spec fn is_in_answer(answer: [Int], giving: Giving) -> Bool {
   answer.size > 0 and answer[0] == giving.place and answer[1..].has(giving.row)
 }
 
-spec fn Job.accepts(self, rows: [Diagram], endings: Diagram) -> Bool {
+spec fn GivingSearch.accepts(self, rows: [Diagram], endings: Diagram) -> Bool {
   endings.is_orderly(@axes)
     and (every row in rows { row.is_orderly(@axes) })
     and every reader: List<Int> {
@@ -32,12 +32,18 @@ spec fn Job.accepts(self, rows: [Diagram], endings: Diagram) -> Bool {
 }
 
 // The reader returns at the giving's place, and its row is among their first matching ones.
-spec fn Job.gives(self, rows: [Diagram], endings: Diagram, reader: [Int], giving: Giving) -> Bool {
+spec fn GivingSearch.gives(
+  self,
+  rows: [Diagram],
+  endings: Diagram,
+  reader: [Int],
+  giving: Giving,
+) -> Bool {
   endings.answer(reader) == [giving.place]
     and cut_off(all_answers(rows, reader), @limit).has(giving.row)
 }
 
-spec fn Job.is_given(self, rows: [Diagram], endings: Diagram, giving: Giving) -> Bool {
+spec fn GivingSearch.is_given(self, rows: [Diagram], endings: Diagram, giving: Giving) -> Bool {
   any reader: List<Int> {
     is_in_range(@axes, reader) and @gives(rows, endings, reader, giving)
   }

@@ -1,18 +1,18 @@
 // The terms and lemmas that the proofs about pairing use.
 part of pairing
 
-spec fn Place.is_for(self, own: Input, inputs: [Input]) -> Bool {
-  inputs.find_where(each => each.name == own.name) == @input
-    and @input < inputs.size
+spec fn MovedInput.is_for(self, own: Input, inputs: [Input]) -> Bool {
+  inputs.find_where(each => each.name == own.name) == @position
+    and @position < inputs.size
     and every value: Int {
       every own_value: Int {
-        if is_same_value(inputs[@input], value, own, own_value) { @stands_for(value, own_value) }
+        if is_same_value(inputs[@position], value, own, own_value) { @stands_for(value, own_value) }
       }
     }
 }
 
 // A value in the joint book is this one in the version.
-spec fn Place.stands_for(self, value: Int, own: Int) -> Bool {
+spec fn MovedInput.stands_for(self, value: Int, own: Int) -> Bool {
   if @own_choices.is_empty() {
     value == own
   } else {
@@ -28,8 +28,8 @@ spec fn accepts(tests: [Test], value: Int) -> Bool {
 spec data Reading { tables: List<Table>, at: Size, reader: List<Int> }
 
 spec fn Move.fits(self, reader: [Int], own: [Int]) -> Bool {
-  own.size == @places.size and every at, place in @places {
-    place.input < reader.size and place.stands_for(reader[place.input], own[at])
+  own.size == @inputs.size and every at, moved in @inputs {
+    moved.position < reader.size and moved.stands_for(reader[moved.position], own[at])
   }
 }
 
@@ -75,8 +75,8 @@ spec fn Move.keeps_table(self, source: Table, moved: Table) -> Bool {
 
 // The move takes each input to the one of the same name.
 spec fn Move.is_for(self, own_inputs: [Input], inputs: [Input]) -> Bool {
-  @places.size == own_inputs.size
-    and every at, place in @places { place.is_for(own_inputs[at], inputs) }
+  @inputs.size == own_inputs.size
+    and every at, moved in @inputs { moved.is_for(own_inputs[at], inputs) }
 }
 
 // The joint book's tables are these ones, from the move's first table on.

@@ -38,7 +38,7 @@ proof fn comes_to_return(steps: [Step], id: Size, start: Place, reader: [Int], g
 }
 
 // The node gives every reader the one place at which they return.
-spec fn Job.is_node_for(self, id: Size, start: Place, tree: Diagram, node: Size) -> Bool {
+spec fn Tracer.is_node_for(self, id: Size, start: Place, tree: Diagram, node: Size) -> Bool {
   node < tree.nodes.size and every reader: List<Int> {
     if is_in_range(@axes, reader) {
       follow(tree.nodes, node, reader) == return_place(@steps, id, start, reader)
@@ -48,7 +48,7 @@ spec fn Job.is_node_for(self, id: Size, start: Place, tree: Diagram, node: Size)
 }
 
 // Everything that the builder has made or remembered is right. The way to a test doesn't matter.
-spec fn Job.accepts(self, builder: Builder) -> Bool {
+spec fn Tracer.accepts(self, builder: Builder) -> Bool {
   builder.tree.is_orderly(@axes) and every id, node in builder.done {
     id < @steps.size and @steps[id] is :ask(_) and @is_node_for(id, 0, builder.tree, node)
   }

@@ -1,37 +1,37 @@
 // The terms and lemmas that the proofs about splitting use.
 part of split
 
-spec fn Job.is_node(self, row: Int, node: Int) -> Bool {
+spec fn Splitter.is_node(self, row: Int, node: Int) -> Bool {
   0 <= row < @rows.size and 0 <= node < @rows[row].nodes.size
 }
 
-spec fn Job.can_match(self, row: Int, node: Int) -> Bool {
+spec fn Splitter.can_match(self, row: Int, node: Int) -> Bool {
   @is_node(row, node)
     and if @rows[row].nodes[node] is :answer(answer) { answer.size > 0 } else { true }
 }
 
-spec fn Job.are_open(self, open: [OpenRow]) -> Bool {
+spec fn Splitter.are_open(self, open: [OpenRow]) -> Bool {
   every each in open { @can_match(each.row, each.node) }
 }
 
-spec fn Job.matches(self, each: OpenRow, reader: [Int]) -> Bool {
+spec fn Splitter.matches(self, each: OpenRow, reader: [Int]) -> Bool {
   each.row < @rows.size and follow(@rows[each.row].nodes, each.node, reader).size > 0
 }
 
-spec fn Job.has_match(self, open: [OpenRow], reader: [Int], row: Int) -> Bool {
+spec fn Splitter.has_match(self, open: [OpenRow], reader: [Int], row: Int) -> Bool {
   any each in open { each.row == row and @matches(each, reader) }
 }
 
-spec fn Job.depends_on(self, each: OpenRow, input: Int) -> Bool {
+spec fn Splitter.depends_on(self, each: OpenRow, input: Int) -> Bool {
   each.row < @rows.size and diagram.ever_asks(@rows[each.row].nodes, each.node, input)
 }
 
-spec fn Job.depend_on(self, open: [OpenRow], input: Int) -> Bool {
+spec fn Splitter.depend_on(self, open: [OpenRow], input: Int) -> Bool {
   any each in open { @depends_on(each, input) }
 }
 
 // The node finds the open rows that match, and asks only about their inputs.
-spec fn Job.decides(self, open: [OpenRow], nodes: [Node], id: Int) -> Bool {
+spec fn Splitter.decides(self, open: [OpenRow], nodes: [Node], id: Int) -> Bool {
   0 <= id < nodes.size
     and (every input: Int {
       if ever_asks(nodes, id, input) { @depend_on(open, input) }
@@ -46,7 +46,7 @@ spec fn Job.decides(self, open: [OpenRow], nodes: [Node], id: Int) -> Bool {
 }
 
 // The same, for a question that has yet to be added.
-spec fn Job.asks_for(
+spec fn Splitter.asks_for(
   self,
   open: [OpenRow],
   nodes: [Node],
@@ -70,7 +70,7 @@ spec fn Job.asks_for(
 }
 
 // The node could be added next, and would then decide the open rows.
-spec fn Job.would_decide(self, open: [OpenRow], nodes: [Node], node: Node) -> Bool {
+spec fn Splitter.would_decide(self, open: [OpenRow], nodes: [Node], node: Node) -> Bool {
   can_follow(@axes, nodes, nodes.size, node) and match node {
     :found(rows) => every reader: List<Int> {
       every row: Int {
@@ -82,7 +82,13 @@ spec fn Job.would_decide(self, open: [OpenRow], nodes: [Node], node: Node) -> Bo
   }
 }
 
-spec fn Job.both_ask_for(self, open: [OpenRow], nodes: [Node], first: Size, second: Size) -> Bool {
+spec fn Splitter.both_ask_for(
+  self,
+  open: [OpenRow],
+  nodes: [Node],
+  first: Size,
+  second: Size,
+) -> Bool {
   (every input: Int {
     if ever_asks(nodes, first, input) or ever_asks(nodes, second, input) { @depend_on(open, input) }
   })
@@ -97,7 +103,7 @@ spec fn Job.both_ask_for(self, open: [OpenRow], nodes: [Node], first: Size, seco
 }
 
 proof fn both_decide(
-  job: Job,
+  splitter: Splitter,
   open: [OpenRow],
   group: [OpenRow],
   rest: [OpenRow],
@@ -105,20 +111,21 @@ proof fn both_decide(
   first: Size,
   second: Size,
 ) {
-  require is_divided(open, group, rest) and job.are_apart(group, rest)
-  require job.decides(group, nodes, first) and job.decides(rest, nodes, second)
-  claim job.would_decide(open, nodes, :both(first, second))
+  require is_divided(open, group, rest) and splitter.are_apart(group, rest)
+  require splitter.decides(group, nodes, first) and splitter.decides(rest, nodes, second)
+  claim splitter.would_decide(open, nodes, :both(first, second))
 }
 
-proof fn adding_decides(job: Job, open: [OpenRow], nodes: [Node], grown: [Node]) {
+proof fn adding_decides(splitter: Splitter, open: [OpenRow], nodes: [Node], grown: [Node]) {
   require nodes.is_prefix_of(grown) and grown.size == nodes.size + 1
-  require all_orderly(job.axes, nodes) and job.would_decide(open, nodes, grown[nodes.size])
-  claim all_orderly(job.axes, grown)
-  claim job.decides(open, grown, nodes.size)
+  require all_orderly(splitter.axes, nodes)
+    and splitter.would_decide(open, nodes, grown[nodes.size])
+  claim all_orderly(splitter.axes, grown)
+  claim splitter.decides(open, grown, nodes.size)
 }
 
 // Everything that the builder has made or remembered is right.
-spec fn Job.accepts(self, builder: Builder) -> Bool {
+spec fn Splitter.accepts(self, builder: Builder) -> Bool {
   all_orderly(@axes, builder.nodes)
     and every open, id in builder.done { @decides(open, builder.nodes, id) }
 }
@@ -175,19 +182,19 @@ spec fn is_divided(open: [OpenRow], group: [OpenRow], rest: [OpenRow]) -> Bool {
     and every each in rest { open.has(each) }
 }
 
-spec fn Job.are_apart(self, group: [OpenRow], rest: [OpenRow]) -> Bool {
+spec fn Splitter.are_apart(self, group: [OpenRow], rest: [OpenRow]) -> Bool {
   every input: Int { not (@depend_on(group, input) and @depend_on(rest, input)) }
 }
 
 // None of the rows asks about anything before this input.
-spec fn Job.is_first(self, open: [OpenRow], input: Size) -> Bool {
+spec fn Splitter.is_first(self, open: [OpenRow], input: Size) -> Bool {
   input < @axes.size and every each in open {
     each.row < @rows.size and diagram.is_no_earlier(@axes, @rows[each.row].nodes, each.node, input)
   }
 }
 
 // The node that a row goes on to, once the input's value is known.
-spec fn Job.node_after(self, each: OpenRow, input: Size, value: Int) -> Int {
+spec fn Splitter.node_after(self, each: OpenRow, input: Size, value: Int) -> Int {
   if @is_node(each.row, each.node)
       and @rows[each.row].nodes[each.node] is :ask(asked, branches)
       and asked == input {
@@ -203,7 +210,7 @@ spec fn rises(highs: [Int]) -> Bool {
   }
 }
 
-spec fn Job.ends_among(self, each: OpenRow, input: Size, highs: [Int]) -> Bool {
+spec fn Splitter.ends_among(self, each: OpenRow, input: Size, highs: [Int]) -> Bool {
   if @is_node(each.row, each.node)
       and @rows[each.row].nodes[each.node] is :ask(asked, branches)
       and asked == input {
@@ -213,7 +220,7 @@ spec fn Job.ends_among(self, each: OpenRow, input: Size, highs: [Int]) -> Bool {
   }
 }
 
-spec fn Job.are_range_ends(self, open: [OpenRow], input: Size, highs: [Int]) -> Bool {
+spec fn Splitter.are_range_ends(self, open: [OpenRow], input: Size, highs: [Int]) -> Bool {
   input < @axes.size
     and rises(highs)
     and (every high in highs { @axes[input].low <= high <= @axes[input].high })
@@ -221,14 +228,20 @@ spec fn Job.are_range_ends(self, open: [OpenRow], input: Size, highs: [Int]) -> 
     and every each in open { @ends_among(each, input, highs) }
 }
 
-spec fn Job.leads_to(self, each: OpenRow, input: Size, value: Int, next: OpenRow) -> Bool {
+spec fn Splitter.leads_to(self, each: OpenRow, input: Size, value: Int, next: OpenRow) -> Bool {
   next.row == each.row
     and next.node == @node_after(each, input, value)
     and @can_match(next.row, next.node)
 }
 
 // `after` has what's left of the open rows that can still match, once the input's value is known.
-spec fn Job.follow_from(self, open: [OpenRow], input: Size, value: Int, after: [OpenRow]) -> Bool {
+spec fn Splitter.follow_from(
+  self,
+  open: [OpenRow],
+  input: Size,
+  value: Int,
+  after: [OpenRow],
+) -> Bool {
   (every next in after {
     any each in open { @leads_to(each, input, value, next) }
   })
@@ -239,7 +252,7 @@ spec fn Job.follow_from(self, open: [OpenRow], input: Size, value: Int, after: [
     }
 }
 
-spec fn Job.has_passed_on(
+spec fn Splitter.has_passed_on(
   self,
   each: OpenRow,
   input: Size,
@@ -258,24 +271,24 @@ spec fn Job.has_passed_on(
 
 // What's left of a row depends on fewer inputs, and not on the one that was asked.
 proof fn one_input_fewer(
-  job: Job,
+  splitter: Splitter,
   each: OpenRow,
   input: Size,
   value: Int,
   next: OpenRow,
   other: Int,
 ) {
-  require job.is_first([each], input)
-    and job.is_node(each.row, each.node)
-    and job.leads_to(each, input, value, next)
-  claim if job.depends_on(next, other) { other != input and job.depends_on(each, other) }
+  require splitter.is_first([each], input)
+    and splitter.is_node(each.row, each.node)
+    and splitter.leads_to(each, input, value, next)
+  claim if splitter.depends_on(next, other) { other != input and splitter.depends_on(each, other) }
 
-  diagram.later_never_asks(job.axes, job.rows[each.row].nodes, next.node, input)
+  diagram.later_never_asks(splitter.axes, splitter.rows[each.row].nodes, next.node, input)
 }
 
 // Each row goes the same way for every value in a range, so its highest can stand for them all.
 proof fn range_keeps_matches(
-  job: Job,
+  splitter: Splitter,
   open: [OpenRow],
   input: Size,
   highs: [Int],
@@ -284,43 +297,43 @@ proof fn range_keeps_matches(
   reader: [Int],
   row: Int,
 ) {
-  require job.are_open(open)
-    and job.are_range_ends(open, input, highs)
-    and is_in_range(job.axes, reader)
+  require splitter.are_open(open)
+    and splitter.are_range_ends(open, input, highs)
+    and is_in_range(splitter.axes, reader)
   require at < highs.size
     and reader[input] <= highs[at]
     and every before in 0..at { highs[before] < reader[input] }
-  require job.follow_from(open, input, highs[at], after)
-  claim job.has_match(after, reader, row) == job.has_match(open, reader, row)
+  require splitter.follow_from(open, input, highs[at], after)
+  claim splitter.has_match(after, reader, row) == splitter.has_match(open, reader, row)
 }
 
 proof fn range_has_fewer_inputs(
-  job: Job,
+  splitter: Splitter,
   open: [OpenRow],
   input: Size,
   value: Int,
   after: [OpenRow],
   other: Int,
 ) {
-  require job.are_open(open)
-    and job.is_first(open, input)
-    and job.follow_from(open, input, value, after)
-  claim if job.depend_on(after, other) { other != input and job.depend_on(open, other) }
+  require splitter.are_open(open)
+    and splitter.is_first(open, input)
+    and splitter.follow_from(open, input, value, after)
+  claim if splitter.depend_on(after, other) { other != input and splitter.depend_on(open, other) }
 
   prove every each in open {
     every next in after {
-      if job.leads_to(each, input, value, next) and job.depends_on(next, other) {
-        other != input and job.depends_on(each, other)
+      if splitter.leads_to(each, input, value, next) and splitter.depends_on(next, other) {
+        other != input and splitter.depends_on(each, other)
       }
     }
   } by {
-    one_input_fewer(job, each, input, value, next, other)
+    one_input_fewer(splitter, each, input, value, next, other)
   }
 }
 
 // Branches that decide what's left in each range make a question that decides the open rows.
 proof fn branches_decide(
-  job: Job,
+  splitter: Splitter,
   open: [OpenRow],
   input: Size,
   highs: [Int],
@@ -328,39 +341,42 @@ proof fn branches_decide(
   nodes: [Node],
   branches: [Branch],
 ) {
-  require job.are_open(open) and job.is_first(open, input) and job.depend_on(open, input)
-  require job.are_range_ends(open, input, highs) and branches.size == highs.size == open_after.size
-  require every at, high in highs { job.follow_from(open, input, high, open_after[at]) }
+  require splitter.are_open(open)
+    and splitter.is_first(open, input)
+    and splitter.depend_on(open, input)
+  require splitter.are_range_ends(open, input, highs)
+    and branches.size == highs.size == open_after.size
+  require every at, high in highs { splitter.follow_from(open, input, high, open_after[at]) }
   require every at, branch in branches {
-    branch.high == highs[at] and job.decides(open_after[at], nodes, branch.next)
+    branch.high == highs[at] and splitter.decides(open_after[at], nodes, branch.next)
   }
 
-  claim diagram.covers(job.axes[input], branches)
+  claim diagram.covers(splitter.axes[input], branches)
   claim every branch in branches {
     branch.next < nodes.size and not ever_asks(nodes, branch.next, input)
   }
 
-  claim job.asks_for(open, nodes, input, branches)
+  claim splitter.asks_for(open, nodes, input, branches)
 
   prove every at, branch in branches {
     every other: Int {
-      if ever_asks(nodes, branch.next, other) { other != input and job.depend_on(open, other) }
+      if ever_asks(nodes, branch.next, other) { other != input and splitter.depend_on(open, other) }
     }
   } by {
-    range_has_fewer_inputs(job, open, input, highs[at], open_after[at], other)
+    range_has_fewer_inputs(splitter, open, input, highs[at], open_after[at], other)
   }
 
   prove every reader: List<Int> {
     every row: Int {
-      if is_in_range(job.axes, reader) {
+      if is_in_range(splitter.axes, reader) {
         finds(nodes, taken(branches, reader.get(input) else 0), reader, row)
-          == job.has_match(open, reader, row)
+          == splitter.has_match(open, reader, row)
       }
     }
   } by {
-    if is_in_range(job.axes, reader)
+    if is_in_range(splitter.axes, reader)
         and branches.find_where(branch => reader[input] <= branch.high) is some(at) {
-      range_keeps_matches(job, open, input, highs, at, open_after[at], reader, row)
+      range_keeps_matches(splitter, open, input, highs, at, open_after[at], reader, row)
     }
   }
 }

@@ -1,11 +1,11 @@
 import ./budget { Budget }
-import ./diagram
+import ./diagram { true_answer }
 
 // The condition that a reader lies in one of the boxes, each of which has a run for every input.
 fn any_box(axes: [Axis], boxes: [List<Run>]) -> Diagram {
   var budget = Budget.unlimited(), parts = List<Diagram>()
   for box in boxes {
-    var part = diagram.constant([0])
+    var part = diagram.always_true()
     for input, run in box {
       condition = diagram.between(axes, input, run.low, run.high)
       part = diagram.combine(axes, :when, condition, part, edit budget)
@@ -22,7 +22,7 @@ fn run(low: Int, high: Int) -> Run { Run { low, high } }
 test "the earliest reader goes by the order of the inputs, and not of the questions" {
   axes = [Axis { low: 0, high: 9, rank: each(0, 2) }, Axis { low: 0, high: 9, rank: 1 }]
   tree = any_box(axes, [[run(5, 6), run(0, 1)], [run(3, 4), run(7, 7)]])
-  expect of(axes, tree, [0])
+  expect of(axes, tree, true_answer)
     == Audience { values: [[run(3, 6)], [run(0, 1), run(7, 7)]], is_all: false, earliest: [3, 7] }
   expect of(axes, tree, [1]) is none
 }
@@ -35,7 +35,7 @@ test "runs reach the ends of 64 bits" {
     [run(1, 1), run(low, -1)],
     [run(0, 0), run(1, high)],
   ]
-  expect of(axes, any_box(axes, boxes), [0]) == Audience {
+  expect of(axes, any_box(axes, boxes), true_answer) == Audience {
     values: [[run(0, 1)], [run(low, -1), run(1, high)]],
     is_all: false,
     earliest: [0, low],
@@ -52,7 +52,7 @@ test "agrees with a list of every reader" (corners: List<[(Value, Value); 3]>, r
     every input, side in box { side.low <= reader[input] <= side.high }
   }))
 
-  found = of(axes, any_box(axes, boxes), [0]) else {
+  found = of(axes, any_box(axes, boxes), true_answer) else {
     expect readers.is_empty()
     return
   }

@@ -8,7 +8,7 @@ import ./budget { Budget, take_turns }
 import ./change_meaning { are_right, is_shown, times_given, times_named }
 import ./compile { Compiled }
 import ./conflicts { Conflict }
-import ./diagram { Axis, Diagram, Piece, is_in_range }
+import ./diagram { Axis, Diagram, Piece, is_in_range, true_answer }
 import ./guesses { Order }
 import ./meaning
 
@@ -179,12 +179,12 @@ fn Comparison.compare_offer(
 
   gainers = diagram.combine(axes, :is_longer, now, was, edit budget)
   losers = diagram.combine(axes, :is_longer, was, now, edit budget)
-  @add_finding(edit found, :gains(offer), Piece { answer: [0], tree: gainers })
-  @add_finding(edit found, :loses(offer), Piece { answer: [0], tree: losers })
+  @add_finding(edit found, :gains(offer), Piece { answer: true_answer, tree: gainers })
+  @add_finding(edit found, :loses(offer), Piece { answer: true_answer, tree: losers })
 }
 
 // A reader gets an offer once for each of its conditions that they meet. The answer for that is
-// always [0], so a condition is the same diagram in both versions.
+// always `true_answer`, so a condition is the same diagram in both versions.
 fn Comparison.conditions_by_offer(self, at: Size, edit budget: Budget) -> Map<Text, List<Diagram>> {
   proved require at < @book.tables.size
   claim every name: Text {
@@ -200,7 +200,7 @@ fn Comparison.conditions_by_offer(self, at: Size, edit budget: Budget) -> Map<Te
     }
 
     [offer] = piece.answer else panic("a piece of a table has one offer")
-    condition = diagram.combine(axes, :when, piece.tree, diagram.constant([0]), edit budget)
+    condition = diagram.combine(axes, :when, piece.tree, diagram.always_true(), edit budget)
     conditions.get_or_insert(names[offer], []).push(condition)
   }
 

@@ -18,14 +18,18 @@ pub type Node = answer(List<Int>) | ask(input: Size, branches: List<Branch>)
 // Branches refer to nodes by position, and always lead to an earlier one.
 pub type Diagram { pub readonly nodes: List<Node>, pub readonly root: Size }
 
-// The ways to combine two answers. As a condition, an answer is true unless it's empty.
+// As a condition, an answer is true unless it's empty. This is the one to give if being true is all
+// that matters, so that conditions which mean the same are the same diagram.
+pub const true_answer = [0]
+
+// The ways to combine two answers.
 pub type Operation =
   | when                           // the right one, if the left one is true
   | unless                         // the right one, if the left one is false
   | when_has(item: Int)            // the right one, if the left one has this item
   | join(limit: Size)              // the left one and then the right one, cut off at a limit
   | only(answers: Set<List<Int>>)  // the left one, if it's one of these
-  | is_longer                      // [0], if the left one has more items than the right one
+  | is_longer                      // true, if the left one has more items than the right one
 
 // The answer that a reader gets, by taking the first branch that fits at each question.
 pub spec fn Diagram.answer(self, reader: [Int]) -> [Int] { follow(@nodes, @root, reader) }
@@ -74,7 +78,7 @@ pub spec fn applied(operation: Operation, left: [Int], right: [Int]) -> [Int] {
     :when_has(item) => if left.has(item) { right } else { [] }
     :join(limit) => cut_off(left + right, limit)
     :only(answers) => if answers.has(left) { left } else { [] }
-    :is_longer => if left.size > right.size { [0] } else { [] }
+    :is_longer => if left.size > right.size { true_answer } else { [] }
   }
 }
 
@@ -142,6 +146,9 @@ pub fn constant(answer: [Int]) -> Diagram {
   Diagram { nodes: [:answer(answer)], root: 0 }
 }
 
+// The condition that every reader meets.
+pub fn always_true() -> Diagram { constant(true_answer) }
+
 // The condition that an input is from low to high. Those may lie outside its range.
 pub fn between(axes: [Axis], input: Size, low: Int, high: Int) -> Diagram {
   claim result.is_orderly(axes)
@@ -154,14 +161,14 @@ pub fn between(axes: [Axis], input: Size, low: Int, high: Int) -> Diagram {
   axis = axes[input]
   (first, last) = (max(low, axis.low), min(high, axis.high))
   if first > last { return constant([]) }
-  if first == axis.low and last == axis.high { return constant([0]) }
+  if first == axis.low and last == axis.high { return always_true() }
 
   (no, yes) = (Size(0), Size(1))
   var branches = List<Branch>()
   if first > axis.low { branches.push(Branch { high: first - 1, next: no }) }
   branches.push(Branch { high: last, next: yes })
   if last < axis.high { branches.push(Branch { high: axis.high, next: no }) }
-  Diagram { nodes: [:answer([]), :answer([0]), :ask(input, branches)], root: 2 }
+  Diagram { nodes: [:answer([]), :answer(true_answer), :ask(input, branches)], root: 2 }
 }
 
 // Gives each reader the combination of the answers that `left` and `right` give them.
@@ -713,7 +720,7 @@ fn settled_answer(operation: Operation, left: Node, right: Node) -> List<Int>? {
     :when | :unless | :when_has(_) => other
     :join(limit) => copy (known + other).first_items(limit)
     :only(_) => known
-    :is_longer => if known.size > other.size { [0] } else { [] }
+    :is_longer => if known.size > other.size { true_answer } else { [] }
   }
 }
 

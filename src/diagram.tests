@@ -20,13 +20,13 @@ test "a range is divided only at the ends that lie inside the input's own" {
   ])
   expect between(axes, 0, -7, 0).nodes[2]
     == :ask(0, [Branch { high: 0, next: 1 }, Branch { high: 9, next: 0 }])
-  expect between(axes, 0, Int.min_value(), Int.max_value()) == constant([0])
+  expect between(axes, 0, Int.min_value(), Int.max_value()) == always_true()
   expect between(axes, 0, 10, 20) == constant([])
 }
 
 test "a question whose branches all agree disappears" {
   halves = [between(axes, 0, 0, 4), between(axes, 0, 5, 9)]
-  expect joined(halves, 1) == constant([0])
+  expect joined(halves, 1) == always_true()
   expect combined(:when, halves[0], halves[1]) == constant([])
   expect combined(:unless, halves[0], halves[0]) == constant([])
 }
@@ -62,7 +62,7 @@ test "an input can be skipped if one answer is enough, but not if it only rules 
   (one, other) = (between(axes, 0, 3, 5), between(axes, 1, 0, 0))
   expect joined([one, other], 1).can_skip_input()
   expect not combined(:when, one, other).can_skip_input()
-  expect not constant([]).can_skip_input() and not constant([0]).can_skip_input()
+  expect not constant([]).can_skip_input() and not always_true().can_skip_input()
 }
 
 fn giving(answer: [Int], condition: Diagram) -> Diagram {
@@ -89,6 +89,6 @@ test "a diagram that's built a node at a time gives only the answers that its ro
 
   tree.start_at(root)
   expect tree.given_answers(axes).sorted() == [[8], [9]]
-  expect combined(:when_has(8), tree, constant([0]))
-    == combined(:when, between(axes, 0, 3, 5), constant([0]))
+  expect combined(:when_has(8), tree, always_true())
+    == combined(:when, between(axes, 0, 3, 5), always_true())
 }

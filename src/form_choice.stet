@@ -101,7 +101,7 @@ fn tests_from_rows(scope: Scope, rows: [Diagram], edit budget: Budget) -> Map<Te
       :gives_nothing(at) if at == scope.built.size => {
         has_offers = any_row(scope, rows, none, edit budget)
         tests[each] =
-          diagram.combine(scope.axes, :unless, has_offers, diagram.constant([0]), edit budget)
+          diagram.combine(scope.axes, :unless, has_offers, diagram.always_true(), edit budget)
       }
       else => {}
     }

@@ -242,7 +242,7 @@ fn GivingSearch.any_of(self, rows: [Diagram], edit budget: Budget) -> Diagram {
       }
     }
 
-    conditions.push(diagram.combine(@axes, :when, row, diagram.constant([0]), edit budget))
+    conditions.push(diagram.combine(@axes, :when, row, diagram.always_true(), edit budget))
   }
 
   diagram.join_all(@axes, conditions, 1, edit budget)

@@ -202,7 +202,7 @@ fn Scope.read_table(
   }
 
   match @built[at] {
-    :whole(tree) => diagram.combine(@axes, operation, tree, diagram.constant([0]), edit budget)
+    :whole(tree) => diagram.combine(@axes, operation, tree, diagram.always_true(), edit budget)
     :split(_, tests) => tests.get(source) else panic("a split table has every test that reads it")
   }
 }

@@ -8,7 +8,7 @@ fn flags(count: Size) -> List<Axis> { List.filled(count, Axis { low: 0, high: 1,
 fn split_rows(axes: [Axis], rows: [List<Size>], value: Int) -> Split {
   var budget = Budget { left: 100_000 }, conditions = List<Diagram>()
   for inputs in rows {
-    var condition = diagram.constant([0])
+    var condition = diagram.always_true()
     for input in inputs {
       is_met = diagram.between(axes, input, value, value)
       condition = diagram.combine(axes, :when, is_met, condition, edit budget)

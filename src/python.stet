@@ -4,7 +4,7 @@ part python_split
 import ./book { Book, Input, Table }
 import ./branching { Condition }
 import ./compile { Compiled }
-import ./layout { Found, Layout, Question, Step, code_at }
+import ./layout { Entry, Found, Layout, Question, Step, code_at }
 import ./meaning
 import ./origins { Origins }
 import ./places { Place, first_of, second_of, top_of }
@@ -43,8 +43,8 @@ pub fn write_module(book: Book, compiled: Compiled, printed: [Size], names_rows:
   }
 
   laid_out = layout.lay_out(book, compiled, printed)
-  named = if names_rows { origins.find(book, compiled, laid_out) } else { Origins.empty() }
-  code += functions(book, laid_out, named)
+  row_origins = if names_rows { origins.find(book, compiled, laid_out) } else { Origins.empty() }
+  code += functions(book, laid_out, row_origins)
   code + check_function(book.inputs)
 }
 
@@ -66,49 +66,22 @@ fn gap_comment(inputs: [Input], source: Table, unmatched: [List<Int>]) -> Text {
 }
 
 // Writes the tables' functions, and then the helpers that they turned out to need.
-fn functions(book: Book, laid_out: Layout, named: Origins) -> Text {
+fn functions(book: Book, laid_out: Layout, row_origins: Origins) -> Text {
   // This is where the proofs end, so nothing before it can spoil the steps.
   proved require every entry in laid_out.entries {
     code_at(laid_out.steps, entry.step).is_right_for(book, entry.source)
       and code_at(laid_out.steps, entry.step).has_no_settled_test(book)
   }
 
-  var writer = Writer(book.inputs, laid_out, named)
-  names = book.inputs.map(input => input.name).join(", ")
-  calls_too_deeply = writer.plans.any(plan => plan.call_depth > max_call_depth)
-  if calls_too_deeply { writer.call_style = :finished }
-  for entry in laid_out.entries {
-    source = book.tables[entry.source]
-    writer.line(0, "\n\ndef {source.name}(*, {names}):")
-    writer.line(1, "\"\"\"{summary(source)}\"\"\"")
-    writer.line(1, "_check({names})")
-    if writer.plans[entry.step].is_split {
-      writer.write_split_table(entry.step, top_of(entry.source))
-    } else {
-      writer.write_or_call(entry.step, top_of(entry.source), 1)
-    }
-  }
-
-  if calls_too_deeply { writer.call_style = :postponed }
-  var written = 0
-  while written < writer.helpers.size {
-    id = writer.helpers[written]
-    writer.line(0, "\n\ndef {writer.helper_call(id)}:")
-    writer.write_body(id, 1)
-    written += 1
-  }
-
-  if calls_too_deeply and writer.plans.any(plan => not plan.is_split) {
-    writer.code += finish_function
-  }
-
-  if writer.plans.any(plan => plan.is_split) {
-    if calls_too_deeply { writer.code += run_function }
-    writer.code += in_order_function
-  }
-
+  var writer = Writer(book.inputs, laid_out, row_origins)
+  for entry in laid_out.entries { writer.write_table(book.tables[entry.source], entry) }
+  writer.write_helpers()
+  writer.write_support()
   writer.code
 }
+
+// Every table's function takes all of the inputs.
+fn parameters(inputs: [Input]) -> Text { inputs.map(input => input.name).join(", ") }
 
 fn summary(source: Table) -> Str {
   match source.policy {
@@ -120,7 +93,7 @@ fn summary(source: Table) -> Str {
 
 // The tests take for granted that each input is in its range, so a typo would get a wrong offer.
 fn check_function(inputs: [Input]) -> Text {
-  var code = "\n\ndef _check({inputs.map(input => input.name).join(", ")}):\n"
+  var code = "\n\ndef _check({parameters(inputs)}):\n"
   for input in inputs {
     (name, low, high) = (input.name, input.low, input.high)
     (is_wrong, rule) = if input.is_number() {
@@ -150,20 +123,24 @@ type Plan {
   helper_number: Int? = none,
 }
 
-// Where calls would nest too deeply, a helper returns its call for `_finish` or `_run` to make.
-type CallStyle = direct | postponed | finished
+// Where calls would nest too deeply, a helper hands its calls back for `_finish` or `_run` to make.
+type CallStyle = direct | handed_back
+
+type FunctionKind = for_table | helper
 
 type Writer {
   inputs: [Input],
+  parameters: Text,
   steps: [Step],
-  named: read Origins,
+  row_origins: read Origins,
   plans: List<Plan>,
+  call_style: CallStyle,
   helpers: List<Size> = [],  // the steps that have a function, in the order of their first calls
-  call_style: CallStyle = :direct,
+  writing: FunctionKind = :for_table,
   code: Text = "",
 }
 
-fn Writer.new(inputs: [Input], laid_out: Layout, named: Origins) -> Writer {
+fn Writer.new(inputs: [Input], laid_out: Layout, row_origins: Origins) -> Writer {
   var plans = List<Plan>()
   for step in laid_out.steps {
     var asked = Set<Size>()
@@ -182,7 +159,16 @@ fn Writer.new(inputs: [Input], laid_out: Layout, named: Origins) -> Writer {
 
   for entry in laid_out.entries { plans[entry.step].callers += 1 }
   choose_helpers(laid_out.steps, edit plans)
-  Writer { inputs, steps: laid_out.steps, named, plans }
+  is_too_deep = plans.any(plan => plan.call_depth > max_call_depth)
+  call_style: CallStyle = if is_too_deep { :handed_back } else { :direct }
+  Writer {
+    inputs,
+    parameters: parameters(inputs),
+    steps: laid_out.steps,
+    row_origins,
+    plans,
+    call_style,
+  }
 }
 
 // Going backward reaches each step after all of its callers.
@@ -214,6 +200,44 @@ fn choose_helpers(steps: [Step], edit plans: List<Plan>) {
       plans[question.no].nesting += 1
     }
   }
+}
+
+fn Writer.write_table(edit self, source: Table, entry: Entry) {
+  @begin_function(:for_table, "{source.name}(*, {@parameters})")
+  @line(1, "\"\"\"{summary(source)}\"\"\"")
+  @line(1, "_check({@parameters})")
+  if @plans[entry.step].is_split {
+    @write_split_table(entry.step, top_of(entry.source))
+  } else {
+    @write_or_call(entry.step, top_of(entry.source), 1)
+  }
+}
+
+// Writing one helper may add others to the list.
+fn Writer.write_helpers(edit self) {
+  var written = 0
+  while written < @helpers.size {
+    id = @helpers[written]
+    @begin_function(:helper, @helper_call(id))
+    @write_body(id, 1)
+    written += 1
+  }
+}
+
+// Adds the ready-made functions that the code needs.
+fn Writer.write_support(edit self) {
+  has_split = @plans.any(plan => plan.is_split)
+  if @call_style is :handed_back {
+    if @plans.any(plan => not plan.is_split) { @code += finish_function }
+    if has_split { @code += run_function }
+  }
+
+  if has_split { @code += in_order_function }
+}
+
+fn Writer.begin_function(edit self, kind: FunctionKind, signature: Str) {
+  @writing = kind
+  @line(0, "\n\ndef {signature}:")
 }
 
 // Outside a split table, every branch ends by returning, so none needs an else. This loops, as a
@@ -251,7 +275,7 @@ fn Writer.write_or_call(edit self, id: Size, place: Place, depth: Int) {
 }
 
 fn Writer.write_offers(edit self, statement: Str, place: Place, depth: Int) {
-  @line(depth, statement + rows_comment(@named.lines_at(place)))
+  @line(depth, statement + rows_comment(@row_origins.lines_at(place)))
 }
 
 fn rows_comment(lines: [Int]) -> Text {
@@ -269,14 +293,14 @@ fn Writer.write_call(edit self, id: Size, depth: Int) {
   }
 
   call = @helper_call(id)
-  @line(depth, call_statement(call, @call_style, @plans[id].is_split))
+  @line(depth, call_statement(call, @call_style, @writing, @plans[id].is_split))
 }
 
-fn call_statement(call: Str, style: CallStyle, is_split: Bool) -> Text {
-  match style {
-    :direct => if is_split { call } else { "return {call}" }
-    :postponed => if is_split { "yield {call}" } else { "return lambda: {call}" }
-    :finished => if is_split { "_run({call})" } else { "return _finish({call})" }
+fn call_statement(call: Str, style: CallStyle, caller: FunctionKind, is_split: Bool) -> Text {
+  match (style, caller) {
+    (:direct, _) => if is_split { call } else { "return {call}" }
+    (:handed_back, :helper) => if is_split { "yield {call}" } else { "return lambda: {call}" }
+    (:handed_back, :for_table) => if is_split { "_run({call})" } else { "return _finish({call})" }
   }
 }
 

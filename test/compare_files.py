@@ -6,11 +6,10 @@ The model lists every compared reader, and reads each file's rows for them.
 import collections
 import itertools
 import math
-import os
 import random
 import re
-import subprocess
 
+from helpers import program
 from random_files import CHOICES, HIGHEST, LOWEST, OFFERS, File, Input, number_input, random_cell
 
 
@@ -162,11 +161,7 @@ def check(rng):
     first = draw_file(rng, File("", {}, {}, []))
     new, old = rng.sample([first, draw_file(rng, first)], 2)
     requested = rng.choices([*new.tables, *old.tables], k=rng.choice([0, 0, 0, 1, 3]))
-    for name, file in [("new", new), ("old", old)]:
-        with open(name, "w", encoding="utf-8") as saved:
-            saved.write(file.text)
-    command = [os.environ["PROGRAM"], "new", "--against", "old", *(f"--table={name}" for name in requested)]
-    run = subprocess.run(command, capture_output=True, encoding="utf-8")
+    run = program.compare(new.text, old.text, requested)
     code, report, error = model(new, old, requested)
     assert (run.returncode, run.stdout, bool(run.stderr)) == (code, report, bool(error)) and error in run.stderr, (
         f"{new.text}\n\n{old.text}\n\nexpected {code}:\n{report}{error}\ngot:\n{run.stdout}{run.stderr}"

@@ -1,21 +1,16 @@
 #!/usr/bin/env python3
 """Compares large files with $PROGRAM. Each report has to come quickly, and be right."""
-import os
 import random
 import re
-import subprocess
 
 from compare_files import changes
+from helpers import program
 from independent_rows import KINDS, NO, YES, draw_file, draw_tables
 
 
 def compare(new, old):
     """These take a second or two at most. The time limit leaves room for a slow machine."""
-    for name, text in [("new", new), ("old", old)]:
-        with open(name, "w") as saved:
-            saved.write(text)
-    command = [os.environ["PROGRAM"], "new", "--against", "old"]
-    run = subprocess.run(command, capture_output=True, text=True, timeout=20)
+    run = program.compare(new, old, timeout=20)
     assert run.returncode in (0, 4), run.stderr
     return run.stdout
 

@@ -4,20 +4,18 @@
 Each kind of file is tried with more and more rows, so one that runs away fails while it's small.
 """
 import itertools
-import os
 import random
 import re
-import resource
-import subprocess
 from concurrent.futures import ProcessPoolExecutor
+
+from helpers import program
 
 
 def run(text, *options, exit_code=0, megabytes=100):
     """These take a few seconds at most. The time limit leaves room for a slow machine."""
-    command = [os.environ["PROGRAM"], "-", *options]
-    done = subprocess.run(command, input=text, capture_output=True, text=True, timeout=60)
+    done = program.compile_text(text, *options, timeout=60)
     assert done.returncode == exit_code, done.stderr
-    used = resource.getrusage(resource.RUSAGE_CHILDREN).ru_maxrss // 1000
+    used = program.peak_megabytes()
     assert used < megabytes, f"{text.count(' => ')} rows take {used} MB"
     return done
 

@@ -5,12 +5,10 @@ Each kind of file is compiled by $PROGRAM with more and more rows, so a kind tha
 while it's still small. The code has to be short and right, ask no settled question, and take little time and memory.
 """
 import ast
-import os
 import random
-import resource
-import subprocess
 from concurrent.futures import ProcessPoolExecutor
 
+from helpers import program
 from random_files import File, Input, number_input
 from run_the_code import check_paths, check_sharing
 
@@ -109,16 +107,14 @@ def draw_file(rng, drawn, kind):
 
 def check(rng, count, kind):
     file = draw_file(rng, draw_tables(rng, count, kind), kind)
-    command = [os.environ["PROGRAM"], "-", *(f"--table={name}" for name in file.requested)]
-    code = subprocess.run(command, input=file.text, capture_output=True, text=True, check=True, timeout=30).stdout
+    code = program.code_for(file.text, tables=file.requested, timeout=30)
     lines = code.count("\n")
     assert lines < 50 * count, f"{kind}: {count} rows give {lines} lines"
-    assert resource.getrusage(resource.RUSAGE_CHILDREN).ru_maxrss < 200_000, f"{kind} takes over 200 MB"
+    assert program.peak_megabytes() < 200, f"{kind} takes over 200 MB"
 
     check_paths(ast.parse(code), file)
     check_sharing(ast.parse(code))
-    module = {}
-    exec(code, module)
+    module = program.load(code)
     for _ in range(100):
         share = rng.choice([0, 0.05, 0.5, 0.95, 1])
         reader = {

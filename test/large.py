@@ -1,18 +1,15 @@
 #!/usr/bin/env python3
 """Compiles long, wide and deeply linked files with $PROGRAM, and runs the code that it prints."""
-import os
 import random
-import subprocess
+
+from helpers import program
 
 rng = random.Random(1)
 
 
 def compile_lines(lines, *options):
-    command = [os.environ["PROGRAM"], "-", *options]
-    run = subprocess.run(command, input="\n".join(lines), capture_output=True, text=True, check=True)
-    module = {}
-    exec(run.stdout, module)
-    return module, run.stdout
+    code = program.code_for("\n".join(lines), *options)
+    return program.load(code), code
 
 
 def many_ranges():

@@ -5,12 +5,11 @@ The code is run, and each line keeps count of the rows whose offers it gives. Th
 reading of the tables. Once every reader has been tried, they have to be just the rows that it names.
 """
 import collections
-import os
 import random
 import re
-import subprocess
 from concurrent.futures import ProcessPoolExecutor
 
+from helpers import program
 from independent_rows import KINDS, draw_file, draw_tables
 from random_files import deep_file, finish, sparse_file, varied_file
 
@@ -19,11 +18,8 @@ COMMENT = re.compile(r"  # lines? (\d+(?:, \d+)*)$", re.M)
 
 def compile_both_ways(text, requested=()):
     """Returns the code with comments, or nothing if it's refused. All else has to be as without --rows."""
-    command = [os.environ["PROGRAM"], "-", *(f"--table={name}" for name in requested)]
-    plain, named = (
-        subprocess.run(command + option, input=text, capture_output=True, encoding="utf-8", timeout=30)
-        for option in ([], ["--rows"])
-    )
+    plain = program.compile_text(text, tables=requested, timeout=30)
+    named = program.compile_text(text, "--rows", tables=requested, timeout=30)
     assert plain.returncode in (0, 1) and not COMMENT.search(plain.stdout)
     assert (named.returncode, named.stderr) == (plain.returncode, plain.stderr)
     assert COMMENT.sub("", named.stdout) == plain.stdout
@@ -41,8 +37,7 @@ def rows_by_line(code, file, readers):
         if statement := re.fullmatch(r'( +)((?:return ["\[](?!offer for)|_found[\[.]).*)', line):
             numbers = re.findall(r'(\d+)(?:\] =|:) "', line) if statement[2].startswith("_found") else None
             lines[at] = f"{statement[1]}_ran.append(({at}, {numbers})); {statement[2]}"
-    module = {"_ran": ran}
-    exec("\n".join(lines), module)
+    module = program.load("\n".join(lines), _ran=ran)
     for reader in readers:
         matched, offers = file.read(reader)
         for name in file.printed():

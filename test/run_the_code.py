@@ -7,11 +7,10 @@ paths is followed, to check that every test can go both ways and that no branch 
 import ast
 import collections
 import functools
-import os
 import random
 import re
-import subprocess
 
+from helpers import program
 from random_files import HIGHEST, LOWEST, deep_file, sparse_file, varied_file
 
 
@@ -211,22 +210,16 @@ def features(code, file):
     return [feature for feature, is_found in found.items() if is_found]
 
 
-def run_program(file):
-    command = [os.environ["PROGRAM"], "-", *(f"--table={name}" for name in file.requested)]
-    return subprocess.run(command, input=file.text, capture_output=True, encoding="utf-8")
-
-
 def check(file):
-    run = run_program(file)
+    run = program.compile_text(file.text, tables=file.requested)
     readings = [(reader, *file.read(reader)) for reader in file.readers()]
     for name, table in file.tables.items():
         if table["policy"] == "unique" and any(len(lines[name]) > 1 for _, lines, _ in readings):
             check_refusal(run, file, name)
             return ["refused"]
     assert run.returncode == 0 and run.stderr == "", run.stderr
-    code, module = run.stdout, {}
-    assert run_program(file).stdout == code, "a second run gives other code"
-    exec(code, module)
+    code, module = run.stdout, program.load(run.stdout)
+    assert program.code_for(file.text, tables=file.requested) == code, "a second run gives other code"
     check_gaps(code, file, readings)
     check_offers(module, file, readings)
     check_wrong_inputs(module, file, readings[0][0])

@@ -10,7 +10,8 @@ import random
 import re
 
 from helpers import program
-from random_files import CHOICES, HIGHEST, LOWEST, OFFERS, File, Input, number_input, random_cell
+from helpers.model import HIGHEST, LOWEST, File, Input, Table, changes, number_input, show
+from helpers.random_files import CHOICES, OFFERS, random_cell
 
 
 def draw_input(rng, like=None):
@@ -37,49 +38,37 @@ def draw_inputs(rng, earlier):
     return inputs
 
 
-def draw_file(rng, earlier):
+def draw_version(rng, earlier):
     """Keeps most of what the earlier file has, where that's still allowed."""
-    inputs, tables = draw_inputs(rng, earlier), {}
-    lines = [f"input {name}: {each.declaration()}" for name, each in inputs.items()]
+    file = File()
+    file.add_inputs(draw_inputs(rng, earlier))
 
     def is_allowed(column, text):
-        if column in tables:
-            return {*re.findall(r'"(.*?)"', text)} <= {row["offer"] for row in tables[column]["rows"]}
-        return {*inputs[column].values} >= {*earlier.inputs[column].values}
+        if column in file.tables:
+            return {*re.findall(r'"(.*?)"', text)} <= {row.offer for row in file.tables[column].rows}
+        return {*file.inputs[column].values} >= {*earlier.inputs[column].values}
 
     def cell(column, kept):
         if column in kept and is_allowed(column, kept[column][0]) and rng.random() < 0.95:
             return kept[column]
-        return random_cell(rng, column, inputs, tables)
+        return random_cell(rng, column, file)
 
     names = [*earlier.tables] if rng.random() < 0.8 else []
     names += rng.sample([name for name in "tuvw" if name not in names], rng.randint(0, 4 - len(names)))
     for name in names or ["t"]:
-        like = earlier.tables.get(name, {"policy": None, "columns": [], "rows": []})
-        policy = rng.choice(["first", "collect"] * 6 + ["unique"] + [like["policy"]] * 30 * bool(like["policy"]))
-        known = [*inputs, *tables]
-        columns = [column for column in like["columns"] if column in known]
+        like = earlier.tables.get(name, Table(None, [], []))
+        policy = rng.choice(["first", "collect"] * 6 + ["unique"] + [like.policy] * 30 * bool(like.policy))
+        known = [*file.inputs, *file.tables]
+        columns = [column for column in like.columns if column in known]
         columns = columns or rng.sample(known, rng.randint(1, min(3, len(known))))
-        rows = [(row["kept"], row["offer"]) for row in like["rows"] if rng.random() < 0.9]
+        rows = [(dict(zip(like.columns, row.cells)), row.offer) for row in like.rows if rng.random() < 0.9]
         rows += [({}, rng.choice(OFFERS[:4] + ["none"])) for _ in range(rng.randint(0, 1 if rows else 6))]
         if rng.random() < 0.3:
             rng.shuffle(rows)
 
-        lines += [f"table {name}: {policy}", " | ".join(columns)]
-        table = {"policy": policy, "columns": columns, "rows": []}
-        for kept, offer in rows:
-            cells = {column: cell(column, kept) for column in columns}
-            texts, tests = zip(*cells.values())
-            lines.append(f'{" | ".join(texts)} => "{offer}"')
-            table["rows"].append({"line": len(lines), "cells": tests, "offer": offer, "kept": cells})
-        tables[name] = table
-    return File("\n".join(lines), inputs, tables, [])
-
-
-def show(value):
-    if value is None:
-        return "none"
-    return str(value) if isinstance(value, int) else '"' + value.replace("\\", "\\\\") + '"'
+        rows = [([cell(column, kept) for column in columns], offer) for kept, offer in rows]
+        file.add_table(name, policy, columns, rows)
+    return file
 
 
 def show_values(values):
@@ -89,17 +78,10 @@ def show_values(values):
     return ", ".join(f"{run[0]}..{run[-1]}" if run[1:] else f"{run[0]}" for run in runs)
 
 
-def changes(was, now, collects):
-    if not collects:
-        return [f"{show((was + [None])[0])} -> {show((now + [None])[0])}"] if was != now else []
-    more = {offer: now.count(offer) - was.count(offer) for offer in was + now}
-    return [f"{'gains' if count > 0 else 'loses'} {show(offer)}" for offer, count in more.items() if count]
-
-
 def table_lines(name, new, old, compared):
     if name not in new.tables or name not in old.tables:
         return [f"{name}: {'new' if name in new.tables else 'gone'}"]
-    collects = "collect" in (new.tables[name]["policy"], old.tables[name]["policy"])
+    collects = "collect" in (new.tables[name].policy, old.tables[name].policy)
     found, lines = collections.defaultdict(list), []
     for values in itertools.product(*compared.values()):
         reader = dict(zip(compared, values))
@@ -116,19 +98,19 @@ def table_lines(name, new, old, compared):
 
 
 def has_conflict(file):
-    unique = [name for name, table in file.tables.items() if table["policy"] == "unique"]
+    unique = [name for name, table in file.tables.items() if table.policy == "unique"]
     return any(len(file.read(reader)[0][name]) > 1 for name in unique for reader in file.readers())
 
 
 def doubtful_line(file):
     """The first line with a bare none under a table that gives "none", in a cell that doesn't name both."""
-    givers = [name for name, table in file.tables.items() if any(row["offer"] == "none" for row in table["rows"])]
+    givers = [name for name, table in file.tables.items() if any(row.offer == "none" for row in table.rows)]
     for table in file.tables.values():
-        for row in table["rows"]:
-            for column, (text, _) in row["kept"].items():
+        for row in table.rows:
+            for column, (text, _) in zip(table.columns, row.cells):
                 parts = text.removeprefix("not ").split(", ")
                 if column in givers and "none" in parts and '"none"' not in parts:
-                    return row["line"]
+                    return row.line
     return None
 
 
@@ -158,8 +140,8 @@ def model(new, old, requested):
 
 def check(rng):
     """Returns what the program printed, after its exit code."""
-    first = draw_file(rng, File("", {}, {}, []))
-    new, old = rng.sample([first, draw_file(rng, first)], 2)
+    first = draw_version(rng, File())
+    new, old = rng.sample([first, draw_version(rng, first)], 2)
     requested = rng.choices([*new.tables, *old.tables], k=rng.choice([0, 0, 0, 1, 3]))
     run = program.compare(new.text, old.text, requested)
     code, report, error = model(new, old, requested)

@@ -3,9 +3,9 @@
 import random
 import re
 
-from compare_files import changes
 from helpers import program
-from independent_rows import KINDS, NO, YES, draw_file, draw_tables
+from helpers.model import changes
+from helpers.perk_files import KINDS, NO, YES, draw_file, draw_tables
 
 
 def compare(new, old):
@@ -75,7 +75,7 @@ def check_perks(kind, edit):
         return {
             f"{name}: {change}"
             for name, table in new.tables.items()
-            for change in changes(was[name], now[name], table["policy"] == "collect")
+            for change in changes(was[name], now[name], table.policy == "collect")
         }
 
     report = compare(new.text, old.text)

@@ -10,8 +10,8 @@ import re
 from concurrent.futures import ProcessPoolExecutor
 
 from helpers import program
-from independent_rows import KINDS, draw_file, draw_tables
-from random_files import deep_file, finish, sparse_file, varied_file
+from helpers.perk_files import KINDS, draw_file, draw_tables
+from helpers.random_files import check_each, deep_file, sparse_file, twin_file, varied_file
 
 COMMENT = re.compile(r"  # lines? (\d+(?:, \d+)*)$", re.M)
 
@@ -45,24 +45,11 @@ def rows_by_line(code, file, readers):
             module[name](**reader)
             giving, seen = matched[name][:len(offers[name])], []
             for at, numbers in ran:
-                rows = [file.tables[name]["rows"][int(n) - 1]["line"] for n in numbers] if numbers else giving
+                rows = [file.tables[name].rows[int(n) - 1].line for n in numbers] if numbers else giving
                 found[at].update(rows)
                 seen += rows
             assert sorted(seen) == giving, f"{name} is wrong for {reader}"
     return found
-
-
-def twin_file(rng):
-    """Ends with a copy of one of its tables, perhaps short of a row, so the two share helpers."""
-    file = rng.choice([varied_file, sparse_file])(rng)
-    table, lines = rng.choice([*file.tables.values()]), file.text.split("\n")
-    lines += [f"table twin: {table['policy']}", " | ".join(table["columns"])]
-    file.tables["twin"] = {**table, "rows": []}
-    for row in table["rows"]:
-        if rng.random() < 0.9:
-            lines.append(lines[row["line"] - 1])
-            file.tables["twin"]["rows"].append({**row, "line": len(lines)})
-    return finish(rng, lines, file.inputs, file.tables)
 
 
 def check_random(file):
@@ -71,7 +58,7 @@ def check_random(file):
     if not code:
         return ["refused"]
     found, reached = rows_by_line(code, file, file.readers()), set()
-    table_of = {row["line"]: name for name, table in file.tables.items() for row in table["rows"]}
+    table_of = {row.line: name for name, table in file.tables.items() for row in table.rows}
     for at, line in enumerate(code.split("\n")):
         assert line == COMMENT.sub("", line) + comment_for(found[at]), f"{line} comes from {found[at]}"
         if len({table_of[row] for row in found[at]}) > 1:
@@ -111,16 +98,7 @@ def check_two_long_lists():
 
 
 if __name__ == "__main__":
-    counts = collections.Counter()
-    for make_file, count in [(varied_file, 1000), (deep_file, 20), (sparse_file, 300), (twin_file, 300)]:
-        for seed in range(count):
-            file = make_file(random.Random(seed))
-            try:
-                counts.update(check_random(file))
-            except Exception:
-                print(f"{make_file.__name__}, seed {seed}, --table {file.requested}:\n{file.text}")
-                raise
-    print(counts)
+    counts = check_each(check_random, [(varied_file, 1000), (deep_file, 20), (sparse_file, 300), (twin_file, 300)])
     assert len(counts) == 4 and min(counts.values()) >= 50
 
     with ProcessPoolExecutor(4) as pool:

@@ -1,11 +1,12 @@
 #!/usr/bin/env python3
 """Compares large files with $PROGRAM. Each report has to come quickly, and be right."""
+import dataclasses
 import random
 import re
 
-from helpers import program
+from helpers import perk_files, program
 from helpers.model import changes
-from helpers.perk_files import KINDS, NO, YES, draw_file, draw_tables
+from helpers.perk_files import KINDS, NO, YES
 
 
 def compare(new, old):
@@ -63,12 +64,9 @@ def is_listed(reader, limits):
 def check_perks(kind, edit):
     """Each version of the 40 rows declares its inputs in an order of its own."""
     rng = random.Random(f"{kind} {edit}")
-    tables = draw_tables(rng, 40, kind)
-    rows = [(cells, "mug" if "one offer" in kind else offer) for cells, offer in tables["perks"][1]]
-    if "nothing" in kind:
-        tables["letter"] = "first", [({"perks": ("none", lambda given: not given)}, "sorry")]
-    old = draw_file(rng, {**tables, "perks": ("first" if "was first" in kind else "collect", rows)}, kind)
-    new = draw_file(rng, {**tables, "perks": ("collect", edited(rng, rows, edit))}, kind)
+    draft = perk_files.draw(rng, 40, kind)
+    old = draft.to_file()
+    new = dataclasses.replace(draft, policy="collect", rows=edited(rng, draft.rows, edit)).to_file()
 
     def changes_for(reader):
         was, now = old.read(reader)[1], new.read(reader)[1]

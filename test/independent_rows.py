@@ -8,13 +8,12 @@ import ast
 import random
 from concurrent.futures import ProcessPoolExecutor
 
-from helpers import program
+from helpers import perk_files, program
 from helpers.code_checks import check_paths, check_sharing
-from helpers.perk_files import KINDS, draw_file, draw_tables
 
 
 def check(rng, count, kind):
-    file = draw_file(rng, draw_tables(rng, count, kind), kind)
+    file = perk_files.draw(rng, count, kind).to_file()
     code = program.code_for(file.text, tables=file.requested, timeout=30)
     lines = code.count("\n")
     assert lines < 50 * count, f"{kind}: {count} rows give {lines} lines"
@@ -42,4 +41,4 @@ def check_kind(kind):
 
 if __name__ == "__main__":
     with ProcessPoolExecutor(4) as pool:
-        list(pool.map(check_kind, KINDS))
+        list(pool.map(check_kind, perk_files.KINDS))

@@ -9,8 +9,7 @@ import random
 import re
 from concurrent.futures import ProcessPoolExecutor
 
-from helpers import program
-from helpers.perk_files import KINDS, draw_file, draw_tables
+from helpers import perk_files, program
 from helpers.random_files import check_each, deep_file, sparse_file, twin_file, varied_file
 
 COMMENT = re.compile(r"  # lines? (\d+(?:, \d+)*)$", re.M)
@@ -73,7 +72,7 @@ def check_random(file):
 def check_unrelated_rows(kind):
     """There are too many readers to try them all, so this only looks for rows that aren't named."""
     rng = random.Random(str(kind))
-    file = draw_file(rng, draw_tables(rng, 40, kind), kind)
+    file = perk_files.draw(rng, 40, kind).to_file()
     code = compile_both_ways(file.text, file.requested)
     readers = [{name: rng.choice(each.values) for name, each in file.inputs.items()} for _ in range(20)]
     lines = code.split("\n")
@@ -102,7 +101,7 @@ if __name__ == "__main__":
     assert len(counts) == 4 and min(counts.values()) >= 50
 
     with ProcessPoolExecutor(4) as pool:
-        list(pool.map(check_unrelated_rows, KINDS))
+        list(pool.map(check_unrelated_rows, perk_files.KINDS))
     for policy in ["first", "unique", "collect"]:
         check_many_ranges(policy)
     check_two_long_lists()

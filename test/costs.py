@@ -9,6 +9,8 @@ import re
 from concurrent.futures import ProcessPoolExecutor
 
 from helpers import program
+from helpers.model import File, Input, number_input
+from helpers.perk_files import LOYAL, NO, gives, tie_for_cross_sell
 
 
 def run(text, *options, exit_code=0, megabytes=100):
@@ -37,33 +39,39 @@ def check_postal_zones():
             assert length == lines, f"{zips} postal codes give {length} lines"
 
 
-def cross_sell(count, order, extra=()):
-    """A reader who has any add-on is offered a trial of each one that they lack."""
-    names = [f"a{n}" for n in range(count)]
-    lines = [f"input a{n}: yes, no" for n in order] + ["table owned: collect", " | ".join(names)]
-    lines += [f"{cells(count, {n: 'yes'})} => has{n}" for n in range(count)]
-    lines += ["table trials: collect", " | ".join(["owned", *names])]
-    lines += [f"not none | {cells(count, {n: 'no'})} => try{n}" for n in range(count)]
-    return "\n".join([*lines, *extra])
+def cross_sell(order, has_row_for_everybody=False, is_by_tier=False):
+    """A reader who has any add-on is offered a trial of each one that they lack. `order` declares them."""
+    names = [f"a{n}" for n in range(len(order))]
+    trials = [({name: NO}, f"try{n}") for n, name in enumerate(names)]
+    file = File()
+    file.add_inputs({names[n]: Input(["yes", "no"]) for n in order})
+    file.add_sparse_table("owned", "collect", names, tie_for_cross_sell(trials, "owned"))
+    if is_by_tier:
+        file.add_inputs({"tenure": number_input(0, 600, [12])})
+        file.add_sparse_table("tier", "first", ["tenure"], [({"tenure": LOYAL}, "gold")])
+        trials = [({**cells, "tier": gives("gold")}, offer) for cells, offer in trials]
+    if has_row_for_everybody:
+        trials.append(({}, "newsletter"))
+    file.add_sparse_table("trials", "collect", [*file.tables, *names], trials)
+    return file.text
 
 
 def check_cross_sell():
     for count in [12, 40]:
-        everybody = [f"{cells(count + 1, {})} => newsletter"]
         shuffled = random.Random(count).sample(range(count), count)
-        for text in [cross_sell(count, range(count)), cross_sell(count, shuffled, everybody)]:
+        for text in [cross_sell(range(count)), cross_sell(shuffled, has_row_for_everybody=True)]:
             for options in [[], ["--rows"], ["--table=owned"], ["--table=trials"]]:
                 length = run(text, *options).stdout.count("\n")
                 assert length < 50 * count, f"{count} add-ons give {length} lines"
 
-    letter = ["table letter: first", "a7", "yes => thanks", "- => plain"]
-    code = run(cross_sell(40, range(40), everybody + letter), "--table=letter").stdout
+    letter = "\ntable letter: first\na7\nyes => thanks\n- => plain"
+    code = run(cross_sell(range(40), has_row_for_everybody=True) + letter, "--table=letter").stdout
     assert "# Every reader matches a row of trials.\n" in code
     assert '    if a7 == "yes":\n        return "thanks"\n    return "plain"\n' in code
 
     with open("cross_sell", "w") as old:
-        old.write(cross_sell(40, shuffled))
-    report = run(cross_sell(40, range(40)).replace("try7", "mug"), "--against=cross_sell", exit_code=4).stdout
+        old.write(cross_sell(shuffled))
+    report = run(cross_sell(range(40)).replace("try7", "mug"), "--against=cross_sell", exit_code=4).stdout
     reader = ", ".join(f'a{n}="{"no" if n == 7 else "yes"}"' for n in range(40))
     readers = f'  some readers with a7 "no"\n  such as: {reader}\n'
     assert report == f'owned: no change\ntrials: gains "mug"\n{readers}trials: loses "try7"\n{readers}'
@@ -71,11 +79,8 @@ def check_cross_sell():
 
 def check_cross_sell_by_tier():
     """Tenure has to be asked first, though it's declared and mentioned after every add-on."""
-    tier = "input tenure: 0..600\ntable tier: first\ntenure\n>= 12 => gold\n"
     for count in [20, 40]:
-        text = cross_sell(count, range(count)).replace("not none |", "not none | gold |")
-        text = text.replace("table trials: collect\nowned |", f"{tier}table trials: collect\nowned | tier |")
-        length = run(text, megabytes=200).stdout.count("\n")
+        length = run(cross_sell(range(count), is_by_tier=True), megabytes=200).stdout.count("\n")
         assert length < 50 * count, f"{count} add-ons give {length} lines"
 
 

@@ -23,6 +23,17 @@ def below(end):
     return f"< {end}", lambda value: value < end
 
 
+def tie_for_cross_sell(rows, feeder):
+    """Has each row also ask whether a table gives anything, and returns that table's rows.
+
+    Those test the opposite of each flag, so every row comes to depend on all the others' inputs.
+    """
+    flags = {key: cell for cells, _ in rows for key, cell in cells.items() if cell in (YES, NO)}
+    for cells, _ in rows:
+        cells[feeder] = SOMETHING
+    return [({key: NO if cell is YES else YES}, key) for key, cell in flags.items()]
+
+
 TIERS = ["new", "bronze", "silver", "gold", "platinum"]
 TIER_ROWS = [({"tenure": below(n * 12 + 12)}, tier) for n, tier in enumerate(TIERS)]
 
@@ -119,10 +130,7 @@ def read_tiers(draft):
 
 @trait("cross-sell")
 def add_cross_sell(draft):
-    """Through this table, every row depends on all the other rows' inputs."""
-    flags = {key: cell for cells, _ in draft.rows for key, cell in cells.items() if cell in (YES, NO)}
-    draft.earlier["lacks"] = "collect", [({key: NO if cell is YES else YES}, key) for key, cell in flags.items()]
-    draft.add_cells(lambda n: {"lacks": SOMETHING})
+    draft.earlier["lacks"] = "collect", tie_for_cross_sell(draft.rows, "lacks")
 
 
 @trait("fed by first")

@@ -1,8 +1,9 @@
 #!/usr/bin/env python3
-"""Draws collect tables whose rows have little in common, and checks that they stay cheap.
+"""Draws long collect tables of many kinds, and checks that they stay cheap.
 
 Each kind of file is compiled by $PROGRAM with more and more rows, so a kind that doubles fails
-while it's still small. The code has to be short and right, ask no settled question, and take little time and memory.
+while it's still small. The code has to be short and right, ask no settled question, and take little
+time and memory.
 """
 import ast
 import random

@@ -69,7 +69,7 @@ def check_random(file):
     return reached
 
 
-def check_unrelated_rows(kind):
+def check_long_collect_table(kind):
     """There are too many readers to try them all, so this only looks for rows that aren't named."""
     rng = random.Random(str(kind))
     file = perk_files.draw(rng, 40, kind).to_file()
@@ -101,7 +101,7 @@ if __name__ == "__main__":
     assert len(counts) == 4 and min(counts.values()) >= 50
 
     with ProcessPoolExecutor(4) as pool:
-        list(pool.map(check_unrelated_rows, perk_files.KINDS))
+        list(pool.map(check_long_collect_table, perk_files.KINDS))
     for policy in ["first", "unique", "collect"]:
         check_many_ranges(policy)
     check_two_long_lists()

@@ -1,22 +1,39 @@
 # offers
 
-Compiles linked decision tables into nested tests in Python. It divides number ranges where the
-rows do, searches for a short order of questions, and writes identical branches once. It also shows
-readers who match no row, and refuses a unique table if two of its rows can both apply.
-With `--rows`, it says which row gave each offer. With `--against OLD`, it shows whose offers an
-edit changes.
+`offers` is a command for a newspaper's subscription team, or anyone else who keeps their rules in
+decision tables. The team writes down which readers get which renewal offer, in a text file of
+tables that test things such as tenure, region and delivery days. The command turns that file into
+short, readable Python that gives every reader the same offers, so nobody has to write the nested
+`if`s by hand. It also shows readers whom the tables miss, and refuses rows that shouldn't overlap
+but do.
+
+The heart of that is proved for every set of tables: the compiled tests give the same offers as the
+rows, and never ask a question that's already settled. Reading the file and writing out the Python
+are only tested. "What's proved, and what's tested" below gives the details.
+
+## Running it
+You need Stet to build the command, and Python 3 to run its code. From the top of this folder, these
+lines build it, compile the example tables, and ask what one reader is offered:
 
     stet build -o offers
     ./offers examples/renewals.tables > renewals.py
     python3 -c 'import renewals; print(renewals.renewal(tenure=12, region="city", days=7))'
 
-That prints `15% off`. Every table becomes a function, or only those that you name with
-`--table NAME`. Each takes every input by name, and raises `ValueError` if one is out of range.
-A file called `-` is standard input. The exit code is 1 for a conflict, 2 for a
-mistake in the file or the command line, 3 if the output couldn't be written, and 4 if `--against`
-finds a change.
+The last one prints `15% off`. Every table becomes a function, which takes every input by name and
+raises `ValueError` if one is out of range. A file called `-` is standard input.
+
+| Option | What it does |
+|-|-|
+| `--table NAME` | Prints only that table's function. You can give it more than once. |
+| `--rows` | Adds comments that say which row gave each offer. |
+| `--against OLD` | Shows whose offers differ from an older file's, in place of the code. |
+
+The exit code is 1 for a conflict between rows, 2 for a mistake in the file or the command line, 3
+if the output couldn't be written, and 4 if `--against` finds a change.
 
 ## An example
+examples/renewals.tables declares three inputs and three tables. `loyalty` feeds `renewal`, which
+feeds `gifts`:
 ```
 input tenure: 0..600                # months as a subscriber
 input region: city, suburbs, rural
@@ -77,11 +94,12 @@ Change `12..59` to `12..60`, and there's no code:
 An `input` is a range of whole numbers or a list of choices. It can't hold a fraction or a set, so
 count in months or cents, and use a yes-or-no input for each delivery day that matters.
 
-After a `table` line come its columns,
-which name inputs or tables from further up, and then its rows. Choices and offers are words of
-ASCII letters, digits and `_`, or any text in double quotes. Numbers have no thousands separators.
-Indentation doesn't matter. Outside quotes, `#` begins a comment at the start of a line or after a
-space or tab. Anywhere else it's a mistake, so write `"plan#2"` in quotes.
+After a `table` line come its columns, which name inputs or tables from further up, and then its
+rows. Choices and offers are words of ASCII letters, digits and `_`, or any text in double quotes.
+Numbers have no thousands separators. Indentation doesn't matter. Outside quotes, `#` begins a
+comment at the start of a line or after a space or tab. Anywhere else it's a mistake, so write
+`"plan#2"` in quotes.
+
 **Two slips give another offer with no warning:** `=> plan #2` gives `"plan"`, and a file that's cut
 short inside its last offer compiles with what's left of it, unless that offer is in quotes.
 
@@ -151,8 +169,8 @@ def perks(*, student, autopay, tenure, days):
 ```
 An input that many rows share, such as tenure or a table of tiers, is asked about first, and the
 rows are split under each answer. Rows that all depend on the same inputs, as when each asks whether
-another table gives anything, are split if that about halves the code. "Size" below says when the
-code still has to be long.
+another table gives anything, are split if that about halves the code. "Large files" below says
+when the code still has to be long.
 
 ## Which row gave an offer
 With `--rows`, each line of the code that gives an offer ends with a comment that names its row, by
@@ -215,16 +233,74 @@ Every change is shown, in three lines:
 So **`no change` doesn't mean that a function returns the same value.** It's also said if collect
 rows swap places, or if `first` becomes `collect`, so that `"a"` and `None` become `["a"]` and `[]`.
 
+## Large files
+Most large files are no trouble. A table of 50,000 ranges compiles in about 2 seconds, and a
+`collect` table takes about four lines of code for each unrelated row. But **there's no limit on
+time, memory or the code's length, and no warning.** The files below can grow until they're stopped.
+
+### If the code is far too long
+**The order of questions may be poor.** It's the best that a short search finds, and a file that
+takes about a second to compile once gets hardly any search. A poor order can give millions of lines
+where a few hundred would do. The order in which you declare the inputs is tried in files of every
+size, so that's the cure:
+- Declare inputs next to those that they're tested with. This matters with 30 or so inputs that
+  different tables pair up in different ways, and one table can be enough: 20 rows that each test a
+  flag, and 20 more that pair it with a second, gave 6.8 million lines with the second flags last.
+- Declare first the inputs that have long tables. 40,000 postal codes and 50 loyalty years give
+  160,000 lines with `zip` declared before `tenure`, and can give 4 million the other way around.
+- A cell that asks a split table for `none` depends on all its rows, so it needs a good order too.
+
+**The declared order is given up** if compiling the file in it takes over four times the work of the
+best order so far, and more than a few hundredths of a second. Its code would usually be long too.
+It could have been short if the work goes into a table that `--table` leaves out, or into rows that
+other rows hide or that give the same offer, so try the file without those.
+
+**The rows may tie many inputs to each other,** as when each tests a random pair of 40 yes-or-no
+inputs. Short code would ask about those inputs again in each row, which is a settled question, so
+the code has a branch for each combination of answers. The cure is to have fewer such rows.
+- In a `collect` table, 40 such rows give about 700 lines, 80 give 75,000, and 120 take gigabytes.
+  Rows that just share an input are fine, and are listed under each answer to it that matters.
+- A `first` table is never split, so 60 such rows with their own offers can give 330,000 lines.
+
+### If compiling is slow, or takes too much memory
+Whatever makes the code long also makes it slow to compile. There are three more causes:
+- Every table is compiled, even if `--table` leaves it out. To skip one, take it out of the file.
+- Each cell that reads a table goes through all of that table, unless it's split. 10,000 rows that
+  read a table of 10,000 take about 7 seconds, and twice as many take four times as long.
+- A `unique` table is refused as soon as a conflict is found, but the tables above it are compiled
+  first. A long run of tied rows with no conflict among them can cost as much as a `first` table in
+  which each has its own offer.
+
+### If it's only slow with `--rows`
+`--rows` usually adds little. Both of these costs go away if you leave the table out with `--table`:
+- The printed tables' rows are compiled again, so cells that read a long table cost twice as much.
+- It has to find out which rows of a `first` table can win, even if they all give the same offer and
+  the code is short. That's costly when the rows tie many inputs to each other: 80 rows that each
+  test three of 40 inputs at random took 12 seconds and 540 MB.
+
+### If it's only slow with `--against`
+Two tables of 50,000 ranges are compared in about 4 seconds. Both files are compiled, alone and then
+together, so the limits above apply, even to tables that `--table` leaves out. There are two more:
+- One order of questions has to suit both files. There may be none if an edit regroups many inputs,
+  in a table that doesn't collect, among collect rows that give the same offer, or among rows that a
+  `none` cell reads. 40 rows that all give one offer are quick with two inputs each, however they're
+  paired again. They take gigabytes if each gets three other inputs at random, or if they're paired
+  again while several other tables pair the same inputs in their own ways. It may help to make
+  such an edit a few rows at a time.
+- Every change is shown. If a `first` table's 5,000 ranges of one input become 5,000 ranges of
+  another, that's 25 million changes. Use `--table` to report only on the other tables.
+
 ## What's proved, and what's tested
 The tables are first compiled to *steps*, which are then written out as Python. A step is one `if`
 test, one result, or one group of a split table's rows followed by another. **The proofs are about
 the tables as they were read and the steps, and not about the text that's read or printed.** They
-hold for every set of tables, whenever the program finishes.
+hold for every set of tables, whenever the program finishes. They take each input to be within its
+range, which the printed functions check on every call.
 
 These are proved of the code:
-- Each printed table gives every reader the same offers as its rows, including at the ends of ranges.
-  A list is in the rows' order. For a split table, it's proved that the right offers are noted under
-  the right row numbers, and sorting them is only tested.
+- Each printed table gives every reader the same offers as its rows, including at the ends of
+  ranges. A list is in the rows' order. For a split table, it's proved that the right offers are
+  noted under the right row numbers, and sorting them is only tested.
 - No test is settled by the answers before it. On every path, even from one group of a split table
   to the next, some reader passes the next test and some reader fails it.
 - Identical branches are one step, even in different tables.
@@ -238,7 +314,7 @@ from a table that has an offer called `"none"`, then the cell asks for that offe
 `none` is read that way, and that no other `none` is refused, is only tested.
 
 These are proved of `--rows`, for each place in the steps that gives an offer:
-- Every row that gives a reader an offer there is named. In a `first` table, that's the row that wins.
+- Every row that gives a reader an offer there is named. In a `first` table, that's the winner.
 - Every row that's named gives some reader an offer there.
 - The rows are listed once each, in rising order.
 
@@ -260,7 +336,7 @@ These are only tested:
   step is written once, and the check on the inputs.
 - Writing out the example readers and their rows' line numbers.
 - For `--rows`: counting the file's lines, that each line of Python is a place of its own and gets
-  that place's comment, and that the code is otherwise the same, so every reader gets the same offers.
+  that place's comment, and that the code is otherwise the same, so that it gives the same offers.
 - For `--against`: choosing the readers to compare, who have the values that both files allow,
   pairing the tables by name, and writing out and sorting the report. Also that each change is shown
   once, that its example is the earliest, that it lists no needless value, and that `some readers`
@@ -269,70 +345,34 @@ These are only tested:
 - Choosing a short order of questions and whether to split a table, so all that's said about length,
   time and memory, and that the compiler finishes without a panic.
 
-A script compiles about 1,300 random files, and compares the printed Python with a direct reading of
-their rows. It tries every reader, or for a wide range, the values at and next to each number that a
-row can name. It also follows every path, to check that each test can go both ways and that no
-branch is written twice. The files include inputs with one value, the 64-bit ends, deep nesting,
-split tables and `--table`. Other scripts try very large files, Python's own names, and the cost of
-26 kinds of 40-row collect table. One compares 2,000 random pairs of files, and checks each whole
-report against a list of every reader. Another compares large files, with a limit on the time. For
-`--rows`, one runs the code of about 1,600 random files on every reader, and checks that each line
-names just the rows whose offers it gave. It tries large files too. Another limits the length and
-the memory for postal zones, cross-sell tables, a long conflict and `--rows` on pairs of flags. Tests
-compare this page's examples with the real output.
+Besides the tests in src/, these scripts in test/ try the built command:
 
-The proofs take each input to be within its range, which the printed functions check on every call.
+| Script | What it checks |
+|-|-|
+| run_the_code.py | The Python for about 1,300 random files agrees with a direct reading of their rows, for every reader or, in a wide range, at and next to each number that a row can name. Every test can go both ways, and no branch is written twice. |
+| row_comments.py | With `--rows`, each line names just the rows whose offers it gave, in about 1,600 random files. It tries large files too. |
+| compare_files.py | The reports for 2,000 random pairs of files agree with a list of every reader. |
+| compare_large.py | Large files are compared correctly, within a time limit. |
+| long_collect_tables.py | 26 kinds of 40-row collect table give short, correct code in little time and memory. |
+| costs.py | Postal zones, cross-sell tables, a long conflict and `--rows` on pairs of flags stay within limits on length and memory. |
+| large.py | Very long, wide and deeply linked files give code that runs. |
+| python_names.py | Python's own names, and odd characters in quotes, either work or are refused. |
+| readme_example.py | The lines under "Running it" do what's shown. Tests in src/ check this page's other examples. |
+| run.sh | A missing file and a full disk give the right exit codes. |
 
-## Size
-A table of 50,000 ranges takes about 2 seconds. A `collect` table of 40 unrelated rows gives under
-200 lines in under a second, and one of 1,000 gives 4,000 lines. Rows that share an input are listed
-once under each answer to it that matters, so 40 rows that read five tiers give about 450 lines.
-Offering a trial of each of 40 add-ons to readers who have any other gives 540 lines in about a
-second. 40,000 postal codes and 50 loyalty years give 160,000 lines in about 5 seconds.
+## Working on it
+NOTES.md has the rules that a change has to keep. `stet prove` checks the proofs, and
+`stet test --scripts` runs the tests and the scripts.
 
-There's no limit on time, memory or the code's length, and no warning when it's far too long. These
-kinds of file can take a lot of both, and may grow until they're stopped:
-- A `collect` table is long when its rows tie many inputs to each other, so that they only fall into
-  groups after many answers. Short code would ask about those inputs again in each row, which is a
-  settled question, so the code has a branch for each combination of answers. Adding rows that each
-  test a random pair of 40 yes-or-no inputs, 40 such rows give about 700 lines, 60 give 5,000 and 80
-  give 75,000, and 120 take gigabytes. The work is done even if `--table` leaves that table out.
-- A `first` table with such tied rows is long too, and is never split. 60 rows on random pairs, each
-  with its own offer, have given from 50,000 to 330,000 lines.
-- A `unique` table is refused as soon as a conflict is found, so 80 tied rows that all conflict take
-  no time. But the tables above it are compiled first, and a long run of tied rows with no conflict
-  among them can cost as much as a `first` table in which each has its own offer.
-- The order of questions is the best that a short search finds. With 30 or so inputs that different
-  tables pair up in different ways, it can give 400,000 lines where a few hundred would do. One table
-  can be enough: 20 rows that each test one flag, and then 20 that pair each with a second flag, gave
-  6.8 million lines with the second flags declared last. A file that takes about a second to compile
-  once gets hardly any search, so with `tenure` declared before `zip`, the postal codes above can
-  give 4 million lines. The declared order is tried in files of every size, so declare inputs next
-  to those that they're tested with, and those with long tables first. A cell that asks a split
-  table for `none` depends on all its rows, so it needs a good order too.
-- **The declared order is given up** if compiling the file in it takes over four times the work of
-  the best order so far, and more than a few hundredths of a second. Its code would usually be long
-  too. It could have been short if the work goes into a table that `--table` leaves out, or into
-  rows that other rows hide or that give the same offer.
-- Each cell that reads a table goes through all of that table, unless it's split. 10,000 rows that
-  read a table of 10,000 take about 7 seconds, and twice as many take four times as long.
+| To change | Look in src/ at |
+|-|-|
+| The command line | main |
+| Reading a file | parse, which makes a book |
+| Compiling in one order of questions | compile, which uses scope for rows, conflicts for unique tables and form_choice to put rows together, as a diagram or a split |
+| Choosing the order | guesses, which uses reach, and ordering, which tries them within a budget |
+| Writing the code | layout and branching for the steps, and python for the text |
+| `--rows` | origins and places |
+| `--against` | pairing, compare, audience and report |
 
-`--rows` adds a few tenths of a second for 50,000 ranges, and next to nothing for 40 unrelated rows.
-It compiles the printed tables' rows once more, so cells that read a long table cost twice as much.
-It also has to find out which rows of a `first` table can win, even if they all give the same offer
-and the code is short. For that it tries the code's order of questions, and one that keeps each row's
-inputs together. Neither helps when the rows tie many inputs to each other: 60 rows that each test
-three of 40 inputs at random took 3 seconds and 270 MB, against 0.3 seconds without it, and 80 took
-12 seconds and 540 MB.
-
-With `--against`, two versions of 40 unrelated collect rows take under a second, in any order of
-inputs, and so do two tables of 5,000 ranges in which every offer has changed. 50,000 take about 4
-seconds. Both files are compiled, alone and then together, so the limits above apply, even to tables
-that `--table` leaves out. There are two more:
-- One order of questions has to suit both files. There may be none if an edit regroups many inputs,
-  in a table that doesn't collect, among collect rows that give the same offer, or among rows that a
-  `none` cell reads. 40 rows that all give one offer are quick with two inputs each, however they're
-  paired again. They take gigabytes if each gets three other inputs at random, or if they're paired
-  again while several other tables pair the same inputs in their own ways.
-- Every change is shown. If a `first` table's 5,000 ranges of one input become 5,000 ranges of
-  another, that's 25 million changes.
+A module's tests are beside it, and its lemmas are in src/proofs/. The tests of the whole command
+are in src/end_to_end/, and what the scripts share is in test/helpers/.

@@ -28,7 +28,7 @@ test "the README's example compiles, and is refused once two of its ranges touch
 test "the README shows its example's own text, and what its command prints" with scenarios {
   with_tool(() => {
     [tables] =
-      quoted_in_readme("An example", "example\n```\n", "```") else panic("expected one example")
+      quoted_in_readme("An example", "`gifts`:\n```\n", "```") else panic("expected one example")
     expect renewals_example.ends_with(tables)
 
     write_file("examples/renewals.tables", renewals_example)

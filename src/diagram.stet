@@ -280,6 +280,7 @@ fn choose(
   prove every reader: List<Int> {
     low.answer(reader).size <= Size.largest() and high.answer(reader).size <= Size.largest()
   } by {
+    // Each side's answer is a list that one of its nodes holds.
     answer_is_a_node(low.nodes, low.root, reader)
     answer_is_a_node(high.nodes, high.root, reader)
   }

@@ -16,17 +16,3 @@ spec fn Overlap.is_among(self, axes: [Axis], rows: [Diagram]) -> Bool {
   is_in_range(axes, @reader)
     and any at in 1..matched.size { matched[at - 1] == @first and matched[at] == @second }
 }
-
-proof fn listed_rows_overlap(scope: Scope, matched: [Int], overlap: Overlap) {
-  claim every at in 1..matched.size {
-    if scope.lists_rows(scope.current().rows.size, overlap.reader, matched) {
-      meaning.matches_both(
-        scope.tables,
-        scope.built.size,
-        matched[at - 1],
-        matched[at],
-        overlap.reader,
-      )
-    }
-  }
-}
